@@ -1,0 +1,110 @@
+// The one voice that the guitar plays. Every event is made here, so whatever the analysis decides,
+// the caller sees whole notes, one at a time.
+
+import ./events { Cause, Event, continues, is_open, may_follow }
+import ./units { Pitch, Samples, Strength, nearest_note }
+
+pub type Action = start(Pitch, Strength) | bend(Pitch) | end
+
+pub data Decision { action: Action, cause: Cause, delay: Samples }
+
+// A start that replaces a note makes two events, and nothing makes more.
+pub const max_events_per_decision = 2
+
+// The latest event says all that there is to know about the note that's sounding.
+pub type Voice { pub readonly last: Event? = none }
+
+pub fn Voice.new() -> Voice {
+  claim result.last is none
+
+  Voice {}
+}
+
+// Writes the events for a decision at the front of `out`, and returns how many there are.
+pub fn Voice.play(edit self, decision: Decision, now: Samples, edit out: [Event]) -> Size {
+  require out.size >= max_events_per_decision
+  require if @last is some(last) { last.decided_at <= now }
+  claim result <= max_events_per_decision
+  claim continues(old @last, out[..result], @last)
+  claim every event in out[..result] { event.decided_at == now }
+
+  // Only a start starts a note, and a bend never ends one.
+  claim out[..result].any(event => event.kind is :start) == (decision.action is :start(_, _))
+  claim if decision.action is :bend(_) {
+    every event in out[..result] { event.kind is :bend }
+  }
+
+  match decision.action {
+    :start(pitch, strength) => {
+      var count = 0
+      if @end(decision.cause, now, decision.delay) is some(ending) {
+        out[0] = ending
+        count = 1
+      }
+
+      out[count] = @start(pitch, strength, decision, now)
+      count + 1
+    }
+    :bend(pitch) => {
+      out[0] = @bend(pitch, decision, now) else return 0
+      1
+    }
+    :end => {
+      out[0] = @end(decision.cause, now, decision.delay) else return 0
+      1
+    }
+  }
+}
+
+// Ends the note that's sounding, if there is one.
+pub fn Voice.end(edit self, cause: Cause, now: Samples, delay: Samples) -> Event? {
+  require if @last is some(last) { last.decided_at <= now }
+  claim (result is not none) == is_open(old @last)
+  claim not is_open(@last)
+  claim if result is some(event) { may_follow(old @last, event) and @last == event }
+  claim if result is none { @last == old @last }
+
+  last = try @sounding()
+  @last = Event { ..last, kind: :end, cause, decided_at: now, delay }
+  @last
+}
+
+fn Voice.start(edit self, pitch: Pitch, strength: Strength, why: Decision, now: Samples) -> Event {
+  note = nearest_note(pitch)
+  event = Event {
+    kind: :start,
+    cause: why.cause,
+    note_id: (@last?.note_id else 0) + 1,
+    note,
+    bend_cents: pitch - 100 * note,
+    strength,
+    decided_at: now,
+    delay: why.delay,
+  }
+
+  @last = event
+  event
+}
+
+// Returns none if the caller already has this pitch.
+fn Voice.bend(edit self, pitch: Pitch, why: Decision, now: Samples) -> Event? {
+  last = try @sounding()
+  bend_cents = pitch - 100 * last.note
+  if bend_cents == last.bend_cents { return none }
+
+  @last = Event {
+    ..last,
+    kind: :bend,
+    cause: why.cause,
+    bend_cents,
+    decided_at: now,
+    delay: why.delay,
+  }
+
+  @last
+}
+
+fn Voice.sounding(self) -> Event? {
+  last = try @last
+  if last.kind is :end { none } else { last }
+}
