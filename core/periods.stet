@@ -1,0 +1,153 @@
+// Finds the periods at which the latest sound repeats itself.
+//
+// For each lag, the newest stretch of sound is compared with the stretch that lag before it. Each
+// dip in the mismatch is a candidate. A note's period gives one, but so do its multiples, and a
+// strong harmonic may too, so choosing among them is left to the caller.
+
+import math
+import ./filters { Filter, high_pass, low_pass }
+import ./settings { Config }
+import ./units { Pitch, Samples }
+
+pub data Candidate {
+  pitch: Pitch,
+  // 0 if the sound repeats exactly, and about 1 if it's as unlike itself as noise is.
+  mismatch: F32,
+  // How many of the caller's latest samples this was measured on.
+  span: Samples,
+}
+
+// Candidates are kept from the shortest period up, and the note is always among the first few.
+const max_candidates = 16
+type CandidateCount = Int where 0 <= it <= max_candidates
+
+// A dip that's no deeper than this isn't a repetition.
+const max_mismatch: F32 = 0.5
+
+// Faster input is thinned to between this rate and twice it, which is plenty for a guitar.
+const analysis_rate = 22_050
+
+// The longest lag holds a cycle of 19 Hz at 44 kHz, which is the lowest pitch that any settings
+// let a note bend to.
+const max_lag = 2400
+const capacity = 2 * max_lag
+
+type Lag = Int where 1 <= it <= max_lag
+type Stride = Int where 1 <= it <= 17
+type Slot = Int where 0 <= it < capacity
+
+// A stretch is one period long, so that high notes are found sooner than low ones, but no shorter
+// than this, or one ripple of a low note could pass for a high note.
+const min_stretch_ms = 7
+
+pub type Periods {
+  config: Config,
+  rumble_filter: Filter,
+  // Takes out the upper harmonics, which a stiff string plays out of tune and thinning would alias.
+  treble_filter: Filter,
+  stride: Stride,
+  skipped: Int where 0 <= it < 17 = 0,
+  // A ring with each sample stored twice, so that the latest `capacity` are always in a row.
+  history: [F32; 2 * capacity] = [0.0; 2 * capacity],
+  oldest: Slot = 0,
+  mismatches: [F32; max_lag + 1] = [1.0; max_lag + 1],
+  found: [Candidate; max_candidates] =
+    [Candidate { pitch: 0, mismatch: 1.0, span: 0 }; max_candidates],
+  found_count: CandidateCount = 0,
+}
+
+pub fn Periods.new(config: Config) -> Periods {
+  Periods {
+    config,
+    rumble_filter: high_pass(30.0, config.sample_rate),
+    treble_filter: low_pass(1500.0, config.sample_rate),
+    stride: config.sample_rate / analysis_rate,
+  }
+}
+
+pub fn Periods.add(edit self, sample: F64) {
+  filtered = F32(@treble_filter.next(@rumble_filter.next(sample)))
+  if @skipped + 1 < @stride {
+    @skipped += 1
+    return
+  }
+
+  @skipped = 0
+  @history[@oldest] = filtered
+  @history[@oldest + capacity] = filtered
+  @oldest = if @oldest + 1 < capacity { @oldest + 1 } else { 0 }
+}
+
+// The candidates from the latest scan, from the highest pitch down.
+pub fn Periods.candidates(self) -> [Candidate] { @found[..@found_count] }
+
+// Looks for candidates as low as `lowest`.
+pub fn Periods.scan(edit self, lowest: Int) {
+  // A dip needs a lag on each side of it.
+  longest = (@config.period_of(lowest) / F64(@stride) + 2.0).to_int_clamped(3, max_lag)
+  measure(@history[@oldest..@oldest + capacity], @min_stretch(), edit @mismatches[..longest + 1])
+
+  // Any smooth sound resembles itself at tiny lags, so dips count only once it has stopped doing
+  // so.
+  var has_risen = false
+  @found_count = 0
+  for lag in 2..longest {
+    here = @mismatches[lag]
+    has_risen = has_risen or here > 1.0
+    is_dip = @mismatches[lag - 1] > here and here <= @mismatches[lag + 1]
+    if has_risen and is_dip and @found_count < max_candidates and @candidate_at(lag) is some(dip) {
+      @found[@found_count] = dip
+      @found_count += 1
+    }
+  }
+}
+
+fn Periods.min_stretch(self) -> Lag { @config.sample_rate * min_stretch_ms / 1000 / @stride }
+
+// Finds the bottom of a dip between whole lags, by the parabola through three of them.
+fn Periods.candidate_at(self, lag: Int) -> Candidate? {
+  require 1 <= lag < max_lag
+
+  (before, here, after) = (@mismatches[lag - 1], @mismatches[lag], @mismatches[lag + 1])
+  offset = 0.5 * (before - after) / (before - 2.0 * here + after)
+  mismatch = max(here - 0.25 * (before - after) * offset, 0.0)
+  if not mismatch < max_mismatch { return none }
+
+  pitch = try @config.pitch_of((F64(lag) + F64(offset)) * F64(@stride))
+  Candidate { pitch, mismatch, span: (lag + max(lag, @min_stretch())) * @stride }
+}
+
+// For each lag from 1, sets the squared difference of the two stretches, divided by their energy.
+fn measure(sound: [F32], min_stretch: Lag, edit mismatches: [F32]) {
+  require sound.size == capacity, mismatches.size <= max_lag + 1
+
+  for lag in 1..mismatches.size {
+    start = capacity - max(lag, min_stretch)
+    mismatches[lag] = mismatch_of(sound[start..], sound[start - lag..capacity - lag])
+  }
+}
+
+const lanes = 16
+
+simd fn mismatch_of(newer: [F32], older: [F32]) -> F32 {
+  require newer.size == older.size
+
+  var products = [F32(0); lanes], energies = [F32(0); lanes], at: Size = 0
+  while at + lanes <= newer.size {
+    for k in 0..lanes {
+      (a, b) = (newer[at + k], older[at + k])
+      products[k] += a * b
+      energies[k] += a * a + b * b
+    }
+
+    at += lanes
+  }
+
+  var product = math.sum(products), energy = math.sum(energies)
+  for i in at..newer.size {
+    product += newer[i] * older[i]
+    energy += newer[i] * newer[i] + older[i] * older[i]
+  }
+
+  if energy > 0.0 { 1.0 - 2.0 * product / energy } else { 1.0 }
+}

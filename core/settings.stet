@@ -1,0 +1,68 @@
+// What the caller chooses, and the time scales that follow from it.
+
+import ./units { Pitch }
+
+pub data Settings {
+  // In hertz, from 22,050 to 384,000.
+  sample_rate: Int,
+  // The RMS level below which no note starts, in decibels from full scale, from -120 to 0.
+  gate_db: F64,
+  // How far a note may bend up or down and stay one note, from 0 to 1200.
+  bend_range_cents: Int,
+  // The MIDI number of the lowest string, from 30 to 64. A higher one makes for quicker decisions.
+  lowest_note: Int,
+  // The frequency of the A above middle C, from 400 to 480.
+  tuning_hz: F64,
+}
+
+pub type BadSetting = sample_rate | gate_db | bend_range_cents | lowest_note | tuning_hz
+
+pub type SampleRate = Int where 22_050 <= it <= 384_000
+pub type BendRange = Int where 0 <= it <= 1200
+pub type LowestNote = Int where 30 <= it <= 64
+
+// The sound is analyzed once in each frame of about this long.
+pub const frame_ms = 2
+
+pub type FrameSize = Int where 44 <= it <= 768
+
+// Settings that have been checked.
+pub data Config {
+  sample_rate: SampleRate,
+  // The gate as an amplitude, where full scale is 1.
+  gate: F64,
+  bend_range: BendRange,
+  lowest_note: LowestNote,
+  tuning_hz: F64,
+}
+
+pub fn defaults(sample_rate: Int) -> Settings {
+  Settings { sample_rate, gate_db: -50.0, bend_range_cents: 200, lowest_note: 38, tuning_hz: 440.0 }
+}
+
+pub fn Settings.checked(self) -> Config fails BadSetting {
+  sample_rate = SampleRate.of(@sample_rate) else fail :sample_rate
+  if not -120.0 <= @gate_db <= 0.0 { fail :gate_db }
+  bend_range = BendRange.of(@bend_range_cents) else fail :bend_range_cents
+  lowest_note = LowestNote.of(@lowest_note) else fail :lowest_note
+  if not 400.0 <= @tuning_hz <= 480.0 { fail :tuning_hz }
+
+  gate = F64(10).pow(@gate_db / 20.0)
+  Config { sample_rate, gate, bend_range, lowest_note, tuning_hz: @tuning_hz }
+}
+
+pub fn Config.frame_size(self) -> FrameSize { @sample_rate * frame_ms / 1000 }
+
+// The lowest pitch that may start a note, which allows for a string that's flat.
+pub fn Config.lowest_pitch(self) -> Pitch { 100 * @lowest_note - 50 }
+
+// How many of the caller's samples one cycle of a pitch takes.
+pub fn Config.period_of(self, pitch: Int) -> F64 {
+  F64(@sample_rate) / @tuning_hz * ((6900.0 - F64(pitch)) / 1200.0).exp2()
+}
+
+// Returns none for a period that no MIDI note has.
+pub fn Config.pitch_of(self, period: F64) -> Pitch? {
+  octaves = (F64(@sample_rate) / @tuning_hz / period).log2()
+  Pitch.of(try (6900.0 + 1200.0 * octaves).round().to_int())
+}
