@@ -55,16 +55,13 @@ pub fn frames_per_cycle(config: Config, pitch: Int) -> FrameCount {
   (config.period_of(pitch) / F64(config.frame_size())).ceil().to_int_clamped(1, max_frames)
 }
 
-pub fn loudness_of(level: F64, gate: F64) -> Loudness {
-  claim (result is :above_gate) == (level >= gate)
+// `has_peaked` says that a recent sample reached the gate. A level at the gate implies that in
+// exact arithmetic, but asking for both keeps the gate's promise clear of any rounding.
+pub fn loudness_of(level: F64, gate: F64, has_peaked: Bool) -> Loudness {
+  claim (result is :above_gate) == (level >= gate and has_peaked)
 
-  if level >= gate {
-    :above_gate
-  } else if level >= gate * release_ratio {
-    :below_gate
-  } else {
-    :silent
-  }
+  if level >= gate and has_peaked { return :above_gate }
+  if level >= gate * release_ratio { :below_gate } else { :silent }
 }
 
 // The level of a sine wave that just reaches full scale.

@@ -21,10 +21,11 @@ test "the level is the RMS of the latest sound, whatever its DC offset" {
 }
 
 test loudness_of {
-  0.01, 0.01   => :above_gate
-  0.0099, 0.01 => :below_gate
-  0.005, 0.01  => :below_gate
-  0.0049, 0.01 => :silent
+  0.01, 0.01, true   => :above_gate
+  0.01, 0.01, false  => :below_gate
+  0.0099, 0.01, true => :below_gate
+  0.005, 0.01, true  => :below_gate
+  0.0049, 0.01, true => :silent
 }
 
 test strength_of {

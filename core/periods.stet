@@ -7,14 +7,14 @@
 import math
 import ./filters { Filter, high_pass, low_pass }
 import ./settings { Config }
-import ./units { Pitch, Samples }
+import ./units { Frames, Pitch }
 
 pub data Candidate {
   pitch: Pitch,
   // 0 if the sound repeats exactly, and about 1 if it's as unlike itself as noise is.
   mismatch: F32,
-  // How many of the caller's latest samples this was measured on.
-  span: Samples,
+  // How much of the latest sound this was measured on.
+  span: Frames,
 }
 
 // Candidates are kept from the shortest period up, and the note is always among the first few.
@@ -114,7 +114,8 @@ fn Periods.candidate_at(self, lag: Int) -> Candidate? {
   if not mismatch < max_mismatch { return none }
 
   pitch = try @config.pitch_of((F64(lag) + F64(offset)) * F64(@stride))
-  Candidate { pitch, mismatch, span: (lag + max(lag, @min_stretch())) * @stride }
+  samples = (lag + max(lag, @min_stretch())) * @stride
+  Candidate { pitch, mismatch, span: samples.ceil_div(@config.frame_size()) }
 }
 
 // For each lag from 1, sets the squared difference of the two stretches, divided by their energy.

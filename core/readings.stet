@@ -1,12 +1,12 @@
 // Chooses which of the candidate periods is the note that's being played.
 
 import ./periods { Candidate }
-import ./units { Pitch, Samples }
+import ./units { Frames, Pitch }
 
 pub data Reading {
   pitch: Pitch,
-  // How many of the latest samples it was measured on. A step in pitch is smeared over as many.
-  span: Samples,
+  // How much of the latest sound it was measured on. A step in pitch is smeared over as long.
+  span: Frames,
   // The sound repeats so exactly that it's very unlikely to be a harmonic of a lower note.
   is_exact: Bool,
 }
@@ -15,8 +15,8 @@ const exact_mismatch: F32 = 0.02
 const clear_mismatch: F32 = 0.15
 
 // Returns the highest pitch that fits about as well as any, since every multiple of a note's period
-// fits too. Only the latest `age` samples belong to the note.
-pub fn fresh_reading(candidates: [Candidate], age: Samples) -> Reading? {
+// fits too. Only the latest `age` frames belong to the note.
+pub fn fresh_reading(candidates: [Candidate], age: Frames) -> Reading? {
   var best: F32 = 1.0
   for candidate in candidates {
     if candidate.span <= age { best = min(best, candidate.mismatch) }

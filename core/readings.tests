@@ -1,4 +1,4 @@
-fn at(pitch: Pitch, mismatch: F32, span: Samples = 100) -> Candidate {
+fn at(pitch: Pitch, mismatch: F32, span: Frames = 100) -> Candidate {
   Candidate { pitch, mismatch, span }
 }
 

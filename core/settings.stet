@@ -24,7 +24,9 @@ pub type LowestNote = Int where 30 <= it <= 64
 // The sound is analyzed once in each frame of about this long.
 pub const frame_ms = 2
 
-pub type FrameSize = Int where 44 <= it <= 768
+pub const min_frame_size = 44
+pub const max_frame_size = 768
+pub type FrameSize = Int where min_frame_size <= it <= max_frame_size
 
 // Settings that have been checked.
 pub data Config {

@@ -1,0 +1,122 @@
+import ./core/events { Cause }
+import ./core/strings { hiss, picked, samples_in, silence, tone }
+
+const usual = default_settings(strings.rate)
+
+const blank = Event {
+  kind: :start,
+  cause: :pick,
+  note_id: 0,
+  note: 0,
+  bend_cents: 0,
+  strength: 0,
+  decided_at: 0,
+  delay: 0,
+}
+
+fn Follower.hear(edit self, sound: [F32]) -> List<Event> {
+  var events = List.filled(max_events(sound.size), blank)
+  count = @push(sound, edit events)
+  events.truncate(count)
+  events
+}
+
+// All of the events for a sound, with the flush.
+fn events_in(sound: [F32], settings: Settings = usual) -> List<Event> {
+  var follower = Follower.new(settings)
+  var events = follower.hear(sound)
+  if follower.flush() is some(ending) { events.push(ending) }
+  events
+}
+
+fn starts_in(sound: [F32], settings: Settings = usual) -> List<Event> {
+  events_in(sound, settings).filter(event => event.kind is :start)
+}
+
+fn notes_in(sound: [F32], settings: Settings = usual) -> List<Int> {
+  starts_in(sound, settings).map(event => event.note)
+}
+
+fn endings_in(sound: [F32]) -> List<Cause> {
+  events_in(sound).filter(event => event.kind is :end).map(event => event.cause)
+}
+
+fn scaled(sound: [F32], gain: F32) -> List<F32> { sound.map(sample => sample * gain) }
+
+test "a note starts within 40 ms, and says how long that took" {
+  note = each(38, 40, 52, 64, 76, 88)
+  starts = starts_in(silence(21) + picked(F64(note), 100))
+  expect starts.map(event => event.note) == [note]
+
+  true_delay = starts[0].decided_at - samples_in(21)
+  expect true_delay <= samples_in(40)
+  expect (starts[0].delay - true_delay).abs() <= samples_in(4)
+}
+
+test "a note ends by silence, by losing its pitch, or at the flush" {
+  expect endings_in(picked(45.0, 100) + silence(30)) == [:silence]
+  expect endings_in(picked(45.0, 100) + hiss(150, 0.02, 1)) == [:lost_pitch]
+  expect endings_in(picked(45.0, 100)) == [:flush]
+}
+
+test "a second flush ends nothing, and the follower carries on afterward" {
+  var follower = Follower.new(usual)
+  _ = follower.hear(picked(45.0, 100))
+  expect follower.flush()?.decided_at == samples_in(100)
+  expect follower.flush() is none
+  expect follower.hear(silence(50)).is_empty()
+  expect follower.hear(picked(50.0, 100)).first() is some(start)
+    and start.note_id == 2
+    and start.note == 50
+}
+
+test "a harder note is stronger" {
+  soft = starts_in(scaled(picked(57.0, 60), 0.1))[0].strength
+  expect 52 <= starts_in(picked(57.0, 60))[0].strength - soft <= 56
+}
+
+test "a note just under the gate doesn't start, and one just over it does" {
+  settings = Settings { ..usual, gate_db: -40.0 }
+  note = each(45.0, 81.0)
+  sine = tone(100, _ => note, (_, harmonic) => if harmonic == 1 { 0.01414 } else { 0.0 })
+  expect notes_in(scaled(sine, 0.9), settings).is_empty()
+  expect notes_in(scaled(sine, 1.1), settings).size == 1
+}
+
+test "a note that wavers about the gate starts once" {
+  wavering = tone(
+    500,
+    _ => 57.0,
+    (time, harmonic) => {
+      if harmonic == 1 { 0.0045 * (1.0 + 0.3 * (time / 16.0).sin()) } else { 0.0 }
+    },
+  )
+
+  expect notes_in(wavering) == [57]
+}
+
+test "loud hiss and DC start nothing" {
+  expect events_in(hiss(500, 0.2, 7)).is_empty()
+  expect events_in(List.filled(samples_in(200), F32(0.5))).is_empty()
+}
+
+test "the events don't depend on the blocks" (sizes: List<u8>) {
+  sound = picked(45.0, 50) + silence(20) + picked(64.0, 30)
+  var whole = Follower.new(usual), pieces = Follower.new(usual), events = List<Event>(), at = 0
+  for size in sizes {
+    end = min(at + size, sound.size)
+    events.append(pieces.hear(sound[at..end]))
+    at = end
+  }
+
+  expect events + pieces.hear(sound[at..]) == whole.hear(sound)
+}
+
+test "a block that's refused changes nothing" {
+  var follower = Follower.new(usual), sound = picked(45.0, 60), one = [blank]
+  expect follower.push(sound[..45], edit one) fails :no_room(4)
+
+  sound[900] = each(F32.nan(), F32.infinity(), -1001.0)
+  expect follower.hear(sound) fails :bad_sample(900)
+  expect follower.hear(picked(50.0, 60)).first() == starts_in(picked(50.0, 60)).first()
+}
