@@ -1,0 +1,80 @@
+// The C++20 face of the library, over the generated C header.
+#pragma once
+
+#include <span>
+#include <stdexcept>
+#include <string>
+#include <vector>
+
+#include "follower.h"
+
+// The C header's types are hidden from other shared objects, so a class that holds them has to be too.
+#pragma GCC visibility push(hidden)
+namespace guitar {
+
+using Settings = follower_Settings;
+using Event = follower_Event;
+
+inline Settings default_settings(int sample_rate) { return follower_default_settings(sample_rate); }
+
+// Follows one guitar. Use it from one thread at a time, and flush it before you destroy it.
+class NoteFollower {
+ public:
+  // Throws std::invalid_argument, which names the setting that's out of range.
+  explicit NoteFollower(const Settings& settings, size_t max_block_size = 8192)
+      : follower_(make(settings)), events_(room_for(max_block_size)) {}
+
+  // A copy would end the sounding note a second time.
+  NoteFollower(const NoteFollower&) = delete;
+  NoteFollower& operator=(const NoteFollower&) = delete;
+  ~NoteFollower() { follower_drop_Follower(&follower_); }
+
+  // Listens to a block of mono samples, and calls `on_event(const Event&)` for each event, in order.
+  // That mustn't throw or use this follower. Only a block over `max_block_size` allocates.
+  //
+  // Returns false, having ignored the whole block, if a sample is NaN or beyond follower_max_sample.
+  template <class OnEvent>
+  [[nodiscard]] bool push(std::span<const float> samples, OnEvent&& on_event) {
+    const size_t room = room_for(samples.size());
+    if (events_.size() < room) events_.resize(room);
+
+    const auto pushed =
+        follower_Follower_push(&follower_, {samples.data(), samples.size()}, {events_.data(), room});
+    if (pushed.kind != follower_IntOrBadBlock_ok) return false;
+    for (const Event& event : std::span(events_).first(pushed.ok)) on_event(event);
+    return true;
+  }
+
+  // Ends the note that's sounding, if there is one. The follower can be used again afterward.
+  template <class OnEvent>
+  void flush(OnEvent&& on_event) {
+    const follower_EventOrNone ending = follower_Follower_flush(&follower_);
+    if (ending.is_some) on_event(ending.value);
+  }
+
+ private:
+  static size_t room_for(size_t sample_count) { return follower_max_events(sample_count); }
+
+  static follower_Follower make(const Settings& settings) {
+    const auto made = follower_Follower_new(&settings);
+    if (made.kind == follower_FollowerOrBadSetting_ok) return made.ok;
+    throw std::invalid_argument(name_of(made.failed) + " is out of range");
+  }
+
+  static std::string name_of(follower_BadSetting setting) {
+    switch (setting) {
+      case follower_BadSetting_sample_rate: return "sample_rate";
+      case follower_BadSetting_gate_db: return "gate_db";
+      case follower_BadSetting_bend_range_cents: return "bend_range_cents";
+      case follower_BadSetting_lowest_note: return "lowest_note";
+      case follower_BadSetting_tuning_hz: return "tuning_hz";
+      default: return "a setting";
+    }
+  }
+
+  follower_Follower follower_;
+  std::vector<Event> events_;
+};
+
+}  // namespace guitar
+#pragma GCC visibility pop

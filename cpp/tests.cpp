@@ -1,0 +1,118 @@
+// Plays a modeled string into the built library, over the whole neck.
+#include <cstdio>
+#include <cstdlib>
+
+#include "note_follower.hpp"
+#include "string_model.hpp"
+
+using namespace guitar;
+using Events = std::vector<Event>;
+using Notes = std::vector<long>;
+
+constexpr int rate = 48000;
+static int failures = 0;
+
+// After the condition come a format and its values, which say which case this is.
+#define CHECK(condition, ...)                                                              \
+  do {                                                                                     \
+    if (condition) break;                                                                  \
+    failures++;                                                                            \
+    std::printf("FAILED %s, line %d: %s, with ", __func__, __LINE__, #condition);          \
+    std::printf(__VA_ARGS__);                                                              \
+    std::puts("");                                                                         \
+  } while (false)
+
+static double ms(long samples, int sample_rate = rate) { return 1000.0 * samples / sample_rate; }
+
+// Returns the events for a sound, and checks that they make whole notes, one at a time.
+static Events follow(std::span<const float> sound, Settings settings = default_settings(rate),
+                     size_t block_size = 128) {
+  NoteFollower follower(settings);
+  Events events;
+  auto keep = [&](const Event& event) { events.push_back(event); };
+  for (size_t at = 0; at < sound.size(); at += block_size) {
+    CHECK(follower.push(sound.subspan(at, std::min(block_size, sound.size() - at)), keep), "sample %zu", at);
+  }
+  follower.flush(keep);
+
+  long sounding = 0, started = 0;
+  for (const Event& event : events) {
+    if (event.kind == follower_Kind_start) {
+      CHECK(sounding == 0, "note %ld", long(event.note_id));
+      sounding = ++started;
+    }
+    CHECK(event.note_id == sounding, "note %ld", long(event.note_id));
+    CHECK(0 <= event.delay && event.delay <= event.decided_at, "delay %ld", long(event.delay));
+    if (event.kind == follower_Kind_end) sounding = 0;
+  }
+  CHECK(sounding == 0, "note %ld left on", sounding);
+  return events;
+}
+
+static Events starts_of(Events events) {
+  std::erase_if(events, [](const Event& event) { return event.kind != follower_Kind_start; });
+  return events;
+}
+
+static Notes notes_of(const Events& events) {
+  Notes notes;
+  for (const Event& start : starts_of(events)) notes.push_back(start.note);
+  return notes;
+}
+
+static void every_fret_is_one_prompt_note() {
+  for (int sample_rate : {22050, 44100, 48000, 96000, 384000}) {
+    for (double pickup : {0.05, 0.25}) {
+      for (int note = 38; note <= 88; note++) {
+        StringModel string(sample_rate, note);
+        string.pickup_position = pickup;
+        string.ring(20 + note * 0.1);
+        const long picked_at = string.pick(note);
+        string.ring(200);
+        string.mute();
+
+        const Events events = follow(string.sound, default_settings(sample_rate));
+        CHECK(notes_of(events) == Notes{note}, "note %d at %d Hz, pickup %g", note, sample_rate, pickup);
+        if (events.empty()) continue;
+
+        const double took = ms(events[0].decided_at - picked_at, sample_rate);
+        CHECK(took <= (note >= 52 ? 25 : 42), "note %d at %d Hz in %g ms", note, sample_rate, took);
+        CHECK(std::abs(ms(events[0].delay, sample_rate) - took) <= 4, "note %d at %d Hz", note, sample_rate);
+        CHECK(std::abs(events[0].bend_cents) <= 8, "note %d at %d Hz", note, sample_rate);
+        CHECK(events.back().cause == follower_Cause_silence, "note %d at %d Hz", note, sample_rate);
+      }
+    }
+  }
+}
+
+static void a_note_left_to_die_away_is_one_note() {
+  for (int note = 40; note <= 88; note += 6) {
+    StringModel string(rate);
+    string.pick(note);
+    string.ring(6000);
+    const Events events = follow(string.sound);
+    CHECK(notes_of(events) == Notes{note} && events.back().cause == follower_Cause_silence, "note %d", note);
+  }
+}
+
+static void bad_input_is_refused() {
+  std::string message;
+  try {
+    NoteFollower follower(default_settings(100));
+  } catch (const std::invalid_argument& error) {
+    message = error.what();
+  }
+  CHECK(message == "sample_rate is out of range", "%s", message.c_str());
+
+  NoteFollower follower(default_settings(rate));
+  const float block[] = {0, NAN};
+  CHECK(!follower.push(block, [](const Event&) {}), "NaN");
+  CHECK(follower.push({}, [](const Event&) {}), "an empty block");
+}
+
+int main() {
+  every_fret_is_one_prompt_note();
+  a_note_left_to_die_away_is_one_note();
+  bad_input_is_refused();
+  return failures == 0 ? EXIT_SUCCESS : EXIT_FAILURE;
+}
