@@ -120,3 +120,33 @@ test "a block that's refused changes nothing" {
   expect follower.hear(sound) fails :bad_sample(900)
   expect follower.hear(picked(50.0, 60)).first() == starts_in(picked(50.0, 60)).first()
 }
+
+test "a note whose odd harmonics die away doesn't go up an octave" {
+  note = each(40, 57, 69)
+  sound = tone(
+    600,
+    _ => F64(note),
+    (time, harmonic) => {
+      0.2 / F64(harmonic) * if harmonic % 2 == 1 { (-time / 80.0).exp() } else { 1.0 }
+    },
+  )
+
+  expect notes_in(sound) == [note] and endings_in(sound) == [:flush]
+}
+
+test "a string that rings in sympathy an octave below doesn't take over" {
+  lower = tone(
+    400,
+    _ => 45.0,
+    (time, harmonic) => if harmonic == 1 { min(time, 200.0) / 5000.0 } else { 0.0 },
+  )
+  upper = picked(57.0, 400)
+  sound = List.filled_by(upper.size, at => upper[at] + lower[at])
+  expect notes_in(sound) == [57] and endings_in(sound) == [:flush]
+}
+
+test "a weak fundamental is found under a strong second harmonic" {
+  note = each(38, 45, 60)
+  amplitudes = [0.03, 0.2, 0.03, 0.08, 0.0, 0.02]
+  expect notes_in(tone(100, _ => F64(note), (_, harmonic) => amplitudes[harmonic - 1])) == [note]
+}

@@ -2,7 +2,7 @@
 
 import ./meter { Meter, frames_per_cycle, loudness_of, strength_of }
 import ./periods { Periods }
-import ./readings { Reading, fresh_reading }
+import ./readings { History, Reading, fresh_reading }
 import ./settings { Config }
 import ./tracker { Frame, Tracker }
 import ./units { Frames }
@@ -12,6 +12,7 @@ pub type Listener {
   config: Config,
   meter: Meter,
   periods: Periods,
+  history: History,
   tracker: Tracker,
   // How long it is since the sound began.
   age: Frames = 0,
@@ -22,6 +23,7 @@ pub fn Listener.new(config: Config) -> Listener {
     config,
     meter: Meter.new(config),
     periods: Periods.new(config),
+    history: History.new(),
     tracker: Tracker.new(config),
   }
 }
@@ -43,10 +45,13 @@ pub fn Listener.end_frame(edit self, has_peaked: Bool) -> Decision? {
 
   reading = if loudness is :silent { none } else { @read_pitch() }
   strength = strength_of(level, @config.gate)
-  @tracker.step(Frame { loudness, strength, cycle, reading, age: @age })
+  decision = try @tracker.step(Frame { loudness, strength, cycle, reading, age: @age })
+  if decision.action is :start(_, _) { @history = History.new() }
+  decision
 }
 
 fn Listener.read_pitch(edit self) -> Reading? {
   @periods.scan(@config.lowest_pitch())
-  fresh_reading(@periods.candidates(), @age)
+  held = @tracker.pitch() else return fresh_reading(@periods.candidates(), @age)
+  @history.read(@periods.candidates(), held)
 }

@@ -26,6 +26,50 @@ pub fn fresh_reading(candidates: [Candidate], age: Frames) -> Reading? {
   reading_of(try candidates.first_where(found => found.span <= age and found.mismatch <= limit))
 }
 
+// A note that's sounding keeps its pitch through more noise than it takes to start one.
+const held_mismatch: F32 = 0.3
+
+// A candidate this close to the sounding pitch is that note, and not one of its harmonics.
+const nearby_cents = 300
+
+// What the sounding note has been like lately.
+//
+// A note an octave up repeats at the old note's period too, so one frame can't tell a jump there
+// from a fundamental that has faded. But fading takes time, and a jump doesn't.
+pub type History {
+  // A running mean of how well the best of the higher pitches has fitted.
+  overtone_mismatch: F32? = none,
+}
+
+// The mean looks back about 30 ms, and only at frames where the note was this clean.
+const history_weight: F32 = 0.065
+const clean_mismatch: F32 = 0.05
+
+// An overtone that fitted this badly just now hasn't been uncovered by fading.
+const absent_mismatch: F32 = 0.25
+
+pub fn History.new() -> History { History {} }
+
+// Reads the pitch while a note is sounding at `held`, and prefers that note's own octave.
+pub fn History.read(edit self, candidates: [Candidate], held: Pitch) -> Reading? {
+  fresh = fresh_reading(candidates, Int.max_value())
+  own = candidates.min_by(candidate => (candidate.pitch - held).abs()) else return fresh
+  if (own.pitch - held).abs() > nearby_cents or own.mismatch > held_mismatch { return fresh }
+
+  var overtone: F32 = 1.0
+  for candidate in candidates {
+    if candidate.pitch > own.pitch { overtone = min(overtone, candidate.mismatch) }
+  }
+
+  lately = @overtone_mismatch else overtone
+  if overtone <= exact_mismatch and lately >= absent_mismatch { return fresh }
+  if own.mismatch <= clean_mismatch {
+    @overtone_mismatch = lately + history_weight * (overtone - lately)
+  }
+
+  reading_of(own)
+}
+
 fn reading_of(candidate: Candidate) -> Reading {
   Reading {
     pitch: candidate.pitch,

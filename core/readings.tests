@@ -18,3 +18,28 @@ test "there's no reading if nothing fits well" {
   expect fresh_reading([at(5200, 0.3), at(4000, 0.2)], 100) is none
   expect fresh_reading([], 100) is none
 }
+
+test "a sounding note keeps its octave when the one below fits better" {
+  var history = History.new()
+  candidates = [at(5200, 0.2), at(4000, 0.01)]
+  expect fresh_reading(candidates, 100)?.pitch == 4000
+  expect history.read(candidates, 5200)?.pitch == 5200
+}
+
+test "a sounding note gives way once its own period stops fitting" {
+  var history = History.new()
+  expect history.read([at(5200, 0.4), at(4000, 0.01)], 5200)?.pitch == 4000
+}
+
+test "an octave that appears slowly is the same note, and one that appears at once isn't" {
+  var slow = History.new(), sudden = History.new(), mismatch: F32 = 0.49
+  for _ in 0..150 {
+    expect slow.read([at(5200, mismatch), at(4000, 0.001)], 4000)?.pitch == 4000
+    mismatch *= 0.96
+  }
+
+  expect sudden.read([at(5200, 0.49), at(4000, 0.001)], 4000)?.pitch == 4000
+  for _ in 0..150 {
+    expect sudden.read([at(5200, 0.001), at(4000, 0.001)], 4000)?.pitch == 5200
+  }
+}
