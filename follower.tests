@@ -1,5 +1,5 @@
 import ./core/events { Cause }
-import ./core/strings { hiss, picked, samples_in, silence, tone }
+import ./core/strings { fading, hiss, picked, samples_in, silence, tone }
 
 const usual = default_settings(strings.rate)
 
@@ -149,4 +149,54 @@ test "a weak fundamental is found under a strong second harmonic" {
   note = each(38, 45, 60)
   amplitudes = [0.03, 0.2, 0.03, 0.08, 0.0, 0.02]
   expect notes_in(tone(100, _ => F64(note), (_, harmonic) => amplitudes[harmonic - 1])) == [note]
+}
+
+// Holds a note for 80 ms, moves it evenly by some semitones in `ms`, and holds it again.
+fn moved(note: Int, semitones: Int, ms: Int) -> List<F32> {
+  tone(
+    ms + 180,
+    time => F64(note) + F64(semitones) * ((time - 80.0) / F64(ms)).clamp(0.0, 1.0),
+    fading,
+  )
+}
+
+test "a bend of the whole range is one note, whose bends rise to it" {
+  note = each(40, 55, 76)
+  events = events_in(moved(note, 2, each(80, 300)))
+  expect events.all(event => event.note == note and event.note_id == 1)
+  expect (events[events.size - 1].bend_cents - 200).abs() <= 3
+  expect every at in 1..events.size { events[at].bend_cents >= events[at - 1].bend_cents - 3 }
+}
+
+test "a step to another fret is a new note, even within the bend range" {
+  note = each(43, 55, 76)
+  step = each(-2, -1, 1, 2, 5, 12)
+  expect notes_in(moved(note, step, 1)) == [note, note + step]
+}
+
+test "a bend past the range becomes the nearest note" {
+  expect notes_in(moved(57, 3, 300)) == [57, 60]
+  expect endings_in(moved(57, 3, 300)) == [:out_of_range, :flush]
+  expect notes_in(moved(57, 3, 300), Settings { ..usual, bend_range_cents: 300 }) == [57]
+  expect notes_in(moved(57, 3, 300), Settings { ..usual, bend_range_cents: 0 }) == [57, 58, 59, 60]
+}
+
+test "the lowest string can dive through the whole range" {
+  events = events_in(moved(38, -12, 800), Settings { ..usual, bend_range_cents: 1200 })
+  expect events.all(event => event.note_id == 1)
+  expect events.last() is some(ending)
+    and ending.cause is :flush
+    and (ending.bend_cents + 1200).abs() <= 3
+}
+
+test "a jump below the gate ends the old note and starts nothing" {
+  sound = tone(
+    300,
+    time => if time < 150.0 { 57.0 } else { 60.0 },
+    (time, harmonic) => {
+      if harmonic > 1 { 0.0 } else if time < 80.0 { 0.01 } else { 0.0035 }
+    },
+  )
+
+  expect notes_in(sound) == [57] and endings_in(sound) == [:jump]
 }

@@ -38,7 +38,8 @@ pub fn Listener.end_frame(edit self, has_peaked: Bool) -> Decision? {
   claim if result is some(decision) and decision.action is :start(_, _) { has_peaked }
 
   @meter.end_frame()
-  cycle = frames_per_cycle(@config, @config.lowest_pitch())
+  lowest = @config.lowest_pitch()
+  cycle = frames_per_cycle(@config, min(lowest, @tracker.pitch() else lowest))
   level = @meter.level(cycle)
   loudness = loudness_of(level, @config.gate, has_peaked)
   @age = if loudness is :silent { 0 } else { @age + 1 }
@@ -51,7 +52,7 @@ pub fn Listener.end_frame(edit self, has_peaked: Bool) -> Decision? {
 }
 
 fn Listener.read_pitch(edit self) -> Reading? {
-  @periods.scan(@config.lowest_pitch())
+  @periods.scan(@tracker.floor())
   held = @tracker.pitch() else return fresh_reading(@periods.candidates(), @age)
   @history.read(@periods.candidates(), held)
 }

@@ -17,11 +17,7 @@ const clear_mismatch: F32 = 0.15
 // Returns the highest pitch that fits about as well as any, since every multiple of a note's period
 // fits too. Only the latest `age` frames belong to the note.
 pub fn fresh_reading(candidates: [Candidate], age: Frames) -> Reading? {
-  var best: F32 = 1.0
-  for candidate in candidates {
-    if candidate.span <= age { best = min(best, candidate.mismatch) }
-  }
-
+  best = best_mismatch(candidates, found => found.span <= age)
   limit = min(1.5 * best + exact_mismatch, clear_mismatch)
   reading_of(try candidates.first_where(found => found.span <= age and found.mismatch <= limit))
 }
@@ -32,21 +28,22 @@ const held_mismatch: F32 = 0.3
 // A candidate this close to the sounding pitch is that note, and not one of its harmonics.
 const nearby_cents = 300
 
+// How well the sounding note's own period fits, and how well the best of the higher pitches does.
+type Fit { own: F32, overtone: F32 }
+
 // What the sounding note has been like lately.
 //
-// A note an octave up repeats at the old note's period too, so one frame can't tell a jump there
-// from a fundamental that has faded. But fading takes time, and a jump doesn't.
-pub type History {
-  // A running mean of how well the best of the higher pitches has fitted.
-  overtone_mismatch: F32? = none,
-}
+// One frame can't tell a jump up an octave from a fundamental that has faded, or a jump down from
+// a lower string that rings in sympathy. But those take time, and a jump doesn't.
+pub type History { mean: Fit? = none }
 
-// The mean looks back about 30 ms, and only at frames where the note was this clean.
+// The mean looks back about 30 ms, and only at frames where some period fitted this well.
 const history_weight: F32 = 0.065
 const clean_mismatch: F32 = 0.05
 
-// An overtone that fitted this badly just now hasn't been uncovered by fading.
-const absent_mismatch: F32 = 0.25
+// Changes from the mean that are too sudden for anything but a new note.
+const sudden_overtone: F32 = 0.25
+const sudden_misfit: F32 = 0.1
 
 pub fn History.new() -> History { History {} }
 
@@ -56,18 +53,35 @@ pub fn History.read(edit self, candidates: [Candidate], held: Pitch) -> Reading?
   own = candidates.min_by(candidate => (candidate.pitch - held).abs()) else return fresh
   if (own.pitch - held).abs() > nearby_cents or own.mismatch > held_mismatch { return fresh }
 
-  var overtone: F32 = 1.0
-  for candidate in candidates {
-    if candidate.pitch > own.pitch { overtone = min(overtone, candidate.mismatch) }
+  fit = Fit {
+    own: own.mismatch,
+    overtone: best_mismatch(candidates, found => found.pitch > own.pitch),
   }
 
-  lately = @overtone_mismatch else overtone
-  if overtone <= exact_mismatch and lately >= absent_mismatch { return fresh }
-  if own.mismatch <= clean_mismatch {
-    @overtone_mismatch = lately + history_weight * (overtone - lately)
+  mean = @mean else fit
+  has_leaped =
+    mean.overtone - fit.overtone >= sudden_overtone or fit.own - mean.own >= sudden_misfit
+  if has_leaped and fresh is some(other) and other.is_exact and other.pitch != own.pitch {
+    return fresh
+  }
+
+  if best_mismatch(candidates, _ => true) <= clean_mismatch {
+    @mean = Fit {
+      own: mean.own + history_weight * (fit.own - mean.own),
+      overtone: mean.overtone + history_weight * (fit.overtone - mean.overtone),
+    }
   }
 
   reading_of(own)
+}
+
+fn best_mismatch(candidates: [Candidate], counts: fn(Candidate) -> Bool) -> F32 {
+  var best: F32 = 1.0
+  for candidate in candidates {
+    if counts(candidate) { best = min(best, candidate.mismatch) }
+  }
+
+  best
 }
 
 fn reading_of(candidate: Candidate) -> Reading {

@@ -43,3 +43,9 @@ test "an octave that appears slowly is the same note, and one that appears at on
     expect sudden.read([at(5200, 0.001), at(4000, 0.001)], 4000)?.pitch == 5200
   }
 }
+
+test "an octave below that appears at once is a new note" {
+  var history = History.new()
+  expect history.read([at(5200, 0.001), at(4000, 0.001)], 5200)?.pitch == 5200
+  expect history.read([at(5200, 0.2), at(4000, 0.001)], 5200)?.pitch == 4000
+}

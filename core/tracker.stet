@@ -1,10 +1,11 @@
-// Decides, frame by frame, when notes start and end.
+// Decides, frame by frame, when notes start, bend and end.
 
 import ./events { Cause }
 import ./meter { Loudness }
+import ./motion { Motion }
 import ./readings { Reading }
 import ./settings { Config, frame_ms }
-import ./units { Frames, Pitch, Strength, nearest_note }
+import ./units { Frames, Note, Pitch, Strength, nearest_note }
 import ./voice { Action, Decision }
 
 // What was heard in one frame.
@@ -25,6 +26,10 @@ const highest_pitch = 9649
 const settled_cents = 12
 const start_frames = 6 / frame_ms
 
+// A string may start up to 50 cents from its note, so a bend of the whole range may go that far
+// past it. The rest allows for error in the reading.
+pub const range_slack = 70
+
 // A note that has had no pitch to follow for this long is over.
 const lost_frames = 90 / frame_ms
 
@@ -33,7 +38,8 @@ type Run { first: Pitch, frames: Frames }
 
 // The note that's sounding.
 type Held {
-  pitch: Pitch,
+  note: Note,
+  motion: Motion,
   // How long it is since a reading was taken as this note's.
   unheard: Frames = 0,
 }
@@ -43,7 +49,13 @@ pub type Tracker { config: Config, run: Run? = none, held: Held? = none }
 pub fn Tracker.new(config: Config) -> Tracker { Tracker { config } }
 
 // The pitch of the note that's sounding.
-pub fn Tracker.pitch(self) -> Pitch? { @held?.pitch }
+pub fn Tracker.pitch(self) -> Pitch? { @held.map(held => held.motion.pitch()) }
+
+// The lowest pitch to listen for. The sounding note may be bent below the lowest string.
+pub fn Tracker.floor(self) -> Int {
+  held = @held else return @config.lowest_pitch()
+  min(@config.lowest_pitch(), 100 * held.note - @config.bend_range - 2 * range_slack)
+}
 
 pub fn Tracker.step(edit self, frame: Frame) -> Decision? {
   claim if result is some(decision) and decision.action is :start(_, _) {
@@ -77,11 +89,36 @@ fn Tracker.begin(edit self, frame: Frame) -> Decision? {
 }
 
 fn Tracker.follow(edit self, frame: Frame) -> Decision? {
+  rested = @settled_for()
   edit held = @held else return none
-  is_heard =
-    frame.reading is some(reading) and nearest_note(reading.pitch) == nearest_note(held.pitch)
-  held.unheard = if is_heard { 0 } else { held.unheard + 1 }
-  if held.unheard >= lost_frames { @end(:lost_pitch, held.unheard) } else { none }
+  verdict = held.motion.step(frame.reading, rested)
+  if verdict is :undecided {
+    held.unheard += 1
+    return if held.unheard >= lost_frames { @end(:lost_pitch, held.unheard) } else { none }
+  }
+
+  reading = try frame.reading
+  unheard = replace(edit held.unheard, 0)
+  if verdict is :jumped {
+    // The readings stay with the old fret until the new one fills a good part of their span.
+    delay = unheard + reading.span / 3
+    return if @may_start(frame, reading) {
+      @start(frame, reading, :jump, delay)
+    } else {
+      @end(:jump, delay)
+    }
+  }
+
+  // A reading is of the middle of its span.
+  delay = reading.span / 2
+  if (reading.pitch - 100 * held.note).abs() <= @config.bend_range + range_slack {
+    return @decision(:bend(reading.pitch), :push, delay)
+  }
+
+  // The string is still moving, so the new note carries on the same motion.
+  held.note = nearest_note(reading.pitch)
+  if not @may_start(frame, reading) { return @end(:out_of_range, delay) }
+  @decision(:start(reading.pitch, frame.strength), :out_of_range, delay)
 }
 
 fn Tracker.may_start(self, frame: Frame, reading: Reading) -> Bool {
@@ -95,7 +132,7 @@ fn Tracker.start(
   cause: Cause,
   delay: Frames,
 ) -> Decision {
-  @held = Held { pitch: reading.pitch }
+  @held = Held { note: nearest_note(reading.pitch), motion: Motion.new(reading.pitch) }
   @decision(:start(reading.pitch, frame.strength), cause, delay)
 }
 

@@ -36,9 +36,15 @@ class StringModel {
   // A hammer-on or a pull-off. Returns the sample at which it begins.
   long fret(double pitch) {
     const long began = sound.size();
-    decay_ms_ = 15;
-    bend(pitch, 2);
-    decay_ms_ = sustain_ms;
+
+    // The length of string that a pull-off frees is at rest.
+    if (pitch < pitch_) std::fill(wave_.begin(), wave_.end() - long(period()) - 2, 0.0);
+    pitch_ = pitch;
+
+    // The finger deadens the string a little, and gives it a small pluck of its own.
+    force_ = 0.04;
+    since_pick_ = 0;
+    damp(2, 15);
     return began;
   }
 
@@ -58,6 +64,8 @@ class StringModel {
 
   long samples_in(double ms) const { return std::lround(ms * rate_ / 1000); }
 
+  double period() const { return rate_ / (440 * std::exp2((pitch_ - 69) / 12)); }
+
   void damp(double ms, double decay_ms) {
     decay_ms_ = decay_ms;
     ring(ms);
@@ -74,7 +82,7 @@ class StringModel {
   }
 
   void step() {
-    const double period = rate_ / (440 * std::exp2((pitch_ - 69) / 12));
+    const double period = this->period();
 
     // Each trip loses some of the whole wave, and more of its treble.
     const double blur = std::min(rate_ / 12000, period / 8), treble_loss = std::min(0.2, 12 * period / rate_);

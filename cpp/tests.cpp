@@ -95,6 +95,62 @@ static void a_note_left_to_die_away_is_one_note() {
   }
 }
 
+static void a_bend_and_release_is_one_note() {
+  for (int note = 38; note <= 88; note++) {
+    for (double semitones : {-2.0, 0.5, 1.0, 1.5, 2.0}) {
+      for (double time : {80, 110, 250}) {
+        StringModel string(rate, note);
+        string.pick(note);
+        string.ring(60 + note * 0.3);
+        string.bend(note + semitones, time);
+        string.ring(70);
+        const long held_until = string.sound.size();
+        string.bend(note, time);
+        string.ring(70);
+
+        const Events events = follow(string.sound);
+        CHECK(notes_of(events) == Notes{note}, "note %d by %g in %g ms", note, semitones, time);
+        long cents = 0;
+        for (const Event& event : events) {
+          if (event.decided_at <= held_until) cents = event.bend_cents;
+        }
+        CHECK(std::abs(cents - 100 * semitones) <= 5, "note %d by %g in %g ms", note, semitones, time);
+      }
+    }
+  }
+}
+
+static void wide_vibrato_is_one_note() {
+  for (int note = 38; note <= 88; note++) {
+    StringModel string(rate, note);
+    string.pick(note);
+    string.ring(50);
+    for (int swing = 0; swing < 8; swing++) string.bend(note + (swing % 2 ? -0.5 : 0.5), 70);
+    CHECK(notes_of(follow(string.sound)) == Notes{note}, "note %d", note);
+  }
+}
+
+static void hammer_ons_and_pull_offs_are_new_notes() {
+  for (int note = 40; note <= 88; note++) {
+    for (int step : {-12, -7, -5, -3, -2, -1, 1, 2, 3, 5, 7, 12}) {
+      if (note + step < 40 || note + step > 88) continue;
+      StringModel string(rate, note);
+      string.pick(note);
+      string.ring(100 + note * 0.7);
+      const long fretted_at = string.fret(note + step);
+      string.ring(120);
+
+      const Events starts = starts_of(follow(string.sound));
+      CHECK(notes_of(starts) == (Notes{note, note + step}), "note %d by %d", note, step);
+      if (starts.size() != 2) continue;
+
+      const double took = ms(starts[1].decided_at - fretted_at);
+      CHECK(took <= (std::abs(step) < 12 ? 45 : 65), "note %d by %d in %g ms", note, step, took);
+      CHECK(std::abs(ms(starts[1].delay) - took) <= 10, "note %d by %d in %g ms, said %g", note, step, took, ms(starts[1].delay));
+    }
+  }
+}
+
 static void bad_input_is_refused() {
   std::string message;
   try {
@@ -113,6 +169,9 @@ static void bad_input_is_refused() {
 int main() {
   every_fret_is_one_prompt_note();
   a_note_left_to_die_away_is_one_note();
+  a_bend_and_release_is_one_note();
+  wide_vibrato_is_one_note();
+  hammer_ons_and_pull_offs_are_new_notes();
   bad_input_is_refused();
   return failures == 0 ? EXIT_SUCCESS : EXIT_FAILURE;
 }

@@ -1,0 +1,132 @@
+// Tells a pushed string from a jump between frets.
+//
+// A reading is measured over a stretch of sound, so even an instant jump shows as a short glide.
+// But that glide covers a fret within the one stretch, and then stops. A bend either takes longer
+// to cover a fret, or keeps on moving.
+
+import ./readings { Reading }
+import ./settings { frame_ms }
+import ./units { Frames, Pitch }
+
+// A move is big enough to be a fret if it's this far, since neither end is read exactly.
+pub const fret_cents = 70
+
+// A fast bend is over once it moves less than this in a stretch.
+const calm_cents = 35
+
+// From one frame to the next, even a fast bend on a low string moves less than this.
+const max_glide_step = 100
+
+// A finger takes some time to land, so even on high notes a jump may be smeared this long.
+const min_smear = 16 / frame_ms
+const max_smear = 64 / frame_ms
+type Smear = Int where min_smear <= it <= max_smear
+
+const trail_size = 2 * max_smear
+
+// How long the pitch has to rest at a new fret. A leap of about an octave or more is what a mistake
+// looks like, so it has to last longer.
+const rest_frames = 8 / frame_ms
+const leap_frames = 30 / frame_ms
+const leap_cents = 1050
+
+pub type Verdict = bending | undecided | jumped
+
+type State =
+  | steady
+  // The pitch has left `from` fast enough to be a jump, and hasn't yet shown whether it is one.
+  | in_doubt(Doubt)
+  // A fast move turned out to be a bend, and isn't over.
+  | gliding
+
+type Doubt {
+  from: Pitch,
+  latest: Pitch,
+  // How long the readings have followed on from each other without a break.
+  unbroken: Frames = 0,
+}
+
+pub type Motion {
+  // The pitch that was being followed in each recent frame, newest first.
+  trail: [Pitch; trail_size],
+  state: State = :steady,
+}
+
+pub fn Motion.new(pitch: Pitch) -> Motion { Motion { trail: [pitch; trail_size] } }
+
+// The latest pitch that was taken as the note's own.
+pub fn Motion.pitch(self) -> Pitch { @trail[0] }
+
+// `rested` is how long the readings have stayed where this one is.
+pub fn Motion.step(edit self, reading: Reading?, rested: Frames) -> Verdict {
+  heard = reading else {
+    if edit @state is :in_doubt(doubt) { doubt.unbroken = 0 }
+    @extend(@pitch())
+    return :undecided
+  }
+
+  verdict = @judge(heard, rested)
+  @extend(if verdict is :bending { heard.pitch } else { @pitch() })
+  verdict
+}
+
+fn Motion.judge(edit self, reading: Reading, rested: Frames) -> Verdict {
+  pitch = reading.pitch
+  smear = reading.span.clamp(min_smear, max_smear)
+  match @state {
+    :steady => {
+      if @stays_within(fret_cents + @momentum(pitch, smear), pitch, smear) { return :bending }
+      @state = :in_doubt(Doubt { from: @trail[smear - 1], latest: pitch })
+      :undecided
+    }
+    :gliding => {
+      if (pitch - @pitch()).abs() >= max_glide_step {
+        @state = :in_doubt(Doubt { from: @pitch(), latest: pitch })
+        return :undecided
+      }
+
+      if @stays_within(calm_cents, pitch, smear) { @state = :steady }
+      :bending
+    }
+    :in_doubt(doubt) => @resolve(doubt, pitch, smear, rested)
+  }
+}
+
+fn Motion.resolve(edit self, doubt: Doubt, pitch: Pitch, smear: Smear, rested: Frames) -> Verdict {
+  distance = (pitch - doubt.from).abs()
+
+  // A low note's reading moves once a cycle, so a shorter pause than that isn't a rest.
+  needed = if distance >= leap_cents { leap_frames } else { max(rest_frames, smear / 2 + 1) }
+  if rested >= needed {
+    if distance >= fret_cents { return :jumped }
+    self = Motion.new(pitch)
+    return :bending
+  }
+
+  // By now a jump would have crossed the rest of the stretch, and rested.
+  unbroken = if (pitch - doubt.latest).abs() < max_glide_step { doubt.unbroken + 1 } else { 0 }
+  if unbroken >= smear / 2 + needed {
+    @state = :gliding
+    return :bending
+  }
+
+  @state = :in_doubt(Doubt { ..doubt, latest: pitch, unbroken })
+  :undecided
+}
+
+// How far the pitch was already moving toward `pitch` in the stretch before this one. That much of
+// a move is only a bend carrying on.
+fn Motion.momentum(self, pitch: Pitch, smear: Smear) -> Size {
+  from = @trail[smear - 1]
+  drift = from - @trail[2 * smear - 1]
+  max(if pitch > from { drift } else { -drift }, 0)
+}
+
+fn Motion.stays_within(self, cents: Int, pitch: Pitch, smear: Smear) -> Bool {
+  @trail[..smear].all(earlier => (pitch - earlier).abs() < cents)
+}
+
+fn Motion.extend(edit self, pitch: Pitch) {
+  for age in reverse 1..trail_size { @trail[age] = @trail[age - 1] }
+  @trail[0] = pitch
+}
