@@ -200,3 +200,21 @@ test "a jump below the gate ends the old note and starts nothing" {
 
   expect notes_in(sound) == [57] and endings_in(sound) == [:jump]
 }
+
+test "picking the same note again starts it again" {
+  note = each(40, 57, 81)
+  sound = picked(F64(note), 250) + picked(F64(note), 80)
+  expect notes_in(sound) == [note, note] and endings_in(sound) == [:pick, :flush]
+}
+
+test "a click doesn't restart a note" {
+  note = each(40, 57, 81)
+  var sound = picked(F64(note), 300)
+  for at, sample in hiss(2, 0.3, 3) { sound[samples_in(150) + at] += sample }
+  expect notes_in(sound) == [note] and endings_in(sound) == [:flush]
+}
+
+test "a volume swell is one note, with no pick" {
+  sound = tone(500, _ => 57.0, (time, harmonic) => 0.0001 * (time / 70.0).exp() / F64(harmonic))
+  expect starts_in(sound).map(event => (event.note, event.cause)) == [(57, :swell)]
+}

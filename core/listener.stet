@@ -2,6 +2,7 @@
 
 import ./meter { Meter, frames_per_cycle, loudness_of, strength_of }
 import ./periods { Periods }
+import ./picks { Picks }
 import ./readings { History, Reading, fresh_reading }
 import ./settings { Config }
 import ./tracker { Frame, Tracker }
@@ -12,6 +13,7 @@ pub type Listener {
   config: Config,
   meter: Meter,
   periods: Periods,
+  picks: Picks,
   history: History,
   tracker: Tracker,
   // How long it is since the sound began.
@@ -23,6 +25,7 @@ pub fn Listener.new(config: Config) -> Listener {
     config,
     meter: Meter.new(config),
     periods: Periods.new(config),
+    picks: Picks.new(config),
     history: History.new(),
     tracker: Tracker.new(config),
   }
@@ -31,28 +34,45 @@ pub fn Listener.new(config: Config) -> Listener {
 pub fn Listener.add(edit self, sample: F32) {
   @meter.add(F64(sample))
   @periods.add(F64(sample))
+  @picks.add(F64(sample))
 }
 
 // No note starts unless `has_peaked`, which says that a recent sample reached the gate.
 pub fn Listener.end_frame(edit self, has_peaked: Bool) -> Decision? {
   claim if result is some(decision) and decision.action is :start(_, _) { has_peaked }
 
-  @meter.end_frame()
-  lowest = @config.lowest_pitch()
-  cycle = frames_per_cycle(@config, min(lowest, @tracker.pitch() else lowest))
-  level = @meter.level(cycle)
-  loudness = loudness_of(level, @config.gate, has_peaked)
-  @age = if loudness is :silent { 0 } else { @age + 1 }
+  frame = @describe_frame(has_peaked)
+  decision = try @tracker.step(frame)
+  if decision.action is :start(_, _) {
+    @history = History.new()
+    @picks.spend()
+  }
 
-  reading = if loudness is :silent { none } else { @read_pitch() }
-  strength = strength_of(level, @config.gate)
-  decision = try @tracker.step(Frame { loudness, strength, cycle, reading, age: @age })
-  if decision.action is :start(_, _) { @history = History.new() }
   decision
 }
 
-fn Listener.read_pitch(edit self) -> Reading? {
+fn Listener.describe_frame(edit self, has_peaked: Bool) -> Frame {
+  claim if result.loudness is :above_gate { has_peaked }
+
+  own_cycle = frames_per_cycle(@config, @tracker.pitch() else @config.lowest_pitch())
+  cycle = max(own_cycle, frames_per_cycle(@config, @config.lowest_pitch()))
+  @meter.end_frame()
+  @picks.end_frame(own_cycle, cycle)
+
+  level = @meter.level(cycle)
+  loudness = loudness_of(level, @config.gate, has_peaked)
+  @age = if loudness is :silent { 0 } else { @age + 1 }
+  age = @picks.attack?.age else @age
+  reading = if loudness is :silent { none } else { @read_pitch(age) }
+  strength = strength_of(level, @config.gate)
+  Frame { loudness, strength, cycle, reading, age, attack: @picks.attack }
+}
+
+fn Listener.read_pitch(edit self, age: Frames) -> Reading? {
   @periods.scan(@tracker.floor())
-  held = @tracker.pitch() else return fresh_reading(@periods.candidates(), @age)
-  @history.read(@periods.candidates(), held)
+  if @picks.attack is none and @tracker.pitch() is some(held) {
+    @history.read(@periods.candidates(), held)
+  } else {
+    fresh_reading(@periods.candidates(), age)
+  }
 }

@@ -3,6 +3,7 @@
 import ./events { Cause }
 import ./meter { Loudness }
 import ./motion { Motion }
+import ./picks { Attack }
 import ./readings { Reading }
 import ./settings { Config, frame_ms }
 import ./units { Frames, Note, Pitch, Strength, nearest_note }
@@ -15,8 +16,9 @@ pub data Frame {
   // How much sound the loudness was measured on, which is a cycle of the lowest note to expect.
   cycle: Frames,
   reading: Reading?,
-  // How long it is since the sound began.
+  // How long it is since the attack, or else since the sound began.
   age: Frames,
+  attack: Attack?,
 }
 
 // A high E string at its 24th fret is 88, and harmonics go higher.
@@ -63,8 +65,11 @@ pub fn Tracker.step(edit self, frame: Frame) -> Decision? {
   }
 
   @run = extended(@run, frame.reading)
-  if @held is none { return @begin(frame) }
-  if frame.loudness is :silent { return @end(:silence, frame.cycle) }
+  if @held is not none and frame.loudness is :silent { return @end(:silence, frame.cycle) }
+  if @held is none or frame.attack?.has_lasted == true {
+    if @begin(frame) is some(start) { return start }
+  }
+
   @follow(frame)
 }
 
@@ -85,13 +90,16 @@ fn Tracker.begin(edit self, frame: Frame) -> Decision? {
   // It takes two cycles of the lowest note to be sure that this isn't one of its harmonics.
   is_sure = reading.is_exact or frame.age >= 2 * frame.cycle
   if not is_sure or @settled_for() < start_frames or not @may_start(frame, reading) { return none }
+  if frame.attack is not none { return @start(frame, reading, :pick, frame.age) }
   @start(frame, reading, :swell, min(frame.age, reading.span + @settled_for()))
 }
 
 fn Tracker.follow(edit self, frame: Frame) -> Decision? {
   rested = @settled_for()
   edit held = @held else return none
-  verdict = held.motion.step(frame.reading, rested)
+
+  // During an attack the readings may be of the next note, so they mustn't bend this one.
+  verdict = held.motion.step(if frame.attack is none { frame.reading } else { none }, rested)
   if verdict is :undecided {
     held.unheard += 1
     return if held.unheard >= lost_frames { @end(:lost_pitch, held.unheard) } else { none }

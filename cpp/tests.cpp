@@ -146,7 +146,27 @@ static void hammer_ons_and_pull_offs_are_new_notes() {
 
       const double took = ms(starts[1].decided_at - fretted_at);
       CHECK(took <= (std::abs(step) < 12 ? 45 : 65), "note %d by %d in %g ms", note, step, took);
-      CHECK(std::abs(ms(starts[1].delay) - took) <= 10, "note %d by %d in %g ms, said %g", note, step, took, ms(starts[1].delay));
+
+      // A pull-off that sounds like a pick may be timed from its second cycle.
+      const double cycle = 1000 / (440 * std::exp2((note + step - 69) / 12.0));
+      const double tolerance = starts[1].cause == follower_Cause_pick ? 10 + cycle : 10;
+      CHECK(std::abs(ms(starts[1].delay) - took) <= tolerance, "note %d by %d", note, step);
+    }
+  }
+}
+
+static void fast_picking_on_one_fret_is_a_note_per_pick() {
+  for (int note = 38; note <= 88; note++) {
+    for (double touch_ms : {8, 20}) {
+      StringModel string(rate, note);
+      for (double force : {0.3, 0.3, 0.3, 0.35, 0.35}) {
+        string.pick(note, force, touch_ms);
+        string.ring(70 + note * 0.1);
+      }
+
+      const Events starts = starts_of(follow(string.sound));
+      CHECK(notes_of(starts) == Notes(5, note), "note %d, touched for %g ms", note, touch_ms);
+      for (const Event& start : starts) CHECK(start.cause == follower_Cause_pick, "note %d", note);
     }
   }
 }
@@ -172,6 +192,7 @@ int main() {
   a_bend_and_release_is_one_note();
   wide_vibrato_is_one_note();
   hammer_ons_and_pull_offs_are_new_notes();
+  fast_picking_on_one_fret_is_a_note_per_pick();
   bad_input_is_refused();
   return failures == 0 ? EXIT_SUCCESS : EXIT_FAILURE;
 }
