@@ -218,3 +218,15 @@ test "a volume swell is one note, with no pick" {
   sound = tone(500, _ => 57.0, (time, harmonic) => 0.0001 * (time / 70.0).exp() / F64(harmonic))
   expect starts_in(sound).map(event => (event.note, event.cause)) == [(57, :swell)]
 }
+
+test "a softer pick of the same note starts it again, but a softer note alone doesn't" {
+  first = picked(45.0, 104)
+  expect notes_in(first + scaled(picked(45.0, 80), 0.5)) == [45, 45]
+
+  damped = tone(
+    200,
+    _ => 45.0,
+    (time, harmonic) => fading(time, harmonic) * if time < 104.0 { 1.0 } else { 0.5 },
+  )
+  expect notes_in(damped) == [45]
+}

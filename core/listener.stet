@@ -1,5 +1,6 @@
 // Runs the analysis: samples go in, and at the end of each frame a decision may come out.
 
+import ./breaks { Breaks }
 import ./meter { Meter, frames_per_cycle, loudness_of, strength_of }
 import ./periods { Periods }
 import ./picks { Picks }
@@ -14,6 +15,7 @@ pub type Listener {
   meter: Meter,
   periods: Periods,
   picks: Picks,
+  breaks: Breaks,
   history: History,
   tracker: Tracker,
   // How long it is since the sound began.
@@ -26,6 +28,7 @@ pub fn Listener.new(config: Config) -> Listener {
     meter: Meter.new(config),
     periods: Periods.new(config),
     picks: Picks.new(config),
+    breaks: Breaks.new(),
     history: History.new(),
     tracker: Tracker.new(config),
   }
@@ -45,6 +48,7 @@ pub fn Listener.end_frame(edit self, has_peaked: Bool) -> Decision? {
   decision = try @tracker.step(frame)
   if decision.action is :start(_, _) {
     @history = History.new()
+    @breaks = Breaks.new()
     @picks.spend()
   }
 
@@ -57,22 +61,25 @@ fn Listener.describe_frame(edit self, has_peaked: Bool) -> Frame {
   own_cycle = frames_per_cycle(@config, @tracker.pitch() else @config.lowest_pitch())
   cycle = max(own_cycle, frames_per_cycle(@config, @config.lowest_pitch()))
   @meter.end_frame()
-  @picks.end_frame(own_cycle, cycle)
 
   level = @meter.level(cycle)
   loudness = loudness_of(level, @config.gate, has_peaked)
+  @picks.end_frame(own_cycle, cycle, loudness)
   @age = if loudness is :silent { 0 } else { @age + 1 }
-  age = @picks.attack?.age else @age
-  reading = if loudness is :silent { none } else { @read_pitch(age) }
+  reading = if loudness is :silent { none } else { @read_pitch() }
+  if @breaks.step(reading, @meter.level(own_cycle), @periods) is some(age) { @picks.report(age) }
+
   strength = strength_of(level, @config.gate)
-  Frame { loudness, strength, cycle, reading, age, attack: @picks.attack }
+  Frame { loudness, strength, cycle, reading, age: @note_age(), attack: @picks.attack }
 }
 
-fn Listener.read_pitch(edit self, age: Frames) -> Reading? {
+fn Listener.note_age(self) -> Frames { @picks.attack?.age else @age }
+
+fn Listener.read_pitch(edit self) -> Reading? {
   @periods.scan(@tracker.floor())
   if @picks.attack is none and @tracker.pitch() is some(held) {
     @history.read(@periods.candidates(), held)
   } else {
-    fresh_reading(@periods.candidates(), age)
+    fresh_reading(@periods.candidates(), @note_age())
   }
 }

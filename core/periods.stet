@@ -102,6 +102,29 @@ pub fn Periods.scan(edit self, lowest: Int) {
   }
 }
 
+// The correlation of the newest stretch with one that's a whole number of cycles, and at least
+// `gap`, before it. It's 1 if the wave has carried on at `pitch`, give or take `cents`, however its
+// level has changed. Returns none if the history doesn't go back that far.
+pub fn Periods.likeness(self, pitch: Pitch, cents: Int, gap: Frames) -> F32? {
+  period = @config.period_of(pitch) / F64(@stride)
+  stretch = max(try period.ceil().to_int(1, max_lag), @min_stretch())
+  distance = (F64(gap) * F64(@config.frame_size()) / F64(@stride) / period).ceil() * period
+  drift = (F64(cents) / 1200.0).exp2()
+  nearest = try (distance / drift).floor().to_int(1, capacity - stretch)
+  farthest = try (distance * drift).ceil().to_int(1, capacity - stretch)
+
+  sound = @history[@oldest..@oldest + capacity]
+  newer = sound[capacity - stretch..]
+  var best: F32 = -1.0
+  for lag in nearest..=farthest {
+    older = sound[capacity - stretch - lag..capacity - lag]
+    scale = math.dot(newer, newer).sqrt() * math.dot(older, older).sqrt()
+    if scale > 0.0 { best = max(best, math.dot(newer, older) / scale) }
+  }
+
+  best
+}
+
 fn Periods.min_stretch(self) -> Lag { @config.sample_rate * min_stretch_ms / 1000 / @stride }
 
 // Finds the bottom of a dip between whole lags, by the parabola through three of them.

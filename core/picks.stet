@@ -1,7 +1,7 @@
 // Detects fresh picks, by a sudden rise in the sound's treble that lasts.
 
 import ./filters { Filter, high_pass, low_pass }
-import ./meter { FrameCount, max_frames }
+import ./meter { FrameCount, Loudness, max_frames }
 import ./settings { Config, frame_ms }
 import ./units { Frames }
 
@@ -20,6 +20,9 @@ const lasting_ratio = 1.3
 // before it.
 const replacing_ratio = 4.0
 
+// A steady note's peaks differ by up to this much, as its bursts drift across the frames.
+const ripple_ratio = 1.5
+
 // A little of the bass counts too, for a string that's plucked by a thumb and has no treble.
 const bass_share = 0.0005
 
@@ -32,7 +35,7 @@ const max_age = 100 / frame_ms
 // A note may still be growing for this long after it starts.
 const growing_frames = 16 / frame_ms
 
-const history_size = burst_frames + max_frames + 1
+const history_size = burst_frames + max_frames + 2
 
 pub type Picks {
   rumble_filter: Filter,
@@ -62,7 +65,12 @@ pub fn Picks.add(edit self, sample: F64) {
 
 // A string's treble comes in one burst per cycle, so a rise has to beat a whole cycle before it.
 // That's `own_cycle` for the note that's sounding, and up to `longest_cycle` for a new one.
-pub fn Picks.end_frame(edit self, own_cycle: FrameCount, longest_cycle: FrameCount) {
+pub fn Picks.end_frame(
+  edit self,
+  own_cycle: FrameCount,
+  longest_cycle: FrameCount,
+  loudness: Loudness,
+) {
   for age in reverse 1..history_size { @energies[age] = @energies[age - 1] }
   @energies[0] = replace(edit @current, 0.0)
   if @deaf_for > 0 {
@@ -71,19 +79,27 @@ pub fn Picks.end_frame(edit self, own_cycle: FrameCount, longest_cycle: FrameCou
   }
 
   if @attack is some(attack) { @attack = @aged(attack, longest_cycle) }
-  if @attack is some(attack) and attack.age <= burst_frames + 1 { return }
 
-  (cycle, ratio) = if @attack is none {
-    (own_cycle, rise_ratio)
-  } else {
-    (longest_cycle, replacing_ratio)
+  // A rise is still going on until its first whole frame is old enough to be compared with.
+  if @attack is some(attack) and attack.age <= burst_frames + 2 { return }
+  if loudness is :silent { return }  // Hiss has rises of its own.
+
+  // A pick stops the string first, which leaves a dip that only a short look back can see.
+  var before = @peak(burst_frames, longest_cycle)
+  if @attack is none {
+    before = min(before, ripple_ratio * @peak(burst_frames, own_cycle))
   }
 
-  before = @peak(burst_frames, cycle)
+  ratio = if @attack is none { rise_ratio } else { replacing_ratio }
   if @peak(0, 1) > ratio * before {
     @attack = Attack { age: 1, has_lasted: false }
     @energy_before_attack = before
   }
+}
+
+// Takes a pick that was found by other means, unless its rise has been seen already.
+pub fn Picks.report(edit self, age: Frames) {
+  if @attack is none { @attack = Attack { age, has_lasted: true } }
 }
 
 // A note has started, so it accounts for any attack.
@@ -95,7 +111,7 @@ pub fn Picks.spend(edit self) {
 fn Picks.aged(self, attack: Attack, cycle: FrameCount) -> Attack? {
   age = attack.age + 1
   if age > max_age { return none }
-  if attack.has_lasted or age <= burst_frames + cycle { return Attack { ..attack, age } }
+  if attack.has_lasted or age <= burst_frames + cycle + 1 { return Attack { ..attack, age } }
   if @peak(0, cycle) > lasting_ratio * @energy_before_attack {
     Attack { age, has_lasted: true }
   } else {
@@ -103,11 +119,15 @@ fn Picks.aged(self, attack: Attack, cycle: FrameCount) -> Attack? {
   }
 }
 
-// The most energy in two neighboring frames, since a burst may fall across a frame's edge.
+// The most energy about any one of some frames. Half of each neighbor's counts too, so that it
+// matters less where a burst falls against the frames' edges.
 fn Picks.peak(self, newest: Int, count: FrameCount) -> F64 {
   require 0 <= newest <= burst_frames
 
   var peak = 0.0
-  for age in newest..newest + count { peak = max(peak, @energies[age] + @energies[age + 1]) }
+  for age in newest..newest + count {
+    peak = max(peak, @energies[age + 1] + 0.5 * (@energies[age] + @energies[age + 2]))
+  }
+
   peak
 }

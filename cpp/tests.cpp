@@ -159,7 +159,7 @@ static void fast_picking_on_one_fret_is_a_note_per_pick() {
   for (int note = 38; note <= 88; note++) {
     for (double touch_ms : {8, 20}) {
       StringModel string(rate, note);
-      for (double force : {0.3, 0.3, 0.3, 0.35, 0.35}) {
+      for (double force : {0.3, 0.3, 0.2, 0.35, 0.25}) {
         string.pick(note, force, touch_ms);
         string.ring(70 + note * 0.1);
       }
@@ -168,6 +168,40 @@ static void fast_picking_on_one_fret_is_a_note_per_pick() {
       CHECK(notes_of(starts) == Notes(5, note), "note %d, touched for %g ms", note, touch_ms);
       for (const Event& start : starts) CHECK(start.cause == follower_Cause_pick, "note %d", note);
     }
+  }
+}
+
+static void random_melodies_are_followed() {
+  for (unsigned seed = 0; seed < 60; seed++) {
+    std::mt19937 random(seed);
+    auto between = [&](double low, double high) { return low + (high - low) * random() / random.max(); };
+    const int sample_rate = seed % 2 ? 44100 : 48000;
+    StringModel string(sample_rate, seed);
+    string.pickup_position = between(0.05, 0.25);
+
+    Notes melody;
+    for (int i = 0; i < 12; i++) {
+      melody.push_back(40 + random() % 45);
+      string.pick_position = between(0.08, 0.3);
+      const double pitch = melody.back() + between(-0.25, 0.25), force = between(0.15, 0.5);
+      string.pick(pitch, force, between(8, 25));
+      string.ring(between(70, 200));
+      if (random() % 4 == 0) string.bend(pitch + 2, between(80, 200));
+      if (random() % 4 == 0) string.mute(between(10, 100));
+    }
+    CHECK(notes_of(follow(string.sound, default_settings(sample_rate))) == melody, "seed %u", seed);
+  }
+}
+
+static void clicks_during_vibrato_start_nothing() {
+  for (int note = 38; note <= 88; note++) {
+    StringModel string(rate, note);
+    string.pick(note);
+    for (int swing = 0; swing < 8; swing++) string.bend(note + (swing % 2 ? 0 : 0.3), 90);
+    for (int click = 1; click <= 4; click++) {
+      for (int i = 0; i < 24; i++) string.sound[click * 6100 + note * 37 + i] += 0.3f;
+    }
+    CHECK(notes_of(follow(string.sound)) == Notes{note}, "note %d", note);
   }
 }
 
@@ -193,6 +227,8 @@ int main() {
   wide_vibrato_is_one_note();
   hammer_ons_and_pull_offs_are_new_notes();
   fast_picking_on_one_fret_is_a_note_per_pick();
+  random_melodies_are_followed();
+  clicks_during_vibrato_start_nothing();
   bad_input_is_refused();
   return failures == 0 ? EXIT_SUCCESS : EXIT_FAILURE;
 }
