@@ -9,3 +9,6 @@ compile() {
 
 compile tests
 dist/tests
+
+compile follow
+python3 -B cpp/test_follow.py dist/follow
