@@ -1,6 +1,6 @@
 // Turns a single guitar line into note starts, bends and endings as it is played.
 
-import ./core/events { Event }
+import ./core/events { Event, continues, is_open, may_follow }
 import ./core/listener { Listener }
 import ./core/settings { BadSetting, Config, Settings, defaults, max_frame_size, min_frame_size }
 import ./core/units { Samples }
@@ -28,11 +28,16 @@ pub type Follower {
   gate_closes_at: Samples = 0,
 }
   claim if @voice.last is some(event) { event.decided_at <= @now }
+  claim @gate_closes_at <= @now + @config.sample_rate * gate_hold_ms / 1000
 
 // Settings for a guitar in standard or drop D tuning, with a gate at -50 dB and bends of a tone.
 export fn default_settings(sample_rate: Int) -> Settings { defaults(sample_rate) }
 
 export fn Follower.new(settings: Settings) -> Follower fails BadSetting {
+  claim if succeeds {
+    result.voice.last is none and result.now == 0 and result.gate_closes_at == 0
+  }
+
   config = settings.checked()
   Follower {
     config,
@@ -50,13 +55,57 @@ export fn max_events(sample_count: Size) -> Size {
 // Listens to the next block of mono samples, which may be of any size. It writes the events at the
 // front of `events`, which needs room for `max_events`, and returns how many there are.
 export fn Follower.push(edit self, samples: [F32], edit events: [Event]) -> Size fails BadBlock {
+  // Every good block is accepted, and a bad one changes nothing.
+  claim fails
+    == (events.size < max_events(samples.size)
+      or samples.any(sample => not sample.abs() <= max_sample))
+  claim if fails { identical(self, old self) }
+  claim if succeeds {
+    @now == old @now + samples.size and result <= max_events(samples.size)
+  }
+
+  // **Whole notes, one at a time.** These events carry on from those of all the earlier calls.
+  claim if succeeds { continues(old @voice.last, events[..result], @voice.last) }
+  claim if succeeds {
+    every event in events[..result] { old @now < event.decided_at <= @now }
+  }
+
+  // **The gate.** Samples below it don't open it, and no note starts once it has closed.
+  claim if samples.all(sample => F64(sample).abs() < @config.gate) {
+    @gate_closes_at == old @gate_closes_at
+  }
+
+  claim if succeeds {
+    every event in events[..result] {
+      if event.kind is :start { event.decided_at < @gate_closes_at }
+    }
+  }
+
+  claim identical(@config, old @config)
+
   if events.size < max_events(samples.size) { fail :no_room(max_events(samples.size)) }
   if samples.find_where(sample => not sample.abs() <= max_sample) is some(at) {
     fail :bad_sample(at)
   }
 
   var count: Size = 0
-  for sample in samples {
+  for at, sample in samples {
+    invariant @now == old @now + at and identical(@config, old @config)
+    invariant count
+      <= max_events_per_decision
+        * ((at + min(@until_frame_ends, min_frame_size) - 1) / min_frame_size)
+    invariant continues(old @voice.last, events[..count], @voice.last)
+    invariant if @voice.last is some(event) { event.decided_at <= @now }
+    invariant @gate_closes_at <= @now + @config.sample_rate * gate_hold_ms / 1000
+    invariant if samples[..at].all(sample => F64(sample).abs() < @config.gate) {
+      @gate_closes_at == old @gate_closes_at
+    }
+
+    invariant every event in events[..count] {
+      old @now < event.decided_at <= @now
+        and if event.kind is :start { event.decided_at < @gate_closes_at } else { true }
+    }
+
     @now += 1
     @listener.add(sample)
     if F64(sample).abs() >= @config.gate {
@@ -80,6 +129,12 @@ export fn Follower.push(edit self, samples: [F32], edit events: [Event]) -> Size
 // Ends the note that's sounding, if there is one, and forgets the sound so far. The follower can
 // then be used again, and its clock and note numbers carry on.
 export fn Follower.flush(edit self) -> Event? {
+  // **Whole notes.** It ends a note exactly when one is sounding, and leaves none.
+  claim (result is not none) == is_open(old @voice.last) and not is_open(@voice.last)
+  claim if result is some(event) { may_follow(old @voice.last, event) and @voice.last == event }
+  claim if result is none { @voice.last == old @voice.last }
+  claim @gate_closes_at == 0 and @now == old @now
+
   @listener = Listener.new(@config)
   @until_frame_ends = @config.frame_size()
   @gate_closes_at = 0
