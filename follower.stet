@@ -1,5 +1,8 @@
 // Turns a single guitar line into note starts, bends and endings as it is played.
 
+// A panic would take the host's audio thread, and the whole program, down with it.
+must only panic explicitly
+
 import ./core/events { Event, continues, is_open, may_follow }
 import ./core/listener { Listener }
 import ./core/settings { BadSetting, Config, Settings, defaults, max_frame_size, min_frame_size }
@@ -25,7 +28,7 @@ pub type Follower {
   now: Samples = 0,
   until_frame_ends: Int where 1 <= it <= max_frame_size,
   // A note can start only before this time.
-  gate_closes_at: Samples = 0,
+  gate_closes_at: Int = 0,
 }
   claim if @voice.last is some(event) { event.decided_at <= @now }
   claim @gate_closes_at <= @now + @config.sample_rate * gate_hold_ms / 1000
@@ -55,6 +58,11 @@ export fn max_events(sample_count: Size) -> Size {
 // Listens to the next block of mono samples, which may be of any size. It writes the events at the
 // front of `events`, which needs room for `max_events`, and returns how many there are.
 export fn Follower.push(edit self, samples: [F32], edit events: [Event]) -> Size fails BadBlock {
+  // It's safe on an audio thread.
+  claim never allocates
+  claim never frees
+  claim terminates
+
   // Every good block is accepted, and a bad one changes nothing.
   claim fails
     == (events.size < max_events(samples.size)
@@ -129,6 +137,10 @@ export fn Follower.push(edit self, samples: [F32], edit events: [Event]) -> Size
 // Ends the note that's sounding, if there is one, and forgets the sound so far. The follower can
 // then be used again, and its clock and note numbers carry on.
 export fn Follower.flush(edit self) -> Event? {
+  claim never allocates
+  claim never frees
+  claim terminates
+
   // **Whole notes.** It ends a note exactly when one is sounding, and leaves none.
   claim (result is not none) == is_open(old @voice.last) and not is_open(@voice.last)
   claim if result is some(event) { may_follow(old @voice.last, event) and @voice.last == event }

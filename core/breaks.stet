@@ -6,7 +6,7 @@
 import ./periods { Periods }
 import ./readings { Reading }
 import ./settings { frame_ms }
-import ./units { Frames, Pitch }
+import ./units { Frames, Pitch, older }
 
 // A note is steady once its readings have been exact, and this close together, for this long.
 const steady_cents = 10
@@ -52,7 +52,7 @@ pub fn Breaks.new() -> Breaks { Breaks {} }
 // Returns how long ago the string was stopped, once it's clear that it has been picked again.
 // `level` is that of the note's latest cycle.
 pub fn Breaks.step(edit self, reading: Reading?, level: F64, periods: Periods) -> Frames? {
-  @age += 1
+  @age = older(@age)
   @trough = min(@trough, level)
   @was_lost = @was_lost or reading is none
   if reading?.is_exact != true { @calm_for = 0 }
@@ -60,7 +60,7 @@ pub fn Breaks.step(edit self, reading: Reading?, level: F64, periods: Periods) -
   if not heard.is_exact { return none }
 
   if (heard.pitch - @latest).abs() > steady_cents { (@latest, @calm_for) = (heard.pitch, 0) }
-  @calm_for += 1
+  @calm_for = older(@calm_for)
   if @calm_for < steady_frames { return none }
 
   age = replace(edit @age, 0)

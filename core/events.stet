@@ -1,5 +1,7 @@
 // What the library tells its caller.
 
+import ./units { Note }
+
 pub type Kind = start | bend | end
 
 // Why an event happened. When one note replaces another, the end and the start share a cause.
@@ -17,9 +19,9 @@ pub data Event {
   kind: Kind,
   cause: Cause,
   // Counts the notes from 1. A note's start, bends and end share it.
-  note_id: Int,
+  note_id: Size,
   // The MIDI note number, which doesn't change as the note bends. The low E string is 40.
-  note: Int,
+  note: Note,
   // How far the pitch is from `note`, in hundredths of a semitone.
   bend_cents: Int,
   // How hard the note began, from 1 at the gate to 127 at full scale.

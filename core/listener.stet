@@ -7,7 +7,7 @@ import ./picks { Picks }
 import ./readings { History, Reading, fresh_reading }
 import ./settings { Config }
 import ./tracker { Frame, Tracker }
-import ./units { Frames }
+import ./units { Frames, older }
 import ./voice { Decision }
 
 pub type Listener {
@@ -65,7 +65,7 @@ fn Listener.describe_frame(edit self, has_peaked: Bool) -> Frame {
   level = @meter.level(cycle)
   loudness = loudness_of(level, @config.gate, has_peaked)
   @picks.end_frame(own_cycle, cycle, loudness)
-  @age = if loudness is :silent { 0 } else { @age + 1 }
+  @age = if loudness is :silent { 0 } else { older(@age) }
   reading = if loudness is :silent { none } else { @read_pitch() }
   if @breaks.step(reading, @meter.level(own_cycle), @periods) is some(age) { @picks.report(age) }
 

@@ -6,7 +6,7 @@
 
 import ./readings { Reading }
 import ./settings { frame_ms }
-import ./units { Frames, Pitch }
+import ./units { Frames, Pitch, older }
 
 // A move is big enough to be a fret if it's this far, since neither end is read exactly.
 pub const fret_cents = 70
@@ -52,13 +52,31 @@ pub type Motion {
   state: State = :steady,
 }
 
-pub fn Motion.new(pitch: Pitch) -> Motion { Motion { trail: [pitch; trail_size] } }
+pub fn Motion.new(pitch: Pitch) -> Motion {
+  claim result.is_steady() and result.pitch() == pitch
+
+  Motion { trail: [pitch; trail_size] }
+}
+
+pub spec fn Motion.is_steady(self) -> Bool { @state is :steady }
+
+// Whether a reading is under 70 cents from every pitch that was followed during its own span, and
+// during the last 16 ms.
+pub spec fn Motion.is_smooth(self, reading: Reading) -> Bool {
+  every age, earlier in @trail {
+    if age < reading.span or age * frame_ms < 16 { (reading.pitch - earlier).abs() < 70 }
+  }
+}
 
 // The latest pitch that was taken as the note's own.
 pub fn Motion.pitch(self) -> Pitch { @trail[0] }
 
 // `rested` is how long the readings have stayed where this one is.
 pub fn Motion.step(edit self, reading: Reading?, rested: Frames) -> Verdict {
+  claim if reading is some(next) and (old self).is_steady() and (old self).is_smooth(next) {
+    result is :bending and @is_steady() and @pitch() == next.pitch
+  }
+
   heard = reading else {
     if edit @state is :in_doubt(doubt) { doubt.unbroken = 0 }
     @extend(@pitch())
@@ -104,7 +122,7 @@ fn Motion.resolve(edit self, doubt: Doubt, pitch: Pitch, smear: Smear, rested: F
   }
 
   // By now a jump would have crossed the rest of the stretch, and rested.
-  unbroken = if (pitch - doubt.latest).abs() < max_glide_step { doubt.unbroken + 1 } else { 0 }
+  unbroken = if (pitch - doubt.latest).abs() < max_glide_step { older(doubt.unbroken) } else { 0 }
   if unbroken >= smear / 2 + needed {
     @state = :gliding
     return :bending

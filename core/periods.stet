@@ -46,6 +46,7 @@ pub type Periods {
   // Takes out the upper harmonics, which a stiff string plays out of tune and thinning would alias.
   treble_filter: Filter,
   stride: Stride,
+  min_stretch: Lag,
   skipped: Int where 0 <= it < 17 = 0,
   // A ring with each sample stored twice, so that the latest `capacity` are always in a row.
   history: [F32; 2 * capacity] = [0.0; 2 * capacity],
@@ -57,11 +58,13 @@ pub type Periods {
 }
 
 pub fn Periods.new(config: Config) -> Periods {
+  stride = config.sample_rate / analysis_rate
   Periods {
     config,
     rumble_filter: high_pass(30.0, config.sample_rate),
     treble_filter: low_pass(1500.0, config.sample_rate),
-    stride: config.sample_rate / analysis_rate,
+    stride,
+    min_stretch: config.sample_rate / stride * min_stretch_ms / 1000,
   }
 }
 
@@ -85,7 +88,7 @@ pub fn Periods.candidates(self) -> [Candidate] { @found[..@found_count] }
 pub fn Periods.scan(edit self, lowest: Int) {
   // A dip needs a lag on each side of it.
   longest = (@config.period_of(lowest) / F64(@stride) + 2.0).to_int_clamped(3, max_lag)
-  measure(@history[@oldest..@oldest + capacity], @min_stretch(), edit @mismatches[..longest + 1])
+  measure(@history[@oldest..@oldest + capacity], @min_stretch, edit @mismatches[..longest + 1])
 
   // Any smooth sound resembles itself at tiny lags, so dips count only once it has stopped doing
   // so.
@@ -107,7 +110,7 @@ pub fn Periods.scan(edit self, lowest: Int) {
 // level has changed. Returns none if the history doesn't go back that far.
 pub fn Periods.likeness(self, pitch: Pitch, cents: Int, gap: Frames) -> F32? {
   period = @config.period_of(pitch) / F64(@stride)
-  stretch = max(try period.ceil().to_int(1, max_lag), @min_stretch())
+  stretch = max(try period.ceil().to_int(1, max_lag), @min_stretch)
   distance = (F64(gap) * F64(@config.frame_size()) / F64(@stride) / period).ceil() * period
   drift = (F64(cents) / 1200.0).exp2()
   nearest = try (distance / drift).floor().to_int(1, capacity - stretch)
@@ -125,8 +128,6 @@ pub fn Periods.likeness(self, pitch: Pitch, cents: Int, gap: Frames) -> F32? {
   best
 }
 
-fn Periods.min_stretch(self) -> Lag { @config.sample_rate * min_stretch_ms / 1000 / @stride }
-
 // Finds the bottom of a dip between whole lags, by the parabola through three of them.
 fn Periods.candidate_at(self, lag: Int) -> Candidate? {
   require 1 <= lag < max_lag
@@ -137,7 +138,7 @@ fn Periods.candidate_at(self, lag: Int) -> Candidate? {
   if not mismatch < max_mismatch { return none }
 
   pitch = try @config.pitch_of((F64(lag) + F64(offset)) * F64(@stride))
-  samples = (lag + max(lag, @min_stretch())) * @stride
+  samples = (lag + max(lag, @min_stretch)) * @stride
   Candidate { pitch, mismatch, span: samples.ceil_div(@config.frame_size()) }
 }
 

@@ -3,7 +3,7 @@
 import ./filters { Filter, high_pass, low_pass }
 import ./meter { FrameCount, Loudness, max_frames }
 import ./settings { Config, frame_ms }
-import ./units { Frames }
+import ./units { Frames, older }
 
 // A rise that hasn't yet become a note.
 pub data Attack {
@@ -109,7 +109,7 @@ pub fn Picks.spend(edit self) {
 }
 
 fn Picks.aged(self, attack: Attack, cycle: FrameCount) -> Attack? {
-  age = attack.age + 1
+  age = older(attack.age)
   if age > max_age { return none }
   if attack.has_lasted or age <= burst_frames + cycle + 1 { return Attack { ..attack, age } }
   if @peak(0, cycle) > lasting_ratio * @energy_before_attack {

@@ -1,7 +1,7 @@
 // Chooses which of the candidate periods is the note that's being played.
 
 import ./periods { Candidate }
-import ./units { Frames, Pitch }
+import ./units { Frames, Pitch, oldest }
 
 pub data Reading {
   pitch: Pitch,
@@ -49,7 +49,7 @@ pub fn History.new() -> History { History {} }
 
 // Reads the pitch while a note is sounding at `held`, and prefers that note's own octave.
 pub fn History.read(edit self, candidates: [Candidate], held: Pitch) -> Reading? {
-  fresh = fresh_reading(candidates, Int.max_value())
+  fresh = fresh_reading(candidates, oldest)
   own = candidates.min_by(candidate => (candidate.pitch - held).abs()) else return fresh
   if (own.pitch - held).abs() > nearby_cents or own.mismatch > held_mismatch { return fresh }
 

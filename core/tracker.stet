@@ -6,7 +6,7 @@ import ./motion { Motion }
 import ./picks { Attack }
 import ./readings { Reading }
 import ./settings { Config, frame_ms }
-import ./units { Frames, Note, Pitch, Strength, nearest_note }
+import ./units { Frames, Note, Pitch, Strength, nearest_note, older, oldest }
 import ./voice { Action, Decision }
 
 // What was heard in one frame.
@@ -35,6 +35,9 @@ pub const range_slack = 70
 // A note that has had no pitch to follow for this long is over.
 const lost_frames = 90 / frame_ms
 
+// In frames. It may be an age and part of a span together.
+type Delay = Int where 0 <= it <= 2 * oldest
+
 // The latest readings, which have all been close to the first of them.
 type Run { first: Pitch, frames: Frames }
 
@@ -59,7 +62,28 @@ pub fn Tracker.floor(self) -> Int {
   min(@config.lowest_pitch(), 100 * held.note - @config.bend_range - 2 * range_slack)
 }
 
+// Whether `note` is sounding, with no fast move of its pitch under way.
+spec fn Tracker.holds_steadily(self, note: Int) -> Bool {
+  @held is some(held) and held.note == note and held.motion.is_steady()
+}
+
 pub fn Tracker.step(edit self, frame: Frame) -> Decision? {
+  // **A smooth bend stays one note.** This leaves the note steady, so it holds frame after frame.
+  claim if (old @held) is some(held) and frame.reading is some(reading) {
+    is_smooth = held.motion.is_steady() and held.motion.is_smooth(reading)
+    is_in_range = (reading.pitch - 100 * held.note).abs() <= @config.bend_range + 50
+    if is_smooth and is_in_range and frame.attack is none and frame.loudness is not :silent {
+      result?.action == :bend(reading.pitch)
+        and @holds_steadily(held.note)
+        and @pitch() == reading.pitch
+    }
+  }
+
+  claim if result is some(decision) and decision.action is :start(pitch, _) {
+    decision.cause is :out_of_range or @holds_steadily(nearest_note(pitch))
+  }
+
+  // **The gate.**
   claim if result is some(decision) and decision.action is :start(_, _) {
     frame.loudness is :above_gate
   }
@@ -76,7 +100,7 @@ pub fn Tracker.step(edit self, frame: Frame) -> Decision? {
 fn extended(run: Run?, reading: Reading?) -> Run? {
   pitch = try reading?.pitch
   if run is some(so_far) and (pitch - so_far.first).abs() <= settled_cents {
-    Run { ..so_far, frames: so_far.frames + 1 }
+    Run { ..so_far, frames: older(so_far.frames) }
   } else {
     Run { first: pitch, frames: 1 }
   }
@@ -101,7 +125,7 @@ fn Tracker.follow(edit self, frame: Frame) -> Decision? {
   // During an attack the readings may be of the next note, so they mustn't bend this one.
   verdict = held.motion.step(if frame.attack is none { frame.reading } else { none }, rested)
   if verdict is :undecided {
-    held.unheard += 1
+    held.unheard = older(held.unheard)
     return if held.unheard >= lost_frames { @end(:lost_pitch, held.unheard) } else { none }
   }
 
@@ -138,17 +162,17 @@ fn Tracker.start(
   frame: Frame,
   reading: Reading,
   cause: Cause,
-  delay: Frames,
+  delay: Delay,
 ) -> Decision {
   @held = Held { note: nearest_note(reading.pitch), motion: Motion.new(reading.pitch) }
   @decision(:start(reading.pitch, frame.strength), cause, delay)
 }
 
-fn Tracker.end(edit self, cause: Cause, delay: Frames) -> Decision {
+fn Tracker.end(edit self, cause: Cause, delay: Delay) -> Decision {
   @held = none
   @decision(:end, cause, delay)
 }
 
-fn Tracker.decision(self, action: Action, cause: Cause, delay: Frames) -> Decision {
+fn Tracker.decision(self, action: Action, cause: Cause, delay: Delay) -> Decision {
   Decision { action, cause, delay: delay * @config.frame_size() }
 }

@@ -7,10 +7,14 @@ pub type Note = Int where 0 <= it <= 127
 pub type Strength = Int where 1 <= it <= 127
 
 // A count of the caller's samples.
-pub type Samples = Int where it >= 0
+pub type Samples = Size
 
-// A count of analysis frames, which are 2 ms each.
-pub type Frames = Int where it >= 0
+// A count of analysis frames, which are 2 ms each. No decision looks back nearly as far as a
+// minute, so an age stops there.
+pub const oldest = 30_000
+pub type Frames = Int where 0 <= it <= oldest
+
+pub fn older(age: Frames) -> Frames { min(age + 1, oldest) }
 
 pub fn nearest_note(pitch: Pitch) -> Note {
   claim -50 <= pitch - 100 * result < 50

@@ -70,11 +70,14 @@ pub fn Voice.end(edit self, cause: Cause, now: Samples, delay: Samples) -> Event
 }
 
 fn Voice.start(edit self, pitch: Pitch, strength: Strength, why: Decision, now: Samples) -> Event {
+  var note_id: Size = @last?.note_id else 0
+  note_id += 1
+
   note = nearest_note(pitch)
   event = Event {
     kind: :start,
     cause: why.cause,
-    note_id: (@last?.note_id else 0) + 1,
+    note_id,
     note,
     bend_cents: pitch - 100 * note,
     strength,
