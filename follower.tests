@@ -79,8 +79,8 @@ test "a note just under the gate doesn't start, and one just over it does" {
   settings = Settings { ..usual, gate_db: -40.0 }
   note = each(45.0, 81.0)
   sine = tone(100, _ => note, (_, harmonic) => if harmonic == 1 { 0.01414 } else { 0.0 })
-  expect notes_in(scaled(sine, 0.9), settings).is_empty()
-  expect notes_in(scaled(sine, 1.1), settings).size == 1
+  expect notes_in(scaled(sine, 0.99), settings).is_empty()
+  expect notes_in(scaled(sine, 1.2), settings).size == 1
 }
 
 test "a note that wavers about the gate starts once" {

@@ -62,14 +62,13 @@ fn Listener.describe_frame(edit self, has_peaked: Bool) -> Frame {
   cycle = max(own_cycle, frames_per_cycle(@config, @config.lowest_pitch()))
   @meter.end_frame()
 
-  level = @meter.level(cycle)
-  loudness = loudness_of(level, @config.gate, has_peaked)
+  loudness = loudness_of(@meter.cautious_level(cycle), @config.gate, has_peaked)
   @picks.end_frame(own_cycle, cycle, loudness)
   @age = if loudness is :silent { 0 } else { older(@age) }
   reading = if loudness is :silent { none } else { @read_pitch() }
   if @breaks.step(reading, @meter.level(own_cycle), @periods) is some(age) { @picks.report(age) }
 
-  strength = strength_of(level, @config.gate)
+  strength = strength_of(@meter.level(cycle), @config.gate)
   Frame { loudness, strength, cycle, reading, age: @note_age(), attack: @picks.attack }
 }
 

@@ -50,6 +50,12 @@ pub fn Meter.level(self, count: FrameCount) -> F64 {
   max(squares / size - mean * mean, 0.0).sqrt()
 }
 
+// A level for the gate to go by. A ripple's lowest point may fall between two frames, so this errs
+// low by one frame's share of the energy.
+pub fn Meter.cautious_level(self, count: FrameCount) -> F64 {
+  @level(count) * (F64(count) / F64(count + 1)).sqrt()
+}
+
 // How many frames it takes to hold a whole cycle of a pitch.
 pub fn frames_per_cycle(config: Config, pitch: Int) -> FrameCount {
   (config.period_of(pitch) / F64(config.frame_size())).ceil().to_int_clamped(1, max_frames)

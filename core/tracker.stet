@@ -49,7 +49,12 @@ type Held {
   unheard: Frames = 0,
 }
 
-pub type Tracker { config: Config, run: Run? = none, held: Held? = none }
+pub type Tracker {
+  config: Config,
+  run: Run? = none,
+  held: Held? = none,
+  above_gate_for: Frames = 0,
+}
 
 pub fn Tracker.new(config: Config) -> Tracker { Tracker { config } }
 
@@ -89,6 +94,7 @@ pub fn Tracker.step(edit self, frame: Frame) -> Decision? {
   }
 
   @run = extended(@run, frame.reading)
+  @above_gate_for = if frame.loudness is :above_gate { older(@above_gate_for) } else { 0 }
   if @held is not none and frame.loudness is :silent { return @end(:silence, frame.cycle) }
   if @held is none or frame.attack?.has_lasted == true {
     if @begin(frame) is some(start) { return start }
@@ -154,7 +160,9 @@ fn Tracker.follow(edit self, frame: Frame) -> Decision? {
 }
 
 fn Tracker.may_start(self, frame: Frame, reading: Reading) -> Bool {
-  frame.loudness is :above_gate and @config.lowest_pitch() <= reading.pitch <= highest_pitch
+  // A spiky wave's level ripples, so it has to stay above the gate for a whole cycle.
+  is_loud = frame.loudness is :above_gate and @above_gate_for >= reading.span / 2
+  is_loud and @config.lowest_pitch() <= reading.pitch <= highest_pitch
 }
 
 fn Tracker.start(

@@ -205,6 +205,78 @@ static void clicks_during_vibrato_start_nothing() {
   }
 }
 
+static void a_slide_ends_on_its_last_fret() {
+  for (int note = 45; note <= 80; note++) {
+    for (int step : {-1, 1}) {
+      for (double ms_per_fret : {10, 25, 60}) {
+        StringModel string(rate, note);
+        string.pick(note);
+        string.ring(100);
+        for (int fret = 1; fret <= 5; fret++) {
+          string.bend(note + step * fret, 2);
+          string.ring(ms_per_fret);
+        }
+        string.ring(100);
+
+        const Events events = follow(string.sound);
+        const Event& last = events.back();
+        CHECK(std::abs(100 * (last.note - note - 5 * step) + last.bend_cents) <= 5, "note %d by %d", note, step);
+        if (ms_per_fret == 60) CHECK(notes_of(events).size() == 6, "note %d by %d", note, step);
+      }
+    }
+  }
+}
+
+// A string's sound is spiky, so its peaks are far above its level, and a short look at it misleads.
+static void a_steady_buzz_just_under_the_gate_starts_nothing() {
+  for (double note = 38; note <= 70; note += 0.37) {
+    const double gate = std::pow(10, -50.0 / 20), hz = 440 * std::exp2((note - 69) / 12);
+    std::vector<float> sound(rate / 4);
+    for (size_t i = 0; i < sound.size(); i++) {
+      for (int harmonic = 1; harmonic <= 18; harmonic++) {
+        sound[i] += 0.97 * gate / 3 * std::cos(2 * std::numbers::pi * hz * harmonic * i / rate);
+      }
+    }
+    CHECK(follow(sound).empty(), "note %g", note);
+
+    for (float& sample : sound) sample *= 1.5f;
+    CHECK(starts_of(follow(sound)).size() == 1, "note %g", note);
+  }
+}
+
+static void wild_sound_makes_whole_notes_in_blocks_of_any_size() {
+  for (unsigned seed = 0; seed < 96; seed++) {
+    std::mt19937 random(seed);
+    auto either = [&](auto a, auto b) { return random() % 2 ? a : b; };
+    const Settings settings = {
+        .sample_rate = either(either(22050, 44099), either(48000, 384000)),
+        .gate_db = either(either(-120.0, 0.0), -50.0),
+        .bend_range_cents = either(0, 1200),
+        .lowest_note = either(30, 64),
+        .tuning_hz = either(400.0, 480.0),
+    };
+
+    std::vector<float> sound;
+    for (int burst = 0; burst < 12; burst++) {
+      const float amplitude = either(either(0.0f, 1e-40f), either(0.2f, follower_max_sample));
+      const double glide = std::exp2((int(random() % 41) - 20.0) / settings.sample_rate);
+      double cycles = 0, hz = 15 * std::exp2(random() % 1000 / 100.0);
+      const bool is_noise = random() % 5 == 0;
+      for (long left = random() % (settings.sample_rate / 8); left > 0; left--) {
+        cycles += (hz *= glide) / settings.sample_rate;
+        sound.push_back((is_noise ? random() % 2 : long(2 * cycles) % 2) ? amplitude : -amplitude);
+      }
+    }
+
+    auto same = [](const Event& a, const Event& b) {
+      return a.kind == b.kind && a.cause == b.cause && a.note == b.note && a.bend_cents == b.bend_cents &&
+             a.strength == b.strength && a.decided_at == b.decided_at && a.delay == b.delay;
+    };
+    const Events whole = follow(sound, settings, sound.size());
+    CHECK(std::ranges::equal(whole, follow(sound, settings, either(1, 777)), same), "seed %u", seed);
+  }
+}
+
 static void bad_input_is_refused() {
   std::string message;
   try {
@@ -229,6 +301,9 @@ int main() {
   fast_picking_on_one_fret_is_a_note_per_pick();
   random_melodies_are_followed();
   clicks_during_vibrato_start_nothing();
+  a_slide_ends_on_its_last_fret();
+  a_steady_buzz_just_under_the_gate_starts_nothing();
+  wild_sound_makes_whole_notes_in_blocks_of_any_size();
   bad_input_is_refused();
   return failures == 0 ? EXIT_SUCCESS : EXIT_FAILURE;
 }
