@@ -55,6 +55,14 @@ export fn max_events(sample_count: Size) -> Size {
   max_events_per_decision * sample_count.ceil_div(min_frame_size)
 }
 
+// Whether one of `samples`, which were pushed from the time `start` on, reached the gate no more
+// than 25 ms before `time`.
+spec fn is_held_open(config: Config, samples: [F32], start: Int, time: Int) -> Bool {
+  any at, sample in samples {
+    F64(sample).abs() >= config.gate and (time - (start + at + 1)) * 1000 <= 25 * config.sample_rate
+  }
+}
+
 // Listens to the next block of mono samples, which may be of any size. It writes the events at the
 // front of `events`, which needs room for `max_events`, and returns how many there are.
 export fn Follower.push(edit self, samples: [F32], edit events: [Event]) -> Size fails BadBlock {
@@ -78,14 +86,15 @@ export fn Follower.push(edit self, samples: [F32], edit events: [Event]) -> Size
     every event in events[..result] { old @now < event.decided_at <= @now }
   }
 
-  // **The gate.** Samples below it don't open it, and no note starts once it has closed.
-  claim if samples.all(sample => F64(sample).abs() < @config.gate) {
-    @gate_closes_at == old @gate_closes_at
-  }
-
+  // **The gate.** Only a sample that reaches it holds it open, and a note starts only while it is.
+  spec start = old @now
+  claim @gate_closes_at == old @gate_closes_at
+    or is_held_open(@config, samples, start, @gate_closes_at)
   claim if succeeds {
     every event in events[..result] {
-      if event.kind is :start { event.decided_at < @gate_closes_at }
+      if event.kind is :start and event.decided_at >= old @gate_closes_at {
+        is_held_open(@config, samples[..event.decided_at - start], start, event.decided_at)
+      }
     }
   }
 
@@ -105,13 +114,13 @@ export fn Follower.push(edit self, samples: [F32], edit events: [Event]) -> Size
     invariant continues(old @voice.last, events[..count], @voice.last)
     invariant if @voice.last is some(event) { event.decided_at <= @now }
     invariant @gate_closes_at <= @now + @config.sample_rate * gate_hold_ms / 1000
-    invariant if samples[..at].all(sample => F64(sample).abs() < @config.gate) {
-      @gate_closes_at == old @gate_closes_at
-    }
-
+    invariant @gate_closes_at == old @gate_closes_at
+      or is_held_open(@config, samples[..at], start, @gate_closes_at)
+    invariant every event in events[..count] { old @now < event.decided_at <= @now }
     invariant every event in events[..count] {
-      old @now < event.decided_at <= @now
-        and if event.kind is :start { event.decided_at < @gate_closes_at } else { true }
+      if event.kind is :start and event.decided_at >= old @gate_closes_at {
+        is_held_open(@config, samples[..event.decided_at - start], start, event.decided_at)
+      }
     }
 
     @now += 1

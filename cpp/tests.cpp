@@ -120,6 +120,25 @@ static void a_bend_and_release_is_one_note() {
   }
 }
 
+static void an_octave_of_whammy_is_one_note_if_the_range_allows() {
+  Settings settings = default_settings(rate);
+  settings.bend_range_cents = 1200;
+  settings.gate_db = -70;  // The highest notes fade below the usual gate before they arrive.
+  for (int note = 38; note <= 88; note++) {
+    for (int semitones : {-12, 12}) {
+      StringModel string(rate, note);
+      string.pick(note, 0.5);
+      string.ring(60);
+      string.bend(note + semitones, 6 * 80);
+      string.ring(70);
+
+      const Events events = follow(string.sound, settings);
+      CHECK(notes_of(events) == Notes{note}, "note %d by %d", note, semitones);
+      CHECK(std::abs(events.back().bend_cents - 100 * semitones) <= 5, "note %d by %d", note, semitones);
+    }
+  }
+}
+
 static void wide_vibrato_is_one_note() {
   for (int note = 38; note <= 88; note++) {
     StringModel string(rate, note);
@@ -296,6 +315,7 @@ int main() {
   every_fret_is_one_prompt_note();
   a_note_left_to_die_away_is_one_note();
   a_bend_and_release_is_one_note();
+  an_octave_of_whammy_is_one_note_if_the_range_allows();
   wide_vibrato_is_one_note();
   hammer_ons_and_pull_offs_are_new_notes();
   fast_picking_on_one_fret_is_a_note_per_pick();
