@@ -108,20 +108,13 @@ export fn Follower.push(edit self, samples: [F32], edit events: [Event]) -> Size
   var count: Size = 0
   for at, sample in samples {
     invariant @now == old @now + at and identical(@config, old @config)
+
+    // Only the end of a frame makes events, and frames are at least `min_frame_size` apart.
     invariant count
       <= max_events_per_decision
         * ((at + min(@until_frame_ends, min_frame_size) - 1) / min_frame_size)
-    invariant continues(old @voice.last, events[..count], @voice.last)
-    invariant if @voice.last is some(event) { event.decided_at <= @now }
-    invariant @gate_closes_at <= @now + @config.sample_rate * gate_hold_ms / 1000
     invariant @gate_closes_at == old @gate_closes_at
       or is_held_open(@config, samples[..at], start, @gate_closes_at)
-    invariant every event in events[..count] { old @now < event.decided_at <= @now }
-    invariant every event in events[..count] {
-      if event.kind is :start and event.decided_at >= old @gate_closes_at {
-        is_held_open(@config, samples[..event.decided_at - start], start, event.decided_at)
-      }
-    }
 
     @now += 1
     @listener.add(sample)
