@@ -1,34 +1,56 @@
 // Moves from one string to another while the first still rings, and plays that into the built library.
+#include <array>
 #include <complex>
 #include <cstdlib>
-#include <numbers>
 
 #include "checks.hpp"
+#include "string_model.hpp"
 
 // A string that has six harmonics. It fades by a factor of e each second, and once it's muted, also
 // each 10 ms. Times are in milliseconds.
 struct Pluck {
-  double note, picked_at, muted_at = INFINITY;
+  double note, picked_at, muted_at = INFINITY, gain = 1;
+  std::array<double, 6> amplitudes = {0.2, 0.2 / 2, 0.2 / 3, 0.2 / 4, 0.2 / 5, 0.2 / 6};
 };
 
-static std::vector<float> sound_of(const std::vector<Pluck>& plucks, double length) {
-  std::vector<float> sound(std::lround(length * rate / 1000));
+static std::vector<float> sound_of(const std::vector<Pluck>& plucks, double length, int sample_rate = rate) {
+  std::vector<float> sound(std::lround(length * sample_rate / 1000));
   for (const Pluck& pluck : plucks) {
     const double hz = 440 * std::exp2((pluck.note - 69) / 12);
-    for (size_t i = std::lround(pluck.picked_at * rate / 1000); i < sound.size(); i++) {
-      const double age = (ms(i) - pluck.picked_at) / 1000;
+    for (size_t i = std::lround(pluck.picked_at * sample_rate / 1000); i < sound.size(); i++) {
+      const double now = ms(i, sample_rate), age = (now - pluck.picked_at) / 1000;
       const auto turn = std::polar(1.0, 2 * std::numbers::pi * hz * age);
-      std::complex<double> wave = std::exp(-age - std::max(ms(i) - pluck.muted_at, 0.0) / 10);
-      for (int harmonic = 1; harmonic <= 6; harmonic++) sound[i] += 0.2 / harmonic * (wave *= turn).imag();
+      std::complex<double> wave = pluck.gain * std::exp(-age - std::max(now - pluck.muted_at, 0.0) / 10);
+      for (double amplitude : pluck.amplitudes) sound[i] += amplitude * (wave *= turn).imag();
     }
   }
   return sound;
 }
 
+// The same plucks on modeled strings, which have a pick's noise and many more harmonics.
+static std::vector<float> modeled_sound_of(const std::vector<Pluck>& plucks, double length) {
+  std::vector<float> sound(std::lround(length * rate / 1000));
+  for (const Pluck& pluck : plucks) {
+    StringModel string(rate, pluck.note);
+    string.ring(pluck.picked_at);
+    string.pick(pluck.note, 0.3 * pluck.gain, 0);
+    string.ring(std::min(pluck.muted_at, length) - pluck.picked_at);
+    string.mute(length - ms(string.sound.size()) + 1);
+    for (size_t i = 0; i < sound.size(); i++) sound[i] += string.sound[i];
+  }
+  return sound;
+}
+
+struct Dice {
+  std::mt19937 random;
+  double between(double low, double high) { return low + (high - low) * random() / random.max(); }
+  long from(long low, long high) { return low + random() % (high - low + 1); }
+};
+
 // Whether `note` has started by `time`, and sounds until the flush.
-static bool sounds_from(double time, long note, const Events& events) {
+static bool sounds_from(double time, long note, const Events& events, int sample_rate = rate) {
   const Events starts = starts_of(events);
-  return !starts.empty() && starts.back().note == note && ms(starts.back().decided_at) <= time &&
+  return !starts.empty() && starts.back().note == note && ms(starts.back().decided_at, sample_rate) <= time &&
          events.back().cause == follower_Cause_flush;
 }
 
@@ -49,7 +71,159 @@ static void a_string_that_is_muted_late_adds_no_note() {
   CHECK(sounds_from(360, 69, follow(sound_of({{57, 0, 280}, {69, 250}}, 700))), "an octave");
 }
 
+// Whether two notes are in unison, or the higher is one of the lower's harmonics.
+static bool are_harmonic(long a, long b) {
+  const double ratio = std::exp2(std::abs(a - b) / 12.0);
+  return std::abs(1200 * std::log2(ratio / std::round(ratio))) < 20;
+}
+
+// What any change of string has to give, whichever of the two is muted.
+static bool is_followed(const Pluck& first, const Pluck& second, const Events& events, int sample_rate = rate) {
+  const long from = std::lround(first.note), to = std::lround(second.note);
+  const bool is_brief = first.muted_at <= second.picked_at + 100;
+  if (is_brief && !are_harmonic(from, to) && notes_of(events) != Notes{from, to}) return false;
+
+  const Pluck& left = first.muted_at < second.muted_at ? second : first;
+  return sounds_from(std::min(first.muted_at, second.muted_at) + 80, std::lround(left.note), events, sample_rate) &&
+         std::abs(100 * (events.back().note - left.note) + events.back().bend_cents) <= 5;
+}
+
+static void any_note_can_follow_any_other() {
+  Dice dice;
+  for (double from = 40; from <= 88; from++) {
+    for (double to = 40; to <= 88; to++) {
+      const Pluck first{from, 0, 100 + dice.between(0, 100)}, second{to, 100};
+      const Events events = follow(sound_of({first, second}, first.muted_at + 110));
+      CHECK(is_followed(first, second, events), "%g to %g, muted at %g", from, to, first.muted_at);
+    }
+  }
+}
+
+// Low neighbors are the hardest to tell apart, and how they add up depends on just when the pick comes.
+static void neighbors_on_the_low_strings_do_not_blend() {
+  for (unsigned seed = 0; seed < 400; seed++) {
+    Dice dice{std::mt19937(seed)};
+    double from = dice.from(40, 48), to = from + dice.from(1, 3);
+    if (seed % 2) std::swap(from, to);
+    const double picked_at = dice.between(100, 200);
+    const Pluck first{from, 0, picked_at + dice.between(0, 100)}, second{to, picked_at};
+    CHECK(is_followed(first, second, follow(sound_of({first, second}, first.muted_at + 110))), "seed %u", seed);
+  }
+}
+
+// Two strings within an octave and a half, at different levels and a little out of tune.
+static std::pair<Pluck, Pluck> draw_change(Dice& dice, double overlap, long highest = 88) {
+  const long from = dice.from(40, highest), reach = dice.from(0, 1) ? 3 : 19;
+  const long to = dice.from(std::max(from - reach, 40l), std::min(from + reach, highest));
+  const double picked_at = dice.between(80, 200);
+  return {{from + dice.between(-0.1, 0.1), 0, picked_at + overlap},
+          {to + dice.between(-0.1, 0.1), picked_at, INFINITY, std::exp2(dice.between(-1, 1))}};
+}
+
+static void levels_tuning_and_settings_make_no_difference() {
+  for (unsigned seed = 0; seed < 500; seed++) {
+    Dice dice{std::mt19937(seed)};
+    const auto [first, second] = draw_change(dice, dice.between(0, 100));
+    const int sample_rate = std::array{22050, 44100, 48000, 96000}[seed % 4];
+    Settings settings = default_settings(sample_rate);
+    settings.bend_range_cents = std::array{0, 200, 1200}[seed % 3];
+    if (seed % 5 == 0) settings.lowest_note = std::lround(std::min({first.note, second.note, 64.0}));
+
+    const Events events = follow(sound_of({first, second}, first.muted_at + 110, sample_rate), settings);
+    CHECK(is_followed(first, second, events, sample_rate), "seed %u", seed);
+  }
+}
+
+static void modeled_strings_are_followed_too() {
+  for (unsigned seed = 0; seed < 300; seed++) {
+    Dice dice{std::mt19937(seed)};
+
+    // The model's highest notes soon fade to the gate.
+    const auto [first, second] = draw_change(dice, dice.between(0, 100), 80);
+    const Events events = follow(modeled_sound_of({first, second}, first.muted_at + 110));
+    CHECK(is_followed(first, second, events), "seed %u", seed);
+  }
+}
+
+static void after_a_long_overlap_the_string_that_is_left_sounds() {
+  for (unsigned seed = 0; seed < 300; seed++) {
+    Dice dice{std::mt19937(seed)};
+    auto [first, second] = draw_change(dice, dice.between(100, 500));
+    const double length = first.muted_at + 110;
+    if (seed % 2) std::swap(first.muted_at, second.muted_at);
+    CHECK(is_followed(first, second, follow(sound_of({first, second}, length))), "seed %u", seed);
+  }
+}
+
+static void a_run_across_the_strings_is_its_own_notes() {
+  for (unsigned seed = 0; seed < 60; seed++) {
+    Dice dice{std::mt19937(seed)};
+    const double apart = dice.between(140, 200), overlap = dice.between(0, 100);
+    Notes run{dice.from(40, 88)};
+    while (run.size() < 8) {
+      const long next = run.back() + dice.from(-7, 7);
+      if (next != run.back() && 40 <= next && next <= 88) run.push_back(next);
+    }
+
+    std::vector<Pluck> plucks;
+    for (size_t i = 0; i < run.size(); i++) plucks.push_back({double(run[i]), i * apart, (i + 1) * apart + overlap});
+    CHECK(notes_of(follow(sound_of(plucks, run.size() * apart + 200))) == run, "seed %u", seed);
+  }
+}
+
+// Such a note is much like two strings at its second and third harmonics.
+static void a_weak_fundamental_is_found_after_any_of_its_harmonics() {
+  for (double note = 40; note <= 52; note++) {
+    for (double above : {5, 7, 12, 19, 24, 28}) {
+      for (double overlap : {-50, 30, 100}) {
+        const Pluck first{note + above, 0, 150 + overlap};
+        const Pluck second{note, 150, INFINITY, 1, {0.03, 0.2, 0.03, 0.08, 0, 0.02}};
+        const Events events = follow(sound_of({first, second}, 360));
+        CHECK(is_followed(first, second, events), "%g to %g, overlapping by %g", first.note, note, overlap);
+      }
+    }
+  }
+}
+
+// The times are those that a follower takes when it doesn't listen for a second string at all.
+static void a_clean_change_waits_for_nothing() {
+  struct Change {
+    double from, to, gap, took;
+  };
+  const Change changes[] = {
+      {64, 59, 0, 32}, {64, 59, 20, 28}, {59, 64, 0, 28}, {59, 64, 20, 26}, {55, 53, 0, 36}, {55, 53, 20, 26},
+      {40, 41, 0, 30}, {40, 41, 20, 30}, {42, 40, 0, 32}, {42, 40, 20, 30}, {45, 40, 0, 50}, {45, 40, 20, 32},
+      {40, 45, 0, 32}, {40, 45, 20, 28}, {53, 45, 0, 42}, {53, 45, 20, 28}, {64, 40, 0, 68}, {64, 40, 20, 44},
+      {57, 69, 0, 28}, {57, 69, 20, 26}, {74, 70, 0, 26}, {74, 70, 20, 28}, {86, 88, 0, 30}, {86, 88, 20, 26},
+  };
+  for (auto [from, to, gap, took] : changes) {
+    const Events events = follow(sound_of({{from, 0, 250 - gap}, {to, 250}}, 350));
+    CHECK(sounds_from(250 + took, to, events), "%g to %g after %g ms", from, to, gap);
+  }
+}
+
+static void hum_under_the_gate_is_not_a_string() {
+  for (double note = 40; note <= 88; note++) {
+    for (double muted_at : {150.0, double(INFINITY)}) {
+      std::vector<float> sound = sound_of({{note, 0, muted_at}}, 500);
+      for (size_t i = 0; i < sound.size(); i++) {
+        sound[i] = sound[i] * std::exp(-ms(i) / 100) + 0.0015 * std::sin(2 * std::numbers::pi * 120 * i / rate);
+      }
+      CHECK(notes_of(follow(sound)) == Notes{long(note)}, "note %g, muted at %g", note, muted_at);
+    }
+  }
+}
+
 int main() {
   a_string_that_is_muted_late_adds_no_note();
+  any_note_can_follow_any_other();
+  neighbors_on_the_low_strings_do_not_blend();
+  levels_tuning_and_settings_make_no_difference();
+  modeled_strings_are_followed_too();
+  after_a_long_overlap_the_string_that_is_left_sounds();
+  a_run_across_the_strings_is_its_own_notes();
+  a_weak_fundamental_is_found_after_any_of_its_harmonics();
+  a_clean_change_waits_for_nothing();
+  hum_under_the_gate_is_not_a_string();
   return failures == 0 ? EXIT_SUCCESS : EXIT_FAILURE;
 }
