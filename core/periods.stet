@@ -29,10 +29,10 @@ const analysis_rate = 22_050
 
 // The longest lag holds a cycle of 19 Hz at 44 kHz, which is the lowest pitch that any settings
 // let a note bend to.
-const max_lag = 2400
-const capacity = 2 * max_lag
+pub const max_lag = 2400
+pub const capacity = 2 * max_lag
 
-type Lag = Int where 1 <= it <= max_lag
+pub type Lag = Int where 1 <= it <= max_lag
 type Stride = Int where 1 <= it <= 17
 type Slot = Int where 0 <= it < capacity
 
@@ -46,7 +46,7 @@ pub type Periods {
   // Takes out the upper harmonics, which a stiff string plays out of tune and thinning would alias.
   treble_filter: Filter,
   stride: Stride,
-  min_stretch: Lag,
+  pub readonly min_stretch: Lag,
   skipped: Int where 0 <= it < 17 = 0,
   // A ring with each sample stored twice, so that the latest `capacity` are always in a row.
   history: [F32; 2 * capacity] = [0.0; 2 * capacity],
@@ -81,13 +81,24 @@ pub fn Periods.add(edit self, sample: F64) {
   @oldest = if @oldest + 1 < capacity { @oldest + 1 } else { 0 }
 }
 
+// The latest sound, filtered and thinned. Lags and stretches are counts of its samples.
+pub fn Periods.sound(self) -> [F32] {
+  claim result.size == capacity
+
+  @history[@oldest..@oldest + capacity]
+}
+
+pub fn Periods.lag_of(self, pitch: Int) -> F64 { @config.period_of(pitch) / F64(@stride) }
+pub fn Periods.pitch_at(self, lag: F64) -> Pitch? { @config.pitch_of(lag * F64(@stride)) }
+pub fn Periods.lag_per_frame(self) -> F64 { F64(@config.frame_size()) / F64(@stride) }
+
 // The candidates from the latest scan, from the highest pitch down.
 pub fn Periods.candidates(self) -> [Candidate] { @found[..@found_count] }
 
 // Looks for candidates as low as `lowest`.
 pub fn Periods.scan(edit self, lowest: Int) {
   // A dip needs a lag on each side of it.
-  longest = (@config.period_of(lowest) / F64(@stride) + 2.0).to_int_clamped(3, max_lag)
+  longest = (@lag_of(lowest) + 2.0).to_int_clamped(3, max_lag)
   measure(@history[@oldest..@oldest + capacity], @min_stretch, edit @mismatches[..longest + 1])
 
   // Any smooth sound resembles itself at tiny lags, so dips count only once it has stopped doing
@@ -109,14 +120,14 @@ pub fn Periods.scan(edit self, lowest: Int) {
 // `gap`, before it. It's 1 if the wave has carried on at `pitch`, give or take `cents`, however its
 // level has changed. Returns none if the history doesn't go back that far.
 pub fn Periods.likeness(self, pitch: Pitch, cents: Int, gap: Frames) -> F32? {
-  period = @config.period_of(pitch) / F64(@stride)
+  period = @lag_of(pitch)
   stretch = max(try period.ceil().to_int(1, max_lag), @min_stretch)
   distance = (F64(gap) * F64(@config.frame_size()) / F64(@stride) / period).ceil() * period
   drift = (F64(cents) / 1200.0).exp2()
   nearest = try (distance / drift).floor().to_int(1, capacity - stretch)
   farthest = try (distance * drift).ceil().to_int(1, capacity - stretch)
 
-  sound = @history[@oldest..@oldest + capacity]
+  sound = @sound()
   newer = sound[capacity - stretch..]
   var best: F32 = -1.0
   for lag in nearest..=farthest {
@@ -137,7 +148,7 @@ fn Periods.candidate_at(self, lag: Int) -> Candidate? {
   mismatch = max(here - 0.25 * (before - after) * offset, 0.0)
   if not mismatch < max_mismatch { return none }
 
-  pitch = try @config.pitch_of((F64(lag) + F64(offset)) * F64(@stride))
+  pitch = try @pitch_at(F64(lag) + F64(offset))
   samples = (lag + max(lag, @min_stretch)) * @stride
   Candidate { pitch, mismatch, span: samples.ceil_div(@config.frame_size()) }
 }

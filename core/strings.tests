@@ -39,3 +39,19 @@ pub fn fading(time: F64, harmonic: Int) -> F64 {
 }
 
 pub fn picked(note: F64, ms: Int) -> List<F32> { tone(ms, _ => note, fading) }
+
+// A picked string that also fades by a factor of e each 10 ms, from `muted_at` on.
+pub fn muted(note: F64, ms: Int, muted_at: F64) -> List<F32> {
+  tone(
+    ms,
+    _ => note,
+    (time, harmonic) => fading(time, harmonic) * (-max(time - muted_at, 0.0) / 10.0).exp(),
+  )
+}
+
+// Adds `second` to the end of `first`, so that they finish together.
+pub fn mixed(first: [F32], second: [F32]) -> List<F32> {
+  var sound = copy first
+  for at, sample in second { sound[first.size - second.size + at] += sample }
+  sound
+}
