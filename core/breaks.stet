@@ -55,9 +55,9 @@ pub fn Breaks.step(edit self, reading: Reading?, level: F64, periods: Periods) -
   @age = older(@age)
   @trough = min(@trough, level)
   @was_lost = @was_lost or reading is none
-  if reading?.is_exact != true { @calm_for = 0 }
+  if reading?.is_exact() != true { @calm_for = 0 }
   heard = try reading
-  if not heard.is_exact { return none }
+  if not heard.is_exact() { return none }
 
   if (heard.pitch - @latest).abs() > steady_cents { (@latest, @calm_for) = (heard.pitch, 0) }
   @calm_for = older(@calm_for)

@@ -97,10 +97,30 @@ pub fn Periods.candidates(self) -> [Candidate] { @found[..@found_count] }
 
 // Looks for candidates as low as `lowest`.
 pub fn Periods.scan(edit self, lowest: Int) {
-  // A dip needs a lag on each side of it.
-  longest = (@lag_of(lowest) + 2.0).to_int_clamped(3, max_lag)
+  longest = @longest_lag(lowest)
   measure(@history[@oldest..@oldest + capacity], @min_stretch, edit @mismatches[..longest + 1])
+  @find_dips(longest)
+}
 
+// Looks for them in a sound that was made from this one. Only its latest `reach` is looked at.
+pub fn Periods.scan_other(edit self, sound: [F32; capacity], lowest: Int) {
+  longest = @longest_lag(lowest)
+  measure(sound, @min_stretch, edit @mismatches[..longest + 1])
+  @find_dips(longest)
+}
+
+pub fn Periods.reach(self, lowest: Int) -> Size {
+  claim result <= capacity
+
+  2 * max(@longest_lag(lowest), @min_stretch)
+}
+
+// A dip needs a lag on each side of it.
+fn Periods.longest_lag(self, lowest: Int) -> Lag {
+  (@lag_of(lowest) + 2.0).to_int_clamped(3, max_lag)
+}
+
+fn Periods.find_dips(edit self, longest: Lag) {
   // Any smooth sound resembles itself at tiny lags, so dips count only once it has stopped doing
   // so.
   var has_risen = false

@@ -7,12 +7,14 @@ pub data Reading {
   pitch: Pitch,
   // How much of the latest sound it was measured on. A step in pitch is smeared over as long.
   span: Frames,
-  // The sound repeats so exactly that it's very unlikely to be a harmonic of a lower note.
-  is_exact: Bool,
+  mismatch: F32,
 }
 
-const exact_mismatch: F32 = 0.02
-const clear_mismatch: F32 = 0.15
+pub const exact_mismatch: F32 = 0.02
+pub const clear_mismatch: F32 = 0.15
+
+// Whether the sound repeats so exactly that this is very unlikely to be a harmonic of a lower note.
+pub fn Reading.is_exact(self) -> Bool { @mismatch <= exact_mismatch }
 
 // Returns the highest pitch that fits about as well as any, since every multiple of a note's period
 // fits too. Only the latest `age` frames belong to the note.
@@ -61,7 +63,7 @@ pub fn History.read(edit self, candidates: [Candidate], held: Pitch) -> Reading?
   mean = @mean else fit
   has_leaped =
     mean.overtone - fit.overtone >= sudden_overtone or fit.own - mean.own >= sudden_misfit
-  if has_leaped and fresh is some(other) and other.is_exact and other.pitch != own.pitch {
+  if has_leaped and fresh is some(other) and other.is_exact() and other.pitch != own.pitch {
     return fresh
   }
 
@@ -85,9 +87,5 @@ fn best_mismatch(candidates: [Candidate], counts: fn(Candidate) -> Bool) -> F32 
 }
 
 fn reading_of(candidate: Candidate) -> Reading {
-  Reading {
-    pitch: candidate.pitch,
-    span: candidate.span,
-    is_exact: candidate.mismatch <= exact_mismatch,
-  }
+  Reading { pitch: candidate.pitch, span: candidate.span, mismatch: candidate.mismatch }
 }

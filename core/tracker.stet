@@ -118,7 +118,7 @@ fn Tracker.begin(edit self, frame: Frame) -> Decision? {
   reading = try frame.reading
 
   // It takes two cycles of the lowest note to be sure that this isn't one of its harmonics.
-  is_sure = reading.is_exact or frame.age >= 2 * frame.cycle
+  is_sure = reading.is_exact() or frame.age >= 2 * frame.cycle
   if not is_sure or @settled_for() < start_frames or not @may_start(frame, reading) { return none }
   if frame.attack is not none { return @start(frame, reading, :pick, frame.age) }
   @start(frame, reading, :swell, min(frame.age, reading.span + @settled_for()))

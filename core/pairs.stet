@@ -1,0 +1,189 @@
+// Takes apart the sound of two strings that ring at once.
+//
+// Their sum may repeat at a low note that both are harmonics of, or at a pitch between the two, so
+// its period says little. But there are two strings if canceling either leaves the other. One
+// string can't pass for two, however weak its fundamental is, since canceling its period leaves
+// nothing.
+
+import ./periods { Lag, Periods, capacity, max_lag }
+import ./readings { Reading, exact_mismatch, fresh_reading }
+import ./settings { Config, frame_ms }
+import ./units { Frames, Pitch, oldest }
+import ./waves { Fit, Fitter, Wave, cancel }
+
+// One string's part in the sound. Its `share` and `level` are those of its `Fit`.
+pub data Part { pitch: Pitch, is_muted: Bool, share: F32, level: F64 }
+
+pub data Pair {
+  // The string that was already known to be ringing.
+  known: Part,
+  other: Part,
+  // How much of the latest sound this was measured on.
+  span: Frames,
+  // What the two strings leave unexplained, to compare with a reading's mismatch.
+  mismatch: F32,
+  // Otherwise it's only good enough to cast doubt on a reading, as just after a pick or a mute.
+  is_sure: Bool,
+}
+
+// What it takes to believe in a pair. `drift` is how far the known string may be from where it was.
+table Standard | known_mismatch: F32 | other_mismatch: F32 | share: F32 | drift: Int {
+  sure         | 0.02                | 0.02                | 0.0005     | 200
+  likely       | 0.1                 | 0.05                | 0.005      | 50
+}
+
+// Two waves that are closer than this are one string whose pitch or level is changing.
+pub const min_interval = 70
+
+// A muted string fades by a factor of e sooner than this, and a fading fundamental doesn't.
+const muted_ms = 25.0
+
+// No string grows from one period to the next by more than the error in measuring it.
+const max_gain = 1.05
+
+// Each string's fit needs the other's, so they take turns. Neighbors need this many.
+const rounds = 8
+
+// A wave that fits worse than this isn't worth correcting.
+const hopeless_mismatch: F32 = 0.3
+
+pub type Pairs { config: Config, fitter: Fitter, rest: [F32; capacity] = [0.0; capacity] }
+
+pub fn Pairs.new(config: Config) -> Pairs { Pairs { config, fitter: Fitter.new() } }
+
+// Looks for a string of any pitch beside the known one. This replaces the periods' candidates.
+pub fn Pairs.search(edit self, edit periods: Periods, known: Pitch) -> Pair? {
+  if not @scan_without(edit periods, periods.lag_of(known)) { return none }
+
+  var likely: Pair? = none
+  for candidate in periods.candidates() {
+    if candidate.mismatch > hopeless_mismatch { continue }
+    pair = @near(periods, known, candidate.pitch) else continue
+    if pair.is_sure { return pair }
+    likely = likely else pair
+  }
+
+  likely
+}
+
+// A pair takes three cycles of sound, and a note can start after two. Until then, this reads what
+// was picked `age` ago, supposing that the known string has carried on as it was before that. It
+// replaces the periods' candidates.
+pub fn Pairs.read_beside(edit self, edit periods: Periods, known: Pitch, age: Frames) -> Reading? {
+  // The pick may have been noticed a little late.
+  since_pick = F64(age + 2) * periods.lag_per_frame()
+  period = periods.lag_of(known)
+  if not @scan_without(edit periods, (since_pick / period).ceil() * period) { return none }
+  fresh_reading(periods.candidates(), age)
+}
+
+fn Pairs.scan_without(edit self, edit periods: Periods, period: F64) -> Bool {
+  lowest = @config.lowest_pitch()
+  start = capacity - periods.reach(lowest)
+  if not cancel(periods.sound(), Wave { period }, edit @rest[start..]) { return false }
+  periods.scan_other(@rest, lowest)
+  true
+}
+
+// Looks for two strings near these pitches.
+pub fn Pairs.near(edit self, periods: Periods, known: Pitch, other: Pitch) -> Pair? {
+  var first = Fit { wave: Wave { period: periods.lag_of(known) } }
+  var second = Fit { wave: Wave { period: periods.lag_of(other) } }
+  longer = try max(first.wave.period, second.wave.period).to_int(1, max_lag)
+  stretch = max(longer, periods.min_stretch)
+  for round in 0..rounds {
+    first = try @fitter.refit(periods.sound(), first.wave, second.wave, stretch)
+    is_gone = first.share < Standard.sure.share / 2.0
+    if is_gone or (round > 0 and first.mismatch > hopeless_mismatch) { return none }
+    second = try @fitter.refit(periods.sound(), second.wave, first.wave, stretch)
+  }
+
+  // Neighbors may have traded places on the way.
+  if is_likelier(try part_of(periods, second), try part_of(periods, first), known) {
+    swap(edit first, edit second)
+  }
+
+  (known_part, other_part) = (try part_of(periods, first), try part_of(periods, second))
+  drift = (known_part.pitch - known).abs()
+  is_sure =
+    Standard.sure.is_met(first, second, drift) and max(first.wave.gain, second.wave.gain) < max_gain
+  if not is_sure and not Standard.likely.is_met(first, second, drift) { return none }
+  if (known_part.pitch - other_part.pitch).abs() < min_interval { return none }
+
+  // A note and its own harmonic are one string, unless just one of them is being muted.
+  are_harmonic = is_whole_ratio(first.wave.period, second.wave.period)
+  if are_harmonic and not known_part.is_muted { return none }
+
+  // A multiple of the other string's period fits too. One that's also a multiple of the known
+  // string's fits suspiciously well, since it cancels both.
+  limit = if are_harmonic and other_part.pitch < known_part.pitch {
+    hopeless_mismatch
+  } else {
+    exact_mismatch / 2.0 + second.mismatch * if is_sure { 4.0 } else { 2.0 }
+  }
+
+  if @repeats_sooner(periods, second.wave, first.wave, stretch, limit) { return none }
+
+  samples = F64(stretch) + first.wave.period + second.wave.period
+  Pair {
+    known: known_part,
+    other: other_part,
+    span: try (samples / periods.lag_per_frame()).ceil().to_int(0, oldest),
+    mismatch: second.mismatch * second.share,
+    is_sure,
+  }
+}
+
+fn Standard.is_met(self, known: Fit, other: Fit, drift: Int) -> Bool {
+  known.mismatch < @known_mismatch
+    and other.mismatch < @other_mismatch
+    and min(known.share, other.share) > @share
+    and drift < @drift
+}
+
+// Whether `part` is likelier than `rival` to be the known string, which is the one to be muted.
+fn is_likelier(part: Part, rival: Part, known: Pitch) -> Bool {
+  drift = (part.pitch - known).abs()
+  if drift >= Standard.sure.drift { return false }
+  if part.is_muted != rival.is_muted { part.is_muted } else { drift < (rival.pitch - known).abs() }
+}
+
+fn part_of(periods: Periods, fit: Fit) -> Part? {
+  period_ms = fit.wave.period / periods.lag_per_frame() * F64(frame_ms)
+  Part {
+    pitch: try periods.pitch_at(fit.wave.period),
+    is_muted: fit.wave.gain < (-period_ms / muted_ms).exp(),
+    share: fit.share,
+    level: fit.level,
+  }
+}
+
+fn is_whole_ratio(a: F64, b: F64) -> Bool {
+  ratio = max(a, b) / min(a, b)
+  ratio > 1.5 and (ratio - ratio.round()).abs() < 0.06
+}
+
+// The highest note has a period of more samples than this, and is about 24 times the lowest.
+const min_period = 12.0
+const max_multiple = 24
+
+// Whether what's left beside a string also repeats at some fraction of `wave`'s period.
+fn Pairs.repeats_sooner(
+  edit self,
+  periods: Periods,
+  wave: Wave,
+  beside: Wave,
+  stretch: Lag,
+  max_mismatch: F32,
+) -> Bool {
+  for multiple in 2..=max_multiple {
+    period = wave.period / F64(multiple)
+    if period < min_period { break }
+    fit = @fitter.refit(periods.sound(), Wave { period }, beside, stretch) else continue
+    if fit.mismatch < max_mismatch and fit.wave.period.is_near(period, 0.05 * period) {
+      return true
+    }
+  }
+
+  false
+}

@@ -1,0 +1,56 @@
+import ./settings { defaults }
+import ./strings { hiss, mixed, muted, picked, tone }
+
+const config = defaults(strings.rate).checked()
+
+fn periods_of(sound: [F32]) -> Periods {
+  var periods = Periods.new(config)
+  for sample in sound { periods.add(F64(sample)) }
+  periods
+}
+
+fn pair_in(sound: [F32], known: Int) -> Pair? {
+  var periods = periods_of(sound), pairs = Pairs.new(config)
+  pairs.search(edit periods, 100 * known)
+}
+
+test "a second string is found at any interval that isn't a harmonic" {
+  known = each(45, 64)
+  other = known + each(-5, -4, -2, -1, 1, 2, 3, 7, 11, 13, 16)
+  expect pair_in(mixed(picked(F64(known), 150), picked(F64(other), 60)), known) is some(pair)
+    and pair.is_sure
+    and (pair.known.pitch - 100 * known).abs() <= 3
+    and (pair.other.pitch - 100 * other).abs() <= 3
+    and not pair.known.is_muted
+    and not pair.other.is_muted
+}
+
+test "one string is never a pair, whatever was known before" {
+  note = each(40, 47, 60)
+  amplitudes = each([0.2, 0.1, 0.07, 0.05, 0.04, 0.03], [0.03, 0.2, 0.03, 0.08, 0.0, 0.02])
+  sound = tone(80, _ => F64(note), (_, harmonic) => amplitudes[harmonic - 1])
+  expect pair_in(sound, note + each(-1, 0, 2, 7, 12, 19, 24)) is none
+  expect pair_in(mixed(sound, hiss(80, 0.02, 1)), note) is none
+}
+
+test "a string and its octave are told apart only once the lower is muted" {
+  expect pair_in(mixed(picked(57.0, 150), picked(69.0, 80)), 57) is none
+
+  var pairs = Pairs.new(config)
+  periods = periods_of(mixed(muted(57.0, 150, 125.0), picked(69.0, 80)))
+  expect pairs.near(periods, 5700, 6900) is some(pair) and pair.is_sure and pair.known.is_muted
+}
+
+test "the low note that two strings share isn't taken for one of them" {
+  var pairs = Pairs.new(config)
+  periods = periods_of(mixed(muted(64.0, 150, each(120.0, 150.0)), picked(59.0, 80)))
+  expect pairs.near(periods, 6400, 4000) is none
+  expect pairs.near(periods, 6400, 5900)?.is_sure == true
+}
+
+test "a low neighbor is read two cycles after its pick" {
+  var periods = periods_of(mixed(picked(43.0, each(130..135)), picked(41.0, 28)))
+  var pairs = Pairs.new(config)
+  expect pairs.read_beside(edit periods, 4300, 14) is some(reading)
+    and (reading.pitch - 4100).abs() <= 12
+}
