@@ -1,5 +1,5 @@
 import ./core/events { Cause }
-import ./core/strings { fading, hiss, picked, samples_in, silence, tone }
+import ./core/strings { fading, hiss, mixed, muted, picked, samples_in, silence, tone }
 
 const usual = default_settings(strings.rate)
 
@@ -229,4 +229,37 @@ test "a softer pick of the same note starts it again, but a softer note alone do
     (time, harmonic) => fading(time, harmonic) * if time < 104.0 { 1.0 } else { 0.5 },
   )
   expect notes_in(damped) == [45]
+}
+
+test "a string that's muted a little late adds no note" {
+  (from, to) = each((64, 59), (59, 64), (74, 70), (55, 53), (41, 42))
+  overlap = each(10.0, 30.0, 100.0)
+  sound = mixed(muted(F64(from), 300, 100.0 + overlap), picked(F64(to), 200))
+  expect notes_in(sound) == [from, to] and endings_in(sound) == [:pick, :flush]
+}
+
+test "a new string starts while the old one rings, and says how long that took" {
+  starts = starts_in(mixed(picked(64.0, 200), picked(59.0, 100)))
+  expect starts.map(event => event.note) == [64, 59]
+
+  true_delay = starts[1].decided_at - samples_in(100)
+  expect true_delay <= samples_in(30)
+  expect (starts[1].delay - true_delay).abs() <= samples_in(6)
+}
+
+test "a new string can be bent while the old one rings" {
+  events = events_in(mixed(picked(64.0, 400), moved(55, 2, 120)))
+  expect events.last() is some(ending)
+    and ending.note_id == 2
+    and ending.note == 55
+    and (ending.bend_cents - 200).abs() <= 3
+}
+
+test "the old string's note comes back if the new string is the one that's muted" {
+  expect notes_in(mixed(picked(64.0, 300), muted(59.0, 200, 120.0))) == [64, 59, 64]
+}
+
+test "a second string that's under the gate starts nothing" {
+  sound = mixed(scaled(muted(64.0, 250, 200.0), 0.1), scaled(picked(59.0, 150), 0.015))
+  expect notes_in(sound) == [64]
 }

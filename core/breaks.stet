@@ -49,6 +49,11 @@ pub type Breaks {
 
 pub fn Breaks.new() -> Breaks { Breaks {} }
 
+// Whether the level has fallen far since the note was last steady.
+pub fn Breaks.has_stopped(self) -> Bool {
+  @steady is some(before) and @trough < stopped_ratio * before.level
+}
+
 // Returns how long ago the string was stopped, once it's clear that it has been picked again.
 // `level` is that of the note's latest cycle.
 pub fn Breaks.step(edit self, reading: Reading?, level: F64, periods: Periods) -> Frames? {

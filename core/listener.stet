@@ -2,6 +2,7 @@
 
 import ./breaks { Breaks }
 import ./meter { Meter, frames_per_cycle, loudness_of, strength_of }
+import ./overlaps { Clues, Heard, Overlaps }
 import ./periods { Periods }
 import ./picks { Picks }
 import ./readings { History, Reading, fresh_reading }
@@ -17,6 +18,7 @@ pub type Listener {
   picks: Picks,
   breaks: Breaks,
   history: History,
+  overlaps: Overlaps,
   tracker: Tracker,
   // How long it is since the sound began.
   age: Frames = 0,
@@ -30,6 +32,7 @@ pub fn Listener.new(config: Config) -> Listener {
     picks: Picks.new(config),
     breaks: Breaks.new(),
     history: History.new(),
+    overlaps: Overlaps.new(config),
     tracker: Tracker.new(config),
   }
 }
@@ -46,7 +49,8 @@ pub fn Listener.end_frame(edit self, has_peaked: Bool) -> Decision? {
 
   frame = @describe_frame(has_peaked)
   decision = try @tracker.step(frame)
-  if decision.action is :start(_, _) {
+  if decision.action is :start(pitch, _) {
+    @overlaps.start(pitch)
     @history = History.new()
     @breaks = Breaks.new()
     @picks.spend()
@@ -65,8 +69,9 @@ fn Listener.describe_frame(edit self, has_peaked: Bool) -> Frame {
   loudness = loudness_of(@meter.cautious_level(cycle), @config.gate, has_peaked)
   @picks.end_frame(own_cycle, cycle, loudness)
   @age = if loudness is :silent { 0 } else { older(@age) }
-  reading = if loudness is :silent { none } else { @read_pitch() }
-  if @breaks.step(reading, @meter.level(own_cycle), @periods) is some(age) { @picks.report(age) }
+  if loudness is :silent { @overlaps.clear() }
+  heard: Heard = if loudness is :silent { :one(none) } else { @hear() }
+  reading = @take_in(heard, @meter.level(own_cycle))
 
   strength = strength_of(@meter.level(cycle), @config.gate)
   Frame { loudness, strength, cycle, reading, age: @note_age(), attack: @picks.attack }
@@ -74,11 +79,40 @@ fn Listener.describe_frame(edit self, has_peaked: Bool) -> Frame {
 
 fn Listener.note_age(self) -> Frames { @picks.attack?.age else @age }
 
-fn Listener.read_pitch(edit self) -> Reading? {
+fn Listener.hear(edit self) -> Heard {
   @periods.scan(@tracker.floor())
-  if @picks.attack is none and @tracker.pitch() is some(held) {
+  fresh = fresh_reading(@periods.candidates(), @note_age())
+  reading = if @picks.attack is none and @tracker.pitch() is some(held) {
     @history.read(@periods.candidates(), held)
   } else {
-    fresh_reading(@periods.candidates(), @note_age())
+    fresh
   }
+
+  clues = Clues {
+    fresh,
+    reading,
+    held: @tracker.pitch(),
+    attack: @picks.attack?.age,
+    has_stopped: @breaks.has_stopped(),
+  }
+
+  @overlaps.step(clues, edit @periods)
+}
+
+// Brings the picks and the note's history into line with what was heard, and returns its reading.
+fn Listener.take_in(edit self, heard: Heard, level: F64) -> Reading? {
+  reading: Reading? = match heard {
+    :one(only) => only
+    :unclear => none
+    :overlap(own) | :new_string(own, _) => own
+  }
+
+  // What two strings sound like together is no guide to either alone.
+  if heard is :unclear | :overlap(_) { @history = History.new() }
+  if @overlaps.is_ringing() { @breaks = Breaks.new() }
+
+  if heard is :new_string(_, age) { @picks.confirm(age) }
+  if @breaks.step(reading, level, @periods) is some(age) { @picks.report(age) }
+  if heard is :overlap(_) { @picks.dismiss() }
+  reading
 }

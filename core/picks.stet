@@ -102,6 +102,14 @@ pub fn Picks.report(edit self, age: Frames) {
   if @attack is none { @attack = Attack { age, has_lasted: true } }
 }
 
+// Another string has been heard, so any rise was its pick, and needn't be waited out.
+pub fn Picks.confirm(edit self, age: Frames) {
+  @attack = Attack { age: @attack?.age else age, has_lasted: true }
+}
+
+// Any rise or break was only two strings beating.
+pub fn Picks.dismiss(edit self) { @attack = none }
+
 // A note has started, so it accounts for any attack.
 pub fn Picks.spend(edit self) {
   @attack = none

@@ -8,7 +8,11 @@ pub data Reading {
   // How much of the latest sound it was measured on. A step in pitch is smeared over as long.
   span: Frames,
   mismatch: F32,
+  trust: Trust = :usual,
 }
+
+// A usual reading can start a note once it has settled. A doubted one may be of two strings.
+pub type Trust = doubted | usual | settled
 
 pub const exact_mismatch: F32 = 0.02
 pub const clear_mismatch: F32 = 0.15

@@ -119,7 +119,13 @@ fn Tracker.begin(edit self, frame: Frame) -> Decision? {
 
   // It takes two cycles of the lowest note to be sure that this isn't one of its harmonics.
   is_sure = reading.is_exact() or frame.age >= 2 * frame.cycle
-  if not is_sure or @settled_for() < start_frames or not @may_start(frame, reading) { return none }
+  is_ready = match reading.trust {
+    :doubted => false
+    :usual => is_sure and @settled_for() >= start_frames
+    :settled => true
+  }
+
+  if not is_ready or not @may_start(frame, reading) { return none }
   if frame.attack is not none { return @start(frame, reading, :pick, frame.age) }
   @start(frame, reading, :swell, min(frame.age, reading.span + @settled_for()))
 }

@@ -1,0 +1,349 @@
+// Follows a change of string, while the old string rings on under the new one.
+//
+// A reading of the whole sound is then of neither string. So the new note is read from the pair of
+// them, and where no pair fits, as for a few cycles after the pick or the mute, nothing is read.
+
+import ./pairs { Pair, Pairs, Part, min_interval }
+import ./periods { Periods }
+import ./readings { Reading, clear_mismatch }
+import ./settings { Config, frame_ms }
+import ./units { Frames, Pitch, nearest_note, older }
+
+// What the rest of the analysis made of a frame, taking it for one string.
+pub data Clues {
+  // The best reading, and the one that prefers the sounding note's octave.
+  fresh: Reading?,
+  reading: Reading?,
+  // The pitch of the note that's sounding.
+  held: Pitch?,
+  // The age of a pick that hasn't yet become a note.
+  attack: Frames?,
+  // The level has dipped since the note was last steady, so its string isn't ringing on.
+  has_stopped: Bool,
+}
+
+pub type Heard =
+  | one(Reading?)
+  // There's more than one string, and no telling what they are.
+  | unclear
+  // The note's own string, beside the one before it. What seems to be a pick is the two beating.
+  | overlap(Reading)
+  // Another string has taken over, and was picked about this long ago.
+  | new_string(Reading, Frames)
+
+// The string of the note before this one.
+type Previous { pitch: Pitch, state: State, unheard: Frames = 0 }
+type State = unknown | ringing | muted
+
+// A string that has joined the one at `beside`, and doesn't have a note yet.
+type Arrival { pitch: Pitch, beside: Pitch, heard_for: Frames, unheard: Frames = 0 }
+
+// No pair fits while a mute begins, for as long as a pair's span on the lowest strings.
+const max_unheard = 44 / frame_ms
+
+// A string that's been missed for no longer than this is still being followed.
+const max_gap = 6 / frame_ms
+
+// How long a new string has to be heard. A mute's first cycles can be blamed on the wrong string,
+// so it takes longer to go back to the previous one.
+const arrival_frames = 6 / frame_ms
+const return_frames = 16 / frame_ms
+
+// Two ways of reading one string agree this well, and two frames of a steady one do.
+const agreeing_cents = 30
+const steady_cents = 20
+
+// Strings this close blend into one pitch between them.
+const neighbor_cents = 300
+
+// The low note that two strings share is well below either of them.
+const far_below_cents = 600
+
+// The background is taken to grow by no more than this in a frame, which a pick far outdoes.
+const background_growth: F32 = 1.06
+const min_background: F32 = 0.0001
+
+pub type Overlaps {
+  config: Config,
+  pairs: Pairs,
+  // The latest note's string as it last was while it was steady, before another could pull on it.
+  current: Pitch? = none,
+  previous: Previous? = none,
+  arrival: Arrival? = none,
+  // How long the readings have been exact, and near `latest`.
+  latest: Pitch = 0,
+  steady_for: Frames = 0,
+  // The least mismatch lately, which is that of any hum or of strings that ring in sympathy.
+  background: F32 = clear_mismatch,
+}
+
+pub fn Overlaps.new(config: Config) -> Overlaps { Overlaps { config, pairs: Pairs.new(config) } }
+
+// Whether the previous note's string is known to be ringing on.
+pub fn Overlaps.is_ringing(self) -> Bool { @previous?.state == :ringing }
+
+// A note has started.
+pub fn Overlaps.start(edit self, pitch: Pitch) {
+  if @arrival.take() is some(arrival) and is_within(50, arrival.pitch, pitch) {
+    @previous = Previous { pitch: arrival.beside, state: :ringing }
+  } else if @current is some(before)
+      and (@previous is none or not is_within(min_interval, before, pitch)) {
+    @previous = Previous { pitch: before, state: :unknown }
+  }
+
+  (@current, @steady_for) = (pitch, 0)
+}
+
+// No string is ringing.
+pub fn Overlaps.clear(edit self) {
+  (@current, @previous, @arrival, @background) = (none, none, none, clear_mismatch)
+}
+
+// This may replace the periods' candidates.
+pub fn Overlaps.step(edit self, clues: Clues, edit periods: Periods) -> Heard {
+  @grow_older(clues)
+  current = @current else return :one(clues.reading)
+  pair = @follow_previous(current, clues, periods) else @find_other(current, clues, edit periods)
+  if pair is some(found) and not found.other.is_muted {
+    if found.is_sure and @take_in(found, current, clues) is some(heard) { return heard }
+    if contradicts(found, clues) { return :unclear }
+  }
+
+  if clues.reading is some(reading) and @may_be_blend(reading, current, clues, edit periods) {
+    return :one(Reading { ..reading, trust: :doubted })
+  }
+
+  @forget(clues)
+  if @bridge(current, clues) is some(heard) { return heard }
+  @keep_current(clues)
+  :one(clues.reading)
+}
+
+fn is_within(cents: Int, a: Pitch, b: Pitch) -> Bool { (a - b).abs() <= cents }
+
+fn Overlaps.grow_older(edit self, clues: Clues) {
+  if edit @previous is some(previous) { previous.unheard = older(previous.unheard) }
+  if edit @arrival is some(arrival) { arrival.unheard = older(arrival.unheard) }
+
+  @background = min(@background * background_growth, clear_mismatch)
+  if clues.reading is some(reading)
+      and is_within(neighbor_cents, reading.pitch, @current else reading.pitch) {
+    @limit_background(reading.mismatch)
+  }
+}
+
+fn Overlaps.limit_background(edit self, mismatch: F32) {
+  @background = min(@background, max(mismatch, 0.0) + min_background)
+}
+
+// The previous string and the current one, if both are still there.
+fn Overlaps.follow_previous(edit self, current: Pitch, clues: Clues, periods: Periods) -> Pair? {
+  previous = try @previous
+  pair = try @pairs.near(periods, previous.pitch, current)
+
+  // A string that was muted and lost, and now rings, has been picked again.
+  is_picked = previous.state is :muted and previous.unheard > max_gap and not pair.known.is_muted
+  if not pair.is_sure or pair.other.is_muted or is_picked or may_be_bend(pair, clues) {
+    return none
+  }
+
+  pair
+}
+
+// The current string and another that has a claim to be the note.
+fn Overlaps.find_other(edit self, current: Pitch, clues: Clues, edit periods: Periods) -> Pair? {
+  // Most frames are plainly of one string, and a search costs more than all else in them.
+  var pair: Pair? = none
+  if clues.attack is none
+      and clues.fresh is some(fresh)
+      and fresh.is_exact()
+      and fresh.pitch > current - far_below_cents {
+    if is_within(steady_cents, fresh.pitch, current) { return none }
+  } else {
+    pair = @pairs.search(edit periods, current)
+  }
+
+  // A search supposes that the current string is steady, so it may miss one that's being muted.
+  if pair?.is_sure != true
+      and clues.fresh is some(fresh)
+      and @pairs.near(periods, current, fresh.pitch) is some(nearby)
+      and (nearby.is_sure or pair is none) {
+    pair = nearby
+  }
+
+  found = try pair
+  if found.other.level < @config.gate or (clues.attack is none and may_be_bend(found, clues)) {
+    return none
+  }
+
+  if @is_previous(found) or @was_picked(found, clues) or is_left(found, current) {
+    found
+  } else {
+    none
+  }
+}
+
+// One string that's bending fits a pair of neighbors a little better than it does one pitch.
+fn may_be_bend(pair: Pair, clues: Clues) -> Bool {
+  fresh = clues.fresh else return false
+  is_within(250, pair.known.pitch, pair.other.pitch) and pair.mismatch >= fresh.mismatch / 6.0
+}
+
+// Whether the other string is the previous note's.
+fn Overlaps.is_previous(self, pair: Pair) -> Bool {
+  previous = @previous else return false
+  distance = (pair.other.pitch - previous.pitch).abs()
+  distance < min(min_interval, (pair.known.pitch - previous.pitch).abs())
+}
+
+// Whether the other string has just been picked, and isn't something that was there all along.
+fn Overlaps.was_picked(self, pair: Pair, clues: Clues) -> Bool {
+  is_prominent = clues.attack is not none or pair.other.share > 0.1 * pair.known.share
+  is_prominent and pair.other.share > 16.0 * @background
+}
+
+// Whether the other string is taking over because the current one is muted. A bend can look like a
+// mute, so the current one has to be where it was, unless that was a blend of the two.
+fn is_left(pair: Pair, current: Pitch) -> Bool {
+  is_in_place = is_within(agreeing_cents, pair.known.pitch, current)
+    or is_within(450, pair.known.pitch, pair.other.pitch)
+  pair.known.is_muted and is_in_place and pair.other.share > 0.25 * pair.known.share
+}
+
+// Decides which of a sure pair is the note. Returns none if it's too soon to say.
+fn Overlaps.take_in(edit self, pair: Pair, current: Pitch, clues: Clues) -> Heard? {
+  @steady_for = 0
+  is_previous = @is_previous(pair)
+  is_same_pair = is_previous and not pair.known.is_muted and @previous?.state != :muted
+  (before, next) = if is_same_pair { (pair.other, pair.known) } else { (pair.known, pair.other) }
+
+  // As the old string dies away, the usual reading takes over without a step.
+  reading = if before.is_muted
+      and clues.fresh is some(fresh)
+      and is_within(agreeing_cents, fresh.pitch, next.pitch) {
+    fresh
+  } else {
+    // A reading's span is two cycles, to a pair's three.
+    Reading { pitch: next.pitch, span: pair.span * 2 / 3, mismatch: pair.mismatch }
+  }
+
+  if @is_current(next, current) {
+    // A note that's picked again on its own string leaves a trace that can pass for a neighbor.
+    if @previous is none { return none }
+
+    is_dying = before.is_muted and before.share < next.share
+    @previous = Previous { pitch: before.pitch, state: if is_dying { :muted } else { :ringing } }
+    (@current, @arrival) = (next.pitch, none)
+    @limit_background(pair.mismatch)
+    return :overlap(reading)
+  }
+
+  heard_for = if @arrival is some(arrival) and is_within(steady_cents, arrival.pitch, next.pitch) {
+    older(arrival.heard_for)
+  } else {
+    1
+  }
+
+  @arrival = Arrival { pitch: next.pitch, beside: before.pitch, heard_for }
+  if is_previous and heard_for < return_frames { return :unclear }
+
+  // A string that's muted as the next is picked may be gone after one frame of the pair.
+  is_plain = before.is_muted
+    and is_within(15, before.pitch, current)
+    and clues.fresh is some(fresh)
+    and is_within(10, fresh.pitch, next.pitch)
+  if heard_for < arrival_frames and not is_plain { return none }
+  :new_string(Reading { ..reading, trust: :settled }, pair.span)
+}
+
+// Whether a part is the current string, which may be bending or may have started as a blend.
+fn Overlaps.is_current(self, part: Part, current: Pitch) -> Bool {
+  if nearest_note(part.pitch) == nearest_note(current) { return true }
+
+  previous = @previous else return false
+  previous.state is not :unknown
+    and (part.pitch - current).abs() < min(min_interval, (part.pitch - previous.pitch).abs())
+}
+
+// Whether a pair that can't yet be followed is still a better account of the sound than the
+// reading.
+fn contradicts(pair: Pair, clues: Clues) -> Bool {
+  reading = clues.reading else return false
+  may_be_multiple = reading.is_exact() and pair.other.pitch <= reading.pitch - far_below_cents
+  (pair.is_sure or not clues.has_stopped)
+    and not may_be_multiple
+    and not is_within(agreeing_cents, reading.pitch, pair.other.pitch)
+    and pair.mismatch < reading.mismatch / 2.0
+}
+
+// Whether a reading may be of the old string and the new one together, too soon after the pick for
+// a pair to show it. One that fits next to perfectly isn't, so a clean change doesn't have to wait.
+fn Overlaps.may_be_blend(
+  edit self,
+  reading: Reading,
+  current: Pitch,
+  clues: Clues,
+  edit periods: Periods,
+) -> Bool {
+  age = clues.attack else return false
+  if clues.has_stopped or age > max_unheard or reading.mismatch < 0.0015 { return false }
+
+  interval = (reading.pitch - current).abs()
+  is_between_frets = agreeing_cents < interval % 100 < 100 - agreeing_cents
+  if interval < neighbor_cents and is_between_frets and age < 2 * reading.span { return true }
+
+  beside = @pairs.read_beside(edit periods, current, age) else return false
+  beside.mismatch < 2.0 * reading.mismatch
+    and not is_within(agreeing_cents, beside.pitch, reading.pitch)
+}
+
+fn Overlaps.forget(edit self, clues: Clues) {
+  if @arrival is some(arrival) and arrival.unheard > max_unheard { @arrival = none }
+
+  // A muted string mustn't be blamed for a real pick.
+  previous = @previous else return
+  limit = if previous.state is :muted and clues.attack is not none { max_gap } else { max_unheard }
+  if previous.unheard > limit { @previous = none }
+}
+
+// For a while after two strings were heard, only a reading that's plainly of one of them is
+// believed. Returns none if there's nothing to add to the usual reading.
+fn Overlaps.bridge(edit self, current: Pitch, clues: Clues) -> Heard? {
+  if @arrival is some(arrival)
+      and clues.fresh is some(fresh)
+      and is_within(agreeing_cents, fresh.pitch, arrival.pitch)
+      and (@previous is none or fresh.is_exact()) {
+    return :one(clues.reading)
+  }
+
+  if edit @previous is some(previous) and previous.state is not :unknown {
+    fresh = clues.fresh else return :unclear
+    if not fresh.is_exact() { return :unclear }
+    if is_within(steady_cents, fresh.pitch, previous.pitch) { return none }
+    if not is_within(agreeing_cents, fresh.pitch, current) { return :unclear }
+
+    @current = fresh.pitch
+    was_ringing = replace(edit previous.state, :muted) is :ringing
+    return if was_ringing or previous.unheard <= max_gap { :overlap(fresh) } else { none }
+  }
+
+  if @arrival is some(arrival) and arrival.heard_for > 1 { :unclear } else { none }
+}
+
+// Keeps up with the bends of a string that rings alone.
+fn Overlaps.keep_current(edit self, clues: Clues) {
+  if clues.attack is none
+      and clues.reading is some(reading)
+      and reading.is_exact()
+      and clues.held is some(held)
+      and is_within(50, reading.pitch, held) {
+    if not is_within(steady_cents, reading.pitch, @latest) {
+      (@latest, @steady_for) = (reading.pitch, 0)
+    }
+
+    @steady_for = older(@steady_for)
+    if @steady_for >= reading.span { @current = reading.pitch }
+  } else {
+    @steady_for = 0
+  }
+}
