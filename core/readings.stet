@@ -41,15 +41,24 @@ type Fit { own: F32, overtone: F32 }
 //
 // One frame can't tell a jump up an octave from a fundamental that has faded, or a jump down from
 // a lower string that rings in sympathy. But those take time, and a jump doesn't.
-pub type History { mean: Fit? = none }
+pub type History {
+  mean: Fit? = none,
+  // A mean of the overtone's fit that looks back only about 10 ms.
+  recent_overtone: F32? = none,
+}
 
 // The mean looks back about 30 ms, and only at frames where some period fitted this well.
 const history_weight: F32 = 0.065
+const recent_weight: F32 = 0.2
 const clean_mismatch: F32 = 0.05
 
 // Changes from the mean that are too sudden for anything but a new note.
 const sudden_overtone: F32 = 0.25
 const sudden_misfit: F32 = 0.1
+
+// A muted string takes the overtone's mismatch down to this much of its recent mean, however little
+// of the sound it was. A fading fundamental is too slow to.
+const muted_ratio: F32 = 0.25
 
 pub fn History.new() -> History { History {} }
 
@@ -65,13 +74,16 @@ pub fn History.read(edit self, candidates: [Candidate], held: Pitch) -> Reading?
   }
 
   mean = @mean else fit
-  has_leaped =
-    mean.overtone - fit.overtone >= sudden_overtone or fit.own - mean.own >= sudden_misfit
+  recent = @recent_overtone else fit.overtone
+  has_leaped = mean.overtone - fit.overtone >= sudden_overtone
+    or fit.own - mean.own >= sudden_misfit
+    or (recent > exact_mismatch and fit.overtone < muted_ratio * recent)
   if has_leaped and fresh is some(other) and other.is_exact() and other.pitch != own.pitch {
     return fresh
   }
 
   if best_mismatch(candidates, _ => true) <= clean_mismatch {
+    @recent_overtone = recent + recent_weight * (fit.overtone - recent)
     @mean = Fit {
       own: mean.own + history_weight * (fit.own - mean.own),
       overtone: mean.overtone + history_weight * (fit.overtone - mean.overtone),

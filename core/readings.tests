@@ -49,3 +49,14 @@ test "an octave below that appears at once is a new note" {
   expect history.read([at(5200, 0.001), at(4000, 0.001)], 5200)?.pitch == 5200
   expect history.read([at(5200, 0.2), at(4000, 0.001)], 5200)?.pitch == 4000
 }
+
+test "a faint lower string that's muted gives way to its harmonic, and one that fades doesn't" {
+  (fade, pitch) = each((F32(0.67), 5200), (F32(0.93), 4000))
+  var history = History.new(), mismatch: F32 = 0.15, reading: Reading? = none
+  for _ in 0..60 {
+    reading = history.read([at(5200, mismatch), at(4000, 0.001)], 4000)
+    mismatch *= fade
+  }
+
+  expect reading?.pitch == pitch
+}
