@@ -108,7 +108,7 @@ fn Listener.take_in(edit self, heard: Heard, level: F64) -> Reading? {
   }
 
   // What two strings sound like together is no guide to either alone.
-  if heard is :unclear | :overlap(_) { @history = History.new() }
+  if heard is :overlap(_) { @history = History.new() }
   if @overlaps.is_ringing() { @breaks = Breaks.new() }
 
   if heard is :new_string(_, age) { @picks.confirm(age) }

@@ -17,6 +17,12 @@ const calm_cents = 35
 // From one frame to the next, even a fast bend on a low string moves less than this.
 const max_glide_step = 100
 
+// As one string gives way to its neighbor, the readings slide between them as they do in a bend.
+// But they fit this much worse than they did before.
+const crossfade_mismatch: F32 = 0.07
+const mismatch_growth: F32 = 0.002
+const max_crossfade_cents = 250
+
 // A finger takes some time to land, so even on high notes a jump may be smeared this long.
 const min_smear = 16 / frame_ms
 const max_smear = 64 / frame_ms
@@ -49,6 +55,8 @@ type Doubt {
 pub type Motion {
   // The pitch that was being followed in each recent frame, newest first.
   trail: [Pitch; trail_size],
+  // How well the readings that were followed have fitted lately. It's slow to rise.
+  mismatch: F32 = 0.0,
   state: State = :steady,
 }
 
@@ -84,6 +92,7 @@ pub fn Motion.step(edit self, reading: Reading?, rested: Frames) -> Verdict {
   }
 
   verdict = @judge(heard, rested)
+  if verdict is :bending { @mismatch = min(heard.mismatch, @mismatch + mismatch_growth) }
   @extend(if verdict is :bending { heard.pitch } else { @pitch() })
   verdict
 }
@@ -106,11 +115,18 @@ fn Motion.judge(edit self, reading: Reading, rested: Frames) -> Verdict {
       if @stays_within(calm_cents, pitch, smear) { @state = :steady }
       :bending
     }
-    :in_doubt(doubt) => @resolve(doubt, pitch, smear, rested)
+    :in_doubt(doubt) => @resolve(doubt, reading, smear, rested)
   }
 }
 
-fn Motion.resolve(edit self, doubt: Doubt, pitch: Pitch, smear: Smear, rested: Frames) -> Verdict {
+fn Motion.resolve(
+  edit self,
+  doubt: Doubt,
+  reading: Reading,
+  smear: Smear,
+  rested: Frames,
+) -> Verdict {
+  pitch = reading.pitch
   distance = (pitch - doubt.from).abs()
 
   // A low note's reading moves once a cycle, so a shorter pause than that isn't a rest.
@@ -122,7 +138,10 @@ fn Motion.resolve(edit self, doubt: Doubt, pitch: Pitch, smear: Smear, rested: F
   }
 
   // By now a jump would have crossed the rest of the stretch, and rested.
-  unbroken = if (pitch - doubt.latest).abs() < max_glide_step { older(doubt.unbroken) } else { 0 }
+  is_crossfade =
+    distance < max_crossfade_cents and reading.mismatch > @mismatch + crossfade_mismatch
+  follows_on = not is_crossfade and (pitch - doubt.latest).abs() < max_glide_step
+  unbroken = if follows_on { older(doubt.unbroken) } else { 0 }
   if unbroken >= smear / 2 + needed {
     @state = :gliding
     return :bending

@@ -36,7 +36,7 @@ type Previous { pitch: Pitch, state: State, unheard: Frames = 0 }
 type State = unknown | ringing | muted
 
 // A string that has joined the one at `beside`, and doesn't have a note yet.
-type Arrival { pitch: Pitch, beside: Pitch, heard_for: Frames, unheard: Frames = 0 }
+type Arrival { pitch: Pitch, beside: Pitch, span: Frames, heard_for: Frames, unheard: Frames = 0 }
 
 // No pair fits while a mute begins, for as long as a pair's span on the lowest strings.
 const max_unheard = 44 / frame_ms
@@ -55,6 +55,10 @@ const steady_cents = 20
 
 // Strings this close blend into one pitch between them.
 const neighbor_cents = 300
+
+// Just after a pick, a reading this good is of one string, and a neighbor's that's this bad isn't.
+const pure_mismatch: F32 = 0.0015
+const rough_mismatch: F32 = 0.044
 
 // The low note that two strings share is well below either of them.
 const far_below_cents = 600
@@ -244,7 +248,7 @@ fn Overlaps.take_in(edit self, pair: Pair, current: Pitch, clues: Clues) -> Hear
     1
   }
 
-  @arrival = Arrival { pitch: next.pitch, beside: before.pitch, heard_for }
+  @arrival = Arrival { pitch: next.pitch, beside: before.pitch, span: pair.span, heard_for }
   if is_previous and heard_for < return_frames { return :unclear }
 
   // A string that's muted as the next is picked may be gone after one frame of the pair.
@@ -286,14 +290,18 @@ fn Overlaps.may_be_blend(
   edit periods: Periods,
 ) -> Bool {
   age = clues.attack else return false
-  if clues.has_stopped or age > max_unheard or reading.mismatch < 0.0015 { return false }
+  if clues.has_stopped or age > max_unheard or reading.mismatch < pure_mismatch { return false }
 
   interval = (reading.pitch - current).abs()
   is_between_frets = agreeing_cents < interval % 100 < 100 - agreeing_cents
-  if interval < neighbor_cents and is_between_frets and age < 2 * reading.span { return true }
+  is_odd = is_between_frets or reading.mismatch > @background + rough_mismatch
+  if interval < neighbor_cents and is_odd and age < 2 * reading.span { return true }
 
   beside = @pairs.read_beside(edit periods, current, age) else return false
-  beside.mismatch < 2.0 * reading.mismatch
+
+  // If the old string was muted after all, canceling it only puts it back.
+  not is_within(min_interval, beside.pitch, current)
+    and beside.mismatch < 2.0 * reading.mismatch
     and not is_within(agreeing_cents, beside.pitch, reading.pitch)
 }
 
@@ -313,6 +321,11 @@ fn Overlaps.bridge(edit self, current: Pitch, clues: Clues) -> Heard? {
       and clues.fresh is some(fresh)
       and is_within(agreeing_cents, fresh.pitch, arrival.pitch)
       and (@previous is none or fresh.is_exact()) {
+    // A string that's stopped at once may leave the next alone before it's been heard long enough.
+    if arrival.heard_for > 1 and arrival.unheard > 0 and fresh.is_exact() {
+      return :new_string(Reading { ..fresh, trust: :settled }, arrival.span)
+    }
+
     return :one(clues.reading)
   }
 
@@ -323,7 +336,10 @@ fn Overlaps.bridge(edit self, current: Pitch, clues: Clues) -> Heard? {
     if not is_within(agreeing_cents, fresh.pitch, current) { return :unclear }
 
     @current = fresh.pitch
-    was_ringing = replace(edit previous.state, :muted) is :ringing
+
+    // It may have been stopped at once, or the two may have drifted into step.
+    was_ringing = previous.state is :ringing
+    if was_ringing { previous.state = :unknown }
     return if was_ringing or previous.unheard <= max_gap { :overlap(fresh) } else { none }
   }
 

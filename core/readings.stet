@@ -20,6 +20,9 @@ pub const clear_mismatch: F32 = 0.15
 // Whether the sound repeats so exactly that this is very unlikely to be a harmonic of a lower note.
 pub fn Reading.is_exact(self) -> Bool { @mismatch <= exact_mismatch }
 
+// Whether it's good enough to start a note, and not just to carry one on.
+pub fn Reading.is_clear(self) -> Bool { @mismatch <= clear_mismatch }
+
 // Returns the highest pitch that fits about as well as any, since every multiple of a note's period
 // fits too. Only the latest `age` frames belong to the note.
 pub fn fresh_reading(candidates: [Candidate], age: Frames) -> Reading? {

@@ -136,7 +136,7 @@ fn Tracker.follow(edit self, frame: Frame) -> Decision? {
 
   // During an attack the readings may be of the next note, so they mustn't bend this one.
   verdict = held.motion.step(if frame.attack is none { frame.reading } else { none }, rested)
-  if verdict is :undecided {
+  if verdict is :undecided or (verdict is :jumped and frame.reading?.is_clear() == false) {
     held.unheard = older(held.unheard)
     return if held.unheard >= lost_frames { @end(:lost_pitch, held.unheard) } else { none }
   }
@@ -158,6 +158,9 @@ fn Tracker.follow(edit self, frame: Frame) -> Decision? {
   if (reading.pitch - 100 * held.note).abs() <= @config.bend_range + range_slack {
     return @decision(:bend(reading.pitch), :push, delay)
   }
+
+  // Another string's pick pulls the reading about, but leaves it unclear.
+  if not reading.is_clear() { return none }
 
   // The string is still moving, so the new note carries on the same motion.
   held.note = nearest_note(reading.pitch)

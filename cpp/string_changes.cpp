@@ -111,6 +111,15 @@ static void neighbors_on_the_low_strings_do_not_blend() {
   }
 }
 
+// In these the readings slide from one note to the other, or rest for a moment on a fret between them.
+static void a_quick_crossfade_is_neither_a_bend_nor_a_third_note() {
+  for (auto [from, to, picked_at, overlap] :
+       {std::array<double, 4>{41, 40, 104, 0}, {42, 43, 107, 0}, {43, 42, 121, 0}, {42, 40, 106, 12}, {43, 41, 120, 12}}) {
+    const Pluck first{from, 0, picked_at + overlap}, second{to, picked_at};
+    CHECK(is_followed(first, second, follow(sound_of({first, second}, 250))), "%g to %g", from, to);
+  }
+}
+
 // Two strings within an octave and a half, at different levels and a little out of tune.
 static std::pair<Pluck, Pluck> draw_change(Dice& dice, double overlap, long highest = 88) {
   const long from = dice.from(40, highest), reach = dice.from(0, 1) ? 3 : 19;
@@ -218,6 +227,7 @@ int main() {
   a_string_that_is_muted_late_adds_no_note();
   any_note_can_follow_any_other();
   neighbors_on_the_low_strings_do_not_blend();
+  a_quick_crossfade_is_neither_a_bend_nor_a_third_note();
   levels_tuning_and_settings_make_no_difference();
   modeled_strings_are_followed_too();
   after_a_long_overlap_the_string_that_is_left_sounds();
