@@ -111,7 +111,8 @@ fn Listener.take_in(edit self, heard: Heard, level: F64) -> Reading? {
   if heard is :overlap(_) { @history = History.new() }
   if @overlaps.is_ringing() { @breaks = Breaks.new() }
 
-  if heard is :new_string(_, age) { @picks.confirm(age) }
+  // A pair's span may reach back to before the sound began, but its pick can't.
+  if heard is :new_string(_, age) { @picks.confirm(min(age, @age)) }
   if @breaks.step(reading, level, @periods) is some(age) { @picks.report(age) }
   if heard is :overlap(_) { @picks.dismiss() }
   reading

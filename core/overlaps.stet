@@ -33,6 +33,8 @@ pub type Heard =
 
 // The string of the note before this one.
 type Previous { pitch: Pitch, state: State, unheard: Frames = 0 }
+
+// It's `unknown` if it hasn't been told apart from the current string, or no longer can be.
 type State = unknown | ringing | muted
 
 // A string that has joined the one at `beside`, and doesn't have a note yet.
@@ -53,8 +55,11 @@ const return_frames = 16 / frame_ms
 const agreeing_cents = 30
 const steady_cents = 20
 
-// Strings this close blend into one pitch between them.
+// Strings as close as `blending_cents` may blend into one pitch between them, and neighbors do so
+// convincingly. A fast bend covers up to `bend_cents` within a pair's span.
+const blending_cents = 450
 const neighbor_cents = 300
+const bend_cents = 250
 
 // Just after a pick, a reading this good is of one string, and a neighbor's that's this bad isn't.
 const pure_mismatch: F32 = 0.0015
@@ -190,7 +195,8 @@ fn Overlaps.find_other(edit self, current: Pitch, clues: Clues, edit periods: Pe
 // One string that's bending fits a pair of neighbors a little better than it does one pitch.
 fn may_be_bend(pair: Pair, clues: Clues) -> Bool {
   fresh = clues.fresh else return false
-  is_within(250, pair.known.pitch, pair.other.pitch) and pair.mismatch >= fresh.mismatch / 6.0
+  is_within(bend_cents, pair.known.pitch, pair.other.pitch)
+    and pair.mismatch >= fresh.mismatch / 6.0
 }
 
 // Whether the other string is the previous note's.
@@ -210,7 +216,7 @@ fn Overlaps.was_picked(self, pair: Pair, clues: Clues) -> Bool {
 // mute, so the current one has to be where it was, unless that was a blend of the two.
 fn is_left(pair: Pair, current: Pitch) -> Bool {
   is_in_place = is_within(agreeing_cents, pair.known.pitch, current)
-    or is_within(450, pair.known.pitch, pair.other.pitch)
+    or is_within(blending_cents, pair.known.pitch, pair.other.pitch)
   pair.known.is_muted and is_in_place and pair.other.share > 0.25 * pair.known.share
 }
 
