@@ -1,12 +1,9 @@
 # Notes
 
 ## Open questions
-- **How fast can a bend be and still be "smooth"?** The spec doesn't say, and a very fast bend
-  sounds just like a hammer-on. We take a bend as smooth if it lasts at least 80 ms, and at least
-  80 ms for each whole tone. A faster one may be taken for a jump.
-- **What happens past the configured range?** We end the note and start the nearest one.
-- **Is "how long each decision took" audio time or processor time?** We report audio time: the
-  samples between what the player did and the event. The host can time its own calls.
+- **Is it a "clean change" if the old string is muted just as the new one is picked?** It still rings
+  for some 20 ms, so we take it for an overlap. On the lowest strings, about 1 in 700 such changes
+  starts later than it would if overlaps were ignored, by 2 to 22 ms.
 
 ## Rules that must always hold
 1. Every note that starts ends exactly once, at the latest when I flush.
@@ -15,13 +12,24 @@
 4. Sound below my noise gate never starts a note.
 5. The events don't depend on how my audio device cuts the sound into blocks.
 6. Pushing a block never crashes, hangs or allocates on my audio thread, whatever is in it.
+7. A brief overlap of two strings never starts a note that I didn't play.
+8. Once one string rings alone, the note that sounds is that string's.
 
 ## Other rules
+- A bend is smooth if it takes at least 80 ms, and 80 ms for each whole tone. A faster one may be a jump.
+- A bend past the range ends the note, and starts the nearest one.
+- A decision's time is audio time: the samples between what the player did and the event.
 - The gate errs shut: a sound has to be a decibel or two over it, for a whole cycle. DC doesn't count.
 - A note ends once it's about 6 dB below the gate, or has had no pitch for 90 ms.
 - Notes start only from `lowest_note` up to MIDI 96, but a sounding note may bend beyond those.
 - A jump or an overlong bend that can't start a note, as below the gate, still ends the old one.
 - When a ringing string is picked, its note lasts until the next is decided, unless it falls silent.
+- A second string's note usually starts at its pick, while the old one still rings. A much softer one
+  may wait for the mute. Either way its cause is usually `pick`, and its strength is that of both.
+- If the new string is muted and the old one rings on, the old one's note starts again.
+- A string that's under the gate, or that swells slowly beside the note, doesn't take over while the
+  note's own string rings.
+- A jump or an overlong bend waits for a reading that's clear enough to start a note.
 - A leap of about an octave or more, with no pick, has to last 30 ms to be believed.
 - A slow slide is a note for each fret, and a fast one may be a bend.
 - A bend is sent only when the pitch has changed by a cent, and at most once in 2 ms.

@@ -90,12 +90,24 @@ Every 2 ms it does the following, each in its own file in `core/`.
 | `periods` | Finds the lags at which the waveform repeats |
 | `readings` | Chooses one as the pitch. A sounding note keeps its octave through gradual changes |
 | `picks`, `breaks` | Find a fresh pick, by a rise in treble that lasts, or by a wave that restarts out of step |
+| `overlaps`, `pairs`, `waves` | Follow a new string while the old one rings on, by canceling the old one's wave |
 | `motion` | Calls a move a jump if it covers a fret in about two cycles and then rests, and otherwise a bend |
 | `tracker`, `voice` | Decide on starts, bends and ends, and make them into events |
 
 On a modeled string at 48 kHz, a note out of silence takes about 29 ms on the low E string and
 15 ms on the high one. A pick of a ringing string takes about 25 ms, and a hammer-on 15 to 30 ms. It
-used about 1.3% of one x86-64 core, and 15% with the costliest settings. A follower is 50 KB.
+used about 1.3% of one x86-64 core, and 15% with the costliest settings. Overlapping strings take
+about 2%, and chords 3%, or 27% with those settings. A follower is 100 KB.
+
+## Changing strings
+
+The old string may ring on after you pick the next. If both are well above the gate:
+
+- Mute it within 100 ms of the pick, and the change starts just the new note, no later than 80 ms after
+  the mute. It usually starts about 30 ms after the pick.
+- However long they overlap, from 80 ms after the mute the note is that of the string that's left.
+- Two notes in unison, or of which one is a harmonic of the other, may be impossible to tell apart while
+  both ring. For those only the second point holds.
 
 ## What's proved
 
@@ -116,12 +128,19 @@ For any samples, in any blocks:
 
 All that depends on hearing: pitches, octaves, picks, jumps, strengths and delays, and that the gate
 goes by the RMS level in decibels. So are the C++ files, and that block sizes don't change the events.
-`test/hosts.sh` plays a modeled string into the built library, over the whole neck.
+`test/hosts.sh` plays a modeled string into the built library, over the whole neck. Changing strings is
+only tested too: `test/string_changes.sh` follows every note with every other, and draws overlaps,
+levels, settings and runs of notes.
 
 **The tests' sounds are all synthetic.** No real guitar has been recorded for them, so expect to tune
-the constants in `picks`, `breaks` and `motion`. These are the known limits:
+the constants in `picks`, `breaks`, `motion`, `pairs` and `overlaps`. These are the known limits:
 
-- It follows one string at a time. A chord gives one note, which may be a wrong one, or none.
+- It follows one string at a time. A chord gives one note, which may be a wrong one, or none. So does a
+  run so fast that three strings ring at once.
+- A change of string can still give a stray note, or a bend in place of the new note. In drawn tests
+  that happened in about 1 in 1,000 changes between neighboring notes on the low strings, and about 1 in
+  250 where the new string was 10 to 20 dB softer, or a neighbor was cut off dead.
+- A bend can be split in two if hum or another string is within about 20 dB of it.
 - Picking a ringing note again can be missed if the stroke is softer and barely stops the string.
 - A hammer-on that adds much treble of its own is a new note, but its cause is `pick`.
 - Before a jump is recognized, the old note may bend toward it for a few milliseconds.
