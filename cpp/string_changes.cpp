@@ -1,31 +1,8 @@
 // Moves from one string to another while the first still rings, and plays that into the built library.
-#include <array>
-#include <complex>
 #include <cstdlib>
 
-#include "checks.hpp"
+#include "plucks.hpp"
 #include "string_model.hpp"
-
-// A string that has six harmonics. It fades by a factor of e each second, and once it's muted, also
-// each 10 ms. Times are in milliseconds.
-struct Pluck {
-  double note, picked_at, muted_at = INFINITY, gain = 1;
-  std::array<double, 6> amplitudes = {0.2, 0.2 / 2, 0.2 / 3, 0.2 / 4, 0.2 / 5, 0.2 / 6};
-};
-
-static std::vector<float> sound_of(const std::vector<Pluck>& plucks, double length, int sample_rate = rate) {
-  std::vector<float> sound(std::lround(length * sample_rate / 1000));
-  for (const Pluck& pluck : plucks) {
-    const double hz = 440 * std::exp2((pluck.note - 69) / 12);
-    for (size_t i = std::lround(pluck.picked_at * sample_rate / 1000); i < sound.size(); i++) {
-      const double now = ms(i, sample_rate), age = (now - pluck.picked_at) / 1000;
-      const auto turn = std::polar(1.0, 2 * std::numbers::pi * hz * age);
-      std::complex<double> wave = pluck.gain * std::exp(-age - std::max(now - pluck.muted_at, 0.0) / 10);
-      for (double amplitude : pluck.amplitudes) sound[i] += amplitude * (wave *= turn).imag();
-    }
-  }
-  return sound;
-}
 
 // The same plucks on modeled strings, which have a pick's noise and many more harmonics.
 static std::vector<float> modeled_sound_of(const std::vector<Pluck>& plucks, double length) {
@@ -39,19 +16,6 @@ static std::vector<float> modeled_sound_of(const std::vector<Pluck>& plucks, dou
     for (size_t i = 0; i < sound.size(); i++) sound[i] += string.sound[i];
   }
   return sound;
-}
-
-struct Dice {
-  std::mt19937 random;
-  double between(double low, double high) { return low + (high - low) * random() / random.max(); }
-  long from(long low, long high) { return low + random() % (high - low + 1); }
-};
-
-// Whether `note` has started by `time`, and sounds until the flush.
-static bool sounds_from(double time, long note, const Events& events, int sample_rate = rate) {
-  const Events starts = starts_of(events);
-  return !starts.empty() && starts.back().note == note && ms(starts.back().decided_at, sample_rate) <= time &&
-         events.back().cause == follower_Cause_flush;
 }
 
 static void a_string_that_is_muted_late_adds_no_note() {
@@ -69,12 +33,6 @@ static void a_string_that_is_muted_late_adds_no_note() {
 
   CHECK(sounds_from(630, 59, follow(sound_of({{64, 0, 550}, {59, 250}}, 900))), "a long overlap");
   CHECK(sounds_from(360, 69, follow(sound_of({{57, 0, 280}, {69, 250}}, 700))), "an octave");
-}
-
-// Whether two notes are in unison, or the higher is one of the lower's harmonics.
-static bool are_harmonic(long a, long b) {
-  const double ratio = std::exp2(std::abs(a - b) / 12.0);
-  return std::abs(1200 * std::log2(ratio / std::round(ratio))) < 20;
 }
 
 // What any change of string has to give, whichever of the two is muted.

@@ -1,0 +1,86 @@
+// Made-up strings for the tests that add several sounds together. Times are in milliseconds.
+#pragma once
+
+#include <algorithm>
+#include <array>
+#include <complex>
+#include <functional>
+#include <numbers>
+#include <random>
+
+#include "checks.hpp"
+
+// Goes evenly from 0 to 1.
+inline double ramp(double time, double from, double length) { return std::clamp((time - from) / length, 0.0, 1.0); }
+
+inline std::array<double, 6> harmonics(double level) {
+  return {level, level / 2, level / 3, level / 4, level / 5, level / 6};
+}
+
+// A string that has six harmonics. It fades by a factor of e each second, and once it's muted, also
+// each 10 ms.
+struct Pluck {
+  double note, picked_at, muted_at = INFINITY, gain = 1;
+  std::array<double, 6> amplitudes = harmonics(0.2);
+  // At 1, the second harmonic fades twice as fast as the first, the third three times, and so on.
+  double dulling = 0;
+  // How long a volume control takes to let it in.
+  double swell = 0;
+  // How many cents it's bent by, at a time since its pick.
+  std::function<double(double)> bend = [](double) { return 0.0; };
+
+  // Its RMS level, but for any mute or swell.
+  double level_at(double time) const {
+    double energy = 0;
+    for (int i = 0; i < 6; i++) {
+      energy += std::pow(amplitudes[i] * std::exp((picked_at - time) / 1000 * (1 + dulling * i)), 2) / 2;
+    }
+    return gain * std::sqrt(energy);
+  }
+};
+
+inline std::vector<float> sound_of(const std::vector<Pluck>& plucks, double length, int sample_rate = rate) {
+  std::vector<float> sound(std::lround(length * sample_rate / 1000));
+  for (const Pluck& pluck : plucks) {
+    const double hz = 440 * std::exp2((pluck.note - 69) / 12);
+    double gained = 0;  // The cycles that bending has added.
+    for (size_t i = std::lround(pluck.picked_at * sample_rate / 1000); i < sound.size(); i++) {
+      const double now = ms(i, sample_rate), age = (now - pluck.picked_at) / 1000;
+      const double dulled = std::exp(-age * pluck.dulling);
+      const auto turn = std::polar(dulled, 2 * std::numbers::pi * (hz * age + gained));
+      const double volume = pluck.gain * (pluck.swell > 0 ? ramp(now, pluck.picked_at, pluck.swell) : 1);
+      std::complex<double> wave = volume / dulled * std::exp(-age - std::max(now - pluck.muted_at, 0.0) / 10);
+      for (double amplitude : pluck.amplitudes) sound[i] += amplitude * (wave *= turn).imag();
+      gained += hz * (std::exp2(pluck.bend(1000 * age) / 1200) - 1) / sample_rate;
+    }
+  }
+  return sound;
+}
+
+// Bends by `cents` in `length`, holds that, and lets it back as fast.
+inline auto bend_of(double cents, double from, double length, double hold) {
+  return [=](double time) { return cents * (ramp(time, from, length) - ramp(time, from + length + hold, length)); };
+}
+
+inline auto vibrato_of(double cents, double from, double hz) {
+  return [=](double time) { return cents * std::sin(2 * std::numbers::pi * hz * std::max(time - from, 0.0) / 1000); };
+}
+
+struct Dice {
+  std::mt19937 random;
+  double between(double low, double high) { return low + (high - low) * random() / random.max(); }
+  long from(long low, long high) { return low + random() % (high - low + 1); }
+};
+
+// Whether two notes are in unison, or the higher is one of the lower's harmonics.
+inline bool are_harmonic(long a, long b) {
+  const double ratio = std::exp2(std::abs(a - b) / 12.0);
+  return std::abs(1200 * std::log2(ratio / std::round(ratio))) < 20;
+}
+
+// Whether `note` has started by `time`, and sounds until the flush.
+inline bool sounds_from(double time, long note, const Events& events, int sample_rate = rate) {
+  const Events starts = starts_of(events);
+  return !starts.empty() && starts.back().note == note && ms(starts.back().decided_at, sample_rate) <= time &&
+         events.back().cause == follower_Cause_flush;
+}
