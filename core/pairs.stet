@@ -52,13 +52,13 @@ pub type Pairs { config: Config, fitter: Fitter, rest: [F32; capacity] = [0.0; c
 pub fn Pairs.new(config: Config) -> Pairs { Pairs { config, fitter: Fitter.new() } }
 
 // Looks for a string of any pitch beside the known one. This replaces the periods' candidates.
-pub fn Pairs.search(edit self, edit periods: Periods, known: Pitch) -> Pair? {
+pub fn Pairs.search(edit self, edit periods: Periods, known: Pitch, age: Frames = oldest) -> Pair? {
   if not @scan_without(edit periods, periods.lag_of(known)) { return none }
 
   var likely: Pair? = none
   for candidate in periods.candidates() {
     if candidate.mismatch > hopeless_mismatch { continue }
-    pair = @near(periods, known, candidate.pitch) else continue
+    pair = @near(periods, known, candidate.pitch, age) else continue
     if pair.is_sure { return pair }
     likely = likely else pair
   }
@@ -85,12 +85,52 @@ fn Pairs.scan_without(edit self, edit periods: Periods, period: F64) -> Bool {
   true
 }
 
-// Looks for two strings near these pitches.
-pub fn Pairs.near(edit self, periods: Periods, known: Pitch, other: Pitch) -> Pair? {
+// What one string at a reading's pitch leaves unexplained, however fast it swells or fades.
+// Canceling a higher wave takes out the thump that its pick leaves in the rumble filter.
+pub fn Pairs.misfit(edit self, periods: Periods, reading: Reading) -> F32? {
+  wave = Wave { period: periods.lag_of(reading.pitch) }
+  stretch = max(try wave.period.to_int(1, max_lag), periods.min_stretch)
+  @fitter.refit(periods.sound(), wave, Wave { period: wave.period / 3.5 }, stretch)?.mismatch
+}
+
+// Fits just the string that was read, beside one that's known to hold still at `other`. That works
+// during a bend, when canceling the bent string leaves too much to measure the other by.
+pub fn Pairs.beside(edit self, periods: Periods, reading: Reading, other: Pitch) -> Pair? {
+  still = Wave { period: periods.lag_of(other) }
+  var fit = Fit { wave: Wave { period: periods.lag_of(reading.pitch) } }
+  stretch = max(try fit.wave.period.to_int(1, max_lag), periods.min_stretch)
+  for _ in 0..2 {
+    fit = try @fitter.refit(periods.sound(), fit.wave, still, stretch)
+  }
+
+  Pair {
+    known: try part_of(periods, fit),
+    // A mismatch is half of what canceling leaves.
+    other: Part { pitch: other, is_muted: false, share: 2.0 * reading.mismatch, level: 0.0 },
+    span: try (F64(reading.span) + still.period / periods.lag_per_frame()).to_int(0, oldest),
+    mismatch: fit.mismatch,
+    is_sure: false,
+  }
+}
+
+// Looks for two strings near these pitches, in the latest `age` of sound.
+pub fn Pairs.near(
+  edit self,
+  periods: Periods,
+  known: Pitch,
+  other: Pitch,
+  age: Frames = oldest,
+) -> Pair? {
   var first = Fit { wave: Wave { period: periods.lag_of(known) } }
   var second = Fit { wave: Wave { period: periods.lag_of(other) } }
   longer = try max(first.wave.period, second.wave.period).to_int(1, max_lag)
-  stretch = max(longer, periods.min_stretch)
+  usual = max(longer, periods.min_stretch)
+
+  // Half of the usual stretch will do, if that's all that there is.
+  heard = F64(age) * periods.lag_per_frame() - first.wave.period - second.wave.period
+  stretch = min(usual, heard.to_int_clamped(1, max_lag))
+  if 2 * stretch < usual { return none }
+
   for round in 0..rounds {
     first = try @fitter.refit(periods.sound(), first.wave, second.wave, stretch)
     is_gone = first.share < Standard.sure.share / 2.0

@@ -54,3 +54,36 @@ test "a low neighbor is read two cycles after its pick" {
   expect pairs.read_beside(edit periods, 4300, 14) is some(reading)
     and (reading.pitch - 4100).abs() <= 12
 }
+
+fn reading_in(sound: [F32], note: Int) -> Reading {
+  var periods = periods_of(sound)
+  periods.scan(config.lowest_pitch())
+  found = periods.candidates().min_by(one => (one.pitch - 100 * note).abs()) else panic("no period")
+  Reading { pitch: found.pitch, span: found.span, mismatch: found.mismatch }
+}
+
+fn brushed(note: F64, ms: Int) -> List<F32> { picked(note, ms).map(sample => 0.17 * sample) }
+
+test "a pair is found before a usual stretch of it has been heard" {
+  var pairs = Pairs.new(config)
+  periods = periods_of(mixed(picked(58.0, 60), brushed(40.0, 26)))
+  expect pairs.near(periods, 5800, 4000, 12) is some(pair) and (pair.other.pitch - 4000).abs() < 30
+  expect pairs.near(periods, 5800, 4000, 10) is none
+}
+
+test "a bending string is read exactly beside one that holds still" {
+  ms = each(100, 110, 120)
+  sound = mixed(tone(ms, time => 50.0 + time / 200.0, strings.fading), brushed(47.0, ms))
+  var pairs = Pairs.new(config)
+  expect pairs.beside(periods_of(sound), reading_in(sound, 50), 4700) is some(pair)
+    and (pair.known.pitch - (5000 + (ms - 10) / 2)).abs() <= 4
+    and pair.mismatch < 0.002
+}
+
+test "one string fits while it swells, and two don't" {
+  swell = tone(50, _ => 45.0, (time, harmonic) => time / 250.0 / F64(harmonic))
+  both = mixed(picked(45.0, 50), brushed(52.0, 50))
+  var pairs = Pairs.new(config)
+  expect pairs.misfit(periods_of(swell), reading_in(swell, 45)) is some(one) and one < 0.003
+  expect pairs.misfit(periods_of(both), reading_in(both, 45)) is some(two) and two > 0.01
+}
