@@ -1,11 +1,13 @@
 // Runs the analysis: samples go in, and at the end of each frame a decision may come out.
 
 import ./breaks { Breaks }
-import ./meter { Meter, frames_per_cycle, loudness_of, strength_of }
+import ./meter { FrameCount, Levels, Meter, frames_per_cycle, loudness_of, strength_of }
 import ./overlaps { Clues, Heard, Overlaps }
 import ./periods { Periods }
 import ./picks { Picks }
-import ./readings { History, Reading, fresh_reading }
+import ./readings {
+  History, Reading, fresh_reading, leads_above, nearby_cents, no_leads, octave_below,
+}
 import ./settings { Config }
 import ./tracker { Frame, Tracker }
 import ./units { Frames, older }
@@ -20,8 +22,9 @@ pub type Listener {
   history: History,
   overlaps: Overlaps,
   tracker: Tracker,
-  // How long it is since the sound began.
+  // How long it is since the sound began, and since the latest note did.
   age: Frames = 0,
+  held_for: Frames = 0,
 }
 
 pub fn Listener.new(config: Config) -> Listener {
@@ -50,10 +53,11 @@ pub fn Listener.end_frame(edit self, has_peaked: Bool) -> Decision? {
   frame = @describe_frame(has_peaked)
   decision = try @tracker.step(frame)
   if decision.action is :start(pitch, _) {
-    @overlaps.start(pitch)
+    @overlaps.start(pitch, @meter.levels(@lowest_cycle()).has_leaped())
     @history = History.new()
     @breaks = Breaks.new()
     @picks.spend()
+    @held_for = 0
   }
 
   decision
@@ -63,40 +67,54 @@ fn Listener.describe_frame(edit self, has_peaked: Bool) -> Frame {
   claim if result.loudness is :above_gate { has_peaked }
 
   own_cycle = frames_per_cycle(@config, @tracker.pitch() else @config.lowest_pitch())
-  cycle = max(own_cycle, frames_per_cycle(@config, @config.lowest_pitch()))
+  cycle = max(own_cycle, @lowest_cycle())
   @meter.end_frame()
 
+  levels = @meter.levels(cycle)
   loudness = loudness_of(@meter.cautious_level(cycle), @config.gate, has_peaked)
   @picks.end_frame(own_cycle, cycle, loudness)
   @age = if loudness is :silent { 0 } else { older(@age) }
+  @held_for = older(@held_for)
   if loudness is :silent { @overlaps.clear() }
-  heard: Heard = if loudness is :silent { :one(none) } else { @hear() }
+  heard: Heard = if loudness is :silent { :one(none) } else { @hear(levels) }
   reading = @take_in(heard, @meter.level(own_cycle))
 
-  strength = strength_of(@meter.level(cycle), @config.gate)
+  strength = strength_of(levels.now, @config.gate)
   Frame { loudness, strength, cycle, reading, age: @note_age(), attack: @picks.attack }
 }
 
+fn Listener.lowest_cycle(self) -> FrameCount { frames_per_cycle(@config, @config.lowest_pitch()) }
+
 fn Listener.note_age(self) -> Frames { @picks.attack?.age else @age }
 
-fn Listener.hear(edit self) -> Heard {
+fn Listener.hear(edit self, levels: Levels) -> Heard {
   @periods.scan(@tracker.floor())
-  fresh = fresh_reading(@periods.candidates(), @note_age())
-  reading = if @picks.attack is none and @tracker.pitch() is some(held) {
-    @history.read(@periods.candidates(), held)
-  } else {
-    fresh
+  clues = @clues(levels)
+  @overlaps.step(clues, edit @periods)
+}
+
+fn Listener.clues(edit self, levels: Levels) -> Clues {
+  (attack, age) = (@picks.attack, @note_age())
+  fresh = fresh_reading(@periods.candidates(), age)
+  var reading = fresh, carries_on = false
+  if attack is none and @tracker.pitch() is some(held) {
+    reading = @history.read(@periods.candidates(), held)
+    carries_on = reading is some(own) and (own.pitch - held).abs() <= nearby_cents
   }
 
-  clues = Clues {
+  Clues {
     fresh,
     reading,
+    leads: if carries_on { no_leads } else { leads_above(reading, @periods.candidates(), age) },
+    below: octave_below(reading, @periods.candidates(), age),
+    carries_on,
     held: @tracker.pitch(),
-    attack: @picks.attack?.age,
+    held_for: @held_for,
+    age,
+    attack: attack?.age,
     has_stopped: @breaks.has_stopped(),
+    has_dropped: attack is none and levels.has_dropped(),
   }
-
-  @overlaps.step(clues, edit @periods)
 }
 
 // Brings the picks and the note's history into line with what was heard, and returns its reading.

@@ -36,9 +36,26 @@ pub fn Meter.end_frame(edit self) {
 }
 
 // The RMS level of the latest frames about their mean, so that a DC offset isn't taken for sound.
-pub fn Meter.level(self, count: FrameCount) -> F64 {
+pub fn Meter.level(self, count: FrameCount) -> F64 { @level_from(0, count) }
+
+// The level now, and as long ago as the meter remembers, which is usually about 50 ms.
+pub data Levels { now: F64 = 0.0, earlier: F64 = 0.0 }
+
+pub fn Meter.levels(self, count: FrameCount) -> Levels {
+  Levels { now: @level(count), earlier: @level_from(max_frames - count, count) }
+}
+
+// Whether the level has fallen by 7 dB, which a mute does and the beats of a quiet string don't.
+pub fn Levels.has_dropped(self) -> Bool { @now < 0.45 * @earlier }
+
+// Whether it has risen by 11 dB, as it does when a note is picked beside a quiet string.
+pub fn Levels.has_leaped(self) -> Bool { @now > 3.5 * @earlier }
+
+fn Meter.level_from(self, newest: Int, count: FrameCount) -> F64 {
+  require 0 <= newest <= max_frames - count
+
   var sum = 0.0, squares = 0.0
-  for frame in @frames[..count] {
+  for frame in @frames[newest..newest + count] {
     sum += frame.sum
     squares += frame.squares
   }

@@ -2,24 +2,36 @@
 //
 // A reading of the whole sound is then of neither string. So the new note is read from the pair of
 // them, and where no pair fits, as for a few cycles after the pick or the mute, nothing is read.
+// A quiet string that was there all along isn't a change of string, until the note is muted.
 
 import ./pairs { Pair, Pairs, Part, min_interval }
 import ./periods { Periods }
-import ./readings { Reading, clear_mismatch }
+import ./quiet { QuietString, is_plainly_muted, is_quiet, plain_lead, ripple }
+import ./readings { Leads, Reading, clear_mismatch, far_cents }
 import ./settings { Config, frame_ms }
-import ./units { Frames, Pitch, nearest_note, older }
+import ./units { Frames, Pitch, is_harmonic, nearest_note, older }
 
 // What the rest of the analysis made of a frame, taking it for one string.
 pub data Clues {
   // The best reading, and the one that prefers the sounding note's octave.
   fresh: Reading?,
   reading: Reading?,
-  // The pitch of the note that's sounding.
+  // Higher and lower pitches that a new note may have.
+  leads: Leads,
+  below: Reading?,
+  // The reading is of the note that's sounding.
+  carries_on: Bool,
+  // The pitch of the note that's sounding, and how long it has sounded.
   held: Pitch?,
+  held_for: Frames,
+  // How long it is since the attack, or else since the sound began.
+  age: Frames,
   // The age of a pick that hasn't yet become a note.
   attack: Frames?,
   // The level has dipped since the note was last steady, so its string isn't ringing on.
   has_stopped: Bool,
+  // The level has just fallen, with no pick.
+  has_dropped: Bool,
 }
 
 pub type Heard =
@@ -65,8 +77,24 @@ const bend_cents = 250
 const pure_mismatch: F32 = 0.0015
 const rough_mismatch: F32 = 0.044
 
-// The low note that two strings share is well below either of them.
-const far_below_cents = 600
+// A quiet string that's heard this soon after the note starts was brushed by the same stroke.
+const stroke_frames = 16 / frame_ms
+
+// A note that has moved this far may have uncovered a quiet string that was one of its harmonics.
+const moved_cents = 10
+
+// Two strings beat, so a note is alone only if its readings are pure for this long. A string with
+// this much of a share would have spoiled them.
+const alone_frames = 20 / frame_ms
+const plain_share: F32 = 0.015
+
+// A lone string soon fits better than this. A new note that doesn't, and may be of another octave,
+// waits this long for a quiet string to explain why.
+const unexplained_mismatch: F32 = 0.006
+const search_limit = 50 / frame_ms
+
+// A string that's being muted repeats worse than this, however high it is.
+const unmuted_mismatch: F32 = 0.002
 
 // The background is taken to grow by no more than this in a frame, which a pick far outdoes.
 const background_growth: F32 = 1.06
@@ -79,6 +107,12 @@ pub type Overlaps {
   current: Pitch? = none,
   previous: Previous? = none,
   arrival: Arrival? = none,
+  quiet: QuietString = QuietString.new(),
+  // The note dwarfed all that was ringing before its pick.
+  is_far_louder: Bool = false,
+  // Where the note last was when nothing rang beside it, and how long nothing has.
+  alone_at: Pitch? = none,
+  alone_for: Frames = 0,
   // How long the readings have been exact, and near `latest`.
   latest: Pitch = 0,
   steady_for: Frames = 0,
@@ -92,7 +126,12 @@ pub fn Overlaps.new(config: Config) -> Overlaps { Overlaps { config, pairs: Pair
 pub fn Overlaps.is_ringing(self) -> Bool { @previous?.state == :ringing }
 
 // A note has started.
-pub fn Overlaps.start(edit self, pitch: Pitch) {
+pub fn Overlaps.start(edit self, pitch: Pitch, is_far_louder: Bool) {
+  // Beside one of its harmonics, an old string that's about as loud can pass for a quiet one.
+  is_overlap = not is_far_louder and @current is some(before) and @quiet.is_at(before)
+  if is_overlap or @quiet.is_at(pitch) { @quiet = QuietString.new() }
+  (@is_far_louder, @alone_at) = (is_far_louder, none)
+
   if @arrival.take() is some(arrival) and is_within(50, arrival.pitch, pitch) {
     @previous = Previous { pitch: arrival.beside, state: :ringing }
   } else if @current is some(before)
@@ -106,11 +145,90 @@ pub fn Overlaps.start(edit self, pitch: Pitch) {
 // No string is ringing.
 pub fn Overlaps.clear(edit self) {
   (@current, @previous, @arrival, @background) = (none, none, none, clear_mismatch)
+  @quiet = QuietString.new()
 }
 
 // This may replace the periods' candidates.
 pub fn Overlaps.step(edit self, clues: Clues, edit periods: Periods) -> Heard {
   @grow_older(clues)
+  if @follow_past_quiet(clues, edit periods) is some(heard) { return heard }
+
+  heard = @follow_change(clues, edit periods)
+  :one(reading) = heard else return heard
+  if reading?.trust == :doubted { return heard }
+  if not clues.carries_on { return :one(@read_new(clues, edit periods) else reading) }
+
+  own = reading else return heard
+
+  // As the note is muted, its reading slides toward a multiple of the quiet string's period.
+  if clues.has_dropped {
+    return if @quiet.pitch is none { heard } else { :one(Reading { ..own, trust: :doubted }) }
+  }
+
+  is_newcomer = own.mismatch > 2.0 * pure_mismatch and @was_alone(own.pitch, 50)
+  if @arrival is none and not is_newcomer { @quiet.watch(own, edit @pairs, edit periods) }
+  heard
+}
+
+// What was heard, if one string and the quiet one account for all of it.
+fn Overlaps.follow_past_quiet(edit self, clues: Clues, edit periods: Periods) -> Heard? {
+  if clues.has_dropped {
+    fresh = try clues.fresh
+    quiet = try @quiet.pitch
+    if fresh.mismatch > unmuted_mismatch or not is_within(steady_cents, fresh.pitch, quiet) {
+      return none
+    }
+
+    return :new_string(Reading { ..fresh, trust: :settled }, fresh.span)
+  }
+
+  own = try @quiet.read_past(clues.leads, clues.reading, edit @pairs, periods)
+  (@previous, @arrival) = (none, none)
+  if clues.carries_on {
+    if clues.held is some(held) and is_within(50, own.pitch, held) { @current = own.pitch }
+    @quiet.watch(own, edit @pairs, edit periods)
+  }
+
+  :one(own)
+}
+
+// A better reading of a note that has yet to start, if there's a quiet string beside it.
+fn Overlaps.read_new(edit self, clues: Clues, edit periods: Periods) -> Reading? {
+  // If the sounding note rings on as the louder string, the quiet one is what was picked.
+  rings_on = clues.held is not none
+    and not clues.has_stopped
+    and @current is some(current)
+    and (clues.leads[0] else clues.reading) is some(top)
+    and is_within(50, top.pitch, current)
+  if rings_on { return none }
+
+  lead = @quiet.find_lead(clues.leads, clues.reading, clues.age, edit @pairs, edit periods)
+    else plain_lead(clues.leads, clues.reading, clues.held, clues.attack)
+  if lead is not none or @arrival is not none { return lead }
+
+  whole = try clues.reading
+  if @quiet.find_beside(whole, clues.age, edit @pairs, edit periods) is some(own) { return own }
+  if whole.mismatch < unexplained_mismatch or (clues.below is none and clues.leads[0] is none) {
+    return none
+  }
+
+  // A quiet string can hide a weak fundamental, and may take a few more cycles to find.
+  if clues.below is some(low)
+      and @quiet.find_below(whole, low, clues.age, edit @pairs, edit periods) is some(own) {
+    return own
+  }
+
+  is_alone = [clues.reading, clues.below].any(
+    one => one is some(it) and (@pairs.misfit(periods, it) else 1.0) < unexplained_mismatch
+  )
+  if not is_alone and clues.held is none and clues.attack is some(age) and age < search_limit {
+    Reading { ..whole, trust: :doubted }
+  } else {
+    none
+  }
+}
+
+fn Overlaps.follow_change(edit self, clues: Clues, edit periods: Periods) -> Heard {
   current = @current else return :one(clues.reading)
   pair = @follow_previous(current, clues, periods) else @find_other(current, clues, edit periods)
   if pair is some(found) and not found.other.is_muted {
@@ -133,6 +251,10 @@ fn is_within(cents: Int, a: Pitch, b: Pitch) -> Bool { (a - b).abs() <= cents }
 fn Overlaps.grow_older(edit self, clues: Clues) {
   if edit @previous is some(previous) { previous.unheard = older(previous.unheard) }
   if edit @arrival is some(arrival) { arrival.unheard = older(arrival.unheard) }
+
+  is_alone = clues.carries_on and clues.reading is some(own) and own.mismatch < pure_mismatch
+  @alone_for = if is_alone { older(@alone_for) } else { 0 }
+  if @alone_for >= alone_frames { @alone_at = clues.reading?.pitch }
 
   @background = min(@background * background_growth, clear_mismatch)
   if clues.reading is some(reading)
@@ -166,7 +288,7 @@ fn Overlaps.find_other(edit self, current: Pitch, clues: Clues, edit periods: Pe
   if clues.attack is none
       and clues.fresh is some(fresh)
       and fresh.is_exact()
-      and fresh.pitch > current - far_below_cents {
+      and fresh.pitch > current - far_cents {
     if is_within(steady_cents, fresh.pitch, current) { return none }
   } else {
     pair = @pairs.search(edit periods, current)
@@ -185,11 +307,48 @@ fn Overlaps.find_other(edit self, current: Pitch, clues: Clues, edit periods: Pe
     return none
   }
 
-  if @is_previous(found) or @was_picked(found, clues) or is_left(found, current) {
+  if @keeps_note(found, current, clues) { return none }
+  if @is_previous(found) or @was_picked(found, clues) or @is_left(found, current) {
     found
   } else {
     none
   }
+}
+
+fn Overlaps.was_alone(self, pitch: Pitch, cents: Int) -> Bool {
+  @alone_at is some(before) and is_within(cents, pitch, before)
+}
+
+// Whether a pair is just the note's own string, and a quiet one that wasn't picked after it.
+fn Overlaps.keeps_note(edit self, pair: Pair, current: Pitch, clues: Clues) -> Bool {
+  (known, other) = (pair.known, pair.other)
+  if clues.has_dropped or is_plainly_muted(known) { return false }
+
+  is_unpicked = clues.attack is none
+  is_soft = is_quiet(other, known, ripple)
+  if @quiet.is_at(other.pitch) and (is_soft or (is_unpicked and other.share < 0.8)) { return true }
+
+  came_later = is_soft and other.share > plain_share and @was_alone(known.pitch, moved_cents)
+  if came_later or (@is_previous(pair) and not @is_far_louder) { return false }
+  if is_soft and is_unpicked and known.is_muted { return true }
+
+  if is_quiet(other, known) {
+    is_picked_again = not is_unpicked and clues.has_stopped and not known.is_muted
+    is_brushed = clues.held_for < pair.span + stroke_frames or is_picked_again
+    if is_brushed and pair.is_sure and not other.is_muted { @quiet = QuietString.new(other.pitch) }
+    return is_brushed or (is_unpicked and not is_within(moved_cents, known.pitch, current))
+  }
+
+  // A bend can leave the quiet string nearer than the note's own to where the note was. If the note
+  // started as the quiet string, its own is a harmonic of the pitch that's followed.
+  held = clues.held else return false
+  is_followed = if known.is_muted {
+    is_within(15, other.pitch, held)
+  } else {
+    is_harmonic(other.pitch, held, 50)
+  }
+
+  is_unpicked and is_followed and is_quiet(known, other, ripple)
 }
 
 // One string that's bending fits a pair of neighbors a little better than it does one pitch.
@@ -213,10 +372,12 @@ fn Overlaps.was_picked(self, pair: Pair, clues: Clues) -> Bool {
 }
 
 // Whether the other string is taking over because the current one is muted. A bend can look like a
-// mute, so the current one has to be where it was, unless that was a blend of the two.
-fn is_left(pair: Pair, current: Pitch) -> Bool {
+// mute, so the current one has to be where it was, unless that was a blend of the two, or the other
+// is known to be there.
+fn Overlaps.is_left(self, pair: Pair, current: Pitch) -> Bool {
   is_in_place = is_within(agreeing_cents, pair.known.pitch, current)
     or is_within(blending_cents, pair.known.pitch, pair.other.pitch)
+    or @quiet.is_at(pair.other.pitch)
   pair.known.is_muted and is_in_place and pair.other.share > 0.25 * pair.known.share
 }
 
@@ -245,6 +406,10 @@ fn Overlaps.take_in(edit self, pair: Pair, current: Pitch, clues: Clues) -> Hear
     @previous = Previous { pitch: before.pitch, state: if is_dying { :muted } else { :ringing } }
     (@current, @arrival) = (next.pitch, none)
     @limit_background(pair.mismatch)
+    if @is_far_louder and is_quiet(before, next) and not before.is_muted {
+      (@quiet, @previous) = (QuietString.new(before.pitch), none)
+    }
+
     return :overlap(reading)
   }
 
@@ -279,7 +444,7 @@ fn Overlaps.is_current(self, part: Part, current: Pitch) -> Bool {
 // reading.
 fn contradicts(pair: Pair, clues: Clues) -> Bool {
   reading = clues.reading else return false
-  may_be_multiple = reading.is_exact() and pair.other.pitch <= reading.pitch - far_below_cents
+  may_be_multiple = reading.is_exact() and pair.other.pitch <= reading.pitch - far_cents
   (pair.is_sure or not clues.has_stopped)
     and not may_be_multiple
     and not is_within(agreeing_cents, reading.pitch, pair.other.pitch)

@@ -74,8 +74,10 @@ pub fn Picks.end_frame(
   for age in reverse 1..history_size { @energies[age] = @energies[age - 1] }
   @energies[0] = replace(edit @current, 0.0)
   if @deaf_for > 0 {
-    @deaf_for -= 1
-    return
+    // The note may be a quiet string that the same stroke brushed first.
+    is_dwarfed = @peak(0, 1) > replacing_ratio * @peak(burst_frames, longest_cycle)
+    @deaf_for = if is_dwarfed { 0 } else { @deaf_for - 1 }
+    if not is_dwarfed { return }
   }
 
   if @attack is some(attack) { @attack = @aged(attack, longest_cycle) }

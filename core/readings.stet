@@ -21,7 +21,7 @@ pub const clear_mismatch: F32 = 0.15
 pub fn Reading.is_exact(self) -> Bool { @mismatch <= exact_mismatch }
 
 // Whether it's good enough to start a note, and not just to carry one on.
-pub fn Reading.is_clear(self) -> Bool { @mismatch <= clear_mismatch }
+pub fn Reading.is_clear(self) -> Bool { @mismatch <= clear_mismatch and @trust is not :doubted }
 
 // Returns the highest pitch that fits about as well as any, since every multiple of a note's period
 // fits too. Only the latest `age` frames belong to the note.
@@ -31,11 +31,53 @@ pub fn fresh_reading(candidates: [Candidate], age: Frames) -> Reading? {
   reading_of(try candidates.first_where(found => found.span <= age and found.mismatch <= limit))
 }
 
+// The low note that two strings share is well below either of them.
+pub const far_cents = 600
+
+// Higher pitches than a reading's that account for most of the sound, from the highest down. One of
+// them is the note if the reading is only where it and something quieter both repeat.
+pub type Leads = [Reading?; max_leads]
+const max_leads = 3
+pub const no_leads: Leads = [none; max_leads]
+
+// What a quiet string can add to a mismatch.
+const quiet_mismatch: F32 = 0.12
+
+pub fn leads_above(reading: Reading?, candidates: [Candidate], age: Frames) -> Leads {
+  floor = if reading is some(low) { low.pitch + far_cents } else { 0 }
+  best = best_mismatch(candidates, found => found.pitch > floor and found.span <= age)
+  limit = min(best + quiet_mismatch, held_mismatch)
+  var leads = no_leads, count: Size = 0
+  for found in candidates {
+    if count < max_leads and found.pitch > floor and found.span <= age and found.mismatch <= limit {
+      leads[count] = reading_of(found)
+      count += 1
+    }
+  }
+
+  leads
+}
+
+// A note that has a quiet string beside it usually fits better than this.
+const below_mismatch: F32 = 0.08
+
+// The octave below a reading, if that fits too.
+pub fn octave_below(reading: Reading?, candidates: [Candidate], age: Frames) -> Reading? {
+  pitch = (try reading).pitch - 1200
+  reading_of(
+    try candidates.first_where(
+      found => (found.pitch - pitch).abs() < 70
+        and found.span <= age
+        and found.mismatch < below_mismatch
+    )
+  )
+}
+
 // A note that's sounding keeps its pitch through more noise than it takes to start one.
 const held_mismatch: F32 = 0.3
 
 // A candidate this close to the sounding pitch is that note, and not one of its harmonics.
-const nearby_cents = 300
+pub const nearby_cents = 300
 
 // How well the sounding note's own period fits, and how well the best of the higher pitches does.
 type Fit { own: F32, overtone: F32 }

@@ -60,3 +60,9 @@ test "a faint lower string that's muted gives way to its harmonic, and one that 
 
   expect reading?.pitch == pitch
 }
+
+test "the leads are the higher pitches that account for most of the sound" {
+  candidates = [at(7500, 0.4), at(6300, 0.05), at(5100, 0.005), at(4400, 0.06)]
+  leads = leads_above(fresh_reading(candidates, 100), candidates, 100)
+  expect leads.filter_map(lead => lead?.pitch) == [6300]
+}

@@ -21,3 +21,9 @@ pub fn nearest_note(pitch: Pitch) -> Note {
 
   (pitch + 50) / 100
 }
+
+// Whether `high` is within `cents` of `low` or of one of its harmonics.
+pub fn is_harmonic(high: Int, low: Int, cents: Int) -> Bool {
+  ratio = ((F64(high) - F64(low)) / 1200.0).exp2()
+  (1200.0 * (ratio / max(ratio.round(), 1.0)).log2()).abs() <= F64(cents)
+}

@@ -1,0 +1,244 @@
+// Hears the note past a quiet string that rings beside it.
+//
+// Their sum may repeat best at a low note that nobody played, and its pitch wobbles as they beat.
+// But the quiet string holds still, so once it has been found it can be canceled, however the note
+// moves.
+
+import ./pairs { Pair, Pairs, Part }
+import ./periods { Periods }
+import ./readings { Leads, Reading, exact_mismatch, far_cents }
+import ./settings { frame_ms }
+import ./units { Frames, Pitch, is_harmonic, older, oldest }
+
+// Canceling the note leaves up to 4 times the energy of a string that's 15 dB under it. A high note
+// loses up to 4 dB to the treble filter, which makes that a larger share.
+const quiet_share: F32 = 0.16
+const filtered_quiet_share: F32 = 0.4
+const filtered_pitch = 7400
+
+// It also leaves far less than canceling the quiet string does. The ratio is rougher for a string
+// that's well above the note, and says nothing of one that's well below it.
+const near_ratio: F32 = 0.07
+const far_ratio: F32 = 0.2
+const well_above_cents = 1400
+
+// Shares ripple, so a string that's thought to be quiet is allowed this many times those limits.
+pub const ripple: F32 = 2.0
+
+// Nothing that's beside a reading this good is loud enough to matter, or to be measured.
+const pure_mismatch: F32 = 0.0007
+
+// Two strings beat, so the quiet one is gone only once the readings have been pure for this long.
+const gone_frames = 30 / frame_ms
+
+// A search costs more than all else in a frame, and a sounding note can wait for one.
+const search_frames = 16 / frame_ms
+
+// A pair is clean if it leaves no more than this much of the quiet string unexplained.
+const clean_ratio: F32 = 0.004
+
+// A quiet string pulls a reading no farther than this.
+const max_pull_cents = 100
+
+// No string has most of its sound in its seventh harmonic, or a higher one. Nor does the sounding
+// note's string move most of it to its fifth.
+const seventh_harmonic_cents = 3250
+const fifth_harmonic_cents = 2600
+
+// A weak fundamental adds at least this much to its second harmonic's mismatch.
+const weak_mismatch: F32 = 0.05
+
+// A lead that fits about as well as a reading has to can flicker with the one below it, so that
+// neither settles. It wins once the note is overdue.
+const overdue_frames = 50 / frame_ms
+const flickering_mismatch: F32 = 0.035
+
+// Whether `part` is about 15 dB or more under the string beside it.
+pub fn is_quiet(part: Part, beside: Part, allowance: F32 = 1.0) -> Bool {
+  interval = part.pitch - beside.pitch
+  limit = if beside.pitch > filtered_pitch { filtered_quiet_share } else { quiet_share }
+  ratio = if interval < well_above_cents { near_ratio } else { far_ratio }
+  part.share < allowance * limit
+    and (interval < -far_cents or part.share < allowance * ratio * beside.share)
+}
+
+// Whether the louder string of a pair is plainly being muted. Near a harmonic of the quiet one,
+// little of it is left to measure, and a bend looks just the same.
+pub fn is_plainly_muted(part: Part) -> Bool { part.is_muted and part.share > 0.5 }
+
+pub type QuietString {
+  pub readonly pitch: Pitch? = none,
+  pure_for: Frames = 0,
+  since_search: Frames = 0,
+}
+
+pub fn QuietString.new(pitch: Pitch? = none) -> QuietString { QuietString { pitch } }
+
+pub fn QuietString.is_at(self, pitch: Pitch) -> Bool {
+  @pitch is some(own) and (own - pitch).abs() < 50
+}
+
+// Reads the first of the leads and the reading that's exact once the quiet string is canceled.
+pub fn QuietString.read_past(
+  edit self,
+  leads: Leads,
+  reading: Reading?,
+  edit pairs: Pairs,
+  periods: Periods,
+) -> Reading? {
+  quiet = try @pitch
+
+  // A note hides a string that's one of its own harmonics.
+  is_pure = reading is some(whole)
+    and whole.mismatch < pure_mismatch / 2.0
+    and not is_harmonic(quiet, whole.pitch, 70)
+  @pure_for = if is_pure { older(@pure_for) } else { 0 }
+  if @pure_for > gone_frames { @pitch = none }
+
+  for lead in leads {
+    if lead is some(higher) and without(quiet, higher, edit pairs, periods) is some(own) {
+      return own
+    }
+  }
+
+  without(quiet, try reading, edit pairs, periods)
+}
+
+fn without(quiet: Pitch, reading: Reading, edit pairs: Pairs, periods: Periods) -> Reading? {
+  pair = try pairs.beside(periods, reading, quiet)
+  is_better = pair.mismatch <= min(max(reading.mismatch, 0.002), exact_mismatch)
+  if not is_better or not leads_with(pair, reading, ripple) or is_plainly_muted(pair.known) {
+    return none
+  }
+
+  Reading { pitch: pair.known.pitch, span: pair.span, mismatch: pair.mismatch }
+}
+
+// Whether a pair is the string that was read, and a quiet one.
+fn leads_with(pair: Pair, reading: Reading, allowance: F32) -> Bool {
+  (pair.known.pitch - reading.pitch).abs() <= max_pull_cents
+    and is_quiet(pair.other, pair.known, allowance)
+}
+
+// Looks for a quiet string beside the sounding note now and then.
+pub fn QuietString.watch(edit self, reading: Reading, edit pairs: Pairs, edit periods: Periods) {
+  @since_search = older(@since_search)
+  if @since_search < search_frames { return }
+
+  @since_search = 0
+  _ = @find_beside(reading, oldest, edit pairs, edit periods)
+}
+
+// Reads a note from the latest `age` of sound, if a quiet string explains why `reading` isn't pure.
+pub fn QuietString.find_beside(
+  edit self,
+  reading: Reading,
+  age: Frames,
+  edit pairs: Pairs,
+  edit periods: Periods,
+) -> Reading? {
+  if reading.mismatch < pure_mismatch { return none }
+
+  pair = try pairs.search(edit periods, reading.pitch, age)
+  if pair.mismatch > reading.mismatch / 10.0 or not leads_with(pair, reading, 1.0) { return none }
+  @take_in(pair, reading)
+}
+
+// Reads `low`, if it's a note with a weak fundamental and `reading` is just its second harmonic.
+pub fn QuietString.find_below(
+  edit self,
+  reading: Reading,
+  low: Reading,
+  age: Frames,
+  edit pairs: Pairs,
+  edit periods: Periods,
+) -> Reading? {
+  pair = try pairs.search(edit periods, low.pitch, age)
+  fits_as_read = pairs.beside(periods, reading, pair.other.pitch) is some(higher)
+    and higher.mismatch < exact_mismatch
+  if fits_as_read or pair.mismatch > low.mismatch / 10.0 or not leads_with(pair, low, 1.0) {
+    return none
+  }
+
+  @take_in(pair, low)
+}
+
+// Reads the lead that's the real note, if `low` is just the note that it shares with a quiet
+// string.
+pub fn QuietString.find_lead(
+  edit self,
+  leads: Leads,
+  low: Reading?,
+  age: Frames,
+  edit pairs: Pairs,
+  edit periods: Periods,
+) -> Reading? {
+  for lead in leads {
+    higher = lead else break
+    pair = pair_of(higher, low, age, edit pairs, edit periods) else continue
+
+    // What a low note has besides its strongest harmonic can pass for a quiet string.
+    is_part_of_low = low is some(whole)
+      and ((pair.other.pitch - whole.pitch).abs() < 60
+        or (pair.mismatch > whole.mismatch and not is_clean(pair)))
+    if not is_part_of_low
+        and leads_with(pair, higher, ripple)
+        and @take_in(pair, higher) is some(own) {
+      return own
+    }
+  }
+
+  none
+}
+
+fn pair_of(
+  lead: Reading,
+  low: Reading?,
+  age: Frames,
+  edit pairs: Pairs,
+  edit periods: Periods,
+) -> Pair? {
+  if pairs.search(edit periods, lead.pitch, age) is some(pair) { return pair }
+
+  // It may be too soon for a search to find the low note's neighbor.
+  whole = try low
+  for shift in [-90, 90] {
+    if pairs.near(periods, lead.pitch, try Pitch.of(whole.pitch + shift), age) is some(pair) {
+      return pair
+    }
+  }
+
+  none
+}
+
+fn is_clean(pair: Pair) -> Bool { pair.mismatch < clean_ratio * pair.other.share }
+
+fn QuietString.take_in(edit self, pair: Pair, reading: Reading) -> Reading? {
+  // Two harmonics of a note whose fundamental is all but missing make a pair, but not a clean one.
+  may_be_harmonics =
+    [1200, 1902].any(cents => is_harmonic(pair.other.pitch, pair.known.pitch - cents, 35))
+  if pair.known.is_muted or pair.other.is_muted or (may_be_harmonics and not is_clean(pair)) {
+    return none
+  }
+
+  if pair.is_sure and is_quiet(pair.other, pair.known) { @pitch = pair.other.pitch }
+  Reading { pitch: pair.known.pitch, span: reading.span, mismatch: pair.mismatch }
+}
+
+// The lead that's the note even though no pair shows it, as when it's a harmonic of the quiet
+// string. `attack` is the age of the pick.
+pub fn plain_lead(leads: Leads, reading: Reading?, held: Pitch?, attack: Frames?) -> Reading? {
+  var lead = try leads[0]
+  low = try reading
+
+  // The highest may be the strongest harmonic of another.
+  for lower in leads {
+    if lower is some(other) and other.mismatch + weak_mismatch < lead.mismatch { lead = other }
+  }
+
+  was_ringing = held is some(pitch) and (pitch - low.pitch).abs() < 50
+  reach = if was_ringing { fifth_harmonic_cents } else { seventh_harmonic_cents }
+  is_too_high = lead.pitch - low.pitch > reach and lead.is_clear()
+  is_overdue = attack is some(age) and age > overdue_frames and lead.mismatch < flickering_mismatch
+  if is_too_high or is_overdue { lead } else { none }
+}
