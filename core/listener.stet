@@ -1,17 +1,21 @@
 // Runs the analysis: samples go in, and at the end of each frame a decision may come out.
 
 import ./breaks { Breaks }
-import ./meter { FrameCount, Levels, Meter, frames_per_cycle, loudness_of, strength_of }
+import ./meter { FrameCount, Levels, Loudness, Meter, frames_per_cycle, loudness_of, strength_of }
+import ./noise { Noise }
 import ./overlaps { Clues, Heard, Overlaps }
 import ./periods { Periods }
-import ./picks { Picks }
+import ./picks { Attack, Picks }
 import ./readings {
-  History, Reading, fresh_reading, leads_above, nearby_cents, no_leads, octave_below,
+  History, Reading, far_cents, fresh_reading, leads_above, nearby_cents, no_leads, octave_below,
 }
 import ./settings { Config }
 import ./tracker { Frame, Tracker }
 import ./units { Frames, older }
 import ./voice { Decision }
+
+// How long a pick takes to raise the level of a faded note.
+const revival_frames = 2
 
 pub type Listener {
   config: Config,
@@ -21,6 +25,7 @@ pub type Listener {
   breaks: Breaks,
   history: History,
   overlaps: Overlaps,
+  noise: Noise,
   tracker: Tracker,
   // How long it is since the sound began, and since the latest note did.
   age: Frames = 0,
@@ -36,6 +41,7 @@ pub fn Listener.new(config: Config) -> Listener {
     breaks: Breaks.new(),
     history: History.new(),
     overlaps: Overlaps.new(config),
+    noise: Noise.new(config),
     tracker: Tracker.new(config),
   }
 }
@@ -57,6 +63,7 @@ pub fn Listener.end_frame(edit self, has_peaked: Bool) -> Decision? {
     @history = History.new()
     @breaks = Breaks.new()
     @picks.spend()
+    @noise.start(frame.reading?.mismatch else 0.0)
     @held_for = 0
   }
 
@@ -71,34 +78,63 @@ fn Listener.describe_frame(edit self, has_peaked: Bool) -> Frame {
   @meter.end_frame()
 
   levels = @meter.levels(cycle)
-  loudness = loudness_of(@meter.cautious_level(cycle), @config.gate, has_peaked)
+  @noise.measure(levels, @tracker.pitch() is not none, @attack() is not none)
+  loudness: Loudness = if @noise.has_drowned() {
+    :silent
+  } else {
+    loudness_of(@meter.cautious_level(cycle), @config.gate, has_peaked)
+  }
+
   @picks.end_frame(own_cycle, cycle, loudness)
   @age = if loudness is :silent { 0 } else { older(@age) }
   @held_for = older(@held_for)
   if loudness is :silent { @overlaps.clear() }
-  heard: Heard = if loudness is :silent { :one(none) } else { @hear(levels) }
+  heard: Heard = if loudness is :silent { :one(none) } else { @hear(levels, own_cycle) }
   reading = @take_in(heard, @meter.level(own_cycle))
 
   strength = strength_of(levels.now, @config.gate)
-  Frame { loudness, strength, cycle, reading, age: @note_age(), attack: @picks.attack }
+  Frame { loudness, strength, cycle, reading, age: @note_age(), attack: @attack() }
 }
 
 fn Listener.lowest_cycle(self) -> FrameCount { frames_per_cycle(@config, @config.lowest_pitch()) }
 
-fn Listener.note_age(self) -> Frames { @picks.attack?.age else @age }
+// The pick that hasn't yet become a note, unless so far it seems to be only noise.
+fn Listener.attack(self) -> Attack? {
+  attack = try @picks.attack
+  if @tracker.pitch() is not none and @noise.explains_pick(attack.age) { none } else { attack }
+}
 
-fn Listener.hear(edit self, levels: Levels) -> Heard {
-  @periods.scan(@tracker.floor())
+fn Listener.note_age(self) -> Frames { @attack()?.age else @age }
+
+fn Listener.hear(edit self, levels: Levels, own_cycle: Frames) -> Heard {
+  is_held = @tracker.pitch() is not none and @attack() is none
+  @periods.scan(@tracker.floor(), if is_held { @noise.stretch(own_cycle, @held_for) } else { 0 })
+  if @tracker.pitch() is some(held) {
+    @noise.follow(@periods.candidates(), held, not is_held)
+    if @noise.has_revived() { @picks.report(revival_frames) }
+  }
+
   clues = @clues(levels)
-  @overlaps.step(clues, edit @periods)
+  heard = @overlaps.step(clues, edit @periods)
+  :one(some(reading)) = heard else return heard
+  if clues.carries_on { return :one(Reading { ..reading, blur: @noise.blur() }) }
+
+  // If a quiet string seemed to hide a lower note, the whole sound's reading is the higher choice.
+  lead = if clues.reading is some(whole) and whole.pitch > reading.pitch + far_cents {
+    whole
+  } else {
+    clues.leads[0]
+  }
+
+  :one(@noise.vet(reading, clues.reading?.mismatch else 1.0, lead, clues.held is not none))
 }
 
 fn Listener.clues(edit self, levels: Levels) -> Clues {
-  (attack, age) = (@picks.attack, @note_age())
+  (attack, age) = (@attack(), @note_age())
   fresh = fresh_reading(@periods.candidates(), age)
   var reading = fresh, carries_on = false
   if attack is none and @tracker.pitch() is some(held) {
-    reading = @history.read(@periods.candidates(), held)
+    reading = @history.read(@periods.candidates(), held, @noise.is_heard())
     carries_on = reading is some(own) and (own.pitch - held).abs() <= nearby_cents
   }
 
@@ -130,8 +166,13 @@ fn Listener.take_in(edit self, heard: Heard, level: F64) -> Reading? {
   if @overlaps.is_ringing() { @breaks = Breaks.new() }
 
   // A pair's span may reach back to before the sound began, but its pick can't.
-  if heard is :new_string(_, age) { @picks.confirm(min(age, @age)) }
+  if heard is :new_string(_, age) {
+    @picks.confirm(min(age, @age))
+    @noise.confirm_pick()
+  }
+
   if @breaks.step(reading, level, @periods) is some(age) { @picks.report(age) }
-  if heard is :overlap(_) { @picks.dismiss() }
+  is_noise = @picks.attack?.has_lasted == true and @attack() is none
+  if heard is :overlap(_) or is_noise { @picks.dismiss() }
   reading
 }

@@ -102,7 +102,8 @@ fn Motion.judge(edit self, reading: Reading, rested: Frames) -> Verdict {
   smear = reading.span.clamp(min_smear, max_smear)
   match @state {
     :steady => {
-      if @stays_within(fret_cents + @momentum(pitch, smear), pitch, smear) { return :bending }
+      reach = fret_cents + reading.blur + @momentum(pitch, smear)
+      if @stays_within(reach, pitch, smear) { return :bending }
       @state = :in_doubt(Doubt { from: @trail[smear - 1], latest: pitch })
       :undecided
     }
@@ -132,7 +133,7 @@ fn Motion.resolve(
   // A low note's reading moves once a cycle, so a shorter pause than that isn't a rest.
   needed = if distance >= leap_cents { leap_frames } else { max(rest_frames, smear / 2 + 1) }
   if rested >= needed {
-    if distance >= fret_cents { return :jumped }
+    if distance >= fret_cents + reading.blur { return :jumped }
     self = Motion.new(pitch)
     return :bending
   }

@@ -95,10 +95,12 @@ pub fn Periods.lag_per_frame(self) -> F64 { F64(@config.frame_size()) / F64(@str
 // The candidates from the latest scan, from the highest pitch down.
 pub fn Periods.candidates(self) -> [Candidate] { @found[..@found_count] }
 
-// Looks for candidates as low as `lowest`.
-pub fn Periods.scan(edit self, lowest: Int) {
+// Looks for candidates as low as `lowest`. A longer stretch than usual steadies them in noise.
+// Their spans leave it out, or a vibrato would cover a fret within one.
+pub fn Periods.scan(edit self, lowest: Int, at_least: Frames = 0) {
+  stretch = max(@min_stretch, (F64(at_least) * @lag_per_frame()).to_int_clamped(1, max_lag))
   longest = @longest_lag(lowest)
-  measure(@history[@oldest..@oldest + capacity], @min_stretch, edit @mismatches[..longest + 1])
+  measure(@history[@oldest..@oldest + capacity], stretch, edit @mismatches[..longest + 1])
   @find_dips(longest)
 }
 

@@ -9,9 +9,14 @@ pub data Reading {
   span: Frames,
   mismatch: F32,
   trust: Trust = :usual,
+  // How many cents noise may have moved it by.
+  blur: Blur = 0,
 }
 
-// A usual reading can start a note once it has settled. A doubted one may be of two strings.
+pub type Blur = Int where 0 <= it <= 200
+
+// A usual reading can start a note once it has settled. A doubted one may be of two strings, or of
+// a string and noise.
 pub type Trust = doubted | usual | settled
 
 pub const exact_mismatch: F32 = 0.02
@@ -107,11 +112,18 @@ const muted_ratio: F32 = 0.25
 
 pub fn History.new() -> History { History {} }
 
-// Reads the pitch while a note is sounding at `held`, and prefers that note's own octave.
-pub fn History.read(edit self, candidates: [Candidate], held: Pitch) -> Reading? {
+// Reads the pitch while a note is sounding at `held`, and prefers that note's own octave. In noise,
+// any repetition at its pitch will do.
+pub fn History.read(
+  edit self,
+  candidates: [Candidate],
+  held: Pitch,
+  is_noisy: Bool = false,
+) -> Reading? {
   fresh = fresh_reading(candidates, oldest)
   own = candidates.min_by(candidate => (candidate.pitch - held).abs()) else return fresh
-  if (own.pitch - held).abs() > nearby_cents or own.mismatch > held_mismatch { return fresh }
+  is_lost = own.mismatch > held_mismatch and not is_noisy
+  if (own.pitch - held).abs() > nearby_cents or is_lost { return fresh }
 
   fit = Fit {
     own: own.mismatch,
