@@ -1,29 +1,40 @@
 # Notes
 
 ## Open questions
-- **Is it a "clean change" if the old string is muted just as the new one is picked?** It still rings
-  for some 20 ms, so we take it for an overlap. On the lowest strings, about 1 in 700 such changes
-  starts later than it would if overlaps were ignored, by 2 to 22 ms.
+- **How late can a brush be, and still be "the same stroke"?** We take it to be about 20 ms after the
+  pick. A string that comes later is a change of string, however soft it is.
+- **If the note starts as the quiet string's, because mine is its harmonic, what does a bend do?** We
+  keep the one note, and bend it as far as my string bends.
 
 ## Rules that must always hold
 1. Every note that starts ends exactly once, at the latest when I flush.
 2. Only one note sounds at a time, and a bend always belongs to that note.
-3. A smooth bend within my bend range stays one note.
+3. A smooth bend within my bend range stays one note, also beside a quiet string or hum.
 4. Sound below my noise gate never starts a note.
 5. The events don't depend on how my audio device cuts the sound into blocks.
 6. Pushing a block never crashes, hangs or allocates on my audio thread, whatever is in it.
 7. A brief overlap of two strings never starts a note that I didn't play.
 8. Once one string rings alone, the note that sounds is that string's.
+9. A quiet string never takes the note from the string that I'm playing.
+10. A string that only fades is one note.
 
 ## Other rules
 - A bend is smooth if it takes at least 80 ms, and 80 ms for each whole tone. A faster one may be a jump.
 - A bend past the range ends the note, and starts the nearest one.
 - A decision's time is audio time: the samples between what the player did and the event.
 - The gate errs shut: a sound has to be a decibel or two over it, for a whole cycle. DC doesn't count.
-- A note ends once it's about 6 dB below the gate, or has had no pitch for 90 ms.
+- A note ends once it's about 6 dB below the gate, or has had no pitch for 90 ms. Over hum or hiss
+  it also ends once the whole sound has been 3 dB below the gate for 60 ms.
+- For 3 s after a note has faded into noise, the next has to be about 5 dB over the gate, unless it's
+  picked after 100 ms of the noise alone.
+- A faint pick or a swell in noise may wait until its level stops rising.
+- Close to the noise, a hammer-on of a fret or two may be a bend, and a pick of the same note that's
+  no louder may be missed.
+- A swell that revives a faded note before it has ended is a new note, whose cause is `pick`.
 - Notes start only from `lowest_note` up to MIDI 96, but a sounding note may bend beyond those.
 - A jump or an overlong bend that can't start a note, as below the gate, still ends the old one.
 - When a ringing string is picked, its note lasts until the next is decided, unless it falls silent.
+- A mute at the very instant of the next pick is an overlap.
 - A second string's note usually starts at its pick, while the old one still rings. A much softer one
   may wait for the mute. Either way its cause is usually `pick`, and its strength is that of both.
 - If the new string is muted and the old one rings on, the old one's note starts again.

@@ -91,6 +91,8 @@ Every 2 ms it does the following, each in its own file in `core/`.
 | `readings` | Chooses one as the pitch. A sounding note keeps its octave through gradual changes |
 | `picks`, `breaks` | Find a fresh pick, by a rise in treble that lasts, or by a wave that restarts out of step |
 | `overlaps`, `pairs`, `waves` | Follow a new string while the old one rings on, by canceling the old one's wave |
+| `quiet` | Finds a quiet string beside the note, and cancels it |
+| `noise` | Keeps hum and hiss from passing for a pick, a jump or a lower note |
 | `motion` | Calls a move a jump if it covers a fret in about two cycles and then rests, and otherwise a bend |
 | `tracker`, `voice` | Decide on starts, bends and ends, and make them into events |
 
@@ -108,6 +110,19 @@ The old string may ring on after you pick the next. If both are well above the g
 - However long they overlap, from 80 ms after the mute the note is that of the string that's left.
 - Two notes in unison, or of which one is a harmonic of the other, may be impossible to tell apart while
   both ring. For those only the second point holds.
+
+## Quiet strings, hum and hiss
+
+A quiet string is one whose RMS level stays at least 15 dB under that of the note's string, and that
+was ringing already or was brushed by the same stroke. A string that's picked later is a change of string.
+
+- The note starts as its own number, within 80 ms of its pick, and the quiet string doesn't replace it,
+  split it or start it again. Its bends and vibrato follow your string.
+- If one of the two is a harmonic of the other when the note starts, it may start as either.
+- Once you mute the note, a quiet string that's well above the gate takes over within 80 ms.
+
+Over steady hum or hiss at least 6 dB under the gate, a fading string is one note. It lasts at least until
+the string is within 2 dB of the gate, and starts nothing more. A fresh pick or a swell still starts a note.
 
 ## What's proved
 
@@ -130,17 +145,27 @@ All that depends on hearing: pitches, octaves, picks, jumps, strengths and delay
 goes by the RMS level in decibels. So are the C++ files, and that block sizes don't change the events.
 `test/hosts.sh` plays a modeled string into the built library, over the whole neck. Changing strings is
 only tested too: `test/string_changes.sh` follows every note with every other, and draws overlaps,
-levels, settings and runs of notes.
+levels, settings and runs of notes. So is all that's said above of quiet strings, hum and hiss, by
+`test/quiet_strings.sh` and `test/noise.sh`.
 
 **The tests' sounds are all synthetic.** No real guitar has been recorded for them, so expect to tune
-the constants in `picks`, `breaks`, `motion`, `pairs` and `overlaps`. These are the known limits:
+the constants in `picks`, `breaks`, `motion`, `pairs`, `overlaps`, `quiet` and `noise`. These are the
+known limits:
 
 - It follows one string at a time. A chord gives one note, which may be a wrong one, or none. So does a
   run so fast that three strings ring at once.
 - A change of string can still give a stray note, or a bend in place of the new note. In drawn tests
   that happened in about 1 in 1,000 changes between neighboring notes on the low strings, and about 1 in
   250 where the new string was 10 to 20 dB softer, or a neighbor was cut off dead.
-- A bend can be split in two if hum or another string is within about 20 dB of it.
+- A bend can be split in two by a string that's less than 15 dB under it. In drawn tests with a quiet
+  string, about 1 note in 2,000 was split or had the wrong number, and 1 in 1,000 had a bend that was more
+  than 25 cents out for a moment. With a weak fundamental, about 1 bend in 100 was split.
+- Over hum or hiss, fewer than 1 fade or bend in 2,000 was split. A note with a weak fundamental ends too
+  soon about 1 time in 100.
+- Over hum or hiss, about 1 in 100 picks and swells that follow a fade have the wrong number, usually an
+  octave low, and so do as many notes that start within 10 dB of the gate. With a weak fundamental it's 1
+  pick in 20, and 1 swell in 6.
+- Within about 20 dB of the gate, over hum or hiss, about 1 hammer-on in 13 is taken for a bend.
 - Picking a ringing note again can be missed if the stroke is softer and barely stops the string.
 - A hammer-on that adds much treble of its own is a new note, but its cause is `pick`.
 - Before a jump is recognized, the old note may bend toward it for a few milliseconds.
