@@ -130,7 +130,8 @@ pub fn Overlaps.start(edit self, pitch: Pitch, is_far_louder: Bool) {
   // Beside one of its harmonics, an old string that's about as loud can pass for a quiet one.
   is_overlap = not is_far_louder and @current is some(before) and @quiet.is_at(before)
   if is_overlap or @quiet.is_at(pitch) { @quiet = QuietString.new() }
-  (@is_far_louder, @alone_at) = (is_far_louder, none)
+  if is_far_louder or not @was_alone(pitch, moved_cents) { @alone_at = none }
+  @is_far_louder = is_far_louder
 
   if @arrival.take() is some(arrival) and is_within(50, arrival.pitch, pitch) {
     @previous = Previous { pitch: arrival.beside, state: :ringing }
@@ -328,22 +329,27 @@ fn Overlaps.keeps_note(edit self, pair: Pair, current: Pitch, clues: Clues) -> B
   is_soft = is_quiet(other, known, ripple)
   if @quiet.is_at(other.pitch) and (is_soft or (is_unpicked and other.share < 0.8)) { return true }
 
-  came_later = is_soft and other.share > plain_share and @was_alone(known.pitch, moved_cents)
+  is_same_stroke = clues.held_for < pair.span + stroke_frames
+  came_later = is_soft
+    and not is_same_stroke
+    and other.share > plain_share
+    and @was_alone(known.pitch, moved_cents)
   if came_later or (@is_previous(pair) and not @is_far_louder) { return false }
   if is_soft and is_unpicked and known.is_muted { return true }
 
   if is_quiet(other, known) {
     is_picked_again = not is_unpicked and clues.has_stopped and not known.is_muted
-    is_brushed = clues.held_for < pair.span + stroke_frames or is_picked_again
+    is_brushed = is_same_stroke or is_picked_again
     if is_brushed and pair.is_sure and not other.is_muted { @quiet = QuietString.new(other.pitch) }
     return is_brushed or (is_unpicked and not is_within(moved_cents, known.pitch, current))
   }
 
   // A bend can leave the quiet string nearer than the note's own to where the note was. If the note
-  // started as the quiet string, its own is a harmonic of the pitch that's followed.
+  // started as the quiet string, its own is a harmonic of the pitch that's followed. But a string
+  // that's muted just where the note was is the note's, whatever the readings slid to.
   held = clues.held else return false
   is_followed = if known.is_muted {
-    is_within(15, other.pitch, held)
+    is_within(15, other.pitch, held) and not is_within(5, known.pitch, current)
   } else {
     is_harmonic(other.pitch, held, 50)
   }

@@ -78,6 +78,16 @@ static void a_quick_crossfade_is_neither_a_bend_nor_a_third_note() {
   }
 }
 
+// In these the string that's left looks much like a quiet one.
+static void the_string_that_is_left_is_not_taken_for_a_quiet_one() {
+  Pluck dull{68, 0, 525};
+  dull.dulling = 1.7;
+  for (double picked_at = 170; picked_at < 190; picked_at++) {
+    const Pluck weak{56, picked_at, INFINITY, 0.78, {0.03, 0.2, 0.03, 0.08, 0, 0.02}};
+    CHECK(is_followed(dull, weak, follow(sound_of({dull, weak}, 640))), "an octave below, at %g", picked_at);
+  }
+}
+
 // Two strings within an octave and a half, at different levels and a little out of tune.
 static std::pair<Pluck, Pluck> draw_change(Dice& dice, double overlap, long highest = 88) {
   const long from = dice.from(40, highest), reach = dice.from(0, 1) ? 3 : 19;
@@ -186,6 +196,7 @@ int main() {
   any_note_can_follow_any_other();
   neighbors_on_the_low_strings_do_not_blend();
   a_quick_crossfade_is_neither_a_bend_nor_a_third_note();
+  the_string_that_is_left_is_not_taken_for_a_quiet_one();
   levels_tuning_and_settings_make_no_difference();
   modeled_strings_are_followed_too();
   after_a_long_overlap_the_string_that_is_left_sounds();
