@@ -150,7 +150,8 @@ levels, settings and runs of notes. So is all that's said above of quiet strings
 
 **The tests' sounds are all synthetic.** No real guitar has been recorded for them, so expect to tune
 the constants in `picks`, `breaks`, `motion`, `pairs`, `overlaps`, `quiet` and `noise`. These are the
-known limits:
+known limits. `test/rates.sh` counts those marked † on fixed draws, and fails if a count rises by more
+than two or three.
 
 - It follows one string at a time. A chord gives one note, which may be a wrong one, or none. So does a
   run so fast that three strings ring at once.
@@ -159,13 +160,14 @@ known limits:
   250 where the new string was 10 to 20 dB softer, or a neighbor was cut off dead.
 - A bend can be split in two by a string that's less than 15 dB under it. In drawn tests with a quiet
   string, about 1 note in 2,000 was split or had the wrong number, and 1 in 1,000 had a bend that was more
-  than 25 cents out for a moment. With a weak fundamental, about 1 bend in 100 was split.
+  than 25 cents out for a moment. With a weak fundamental, about 1 bend in 150 has one of those faults.†
 - Over hum or hiss, fewer than 1 fade or bend in 2,000 was split. A note with a weak fundamental ends too
-  soon about 1 time in 100.
+  soon about 1 time in 200.†
 - Over hum or hiss, about 1 in 100 picks and swells that follow a fade have the wrong number, usually an
   octave low, and so do as many notes that start within 10 dB of the gate. With a weak fundamental it's 1
-  pick in 20, and 1 swell in 6.
-- Within about 20 dB of the gate, over hum or hiss, about 1 hammer-on in 13 is taken for a bend.
+  pick in 50, and 1 swell in 5.†
+- Within about 20 dB of the gate, over hum or hiss, about 1 hammer-on in 8 is missed or misread, usually
+  as a bend.†
 - Picking a ringing note again can be missed if the stroke is softer and barely stops the string.
 - A hammer-on that adds much treble of its own is a new note, but its cause is `pick`.
 - Before a jump is recognized, the old note may bend toward it for a few milliseconds.

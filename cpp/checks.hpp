@@ -1,6 +1,7 @@
 // What the C++ tests share.
 #pragma once
 
+#include <atomic>
 #include <cstdio>
 
 #include "note_follower.hpp"
@@ -10,7 +11,7 @@ using Events = std::vector<Event>;
 using Notes = std::vector<long>;
 
 constexpr int rate = 48000;
-static int failures = 0;
+static std::atomic<int> failures = 0;
 
 // After the condition come a format and its values, which say which case this is.
 #define CHECK(condition, ...)                                                              \

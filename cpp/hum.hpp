@@ -8,9 +8,11 @@ inline const double gate = std::pow(10, -50.0 / 20);
 // Sines at some multiples of the mains' frequency, with amplitudes of 1 divided by the multiple.
 inline std::vector<double> hum_of(double hz, std::initializer_list<int> multiples, size_t size) {
   std::vector<double> hum(size);
-  for (size_t i = 0; i < size; i++) {
+  const size_t cycle = rate / hz;
+  for (size_t i = 0; i < cycle; i++) {
     for (int multiple : multiples) hum[i] += std::sin(2 * std::numbers::pi * hz * multiple * i / rate) / multiple;
   }
+  for (size_t i = cycle; i < size; i++) hum[i] = hum[i - cycle];
   return hum;
 }
 

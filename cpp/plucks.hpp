@@ -7,6 +7,8 @@
 #include <functional>
 #include <numbers>
 #include <random>
+#include <string>
+#include <thread>
 
 #include "checks.hpp"
 
@@ -71,6 +73,29 @@ struct Dice {
   double between(double low, double high) { return low + (high - low) * random() / random.max(); }
   long from(long low, long high) { return low + random() % (high - low + 1); }
 };
+
+// Checks that no more than `allowed` of the seeds from 0 up to `draws` go wrong. It tries four at a time.
+inline void check_rate(const char* title, size_t allowed, unsigned draws, std::function<bool(Dice&)> is_right) {
+  std::vector<char> was_right(draws);
+  std::atomic<unsigned> next = 0;
+  auto work = [&] {
+    for (unsigned seed = next++; seed < draws; seed = next++) {
+      Dice dice{std::mt19937(seed)};
+      was_right[seed] = is_right(dice);
+    }
+  };
+  std::array<std::thread, 4> threads;
+  for (std::thread& thread : threads) thread = std::thread(work);
+  for (std::thread& thread : threads) thread.join();
+
+  std::string seeds;
+  for (unsigned seed = 0; seed < draws; seed++) {
+    if (!was_right[seed]) seeds += " " + std::to_string(seed);
+  }
+  const size_t wrong = std::ranges::count(was_right, false);
+  std::printf("%s: %zu of %u wrong\n", title, wrong, draws);
+  CHECK(wrong <= allowed, "%s, at seeds%s", title, seeds.c_str());
+}
 
 // Whether two notes are in unison, or the higher is one of the lower's harmonics.
 inline bool are_harmonic(long a, long b) {

@@ -1,0 +1,68 @@
+// Counts the mistakes that README.md owns up to, so that none of them gets commoner unnoticed.
+#include <cstdlib>
+
+#include "duos.hpp"
+#include "hum.hpp"
+
+static void weaken_fundamental(Pluck& pluck) {
+  const double level = pluck.amplitudes[0];
+  pluck.amplitudes = {0.15 * level, level, 0.15 * level, 0.4 * level, 0, 0.1 * level};
+}
+
+static Notes notes_after(double time, Events events) {
+  std::erase_if(events, [&](const Event& event) { return ms(event.decided_at) <= time; });
+  return notes_of(events);
+}
+
+static bool weak_bend_beside_a_quiet_string_is_one_note(Dice& dice) {
+  Duo duo = draw_duo(dice, 20);
+  weaken_fundamental(duo.loud);
+  duo.set_quiet(dice.between(15, 25));
+  duo.loud.bend = bend_of(dice.from(0, 1) ? 200 : -200, dice.between(90, 250), dice.between(80, 250), 80);
+  return duo.is_one_note(duo.events(), duo.length);
+}
+
+static bool weak_fade_in_noise_lasts(Dice& dice) {
+  Pluck pluck = draw_string(dice, 0);
+  weaken_fundamental(pluck);
+  const Events events = follow_in_noise(dice, {pluck}, time_at(2, pluck));
+  return starts_of(events).size() == 1 && events.back().cause == follower_Cause_flush;
+}
+
+enum Onset { pick, swell };
+enum Fundamental { strong, weak };
+
+// Whether a note that comes after another has faded into noise starts once, as its own number.
+static bool follows_a_fade(Dice& dice, Onset onset, Fundamental fundamental) {
+  Pluck first = draw_string(dice, 0);
+  first.gain /= 2;  // It fades sooner.
+  if (fundamental == weak) weaken_fundamental(first);
+  Pluck second = draw_string(dice, time_at(dice.between(-14, onset == swell ? -8 : 0), first));
+  if (fundamental == weak) weaken_fundamental(second);
+  if (onset == swell) second.swell = 300;
+  if (dice.from(0, 3) == 0) second.note = first.note;
+
+  const Events events = follow_in_noise(dice, {first, second}, second.picked_at + 400);
+  return notes_after(second.picked_at, events) == Notes{std::lround(second.note)};
+}
+
+static bool faint_hammer_on_in_noise_is_a_new_note(Dice& dice) {
+  Pluck pluck = draw_string(dice, 0);
+  const double at = std::max(time_at(dice.between(6, 20), pluck), 100.0);
+  const long note = std::lround(pluck.note), frets = dice.from(1, 3);
+  pluck.bend = bend_of(100 * frets, at, 2, INFINITY);
+  return notes_of(follow_in_noise(dice, {pluck}, at + 150)) == Notes{note, note + frets};
+}
+
+// Each limit is a little over today's count, since another processor may round differently. When a count
+// falls, lower its limit.
+int main() {
+  check_rate("a weak fundamental's bend beside a quiet string", 8, 1000, weak_bend_beside_a_quiet_string_is_one_note);
+  check_rate("a weak fundamental's fade", 5, 600, weak_fade_in_noise_lasts);
+  check_rate("a weak fundamental's pick", 6, 200, [](Dice& dice) { return follows_a_fade(dice, pick, weak); });
+  check_rate("a weak fundamental's swell", 46, 200, [](Dice& dice) { return follows_a_fade(dice, swell, weak); });
+  check_rate("a pick", 2, 300, [](Dice& dice) { return follows_a_fade(dice, pick, strong); });
+  check_rate("a swell", 6, 300, [](Dice& dice) { return follows_a_fade(dice, swell, strong); });
+  check_rate("a faint hammer-on", 41, 300, faint_hammer_on_in_noise_is_a_new_note);
+  return failures == 0 ? EXIT_SUCCESS : EXIT_FAILURE;
+}
