@@ -5,6 +5,9 @@
   pick. A string that comes later is a change of string, however soft it is.
 - **If the note starts as the quiet string's, because mine is its harmonic, what does a bend do?** We
   keep the one note, and bend it as far as my string bends.
+- **If a beat dips far enough to end the note, and the string comes back over the gate, should it sound
+  again?** Rules 8 and 10 disagree there. We go by rule 10, and start nothing. The cost is that a gentle
+  swell of the same note, just after a fade, isn't heard until it outgrows what a beat could be.
 
 ## Rules that must always hold
 1. Every note that starts ends exactly once, at the latest when I flush.
@@ -16,7 +19,7 @@
 7. A brief overlap of two strings never starts a note that I didn't play.
 8. Once one string rings alone, the note that sounds is that string's.
 9. A quiet string never takes the note from the string that I'm playing.
-10. A string that only fades is one note.
+10. A string that only fades is one note, even if it beats.
 
 ## Other rules
 - A bend is smooth if it takes at least 80 ms, and 80 ms for each whole tone. A faster one may be a jump.
@@ -30,7 +33,10 @@
 - A faint pick or a swell in noise may wait until its level stops rising.
 - Close to the noise, a hammer-on of a fret or two may be a bend, and a pick of the same note that's
   no louder may be missed.
-- A swell that revives a faded note before it has ended is a new note, whose cause is `pick`.
+- Over hum or hiss, a swell that revives a faded note before it has ended is a new note, whose cause is
+  `pick`. Without them, the old note may just carry on.
+- A gradual rise of the same note is a beat while it's under the level of the half second before the dip,
+  and within 15 dB of the dip's bottom.
 - Notes start only from `lowest_note` up to MIDI 96, but a sounding note may bend beyond those.
 - A jump or an overlong bend that can't start a note, as below the gate, still ends the old one.
 - When a ringing string is picked, its note lasts until the next is decided, unless it falls silent.

@@ -93,6 +93,7 @@ Every 2 ms it does the following, each in its own file in `core/`.
 | `overlaps`, `pairs`, `waves` | Follow a new string while the old one rings on, by canceling the old one's wave |
 | `quiet` | Finds a quiet string beside the note, and cancels it |
 | `noise` | Keeps hum and hiss from passing for a pick, a jump or a lower note |
+| `beats` | Keeps a string that dips and comes back from passing for a pick or a swell |
 | `motion` | Calls a move a jump if it covers a fret in about two cycles and then rests, and otherwise a bend |
 | `tracker`, `voice` | Decide on starts, bends and ends, and make them into events |
 

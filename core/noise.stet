@@ -4,6 +4,7 @@
 // level and treble rise and fall as the two beat, and the sum may repeat best at a lower note.
 // A string that has nothing beside it gives no sign of noise, and then none of this applies.
 
+import ./beats { Beats }
 import ./meter { Levels }
 import ./periods { Candidate }
 import ./readings { Blur, Reading, exact_mismatch, nearby_cents }
@@ -30,6 +31,9 @@ const beat_swing = 2.4 * max_noise
 // So a note that has faded out can come back to this level, for as long as a slow beat takes.
 const comeback_level = 1.7
 const comeback_frames = 3000 / frame_ms
+
+// Noise may pull its last readings, and those of its comeback, this far apart.
+const comeback_cents = 150
 
 // A string that has something beside it usually fits worse than this.
 const impure_mismatch: F32 = 0.002
@@ -65,16 +69,16 @@ pub type Noise {
   roughness: Int where 0 <= it <= max_roughness = 0,
   // How long the note's wave and level have changed no more than the noise explains.
   calm_for: Frames = 0,
-  // The note's highest level, and its lowest since then.
-  peak: F64 = 0.0,
-  trough: F64 = 0.0,
+  beats: Beats = Beats.new(),
+  // Where the latest note was when it last sounded.
+  last_pitch: Pitch = 0,
 }
 
 pub fn Noise.new(config: Config) -> Noise { Noise { config } }
 
 // A note has started, on a reading with this mismatch. A faint one may be in the noise already.
 pub fn Noise.start(edit self, mismatch: F32) {
-  (@peak, @calm_for) = (0.0, 0)
+  (@beats, @calm_for) = (Beats.new(), 0)
   if exact_mismatch < mismatch < @max_mismatch() {
     (@usual, @roughness) = (max(@usual, mismatch), max(@roughness, heard_roughness))
   }
@@ -100,12 +104,12 @@ pub fn Noise.measure(edit self, levels: Levels, is_sounding: Bool, is_picked: Bo
   @low_for = if hushed_level <= level < low_level { older(@low_for) } else { 0 }
   @is_steady = @is_steady or @low_for > steady_frames
   @since_rise = if levels.now > rising_ratio * levels.earlier { 0 } else { older(@since_rise) }
-  if level > @peak { (@peak, @trough) = (level, level) }
-  @trough = min(@trough, level)
+  @beats.measure(levels, low_level * @config.gate)
 }
 
 // Takes in how well the note that's sounding at `held` repeats.
 pub fn Noise.follow(edit self, candidates: [Candidate], held: Pitch, is_picked: Bool) {
+  @last_pitch = held
   own = candidates.min_by(found => (found.pitch - held).abs())
   mismatch = if own is some(found) and (found.pitch - held).abs() <= nearby_cents {
     found.mismatch
@@ -161,8 +165,10 @@ pub fn Noise.confirm_pick(edit self) { @calm_for = 0 }
 // Whether a note that had faded has risen by more than a beat. Hiss can hide the treble of a pick.
 pub fn Noise.has_revived(self) -> Bool {
   @is_impure()
-    and @trough < min(2.0, @peak / 2.0)
-    and @levels.now / @config.gate > 1.4 * @trough + beat_swing
+    and @beats.has_dipped()
+    and @beats.trough < 2.0 * @config.gate
+    and @levels.now > 1.4 * @beats.trough + beat_swing * @config.gate
+    and not @beats.explain(@levels.now)
 }
 
 // Corrects or doubts the reading of a new note. `whole` is the mismatch of the whole sound's
@@ -183,7 +189,12 @@ pub fn Noise.vet(self, reading: Reading, whole: F32, lead: Reading?, is_sounding
   // A note that's still rising will soon be clear of the noise.
   is_rough = best.mismatch > fair_mismatch or (is_ambiguous and not is_higher)
   should_wait = is_noisy and is_rising and is_rough and margin > fair_mismatch
-  is_comeback =
-    not is_sounding and @faded_for is not none and @levels.now < comeback_level * @config.gate
+  is_comeback = not is_sounding and @is_comeback(best.pitch)
   if should_wait or is_comeback { Reading { ..best, trust: :doubted } } else { best }
+}
+
+// Whether a sound may be just the last note, beating with the noise or with itself.
+fn Noise.is_comeback(self, pitch: Pitch) -> Bool {
+  if @faded_for is not none and @levels.now < comeback_level * @config.gate { return true }
+  (pitch - @last_pitch).abs() <= comeback_cents and @beats.explain(@levels.now)
 }

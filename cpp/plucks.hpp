@@ -30,12 +30,28 @@ struct Pluck {
   double swell = 0;
   // How many cents it's bent by, at a time since its pick.
   std::function<double(double)> bend = [](double) { return 0.0; };
+  // A stiff string's upper harmonics are sharp. This is the usual coefficient, B.
+  double stiffness = 0;
+  // It also swings in a second plane, this much as far, and that many hertz off, so each harmonic beats.
+  double beat_depth = 0, beat_hz = 0;
+  // The harmonics all dip at once, which is the worst case. Otherwise the higher ones beat faster.
+  bool beats_in_step = false;
+
+  // What stiffness and beats multiply a harmonic by, some seconds and cycles after the pick.
+  std::complex<double> color_of(int harmonic, double age, double cycles) const {
+    if (stiffness == 0 && beat_depth == 0) return 1;
+    const double sharp = harmonic * (std::sqrt((1 + stiffness * harmonic * harmonic) / (1 + stiffness)) - 1);
+    const double beats = beat_hz * age * (beats_in_step ? 1 : harmonic);
+    return (1.0 + std::polar(beat_depth, 2 * std::numbers::pi * beats)) / (1 + beat_depth) *
+           std::polar(1.0, 2 * std::numbers::pi * sharp * cycles);
+  }
 
   // Its RMS level, but for any mute or swell.
   double level_at(double time) const {
+    const double age = (time - picked_at) / 1000;
     double energy = 0;
     for (int i = 0; i < 6; i++) {
-      energy += std::pow(amplitudes[i] * std::exp((picked_at - time) / 1000 * (1 + dulling * i)), 2) / 2;
+      energy += std::norm(amplitudes[i] * std::exp(-age * (1 + dulling * i)) * color_of(i + 1, age, 0)) / 2;
     }
     return gain * std::sqrt(energy);
   }
@@ -52,7 +68,9 @@ inline std::vector<float> sound_of(const std::vector<Pluck>& plucks, double leng
       const auto turn = std::polar(dulled, 2 * std::numbers::pi * (hz * age + gained));
       const double volume = pluck.gain * (pluck.swell > 0 ? ramp(now, pluck.picked_at, pluck.swell) : 1);
       std::complex<double> wave = volume / dulled * std::exp(-age - std::max(now - pluck.muted_at, 0.0) / 10);
-      for (double amplitude : pluck.amplitudes) sound[i] += amplitude * (wave *= turn).imag();
+      for (int k = 0; k < 6; k++) {
+        sound[i] += pluck.amplitudes[k] * ((wave *= turn) * pluck.color_of(k + 1, age, hz * age + gained)).imag();
+      }
       gained += hz * (std::exp2(pluck.bend(1000 * age) / 1200) - 1) / sample_rate;
     }
   }

@@ -1,0 +1,61 @@
+// Keeps a string's own beats from passing for the player.
+//
+// A string swings in two planes at slightly different rates, so as it fades, its level dips and
+// comes back. But it comes back gradually, and to less than it was before the dip.
+
+import ./meter { Levels }
+import ./settings { frame_ms }
+import ./units { Frames, older }
+
+// By the bottom of a dip, the level that it can come back to is about half a second old.
+const stretch_count = 5
+const stretch_frames = 110 / frame_ms
+
+// A level within this ratio of the lowest is still the bottom of the dip.
+const bottom_ratio = 1.25
+
+// A beat is no deeper than about 15 dB, and climbs no more than 8 dB between a `Levels`' two times.
+const max_depth = 6.0
+const max_climb = 2.5
+
+pub type Beats {
+  // The note's highest level, and its lowest since then.
+  peak: F64 = 0.0,
+  pub readonly trough: F64 = 0.0,
+  // Its highest level in each recent stretch, newest first, and the age of the newest.
+  crests: [F64; stretch_count] = [0.0; stretch_count],
+  stretch_age: Frames = 0,
+  // The most that the latest dip can come back to.
+  ceiling: F64 = 0.0,
+}
+
+pub fn Beats.new() -> Beats { Beats {} }
+
+// Takes in each frame's level. One that's under `floor` may be of noise alone.
+pub fn Beats.measure(edit self, levels: Levels, floor: F64) {
+  level = levels.now
+  @stretch_age = older(@stretch_age)
+  if @stretch_age > stretch_frames {
+    for age in reverse 1..stretch_count { @crests[age] = @crests[age - 1] }
+    (@crests[0], @stretch_age) = (0.0, 0)
+  }
+
+  @crests[0] = max(@crests[0], level)
+  if level > @peak {
+    (@peak, @trough, @ceiling) = (level, level, 0.0)
+    return
+  }
+
+  @trough = min(@trough, level)
+  if @has_dipped() and level < max(bottom_ratio * @trough, floor) {
+    @ceiling = min(@crests.max() else 0.0, max_depth * level)
+  } else if level > max_climb * levels.earlier {
+    @ceiling = 0.0
+  }
+}
+
+// Whether the level has fallen to less than half of the note's highest.
+pub fn Beats.has_dipped(self) -> Bool { @trough < @peak / 2.0 }
+
+// Whether a rise to this level may be only the string coming back from a dip.
+pub fn Beats.explain(self, level: F64) -> Bool { level < @ceiling }

@@ -1,0 +1,29 @@
+// Takes a note through some levels, each of which it reaches evenly in 200 ms.
+fn beats_after(levels: [F64]) -> Beats {
+  var beats = Beats.new(), past = List.filled(25, levels[0])
+  for at in 1..levels.size {
+    for frame in 1..=100 {
+      past.push(levels[at - 1] + (levels[at] - levels[at - 1]) * F64(frame) / 100.0)
+      beats.measure(Levels { now: past[past.size - 1], earlier: past[past.size - 26] }, 0.0)
+    }
+  }
+
+  beats
+}
+
+test "a dip can come back as far as the level before it" {
+  beats = beats_after([4.0, 4.0, 1.0, 3.0])
+  expect beats.explain(3.9) and not beats.explain(4.1)
+}
+
+test "a level that's long gone, or 15 dB over the dip, is no beat" {
+  expect not beats_after([4.0, 4.0, 1.0, 1.0, 1.0, 1.0, 2.0]).explain(2.0)
+  expect not beats_after([40.0, 40.0, 1.0]).explain(6.1)
+}
+
+test "a sudden rise is no beat, and nor is a sound that has outgrown the note" {
+  var beats = beats_after([4.0, 4.0, 1.0])
+  beats.measure(Levels { now: 3.0, earlier: 1.0 }, 0.0)
+  expect not beats.explain(3.0)
+  expect not beats_after([4.0, 4.0, 1.0, 5.0, 4.5]).explain(4.5)
+}

@@ -1,0 +1,82 @@
+// Plays strings that are stiff and that beat, as real ones do, into the built library.
+#include <cstdlib>
+
+#include "hum.hpp"
+
+// A string's two planes are usually within 15 cents of each other. A pickup's magnet can pull those of
+// a low string several times as far apart, so that it warbles.
+enum Planes { usual, pulled };
+
+// The stiffest are like a wound string at its 12th fret, and the deepest beats dip by 15 dB.
+static void make_real(Dice& dice, Pluck& pluck, Planes planes) {
+  const double hz = 440 * std::exp2((pluck.note - 69) / 12);
+  pluck.stiffness = dice.between(0, 0.0005);
+  pluck.beat_depth = dice.between(0, 0.7);
+  pluck.beat_hz = dice.between(0.3, planes == pulled ? 3 : std::min(0.0087 * hz, 3.0));
+  pluck.beats_in_step = dice.from(0, 1);
+}
+
+static Pluck beating(double note, double depth, double hz) {
+  Pluck pluck = soft(note, 0);
+  pluck.stiffness = 0.0002;
+  pluck.beat_depth = depth;
+  pluck.beat_hz = hz;
+  pluck.beats_in_step = true;
+  return pluck;
+}
+
+// When a string would have faded to this many decibels above the gate, but for its beats.
+static double last_time_at(double decibels, Pluck pluck) {
+  pluck.beat_depth = 0;
+  return time_at(decibels, pluck);
+}
+
+enum Room { silent, noisy };
+
+static Events follow_in(Room room, Dice& dice, const Pluck& pluck, double length) {
+  return room == noisy ? follow_in_noise(dice, {pluck}, length) : follow(sound_of({pluck}, length));
+}
+
+static bool is_one_fade(const Pluck& pluck, const Events& events) {
+  return notes_of(events) == Notes{std::lround(pluck.note)} && ends_after(time_at(2, pluck), events);
+}
+
+// The first of these dips to just over the gate, and the second far enough to end the note.
+static void a_beat_is_neither_a_pick_nor_a_swell() {
+  for (const Pluck& pluck : {beating(45, 0.6, 2.5), beating(64, 0.65, 1.2)}) {
+    CHECK(is_one_fade(pluck, follow(sound_of({pluck}, 3000))), "note %g", pluck.note);
+  }
+}
+
+static bool fade_is_one_note(Dice& dice, Planes planes, Room room) {
+  Pluck pluck = draw_string(dice, 0);
+  make_real(dice, pluck, planes);
+  const double length = last_time_at(-14, pluck);
+  return is_one_fade(pluck, follow_in(room, dice, pluck, length));
+}
+
+// Whether the player's next note is heard, when it comes in or after the last string's dips.
+static bool next_note_starts(Dice& dice, bool is_swell) {
+  Pluck first = draw_string(dice, 0);
+  make_real(dice, first, pulled);
+  Pluck second = draw_string(dice, last_time_at(dice.between(-8, is_swell ? 0 : 8), first));
+  if (dice.from(0, 1)) second.note = first.note;
+  if (is_swell) second.swell = 300;
+  first.muted_at = second.picked_at;
+
+  const Events events = follow(sound_of({first, second}, second.picked_at + 400));
+  return notes_of(events) == Notes{std::lround(first.note), std::lround(second.note)} &&
+         sounds_from(second.picked_at + (is_swell ? 300 : 80), std::lround(second.note), events);
+}
+
+// A limit that isn't 0 is for mistakes that README.md owns up to, and is a little over today's count.
+int main() {
+  a_beat_is_neither_a_pick_nor_a_swell();
+  check_rate("a fade", 0, 150, [](Dice& dice) { return fade_is_one_note(dice, usual, silent); });
+  check_rate("a warbling fade", 0, 150, [](Dice& dice) { return fade_is_one_note(dice, pulled, silent); });
+  check_rate("a fade in noise", 2, 400, [](Dice& dice) { return fade_is_one_note(dice, usual, noisy); });
+  check_rate("a warbling fade in noise", 6, 150, [](Dice& dice) { return fade_is_one_note(dice, pulled, noisy); });
+  check_rate("a pick after a fade", 0, 100, [](Dice& dice) { return next_note_starts(dice, false); });
+  check_rate("a swell after a fade", 2, 100, [](Dice& dice) { return next_note_starts(dice, true); });
+  return failures == 0 ? EXIT_SUCCESS : EXIT_FAILURE;
+}
