@@ -304,9 +304,8 @@ fn Overlaps.find_other(edit self, current: Pitch, clues: Clues, edit periods: Pe
   }
 
   found = try pair
-  if found.other.level < @config.gate or (clues.attack is none and may_be_bend(found, clues)) {
-    return none
-  }
+  is_bend = may_be_bend(found, clues) or may_be_stiff_bend(found, clues)
+  if found.other.level < @config.gate or (clues.attack is none and is_bend) { return none }
 
   if @keeps_note(found, current, clues) { return none }
   if @is_previous(found) or @was_picked(found, clues) or @is_left(found, current) {
@@ -362,6 +361,17 @@ fn may_be_bend(pair: Pair, clues: Clues) -> Bool {
   fresh = clues.fresh else return false
   is_within(bend_cents, pair.known.pitch, pair.other.pitch)
     and pair.mismatch >= fresh.mismatch / 6.0
+}
+
+// A stiff one can fit them far better. But it still reads exactly, and the note has kept up with
+// it.
+fn may_be_stiff_bend(pair: Pair, clues: Clues) -> Bool {
+  fresh = clues.fresh else return false
+  held = clues.held else return false
+  is_within(bend_cents, pair.known.pitch, pair.other.pitch)
+    and pair.mismatch >= fresh.mismatch / 80.0
+    and fresh.is_exact()
+    and is_within(agreeing_cents, fresh.pitch, held)
 }
 
 // Whether the other string is the previous note's.

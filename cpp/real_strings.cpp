@@ -1,6 +1,7 @@
 // Plays strings that are stiff and that beat, as real ones do, into the built library.
 #include <cstdlib>
 
+#include "duos.hpp"
 #include "hum.hpp"
 
 // A string's two planes are usually within 15 cents of each other. A pickup's magnet can pull those of
@@ -69,6 +70,34 @@ static bool next_note_starts(Dice& dice, bool is_swell) {
          sounds_from(second.picked_at + (is_swell ? 300 : 80), std::lround(second.note), events);
 }
 
+static bool bend_is_one_note(Dice& dice, Planes planes, Room room) {
+  Pluck pluck = draw_string(dice, 0);
+  make_real(dice, pluck, planes);
+  pluck.gain *= 4;
+  pluck.bend = bend_of(dice.from(0, 1) ? 200 : -200, dice.between(100, 400), dice.between(80, 250), 80);
+  const Events events = follow_in(room, dice, pluck, 1000);
+  return starts_of(events).size() == 1 && sounds_from(80, std::lround(pluck.note), events);
+}
+
+// The quiet string stays 15 dB under the note even in its dips.
+static bool quiet_string_leaves_the_note(Dice& dice, Planes planes) {
+  Duo duo = draw_duo(dice, 20);
+  make_real(dice, duo.loud, planes);
+  make_real(dice, duo.quiet, planes);
+  duo.set_quiet(dice.between(15, 25));
+  return duo.is_one_note(duo.events(), duo.length);
+}
+
+// Such a bend is the most like two neighboring strings.
+static bool low_stiff_bend_is_one_note(Dice& dice) {
+  Pluck pluck = soft(dice.from(40, 47), 0);
+  pluck.gain = 8;
+  pluck.dulling = 1;
+  pluck.stiffness = dice.between(0, 0.0005);
+  pluck.bend = bend_of(dice.from(0, 1) ? 200 : -200, dice.between(100, 200), dice.between(80, 250), 80);
+  return notes_of(follow(sound_of({pluck}, 800))) == Notes{std::lround(pluck.note)};
+}
+
 // A limit that isn't 0 is for mistakes that README.md owns up to, and is a little over today's count.
 int main() {
   a_beat_is_neither_a_pick_nor_a_swell();
@@ -78,5 +107,10 @@ int main() {
   check_rate("a warbling fade in noise", 6, 150, [](Dice& dice) { return fade_is_one_note(dice, pulled, noisy); });
   check_rate("a pick after a fade", 0, 100, [](Dice& dice) { return next_note_starts(dice, false); });
   check_rate("a swell after a fade", 2, 100, [](Dice& dice) { return next_note_starts(dice, true); });
+  check_rate("a low, stiff bend", 0, 300, low_stiff_bend_is_one_note);
+  check_rate("a bend", 0, 200, [](Dice& dice) { return bend_is_one_note(dice, usual, silent); });
+  check_rate("a warbling bend", 4, 200, [](Dice& dice) { return bend_is_one_note(dice, pulled, silent); });
+  check_rate("a bend in noise", 2, 300, [](Dice& dice) { return bend_is_one_note(dice, usual, noisy); });
+  check_rate("beside a quiet string", 4, 500, [](Dice& dice) { return quiet_string_leaves_the_note(dice, usual); });
   return failures == 0 ? EXIT_SUCCESS : EXIT_FAILURE;
 }
