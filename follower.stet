@@ -30,7 +30,11 @@ pub type Follower {
   // A note can start only before this time.
   gate_closes_at: Int = 0,
 }
-  claim if @voice.last is some(event) { event.decided_at <= @now }
+  claim if @voice.last is some(event) {
+    event.decided_at <= @now and event.is_within(@config.bend_range)
+  }
+  // The note that the analysis follows is the one that the caller was told of.
+  claim @listener.tracker.note() == @voice.note() and identical(@listener.config, @config)
   claim @gate_closes_at <= @now + @config.sample_rate * gate_hold_ms / 1000
 
 // Settings for a guitar in standard or drop D tuning, with a gate at -50 dB and bends of a tone.
@@ -86,6 +90,11 @@ export fn Follower.push(edit self, samples: [F32], edit events: [Event]) -> Size
     every event in events[..result] { old @now < event.decided_at <= @now }
   }
 
+  // **Bends, strengths and delays are in range.**
+  claim if succeeds {
+    every event in events[..result] { event.is_within(@config.bend_range) }
+  }
+
   // **The gate.** Only a sample that reaches it holds it open, and a note starts only while it is.
   spec start = old @now
   claim @gate_closes_at == old @gate_closes_at
@@ -108,6 +117,8 @@ export fn Follower.push(edit self, samples: [F32], edit events: [Event]) -> Size
   var count: Size = 0
   for at, sample in samples {
     invariant @now == old @now + at and identical(@config, old @config)
+
+    invariant every event in events[..count] { event.is_within(@config.bend_range) }
 
     // Only the end of a frame makes events, and frames are at least `min_frame_size` apart.
     invariant count
@@ -147,6 +158,7 @@ export fn Follower.flush(edit self) -> Event? {
   claim (result is not none) == is_open(old @voice.last) and not is_open(@voice.last)
   claim if result is some(event) { may_follow(old @voice.last, event) and @voice.last == event }
   claim if result is none { @voice.last == old @voice.last }
+  claim if result is some(event) { event.is_within(@config.bend_range) }
   claim @gate_closes_at == 0 and @now == old @now
 
   @listener = Listener.new(@config)

@@ -55,5 +55,12 @@ pub spec fn continues(before: Event?, events: [Event], after: Event?) -> Bool {
     and every i in 1..events.size { may_follow(events[i - 1], events[i]) }
 }
 
+// Whether an event's numbers are within what the caller has been promised.
+pub spec fn Event.is_within(self, bend_range: Int) -> Bool {
+  @bend_cents.abs() <= (if @kind is :start { 50 } else { bend_range + 70 })
+    and 1 <= @strength <= 127
+    and 0 <= @delay <= @decided_at
+}
+
 // Whether a stream whose latest event is `last` has a note that hasn't ended.
 pub spec fn is_open(last: Event?) -> Bool { last is some(event) and event.kind is not :end }

@@ -18,7 +18,7 @@ import ./voice { Decision }
 const revival_frames = 2
 
 pub type Listener {
-  config: Config,
+  pub readonly config: Config,
   meter: Meter,
   periods: Periods,
   picks: Picks,
@@ -26,13 +26,16 @@ pub type Listener {
   history: History,
   overlaps: Overlaps,
   noise: Noise,
-  tracker: Tracker,
+  pub readonly tracker: Tracker,
   // How long it is since the sound began, and since the latest note did.
   age: Frames = 0,
   held_for: Frames = 0,
 }
+  claim identical(@tracker.config, @config)
 
 pub fn Listener.new(config: Config) -> Listener {
+  claim identical(result.config, config) and result.tracker.note() is none
+
   Listener {
     config,
     meter: Meter.new(config),
@@ -55,6 +58,10 @@ pub fn Listener.add(edit self, sample: F32) {
 // No note starts unless `has_peaked`, which says that a recent sample reached the gate.
 pub fn Listener.end_frame(edit self, has_peaked: Bool) -> Decision? {
   claim if result is some(decision) and decision.action is :start(_, _) { has_peaked }
+  claim match result {
+    some(decision) => decision.leads(old @tracker.note(), @tracker.note(), @config.bend_range)
+    none => @tracker.note() == old @tracker.note()
+  }
 
   frame = @describe_frame(has_peaked)
   decision = try @tracker.step(frame)

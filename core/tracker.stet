@@ -50,7 +50,7 @@ type Held {
 }
 
 pub type Tracker {
-  config: Config,
+  pub readonly config: Config,
   run: Run? = none,
   held: Held? = none,
   above_gate_for: Frames = 0,
@@ -60,6 +60,8 @@ pub fn Tracker.new(config: Config) -> Tracker { Tracker { config } }
 
 // The pitch of the note that's sounding.
 pub fn Tracker.pitch(self) -> Pitch? { @held.map(held => held.motion.pitch()) }
+
+pub spec fn Tracker.note(self) -> Note? { @held?.note }
 
 // The lowest pitch to listen for. The sounding note may be bent below the lowest string.
 pub fn Tracker.floor(self) -> Int {
@@ -86,6 +88,12 @@ pub fn Tracker.step(edit self, frame: Frame) -> Decision? {
 
   claim if result is some(decision) and decision.action is :start(pitch, _) {
     decision.cause is :out_of_range or @holds_steadily(nearest_note(pitch))
+  }
+
+  // Its decisions say all that happens to its note.
+  claim match result {
+    some(decision) => decision.leads((old self).note(), @note(), @config.bend_range)
+    none => @note() == (old self).note()
   }
 
   // **The gate.**

@@ -2,11 +2,21 @@
 // the caller sees whole notes, one at a time.
 
 import ./events { Cause, Event, continues, is_open, may_follow }
-import ./units { Pitch, Samples, Strength, nearest_note }
+import ./units { Note, Pitch, Samples, Strength, nearest_note }
 
 pub type Action = start(Pitch, Strength) | bend(Pitch) | end
 
 pub data Decision { action: Action, cause: Cause, delay: Samples }
+
+// Whether a decision takes the sounding note from `before` to `after`, and keeps a bend in range.
+pub spec fn Decision.leads(self, before: Note?, after: Note?, bend_range: Int) -> Bool {
+  match @action {
+    :start(pitch, _) => after == nearest_note(pitch)
+    :bend(pitch) =>
+      after == before and before is some(note) and (pitch - 100 * note).abs() <= bend_range + 70
+    :end => after is none
+  }
+}
 
 // A start that replaces a note makes two events, and nothing makes more.
 pub const max_events_per_decision = 2
@@ -18,6 +28,10 @@ pub fn Voice.new() -> Voice {
   claim result.last is none
 
   Voice {}
+}
+
+pub spec fn Voice.note(self) -> Note? {
+  if is_open(@last) { @last?.note } else { none }
 }
 
 // Writes the events for a decision at the front of `out`, and returns how many there are.
@@ -34,23 +48,25 @@ pub fn Voice.play(edit self, decision: Decision, now: Samples, edit out: [Event]
     every event in out[..result] { event.kind is :bend }
   }
 
+  // A delay is an estimate, but no cause can be older than the first sample.
+  why = Decision { ..decision, delay: min(decision.delay, now) }
   match decision.action {
     :start(pitch, strength) => {
       var count = 0
-      if @end(decision.cause, now, decision.delay) is some(ending) {
+      if @end(why.cause, now, why.delay) is some(ending) {
         out[0] = ending
         count = 1
       }
 
-      out[count] = @start(pitch, strength, decision, now)
+      out[count] = @start(pitch, strength, why, now)
       count + 1
     }
     :bend(pitch) => {
-      out[0] = @bend(pitch, decision, now) else return 0
+      out[0] = @bend(pitch, why, now) else return 0
       1
     }
     :end => {
-      out[0] = @end(decision.cause, now, decision.delay) else return 0
+      out[0] = @end(why.cause, now, why.delay) else return 0
       1
     }
   }

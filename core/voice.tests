@@ -1,4 +1,9 @@
-fn Voice.events_for(edit self, action: Action, now: Samples = 0) -> List<Event> {
+fn Voice.events_for(
+  edit self,
+  action: Action,
+  now: Samples = 0,
+  delay: Samples = 0,
+) -> List<Event> {
   blank = Event {
     kind: :end,
     cause: :flush,
@@ -11,7 +16,7 @@ fn Voice.events_for(edit self, action: Action, now: Samples = 0) -> List<Event> 
   }
 
   var out = [blank; 2]
-  count = @play(Decision { action, cause: :pick, delay: 0 }, now, edit out)
+  count = @play(Decision { action, cause: :pick, delay }, now, edit out)
   copy out[..count]
 }
 
@@ -57,4 +62,11 @@ test "any decisions at all make as many ends as starts" (actions: List<Action>) 
 
   expect (voice.end(:flush, actions.size, 0) is not none) == (sounding == 1)
   expect voice.end(:flush, actions.size, 0) is none
+}
+
+test "a delay never reaches back before the first sample" {
+  var voice = Voice.new()
+  _ = voice.events_for(:start(4000, 90), now: 50, delay: 60)
+  expect voice.last?.delay == 50
+  expect voice.events_for(:bend(4010), now: 100, delay: 60).map(event => event.delay) == [60]
 }
