@@ -7,7 +7,9 @@ import ./core/events { Event, continues, is_open, may_follow }
 import ./core/listener { Listener }
 import ./core/settings { BadSetting, Config, Settings, defaults, max_frame_size, min_frame_size }
 import ./core/units { Samples }
-import ./core/voice { Voice, max_events_per_decision }
+import ./core/voice { Played, Voice, max_events_per_decision }
+
+part laws
 
 // Full scale is 1. A sample that's 60 dB beyond it is corrupt data, and not a loud guitar.
 export const max_sample: F32 = 1000.0
@@ -90,6 +92,12 @@ export fn Follower.push(edit self, samples: [F32], edit events: [Event]) -> Size
     every event in events[..result] { old @now < event.decided_at <= @now }
   }
 
+  // **Blocks.** It does just what stepping through the samples one at a time does.
+  claim if succeeds {
+    identical(self, (old self).after(samples))
+      and events[..result] == (old self).events_for(samples)
+  }
+
   // **Bends, strengths and delays are in range.**
   claim if succeeds {
     every event in events[..result] { event.is_within(@config.bend_range) }
@@ -118,6 +126,8 @@ export fn Follower.push(edit self, samples: [F32], edit events: [Event]) -> Size
   for at, sample in samples {
     invariant @now == old @now + at and identical(@config, old @config)
 
+    invariant identical(self, (old self).after(samples[..at]))
+    invariant events[..count] == (old self).events_for(samples[..at])
     invariant every event in events[..count] { event.is_within(@config.bend_range) }
 
     // Only the end of a frame makes events, and frames are at least `min_frame_size` apart.
@@ -127,24 +137,37 @@ export fn Follower.push(edit self, samples: [F32], edit events: [Event]) -> Size
     invariant @gate_closes_at == old @gate_closes_at
       or is_held_open(@config, samples[..at], start, @gate_closes_at)
 
-    @now += 1
-    @listener.add(sample)
-    if F64(sample).abs() >= @config.gate {
-      @gate_closes_at = @now + @config.sample_rate * gate_hold_ms / 1000
+    played = @step(sample)
+    if played.ending is some(event) {
+      events[count] = event
+      count += 1
     }
 
-    if @until_frame_ends > 1 {
-      @until_frame_ends -= 1
-      continue
-    }
-
-    @until_frame_ends = @config.frame_size()
-    if @listener.end_frame(@now < @gate_closes_at) is some(decision) {
-      count += @voice.play(decision, @now, edit events[count..])
+    if played.next is some(event) {
+      events[count] = event
+      count += 1
     }
   }
 
   count
+}
+
+// All that a follower does with a sample. It knows nothing of blocks.
+fn Follower.step(edit self, sample: F32) -> Played {
+  @now += 1
+  @listener.add(sample)
+  if F64(sample).abs() >= @config.gate {
+    @gate_closes_at = @now + @config.sample_rate * gate_hold_ms / 1000
+  }
+
+  if @until_frame_ends > 1 {
+    @until_frame_ends -= 1
+    return Played {}
+  }
+
+  @until_frame_ends = @config.frame_size()
+  decision = @listener.end_frame(@now < @gate_closes_at) else return Played {}
+  @voice.play(decision, @now)
 }
 
 // Ends the note that's sounding, if there is one, and forgets the sound so far. The follower can

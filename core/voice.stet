@@ -21,6 +21,15 @@ pub spec fn Decision.leads(self, before: Note?, after: Note?, bend_range: Int) -
 // A start that replaces a note makes two events, and nothing makes more.
 pub const max_events_per_decision = 2
 
+// The events for one decision: the end of a note, and then a start or a bend.
+pub data Played { ending: Event? = none, next: Event? = none }
+
+pub spec fn Played.events(self) -> [Event] { listed(@ending) + listed(@next) }
+
+spec fn listed(event: Event?) -> [Event] {
+  if event is some(it) { [it] } else { [] }
+}
+
 // The latest event says all that there is to know about the note that's sounding.
 pub type Voice { pub readonly last: Event? = none }
 
@@ -34,41 +43,26 @@ pub spec fn Voice.note(self) -> Note? {
   if is_open(@last) { @last?.note } else { none }
 }
 
-// Writes the events for a decision at the front of `out`, and returns how many there are.
-pub fn Voice.play(edit self, decision: Decision, now: Samples, edit out: [Event]) -> Size {
-  require out.size >= max_events_per_decision
+pub fn Voice.play(edit self, decision: Decision, now: Samples) -> Played {
   require if @last is some(last) { last.decided_at <= now }
-  claim result <= max_events_per_decision
-  claim continues(old @last, out[..result], @last)
-  claim every event in out[..result] { event.decided_at == now }
+  claim continues(old @last, result.events(), @last)
+  claim every event in result.events() { event.decided_at == now }
 
   // Only a start starts a note, and a bend never ends one.
-  claim out[..result].any(event => event.kind is :start) == (decision.action is :start(_, _))
+  claim result.events().any(event => event.kind is :start) == (decision.action is :start(_, _))
   claim if decision.action is :bend(_) {
-    every event in out[..result] { event.kind is :bend }
+    every event in result.events() { event.kind is :bend }
   }
 
   // A delay is an estimate, but no cause can be older than the first sample.
   why = Decision { ..decision, delay: min(decision.delay, now) }
   match decision.action {
     :start(pitch, strength) => {
-      var count = 0
-      if @end(why.cause, now, why.delay) is some(ending) {
-        out[0] = ending
-        count = 1
-      }
-
-      out[count] = @start(pitch, strength, why, now)
-      count + 1
+      ending = @end(why.cause, now, why.delay)
+      Played { ending, next: @start(pitch, strength, why, now) }
     }
-    :bend(pitch) => {
-      out[0] = @bend(pitch, why, now) else return 0
-      1
-    }
-    :end => {
-      out[0] = @end(why.cause, now, why.delay) else return 0
-      1
-    }
+    :bend(pitch) => Played { next: @bend(pitch, why, now) }
+    :end => Played { ending: @end(why.cause, now, why.delay) }
   }
 }
 

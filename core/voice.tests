@@ -4,20 +4,8 @@ fn Voice.events_for(
   now: Samples = 0,
   delay: Samples = 0,
 ) -> List<Event> {
-  blank = Event {
-    kind: :end,
-    cause: :flush,
-    note_id: 0,
-    note: 0,
-    bend_cents: 0,
-    strength: 0,
-    decided_at: 0,
-    delay: 0,
-  }
-
-  var out = [blank; 2]
-  count = @play(Decision { action, cause: :pick, delay }, now, edit out)
-  copy out[..count]
+  played = @play(Decision { action, cause: :pick, delay }, now)
+  [played.ending, played.next].filter_map(event => event)
 }
 
 test "a start names the nearest note, and how far off it the string is" {
