@@ -5,6 +5,7 @@ must only panic explicitly
 
 import ./core/events { Event, continues, is_open, may_follow }
 import ./core/listener { Listener }
+import ./core/meter { reaches_gate }
 import ./core/settings { BadSetting, Config, Settings, defaults, max_frame_size, min_frame_size }
 import ./core/units { Samples }
 import ./core/voice { Played, Voice, max_events_per_decision }
@@ -37,12 +38,18 @@ pub type Follower {
   }
   // The note that the analysis follows is the one that the caller was told of.
   claim @listener.tracker.note() == @voice.note() and identical(@listener.config, @config)
+  claim @listener.meter.unfinished.size + @until_frame_ends == @config.frame_size()
   claim @gate_closes_at <= @now + @config.sample_rate * gate_hold_ms / 1000
+
+// All the samples that have been pushed, since any flush.
+spec fn Follower.sound(self) -> [F32] { @listener.meter.finished + @listener.meter.unfinished }
 
 // Settings for a guitar in standard or drop D tuning, with a gate at -50 dB and bends of a tone.
 export fn default_settings(sample_rate: Int) -> Settings { defaults(sample_rate) }
 
 export fn Follower.new(settings: Settings) -> Follower fails BadSetting {
+  claim succeeds == settings.are_valid()
+  claim if succeeds { result.config.is_from(settings) and result.sound().size == 0 }
   claim if succeeds {
     result.voice.last is none and result.now == 0 and result.gate_closes_at == 0
   }
@@ -103,8 +110,18 @@ export fn Follower.push(edit self, samples: [F32], edit events: [Event]) -> Size
     every event in events[..result] { event.is_within(@config.bend_range) }
   }
 
-  // **The gate.** Only a sample that reaches it holds it open, and a note starts only while it is.
+  // **The gate.** A note starts only when the RMS level of the sound up to then reaches it.
   spec start = old @now
+  claim if succeeds { identical(@sound(), (old self).sound() + samples) }
+  claim if succeeds {
+    every event in events[..result] {
+      if event.kind is :start {
+        reaches_gate((old self).sound() + samples[..event.decided_at - start], @config)
+      }
+    }
+  }
+
+  // And only a sample that reaches it holds it open, and a note starts only while it is.
   claim @gate_closes_at == old @gate_closes_at
     or is_held_open(@config, samples, start, @gate_closes_at)
   claim if succeeds {
@@ -128,7 +145,11 @@ export fn Follower.push(edit self, samples: [F32], edit events: [Event]) -> Size
 
     invariant identical(self, (old self).after(samples[..at]))
     invariant events[..count] == (old self).events_for(samples[..at])
-    invariant every event in events[..count] { event.is_within(@config.bend_range) }
+    invariant identical(@sound(), (old self).sound() + samples[..at])
+    invariant continues(old @voice.last, events[..count], @voice.last)
+    invariant every event in events[..count] {
+      old @now < event.decided_at <= @now and event.is_within(@config.bend_range)
+    }
 
     // Only the end of a frame makes events, and frames are at least `min_frame_size` apart.
     invariant count
@@ -138,15 +159,7 @@ export fn Follower.push(edit self, samples: [F32], edit events: [Event]) -> Size
       or is_held_open(@config, samples[..at], start, @gate_closes_at)
 
     played = @step(sample)
-    if played.ending is some(event) {
-      events[count] = event
-      count += 1
-    }
-
-    if played.next is some(event) {
-      events[count] = event
-      count += 1
-    }
+    count = played.write(edit events, count)
   }
 
   count
@@ -154,6 +167,17 @@ export fn Follower.push(edit self, samples: [F32], edit events: [Event]) -> Size
 
 // All that a follower does with a sample. It knows nothing of blocks.
 fn Follower.step(edit self, sample: F32) -> Played {
+  claim @now == old @now + 1 and identical(@config, old @config)
+  claim continues(old @voice.last, result.events(), @voice.last)
+  claim every event in result.events() {
+    event.decided_at == @now and event.is_within(@config.bend_range)
+  }
+
+  claim identical(@sound(), (old self).sound() + [sample])
+  claim every event in result.events() {
+    if event.kind is :start { reaches_gate(@sound(), @config) and @now < @gate_closes_at }
+  }
+
   @now += 1
   @listener.add(sample)
   if F64(sample).abs() >= @config.gate {
@@ -183,6 +207,7 @@ export fn Follower.flush(edit self) -> Event? {
   claim if result is none { @voice.last == old @voice.last }
   claim if result is some(event) { event.is_within(@config.bend_range) }
   claim @gate_closes_at == 0 and @now == old @now
+  claim @sound().size == 0 and identical(@config, old @config)
 
   @listener = Listener.new(@config)
   @until_frame_ends = @config.frame_size()

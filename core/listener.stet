@@ -1,7 +1,9 @@
 // Runs the analysis: samples go in, and at the end of each frame a decision may come out.
 
 import ./breaks { Breaks }
-import ./meter { FrameCount, Levels, Loudness, Meter, frames_per_cycle, loudness_of, strength_of }
+import ./meter {
+  FrameCount, Levels, Loudness, Meter, frames_per_cycle, loudness_of, reaches_gate, strength_of,
+}
 import ./noise { Noise }
 import ./overlaps { Clues, Heard, Overlaps }
 import ./periods { Periods }
@@ -19,7 +21,7 @@ const revival_frames = 2
 
 pub type Listener {
   pub readonly config: Config,
-  meter: Meter,
+  pub readonly meter: Meter,
   periods: Periods,
   picks: Picks,
   breaks: Breaks,
@@ -31,10 +33,11 @@ pub type Listener {
   age: Frames = 0,
   held_for: Frames = 0,
 }
-  claim identical(@tracker.config, @config)
+  claim identical(@tracker.config, @config) and identical(@meter.config, @config)
 
 pub fn Listener.new(config: Config) -> Listener {
   claim identical(result.config, config) and result.tracker.note() is none
+  claim result.meter.finished.size + result.meter.unfinished.size == 0
 
   Listener {
     config,
@@ -50,14 +53,20 @@ pub fn Listener.new(config: Config) -> Listener {
 }
 
 pub fn Listener.add(edit self, sample: F32) {
-  @meter.add(F64(sample))
+  @meter.add(sample)
   @periods.add(F64(sample))
   @picks.add(F64(sample))
 }
 
 // No note starts unless `has_peaked`, which says that a recent sample reached the gate.
 pub fn Listener.end_frame(edit self, has_peaked: Bool) -> Decision? {
-  claim if result is some(decision) and decision.action is :start(_, _) { has_peaked }
+  proved require @meter.unfinished.size == @config.frame_size()
+  claim identical(@meter.finished, old @meter.finished + old @meter.unfinished)
+  claim @meter.unfinished.size == 0
+  claim if result is some(decision) and decision.action is :start(_, _) {
+    has_peaked and reaches_gate(@meter.finished, @config)
+  }
+
   claim match result {
     some(decision) => decision.leads(old @tracker.note(), @tracker.note(), @config.bend_range)
     none => @tracker.note() == old @tracker.note()
@@ -78,7 +87,10 @@ pub fn Listener.end_frame(edit self, has_peaked: Bool) -> Decision? {
 }
 
 fn Listener.describe_frame(edit self, has_peaked: Bool) -> Frame {
-  claim if result.loudness is :above_gate { has_peaked }
+  proved require @meter.unfinished.size == @config.frame_size()
+  claim identical(@meter.finished, old @meter.finished + old @meter.unfinished)
+  claim @meter.unfinished.size == 0
+  claim if result.loudness is :above_gate { has_peaked and reaches_gate(@meter.finished, @config) }
 
   own_cycle = frames_per_cycle(@config, @tracker.pitch() else @config.lowest_pitch())
   cycle = max(own_cycle, @lowest_cycle())

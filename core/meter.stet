@@ -1,6 +1,6 @@
 // Measures how loud the latest sound is.
 
-import ./settings { Config }
+import ./settings { Config, FrameSize }
 import ./units { Strength }
 
 // A note starts only when the sound is `above_gate`, and ends when it's `silent`. The band between
@@ -17,22 +17,77 @@ pub type FrameCount = Int where 1 <= it <= max_frames
 type Totals { sum: F64 = 0.0, squares: F64 = 0.0 }
 
 pub type Meter {
-  config: Config,
+  pub readonly config: Config,
   current: Totals = Totals {},
   // The finished frames, newest first.
   frames: [Totals; max_frames] = [Totals {}; max_frames],
+  // The samples themselves, which only proofs keep: those of all finished frames, and the rest.
+  pub readonly finished: ProofOnly<List<F32>> = proof_only([]),
+  pub readonly unfinished: ProofOnly<List<F32>> = proof_only([]),
+}
+  claim identical(@current.squares, energy_of(@unfinished))
+  claim every age, frame in @frames {
+    identical(frame.squares, frame_energy(@finished, @config.frame_size(), age))
+  }
+
+spec fn energy_of(samples: [F32]) -> F64 {
+  last = samples.last() else return 0.0
+  energy_of(samples[..samples.size - 1]) + F64(last) * F64(last)
 }
 
-pub fn Meter.new(config: Config) -> Meter { Meter { config } }
+// The energy of the frame that's `age` frames before a sound's last. There's silence before a
+// sound.
+spec fn frame_energy(sound: [F32], size: Int, age: Int) -> F64 {
+  if size <= 0 or sound.size < size { return 0.0 }
+  if age <= 0 { return energy_of(sound[sound.size - size..]) }
+  frame_energy(sound[..sound.size - size], size, age - 1)
+}
 
-pub fn Meter.add(edit self, sample: F64) {
-  @current.sum += sample
-  @current.squares += sample * sample
+spec fn latest_energy(sound: [F32], size: Int, count: Int) -> F64 {
+  if count <= 0 { return 0.0 }
+  latest_energy(sound, size, count - 1) + frame_energy(sound, size, count - 1)
+}
+
+// The root mean square of the samples in a sound's last `count` frames.
+spec fn rms_of(sound: [F32], size: FrameSize, count: FrameCount) -> F64 {
+  (latest_energy(sound, size, count) / F64(count * size)).sqrt()
+}
+
+pub spec fn is_below_gate(sound: [F32], config: Config, count: FrameCount) -> Bool {
+  rms_of(sound, config.frame_size(), count) < config.gate
+}
+
+// Whether a sound's RMS level isn't below the gate, over some stretch at its end that's at least a
+// cycle of the lowest note, and at most 64 ms.
+pub spec fn reaches_gate(sound: [F32], config: Config) -> Bool {
+  opaque
+
+  any count in frames_per_cycle(config, config.lowest_pitch())..=32 {
+    not is_below_gate(sound, config, count)
+  }
+}
+
+pub fn Meter.new(config: Config) -> Meter {
+  claim identical(result.config, config) and result.finished.size + result.unfinished.size == 0
+
+  Meter { config }
+}
+
+pub fn Meter.add(edit self, sample: F32) {
+  claim identical(@unfinished, old @unfinished + [sample]) and identical(@finished, old @finished)
+
+  @current.sum += F64(sample)
+  @current.squares += F64(sample) * F64(sample)
+  @unfinished = proof_only(@unfinished + [sample])
 }
 
 pub fn Meter.end_frame(edit self) {
+  proved require @unfinished.size == @config.frame_size()
+  claim identical(@finished, old @finished + old @unfinished) and @unfinished.size == 0
+
   for age in reverse 1..max_frames { @frames[age] = @frames[age - 1] }
   @frames[0] = replace(edit @current, Totals {})
+  (@finished, @unfinished) = (proof_only(@finished + @unfinished), proof_only([]))
 }
 
 // The RMS level of the latest frames about their mean, so that a DC offset isn't taken for sound.
@@ -53,9 +108,14 @@ pub fn Levels.has_leaped(self) -> Bool { @now > 3.5 * @earlier }
 
 fn Meter.level_from(self, newest: Int, count: FrameCount) -> F64 {
   require 0 <= newest <= max_frames - count
+  claim if newest == 0 and result > 0.0 { result <= rms_of(@finished, @config.frame_size(), count) }
 
   var sum = 0.0, squares = 0.0
-  for frame in @frames[newest..newest + count] {
+  for at, frame in @frames[newest..newest + count] {
+    invariant if newest == 0 {
+      identical(squares, latest_energy(@finished, @config.frame_size(), at))
+    }
+
     sum += frame.sum
     squares += frame.squares
   }
@@ -70,6 +130,8 @@ fn Meter.level_from(self, newest: Int, count: FrameCount) -> F64 {
 // A level for the gate to go by. A ripple's lowest point may fall between two frames, so this errs
 // low by one frame's share of the energy.
 pub fn Meter.cautious_level(self, count: FrameCount) -> F64 {
+  claim if result >= @config.gate { not is_below_gate(@finished, @config, count) }
+
   @level(count) * (F64(count) / F64(count + 1)).sqrt()
 }
 

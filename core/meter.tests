@@ -1,4 +1,4 @@
-import ./settings { defaults }
+import ./settings { Settings, defaults }
 import ./strings
 
 const config = defaults(strings.rate).checked() catch _ { panic("the defaults are valid") }
@@ -6,7 +6,7 @@ const config = defaults(strings.rate).checked() catch _ { panic("the defaults ar
 fn level_of(sound: [F32]) -> F64 {
   var meter = Meter.new(config)
   for at, sample in sound {
-    meter.add(F64(sample))
+    meter.add(sample)
     if (at + 1) % config.frame_size() == 0 { meter.end_frame() }
   }
 
@@ -33,4 +33,18 @@ test strength_of {
   0.0707, 0.00707  => 64
   0.707, 0.00707   => 127
   5.0, 1.0         => 127
+}
+
+test "the gate listens for a whole cycle of the lowest note, and less than a frame more" {
+  lowest_note = each(30, 38, 40, 64)
+  settings = Settings {
+    ..defaults(each(22_050, 22_499, 48_000, 384_000)),
+    lowest_note,
+    tuning_hz: each(400.0, 480.0),
+  }
+
+  checked = settings.checked()
+  hz = settings.tuning_hz * F64(2).pow((F64(lowest_note) - 69.5) / 12.0)
+  frames = F64(settings.sample_rate) / hz / F64(checked.frame_size())
+  expect frames <= F64(frames_per_cycle(checked, checked.lowest_pitch())) < frames + 1.0
 }

@@ -42,6 +42,24 @@ pub fn defaults(sample_rate: Int) -> Settings {
   Settings { sample_rate, gate_db: -50.0, bend_range_cents: 200, lowest_note: 38, tuning_hz: 440.0 }
 }
 
+// Whether a config is what some settings ask for.
+pub spec fn Config.is_from(self, settings: Settings) -> Bool {
+  @sample_rate == settings.sample_rate
+    and identical(@gate, F64(10).pow(settings.gate_db / 20.0))
+    and @bend_range == settings.bend_range_cents
+    and @lowest_note == settings.lowest_note
+    and @tuning_hz == settings.tuning_hz
+}
+
+// The ranges that the caller is promised.
+pub spec fn Settings.are_valid(self) -> Bool {
+  22_050 <= @sample_rate <= 384_000
+    and -120.0 <= @gate_db <= 0.0
+    and 0 <= @bend_range_cents <= 1200
+    and 30 <= @lowest_note <= 64
+    and 400.0 <= @tuning_hz <= 480.0
+}
+
 pub fn Settings.checked(self) -> Config fails BadSetting {
   sample_rate = SampleRate.of(@sample_rate) else fail :sample_rate
   if not -120.0 <= @gate_db <= 0.0 { fail :gate_db }

@@ -10,6 +10,8 @@ test "each setting is refused by name when it's out of range" {
 
 test "the gate is in decibels of amplitude" {
   expect Settings { ..usual, gate_db: -40.0 }.checked().gate.is_near(0.01, 1e-12)
+  expect Settings { ..usual, gate_db: -120.0 }.checked().gate.is_near(1e-6, 1e-16)
+  expect Settings { ..usual, gate_db: 0.0 }.checked().gate == 1.0
 }
 
 test "the open A string is 110 Hz, unless the tuning says otherwise" {

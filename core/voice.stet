@@ -26,6 +26,25 @@ pub data Played { ending: Event? = none, next: Event? = none }
 
 pub spec fn Played.events(self) -> [Event] { listed(@ending) + listed(@next) }
 
+// Writes them in `out` from `at` on, and returns where they end.
+pub fn Played.write(self, edit out: [Event], at: Size) -> Size {
+  require at + Int(@ending is not none) + Int(@next is not none) <= out.size
+  claim result == at + @events().size and out[..result] == (old out)[..at] + @events()
+
+  var end = at
+  if @ending is some(event) {
+    out[end] = event
+    end += 1
+  }
+
+  if @next is some(event) {
+    out[end] = event
+    end += 1
+  }
+
+  end
+}
+
 spec fn listed(event: Event?) -> [Event] {
   if event is some(it) { [it] } else { [] }
 }
