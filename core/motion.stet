@@ -76,6 +76,31 @@ pub spec fn Motion.is_smooth(self, reading: Reading) -> Bool {
   }
 }
 
+// Where the pitch was before a fast move that hasn't yet shown whether it's a jump.
+pub spec fn Motion.origin(self) -> Pitch? {
+  if @state is :in_doubt(doubt) { doubt.from } else { none }
+}
+
+// How long that move has looked like a bend.
+pub spec fn Motion.unbroken(self) -> Int {
+  if @state is :in_doubt(doubt) { doubt.unbroken } else { 0 }
+}
+
+// Whether a fast move has come to rest a fret or more away. A rest is at least 10 ms, and over
+// half of the reading's span, but 30 ms after a leap of about an octave.
+pub spec fn Motion.has_landed(self, reading: Reading, rested: Frames) -> Bool {
+  from = @origin() else return false
+  distance = (reading.pitch - from).abs()
+  rest_ms = if distance >= 1050 { 30 } else { frame_ms * (reading.span.clamp(8, 32) / 2 + 1) }
+  distance >= 70 + reading.blur and frame_ms * rested >= rest_ms
+}
+
+// Whether the pitch has been within 5 cents of `pitch` for as long as is on record, which is 128
+// ms.
+pub spec fn Motion.rests_at(self, pitch: Int) -> Bool {
+  @is_steady() and every earlier in @trail { (earlier - pitch).abs() <= 5 }
+}
+
 // The latest pitch that was taken as the note's own.
 pub fn Motion.pitch(self) -> Pitch { @trail[0] }
 
@@ -83,6 +108,15 @@ pub fn Motion.pitch(self) -> Pitch { @trail[0] }
 pub fn Motion.step(edit self, reading: Reading?, rested: Frames) -> Verdict {
   claim if reading is some(next) and (old self).is_steady() and (old self).is_smooth(next) {
     result is :bending and @is_steady() and @pitch() == next.pitch
+  }
+
+  claim (result is :jumped) == (reading is some(next) and (old self).has_landed(next, rested))
+
+  // A sudden step of a fret isn't followed as a bend, but held in doubt.
+  claim if reading is some(next) and (old self).rests_at((old self).pitch()) {
+    if (next.pitch - (old self).pitch()).abs() >= 85 + next.blur {
+      result is :undecided and @origin() is some(from) and (from - @pitch()).abs() <= 5
+    }
   }
 
   heard = reading else {

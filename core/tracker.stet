@@ -70,25 +70,86 @@ pub fn Tracker.floor(self) -> Int {
 }
 
 // Whether `note` is sounding, with no fast move of its pitch under way.
-spec fn Tracker.holds_steadily(self, note: Int) -> Bool {
+pub spec fn Tracker.holds_steadily(self, note: Int) -> Bool {
   @held is some(held) and held.note == note and held.motion.is_steady()
+}
+
+// Whether a frame's reading has moved smoothly from the sounding note's, and stayed in its range.
+pub spec fn Tracker.finds_smooth(self, frame: Frame) -> Bool {
+  held = @held else return false
+  reading = frame.reading else return false
+  held.motion.is_smooth(reading)
+    and (reading.pitch - 100 * held.note).abs() <= @config.bend_range + 50
+    and frame.attack is none
+    and frame.loudness is not :silent
+}
+
+// Whether a reading is clear, from the lowest note up to MIDI 96, and has been over the gate for a
+// cycle.
+spec fn Tracker.can_start(self, frame: Frame, reading: Reading) -> Bool {
+  reading.is_clear()
+    and 100 * @config.lowest_note - 50 <= reading.pitch < 9650
+    and frame.loudness is :above_gate
+    and @above_gate_for >= reading.span / 2
+}
+
+// Why a frame has to start a note, if it does. Its reading has held for 6 ms after a pick that has
+// lasted two cycles, or has come to rest after a jump.
+pub spec fn Tracker.finds_due(self, frame: Frame) -> Cause? {
+  reading = frame.reading else return none
+  if not @can_start(frame, reading) { return none }
+
+  rested = @rest_with(reading)
+  if frame.attack is some(attack) {
+    is_due = attack.has_lasted and frame.age >= 2 * frame.cycle and frame_ms * rested >= 6
+    return if is_due { :pick } else { none }
+  }
+
+  if @held is some(held) and held.motion.has_landed(reading, rested) { :jump } else { none }
+}
+
+// Whether a frame gives some reason to start a note at `pitch`, for `cause`.
+pub spec fn Tracker.finds_reason(self, frame: Frame, pitch: Int, cause: Cause) -> Bool {
+  reading = frame.reading else return false
+  is_own = reading.pitch == pitch and reading.trust is not :doubted
+  is_playable = 100 * @config.lowest_note - 50 <= pitch < 9650
+  is_own and is_playable and match cause {
+    :pick => frame.attack is some(attack) and (attack.has_lasted or @held is none)
+    :swell => frame.attack is none and @held is none
+    :jump => @held is some(held) and held.motion.has_landed(reading, @rest_with(reading))
+    :out_of_range => @note() is some(note) and (pitch - 100 * note).abs() > @config.bend_range + 70
+    :push | :silence | :lost_pitch | :flush => false
+  }
+}
+
+// How long the readings will have stayed within 12 cents of one pitch, counting this one.
+spec fn Tracker.rest_with(self, reading: Reading) -> Frames {
+  if @run is some(run) and (reading.pitch - run.first).abs() <= 12 { older(run.frames) } else { 1 }
 }
 
 pub fn Tracker.step(edit self, frame: Frame) -> Decision? {
   // **A smooth bend stays one note.** This leaves the note steady, so it holds frame after frame.
-  claim if (old @held) is some(held) and frame.reading is some(reading) {
-    is_smooth = held.motion.is_steady() and held.motion.is_smooth(reading)
-    is_in_range = (reading.pitch - 100 * held.note).abs() <= @config.bend_range + 50
-    if is_smooth and is_in_range and frame.attack is none and frame.loudness is not :silent {
-      result?.action == :bend(reading.pitch)
-        and @holds_steadily(held.note)
-        and @pitch() == reading.pitch
+  claim if (old self).note() is some(note) and frame.reading is some(reading) {
+    if (old self).holds_steadily(note) and (old self).finds_smooth(frame) {
+      result?.action == :bend(reading.pitch) and @holds_steadily(note) and @pitch() == reading.pitch
     }
   }
 
   claim if result is some(decision) and decision.action is :start(pitch, _) {
     decision.cause is :out_of_range or @holds_steadily(nearest_note(pitch))
   }
+
+  // **A pick or a jump starts a note,** and no note starts without a reason.
+  claim if (old self).finds_due(frame) is some(cause) {
+    result is some(decision) and decision.action is :start(_, _) and decision.cause == cause
+  }
+
+  claim if result is some(decision) and decision.action is :start(pitch, _) {
+    (old self).finds_reason(frame, pitch, decision.cause)
+  }
+
+  // The sound of a pick never bends the note before it.
+  claim if frame.attack is not none and result is some(decision) { decision.action is not :bend(_) }
 
   // Its decisions say all that happens to its note.
   claim match result {
@@ -200,4 +261,51 @@ fn Tracker.end(edit self, cause: Cause, delay: Delay) -> Decision {
 
 fn Tracker.decision(self, action: Action, cause: Cause, delay: Delay) -> Decision {
   Decision { action, cause, delay: delay * @config.frame_size() }
+}
+
+// **A step to another fret is a jump,** within 34 ms, and the old note doesn't bend toward it. This
+// gives a note that's at rest the same frame over and over, until something is decided.
+pub fn a_step_is_a_jump(tracker: Tracker, frame: Frame) -> Decision? {
+  claim if frame.reading is some(reading) and tracker.is_a_step(frame, reading) {
+    result is some(decision)
+      and decision.cause is :jump
+      and decision.action == :start(reading.pitch, frame.strength)
+  }
+
+  var stepped = copy tracker
+  for count in 0..34 / frame_ms {
+    invariant if frame.reading is some(reading) and tracker.is_a_step(frame, reading) {
+      identical(stepped.config, tracker.config)
+        and stepped.above_gate_for >= tracker.above_gate_for
+        and if count == 0 {
+          identical(stepped, tracker)
+        } else {
+          count < 17 and stepped.has_waited(reading, count)
+        }
+    }
+
+    if stepped.step(frame) is some(decision) { return decision }
+  }
+
+  none
+}
+
+spec fn Tracker.is_a_step(self, frame: Frame, reading: Reading) -> Bool {
+  held = @held else return false
+  from = held.motion.pitch()
+  held.motion.rests_at(from)
+    and held.unheard == 0
+    and (@run is some(run) and (run.first - from).abs() <= 12)
+    and (reading.pitch - from).abs() >= 85 + reading.blur
+    and frame.attack is none
+    and @can_start(frame, reading)
+}
+
+spec fn Tracker.has_waited(self, reading: Reading, count: Int) -> Bool {
+  held = @held else return false
+  from = held.motion.origin() else return false
+  (reading.pitch - from).abs() >= 70 + reading.blur
+    and held.unheard == count
+    and held.motion.unbroken() < count
+    and (@run is some(run) and run.first == reading.pitch and run.frames == count)
 }
