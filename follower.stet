@@ -3,10 +3,11 @@
 // A panic would take the host's audio thread, and the whole program, down with it.
 must only panic explicitly
 
-import ./core/events { Event, continues, is_open, may_follow }
+import ./core/events { Cause, Event, continues, is_open, may_follow }
 import ./core/listener { Listener }
 import ./core/meter { reaches_gate }
 import ./core/settings { BadSetting, Config, Settings, defaults, max_frame_size, min_frame_size }
+import ./core/tracker { Frame, Tracker }
 import ./core/units { Samples }
 import ./core/voice { Played, Voice, max_events_per_decision }
 
@@ -110,6 +111,15 @@ export fn Follower.push(edit self, samples: [F32], edit events: [Event]) -> Size
     every event in events[..result] { event.is_within(@config.bend_range) }
   }
 
+  // **A smooth bend stays one note.** That leaves it steady, so this holds block after block.
+  claim if succeeds and (old self).hears_a_smooth_bend(samples) {
+    (old self).only_bends(samples, events[..result], self)
+  }
+
+  // **A pick or a jump starts a note,** and no note starts without a reason.
+  claim if succeeds { (old self).starts_when_due(samples, events[..result]) }
+  claim if succeeds { (old self).starts_for_reasons(samples, events[..result]) }
+
   // **The gate.** A note starts only when the RMS level of the sound up to then reaches it.
   spec start = old @now
   claim if succeeds { identical(@sound(), (old self).sound() + samples) }
@@ -162,6 +172,8 @@ export fn Follower.push(edit self, samples: [F32], edit events: [Event]) -> Size
     count = played.write(edit events, count)
   }
 
+  proof bends_smoothly(old self, samples)
+  proof starts_rightly(old self, samples)
   count
 }
 
@@ -176,6 +188,29 @@ fn Follower.step(edit self, sample: F32) -> Played {
   claim identical(@sound(), (old self).sound() + [sample])
   claim every event in result.events() {
     if event.kind is :start { reaches_gate(@sound(), @config) and @now < @gate_closes_at }
+  }
+
+  spec tracker = old @listener.tracker
+  claim if @listener.frame is none {
+    result.events().size == 0 and identical(@listener.tracker, tracker)
+  }
+
+  claim if @listener.frame is some(frame)
+      and (old self).is_steady()
+      and tracker.finds_smooth(frame) {
+    @is_steady()
+      and @voice.last?.pitch() == frame.reading?.pitch
+      and every event in result.events() { event.kind is :bend }
+  }
+
+  claim if @listener.frame is some(frame) and tracker.finds_due(frame) is some(cause) {
+    result.next is some(event) and event.kind is :start and event.cause == cause
+  }
+
+  claim every event in result.events() {
+    if event.kind is :start {
+      @listener.frame is some(frame) and tracker.finds_reason(frame, event.pitch(), event.cause)
+    }
   }
 
   @now += 1

@@ -27,6 +27,77 @@ spec fn Follower.events_for(self, samples: [F32]) -> [Event] {
   @events_for(earlier) + (@after(earlier).stepped(last)?.played else Played {}).events()
 }
 
+// What the analysis makes of the frame that the last of some samples ends, if it ends one, and the
+// tracker that's told so.
+spec fn Follower.last_frame(self, samples: [F32]) -> (Tracker, Frame)? {
+  last = samples.last() else return none
+  before = @after(samples[..samples.size - 1])
+  stepped = before.stepped(last) else return none
+  frame = stepped.follower.listener.frame else return none
+  (before.listener.tracker, frame)
+}
+
+// Whether a note is sounding, with no fast move under way.
+spec fn Follower.is_steady(self) -> Bool {
+  @voice.note() is some(note) and @listener.tracker.holds_steadily(note)
+}
+
+// Whether it's steady to begin with, and each frame of the samples is smooth.
+spec fn Follower.hears_a_smooth_bend(self, samples: [F32]) -> Bool {
+  if samples.size == 0 { return @is_steady() }
+  @hears_a_smooth_bend(samples[..samples.size - 1])
+    and if @last_frame(samples) is some((tracker, frame)) { tracker.finds_smooth(frame) }
+}
+
+// Whether the events are all bends, and leave the note steady, at the pitch of a frame that has
+// just ended.
+spec fn Follower.only_bends(self, samples: [F32], events: [Event], after: Follower) -> Bool {
+  after.is_steady()
+    and (every event in events { event.kind is :bend })
+    and if @last_frame(samples) is some((_, frame)) {
+      after.voice.last?.pitch() == frame.reading?.pitch
+    }
+}
+
+// Whether each frame that has a pick or a jump due starts a note there and then, for that cause.
+spec fn Follower.starts_when_due(self, samples: [F32], events: [Event]) -> Bool {
+  opaque
+
+  every size in 1..=samples.size {
+    if @due_at_end(samples[..size]) is some(cause) {
+      any event in events {
+        event.kind is :start and event.cause == cause and event.decided_at == @now + size
+      }
+    }
+  }
+}
+
+spec fn Follower.due_at_end(self, samples: [F32]) -> Cause? {
+  opaque
+
+  (tracker, frame) = @last_frame(samples) else return none
+  tracker.finds_due(frame)
+}
+
+// Whether each start has the pitch of the frame that decided it, and a cause that the frame shows.
+spec fn Follower.starts_for_reasons(self, samples: [F32], events: [Event]) -> Bool {
+  opaque
+
+  every event in events {
+    if event.kind is :start {
+      @now < event.decided_at <= @now + samples.size
+        and @has_reason_at_end(samples[..event.decided_at - @now], event)
+    }
+  }
+}
+
+spec fn Follower.has_reason_at_end(self, samples: [F32], start: Event) -> Bool {
+  opaque
+
+  @last_frame(samples) is some((tracker, frame))
+    and tracker.finds_reason(frame, start.pitch(), start.cause)
+}
+
 // **Blocks.** However a sound is cut, pushing its blocks gives the events that pushing it whole
 // does, and leaves the same follower. The last block has what's left after those of `sizes`.
 pub fn blocks_make_no_difference(
@@ -77,4 +148,32 @@ proof fn carries_on(follower: Follower, sound: [F32], cut: Int) {
     == follower.events_for(sound[..cut]) + middle.events_for(sound[cut..])
 
   if cut < sound.size { carries_on(follower, sound[..sound.size - 1], cut) }
+}
+
+proof fn bends_smoothly(follower: Follower, samples: [F32]) {
+  decreases samples.size
+  claim if follower.hears_a_smooth_bend(samples) {
+    follower.only_bends(samples, follower.events_for(samples), follower.after(samples))
+  }
+
+  if samples.size > 0 { bends_smoothly(follower, samples[..samples.size - 1]) }
+}
+
+// The clock has kept up only if every step has returned.
+proof fn starts_rightly(follower: Follower, samples: [F32]) {
+  require follower.after(samples).now == follower.now + samples.size
+  decreases samples.size
+  claim follower.starts_when_due(samples, follower.events_for(samples))
+  claim follower.starts_for_reasons(samples, follower.events_for(samples))
+
+  if samples.size > 0 {
+    earlier = samples[..samples.size - 1]
+    never_runs_ahead(follower, earlier)
+    starts_rightly(follower, earlier)
+    prove every size in 0..samples.size { identical(earlier[..size], samples[..size]) }
+  }
+}
+
+proof fn never_runs_ahead(follower: Follower, samples: [F32]) {
+  claim follower.after(samples).now <= follower.now + samples.size
 }

@@ -55,6 +55,9 @@ pub spec fn continues(before: Event?, events: [Event], after: Event?) -> Bool {
     and every i in 1..events.size { may_follow(events[i - 1], events[i]) }
 }
 
+// The pitch that an event tells the caller to play, in cents.
+pub spec fn Event.pitch(self) -> Int { 100 * @note + @bend_cents }
+
 // Whether an event's numbers are within what the caller has been promised.
 pub spec fn Event.is_within(self, bend_range: Int) -> Bool {
   @bend_cents.abs() <= (if @kind is :start { 50 } else { bend_range + 70 })

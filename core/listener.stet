@@ -32,6 +32,8 @@ pub type Listener {
   // How long it is since the sound began, and since the latest note did.
   age: Frames = 0,
   held_for: Frames = 0,
+  // For proofs, what the tracker was told at the latest sample, if that ended a frame.
+  pub readonly frame: ProofOnly<Frame?> = proof_only(none),
 }
   claim identical(@tracker.config, @config) and identical(@meter.config, @config)
 
@@ -56,6 +58,7 @@ pub fn Listener.add(edit self, sample: F32) {
   @meter.add(sample)
   @periods.add(F64(sample))
   @picks.add(F64(sample))
+  @frame = proof_only(none)
 }
 
 // No note starts unless `has_peaked`, which says that a recent sample reached the gate.
@@ -73,6 +76,7 @@ pub fn Listener.end_frame(edit self, has_peaked: Bool) -> Decision? {
   }
 
   frame = @describe_frame(has_peaked)
+  @frame = proof_only(frame)
   decision = try @tracker.step(frame)
   if decision.action is :start(pitch, _) {
     @overlaps.start(pitch, @meter.levels(@lowest_cycle()).has_leaped())
