@@ -8,7 +8,7 @@ import ./core/listener { Listener }
 import ./core/meter { reaches_gate }
 import ./core/settings { BadSetting, Config, Settings, defaults, max_frame_size, min_frame_size }
 import ./core/tracker { Frame, Tracker }
-import ./core/units { Samples }
+import ./core/units { Samples, count_is_full, next_count }
 import ./core/voice { Played, Voice, max_events_per_decision }
 
 part laws
@@ -81,6 +81,7 @@ spec fn is_held_open(config: Config, samples: [F32], start: Int, time: Int) -> B
 // front of `events`, which needs room for `max_events`, and returns how many there are.
 export fn Follower.push(edit self, samples: [F32], edit events: [Event]) -> Size fails BadBlock {
   // It's safe on an audio thread.
+  claim never panics except [count_is_full]
   claim never allocates
   claim never frees
   claim terminates
@@ -213,7 +214,7 @@ fn Follower.step(edit self, sample: F32) -> Played {
     }
   }
 
-  @now += 1
+  @now = next_count(@now)
   @listener.add(sample)
   if F64(sample).abs() >= @config.gate {
     @gate_closes_at = @now + @config.sample_rate * gate_hold_ms / 1000
@@ -232,6 +233,7 @@ fn Follower.step(edit self, sample: F32) -> Played {
 // Ends the note that's sounding, if there is one, and forgets the sound so far. The follower can
 // then be used again, and its clock and note numbers carry on.
 export fn Follower.flush(edit self) -> Event? {
+  claim never panics
   claim never allocates
   claim never frees
   claim terminates

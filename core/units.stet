@@ -9,6 +9,17 @@ pub type Strength = Int where 1 <= it <= 127
 // A count of the caller's samples.
 pub type Samples = Size
 
+// Counts one more sample or note.
+pub fn next_count(count: Size) -> Size {
+  claim result == count + 1
+  claim before count_is_full() { count == 1 << 56 }
+
+  Size.of(count + 1) else count_is_full()
+}
+
+// This takes 5,900 years at the highest rate.
+pub fn count_is_full() -> never { panic("more than 2^56 samples") }
+
 // A count of analysis frames, which are 2 ms each. No decision looks back nearly as far as a
 // minute, so an age stops there.
 pub const oldest = 30_000

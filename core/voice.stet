@@ -2,7 +2,7 @@
 // the caller sees whole notes, one at a time.
 
 import ./events { Cause, Event, continues, is_open, may_follow }
-import ./units { Note, Pitch, Samples, Strength, nearest_note }
+import ./units { Note, Pitch, Samples, Strength, nearest_note, next_count }
 
 pub type Action = start(Pitch, Strength) | bend(Pitch) | end
 
@@ -99,9 +99,7 @@ pub fn Voice.end(edit self, cause: Cause, now: Samples, delay: Samples) -> Event
 }
 
 fn Voice.start(edit self, pitch: Pitch, strength: Strength, why: Decision, now: Samples) -> Event {
-  var note_id: Size = @last?.note_id else 0
-  note_id += 1
-
+  note_id = next_count(@last?.note_id else 0)
   note = nearest_note(pitch)
   event = Event {
     kind: :start,

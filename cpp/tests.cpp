@@ -4,6 +4,16 @@
 #include "checks.hpp"
 #include "string_model.hpp"
 
+static long allocations = 0;
+
+// Inlining these would make the compiler think that they don't match.
+[[gnu::noinline]] void* operator new(size_t size) {
+  allocations++;
+  return std::malloc(size);
+}
+[[gnu::noinline]] void operator delete(void* memory) noexcept { std::free(memory); }
+[[gnu::noinline]] void operator delete(void* memory, size_t) noexcept { std::free(memory); }
+
 static void every_fret_is_one_prompt_note() {
   for (int sample_rate : {22050, 44100, 48000, 96000, 384000}) {
     for (double pickup : {0.05, 0.25}) {
@@ -240,6 +250,26 @@ static void wild_sound_makes_whole_notes_in_blocks_of_any_size() {
   }
 }
 
+// The library itself is proved not to allocate.
+static void the_wrapper_allocates_only_for_a_block_that_is_too_large() {
+  StringModel string(rate);
+  string.pick(45);
+  string.ring(200);
+  const std::span<const float> sound = string.sound;
+
+  NoteFollower follower(default_settings(rate), 512);
+  long events = 0;
+  auto count = [&](const Event&) { events++; };
+  const long before = allocations;
+  for (size_t at = 0, size = 0; at + 512 <= sound.size(); at += size) {
+    size = std::min(2 * size + 1, size_t(512));
+    CHECK(follower.push(sound.subspan(at, size), count), "sample %zu", at);
+  }
+  follower.flush(count);
+  CHECK(events >= 2 && allocations == before, "%ld events", events);
+  CHECK(follower.push(sound, count) && allocations > before, "a large block");
+}
+
 static void bad_input_is_refused() {
   std::string message;
   try {
@@ -268,6 +298,7 @@ int main() {
   a_slide_ends_on_its_last_fret();
   a_steady_buzz_just_under_the_gate_starts_nothing();
   wild_sound_makes_whole_notes_in_blocks_of_any_size();
+  the_wrapper_allocates_only_for_a_block_that_is_too_large();
   bad_input_is_refused();
   return failures == 0 ? EXIT_SUCCESS : EXIT_FAILURE;
 }
