@@ -179,7 +179,7 @@ export fn Follower.push(edit self, samples: [F32], edit events: [Event]) -> Size
 }
 
 // All that a follower does with a sample. It knows nothing of blocks.
-fn Follower.step(edit self, sample: F32) -> Played {
+inline fn Follower.step(edit self, sample: F32) -> Played {
   claim @now == old @now + 1 and identical(@config, old @config)
   claim continues(old @voice.last, result.events(), @voice.last)
   claim every event in result.events() {

@@ -27,7 +27,7 @@ pub data Played { ending: Event? = none, next: Event? = none }
 pub spec fn Played.events(self) -> [Event] { listed(@ending) + listed(@next) }
 
 // Writes them in `out` from `at` on, and returns where they end.
-pub fn Played.write(self, edit out: [Event], at: Size) -> Size {
+pub inline fn Played.write(self, edit out: [Event], at: Size) -> Size {
   require at + Int(@ending is not none) + Int(@next is not none) <= out.size
   claim result == at + @events().size and out[..result] == (old out)[..at] + @events()
 
