@@ -110,7 +110,6 @@ pub fn blocks_make_no_difference(
 
   var whole = copy follower, in_blocks = copy follower, events = List<Event>(), at: Size = 0
   for size in sizes {
-    invariant at <= sound.size
     invariant identical(in_blocks, follower.after(sound[..at]))
     invariant events == follower.events_for(sound[..at])
 
