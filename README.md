@@ -125,34 +125,65 @@ was ringing already or was brushed by the same stroke. A string that's picked la
 Over steady hum or hiss at least 6 dB under the gate, a fading string is one note. It lasts at least until
 the string is within 2 dB of the gate, and starts nothing more. A fresh pick or a swell still starts a note.
 
+A real string is stiff, and it beats, so its level dips and comes back as it fades. With dips of up to 15 dB,
+up to three times a second, it's still one note. If a dip takes it far enough under the gate to end the note,
+its return starts nothing.
+
 ## What's proved
 
-For any samples, in any blocks:
+The claims are on `push` and `flush` in `follower.stet`, and the laws that span several calls are in
+`laws.stet`. For any samples, in any blocks:
 
 - Notes come one at a time, each as a start, its bends and one end. A flush ends the sounding note,
   if there is one, and leaves none.
-- No note starts unless some sample in the last 25 ms, since any flush, reached the gate's amplitude.
+- However a sound of good samples is cut into blocks, it gives the same events, and leaves the same follower.
+- A follower has the settings that you gave, and is refused only if one is out of range. Its gate is 10 to the
+  power of `gate_db` / 20, as Stet's `pow` works that out.
+- No note starts while the sound is below the gate. The RMS level of your samples has to reach it, over some
+  stretch of at most 64 ms that ends at the start. So does one sample in the last 25 ms. A flush forgets both.
+  The stretch is no shorter than what the follower takes for a cycle of the lowest note. That this really is a
+  cycle is only tested, and so is that DC doesn't count.
+- `bend_cents` is within the bend range plus 70, and within 50 at a start. `strength` is from 1 to 127. `delay`
+  is from 0 to `decided_at`, because it's capped there.
 - The library's push and flush always return, and never allocate or free. They can't panic on
   arguments of the right types, short of 2^56 samples (5,900 years at the highest rate).
 - A block is refused only for a bad sample or too little room for events, and then nothing changes.
-- The tracker answers a smooth pitch reading with a bend of the same note, frame after frame. Smooth
-  means within the range, and under 70 cents from the pitches that it has on record for about the
-  last two cycles (at least 16 ms), with no pick suspected, no fast move under way, and sound still
-  there. That a real bend gives such readings is only tested, and so are faster bends.
+
+These are proved of push's events too, but they start from what the analysis hears in each 2 ms: a pitch
+reading, the loudness, and any pick. **That it hears a guitar rightly is only tested.**
+
+- While the readings are smooth, the only events are bends of the sounding note, and they keep it at the
+  reading's pitch. Smooth means within the range, and under 70 cents from the pitches on record for about the
+  last two cycles (at least 16 ms), with no pick suspected, no fast move under way, and sound still there.
+  Faster bends are only tested.
+- A clear reading of a playable note, which has been over the gate for a cycle, starts a note at once in two
+  cases. It has held for 6 ms after a pick that has lasted two cycles of the lowest note. Or, with no pick, it has
+  come to rest 70 cents or more from where a fast move began, and farther in noise. A rest is 10 to 34 ms.
+- Every start is at the reading's pitch, and its cause is one that was heard: a pick, a swell when no note was
+  sounding, a jump that has come to rest, or a bend past the range.
+
+Two more stop at the tracker, in `core/tracker.stet`. If a resting note's readings step cleanly by 85 cents or more
+(farther in noise) to a reading that could start a note, the next decision is a jump, within 34 ms. And while a
+pick is suspected, the old note doesn't bend.
 
 ## What's only tested
 
-All that depends on hearing: pitches, octaves, picks, jumps, strengths and delays, and that the gate
-goes by the RMS level in decibels. So are the C++ files, and that block sizes don't change the events.
-`test/hosts.sh` plays a modeled string into the built library, over the whole neck. Changing strings is
-only tested too: `test/string_changes.sh` follows every note with every other, and draws overlaps,
-levels, settings and runs of notes. So is all that's said above of quiet strings, hum and hiss, by
-`test/quiet_strings.sh` and `test/noise.sh`.
+All that depends on hearing: pitches, octaves, finding picks, and how accurate strengths and delays are. So is
+when a note ends, that a sound over the gate gets a note at all, and the C++ files, including that the wrapper
+doesn't allocate.
+
+| Script in `test/` | What it plays into the built library |
+|-|-|
+| `hosts.sh` | A modeled string, over the whole neck |
+| `string_changes.sh` | Every note after every other, and drawn overlaps, levels, settings and runs of notes |
+| `quiet_strings.sh`, `noise.sh` | All that's said above of quiet strings, hum and hiss |
+| `real_strings.sh` | Strings that are stiff and that beat, alone, in noise and beside a quiet string |
+| `rates.sh` | Weak fundamentals, and the other cases in noise that often go wrong |
 
 **The tests' sounds are all synthetic.** No real guitar has been recorded for them, so expect to tune
-the constants in `picks`, `breaks`, `motion`, `pairs`, `overlaps`, `quiet` and `noise`. These are the
-known limits. `test/rates.sh` counts those marked † on fixed draws, and fails if a count rises by more
-than two or three.
+the constants in `picks`, `breaks`, `motion`, `pairs`, `overlaps`, `quiet`, `noise` and `beats`. These are
+the known limits. `rates.sh` and `real_strings.sh` count those marked † on fixed draws, and fail if a count
+rises by more than a few.
 
 - It follows one string at a time. A chord gives one note, which may be a wrong one, or none. So does a
   run so fast that three strings ring at once.
@@ -165,10 +196,15 @@ than two or three.
 - Over hum or hiss, fewer than 1 fade or bend in 2,000 was split. A note with a weak fundamental ends too
   soon about 1 time in 200.†
 - Over hum or hiss, about 1 in 100 picks and swells that follow a fade have the wrong number, usually an
-  octave low, and so do as many notes that start within 10 dB of the gate. With a weak fundamental it's 1
-  pick in 50, and 1 swell in 5.†
+  octave low. With a weak fundamental it's 1 pick in 50, and 1 swell in 5.† About 1 in 100 notes that start
+  within 10 dB of the gate has the wrong number too.
 - Within about 20 dB of the gate, over hum or hiss, about 1 hammer-on in 8 is missed or misread, usually
   as a bend.†
+- A string that's stiff and beats does worse. Over hum or hiss about 1 fade in 200 is split, and 1 bend in 2,000.
+  Beside a quiet string, about 1 note in 150 is split, has the wrong number or has a bend that strays.† Alone,
+  about 1 bend in 1,000 is split.
+- A low string that warbles, as it does when a pickup is too close, is worse again: about 1 bend in 80 is split,
+  and 1 fade in 30 over hum or hiss.† A beat that's deeper than 15 dB may start its note again.
 - Picking a ringing note again can be missed if the stroke is softer and barely stops the string.
 - A hammer-on that adds much treble of its own is a new note, but its cause is `pick`.
 - Before a jump is recognized, the old note may bend toward it for a few milliseconds.
