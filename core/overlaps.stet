@@ -273,6 +273,9 @@ fn Overlaps.follow_previous(edit self, current: Pitch, clues: Clues, periods: Pe
   previous = try @previous
   pair = try @pairs.near(periods, previous.pitch, current)
 
+  // A fit can wander off to hum or to a third string, which has to earn the note as any other does.
+  if not @is_current(pair.other, current) { return none }
+
   // A string that was muted and lost, and now rings, has been picked again.
   is_picked = previous.state is :muted and previous.unheard > max_gap and not pair.known.is_muted
   if not pair.is_sure or pair.other.is_muted or is_picked or may_be_bend(pair, clues) {
