@@ -263,3 +263,8 @@ test "a second string that's under the gate starts nothing" {
   sound = mixed(scaled(muted(64.0, 250, 200.0), 0.1), scaled(picked(59.0, 150), 0.015))
   expect notes_in(sound) == [64]
 }
+
+test "a note that's picked again after a scratch sounds again" {
+  sound = picked(57.0, 150) + hiss(200, 0.05, 1) + scaled(picked(57.0, 150), 0.4)
+  expect notes_in(sound) == [57, 57] and endings_in(sound) == [:lost_pitch, :flush]
+}
