@@ -55,7 +55,7 @@ static Events starts_of(Events events) {
   return events;
 }
 
-static Notes notes_of(const Events& events) {
+inline Notes notes_of(const Events& events) {
   Notes notes;
   for (const Event& start : starts_of(events)) notes.push_back(start.note);
   return notes;
