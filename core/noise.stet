@@ -70,8 +70,8 @@ pub type Noise {
   // How long the note's wave and level have changed no more than the noise explains.
   calm_for: Frames = 0,
   beats: Beats = Beats.new(),
-  // Where the latest note was when it last sounded.
-  last_pitch: Pitch = 0,
+  // Where the latest note was when it last sounded, if it was faint enough for a dip to end it.
+  faint_pitch: Pitch? = none,
 }
 
 pub fn Noise.new(config: Config) -> Noise { Noise { config } }
@@ -109,7 +109,7 @@ pub fn Noise.measure(edit self, levels: Levels, is_sounding: Bool, is_picked: Bo
 
 // Takes in how well the note that's sounding at `held` repeats.
 pub fn Noise.follow(edit self, candidates: [Candidate], held: Pitch, is_picked: Bool) {
-  @last_pitch = held
+  @faint_pitch = if @is_faint() { held } else { none }
   own = candidates.min_by(found => (found.pitch - held).abs())
   mismatch = if own is some(found) and (found.pitch - held).abs() <= nearby_cents {
     found.mismatch
@@ -130,8 +130,10 @@ pub fn Noise.follow(edit self, candidates: [Candidate], held: Pitch, is_picked: 
 
 fn Noise.is_impure(self) -> Bool { @usual > impure_mismatch }
 
+fn Noise.is_faint(self) -> Bool { @levels.now < comeback_level * @config.gate }
+
 // Whether noise may hide the note's period, or all but cancel its fundamental.
-fn Noise.is_swamped(self) -> Bool { @is_impure() and @levels.now < comeback_level * @config.gate }
+fn Noise.is_swamped(self) -> Bool { @is_impure() and @is_faint() }
 
 // The most that noise can add to a mismatch at this level. It's twice its share, and it ripples.
 fn Noise.max_mismatch(self) -> F32 { F32(2.8 * (max_noise * @config.gate / @levels.now).powi(2)) }
@@ -195,6 +197,8 @@ pub fn Noise.vet(self, reading: Reading, whole: F32, lead: Reading?, is_sounding
 
 // Whether a sound may be just the last note, beating with the noise or with itself.
 fn Noise.is_comeback(self, pitch: Pitch) -> Bool {
-  if @faded_for is not none and @levels.now < comeback_level * @config.gate { return true }
-  (pitch - @last_pitch).abs() <= comeback_cents and @beats.explain(@levels.now)
+  if @faded_for is not none and @is_faint() { return true }
+
+  faded = @faint_pitch else return false
+  (pitch - faded).abs() <= comeback_cents and @beats.explain(@levels.now)
 }
