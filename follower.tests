@@ -268,3 +268,9 @@ test "a note that's picked again after a scratch sounds again" {
   sound = picked(57.0, 150) + hiss(200, 0.05, 1) + scaled(picked(57.0, 150), 0.4)
   expect notes_in(sound) == [57, 57] and endings_in(sound) == [:lost_pitch, :flush]
 }
+
+test "a note that a chord started gives way to its harmonic, once that string rings alone" {
+  (left, second, third) = each((55, 56.0, 43.0), (64, 40.0, 63.0), (69, 64.0, 68.0))
+  others = mixed(muted(second, 350, 150.0), muted(third, 345, 145.0))
+  expect notes_in(mixed(picked(F64(left), 550), others)).last() == left
+}
