@@ -95,6 +95,9 @@ pub type History {
   mean: Fit? = none,
   // A mean of the overtone's fit that looks back only about 10 ms.
   recent_overtone: F32? = none,
+  // The note has been the best reading of a sound that repeated exactly. Until then it may be just
+  // where a chord, or a string and a scratch, happened to repeat.
+  is_confirmed: Bool = false,
 }
 
 // The mean looks back about 30 ms, and only at frames where some period fitted this well.
@@ -135,8 +138,12 @@ pub fn History.read(
   has_leaped = mean.overtone - fit.overtone >= sudden_overtone
     or fit.own - mean.own >= sudden_misfit
     or (recent > exact_mismatch and fit.overtone < muted_ratio * recent)
-  if has_leaped and fresh is some(other) and other.is_exact() and other.pitch != own.pitch {
-    return fresh
+  if fresh is some(best) and best.is_exact() {
+    if best.pitch == own.pitch {
+      @is_confirmed = true
+    } else if has_leaped or (best.pitch > own.pitch and not @is_confirmed) {
+      return fresh
+    }
   }
 
   if best_mismatch(candidates, _ => true) <= clean_mismatch {
