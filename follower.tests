@@ -274,3 +274,9 @@ test "a note that a chord started gives way to its harmonic, once that string ri
   others = mixed(muted(second, 350, 150.0), muted(third, 345, 145.0))
   expect notes_in(mixed(picked(F64(left), 550), others)).last() == left
 }
+
+test "a click doesn't let a string that's under the gate start a note" {
+  var sound = scaled(picked(each(64.0, 75.0, 82.0), 200), 0.005)
+  for at, sample in hiss(1, 0.1, 3) { sound[samples_in(101) + at] += sample }
+  expect notes_in(sound, Settings { ..usual, lowest_note: each(38, 30) }).is_empty()
+}
