@@ -5,7 +5,7 @@ must only panic explicitly
 
 import ./core/events { Cause, Event, continues, is_open, may_follow }
 import ./core/listener { Listener }
-import ./core/meter { reaches_gate }
+import ./core/meter { reaches_gate, repeats_over_gate }
 import ./core/settings { BadSetting, Config, Settings, defaults, max_frame_size, min_frame_size }
 import ./core/tracker { Frame, Tracker }
 import ./core/units { Samples, count_is_full, next_count }
@@ -132,6 +132,19 @@ export fn Follower.push(edit self, samples: [F32], edit events: [Event]) -> Size
     }
   }
 
+  // So does the note's own sound, and not just something louder that came before it.
+  claim if succeeds {
+    every event in events[..result] {
+      if event.kind is :start {
+        repeats_over_gate(
+          (old self).sound() + samples[..event.decided_at - start],
+          @config,
+          event.pitch(),
+        )
+      }
+    }
+  }
+
   // And only a sample that reaches it holds it open, and a note starts only while it is.
   claim @gate_closes_at == old @gate_closes_at
     or is_held_open(@config, samples, start, @gate_closes_at)
@@ -188,7 +201,11 @@ inline fn Follower.step(edit self, sample: F32) -> Played {
 
   claim identical(@sound(), (old self).sound() + [sample])
   claim every event in result.events() {
-    if event.kind is :start { reaches_gate(@sound(), @config) and @now < @gate_closes_at }
+    if event.kind is :start {
+      reaches_gate(@sound(), @config)
+        and repeats_over_gate(@sound(), @config, event.pitch())
+        and @now < @gate_closes_at
+    }
   }
 
   spec tracker = old @listener.tracker

@@ -2,7 +2,8 @@
 
 import ./breaks { Breaks }
 import ./meter {
-  FrameCount, Levels, Loudness, Meter, frames_per_cycle, loudness_of, reaches_gate, strength_of,
+  FrameCount, Levels, Loudness, Meter, frames_per_cycle, loudness_of, reaches_gate,
+  repeats_over_gate, strength_of,
 }
 import ./noise { Noise }
 import ./overlaps { Clues, Heard, Overlaps }
@@ -66,8 +67,10 @@ pub fn Listener.end_frame(edit self, has_peaked: Bool) -> Decision? {
   proved require @meter.unfinished.size == @config.frame_size()
   claim identical(@meter.finished, old @meter.finished + old @meter.unfinished)
   claim @meter.unfinished.size == 0
-  claim if result is some(decision) and decision.action is :start(_, _) {
-    has_peaked and reaches_gate(@meter.finished, @config)
+  claim if result is some(decision) and decision.action is :start(pitch, _) {
+    has_peaked
+      and reaches_gate(@meter.finished, @config)
+      and repeats_over_gate(@meter.finished, @config, pitch)
   }
 
   claim match result {

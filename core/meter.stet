@@ -43,18 +43,18 @@ spec fn frame_energy(sound: [F32], size: Int, age: Int) -> F64 {
   frame_energy(sound[..sound.size - size], size, age - 1)
 }
 
-spec fn latest_energy(sound: [F32], size: Int, count: Int) -> F64 {
+spec fn stretch_energy(sound: [F32], size: Int, newest: Int, count: Int) -> F64 {
   if count <= 0 { return 0.0 }
-  latest_energy(sound, size, count - 1) + frame_energy(sound, size, count - 1)
+  stretch_energy(sound, size, newest, count - 1) + frame_energy(sound, size, newest + count - 1)
 }
 
-// The root mean square of the samples in a sound's last `count` frames.
-spec fn rms_of(sound: [F32], size: FrameSize, count: FrameCount) -> F64 {
-  (latest_energy(sound, size, count) / F64(count * size)).sqrt()
+// The root mean square of the samples in `count` frames, which end `newest` before a sound does.
+spec fn rms_of(sound: [F32], size: FrameSize, newest: Int, count: FrameCount) -> F64 {
+  (stretch_energy(sound, size, newest, count) / F64(count * size)).sqrt()
 }
 
-pub spec fn is_below_gate(sound: [F32], config: Config, count: FrameCount) -> Bool {
-  rms_of(sound, config.frame_size(), count) < config.gate
+pub spec fn is_below_gate(sound: [F32], config: Config, newest: Int, count: FrameCount) -> Bool {
+  rms_of(sound, config.frame_size(), newest, count) < config.gate
 }
 
 // Whether a sound's RMS level isn't below the gate, over some stretch at its end that's at least a
@@ -63,8 +63,17 @@ pub spec fn reaches_gate(sound: [F32], config: Config) -> Bool {
   opaque
 
   any count in frames_per_cycle(config, config.lowest_pitch())..=32 {
-    not is_below_gate(sound, config, count)
+    not is_below_gate(sound, config, 0, count)
   }
+}
+
+// Whether it isn't below the gate in its last cycle of `pitch`, nor in the cycle that ended a frame
+// before that one began. A click that lasts no longer than a frame can't be in both.
+pub spec fn repeats_over_gate(sound: [F32], config: Config, pitch: Int) -> Bool {
+  opaque
+
+  cycle = frames_per_cycle(config, pitch)
+  not is_below_gate(sound, config, 0, cycle) and not is_below_gate(sound, config, cycle + 1, cycle)
 }
 
 pub fn Meter.new(config: Config) -> Meter {
@@ -108,13 +117,13 @@ pub fn Levels.has_leaped(self) -> Bool { @now > 3.5 * @earlier }
 
 fn Meter.level_from(self, newest: Int, count: FrameCount) -> F64 {
   require 0 <= newest <= max_frames - count
-  claim if newest == 0 and result > 0.0 { result <= rms_of(@finished, @config.frame_size(), count) }
+  claim if result > 0.0 {
+    result <= rms_of(@finished, @config.frame_size(), newest, count)
+  }
 
   var sum = 0.0, squares = 0.0
   for at, frame in @frames[newest..newest + count] {
-    invariant if newest == 0 {
-      identical(squares, latest_energy(@finished, @config.frame_size(), at))
-    }
+    invariant identical(squares, stretch_energy(@finished, @config.frame_size(), newest, at))
 
     sum += frame.sum
     squares += frame.squares
@@ -130,7 +139,7 @@ fn Meter.level_from(self, newest: Int, count: FrameCount) -> F64 {
 // A level for the gate to go by. A ripple's lowest point may fall between two frames, so this errs
 // low by one frame's share of the energy.
 pub fn Meter.cautious_level(self, count: FrameCount) -> F64 {
-  claim if result >= @config.gate { not is_below_gate(@finished, @config, count) }
+  claim if result >= @config.gate { not is_below_gate(@finished, @config, 0, count) }
 
   @level(count) * (F64(count) / F64(count + 1)).sqrt()
 }

@@ -10,6 +10,11 @@ static Pluck string_at(double decibels, double note, double picked_at) {
   return pluck;
 }
 
+static Pluck draw_faint_string(Dice& dice) {
+  const double decibels = dice.between(-12, -1);
+  return string_at(decibels, dice.from(40, 88), 0);
+}
+
 static void hum_does_not_take_over_a_note_that_is_picked_again() {
   for (double picked_at = 150; picked_at < 160; picked_at++) {
     Pluck first = string_at(28, 43, 0);
@@ -52,9 +57,43 @@ static bool faint_string_gets_no_note_in_a_phrase(Dice& dice) {
   return !notes.empty() && std::ranges::count(notes, faint) == 0;
 }
 
+// The lower the lowest note is, the longer the level remembers a loud sound.
+static Settings draw_settings(Dice& dice) {
+  Settings settings = default_settings(rate);
+  settings.lowest_note = dice.from(30, 40);
+  return settings;
+}
+
+static bool click_starts_no_faint_string(Dice& dice) {
+  std::vector<float> sound = sound_of({draw_faint_string(dice)}, 200);
+  const double amplitude = gate * std::pow(10, dice.between(6, 45) / 20);
+  const long from = dice.from(rate / 20, rate / 10), to = from + dice.from(1, rate / 500);
+  for (long i = from; i < to; i++) sound[i] += dice.between(-amplitude, amplitude);
+  return follow(sound, draw_settings(dice)).empty();
+}
+
+static bool offset_starts_no_faint_string(Dice& dice) {
+  std::vector<float> sound = sound_of({draw_faint_string(dice)}, 200);
+  const double offset = gate * dice.between(1, 10);
+  for (size_t i = dice.from(0, 1) ? 0 : dice.from(1, rate / 10); i < sound.size(); i++) sound[i] += offset;
+  return follow(sound, draw_settings(dice)).empty();
+}
+
+static bool dead_stop_starts_no_faint_string(Dice& dice) {
+  const double decibels = dice.between(20, 35);
+  const Pluck loud = string_at(decibels, dice.from(40, 88), 0);
+  const std::vector<float> stopped = sound_of({loud}, dice.between(100, 150));
+  std::vector<float> sound = sound_of({draw_faint_string(dice)}, 250);
+  for (size_t i = 0; i < stopped.size(); i++) sound[i] += stopped[i];
+  return notes_of(follow(sound, draw_settings(dice))) == Notes{std::lround(loud.note)};
+}
+
 int main() {
   hum_does_not_take_over_a_note_that_is_picked_again();
   check_rate("a phrase over hum or hiss", 0, 1000, noise_adds_no_note_to_a_phrase);
   check_rate("a phrase over a faint string", 0, 1000, faint_string_gets_no_note_in_a_phrase);
+  check_rate("a click", 0, 1000, click_starts_no_faint_string);
+  check_rate("a DC offset", 0, 1000, offset_starts_no_faint_string);
+  check_rate("a note that's stopped dead", 0, 1000, dead_stop_starts_no_faint_string);
   return failures == 0 ? EXIT_SUCCESS : EXIT_FAILURE;
 }
