@@ -98,6 +98,9 @@ fn Listener.describe_frame(edit self, has_peaked: Bool) -> Frame {
   claim identical(@meter.finished, old @meter.finished + old @meter.unfinished)
   claim @meter.unfinished.size == 0
   claim if result.loudness is :above_gate { has_peaked and reaches_gate(@meter.finished, @config) }
+  claim if result.is_reading_loud {
+    result.reading is some(heard) and repeats_over_gate(@meter.finished, @config, heard.pitch)
+  }
 
   own_cycle = frames_per_cycle(@config, @tracker.pitch() else @config.lowest_pitch())
   cycle = max(own_cycle, @lowest_cycle())
@@ -119,7 +122,8 @@ fn Listener.describe_frame(edit self, has_peaked: Bool) -> Frame {
   reading = @take_in(heard, @meter.level(own_cycle))
 
   strength = strength_of(levels.now, @config.gate)
-  Frame { loudness, strength, cycle, reading, age: @note_age(), attack: @attack() }
+  is_reading_loud = reading is some(found) and @meter.is_loud_at(found.pitch)
+  Frame { loudness, strength, cycle, reading, is_reading_loud, age: @note_age(), attack: @attack() }
 }
 
 fn Listener.lowest_cycle(self) -> FrameCount { frames_per_cycle(@config, @config.lowest_pitch()) }

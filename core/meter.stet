@@ -144,6 +144,18 @@ pub fn Meter.cautious_level(self, count: FrameCount) -> F64 {
   @level(count) * (F64(count) / F64(count + 1)).sqrt()
 }
 
+// Whether the sound that has this pitch is itself over the gate. A cycle of the lowest note is long
+// enough to hold a loud sound, and then all that it takes to read a faint, higher one.
+pub fn Meter.is_loud_at(self, pitch: Int) -> Bool {
+  claim if result { repeats_over_gate(@finished, @config, pitch) }
+
+  cycle = frames_per_cycle(@config, pitch)
+
+  // No note can start as low as this.
+  if 2 * cycle + 1 > max_frames { return false }
+  @level_from(0, cycle) >= @config.gate and @level_from(cycle + 1, cycle) >= @config.gate
+}
+
 // How many frames it takes to hold a whole cycle of a pitch.
 pub fn frames_per_cycle(config: Config, pitch: Int) -> FrameCount {
   (config.period_of(pitch) / F64(config.frame_size())).ceil().to_int_clamped(1, max_frames)

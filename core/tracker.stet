@@ -16,6 +16,8 @@ pub data Frame {
   // How much sound the loudness was measured on, which is a cycle of the lowest note to expect.
   cycle: Frames,
   reading: Reading?,
+  // The reading's own cycles are over the gate.
+  is_reading_loud: Bool,
   // How long it is since the attack, or else since the sound began.
   age: Frames,
   attack: Attack?,
@@ -84,12 +86,13 @@ pub spec fn Tracker.finds_smooth(self, frame: Frame) -> Bool {
     and frame.loudness is not :silent
 }
 
-// Whether a reading is clear, from the lowest note up to MIDI 96, and has been over the gate for a
-// cycle.
+// Whether a reading is clear, from the lowest note up to MIDI 96, and over the gate, as the whole
+// sound has been for a cycle.
 spec fn Tracker.can_start(self, frame: Frame, reading: Reading) -> Bool {
   reading.is_clear()
     and 100 * @config.lowest_note - 50 <= reading.pitch < 9650
     and frame.loudness is :above_gate
+    and frame.is_reading_loud
     and @above_gate_for >= reading.span / 2
 }
 
@@ -159,7 +162,7 @@ pub fn Tracker.step(edit self, frame: Frame) -> Decision? {
 
   // **The gate.**
   claim if result is some(decision) and decision.action is :start(_, _) {
-    frame.loudness is :above_gate
+    frame.loudness is :above_gate and frame.is_reading_loud
   }
 
   @run = extended(@run, frame.reading)
@@ -240,7 +243,7 @@ fn Tracker.follow(edit self, frame: Frame) -> Decision? {
 fn Tracker.may_start(self, frame: Frame, reading: Reading) -> Bool {
   // A spiky wave's level ripples, so it has to stay above the gate for a whole cycle.
   is_loud = frame.loudness is :above_gate and @above_gate_for >= reading.span / 2
-  is_loud and @config.lowest_pitch() <= reading.pitch <= highest_pitch
+  is_loud and frame.is_reading_loud and @config.lowest_pitch() <= reading.pitch <= highest_pitch
 }
 
 fn Tracker.start(

@@ -4,7 +4,15 @@ const config = defaults(48_000).checked() catch _ { panic("the defaults are vali
 
 fn frame_at(pitch: Pitch, attack: Attack? = none) -> Frame {
   reading = Reading { pitch, span: 10, mismatch: 0.0 }
-  Frame { loudness: :above_gate, strength: 90, cycle: 8, reading, age: 20, attack }
+  Frame {
+    loudness: :above_gate,
+    strength: 90,
+    cycle: 8,
+    reading,
+    is_reading_loud: true,
+    age: 20,
+    attack,
+  }
 }
 
 // A tracker whose note has been at A2 for a while.
