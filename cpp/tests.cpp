@@ -74,6 +74,20 @@ static void a_bend_and_release_is_one_note() {
   }
 }
 
+// Near the bridge a low string's wave is one pulse, so its readings move in steps, a cycle apart.
+static void a_quick_bend_of_a_bright_low_string_is_one_note() {
+  for (double wait = 130; wait < 145; wait++) {
+    StringModel string(rate);
+    string.pickup_position = 0.06;
+    string.pick_position = 0.15;
+    string.pick(40);
+    string.ring(wait);
+    string.bend(38.13, 85);
+    string.ring(80);
+    CHECK(notes_of(follow(string.sound)) == Notes{40}, "after %g ms", wait);
+  }
+}
+
 static void an_octave_of_whammy_is_one_note_if_the_range_allows() {
   Settings settings = default_settings(rate);
   settings.bend_range_cents = 1200;
@@ -289,6 +303,7 @@ int main() {
   every_fret_is_one_prompt_note();
   a_note_left_to_die_away_is_one_note();
   a_bend_and_release_is_one_note();
+  a_quick_bend_of_a_bright_low_string_is_one_note();
   an_octave_of_whammy_is_one_note_if_the_range_allows();
   wide_vibrato_is_one_note();
   hammer_ons_and_pull_offs_are_new_notes();
