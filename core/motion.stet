@@ -186,12 +186,12 @@ fn Motion.resolve(
   :undecided
 }
 
-// How far the pitch was already moving toward `pitch` in the stretch before this one. That much of
-// a move is only a bend carrying on.
+// How much of a move toward `pitch` is only a bend carrying on. A bend eases in, so that's twice as
+// far as it moved in the stretch before this one.
 fn Motion.momentum(self, pitch: Pitch, smear: Smear) -> Size {
   from = @trail[smear - 1]
   drift = from - @trail[2 * smear - 1]
-  max(if pitch > from { drift } else { -drift }, 0)
+  2 * max(if pitch > from { drift } else { -drift }, 0)
 }
 
 fn Motion.stays_within(self, cents: Int, pitch: Pitch, smear: Smear) -> Bool {

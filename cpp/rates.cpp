@@ -100,7 +100,7 @@ int main() {
   check_rate("a weak fundamental's swell", 46, 200, [](Dice& dice) { return follows_a_fade(dice, swell, weak); });
   check_rate("a pick", 2, 300, [](Dice& dice) { return follows_a_fade(dice, pick, strong); });
   check_rate("a swell", 6, 300, [](Dice& dice) { return follows_a_fade(dice, swell, strong); });
-  check_rate("a faint hammer-on", 39, 300, faint_hammer_on_in_noise_is_a_new_note);
+  check_rate("a faint hammer-on", 37, 300, faint_hammer_on_in_noise_is_a_new_note);
   check_rate("a quick bend near drop D", 3, 2000, [](Dice& dice) { return quick_low_bend_is_one_note(dice, 38); });
   check_rate("a quick bend near low B", 20, 500, [](Dice& dice) { return quick_low_bend_is_one_note(dice, 34); });
   check_rate("a quick bend near low F#", 32, 200, [](Dice& dice) { return quick_low_bend_is_one_note(dice, 30); });
