@@ -1,5 +1,6 @@
 """Runs the caller, whose path is the argument, on its demo phrase and on WAV files."""
 import math
+import os
 import struct
 import subprocess
 import sys
@@ -60,3 +61,8 @@ for contents, message in [
 ]:
     code, events, error = follow_file(contents)
     assert code == 1 and not events and message in error, error
+
+# Every write to this fails, as it would on a full disk.
+with open(os.devnull) as read_only:
+    run = subprocess.run([sys.argv[1]], stdout=read_only, stderr=subprocess.PIPE, text=True, timeout=60)
+assert run.returncode == 1 and "can't write" in run.stderr, run
