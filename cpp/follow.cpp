@@ -72,6 +72,7 @@ static void follow(const Recording& recording) {
 
   follower.flush(print);
   if (!is_valid) throw std::runtime_error("a sample is NaN, or far beyond full scale");
+  if (std::fflush(stdout) != 0 || std::ferror(stdout)) throw std::runtime_error("can't write the notes");
 }
 
 int main(int argc, char** argv) {
