@@ -49,6 +49,16 @@ static void a_beat_is_neither_a_pick_nor_a_swell() {
   }
 }
 
+// Its harmonics beat at their own rates, and the treble rises sharply each time that they come into step.
+static void a_beat_in_the_treble_is_not_a_pick() {
+  for (Pluck pluck : {beating(56, 0.62, 2.3), beating(56, 0.61, 2), beating(54, 0.6, 2.5)}) {
+    pluck.stiffness = 0;
+    pluck.beats_in_step = false;
+    pluck.gain = 10;
+    CHECK(notes_of(follow(sound_of({pluck}, 2000))) == Notes{long(pluck.note)}, "%g Hz", pluck.beat_hz);
+  }
+}
+
 static bool fade_is_one_note(Dice& dice, Planes planes, Room room) {
   Pluck pluck = draw_string(dice, 0);
   make_real(dice, pluck, planes);
@@ -101,6 +111,7 @@ static bool low_stiff_bend_is_one_note(Dice& dice) {
 // A limit that isn't 0 is for mistakes that README.md owns up to, and is a little over today's count.
 int main() {
   a_beat_is_neither_a_pick_nor_a_swell();
+  a_beat_in_the_treble_is_not_a_pick();
   check_rate("a fade", 0, 150, [](Dice& dice) { return fade_is_one_note(dice, usual, silent); });
   check_rate("a warbling fade", 0, 150, [](Dice& dice) { return fade_is_one_note(dice, pulled, silent); });
   check_rate("a fade in noise", 2, 400, [](Dice& dice) { return fade_is_one_note(dice, usual, noisy); });
