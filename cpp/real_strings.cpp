@@ -66,6 +66,17 @@ static bool fade_is_one_note(Dice& dice, Planes planes, Room room) {
   return is_one_fade(pluck, follow_in(room, dice, pluck, length));
 }
 
+// The less stiff a string is, the sharper the peaks of its treble are.
+static bool loud_beats_start_nothing(Dice& dice, bool is_in_step) {
+  Pluck pluck = draw_string(dice, 0);
+  make_real(dice, pluck, pulled);
+  pluck.gain *= 8;
+  pluck.stiffness /= 10;
+  pluck.beat_depth = dice.between(0.4, 0.7);
+  pluck.beats_in_step = is_in_step;
+  return starts_of(follow(sound_of({pluck}, 1500))).size() == 1;
+}
+
 // Whether the player's next note is heard, when it comes in or after the last string's dips.
 static bool next_note_starts(Dice& dice, bool is_swell) {
   Pluck first = draw_string(dice, 0);
@@ -114,6 +125,8 @@ int main() {
   a_beat_in_the_treble_is_not_a_pick();
   check_rate("a fade", 0, 150, [](Dice& dice) { return fade_is_one_note(dice, usual, silent); });
   check_rate("a warbling fade", 0, 150, [](Dice& dice) { return fade_is_one_note(dice, pulled, silent); });
+  check_rate("a loud string whose treble beats", 20, 600, [](Dice& dice) { return loud_beats_start_nothing(dice, false); });
+  check_rate("a loud string that warbles", 2, 400, [](Dice& dice) { return loud_beats_start_nothing(dice, true); });
   check_rate("a fade in noise", 2, 400, [](Dice& dice) { return fade_is_one_note(dice, usual, noisy); });
   check_rate("a warbling fade in noise", 6, 150, [](Dice& dice) { return fade_is_one_note(dice, pulled, noisy); });
   check_rate("a pick after a fade", 0, 100, [](Dice& dice) { return next_note_starts(dice, false); });
