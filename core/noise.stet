@@ -2,7 +2,7 @@
 //
 // As a string fades, they become a large share of the sound. Its readings get rough and wobble, its
 // level and treble rise and fall as the two beat, and the sum may repeat best at a lower note.
-// A string that has nothing beside it gives no sign of noise, and then none of this applies.
+// A string that has nothing beside it gives no sign of noise, and then little of this applies.
 
 import ./beats { Beats }
 import ./meter { Levels }
@@ -158,8 +158,9 @@ pub fn Noise.blur(self) -> Blur {
   (200.0 * max(min(@usual, @max_mismatch()) - 0.004, 0.0).sqrt()).to_int_clamped(0, 200)
 }
 
-// Whether what seemed to be a pick, this long ago, left the sounding note as it was.
-pub fn Noise.explains_pick(self, age: Frames) -> Bool { @is_impure() and @calm_for > age }
+// Whether what seemed to be a pick, this long ago, left the sounding note as it was. That needs no
+// noise, since a string's own beats can raise its treble too.
+pub fn Noise.explains_pick(self, age: Frames) -> Bool { @calm_for > age }
 
 // Another string has been heard, so its pick was no noise.
 pub fn Noise.confirm_pick(edit self) { @calm_for = 0 }
