@@ -1,6 +1,12 @@
 # Notes
 
 ## Open questions
+- **Under drop D, should a quick move be a bend or a jump?** An 80 ms bend is only four or five cycles there,
+  and some are split, against rule 3. We keep the jumps. Keeping most of those bends would lose up to a third of
+  the hammer-ons there. The other choice is to call a bend of those strings smooth only if it's slower.
+- **Should hum that's just under the gate be able to hold a note?** A note lasts until it's 6 dB under the gate,
+  so hum near its pitch can keep it on after a mute, until the next note or a flush. Ending it sooner would also
+  cut short a string that sustains there.
 - **How late can a brush be, and still be "the same stroke"?** We take it to be about 20 ms after the
   pick. A string that comes later is a change of string, however soft it is.
 - **If the note starts as the quiet string's, because mine is its harmonic, what does a bend do?** We
@@ -13,7 +19,7 @@
 1. Every note that starts ends exactly once, at the latest when I flush.
 2. Only one note sounds at a time, and a bend always belongs to that note.
 3. A smooth bend within my bend range stays one note, also beside a quiet string or hum.
-4. Sound below my noise gate never starts a note.
+4. Sound below my noise gate never starts a note, even beside or just after a louder sound.
 5. The events don't depend on how my audio device cuts the sound into blocks.
 6. Pushing a block never crashes, hangs or allocates on my audio thread, whatever is in it.
 7. A brief overlap of two strings never starts a note that I didn't play.
@@ -26,8 +32,8 @@
 - A bend past the range ends the note, and starts the nearest one.
 - A decision's time is audio time: the samples between what the player did and the event.
 - The gate errs shut: a sound has to be a decibel or two over it, for a whole cycle. DC doesn't count.
-- A note ends once it's about 6 dB below the gate, or has had no pitch for 90 ms. Over hum or hiss
-  it also ends once the whole sound has been 3 dB below the gate for 60 ms.
+- A note ends once it's about 6 dB below the gate, or has had no pitch for 90 ms. If hum or hiss has
+  made its readings rough, it also ends once the whole sound has been 3 dB below the gate for 60 ms.
 - For 3 s after a note has faded into noise, the next has to be about 5 dB over the gate, unless it's
   picked after 100 ms of the noise alone.
 - A faint pick or a swell in noise may wait until its level stops rising.
@@ -35,6 +41,7 @@
   no louder may be missed.
 - Over hum or hiss, a swell that revives a faded note before it has ended is a new note, whose cause is
   `pick`. Without them, the old note may just carry on.
+- A string that rings on after a scratch or a chord has ended its note gets a new one, usually as a `swell`.
 - A gradual rise of the same note is a beat while it's under the level of the half second before the dip,
   and within 15 dB of the dip's bottom.
 - Notes start only from `lowest_note` up to MIDI 96, but a sounding note may bend beyond those.

@@ -65,7 +65,7 @@ zero the array of events that you give it.
 | Setting | Default | Range | Meaning |
 |-|-|-|-|
 | `sample_rate` | | 22,050 to 384,000 | In hertz |
-| `gate_db` | -50 | -120 to 0 | The RMS level below which no note starts. Set it above your hum |
+| `gate_db` | -50 | -120 to 0 | The RMS level below which no note starts. Set it 6 dB or more above your hum |
 | `bend_range_cents` | 200 | 0 to 1200 | How far a note may bend, up or down. 0 gives a note per semitone |
 | `lowest_note` | 38 (drop D) | 30 to 64 | The lowest string's MIDI number. Higher is quicker |
 | `tuning_hz` | 440 | 400 to 480 | The A above middle C |
@@ -88,7 +88,7 @@ Every 2 ms it does the following, each in its own file in `core/`.
 |-|-|
 | `meter` | Measures the level, for the gate and the strength |
 | `periods` | Finds the lags at which the waveform repeats |
-| `readings` | Chooses one as the pitch. A sounding note keeps its octave through gradual changes |
+| `readings` | Chooses one as the pitch. Once a note has been heard cleanly, it keeps its octave through gradual changes |
 | `picks`, `breaks` | Find a fresh pick, by a rise in treble that lasts, or by a wave that restarts out of step |
 | `overlaps`, `pairs`, `waves` | Follow a new string while the old one rings on, by canceling the old one's wave |
 | `quiet` | Finds a quiet string beside the note, and cancels it |
@@ -112,6 +112,8 @@ The old string may ring on after you pick the next. If both are well above the g
 - Two notes in unison, or of which one is a harmonic of the other, may be impossible to tell apart while
   both ring. For those only the second point holds.
 
+A scratch or a chord may end the note, or start a wrong one. Once one string rings alone again, its pitch sounds.
+
 ## Quiet strings, hum and hiss
 
 A quiet string is one whose RMS level stays at least 15 dB under that of the note's string, and that
@@ -126,8 +128,8 @@ Over steady hum or hiss at least 6 dB under the gate, a fading string is one not
 the string is within 2 dB of the gate, and starts nothing more. A fresh pick or a swell still starts a note.
 
 A real string is stiff, and it beats, so its level dips and comes back as it fades. With dips of up to 15 dB,
-up to three times a second, it's still one note. If a dip takes it far enough under the gate to end the note,
-its return starts nothing.
+up to three times a second, it's still one note, but for the limits listed below. If a dip takes it far enough
+under the gate to end the note, its return starts nothing.
 
 ## What's proved
 
@@ -143,6 +145,9 @@ The claims are on `push` and `flush` in `follower.stet`, and the laws that span 
   stretch of at most 64 ms that ends at the start. So does one sample in the last 25 ms. A flush forgets both.
   The stretch is no shorter than what the follower takes for a cycle of the lowest note. That this really is a
   cycle is only tested, and so is that DC doesn't count.
+- The RMS level also has to reach the gate in the new note's own latest cycle, and in the cycle that ended 2 ms
+  before that one began. Each is rounded up to a multiple of 2 ms, by the same tested arithmetic. All these
+  levels are of the whole sound. That hum or a faint string gets no note while a louder one rings is only tested.
 - `bend_cents` is within the bend range plus 70, and within 50 at a start. `strength` is from 1 to 127. `delay`
   is from 0 to `decided_at`, because it's capped there.
 - The library's push and flush always return, and never allocate or free. They can't panic on
@@ -156,9 +161,11 @@ reading, the loudness, and any pick. **That it hears a guitar rightly is only te
   reading's pitch. Smooth means within the range, and under 70 cents from the pitches on record for about the
   last two cycles (at least 16 ms), with no pick suspected, no fast move under way, and sound still there.
   Faster bends are only tested.
-- A clear reading of a playable note, which has been over the gate for a cycle, starts a note at once in two
-  cases. It has held for 6 ms after a pick that has lasted two cycles of the lowest note. Or, with no pick, it has
-  come to rest 70 cents or more from where a fast move began, and farther in noise. A rest is 10 to 34 ms.
+- A clear reading of a playable note, which has been over the gate for a cycle and is over it in both of those
+  cycles of its own, starts a note at once in two cases. It has held for 6 ms after a pick that has lasted two
+  cycles of the lowest note. Or, with no pick, it has come to rest 70 cents or more from where a fast move
+  began, and farther in noise. A rest is 10 to 34 ms. A reading that the analysis doubts isn't clear, and when
+  it may doubt one is only tested.
 - Every start is at the reading's pitch, and its cause is one that was heard: a pick, a swell when no note was
   sounding, a jump that has come to rest, or a bend past the range.
 
@@ -177,8 +184,10 @@ doesn't allocate.
 | `hosts.sh` | A modeled string, over the whole neck |
 | `string_changes.sh` | Every note after every other, and drawn overlaps, levels, settings and runs of notes |
 | `quiet_strings.sh`, `noise.sh` | All that's said above of quiet strings, hum and hiss |
+| `gate.sh` | Hum and strings that are under the gate, beside phrases, clicks, DC steps and dead stops |
+| `interruptions.sh` | A string that's picked after a scratch, or rings through a scratch or a chord |
 | `real_strings.sh` | Strings that are stiff and that beat, alone, in noise and beside a quiet string |
-| `rates.sh` | Weak fundamentals, and the other cases in noise that often go wrong |
+| `rates.sh` | Weak fundamentals, quick bends of the lowest notes, and the other cases in noise that often go wrong |
 
 **The tests' sounds are all synthetic.** No real guitar has been recorded for them, so expect to tune
 the constants in `picks`, `breaks`, `motion`, `pairs`, `overlaps`, `quiet`, `noise` and `beats`. These are
@@ -190,21 +199,28 @@ rises by more than a few.
 - A change of string can still give a stray note, or a bend in place of the new note. In drawn tests
   that happened in about 1 in 1,000 changes between neighboring notes on the low strings, and about 1 in
   250 where the new string was 10 to 20 dB softer, or a neighbor was cut off dead.
+- On the lowest notes, a bend that takes 80 to 100 ms can pass for a jump. About 1 in 2,000 is split from drop D
+  to F, 1 in 30 near a seventh string's low B, and 1 in 7 near an eighth's low F#.† Near drop D, about 1
+  hammer-on or pull-off in 400 is missed or misread.†
+- A note that started during a chord or a scratch may be bent to the string that's left, and not replaced by it.
+- Hum that's less than 6 dB under the gate can keep a muted note sounding, if their pitches are close.
+- Beside another string, one whose odd harmonics fade to about 1% of its energy may go up an octave.
 - A bend can be split in two by a string that's less than 15 dB under it. In drawn tests with a quiet
   string, about 1 note in 2,000 was split or had the wrong number, and 1 in 1,000 had a bend that was more
   than 25 cents out for a moment. With a weak fundamental, about 1 bend in 150 has one of those faults.†
 - Over hum or hiss, fewer than 1 fade or bend in 2,000 was split. A note with a weak fundamental ends too
-  soon about 1 time in 200.†
+  soon about 1 time in 100.†
 - Over hum or hiss, about 1 in 100 picks and swells that follow a fade have the wrong number, usually an
-  octave low. With a weak fundamental it's 1 pick in 50, and 1 swell in 5.† About 1 in 100 notes that start
+  octave low. With a weak fundamental it's 1 pick in 30, and 1 swell in 4.† About 1 in 100 notes that start
   within 10 dB of the gate has the wrong number too.
-- Within about 20 dB of the gate, over hum or hiss, about 1 hammer-on in 8 is missed or misread, usually
+- Within about 20 dB of the gate, over hum or hiss, about 1 hammer-on in 7 is missed or misread, usually
   as a bend.†
 - A string that's stiff and beats does worse. Over hum or hiss about 1 fade in 200 is split, and 1 bend in 2,000.
   Beside a quiet string, about 1 note in 150 is split, has the wrong number or has a bend that strays.† Alone,
-  about 1 bend in 1,000 is split.
+  about 1 bend in 1,000 is split. A string that's hardly stiff, and whose harmonics beat deeply at their own
+  rates, is struck again as it rings about 1 time in 30, even with no noise.†
 - A low string that warbles, as it does when a pickup is too close, is worse again: about 1 bend in 80 is split,
-  and 1 fade in 30 over hum or hiss.† A beat that's deeper than 15 dB may start its note again.
+  and 1 fade in 150, or 1 in 25 over hum or hiss.† A beat that's well over 15 dB deep usually starts its note again.
 - Picking a ringing note again can be missed if the stroke is softer and barely stops the string.
 - A hammer-on that adds much treble of its own is a new note, but its cause is `pick`.
 - Before a jump is recognized, the old note may bend toward it for a few milliseconds.
