@@ -14,6 +14,9 @@ pub const fret_cents = 70
 // A fast bend is over once it moves less than this in a stretch.
 const calm_cents = 35
 
+// A note that's at rest may move this far in a stretch, which is no sign of a bend.
+const wobble_cents = 10
+
 // From one frame to the next, even a fast bend on a low string moves less than this.
 const max_glide_step = 100
 
@@ -191,7 +194,8 @@ fn Motion.resolve(
 fn Motion.momentum(self, pitch: Pitch, smear: Smear) -> Size {
   from = @trail[smear - 1]
   drift = from - @trail[2 * smear - 1]
-  2 * max(if pitch > from { drift } else { -drift }, 0)
+  moved = max(if pitch > from { drift } else { -drift }, 0)
+  if moved > wobble_cents { 2 * moved } else { moved }
 }
 
 fn Motion.stays_within(self, cents: Int, pitch: Pitch, smear: Smear) -> Bool {
