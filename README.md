@@ -199,8 +199,8 @@ rises by more than a few.
 - A change of string can still give a stray note, or a bend in place of the new note. In drawn tests
   that happened in about 1 in 1,000 changes between neighboring notes on the low strings, and about 1 in
   250 where the new string was 10 to 20 dB softer, or a neighbor was cut off dead.
-- On the lowest notes, a bend that takes 80 to 100 ms can pass for a jump. About 1 in 2,000 is split from drop D
-  to F, 1 in 30 near a seventh string's low B, and 1 in 7 near an eighth's low F#.† Near drop D, about 1
+- On the lowest notes, a bend that takes 80 to 100 ms can pass for a jump. About 1 in 1,000 is split from drop D
+  to F, 1 in 25 near a seventh string's low B, and 1 in 7 near an eighth's low F#.† Near drop D, about 1
   hammer-on or pull-off in 400 is missed or misread.†
 - A note that started during a chord or a scratch may be bent to the string that's left, and not replaced by it.
 - Hum that's less than 6 dB under the gate can keep a muted note sounding, if their pitches are close.

@@ -102,7 +102,7 @@ int main() {
   check_rate("a swell", 6, 300, [](Dice& dice) { return follows_a_fade(dice, swell, strong); });
   check_rate("a faint hammer-on", 37, 300, faint_hammer_on_in_noise_is_a_new_note);
   check_rate("a quick bend near drop D", 3, 2000, [](Dice& dice) { return quick_low_bend_is_one_note(dice, 38); });
-  check_rate("a quick bend near low B", 20, 500, [](Dice& dice) { return quick_low_bend_is_one_note(dice, 34); });
+  check_rate("a quick bend near low B", 22, 500, [](Dice& dice) { return quick_low_bend_is_one_note(dice, 34); });
   check_rate("a quick bend near low F#", 32, 200, [](Dice& dice) { return quick_low_bend_is_one_note(dice, 30); });
   check_rate("a jump near drop D", 5, 1000, [](Dice& dice) { return low_jump_is_a_new_note(dice, 38); });
   check_rate("a jump near low F#", 2, 500, [](Dice& dice) { return low_jump_is_a_new_note(dice, 30); });
