@@ -7,13 +7,6 @@
 - **Should hum that's just under the gate be able to hold a note?** A note lasts until it's 6 dB under the gate,
   so hum near its pitch can keep it on after a mute, until the next note or a flush. Ending it sooner would also
   cut short a string that sustains there.
-- **How late can a brush be, and still be "the same stroke"?** We take it to be about 20 ms after the
-  pick. A string that comes later is a change of string, however soft it is.
-- **If the note starts as the quiet string's, because mine is its harmonic, what does a bend do?** We
-  keep the one note, and bend it as far as my string bends.
-- **If a beat dips far enough to end the note, and the string comes back over the gate, should it sound
-  again?** Rules 8 and 10 disagree there. We go by rule 10, and start nothing. The cost is that a gentle
-  swell of the same note, just after a fade, isn't heard until it outgrows what a beat could be.
 
 ## Rules that must always hold
 1. Every note that starts ends exactly once, at the latest when I flush.
@@ -29,6 +22,12 @@
 
 ## Other rules
 - A bend is smooth if it takes at least 80 ms, and 80 ms for each whole tone. A faster one may be a jump.
+- "The same stroke" is within about 20 ms after the pick. A string that comes later is a change of string,
+  however soft it is.
+- A note that started as the quiet string's, because mine is its harmonic, stays one note, and bends as far
+  as my string does.
+- If a beat's dip ends the note and the string comes back over the gate, nothing starts: rule 10 goes before
+  rule 8. So a gentle swell of the same note, just after a fade, isn't heard until it outgrows a beat.
 - A bend past the range ends the note, and starts the nearest one.
 - A decision's time is audio time: the samples between what the player did and the event.
 - The gate errs shut: a sound has to be a decibel or two over it, for a whole cycle. DC doesn't count.
