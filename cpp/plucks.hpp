@@ -36,12 +36,14 @@ struct Pluck {
   double beat_depth = 0, beat_hz = 0;
   // The harmonics all dip at once, which is the worst case. Otherwise the higher ones beat faster.
   bool beats_in_step = false;
+  // How far through a beat it is when it's picked, where 0 is a crest.
+  double beat_phase = 0;
 
   // What stiffness and beats multiply a harmonic by, some seconds and cycles after the pick.
   std::complex<double> color_of(int harmonic, double age, double cycles) const {
     if (stiffness == 0 && beat_depth == 0) return 1;
     const double sharp = harmonic * (std::sqrt((1 + stiffness * harmonic * harmonic) / (1 + stiffness)) - 1);
-    const double beats = beat_hz * age * (beats_in_step ? 1 : harmonic);
+    const double beats = (beat_phase + beat_hz * age) * (beats_in_step ? 1 : harmonic);
     return (1.0 + std::polar(beat_depth, 2 * std::numbers::pi * beats)) / (1 + beat_depth) *
            std::polar(1.0, 2 * std::numbers::pi * sharp * cycles);
   }

@@ -2,6 +2,7 @@
 #include <cstdlib>
 
 #include "hum.hpp"
+#include "string_model.hpp"
 
 // Two strings that are picked together: the note at 0.2, and one at 0.12 that's `hz` higher.
 static Pluck warbling(double note, double hz, double picked_at) {
@@ -22,8 +23,64 @@ static void a_warbling_string_can_be_picked_again() {
   CHECK(notes_of(events) == (Notes{40, 40}) && last_starts_between(1200, 1280, events), "at 1200 ms");
 }
 
+// Its beats are up to 15 dB deep, and up to three a second. Most are fast and on a low string, which is the worst.
+static Pluck draw_warble(Dice& dice, long lowest, long highest) {
+  Pluck pluck{double(dice.from(lowest, dice.from(0, 3) ? std::min(lowest + 12, highest) : highest)), 0};
+  pluck.gain = dice.between(0.3, 2);
+  pluck.dulling = dice.from(0, 1);
+  pluck.stiffness = dice.from(0, 1) ? 0 : dice.between(0, 0.0005);
+  pluck.beat_depth = dice.between(0.35, 0.698);
+  pluck.beat_hz = dice.between(dice.from(0, 1) ? 0.3 : 2, 3);
+  if (dice.from(0, 1)) pluck.beat_hz *= -1;
+  if (dice.from(0, 1)) pluck.beat_phase = dice.between(0, 1);
+  return pluck;
+}
+
+static bool warble_is_one_note(Dice& dice) {
+  const Pluck pluck = draw_warble(dice, 38, 88);
+  return notes_of(follow(sound_of({pluck}, 1500))) == Notes{long(pluck.note)};
+}
+
+// A modeled string has dozens of harmonics, and the highest beat very fast.
+static bool modeled_warble_is_one_note(Dice& dice) {
+  const Pluck pluck = draw_warble(dice, 40, 80);
+  const double hz = 440 * std::exp2((pluck.note - 69) / 12);
+  StringModel first(rate, dice.from(0, 9999));
+  first.pickup_position = dice.between(0.05, 0.25);
+  first.pick_position = dice.between(0.08, 0.3);
+  StringModel second = first;
+  first.pick(pluck.note, 0.3);
+  second.pick(pluck.note + 12 * std::log2(1 + pluck.beat_hz / hz), 0.3 * pluck.beat_depth);
+  first.ring(1000);
+  second.ring(1000);
+  for (size_t i = 0; i < first.sound.size(); i++) first.sound[i] += second.sound[i];
+  return notes_of(follow(first.sound)) == Notes{long(pluck.note)};
+}
+
+// The last of some picks has to start a note within `limit`. Each comes 50 ms and about `gap` after the one before.
+static bool last_pick_is_heard(Dice& dice, int count, double gap, double limit) {
+  Pluck string = draw_warble(dice, 38, 80);
+  if (dice.from(0, 2) == 0) string.beat_depth = 0;
+  std::vector<Pluck> plucks(count, string);
+  for (int i = 1; i < count; i++) {
+    plucks[i].picked_at = plucks[i - 1].muted_at = plucks[i - 1].picked_at + gap * dice.between(0.2, 1.8) + 50;
+    plucks[i].gain *= dice.between(0.3, 1.3);
+  }
+
+  const double picked_at = plucks.back().picked_at;
+  const Events events = follow(sound_of(plucks, picked_at + 100));
+  return last_starts_between(picked_at + 4, picked_at + limit, events) && events.back().note == string.note;
+}
+
+// The picks that are missed are soft, and barely stop the string. Their limits are one over the counts of a follower
+// that doubts no pick for being a warble.
 int main() {
   a_warbling_string_is_one_note();
   a_warbling_string_can_be_picked_again();
+  check_rate("a warble", 0, 800, warble_is_one_note);
+  check_rate("a modeled warble", 1, 300, modeled_warble_is_one_note);
+  check_rate("a second pick", 38, 600, [](Dice& dice) { return last_pick_is_heard(dice, 2, 500, 80); });
+  check_rate("a second pick, within 35 ms", 93, 600, [](Dice& dice) { return last_pick_is_heard(dice, 2, 500, 35); });
+  check_rate("fast picking", 75, 600, [](Dice& dice) { return last_pick_is_heard(dice, 4, 30, 80); });
   return failures == 0 ? EXIT_SUCCESS : EXIT_FAILURE;
 }
