@@ -1,6 +1,7 @@
 // Runs the analysis: samples go in, and at the end of each frame a decision may come out.
 
 import ./breaks { Breaks }
+import ./jolts { Jolts }
 import ./meter {
   FrameCount, Levels, Loudness, Meter, frames_per_cycle, loudness_of, reaches_gate,
   repeats_over_gate, strength_of,
@@ -11,6 +12,7 @@ import ./periods { Periods }
 import ./picks { Attack, Picks }
 import ./readings {
   History, Reading, far_cents, fresh_reading, leads_above, nearby_cents, no_leads, octave_below,
+  own_mismatch,
 }
 import ./settings { Config }
 import ./tracker { Frame, Tracker }
@@ -26,6 +28,7 @@ pub type Listener {
   periods: Periods,
   picks: Picks,
   breaks: Breaks,
+  jolts: Jolts,
   history: History,
   overlaps: Overlaps,
   noise: Noise,
@@ -48,6 +51,7 @@ pub fn Listener.new(config: Config) -> Listener {
     periods: Periods.new(config),
     picks: Picks.new(config),
     breaks: Breaks.new(),
+    jolts: Jolts.new(),
     history: History.new(),
     overlaps: Overlaps.new(config),
     noise: Noise.new(config),
@@ -85,6 +89,7 @@ pub fn Listener.end_frame(edit self, has_peaked: Bool) -> Decision? {
     @overlaps.start(pitch, @meter.levels(@lowest_cycle()).has_leaped())
     @history = History.new()
     @breaks = Breaks.new()
+    @jolts = Jolts.new()
     @picks.spend()
     @noise.start(frame.reading?.mismatch else 0.0)
     @held_for = 0
@@ -140,8 +145,13 @@ fn Listener.hear(edit self, levels: Levels, own_cycle: Frames) -> Heard {
   is_held = @tracker.pitch() is not none and @attack() is none
   @periods.scan(@tracker.floor(), if is_held { @noise.stretch(own_cycle, @held_for) } else { 0 })
   if @tracker.pitch() is some(held) {
-    @noise.follow(@periods.candidates(), held, not is_held)
-    if @noise.has_revived() { @picks.report(revival_frames) }
+    mismatch = own_mismatch(@periods.candidates(), held)
+    @jolts.measure(mismatch, @meter.level(own_cycle))
+    @noise.follow(mismatch, held, not is_held)
+    if @noise.has_revived() {
+      @picks.report(revival_frames)
+      @jolts.report()
+    }
   }
 
   clues = @clues(levels)
@@ -199,10 +209,15 @@ fn Listener.take_in(edit self, heard: Heard, level: F64) -> Reading? {
   if heard is :new_string(_, age) {
     @picks.confirm(min(age, @age))
     @noise.confirm_pick()
+    @jolts.report()
   }
 
   if @breaks.step(reading, level, @periods) is some(age) { @picks.report(age) }
   is_noise = @picks.attack?.has_lasted == true and @attack() is none
-  if heard is :overlap(_) or is_noise { @picks.dismiss() }
+  is_warble = @tracker.pitch() is not none
+    and @picks.attack is some(attack)
+    and attack.has_lasted
+    and not @jolts.confirm(attack.age)
+  if heard is :overlap(_) or is_noise or is_warble { @picks.dismiss() }
   reading
 }

@@ -6,8 +6,7 @@
 
 import ./beats { Beats }
 import ./meter { Levels }
-import ./periods { Candidate }
-import ./readings { Blur, Reading, exact_mismatch, nearby_cents }
+import ./readings { Blur, Reading, exact_mismatch }
 import ./settings { Config, frame_ms }
 import ./units { Frames, Pitch, older }
 
@@ -108,14 +107,8 @@ pub fn Noise.measure(edit self, levels: Levels, is_sounding: Bool, is_picked: Bo
 }
 
 // Takes in how well the note that's sounding at `held` repeats.
-pub fn Noise.follow(edit self, candidates: [Candidate], held: Pitch, is_picked: Bool) {
+pub fn Noise.follow(edit self, mismatch: F32, held: Pitch, is_picked: Bool) {
   @faint_pitch = if @is_faint() { held } else { none }
-  own = candidates.min_by(found => (found.pitch - held).abs())
-  mismatch = if own is some(found) and (found.pitch - held).abs() <= nearby_cents {
-    found.mismatch
-  } else {
-    1.0
-  }
 
   // Well above the gate, what's beside the note can only be a quiet string.
   is_unbroken = mismatch < 0.01 + 4.0 * min(@usual, max(@max_mismatch(), 0.03)) or @is_swamped()

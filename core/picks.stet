@@ -109,7 +109,7 @@ pub fn Picks.confirm(edit self, age: Frames) {
   @attack = Attack { age: @attack?.age else age, has_lasted: true }
 }
 
-// Any rise or break was only two strings beating, or noise.
+// Any rise or break was only two strings beating, or a warble, or noise.
 pub fn Picks.dismiss(edit self) { @attack = none }
 
 // A note has started, so it accounts for any attack.

@@ -84,6 +84,12 @@ const held_mismatch: F32 = 0.3
 // A candidate this close to the sounding pitch is that note, and not one of its harmonics.
 pub const nearby_cents = 300
 
+// How badly the sound repeats at the period of a note that's at `pitch`.
+pub fn own_mismatch(candidates: [Candidate], pitch: Pitch) -> F32 {
+  own = candidates.min_by(found => (found.pitch - pitch).abs()) else return 1.0
+  if (own.pitch - pitch).abs() <= nearby_cents { own.mismatch } else { 1.0 }
+}
+
 // How well the sounding note's own period fits, and how well the best of the higher pitches does.
 type Fit { own: F32, overtone: F32 }
 

@@ -125,7 +125,7 @@ int main() {
   a_beat_in_the_treble_is_not_a_pick();
   check_rate("a fade", 0, 150, [](Dice& dice) { return fade_is_one_note(dice, usual, silent); });
   check_rate("a warbling fade", 0, 150, [](Dice& dice) { return fade_is_one_note(dice, pulled, silent); });
-  check_rate("a loud string whose treble beats", 20, 600, [](Dice& dice) { return loud_beats_start_nothing(dice, false); });
+  check_rate("a loud string whose treble beats", 0, 600, [](Dice& dice) { return loud_beats_start_nothing(dice, false); });
   check_rate("a loud string that warbles", 2, 400, [](Dice& dice) { return loud_beats_start_nothing(dice, true); });
   check_rate("a fade in noise", 2, 400, [](Dice& dice) { return fade_is_one_note(dice, usual, noisy); });
   check_rate("a warbling fade in noise", 6, 150, [](Dice& dice) { return fade_is_one_note(dice, pulled, noisy); });
