@@ -23,6 +23,16 @@ static void a_warbling_string_can_be_picked_again() {
   CHECK(notes_of(events) == (Notes{40, 40}) && last_starts_between(1200, 1280, events), "at 1200 ms");
 }
 
+// Its first dip is just under the gate, and it climbs out by 9 dB in 50 ms.
+static void a_steep_beat_near_the_gate_is_not_a_pick() {
+  Pluck pluck = warbling(39, 2.78, 0);
+  pluck.gain = 0.068;
+  pluck.dulling = 0;
+  pluck.beat_depth = 0.69;
+  pluck.beats_in_step = true;
+  CHECK(notes_of(follow(sound_of({pluck}, 1200))) == Notes{39}, "note 39");
+}
+
 // Its beats are up to 15 dB deep, and up to three a second. Most are fast and on a low string, which is the worst.
 static Pluck draw_warble(Dice& dice, long lowest, long highest) {
   Pluck pluck{double(dice.from(lowest, dice.from(0, 3) ? std::min(lowest + 12, highest) : highest)), 0};
@@ -39,6 +49,16 @@ static Pluck draw_warble(Dice& dice, long lowest, long highest) {
 static bool warble_is_one_note(Dice& dice) {
   const Pluck pluck = draw_warble(dice, 38, 88);
   return notes_of(follow(sound_of({pluck}, 1500))) == Notes{long(pluck.note)};
+}
+
+// Fast, deep beats are steepest when the harmonics dip together, or when little but the fundamental is left.
+static bool faint_warble_is_one_note(Dice& dice) {
+  Pluck pluck = draw_warble(dice, 40, 60);
+  pluck.beat_depth = dice.between(0.6, 0.698);
+  pluck.beats_in_step = dice.from(0, 1);
+  pluck.beat_phase = 0;
+  pluck.gain = dice.between(0.05, 0.3);
+  return notes_of(follow(sound_of({pluck}, 2000))) == Notes{long(pluck.note)};
 }
 
 // A modeled string has dozens of harmonics, and the highest beat very fast.
@@ -77,7 +97,9 @@ static bool last_pick_is_heard(Dice& dice, int count, double gap, double limit) 
 int main() {
   a_warbling_string_is_one_note();
   a_warbling_string_can_be_picked_again();
+  a_steep_beat_near_the_gate_is_not_a_pick();
   check_rate("a warble", 0, 800, warble_is_one_note);
+  check_rate("a faint warble", 0, 400, faint_warble_is_one_note);
   check_rate("a modeled warble", 1, 300, modeled_warble_is_one_note);
   check_rate("a second pick", 38, 600, [](Dice& dice) { return last_pick_is_heard(dice, 2, 500, 80); });
   check_rate("a second pick, within 35 ms", 93, 600, [](Dice& dice) { return last_pick_is_heard(dice, 2, 500, 35); });
