@@ -14,9 +14,11 @@ const stretch_frames = 110 / frame_ms
 // A level within this ratio of the lowest is still the bottom of the dip.
 const bottom_ratio = 1.25
 
-// A beat is no deeper than about 15 dB, and climbs no more than 8 dB between a `Levels`' two times.
+// A beat is no deeper than about 15 dB, and climbs no more than 11 dB between a `Levels`' two
+// times. If the level has climbed in one step, 8 dB is enough to show that it wasn't a beat.
 const max_depth = 6.0
-const max_climb = 2.5
+const max_climb = 3.5
+const max_step = 2.5
 
 pub type Beats {
   // The note's highest level, and its lowest since then.
@@ -47,9 +49,10 @@ pub fn Beats.measure(edit self, levels: Levels, floor: F64) {
   }
 
   @trough = min(@trough, level)
+  is_sudden = level > levels.earlier * if levels.has_stepped { max_step } else { max_climb }
   if @has_dipped() and level < max(bottom_ratio * @trough, floor) {
     @ceiling = min(@crests.max() else 0.0, max_depth * level)
-  } else if level > max_climb * levels.earlier {
+  } else if is_sudden {
     @ceiling = 0.0
   }
 }

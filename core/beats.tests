@@ -21,9 +21,16 @@ test "a level that's long gone, or 15 dB over the dip, is no beat" {
   expect not beats_after([40.0, 40.0, 1.0]).explain(6.1)
 }
 
+test "a steady climb of 9 dB can be a beat, and one of 11 dB can't" {
+  (level, is_beat) = each((2.9, true), (3.6, false))
+  var beats = beats_after([4.0, 4.0, 1.0])
+  beats.measure(Levels { now: level, earlier: 1.0 }, 0.0)
+  expect beats.explain(level) == is_beat
+}
+
 test "a sudden rise is no beat, and nor is a sound that has outgrown the note" {
   var beats = beats_after([4.0, 4.0, 1.0])
-  beats.measure(Levels { now: 3.0, earlier: 1.0 }, 0.0)
+  beats.measure(Levels { now: 3.0, earlier: 1.0, has_stepped: true }, 0.0)
   expect not beats.explain(3.0)
   expect not beats_after([4.0, 4.0, 1.0, 5.0, 4.5]).explain(4.5)
 }

@@ -103,10 +103,20 @@ pub fn Meter.end_frame(edit self) {
 pub fn Meter.level(self, count: FrameCount) -> F64 { @level_from(0, count) }
 
 // The level now, and as long ago as the meter remembers, which is usually about 50 ms.
-pub data Levels { now: F64 = 0.0, earlier: F64 = 0.0 }
+pub data Levels {
+  now: F64 = 0.0,
+  earlier: F64 = 0.0,
+  // It has doubled from one cycle to the next, which is too quick for a string's own beat.
+  has_stepped: Bool = false,
+}
 
 pub fn Meter.levels(self, count: FrameCount) -> Levels {
-  Levels { now: @level(count), earlier: @level_from(max_frames - count, count) }
+  (now, oldest_age) = (@level(count), max_frames - count)
+  Levels {
+    now,
+    earlier: @level_from(oldest_age, count),
+    has_stepped: now > 2.0 * @level_from(min(count + 2, oldest_age), count),
+  }
 }
 
 // Whether the level has fallen by 7 dB, which a mute does and the beats of a quiet string don't.
