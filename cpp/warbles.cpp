@@ -46,9 +46,11 @@ static Pluck draw_warble(Dice& dice, long lowest, long highest) {
   return pluck;
 }
 
-static bool warble_is_one_note(Dice& dice) {
-  const Pluck pluck = draw_warble(dice, 38, 88);
-  return notes_of(follow(sound_of({pluck}, 1500))) == Notes{long(pluck.note)};
+static bool warble_is_one_note(Dice& dice, long lowest_note, long highest_note) {
+  const Pluck pluck = draw_warble(dice, lowest_note, highest_note);
+  Settings settings = default_settings(rate);
+  settings.lowest_note = lowest_note;
+  return notes_of(follow(sound_of({pluck}, 1500), settings)) == Notes{long(pluck.note)};
 }
 
 // Fast, deep beats are steepest when the harmonics dip together, or when little but the fundamental is left.
@@ -98,7 +100,8 @@ int main() {
   a_warbling_string_is_one_note();
   a_warbling_string_can_be_picked_again();
   a_steep_beat_near_the_gate_is_not_a_pick();
-  check_rate("a warble", 0, 800, warble_is_one_note);
+  check_rate("a warble", 0, 800, [](Dice& dice) { return warble_is_one_note(dice, 38, 88); });
+  check_rate("a warble under drop D", 2, 300, [](Dice& dice) { return warble_is_one_note(dice, 30, 37); });
   check_rate("a faint warble", 0, 400, faint_warble_is_one_note);
   check_rate("a modeled warble", 1, 300, modeled_warble_is_one_note);
   check_rate("a second pick", 38, 600, [](Dice& dice) { return last_pick_is_heard(dice, 2, 500, 80); });
