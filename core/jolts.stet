@@ -15,7 +15,7 @@ const growth = 1.15
 const decay = 0.9
 
 // But it lingers once it's down to this mismatch, since a warble has a lull in each beat.
-const lull_mismatch = 0.015
+const lull_mismatch = 0.03
 const lull_decay = 0.98
 
 // A mismatch that's this small is only error in measuring it.
@@ -29,6 +29,9 @@ const settling_frames = 12 / frame_ms
 
 // A pick's touch may jolt the wave this long before its stroke is noticed.
 const touch_frames = 16 / frame_ms
+
+// It takes no longer than this to find a second string after its pick.
+const calm_frames = 120 / frame_ms
 
 pub type Jolts {
   usual: F64 = 0.0,
@@ -50,6 +53,9 @@ pub fn Jolts.measure(edit self, mismatch: F32, level: F64) {
   least = @usual * if @usual > lull_mismatch * level * level { decay } else { lull_decay }
   @usual = max(min(energy, growth * @usual), least)
 }
+
+// Whether nothing has been picked lately.
+pub fn Jolts.are_calm(self) -> Bool { @since_jolt > calm_frames }
 
 // Takes something that no warble does as a jolt.
 pub fn Jolts.report(edit self) { @since_jolt = 0 }

@@ -189,6 +189,7 @@ fn Listener.clues(edit self, levels: Levels) -> Clues {
     age,
     attack: attack?.age,
     has_stopped: @breaks.has_stopped(),
+    is_calm: @tracker.pitch() is not none and @jolts.are_calm(),
     has_dropped: attack is none and levels.has_dropped(),
   }
 }

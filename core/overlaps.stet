@@ -32,6 +32,8 @@ pub data Clues {
   has_stopped: Bool,
   // The level has just fallen, with no pick.
   has_dropped: Bool,
+  // Nothing has jolted the sounding note's wave lately.
+  is_calm: Bool,
 }
 
 pub type Heard =
@@ -72,6 +74,9 @@ const steady_cents = 20
 const blending_cents = 450
 const neighbor_cents = 300
 const bend_cents = 250
+
+// A warble of 3 Hz puts the lowest string's two planes nearly this far apart.
+const warble_cents = 140
 
 // Just after a pick, a reading this good is of one string, and a neighbor's that's this bad isn't.
 const pure_mismatch: F32 = 0.0015
@@ -310,7 +315,7 @@ fn Overlaps.find_other(edit self, current: Pitch, clues: Clues, edit periods: Pe
   is_bend = may_be_bend(found, clues) or may_be_stiff_bend(found, clues)
   if found.other.level < @config.gate or (clues.attack is none and is_bend) { return none }
 
-  if @keeps_note(found, current, clues) { return none }
+  if may_be_warble(found, clues) or @keeps_note(found, current, clues) { return none }
   if @is_previous(found) or @was_picked(found, clues) or @is_left(found, current) {
     found
   } else {
@@ -375,6 +380,12 @@ fn may_be_stiff_bend(pair: Pair, clues: Clues) -> Bool {
     and pair.mismatch >= fresh.mismatch / 80.0
     and fresh.is_exact()
     and is_within(agreeing_cents, fresh.pitch, held)
+}
+
+// A low string's two planes are a pair of neighbors, but the second was never picked.
+fn may_be_warble(pair: Pair, clues: Clues) -> Bool {
+  is_close = is_within(warble_cents, pair.known.pitch, pair.other.pitch)
+  is_close and clues.is_calm and not pair.known.is_muted
 }
 
 // Whether the other string is the previous note's.

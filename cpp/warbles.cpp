@@ -101,7 +101,7 @@ int main() {
   a_warbling_string_can_be_picked_again();
   a_steep_beat_near_the_gate_is_not_a_pick();
   check_rate("a warble", 0, 800, [](Dice& dice) { return warble_is_one_note(dice, 38, 88); });
-  check_rate("a warble under drop D", 2, 300, [](Dice& dice) { return warble_is_one_note(dice, 30, 37); });
+  check_rate("a warble under drop D", 0, 300, [](Dice& dice) { return warble_is_one_note(dice, 30, 37); });
   check_rate("a faint warble", 0, 400, faint_warble_is_one_note);
   check_rate("a modeled warble", 1, 300, modeled_warble_is_one_note);
   check_rate("a second pick", 38, 600, [](Dice& dice) { return last_pick_is_heard(dice, 2, 500, 80); });
