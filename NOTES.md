@@ -1,9 +1,6 @@
 # Notes
 
 ## Open questions
-- **Under drop D, should a quick move be a bend or a jump?** An 80 ms bend is only four or five cycles there,
-  and some are split, against rule 3. We keep the jumps. Keeping most of those bends would lose up to a third of
-  the hammer-ons there. The other choice is to call a bend of those strings smooth only if it's slower.
 - **Should hum that's just under the gate be able to hold a note?** A note lasts until it's 6 dB under the gate,
   so hum near its pitch can keep it on after a mute, until the next note or a flush. Ending it sooner would also
   cut short a string that sustains there.
@@ -21,7 +18,6 @@
 10. A string that only fades is one note, even if it beats.
 
 ## Other rules
-- A bend is smooth if it takes at least 80 ms, and 80 ms for each whole tone. A faster one may be a jump.
 - "The same stroke" is within about 20 ms after the pick. A string that comes later is a change of string,
   however soft it is.
 - A note that started as the quiet string's, because mine is its harmonic, stays one note, and bends as far

@@ -102,6 +102,11 @@ On a modeled string at 48 kHz, a note out of silence takes about 29 ms on the lo
 used about 1.3% of one x86-64 core, and 15% with the costliest settings. Overlapping strings take
 about 2%, and chords 3%, or 27% with those settings. A follower is 100 KB.
 
+## Bends
+
+A bend is smooth, and stays one note, if it takes at least 80 ms, and 80 ms for each whole tone. On a note
+below 38 (drop D) that's 160 ms, and 160 ms for each whole tone. A faster one may be a jump.
+
 ## Changing strings
 
 The old string may ring on after you pick the next. If both are well above the gate:
@@ -187,6 +192,7 @@ doesn't allocate.
 | `gate.sh` | Hum and strings that are under the gate, beside phrases, clicks, DC steps and dead stops |
 | `interruptions.sh` | A string that's picked after a scratch, or rings through a scratch or a chord |
 | `real_strings.sh` | Strings that are stiff and that beat, alone, in noise and beside a quiet string |
+| `low_notes.sh` | Smooth bends under drop D |
 | `rates.sh` | Weak fundamentals, quick bends of the lowest notes, and the other cases in noise that often go wrong |
 
 **The tests' sounds are all synthetic.** No real guitar has been recorded for them, so expect to tune
@@ -199,9 +205,9 @@ rises by more than a few.
 - A change of string can still give a stray note, or a bend in place of the new note. In drawn tests
   that happened in about 1 in 1,000 changes between neighboring notes on the low strings, and about 1 in
   250 where the new string was 10 to 20 dB softer, or a neighbor was cut off dead.
-- On the lowest notes, a bend that takes 80 to 100 ms can pass for a jump. About 1 in 1,000 is split from drop D
-  to F, 1 in 25 near a seventh string's low B, and 1 in 7 near an eighth's low F#.† Near drop D, about 1
-  hammer-on or pull-off in 400 is missed or misread.†
+- From drop D to F, about 1 in 1,000 bends that take 80 to 100 ms passes for a jump.† Below that they're too
+  quick to count as smooth, and it's 1 in 25 near a seventh string's low B, and 1 in 7 near an eighth's low F#.†
+  Near drop D, about 1 hammer-on or pull-off in 400 is missed or misread.†
 - A note that started during a chord or a scratch may be bent to the string that's left, and not replaced by it.
 - Hum that's less than 6 dB under the gate can keep a muted note sounding, if their pitches are close.
 - Beside another string, one whose odd harmonics fade to about 1% of its energy may go up an octave.

@@ -312,7 +312,8 @@ fn Overlaps.find_other(edit self, current: Pitch, clues: Clues, edit periods: Pe
   }
 
   found = try pair
-  is_bend = may_be_bend(found, clues) or may_be_stiff_bend(found, clues)
+  is_bend =
+    may_be_bend(found, clues) or may_be_stiff_bend(found, clues) or may_be_low_bend(found, clues)
   if found.other.level < @config.gate or (clues.attack is none and is_bend) { return none }
 
   if may_be_warble(found, clues) or @keeps_note(found, current, clues) { return none }
@@ -380,6 +381,15 @@ fn may_be_stiff_bend(pair: Pair, clues: Clues) -> Bool {
     and pair.mismatch >= fresh.mismatch / 80.0
     and fresh.is_exact()
     and is_within(agreeing_cents, fresh.pitch, held)
+}
+
+// As a low one comes to rest, it fits them all but exactly. But so does one pitch, and the wave has
+// had no jolt.
+fn may_be_low_bend(pair: Pair, clues: Clues) -> Bool {
+  fresh = clues.fresh else return false
+  is_within(bend_cents, pair.known.pitch, pair.other.pitch)
+    and fresh.mismatch < pure_mismatch
+    and clues.is_calm
 }
 
 // A low string's two planes are a pair of neighbors, but the second was never picked.
