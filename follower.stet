@@ -5,7 +5,7 @@ must only panic explicitly
 
 import ./core/events { Cause, Event, continues, is_open, may_follow }
 import ./core/listener { Listener }
-import ./core/meter { reaches_gate, repeats_over_gate }
+import ./core/meter { frames_under_gate, reaches_gate, repeats_over_gate }
 import ./core/settings { BadSetting, Config, Settings, defaults, max_frame_size, min_frame_size }
 import ./core/tracker { Frame, Tracker }
 import ./core/units { Samples, count_is_full, next_count }
@@ -33,6 +33,8 @@ pub type Follower {
   until_frame_ends: Int where 1 <= it <= max_frame_size,
   // A note can start only before this time.
   gate_closes_at: Int = 0,
+  // For proofs, when the latest note started.
+  started_at: ProofOnly<Samples> = proof_only(0),
 }
   claim if @voice.last is some(event) {
     event.decided_at <= @now and event.is_within(@config.bend_range)
@@ -41,6 +43,11 @@ pub type Follower {
   claim @listener.tracker.note() == @voice.note() and identical(@listener.config, @config)
   claim @listener.meter.unfinished.size + @until_frame_ends == @config.frame_size()
   claim @gate_closes_at <= @now + @config.sample_rate * gate_hold_ms / 1000
+  // **No note drones on.** It takes 248 ms of sound to fill 105 stretches of 40 ms, a frame apart.
+  // If they're all under the gate, any note that's sounding has started since the first ended.
+  claim if is_open(@voice.last) and frames_under_gate(@listener.meter.finished, @config) >= 105 {
+    @now - @started_at < 105 * @config.frame_size()
+  }
 
 // All the samples that have been pushed, since any flush.
 spec fn Follower.sound(self) -> [F32] { @listener.meter.finished + @listener.meter.unfinished }
@@ -208,6 +215,9 @@ inline fn Follower.step(edit self, sample: F32) -> Played {
     }
   }
 
+  claim @started_at
+    == if result.events().any(event => event.kind is :start) { @now } else { old @started_at }
+
   spec tracker = old @listener.tracker
   claim if @listener.frame is none {
     result.events().size == 0 and identical(@listener.tracker, tracker)
@@ -244,6 +254,7 @@ inline fn Follower.step(edit self, sample: F32) -> Played {
 
   @until_frame_ends = @config.frame_size()
   decision = @listener.end_frame(@now < @gate_closes_at) else return Played {}
+  if decision.action is :start(_, _) { @started_at = proof_only(@now) }
   @voice.play(decision, @now)
 }
 

@@ -76,6 +76,15 @@ pub spec fn repeats_over_gate(sound: [F32], config: Config, pitch: Int) -> Bool 
   not is_below_gate(sound, config, 0, cycle) and not is_below_gate(sound, config, cycle + 1, cycle)
 }
 
+// For how many frames a sound's RMS level over 40 ms has been under the gate, give or take 1 dB.
+pub spec fn frames_under_gate(sound: [F32], config: Config) -> Int {
+  claim result >= 0
+
+  size = config.frame_size()
+  if sound.size < size or not rms_of(sound, size, 0, 20) <= 1.12 * config.gate { return 0 }
+  frames_under_gate(sound[..sound.size - size], config) + 1
+}
+
 pub fn Meter.new(config: Config) -> Meter {
   claim identical(result.config, config) and result.finished.size + result.unfinished.size == 0
 

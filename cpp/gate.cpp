@@ -3,13 +3,6 @@
 
 #include "hum.hpp"
 
-// A string whose level at its pick is this many decibels over the gate.
-static Pluck string_at(double decibels, double note, double picked_at) {
-  Pluck pluck{note, picked_at};
-  pluck.gain = gate * std::pow(10, decibels / 20) / pluck.level_at(picked_at);
-  return pluck;
-}
-
 static Pluck draw_faint_string(Dice& dice) {
   const double decibels = dice.between(-12, -1);
   return string_at(decibels, dice.from(40, 88), 0);

@@ -23,6 +23,13 @@ inline Events follow_over(std::vector<float> sound, const std::vector<double>& n
 
 inline Pluck soft(double note, double picked_at) { return {note, picked_at, INFINITY, 1, harmonics(0.02)}; }
 
+// A string whose level at its pick is this many decibels over the gate.
+inline Pluck string_at(double decibels, double note, double picked_at) {
+  Pluck pluck{note, picked_at};
+  pluck.gain = gate * std::pow(10, decibels / 20) / pluck.level_at(picked_at);
+  return pluck;
+}
+
 // Whether the first note ends after `time`, and before the flush.
 inline bool ends_after(double time, const Events& events) {
   const auto end = std::ranges::find(events, follower_Kind_end, &Event::kind);
