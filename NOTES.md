@@ -1,9 +1,7 @@
 # Notes
 
 ## Open questions
-- **Should hum that's just under the gate be able to hold a note?** A note lasts until it's 6 dB under the gate,
-  so hum near its pitch can keep it on after a mute, until the next note or a flush. Ending it sooner would also
-  cut short a string that sustains there.
+None.
 
 ## Rules that must always hold
 1. Every note that starts ends exactly once, at the latest when I flush.
@@ -16,6 +14,7 @@
 8. Once one string rings alone, the note that sounds is that string's.
 9. A quiet string never takes the note from the string that I'm playing.
 10. A string that only fades is one note, even if it beats.
+11. No note goes on sounding once the sound has been under my gate for 250 ms.
 
 ## Other rules
 - "The same stroke" is within about 20 ms after the pick. A string that comes later is a change of string,
@@ -30,7 +29,9 @@
 - A note ends once it's about 6 dB below the gate, or has had no pitch for 90 ms. If hum or hiss has
   made its readings rough, it also ends once the whole sound has been 3 dB below the gate for 60 ms.
 - For 3 s after a note has faded into noise, the next has to be about 5 dB over the gate, unless it's
-  picked after 100 ms of the noise alone.
+  picked after 100 ms of the noise alone, or rule 11 ended the note and the pick doubles the level.
+- After rule 11 has ended a note, a swell near its pitch has to outgrow that note's loudest by 2 dB, or the
+  lowest level since by 17 dB. That lasts until the sound has been under the gate for 3 s, or 16 dB under it.
 - A faint pick or a swell in noise may wait until its level stops rising.
 - Close to the noise, a hammer-on of a fret or two may be a bend, and a pick of the same note that's
   no louder may be missed.

@@ -43,6 +43,14 @@ pub type Follower {
   claim @listener.tracker.note() == @voice.note() and identical(@listener.config, @config)
   claim @listener.meter.unfinished.size + @until_frame_ends == @config.frame_size()
   claim @gate_closes_at <= @now + @config.sample_rate * gate_hold_ms / 1000
+  // The analysis counts the frames since the note started, and ends it when that count says to.
+  claim if is_open(@voice.last) and @listener.held_for < 105 {
+    @now - @started_at
+      == @listener.held_for * @config.frame_size() + @listener.meter.unfinished.size
+  }
+  claim if is_open(@voice.last) and frames_under_gate(@listener.meter.finished, @config) >= 105 {
+    @listener.held_for < 105
+  }
   // **No note drones on.** It takes 248 ms of sound to fill 105 stretches of 40 ms, a frame apart.
   // If they're all under the gate, any note that's sounding has started since the first ended.
   claim if is_open(@voice.last) and frames_under_gate(@listener.meter.finished, @config) >= 105 {

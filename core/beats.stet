@@ -5,7 +5,7 @@
 
 import ./meter { Levels }
 import ./settings { frame_ms }
-import ./units { Frames, older }
+import ./units { Frames, Pitch, older }
 
 // By the bottom of a dip, the level that it can come back to is about half a second old.
 const stretch_count = 5
@@ -19,6 +19,12 @@ const bottom_ratio = 1.25
 const max_depth = 6.0
 const max_climb = 3.5
 const max_step = 2.5
+
+// With the ripple in its level, a beat of any speed comes back to less than this times its bottom.
+const max_comeback = 7.5
+
+// It comes back over the gate this soon, if it ever does.
+const tail_frames = 3000 / frame_ms
 
 pub type Beats {
   // The note's highest level, and its lowest since then.
@@ -62,3 +68,34 @@ pub fn Beats.has_dipped(self) -> Bool { @trough < @peak / 2.0 }
 
 // Whether a rise to this level may be only the string coming back from a dip.
 pub fn Beats.explain(self, level: F64) -> Bool { level < @ceiling }
+
+// A string that may be ringing on, though its note has ended.
+pub type Tail {
+  pub readonly pitch: Pitch,
+  // The most that it can come back to.
+  ceiling: F64,
+  // How long it is since the sound was last over the gate.
+  age: Frames = 0,
+  // The level has stepped over the gate, as a pick's does even if hiss hides its treble.
+  pub readonly has_stepped: Bool = false,
+}
+
+// What's left of the note, if it ends now.
+pub fn Beats.tail(self, pitch: Pitch) -> Tail {
+  Tail { pitch, ceiling: min(bottom_ratio * @peak, max_comeback * @trough) }
+}
+
+// The tail a frame later, unless it's over.
+pub fn Tail.aged(self, levels: Levels, gate: F64, beats: Beats) -> Tail? {
+  is_over_gate = levels.now >= gate
+  age = if is_over_gate { 0 } else { older(@age) }
+  if age > tail_frames { return none }
+
+  // A quick beat with hum steps too, but only as far as it did the last time.
+  is_new = levels.now > bottom_ratio * beats.crests[1]
+  has_stepped = @has_stepped or (is_over_gate and levels.has_stepped and is_new)
+  Tail { pitch: @pitch, ceiling: min(@ceiling, max_comeback * levels.now), age, has_stepped }
+}
+
+// Whether a sound at this level may be only the string coming back.
+pub fn Tail.explains(self, level: F64) -> Bool { level < @ceiling and not @has_stepped }

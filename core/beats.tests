@@ -34,3 +34,18 @@ test "a sudden rise is no beat, and nor is a sound that has outgrown the note" {
   expect not beats.explain(3.0)
   expect not beats_after([4.0, 4.0, 1.0, 5.0, 4.5]).explain(4.5)
 }
+
+test "a tail can come back to about its note's level, and to 15 dB over its lowest" {
+  tail = beats_after([4.0, 4.0, 0.9]).tail(4500)
+  expect tail.explains(4.9) and not tail.explains(5.1)
+  expect tail.aged(Levels { now: 0.4 }, 1.0, Beats.new()) is some(lower)
+    and lower.explains(2.9)
+    and not lower.explains(3.1)
+}
+
+test "a tail is forgotten after 3 s under the gate, but not while it's over it" {
+  level = each(0.9, 1.05)
+  var tail: Tail? = beats_after([4.0, 4.0, 0.9]).tail(4500)
+  for _ in 0..=3000 / frame_ms { tail = tail?.aged(Levels { now: level }, 1.0, Beats.new()) }
+  expect (tail is none) == (level < 1.0)
+}

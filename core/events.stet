@@ -11,7 +11,7 @@ pub type Cause =
   | jump          // The pitch stepped to another fret with no pick, as in a hammer-on or a slide.
   | push          // The pitch moved smoothly. Every bend has this cause.
   | out_of_range  // A bend went past the bend range.
-  | silence       // The sound fell well below the gate.
+  | silence       // The sound fell well below the gate, or stayed under it.
   | lost_pitch    // There is still sound, but no pitch to follow.
   | flush         // The caller flushed.
 

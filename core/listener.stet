@@ -3,8 +3,8 @@
 import ./breaks { Breaks }
 import ./jolts { Jolts }
 import ./meter {
-  FrameCount, Levels, Loudness, Meter, frames_per_cycle, loudness_of, reaches_gate,
-  repeats_over_gate, strength_of,
+  FrameCount, Levels, Loudness, Meter, frames_per_cycle, frames_under_gate, loudness_of,
+  reaches_gate, repeats_over_gate, steady_frames, strength_of,
 }
 import ./noise { Noise }
 import ./overlaps { Clues, Heard, Overlaps }
@@ -14,13 +14,18 @@ import ./readings {
   History, Reading, far_cents, fresh_reading, leads_above, nearby_cents, no_leads, octave_below,
   own_mismatch,
 }
-import ./settings { Config }
+import ./settings { Config, frame_ms }
 import ./tracker { Frame, Tracker }
 import ./units { Frames, older }
 import ./voice { Decision }
 
 // How long a pick takes to raise the level of a faded note.
 const revival_frames = 2
+
+// A note ends once the sound has been under the gate for 250 ms, of which a frame may have passed
+// before the first whole one. The meter can tell only once its level is all of that sound.
+const cutoff_frames = 250 / frame_ms - 1
+const cutoff_count = cutoff_frames - steady_frames + 1
 
 pub type Listener {
   pub readonly config: Config,
@@ -35,7 +40,7 @@ pub type Listener {
   pub readonly tracker: Tracker,
   // How long it is since the sound began, and since the latest note did.
   age: Frames = 0,
-  held_for: Frames = 0,
+  pub readonly held_for: Frames = 0,
   // For proofs, what the tracker was told at the latest sample, if that ended a frame.
   pub readonly frame: ProofOnly<Frame?> = proof_only(none),
 }
@@ -82,7 +87,12 @@ pub fn Listener.end_frame(edit self, has_peaked: Bool) -> Decision? {
     none => @tracker.note() == old @tracker.note()
   }
 
-  frame = @describe_frame(has_peaked)
+  claim @held_for == if result?.action is some(:start(_, _)) { 0 } else { older(old @held_for) }
+  claim if @tracker.note() is not none and frames_under_gate(@meter.finished, @config) >= 105 {
+    @held_for < 105
+  }
+
+  frame = @cut_off(@describe_frame(has_peaked))
   @frame = proof_only(frame)
   decision = try @tracker.step(frame)
   if decision.action is :start(pitch, _) {
@@ -131,6 +141,16 @@ fn Listener.describe_frame(edit self, has_peaked: Bool) -> Frame {
   Frame { loudness, strength, cycle, reading, is_reading_loud, age: @note_age(), attack: @attack() }
 }
 
+// Tells the tracker of silence once its note's sound has stayed under the gate, which the note's
+// start showed that it wasn't. The rest of the analysis goes on hearing what's there.
+fn Listener.cut_off(edit self, frame: Frame) -> Frame {
+  held = @tracker.pitch() else return frame
+  if min(@meter.under_gate_for, @held_for) < cutoff_count { return frame }
+
+  @noise.cut_short(held)
+  Frame { ..frame, loudness: :silent, cycle: cutoff_frames }
+}
+
 fn Listener.lowest_cycle(self) -> FrameCount { frames_per_cycle(@config, @config.lowest_pitch()) }
 
 // The pick that hasn't yet become a note, unless so far it seems to be only noise.
@@ -141,7 +161,7 @@ fn Listener.attack(self) -> Attack? {
 
 fn Listener.note_age(self) -> Frames { @attack()?.age else @age }
 
-fn Listener.hear(edit self, levels: Levels, own_cycle: Frames) -> Heard {
+fn Listener.hear(edit self, levels: Levels, own_cycle: FrameCount) -> Heard {
   is_held = @tracker.pitch() is not none and @attack() is none
   @periods.scan(@tracker.floor(), if is_held { @noise.stretch(own_cycle, @held_for) } else { 0 })
   if @tracker.pitch() is some(held) {
@@ -152,6 +172,9 @@ fn Listener.hear(edit self, levels: Levels, own_cycle: Frames) -> Heard {
       @picks.report(revival_frames)
       @jolts.report()
     }
+  } else if @noise.tail is some(tail) {
+    level = @meter.level(frames_per_cycle(@config, tail.pitch))
+    @jolts.measure(own_mismatch(@periods.candidates(), tail.pitch), level)
   }
 
   clues = @clues(levels)
@@ -166,7 +189,10 @@ fn Listener.hear(edit self, levels: Levels, own_cycle: Frames) -> Heard {
     clues.leads[0]
   }
 
-  :one(@noise.vet(reading, clues.reading?.mismatch else 1.0, lead, clues.held is not none))
+  is_picked = clues.attack is some(age) and @jolts.confirm(age)
+  :one(
+    @noise.vet(reading, clues.reading?.mismatch else 1.0, lead, clues.held is not none, is_picked)
+  )
 }
 
 fn Listener.clues(edit self, levels: Levels) -> Clues {

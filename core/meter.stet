@@ -1,7 +1,7 @@
 // Measures how loud the latest sound is.
 
-import ./settings { Config, FrameSize }
-import ./units { Strength }
+import ./settings { Config, FrameSize, frame_ms }
+import ./units { Frames, Strength, older, oldest }
 
 // A note starts only when the sound is `above_gate`, and ends when it's `silent`. The band between
 // them keeps a note that's fading through the gate from stuttering.
@@ -14,6 +14,11 @@ const release_ratio = 0.5
 pub const max_frames = 32
 pub type FrameCount = Int where 1 <= it <= max_frames
 
+// Whether the sound stays under the gate goes by its level over this long. Any hum of 50 or 60 Hz
+// ripples by less than 1 dB over that, so the level may be that much over the gate.
+pub const steady_frames = 40 / frame_ms
+const ripple_ratio = 1.12
+
 type Totals { sum: F64 = 0.0, squares: F64 = 0.0 }
 
 pub type Meter {
@@ -21,6 +26,8 @@ pub type Meter {
   current: Totals = Totals {},
   // The finished frames, newest first.
   frames: [Totals; max_frames] = [Totals {}; max_frames],
+  // For how many frames that level has been under the gate.
+  pub readonly under_gate_for: Frames = 0,
   // The samples themselves, which only proofs keep: those of all finished frames, and the rest.
   pub readonly finished: ProofOnly<List<F32>> = proof_only([]),
   pub readonly unfinished: ProofOnly<List<F32>> = proof_only([]),
@@ -29,6 +36,7 @@ pub type Meter {
   claim every age, frame in @frames {
     identical(frame.squares, frame_energy(@finished, @config.frame_size(), age))
   }
+  claim @under_gate_for >= min(frames_under_gate(@finished, @config), oldest)
 
 spec fn energy_of(samples: [F32]) -> F64 {
   last = samples.last() else return 0.0
@@ -78,6 +86,8 @@ pub spec fn repeats_over_gate(sound: [F32], config: Config, pitch: Int) -> Bool 
 
 // For how many frames a sound's RMS level over 40 ms has been under the gate, give or take 1 dB.
 pub spec fn frames_under_gate(sound: [F32], config: Config) -> Int {
+  opaque
+
   claim result >= 0
 
   size = config.frame_size()
@@ -103,8 +113,17 @@ pub fn Meter.end_frame(edit self) {
   proved require @unfinished.size == @config.frame_size()
   claim identical(@finished, old @finished + old @unfinished) and @unfinished.size == 0
 
+  @finish_frame()
+  if @level(steady_frames) > ripple_ratio * @config.gate { @under_gate_for = 0 }
+}
+
+fn Meter.finish_frame(edit self) {
+  proved require @unfinished.size == @config.frame_size()
+  claim identical(@finished, old @finished + old @unfinished) and @unfinished.size == 0
+
   for age in reverse 1..max_frames { @frames[age] = @frames[age - 1] }
   @frames[0] = replace(edit @current, Totals {})
+  @under_gate_for = older(@under_gate_for)
   (@finished, @unfinished) = (proof_only(@finished + @unfinished), proof_only([]))
 }
 

@@ -4,7 +4,7 @@
 // level and treble rise and fall as the two beat, and the sum may repeat best at a lower note.
 // A string that has nothing beside it gives no sign of noise, and then little of this applies.
 
-import ./beats { Beats }
+import ./beats { Beats, Tail }
 import ./meter { Levels }
 import ./readings { Blur, Reading, exact_mismatch }
 import ./settings { Config, frame_ms }
@@ -71,17 +71,21 @@ pub type Noise {
   beats: Beats = Beats.new(),
   // Where the latest note was when it last sounded, if it was faint enough for a dip to end it.
   faint_pitch: Pitch? = none,
+  pub readonly tail: Tail? = none,
 }
 
 pub fn Noise.new(config: Config) -> Noise { Noise { config } }
 
 // A note has started, on a reading with this mismatch. A faint one may be in the noise already.
 pub fn Noise.start(edit self, mismatch: F32) {
-  (@beats, @calm_for) = (Beats.new(), 0)
+  (@beats, @calm_for, @tail) = (Beats.new(), 0, none)
   if exact_mismatch < mismatch < @max_mismatch() {
     (@usual, @roughness) = (max(@usual, mismatch), max(@roughness, heard_roughness))
   }
 }
+
+// The note at `pitch` is ending for having stayed under the gate, though it may still be heard.
+pub fn Noise.cut_short(edit self, pitch: Pitch) { @tail = @beats.tail(pitch) }
 
 // Takes in each frame's levels.
 pub fn Noise.measure(edit self, levels: Levels, is_sounding: Bool, is_picked: Bool) {
@@ -104,6 +108,7 @@ pub fn Noise.measure(edit self, levels: Levels, is_sounding: Bool, is_picked: Bo
   @is_steady = @is_steady or @low_for > steady_frames
   @since_rise = if levels.now > rising_ratio * levels.earlier { 0 } else { older(@since_rise) }
   @beats.measure(levels, low_level * @config.gate)
+  @tail = @tail?.aged(levels, @config.gate, @beats)
 }
 
 // Takes in how well the note that's sounding at `held` repeats.
@@ -168,8 +173,16 @@ pub fn Noise.has_revived(self) -> Bool {
 }
 
 // Corrects or doubts the reading of a new note. `whole` is the mismatch of the whole sound's
-// reading, and `lead` is a higher pitch that also fits.
-pub fn Noise.vet(self, reading: Reading, whole: F32, lead: Reading?, is_sounding: Bool) -> Reading {
+// reading, and `lead` is a higher pitch that also fits. `is_picked` is for a pick that has jolted
+// the last note's wave.
+pub fn Noise.vet(
+  self,
+  reading: Reading,
+  whole: F32,
+  lead: Reading?,
+  is_sounding: Bool,
+  is_picked: Bool,
+) -> Reading {
   is_rising = @since_rise < rising_frames
   is_noisy = @is_steady or @roughness > heard_roughness or (whole > 0.03 and not is_rising)
 
@@ -185,13 +198,20 @@ pub fn Noise.vet(self, reading: Reading, whole: F32, lead: Reading?, is_sounding
   // A note that's still rising will soon be clear of the noise.
   is_rough = best.mismatch > fair_mismatch or (is_ambiguous and not is_higher)
   should_wait = is_noisy and is_rising and is_rough and margin > fair_mismatch
-  is_comeback = not is_sounding and @is_comeback(best.pitch)
+  is_comeback = not is_sounding and @is_comeback(best.pitch, is_picked)
   if should_wait or is_comeback { Reading { ..best, trust: :doubted } } else { best }
 }
 
 // Whether a sound may be just the last note, beating with the noise or with itself.
-fn Noise.is_comeback(self, pitch: Pitch) -> Bool {
-  if @faded_for is not none and @is_faint() { return true }
+fn Noise.is_comeback(self, pitch: Pitch, is_picked: Bool) -> Bool {
+  // Noise can jolt a faint wave and raise its treble, but not make its level step too.
+  is_in_noise = @faded_for is not none and @is_faint()
+  if @tail is some(tail) {
+    if is_picked and (tail.has_stepped or not is_in_noise) { return false }
+    if (pitch - tail.pitch).abs() <= comeback_cents and tail.explains(@levels.now) { return true }
+  }
+
+  if is_in_noise { return true }
 
   faded = @faint_pitch else return false
   (pitch - faded).abs() <= comeback_cents and @beats.explain(@levels.now)

@@ -13,7 +13,8 @@ import ./voice { Action, Decision }
 pub data Frame {
   loudness: Loudness,
   strength: Strength,
-  // How much sound the loudness was measured on, which is a cycle of the lowest note to expect.
+  // How much sound the loudness was measured on, which is a cycle of the lowest note to expect,
+  // or longer for a sound that's silent only because it has stayed under the gate.
   cycle: Frames,
   reading: Reading?,
   // The reading's own cycles are over the gate.
@@ -164,6 +165,8 @@ pub fn Tracker.step(edit self, frame: Frame) -> Decision? {
   claim if result is some(decision) and decision.action is :start(_, _) {
     frame.loudness is :above_gate and frame.is_reading_loud
   }
+
+  claim if frame.loudness is :silent { @note() is none }
 
   @run = extended(@run, frame.reading)
   @above_gate_for = if frame.loudness is :above_gate { older(@above_gate_for) } else { 0 }

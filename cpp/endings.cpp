@@ -102,6 +102,18 @@ static bool slow_beats_start_nothing(Dice& dice, double deepest) {
   return notes_of(follow(sound)) == Notes{long(pluck.note)};
 }
 
+// The string and the hum beat with each other too. A note that ends in some other way isn't judged here.
+static bool string_stays_ended_over_hum(Dice& dice) {
+  const double decibels = dice.between(8, 14);
+  Pluck pluck = string_at(decibels, dice.from(40, 52), 0);
+  pluck.dulling = dice.from(0, 1);
+  pluck.beat_depth = dice.between(0, 0.698);
+  pluck.beat_hz = dice.between(0.3, 3);
+  const Events ends = ends_of(follow(with_hum(dice, sound_of({pluck}, 2500), dice.between(1, 12))));
+  const auto cut = std::ranges::find_if(ends, [](const Event& end) { return ms(end.delay) >= 240; });
+  return ends.end() - cut <= 1;
+}
+
 // The first string is muted over hum, or else fades. The pick comes just before its note ends, or up to 1 s after.
 static bool same_note_is_picked_again(Dice& dice, bool is_muted) {
   Pluck first = string_at(is_muted ? 20 : 6, is_muted ? dice.from(42, 48) : dice.from(40, 80), 0);
@@ -121,6 +133,7 @@ int main() {
   check_rate("a note 2 dB over the gate", 0, 400, note_lasts_just_over_the_gate);
   check_rate("a note at the gate", 0, 200, note_at_the_gate_starts_once);
   check_rate("slow beats", 0, 150, [](Dice& dice) { return slow_beats_start_nothing(dice, 0.45); });
+  check_rate("a string that rings on over hum", 0, 400, string_stays_ended_over_hum);
   check_rate("a pick after a mute", 0, 300, [](Dice& dice) { return same_note_is_picked_again(dice, true); });
   check_rate("a pick after a fade", 0, 300, [](Dice& dice) { return same_note_is_picked_again(dice, false); });
   return failures == 0 ? EXIT_SUCCESS : EXIT_FAILURE;
