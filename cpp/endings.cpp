@@ -133,6 +133,7 @@ int main() {
   check_rate("a note 2 dB over the gate", 0, 400, note_lasts_just_over_the_gate);
   check_rate("a note at the gate", 0, 200, note_at_the_gate_starts_once);
   check_rate("slow beats", 0, 150, [](Dice& dice) { return slow_beats_start_nothing(dice, 0.45); });
+  check_rate("slow, deep beats", 0, 300, [](Dice& dice) { return slow_beats_start_nothing(dice, 0.698); });
   check_rate("a string that rings on over hum", 0, 400, string_stays_ended_over_hum);
   check_rate("a pick after a mute", 0, 300, [](Dice& dice) { return same_note_is_picked_again(dice, true); });
   check_rate("a pick after a fade", 0, 300, [](Dice& dice) { return same_note_is_picked_again(dice, false); });
