@@ -30,8 +30,9 @@ None.
   made its readings rough, it also ends once the whole sound has been 3 dB below the gate for 60 ms.
 - For 3 s after a note has faded into noise, the next has to be about 5 dB over the gate, unless it's
   picked after 100 ms of the noise alone, or rule 11 ended the note and the pick doubles the level.
-- After rule 11 has ended a note, a swell near its pitch has to outgrow that note's loudest by 2 dB, or the
-  lowest level since by 17 dB. That lasts until the sound has been under the gate for 3 s, or 16 dB under it.
+- After rule 11 or a clean fade has ended a note, a swell near its pitch has to outgrow that note's loudest by
+  2 dB, or the lowest level since by 17 dB. That lasts until the sound has been under the gate for 3 s, or
+  falls 16 dB under it.
 - A faint pick or a swell in noise may wait until its level stops rising.
 - Close to the noise, a hammer-on of a fret or two may be a bend, and a pick of the same note that's
   no louder may be missed.

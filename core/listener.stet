@@ -145,6 +145,7 @@ fn Listener.describe_frame(edit self, has_peaked: Bool) -> Frame {
 // start showed that it wasn't. The rest of the analysis goes on hearing what's there.
 fn Listener.cut_off(edit self, frame: Frame) -> Frame {
   held = @tracker.pitch() else return frame
+  if frame.loudness is :silent { @noise.fall_silent(held) }
   if min(@meter.under_gate_for, @held_for) < cutoff_count { return frame }
 
   @noise.cut_short(held)

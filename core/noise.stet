@@ -87,6 +87,11 @@ pub fn Noise.start(edit self, mismatch: F32) {
 // The note at `pitch` is ending for having stayed under the gate, though it may still be heard.
 pub fn Noise.cut_short(edit self, pitch: Pitch) { @tail = @beats.tail(pitch) }
 
+// The note at `pitch` is ending for being silent. If it has faded there cleanly, that may be a dip.
+pub fn Noise.fall_silent(edit self, pitch: Pitch) {
+  if not @is_impure() and not @levels.has_dropped() { @tail = @beats.tail(pitch) }
+}
+
 // Takes in each frame's levels.
 pub fn Noise.measure(edit self, levels: Levels, is_sounding: Bool, is_picked: Bool) {
   level = levels.now / @config.gate
