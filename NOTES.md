@@ -31,8 +31,8 @@ None.
 - For 3 s after a note has faded into noise, the next has to be about 5 dB over the gate, unless it's
   picked after 100 ms of the noise alone, or rule 11 ended the note and the pick doubles the level.
 - After rule 11 or a clean fade has ended a note, a swell near its pitch has to outgrow that note's loudest by
-  2 dB, or the lowest level since by 17 dB. That lasts until the sound has been under the gate for 3 s, or
-  falls 16 dB under it.
+  2 dB, or the lowest level since by 17 dB. That lasts until the sound has been under the gate for 3 s, falls
+  16 dB under it, or has sunk into noise for 100 ms.
 - A faint pick or a swell in noise may wait until its level stops rising.
 - Close to the noise, a hammer-on of a fret or two may be a bend, and a pick of the same note that's
   no louder may be missed.

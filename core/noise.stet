@@ -114,6 +114,9 @@ pub fn Noise.measure(edit self, levels: Levels, is_sounding: Bool, is_picked: Bo
   @since_rise = if levels.now > rising_ratio * levels.earlier { 0 } else { older(@since_rise) }
   @beats.measure(levels, low_level * @config.gate)
   @tail = @tail?.aged(levels, @config.gate, @beats)
+
+  // A string that has sunk into the noise for this long is gone, and mustn't keep a swell waiting.
+  if @is_impure() and @low_for > alone_frames { @tail = none }
 }
 
 // Takes in how well the note that's sounding at `held` repeats.
