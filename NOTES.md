@@ -26,8 +26,8 @@ None.
 - A bend past the range ends the note, and starts the nearest one.
 - A decision's time is audio time: the samples between what the player did and the event.
 - The gate errs shut: a sound has to be a decibel or two over it, for a whole cycle. DC doesn't count.
-- A note ends once it's about 6 dB below the gate, or has had no pitch for 90 ms. If hum or hiss has
-  made its readings rough, it also ends once the whole sound has been 3 dB below the gate for 60 ms.
+- A note ends before rule 11 says to once it's about 6 dB below the gate, or has had no pitch for 90 ms. If hum
+  or hiss has made its readings rough, it also ends once the whole sound has been 3 dB below the gate for 60 ms.
 - For 3 s after a note has faded into noise, the next has to be about 5 dB over the gate, unless it's
   picked after 100 ms of the noise alone, or rule 11 ended the note and the pick doubles the level.
 - After rule 11 or a clean fade has ended a note, a swell near its pitch has to outgrow that note's loudest by

@@ -65,7 +65,7 @@ zero the array of events that you give it.
 | Setting | Default | Range | Meaning |
 |-|-|-|-|
 | `sample_rate` | | 22,050 to 384,000 | In hertz |
-| `gate_db` | -50 | -120 to 0 | The RMS level below which no note starts. Set it 6 dB or more above your hum |
+| `gate_db` | -50 | -120 to 0 | The RMS level below which no note starts. Set it above your hum, by 6 dB if you can |
 | `bend_range_cents` | 200 | 0 to 1200 | How far a note may bend, up or down. 0 gives a note per semitone |
 | `lowest_note` | 38 (drop D) | 30 to 64 | The lowest string's MIDI number. Higher is quicker |
 | `tuning_hz` | 440 | 400 to 480 | The A above middle C |
@@ -86,10 +86,11 @@ Every 2 ms it does the following, each in its own file in `core/`.
 
 | File | Its job |
 |-|-|
-| `meter` | Measures the level, for the gate and the strength |
+| `meter` | Measures the level, for the gate and the strength, and times how long it has been under the gate |
 | `periods` | Finds the lags at which the waveform repeats |
 | `readings` | Chooses one as the pitch. Once a note has been heard cleanly, it keeps its octave through gradual changes |
 | `picks`, `breaks` | Find a fresh pick, by a rise in treble that lasts, or by a wave that restarts out of step |
+| `jolts` | Keeps a warble from passing for a pick, which makes the wave stop repeating suddenly |
 | `overlaps`, `pairs`, `waves` | Follow a new string while the old one rings on, by canceling the old one's wave |
 | `quiet` | Finds a quiet string beside the note, and cancels it |
 | `noise` | Keeps hum and hiss from passing for a pick, a jump or a lower note |
@@ -106,6 +107,20 @@ about 2%, and chords 3%, or 27% with those settings. A follower is 100 KB.
 
 A bend is smooth, and stays one note, if it takes at least 80 ms, and 80 ms for each whole tone. On a note
 below 38 (drop D) that's 160 ms, and 160 ms for each whole tone. A faster one may be a jump.
+
+## When a note ends
+
+Once the whole sound has stayed under the gate for 250 ms, the note ends with the cause `silence`, whatever its
+pitch and however clear that is. That cuts short a string that sustains under the gate, and goes before all
+that's said below of how long a fade lasts. A note ends sooner if it falls about 6 dB under the gate, sinks
+into noise or loses its pitch.
+
+For this rule, the level is the RMS of the last 40 ms without any DC, taken every 2 ms. It counts as under the
+gate until it's 1 dB over, since hum ripples by nearly that much. The note ends once every such stretch in the
+last 248 ms has been under, if it has sounded for 210 ms. So a note that stays 2 dB or more over the gate is
+never ended this way, and a quick fade may end up to 40 ms early. The event's `delay` is 248 ms.
+
+Afterward the string and its beats start nothing, and a fresh pick of the same note is heard.
 
 ## Changing strings
 
@@ -134,7 +149,8 @@ the string is within 2 dB of the gate, and starts nothing more. A fresh pick or 
 
 A real string is stiff, and it beats, so its level dips and comes back as it fades. With dips of up to 15 dB,
 up to three times a second, it's still one note, but for the limits listed below. If a dip takes it far enough
-under the gate to end the note, its return starts nothing.
+under the gate to end the note, its return starts nothing. The same goes for a warble, where the fundamental
+beats up to three times a second and the other harmonics beat at their own rates.
 
 ## What's proved
 
@@ -153,6 +169,10 @@ The claims are on `push` and `flush` in `follower.stet`, and the laws that span 
 - The RMS level also has to reach the gate in the new note's own latest cycle, and in the cycle that ended 2 ms
   before that one began. Each is rounded up to a multiple of 2 ms, by the same tested arithmetic. All these
   levels are of the whole sound. That hum or a faint string gets no note while a louder one rings is only tested.
+- No note goes on sounding under the gate. If the RMS level has been no more than 1 dB over the gate in each
+  40 ms of the last 248, taken 2 ms apart, then no note that started 210 ms ago or more is still sounding. A
+  younger one had to reach the gate to start, as above. That this doesn't end a note that's over the gate is
+  only tested, and so are the cause that it gives and what follows it.
 - `bend_cents` is within the bend range plus 70, and within 50 at a start. `strength` is from 1 to 127. `delay`
   is from 0 to `decided_at`, because it's capped there.
 - The library's push and flush always return, and never allocate or free. They can't panic on
@@ -181,8 +201,8 @@ pick is suspected, the old note doesn't bend.
 ## What's only tested
 
 All that depends on hearing: pitches, octaves, finding picks, and how accurate strengths and delays are. So is
-when a note ends, that a sound over the gate gets a note at all, and the C++ files, including that the wrapper
-doesn't allocate.
+any earlier end of a note, that a sound over the gate gets a note at all, and the C++ files, including that the
+wrapper doesn't allocate.
 
 | Script in `test/` | What it plays into the built library |
 |-|-|
@@ -192,13 +212,15 @@ doesn't allocate.
 | `gate.sh` | Hum and strings that are under the gate, beside phrases, clicks, DC steps and dead stops |
 | `interruptions.sh` | A string that's picked after a scratch, or rings through a scratch or a chord |
 | `real_strings.sh` | Strings that are stiff and that beat, alone, in noise and beside a quiet string |
+| `warbles.sh` | Strings whose harmonics beat at their own rates, and picks of them |
+| `endings.sh` | Notes that stay under the gate or just over it, and the beats and picks that follow |
 | `low_notes.sh` | Smooth bends under drop D |
 | `rates.sh` | Weak fundamentals, quick bends of the lowest notes, and the other cases in noise that often go wrong |
 
 **The tests' sounds are all synthetic.** No real guitar has been recorded for them, so expect to tune
-the constants in `picks`, `breaks`, `motion`, `pairs`, `overlaps`, `quiet`, `noise` and `beats`. These are
-the known limits. `rates.sh` and `real_strings.sh` count those marked † on fixed draws, and fail if a count
-rises by more than a few.
+the constants in `picks`, `breaks`, `jolts`, `motion`, `pairs`, `overlaps`, `quiet`, `noise` and `beats`. These
+are the known limits. `rates.sh`, `real_strings.sh` and `warbles.sh` count those marked † on fixed draws, and
+fail if a count rises by more than a few.
 
 - It follows one string at a time. A chord gives one note, which may be a wrong one, or none. So does a
   run so fast that three strings ring at once.
@@ -209,7 +231,9 @@ rises by more than a few.
   quick to count as smooth, and it's 1 in 25 near a seventh string's low B, and 1 in 7 near an eighth's low F#.†
   Near drop D, about 1 hammer-on or pull-off in 400 is missed or misread.†
 - A note that started during a chord or a scratch may be bent to the string that's left, and not replaced by it.
-- Hum that's less than 6 dB under the gate can keep a muted note sounding, if their pitches are close.
+- Hum that's less than 6 dB under the gate beats with a faint string. Of notes that start within 16 dB of the
+  gate, about 1 in 16 is then missed, has the wrong number, or starts again after it has sunk into the hum. A
+  pick that's within 8 dB of the gate is missed or late about half the time, though seldom after the 250 ms rule.
 - Beside another string, one whose odd harmonics fade to about 1% of its energy may go up an octave.
 - A bend can be split in two by a string that's less than 15 dB under it. In drawn tests with a quiet
   string, about 1 note in 2,000 was split or had the wrong number, and 1 in 1,000 had a bend that was more
@@ -223,10 +247,11 @@ rises by more than a few.
   as a bend.†
 - A string that's stiff and beats does worse. Over hum or hiss about 1 fade in 200 is split, and 1 bend in 2,000.
   Beside a quiet string, about 1 note in 150 is split, has the wrong number or has a bend that strays.† Alone,
-  about 1 bend in 1,000 is split. A string that's hardly stiff, and whose harmonics beat deeply at their own
-  rates, is struck again as it rings about 1 time in 30, even with no noise.†
-- A low string that warbles, as it does when a pickup is too close, is worse again: about 1 bend in 80 is split,
-  and 1 fade in 150, or 1 in 25 over hum or hiss.† A beat that's well over 15 dB deep usually starts its note again.
-- Picking a ringing note again can be missed if the stroke is softer and barely stops the string.
+  about 1 bend in 1,000 is split.
+- A beat that can't be told from a pick or a jump is taken for one. That's a fast, deep warble of a low string,
+  as when a pickup is too close. About 1 in 300 of those starts again if it has dozens of harmonics, if they
+  all dip at once, or if it's under drop D, where its pitch swings by a fret.† About 1 warbling bend in 700 is
+  split, and 1 warbling fade in 100 over hum or hiss.† A beat that's well over 15 dB deep may start its note again.
+- Picking a ringing note again can be missed if the stroke is softer and barely stops the string.†
 - A hammer-on that adds much treble of its own is a new note, but its cause is `pick`.
 - Before a jump is recognized, the old note may bend toward it for a few milliseconds.

@@ -128,13 +128,13 @@ int main() {
   check_rate("a loud string whose treble beats", 0, 600, [](Dice& dice) { return loud_beats_start_nothing(dice, false); });
   check_rate("a loud string that warbles", 2, 400, [](Dice& dice) { return loud_beats_start_nothing(dice, true); });
   check_rate("a fade in noise", 2, 400, [](Dice& dice) { return fade_is_one_note(dice, usual, noisy); });
-  check_rate("a warbling fade in noise", 6, 150, [](Dice& dice) { return fade_is_one_note(dice, pulled, noisy); });
+  check_rate("a warbling fade in noise", 2, 150, [](Dice& dice) { return fade_is_one_note(dice, pulled, noisy); });
   check_rate("a pick after a fade", 0, 100, [](Dice& dice) { return next_note_starts(dice, false); });
-  check_rate("a swell after a fade", 2, 100, [](Dice& dice) { return next_note_starts(dice, true); });
+  check_rate("a swell after a fade", 1, 100, [](Dice& dice) { return next_note_starts(dice, true); });
   check_rate("a low, stiff bend", 0, 300, low_stiff_bend_is_one_note);
   check_rate("a bend", 0, 200, [](Dice& dice) { return bend_is_one_note(dice, usual, silent); });
-  check_rate("a warbling bend", 4, 200, [](Dice& dice) { return bend_is_one_note(dice, pulled, silent); });
-  check_rate("a bend in noise", 2, 300, [](Dice& dice) { return bend_is_one_note(dice, usual, noisy); });
+  check_rate("a warbling bend", 1, 200, [](Dice& dice) { return bend_is_one_note(dice, pulled, silent); });
+  check_rate("a bend in noise", 1, 300, [](Dice& dice) { return bend_is_one_note(dice, usual, noisy); });
   check_rate("beside a quiet string", 4, 500, [](Dice& dice) { return quiet_string_leaves_the_note(dice, usual); });
   return failures == 0 ? EXIT_SUCCESS : EXIT_FAILURE;
 }
