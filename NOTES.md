@@ -8,13 +8,17 @@ None.
 2. Only one note sounds at a time, and a bend always belongs to that note.
 3. A smooth bend within my bend range stays one note, also beside a quiet string or hum.
 4. Sound below my noise gate never starts a note, even beside or just after a louder sound.
-5. The events don't depend on how my audio device cuts the sound into blocks.
+5. The events and MIDI messages don't depend on how my audio device cuts the sound into blocks.
 6. Pushing a block never crashes, hangs or allocates on my audio thread, whatever is in it.
 7. A brief overlap of two strings never starts a note that I didn't play.
 8. Once one string rings alone, the note that sounds is that string's.
 9. A quiet string never takes the note from the string that I'm playing.
 10. A string that only fades is one note, even if it beats.
 11. No note goes on sounding once the sound has been under my gate for 250 ms.
+12. No key sticks. Each note-on gets exactly one note-off, at the latest when I flush.
+13. The synthesizer plays the note that the events give, at their pitch to within a cent, as far as its bend
+    range reaches.
+14. Asking for MIDI changes no event.
 
 ## Other rules
 - "The same stroke" is within about 20 ms after the pick. A string that comes later is a change of string,
@@ -56,4 +60,8 @@ None.
 - A bend is sent only when the pitch has changed by a cent, and at most once in 2 ms.
 - A flush drops a note that hasn't been decided yet. The clock and the note ids carry on after it.
 - A refused block doesn't advance the clock.
+- With legato, a jump or an overlong bend that starts no note gives its note-off at once.
+- A start sends controller 11 even if its value hasn't changed, or it was sent less than 10 ms ago. The next
+  change waits 10 ms from there.
+- While a pick holds controller 11 back from rising, it may still fall.
 - The C++ wrapper allocates only for a block that's larger than its `max_block_size`.
