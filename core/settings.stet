@@ -1,5 +1,6 @@
 // What the caller chooses, and the time scales that follow from it.
 
+import ./tracker { range_slack }
 import ./units { Pitch }
 
 pub data Settings {
@@ -15,7 +16,14 @@ pub data Settings {
   tuning_hz: F64,
 }
 
-pub type BadSetting = sample_rate | gate_db | bend_range_cents | lowest_note | tuning_hz
+pub type BadSetting =
+  | sample_rate
+  | gate_db
+  | bend_range_cents
+  | lowest_note
+  | tuning_hz
+  | channel
+  | synth_bend_range
 
 pub type SampleRate = Int where 22_050 <= it <= 384_000
 pub type BendRange = Int where 0 <= it <= 1200
@@ -85,4 +93,28 @@ pub fn Config.period_of(self, pitch: Int) -> F64 {
 pub fn Config.pitch_of(self, period: F64) -> Pitch? {
   octaves = (F64(@sample_rate) / @tuning_hz / period).log2()
   Pitch.of(try (6900.0 + 1200.0 * octaves).round().to_int())
+}
+
+// How to play a synthesizer.
+pub data MidiSettings {
+  // From 1 to 16.
+  channel: Int = 1,
+  // How many semitones the synthesizer bends each way, from 1 to 24, and no less than
+  // `bend_range_cents`. With none, it's the least that covers that range plus 70 cents.
+  synth_bend_range: Int? = none,
+}
+
+pub type Channel = Int where 1 <= it <= 16
+pub type SynthBendRange = Int where 1 <= it <= 24
+
+// MIDI settings that have been checked.
+pub data MidiConfig { channel: Channel, synth_bend_range: SynthBendRange }
+
+pub fn MidiSettings.checked(self, bend_range: BendRange) -> MidiConfig fails BadSetting {
+  channel = Channel.of(@channel) else fail :channel
+  semitones = @synth_bend_range else (bend_range + range_slack).ceil_div(100)
+  synth_bend_range = SynthBendRange.of(semitones) else fail :synth_bend_range
+  if 100 * synth_bend_range < bend_range { fail :synth_bend_range }
+
+  MidiConfig { channel, synth_bend_range }
 }

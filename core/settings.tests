@@ -20,3 +20,18 @@ test "the open A string is 110 Hz, unless the tuning says otherwise" {
   expect Settings { ..usual, tuning_hz: 415.3 }.checked().pitch_of(400.0) == 4600
   expect usual.checked().pitch_of(each(0.0, -1.0, 1e9)) is none
 }
+
+test "a MIDI setting that's out of range is refused by name" {
+  expect MidiSettings { channel: each(0, 17) }.checked(200) fails :channel
+  expect MidiSettings { synth_bend_range: each(0, 25) }.checked(0) fails :synth_bend_range
+  expect MidiSettings { synth_bend_range: 2 }.checked(201) fails :synth_bend_range
+  expect MidiSettings { synth_bend_range: 2 }.checked(200).synth_bend_range == 2
+  expect MidiSettings { channel: 16, synth_bend_range: 24 }.checked(1200).channel == 16
+}
+
+test "by default the synthesizer's bend range covers mine plus 70 cents" {
+  expect MidiSettings {}.checked(0).synth_bend_range == 1
+  expect MidiSettings {}.checked(230).synth_bend_range == 3
+  expect MidiSettings {}.checked(231).synth_bend_range == 4
+  expect MidiSettings {}.checked(1200).synth_bend_range == 13
+}
