@@ -6,12 +6,15 @@ must only panic explicitly
 import ./core/events { Cause, Event, continues, is_open, may_follow }
 import ./core/listener { Listener }
 import ./core/meter { frames_under_gate, reaches_gate, repeats_over_gate }
-import ./core/settings { BadSetting, Config, Settings, defaults, max_frame_size, min_frame_size }
+import ./core/midi { Batch, Message, Sender, max_batch_size }
+import ./core/settings {
+  BadSetting, Config, MidiSettings, Settings, defaults, max_frame_size, min_frame_size,
+}
 import ./core/tracker { Frame, Tracker }
 import ./core/units { Samples, count_is_full, next_count }
 import ./core/voice { Played, Voice, max_events_per_decision }
 
-part laws
+part laws, midi_follower
 
 // Full scale is 1. A sample that's 60 dB beyond it is corrupt data, and not a loud guitar.
 export const max_sample: F32 = 1000.0
@@ -173,10 +176,7 @@ export fn Follower.push(edit self, samples: [F32], edit events: [Event]) -> Size
 
   claim identical(@config, old @config)
 
-  if events.size < max_events(samples.size) { fail :no_room(max_events(samples.size)) }
-  if samples.find_where(sample => not sample.abs() <= max_sample) is some(at) {
-    fail :bad_sample(at)
-  }
+  check_block(samples, events.size)
 
   var count: Size = 0
   for at, sample in samples {
@@ -204,6 +204,13 @@ export fn Follower.push(edit self, samples: [F32], edit events: [Event]) -> Size
   proof bends_smoothly(old self, samples)
   proof starts_rightly(old self, samples)
   count
+}
+
+fn check_block(samples: [F32], room: Size) fails BadBlock {
+  if room < max_events(samples.size) { fail :no_room(max_events(samples.size)) }
+  if samples.find_where(sample => not sample.abs() <= max_sample) is some(at) {
+    fail :bad_sample(at)
+  }
 }
 
 // All that a follower does with a sample. It knows nothing of blocks.

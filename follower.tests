@@ -280,3 +280,37 @@ test "a click doesn't let a string that's under the gate start a note" {
   for at, sample in hiss(1, 0.1, 3) { sound[samples_in(101) + at] += sample }
   expect notes_in(sound, Settings { ..usual, lowest_note: each(38, 30) }).is_empty()
 }
+
+const blank_message = Message { bytes: [0; 3], time: 0 }
+
+fn MidiFollower.hear(edit self, sound: [F32]) -> (List<Event>, List<Message>) {
+  var events = List.filled(max_events(sound.size), blank)
+  var messages = List.filled(max_messages(sound.size), blank_message)
+  counts = @push(sound, edit events, edit messages)
+  (copy events[..counts.events], copy messages[..counts.messages])
+}
+
+test "asking for MIDI changes no event, and each message has its event's time" {
+  sound = moved(57, 3, 100) + silence(30) + picked(45.0, 60)
+  var follower = MidiFollower.new(usual, default_midi_settings())
+  (events, messages) = follower.hear(sound)
+  ending = follower.flush().ending else panic("the last note is sounding")
+  expect events + [ending] == events_in(sound)
+  expect Set.of(messages.map(message => message.time))
+    == Set.of(events.map(event => event.decided_at))
+}
+
+test "a block that's refused gives no MIDI, and changes nothing" {
+  var follower = MidiFollower.new(usual, default_midi_settings()), sound = picked(45.0, 60)
+  var fresh = copy follower, events = [blank; 4], messages = [blank_message; 99]
+  expect follower.push(sound[..45], edit events[..3], edit messages) fails :block(:no_room(4))
+  expect follower.push(
+    sound[..45],
+    edit events,
+    edit messages[..max_messages(45) - 1],
+  ) fails :no_room_for_messages(_)
+
+  sound[1300] = F32.nan()
+  expect follower.hear(sound) fails :block(:bad_sample(1300))
+  expect follower.hear(picked(50.0, 60)) == fresh.hear(picked(50.0, 60))
+}

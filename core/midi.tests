@@ -1,0 +1,61 @@
+import ./events { Cause }
+import ./voice { Action, Decision, Voice }
+
+const usual = MidiConfig { channel: 1, synth_bend_range: 3 }
+const setup = "B0 65 00, B0 64 00, B0 06 03, B0 26 00, B0 65 7F, B0 64 7F"
+
+// A voice, and a sender that's told of its events.
+type Rig { sender: Sender, voice: Voice = Voice.new() }
+
+fn Rig.new(config: MidiConfig) -> Rig { Rig { sender: Sender.new(config) } }
+
+fn Rig.play(edit self, action: Action, cause: Cause = :pick) -> Text {
+  @sender.play(@voice.play(Decision { action, cause, delay: 0 }, 0), 0).in_hex()
+}
+
+fn Rig.flush(edit self) -> Text { @sender.flush(@voice.end(:flush, 0, 0), 0).in_hex() }
+
+fn Batch.in_hex(self) -> Text {
+  @slots[..@size]
+    .map(message => message.bytes.map(byte => Int(byte).hex(2).upper_ascii()).join(" "))
+    .join(", ")
+}
+
+test "a note is a setup, a bend and a note-on, and then its bends and a note-off" {
+  var rig = Rig.new(usual)
+  expect rig.play(:start(5700, 94)) == "{setup}, E0 00 40, 90 39 5E"
+  expect rig.play(:bend(5900)) == "E0 55 6A"
+  expect rig.play(:end) == "80 39 40"
+  expect rig.play(:start(3990, 1)) == "E0 6F 3D, 90 28 01"
+  expect rig.play(:start(4500, 127)) == "80 28 40, E0 00 40, 90 2D 7F"
+}
+
+test "a flush tidies up only after a setup, and the next note sets up again" {
+  var rig = Rig.new(usual)
+  expect rig.flush() == ""
+  _ = rig.play(:start(5700, 94))
+  expect rig.flush() == "80 39 40, B0 78 00, E0 00 40"
+  expect rig.flush() == ""
+  expect rig.play(:start(5700, 94)) == "{setup}, E0 00 40, 90 39 5E"
+  _ = rig.play(:end)
+  expect rig.flush() == "B0 78 00, E0 00 40"
+}
+
+test "every message is on the channel" {
+  var rig = Rig.new(MidiConfig { ..usual, channel: 16 })
+  expect rig.play(:start(5700, 94)) == "{setup.replace("B0", "BF")}, EF 00 40, 9F 39 5E"
+  expect rig.flush() == "8F 39 40, BF 78 00, EF 00 40"
+}
+
+test bend_value {
+  0, 3    => 8192
+  200, 3  => 13_653
+  -200, 3 => 2731
+  200, 12 => 9557
+  1, 1    => 8274
+  -1, 1   => 8110
+  200, 2  => 16_383
+  270, 2  => 16_383
+  -200, 2 => 0
+  -270, 2 => 0
+}
