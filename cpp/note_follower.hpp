@@ -14,8 +14,28 @@ namespace guitar {
 
 using Settings = follower_Settings;
 using Event = follower_Event;
+using MidiSettings = follower_MidiSettings;
+using Message = follower_Message;
 
 inline Settings default_settings(int sample_rate) { return follower_default_settings(sample_rate); }
+inline MidiSettings default_midi_settings() { return follower_default_midi_settings(); }
+
+inline std::string name_of_setting(follower_BadSetting setting) {
+  switch (setting) {
+    case follower_BadSetting_sample_rate: return "sample_rate";
+    case follower_BadSetting_gate_db: return "gate_db";
+    case follower_BadSetting_bend_range_cents: return "bend_range_cents";
+    case follower_BadSetting_lowest_note: return "lowest_note";
+    case follower_BadSetting_tuning_hz: return "tuning_hz";
+    case follower_BadSetting_channel: return "channel";
+    case follower_BadSetting_synth_bend_range: return "synth_bend_range";
+    default: return "a setting";
+  }
+}
+
+inline std::invalid_argument refusal_of(follower_BadSetting setting) {
+  return std::invalid_argument(name_of_setting(setting) + " is out of range");
+}
 
 // Follows one guitar. Use it from one thread at a time, and flush it before you destroy it.
 class NoteFollower {
@@ -58,22 +78,66 @@ class NoteFollower {
   static follower_Follower make(const Settings& settings) {
     const auto made = follower_Follower_new(&settings);
     if (made.kind == follower_FollowerOrBadSetting_ok) return made.ok;
-    throw std::invalid_argument(name_of(made.failed) + " is out of range");
-  }
-
-  static std::string name_of(follower_BadSetting setting) {
-    switch (setting) {
-      case follower_BadSetting_sample_rate: return "sample_rate";
-      case follower_BadSetting_gate_db: return "gate_db";
-      case follower_BadSetting_bend_range_cents: return "bend_range_cents";
-      case follower_BadSetting_lowest_note: return "lowest_note";
-      case follower_BadSetting_tuning_hz: return "tuning_hz";
-      default: return "a setting";
-    }
+    throw refusal_of(made.failed);
   }
 
   follower_Follower follower_;
   std::vector<Event> events_;
+};
+
+// A NoteFollower that plays a MIDI synthesizer too. All that's said of that class holds for this one.
+class MidiFollower {
+ public:
+  MidiFollower(const Settings& settings, const MidiSettings& midi, size_t max_block_size = 8192)
+      : follower_(make(settings, midi)) {
+    make_room(max_block_size);
+  }
+
+  MidiFollower(const MidiFollower&) = delete;
+  MidiFollower& operator=(const MidiFollower&) = delete;
+  ~MidiFollower() { follower_drop_MidiFollower(&follower_); }
+
+  // After the block's events, it calls `on_message(const Message&)` for each message, in order.
+  template <class OnEvent, class OnMessage>
+  [[nodiscard]] bool push(std::span<const float> samples, OnEvent&& on_event, OnMessage&& on_message) {
+    const auto room = make_room(samples.size());
+    const auto pushed = follower_MidiFollower_push(&follower_, {samples.data(), samples.size()},
+                                                   {events_.data(), room.events}, {messages_.data(), room.messages});
+    if (pushed.kind != follower_CountsOrBadMidiBlock_ok) return false;
+    for (const Event& event : std::span(events_).first(pushed.ok.events)) on_event(event);
+    for (const Message& message : std::span(messages_).first(pushed.ok.messages)) on_message(message);
+    return true;
+  }
+
+  // Its messages leave the synthesizer silent, with no key down.
+  template <class OnEvent, class OnMessage>
+  void flush(OnEvent&& on_event, OnMessage&& on_message) {
+    const follower_Flushed flushed = follower_MidiFollower_flush(&follower_);
+    if (flushed.ending.is_some) on_event(flushed.ending.value);
+    for (const Message& message : std::span(flushed.messages.data).first(flushed.message_count)) on_message(message);
+  }
+
+ private:
+  struct Room {
+    size_t events, messages;
+  };
+
+  Room make_room(size_t sample_count) {
+    const Room room{size_t(follower_max_events(sample_count)), size_t(follower_max_messages(sample_count))};
+    if (events_.size() < room.events) events_.resize(room.events);
+    if (messages_.size() < room.messages) messages_.resize(room.messages);
+    return room;
+  }
+
+  static follower_MidiFollower make(const Settings& settings, const MidiSettings& midi) {
+    const auto made = follower_MidiFollower_new(&settings, &midi);
+    if (made.kind == follower_MidiFollowerOrBadSetting_ok) return made.ok;
+    throw refusal_of(made.failed);
+  }
+
+  follower_MidiFollower follower_;
+  std::vector<Event> events_;
+  std::vector<Message> messages_;
 };
 
 }  // namespace guitar

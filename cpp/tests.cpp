@@ -284,6 +284,26 @@ static void the_wrapper_allocates_only_for_a_block_that_is_too_large() {
   CHECK(follower.push(sound, count) && allocations > before, "a large block");
 }
 
+static void the_midi_wrapper_allocates_only_for_a_block_that_is_too_large() {
+  StringModel string(rate);
+  string.pick(45);
+  string.ring(200);
+  const std::span<const float> sound = string.sound;
+
+  MidiFollower follower(default_settings(rate), default_midi_settings(), 512);
+  long messages = 0;
+  auto ignore = [](const Event&) {};
+  auto count = [&](const Message&) { messages++; };
+  const long before = allocations;
+  for (size_t at = 0, size = 0; at + 512 <= sound.size(); at += size) {
+    size = std::min(2 * size + 1, size_t(512));
+    CHECK(follower.push(sound.subspan(at, size), ignore, count), "sample %zu", at);
+  }
+  follower.flush(ignore, count);
+  CHECK(messages >= 11 && allocations == before, "%ld messages", messages);
+  CHECK(follower.push(sound, ignore, count) && allocations > before, "a large block");
+}
+
 static void bad_input_is_refused() {
   std::string message;
   try {
@@ -314,6 +334,7 @@ int main() {
   a_steady_buzz_just_under_the_gate_starts_nothing();
   wild_sound_makes_whole_notes_in_blocks_of_any_size();
   the_wrapper_allocates_only_for_a_block_that_is_too_large();
+  the_midi_wrapper_allocates_only_for_a_block_that_is_too_large();
   bad_input_is_refused();
   return failures == 0 ? EXIT_SUCCESS : EXIT_FAILURE;
 }

@@ -1,0 +1,121 @@
+// Checks the MIDI messages for notes and bends.
+#include "synth.hpp"
+
+static MidiSettings on_channel(long channel, long synth_bend_range = -1) {
+  MidiSettings midi = default_midi_settings();
+  midi.channel = channel;
+  if (synth_bend_range >= 0) midi.synth_bend_range = {true, synth_bend_range};
+  return midi;
+}
+
+static Pluck risen_by_a_tone() {
+  Pluck pluck{57, 0};
+  pluck.bend = [](double time) { return 200 * ramp(time, 200, 200); };
+  return pluck;
+}
+
+static void a_muted_note() {
+  const Performance played = perform(sound_of({{57, 0, 500}}, 2000), default_midi_settings());
+  const std::string start = played.hex_at(played.events.front().decided_at);
+  CHECK(start.starts_with("B0 65 00, B0 64 00, B0 06 03, B0 26 00, B0 65 7F, B0 64 7F, E0 ") &&
+            start.substr(68) == ", 90 39 5E",
+        "%s", start.c_str());
+  CHECK(played.hex_at(played.events.back().decided_at) == "80 39 40", "the end");
+  CHECK(played.hex_at(2 * rate) == "B0 78 00, E0 00 40", "the flush");
+
+  const size_t bends = played.events.size() - 2;
+  CHECK(played.messages.size() == 11 + bends && played.with_command(0xE0).size() == 2 + bends, "%zu bends", bends);
+}
+
+static void a_bend_on_channel_16() {
+  const std::vector<float> sound = sound_of({risen_by_a_tone()}, 2000);
+  for (auto [range, last] : {std::pair{-1, "EF 55 6A"}, {12, "EF 55 4A"}, {2, "EF 7F 7F"}}) {
+    const Performance played = perform(sound, on_channel(16, range));
+    const Messages bends = played.with_command(0xE0);
+    CHECK(hex_of(played.with_command(0x90)) == "9F 39 5E", "a range of %d", range);
+    CHECK(hex_of({&bends[bends.size() - 2], 1}) == last, "a range of %d", range);
+  }
+}
+
+static std::string complaint_about(const MidiSettings& midi, long bend_range_cents = 200) {
+  Settings settings = default_settings(rate);
+  settings.bend_range_cents = bend_range_cents;
+  try {
+    MidiFollower follower(settings, midi);
+    return "";
+  } catch (const std::invalid_argument& error) {
+    return error.what();
+  }
+}
+
+static void bad_input_is_refused() {
+  for (long channel : {0, 17}) CHECK(complaint_about(on_channel(channel)) == "channel is out of range", "%ld", channel);
+  for (auto [range, cents] : {std::pair{0, 0}, {25, 200}, {2, 201}}) {
+    CHECK(complaint_about(on_channel(1, range), cents) == "synth_bend_range is out of range", "%d", range);
+  }
+  CHECK(complaint_about(default_midi_settings(), 1201) == "bend_range_cents is out of range", "1201");
+
+  MidiFollower follower(default_settings(rate), default_midi_settings());
+  const float block[] = {0, NAN};
+  CHECK(!follower.push(block, [](const Event&) {}, [](const Message&) {}), "NaN");
+  CHECK(follower.push({}, [](const Event&) {}, [](const Message&) {}), "an empty block");
+}
+
+// The messages that the ticket asks for, worked out plainly from the events.
+static Messages expected_for(const Performance& played, long flushed_at) {
+  const MidiSettings& midi = played.midi;
+  const long range = midi.synth_bend_range.is_some ? midi.synth_bend_range.value
+                                                   : std::ceil((played.settings.bend_range_cents + 70) / 100.0);
+  Messages messages;
+  long time = 0;
+  auto send = [&](int command, long first, long second) {
+    messages.push_back({{{uint8_t(command + midi.channel - 1), uint8_t(first), uint8_t(second)}}, time});
+  };
+  auto bend = [&](long cents) {
+    const long value = std::clamp(std::lround(8192 + cents * 8192.0 / (100 * range)), 0L, 16383L);
+    send(0xE0, value & 127, value >> 7);
+  };
+
+  for (const Event& event : played.events) {
+    time = event.decided_at;
+    if (messages.empty()) {
+      for (auto [controller, value] : {std::pair{101, 0L}, {100, 0}, {6, range}, {38, 0}, {101, 127}, {100, 127}}) {
+        send(0xB0, controller, value);
+      }
+    }
+    if (event.kind != follower_Kind_end) bend(event.bend_cents);
+    if (event.kind == follower_Kind_start) send(0x90, event.note, event.strength);
+    if (event.kind == follower_Kind_end) send(0x80, event.note, 64);
+  }
+
+  if (messages.empty()) return messages;
+  time = flushed_at;
+  send(0xB0, 120, 0);
+  bend(0);
+  return messages;
+}
+
+static bool are_same(const Messages& a, const Messages& b) {
+  return hex_of(a) == hex_of(b) && std::ranges::equal(a, b, {}, &Message::time, &Message::time);
+}
+
+static bool a_drawn_phrase_gives_its_events_messages(Dice& dice) {
+  Settings settings = default_settings(std::array{22050, 44100, 48000, 96000}[dice.from(0, 3)]);
+  settings.bend_range_cents = std::array{0, 100, 200, 231, 1200}[dice.from(0, 4)];
+  const long least = std::max((settings.bend_range_cents + 99) / 100, int64_t(1));
+  MidiSettings midi = on_channel(dice.from(1, 16));
+  if (dice.from(0, 1)) midi.synth_bend_range = {true, dice.from(0, 1) ? least : dice.from(least, 24)};
+
+  const std::vector<float> sound = draw_phrase(dice, settings.sample_rate);
+  const Performance played = perform(sound, midi, settings, sound.size());
+  return are_same(played.messages, expected_for(played, sound.size())) &&
+         are_same(played.messages, perform(sound, midi, settings, dice.from(1, 300)).messages);
+}
+
+int main() {
+  a_muted_note();
+  a_bend_on_channel_16();
+  bad_input_is_refused();
+  check_rate("Drawn phrases", 0, 200, a_drawn_phrase_gives_its_events_messages);
+  return failures == 0 ? EXIT_SUCCESS : EXIT_FAILURE;
+}

@@ -1,0 +1,78 @@
+// What the tests of MIDI share. Times are in milliseconds.
+#pragma once
+
+#include "plucks.hpp"
+#include "string_model.hpp"
+
+using Messages = std::vector<Message>;
+
+inline std::string hex_of(std::span<const Message> messages) {
+  std::string text;
+  for (const Message& message : messages) {
+    char bytes[12];
+    std::snprintf(bytes, sizeof bytes, "%02X %02X %02X", message.bytes.data[0], message.bytes.data[1],
+                  message.bytes.data[2]);
+    text += (text.empty() ? "" : ", ") + std::string(bytes);
+  }
+  return text;
+}
+
+inline int command_of(const Message& message) { return message.bytes.data[0] & 0xF0; }
+
+// All that a follower gave.
+struct [[gnu::visibility("hidden")]] Performance {
+  Settings settings;
+  MidiSettings midi;
+  Events events = {};
+  Messages messages = {};
+
+  Messages with_command(int command) const {
+    Messages found = messages;
+    std::erase_if(found, [&](const Message& message) { return command_of(message) != command; });
+    return found;
+  }
+
+  std::string hex_at(long time) const {
+    Messages found = messages;
+    std::erase_if(found, [&](const Message& message) { return message.time != time; });
+    return hex_of(found);
+  }
+};
+
+inline bool are_same(const Event& a, const Event& b) {
+  return a.kind == b.kind && a.cause == b.cause && a.note_id == b.note_id && a.note == b.note &&
+         a.bend_cents == b.bend_cents && a.strength == b.strength && a.decided_at == b.decided_at && a.delay == b.delay;
+}
+
+// Plays a sound and flushes, and checks that the events are those of a follower without MIDI.
+inline Performance perform(std::span<const float> sound, MidiSettings midi, Settings settings = default_settings(rate),
+                           size_t block_size = 128) {
+  MidiFollower follower(settings, midi);
+  Performance played{settings, midi};
+  auto keep_event = [&](const Event& event) { played.events.push_back(event); };
+  auto keep_message = [&](const Message& message) { played.messages.push_back(message); };
+  for (size_t at = 0; at < sound.size(); at += block_size) {
+    const auto block = sound.subspan(at, std::min(block_size, sound.size() - at));
+    CHECK(follower.push(block, keep_event, keep_message), "sample %zu", at);
+  }
+  follower.flush(keep_event, keep_message);
+  follower.flush(keep_event, [](const Message&) { CHECK(false, "a second flush"); });
+  CHECK(std::ranges::equal(played.events, follow(sound, settings), are_same), "%zu events", played.events.size());
+  return played;
+}
+
+// Picks, hammer-ons, bends of up to four frets and mutes, on a modeled string.
+inline std::vector<float> draw_phrase(Dice& dice, int sample_rate) {
+  StringModel string(sample_rate, dice.random());
+  string.pickup_position = dice.between(0.05, 0.25);
+  for (int i = 0; i < 6; i++) {
+    double pitch = dice.from(44, 84) + dice.between(-0.4, 0.4);
+    string.pick(pitch, dice.between(0.05, 0.5), dice.between(8, 25));
+    string.ring(dice.between(70, 200));
+    if (dice.from(0, 1)) string.bend(pitch += dice.between(-4, 4), dice.between(100, 300));
+    if (dice.from(0, 1)) string.fret(pitch + dice.from(-2, 3));
+    string.ring(dice.between(30, 100));
+    if (dice.from(0, 3) == 0) string.mute(dice.between(10, 100));
+  }
+  return string.sound;
+}
