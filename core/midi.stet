@@ -95,13 +95,23 @@ pub fn Sender.new(config: MidiConfig) -> Sender { Sender { config } }
 // The messages for a frame that has ended at `now`.
 pub fn Sender.play(edit self, played: Played, now: Samples) -> Batch {
   var batch = Batch { config: @config, time: now }
-  batch.release(played.ending)
+  is_legato = @config.legato and is_slur(played)
+  if not is_legato { batch.release(played.ending) }
   event = played.next else return batch
 
   if event.kind is :start and not replace(edit @is_set_up, true) { batch.set_up() }
   batch.bend(event.bend_cents)
   if event.kind is :start { batch.add(:note_on, event.note, event.strength) }
+  if is_legato { batch.release(played.ending) }
   batch
+}
+
+// Whether one note gives way to another with no new attack. A key can't be down twice, so that has
+// to be another key.
+fn is_slur(played: Played) -> Bool {
+  ending = played.ending else return false
+  start = played.next else return false
+  start.cause is :jump | :out_of_range and start.note != ending.note
 }
 
 // Releases the note that a flush has ended, if any, and leaves the synthesizer silent and at rest.

@@ -1,7 +1,7 @@
 import ./events { Cause }
 import ./voice { Action, Decision, Voice }
 
-const usual = MidiConfig { channel: 1, synth_bend_range: 3 }
+const usual = MidiConfig { channel: 1, synth_bend_range: 3, legato: false }
 const setup = "B0 65 00, B0 64 00, B0 06 03, B0 26 00, B0 65 7F, B0 64 7F"
 
 // A voice, and a sender that's told of its events.
@@ -45,6 +45,16 @@ test "every message is on the channel" {
   var rig = Rig.new(MidiConfig { ..usual, channel: 16 })
   expect rig.play(:start(5700, 94)) == "{setup.replace("B0", "BF")}, EF 00 40, 9F 39 5E"
   expect rig.flush() == "8F 39 40, BF 78 00, EF 00 40"
+}
+
+test "with legato, only a jump or an overlong bend to another key holds the old one down" {
+  var rig = Rig.new(MidiConfig { ..usual, legato: true })
+  cause = each(Cause.jump, Cause.out_of_range)
+  _ = rig.play(:start(5700, 94))
+  expect rig.play(:start(5900, 94), cause) == "E0 00 40, 90 3B 5E, 80 39 40"
+  expect rig.play(:start(5900, 94), cause) == "80 3B 40, E0 00 40, 90 3B 5E"
+  expect rig.play(:start(6400, 94), :pick) == "80 3B 40, E0 00 40, 90 40 5E"
+  expect rig.play(:end, cause) == "80 40 40"
 }
 
 test bend_value {

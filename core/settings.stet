@@ -102,13 +102,15 @@ pub data MidiSettings {
   // How many semitones the synthesizer bends each way, from 1 to 24, and no less than
   // `bend_range_cents`. With none, it's the least that covers that range plus 70 cents.
   synth_bend_range: Int? = none,
+  // After a jump or a bend past the range, the old key comes up only once the new one is down.
+  legato: Bool = false,
 }
 
 pub type Channel = Int where 1 <= it <= 16
 pub type SynthBendRange = Int where 1 <= it <= 24
 
 // MIDI settings that have been checked.
-pub data MidiConfig { channel: Channel, synth_bend_range: SynthBendRange }
+pub data MidiConfig { channel: Channel, synth_bend_range: SynthBendRange, legato: Bool }
 
 pub fn MidiSettings.checked(self, bend_range: BendRange) -> MidiConfig fails BadSetting {
   channel = Channel.of(@channel) else fail :channel
@@ -116,5 +118,5 @@ pub fn MidiSettings.checked(self, bend_range: BendRange) -> MidiConfig fails Bad
   synth_bend_range = SynthBendRange.of(semitones) else fail :synth_bend_range
   if 100 * synth_bend_range < bend_range { fail :synth_bend_range }
 
-  MidiConfig { channel, synth_bend_range }
+  MidiConfig { channel, synth_bend_range, legato: @legato }
 }

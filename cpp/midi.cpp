@@ -37,6 +37,39 @@ static void a_bend_on_channel_16() {
   }
 }
 
+static std::string keys_of(const Performance& played) {
+  std::string keys;
+  for (const Message& message : played.messages) {
+    if (command_of(message) > 0x90) continue;
+    keys += (keys.empty() ? "" : ", ") + std::to_string(message.bytes.data[1]);
+    keys += command_of(message) == 0x90 ? " on" : " off";
+  }
+  return keys;
+}
+
+static void legato_overlaps_a_jump_and_not_a_pick() {
+  Pluck stepping{57, 0, 600};
+  stepping.bend = [](double time) { return time < 300 ? 0.0 : 200.0; };
+  const std::vector<float> sound = sound_of({stepping, {64, 600}}, 2000);
+
+  MidiSettings midi = default_midi_settings();
+  CHECK(keys_of(perform(sound, midi)) == "57 on, 57 off, 59 on, 59 off, 64 on, 64 off", "no legato");
+  midi.legato = true;
+  CHECK(keys_of(perform(sound, midi)) == "57 on, 59 on, 57 off, 59 off, 64 on, 64 off", "legato");
+}
+
+static void legato_never_holds_one_key_twice() {
+  Pluck pluck{57, 0};
+  pluck.bend = [](double time) { return time < 600 ? 200 * ramp(time, 200, 200) : 0; };
+  MidiSettings midi = default_midi_settings();
+  midi.legato = true;
+
+  const Performance played = perform(sound_of({pluck}, 2000), midi);
+  CHECK(notes_of(played.events) == Notes(2, 57) && starts_of(played.events)[1].cause == follower_Cause_jump, "events");
+  CHECK(keys_of(played) == "57 on, 57 off, 57 on, 57 off", "%s", keys_of(played).c_str());
+  CHECK(played.hex_at(2 * rate).starts_with("80 39 40"), "the flush");
+}
+
 static std::string complaint_about(const MidiSettings& midi, long bend_range_cents = 200) {
   Settings settings = default_settings(rate);
   settings.bend_range_cents = bend_range_cents;
@@ -86,6 +119,12 @@ static Messages expected_for(const Performance& played, long flushed_at) {
     if (event.kind != follower_Kind_end) bend(event.bend_cents);
     if (event.kind == follower_Kind_start) send(0x90, event.note, event.strength);
     if (event.kind == follower_Kind_end) send(0x80, event.note, 64);
+
+    // The note-off that came before this start's messages goes after them.
+    const bool is_slurred = event.cause == follower_Cause_jump || event.cause == follower_Cause_out_of_range;
+    if (midi.legato && event.kind == follower_Kind_start && is_slurred && (&event)[-1].note != event.note) {
+      std::rotate(messages.end() - 3, messages.end() - 2, messages.end());
+    }
   }
 
   if (messages.empty()) return messages;
@@ -105,6 +144,7 @@ static bool a_drawn_phrase_gives_its_events_messages(Dice& dice) {
   const long least = std::max((settings.bend_range_cents + 99) / 100, int64_t(1));
   MidiSettings midi = on_channel(dice.from(1, 16));
   if (dice.from(0, 1)) midi.synth_bend_range = {true, dice.from(0, 1) ? least : dice.from(least, 24)};
+  midi.legato = dice.from(0, 1);
 
   const std::vector<float> sound = draw_phrase(dice, settings.sample_rate);
   const Performance played = perform(sound, midi, settings, sound.size());
@@ -115,6 +155,8 @@ static bool a_drawn_phrase_gives_its_events_messages(Dice& dice) {
 int main() {
   a_muted_note();
   a_bend_on_channel_16();
+  legato_overlaps_a_jump_and_not_a_pick();
+  legato_never_holds_one_key_twice();
   bad_input_is_refused();
   check_rate("Drawn phrases", 0, 200, a_drawn_phrase_gives_its_events_messages);
   return failures == 0 ? EXIT_SUCCESS : EXIT_FAILURE;
