@@ -21,7 +21,7 @@ export fn default_midi_settings() -> MidiSettings { MidiSettings {} }
 export fn MidiFollower.new(settings: Settings, midi: MidiSettings) -> MidiFollower
     fails BadSetting {
   follower = Follower.new(settings)
-  sender = Sender.new(midi.checked(follower.config.bend_range))
+  sender = Sender.new(follower.config, midi.checked(follower.config.bend_range))
   MidiFollower { follower, sender }
 }
 
@@ -49,7 +49,8 @@ export fn MidiFollower.push(
     played = @follower.step(sample)
     event_count = played.write(edit events, event_count)
     if ends_frame {
-      message_count = @sender.play(played, @follower.now).write(edit messages, message_count)
+      batch = @sender.play(played, @follower.listener.volume(), @follower.now)
+      message_count = batch.write(edit messages, message_count)
     }
   }
 

@@ -1,6 +1,7 @@
 // Runs the analysis: samples go in, and at the end of each frame a decision may come out.
 
 import ./breaks { Breaks }
+import ./expression { Volume, smoothing_frames }
 import ./jolts { Jolts }
 import ./meter {
   FrameCount, Levels, Loudness, Meter, frames_per_cycle, frames_under_gate, loudness_of,
@@ -150,6 +151,13 @@ fn Listener.cut_off(edit self, frame: Frame) -> Frame {
 
   @noise.cut_short(held)
   Frame { ..frame, loudness: :silent, cycle: cutoff_frames }
+}
+
+// How loud the whole sound was at the end of the latest frame.
+pub fn Listener.volume(self) -> Volume {
+  cycle = frames_per_cycle(@config, @tracker.pitch() else @config.lowest_pitch())
+  span = max(cycle, smoothing_frames)
+  Volume { level: @meter.level(span), span }
 }
 
 fn Listener.lowest_cycle(self) -> FrameCount { frames_per_cycle(@config, @config.lowest_pitch()) }

@@ -217,3 +217,8 @@ pub fn strength_of(level: F64, gate: F64) -> Strength {
   if level <= gate { return 1 }
   (1.0 + 126.0 * (level / gate).ln() / (full_level / gate).ln()).round().to_int_clamped(1, 127)
 }
+
+// The level that a strength stands for.
+pub fn level_for(strength: Strength, gate: F64) -> F64 {
+  gate * (full_level / gate).pow(F64(strength - 1) / 126.0)
+}

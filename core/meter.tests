@@ -35,6 +35,11 @@ test strength_of {
   5.0, 1.0         => 127
 }
 
+test "a strength stands for a level that has that strength" {
+  (strength, gate) = (each(1..=127), each(1e-6, 0.00316, 0.5))
+  expect strength_of(level_for(strength, gate), gate) == strength
+}
+
 test "the gate listens for a whole cycle of the lowest note, and less than a frame more" {
   lowest_note = each(30, 38, 40, 64)
   settings = Settings {

@@ -1,7 +1,8 @@
 // Turns the events into MIDI 1.0 messages.
 
 import ./events { Event }
-import ./settings { MidiConfig, SynthBendRange }
+import ./expression { Expression, Volume }
+import ./settings { Config, MidiConfig, SynthBendRange }
 import ./units { Samples }
 import ./voice { Played }
 
@@ -23,6 +24,7 @@ table Command | status: u8 {
 type DataByte = Int where 0 <= it <= 127
 
 const data_entry = 6
+const expression_controller = 11
 const fine_data_entry = 38
 const fine_parameter = 100
 const coarse_parameter = 101
@@ -32,15 +34,16 @@ const all_sound_off = 120
 const bend_range_parameter = 0
 const no_parameter = 127
 
+const even_velocity = 100
 const release_velocity = 64
 const bend_center = 8192
 
 // The first start has the most: six for the setup, and then its own.
-pub const max_batch_size = 8
+pub const max_batch_size = 9
 
 // The messages for one frame or one flush.
 pub type Batch {
-  config: MidiConfig,
+  midi: MidiConfig,
   time: Samples,
   pub readonly slots: [Message; max_batch_size] =
     [Message { bytes: [0; 3], time: 0 }; max_batch_size],
@@ -58,7 +61,7 @@ pub fn Batch.write(self, edit out: [Message], at: Size) -> Size {
 fn Batch.add(edit self, command: Command, first: DataByte, second: DataByte) {
   require @size < max_batch_size
 
-  status = command.status + u8(@config.channel - 1)
+  status = command.status + u8(@midi.channel - 1)
   @slots[@size] = Message { bytes: [status, u8(first), u8(second)], time: @time }
   @size += 1
 }
@@ -66,14 +69,14 @@ fn Batch.add(edit self, command: Command, first: DataByte, second: DataByte) {
 fn Batch.set_up(edit self) {
   @add(:control, coarse_parameter, bend_range_parameter)
   @add(:control, fine_parameter, bend_range_parameter)
-  @add(:control, data_entry, @config.synth_bend_range)
+  @add(:control, data_entry, @midi.synth_bend_range)
   @add(:control, fine_data_entry, 0)
   @add(:control, coarse_parameter, no_parameter)
   @add(:control, fine_parameter, no_parameter)
 }
 
 fn Batch.bend(edit self, cents: Int) {
-  value = bend_value(cents, @config.synth_bend_range)
+  value = bend_value(cents, @midi.synth_bend_range)
   @add(:pitch_bend, value % 128, value / 128)
 }
 
@@ -88,22 +91,46 @@ fn bend_value(cents: Int, semitones: SynthBendRange) -> Int {
 }
 
 // Remembers what the synthesizer has been told.
-pub type Sender { pub readonly config: MidiConfig, is_set_up: Bool = false }
+pub type Sender {
+  config: Config,
+  pub readonly midi: MidiConfig,
+  is_set_up: Bool = false,
+  // There's one only while a note sounds, with loudness on.
+  expression: Expression? = none,
+}
 
-pub fn Sender.new(config: MidiConfig) -> Sender { Sender { config } }
+pub fn Sender.new(config: Config, midi: MidiConfig) -> Sender { Sender { config, midi } }
 
 // The messages for a frame that has ended at `now`.
-pub fn Sender.play(edit self, played: Played, now: Samples) -> Batch {
-  var batch = Batch { config: @config, time: now }
-  is_legato = @config.legato and is_slur(played)
-  if not is_legato { batch.release(played.ending) }
-  event = played.next else return batch
+pub fn Sender.play(edit self, played: Played, volume: Volume, now: Samples) -> Batch {
+  var batch = Batch { midi: @midi, time: now }
+  if played.ending is not none { @expression = none }
 
-  if event.kind is :start and not replace(edit @is_set_up, true) { batch.set_up() }
-  batch.bend(event.bend_cents)
-  if event.kind is :start { batch.add(:note_on, event.note, event.strength) }
-  if is_legato { batch.release(played.ending) }
+  is_legato = @midi.legato and is_slur(played)
+  if not is_legato { batch.release(played.ending) }
+  if played.next is some(event) and event.kind is :start {
+    @start(edit batch, event)
+    if is_legato { batch.release(played.ending) }
+    return batch
+  }
+
+  if played.next is some(event) { batch.bend(event.bend_cents) }
+  if edit @expression is some(expression) and expression.step(volume, now) is some(value) {
+    batch.add(:control, expression_controller, value)
+  }
+
   batch
+}
+
+fn Sender.start(edit self, edit batch: Batch, start: Event) {
+  if not replace(edit @is_set_up, true) { batch.set_up() }
+  batch.bend(start.bend_cents)
+  if @midi.loudness {
+    @expression = Expression.new(@config, start.strength, batch.time)
+    batch.add(:control, expression_controller, start.strength)
+  }
+
+  batch.add(:note_on, start.note, if @midi.loudness { even_velocity } else { start.strength })
 }
 
 // Whether one note gives way to another with no new attack. A key can't be down twice, so that has
@@ -116,11 +143,13 @@ fn is_slur(played: Played) -> Bool {
 
 // Releases the note that a flush has ended, if any, and leaves the synthesizer silent and at rest.
 pub fn Sender.flush(edit self, ending: Event?, now: Samples) -> Batch {
-  var batch = Batch { config: @config, time: now }
+  var batch = Batch { midi: @midi, time: now }
   batch.release(ending)
+  @expression = none
   if replace(edit @is_set_up, false) {
     batch.add(:control, all_sound_off, 0)
     batch.bend(0)
+    if @midi.loudness { batch.add(:control, expression_controller, 127) }
   }
 
   batch

@@ -1,16 +1,19 @@
 import ./events { Cause }
+import ./settings { defaults }
 import ./voice { Action, Decision, Voice }
 
-const usual = MidiConfig { channel: 1, synth_bend_range: 3, legato: false }
+const usual = MidiConfig { channel: 1, synth_bend_range: 3, legato: false, loudness: false }
+const config = defaults(48_000).checked() catch _ { panic("the defaults are valid") }
+const silent = Volume { level: 0.0, span: 8 }
 const setup = "B0 65 00, B0 64 00, B0 06 03, B0 26 00, B0 65 7F, B0 64 7F"
 
 // A voice, and a sender that's told of its events.
 type Rig { sender: Sender, voice: Voice = Voice.new() }
 
-fn Rig.new(config: MidiConfig) -> Rig { Rig { sender: Sender.new(config) } }
+fn Rig.new(midi: MidiConfig) -> Rig { Rig { sender: Sender.new(config, midi) } }
 
 fn Rig.play(edit self, action: Action, cause: Cause = :pick) -> Text {
-  @sender.play(@voice.play(Decision { action, cause, delay: 0 }, 0), 0).in_hex()
+  @sender.play(@voice.play(Decision { action, cause, delay: 0 }, 0), silent, 0).in_hex()
 }
 
 fn Rig.flush(edit self) -> Text { @sender.flush(@voice.end(:flush, 0, 0), 0).in_hex() }
@@ -55,6 +58,14 @@ test "with legato, only a jump or an overlong bend to another key holds the old 
   expect rig.play(:start(5900, 94), cause) == "80 3B 40, E0 00 40, 90 3B 5E"
   expect rig.play(:start(6400, 94), :pick) == "80 3B 40, E0 00 40, 90 40 5E"
   expect rig.play(:end, cause) == "80 40 40"
+}
+
+test "with loudness, the strength goes to controller 11, which a flush opens again" {
+  var rig = Rig.new(MidiConfig { ..usual, legato: true, loudness: true })
+  expect rig.play(:start(5700, 94)) == "{setup}, E0 00 40, B0 0B 5E, 90 39 64"
+  expect rig.play(:start(5900, 94), :jump) == "E0 00 40, B0 0B 5E, 90 3B 64, 80 39 40"
+  expect rig.flush() == "80 3B 40, B0 78 00, E0 00 40, B0 0B 7F"
+  expect rig.flush() == ""
 }
 
 test bend_value {

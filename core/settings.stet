@@ -104,13 +104,20 @@ pub data MidiSettings {
   synth_bend_range: Int? = none,
   // After a jump or a bend past the range, the old key comes up only once the new one is down.
   legato: Bool = false,
+  // Controller 11 follows the sound's level, and every note-on has the same velocity.
+  loudness: Bool = false,
 }
 
 pub type Channel = Int where 1 <= it <= 16
 pub type SynthBendRange = Int where 1 <= it <= 24
 
 // MIDI settings that have been checked.
-pub data MidiConfig { channel: Channel, synth_bend_range: SynthBendRange, legato: Bool }
+pub data MidiConfig {
+  channel: Channel,
+  synth_bend_range: SynthBendRange,
+  legato: Bool,
+  loudness: Bool,
+}
 
 pub fn MidiSettings.checked(self, bend_range: BendRange) -> MidiConfig fails BadSetting {
   channel = Channel.of(@channel) else fail :channel
@@ -118,5 +125,5 @@ pub fn MidiSettings.checked(self, bend_range: BendRange) -> MidiConfig fails Bad
   synth_bend_range = SynthBendRange.of(semitones) else fail :synth_bend_range
   if 100 * synth_bend_range < bend_range { fail :synth_bend_range }
 
-  MidiConfig { channel, synth_bend_range, legato: @legato }
+  MidiConfig { channel, synth_bend_range, legato: @legato, loudness: @loudness }
 }

@@ -94,7 +94,7 @@ static void bad_input_is_refused() {
   CHECK(follower.push({}, [](const Event&) {}, [](const Message&) {}), "an empty block");
 }
 
-// The messages that the ticket asks for, worked out plainly from the events.
+// The messages that the events call for, worked out plainly.
 static Messages expected_for(const Performance& played, long flushed_at) {
   const MidiSettings& midi = played.midi;
   const long range = midi.synth_bend_range.is_some ? midi.synth_bend_range.value
@@ -117,13 +117,15 @@ static Messages expected_for(const Performance& played, long flushed_at) {
       }
     }
     if (event.kind != follower_Kind_end) bend(event.bend_cents);
-    if (event.kind == follower_Kind_start) send(0x90, event.note, event.strength);
+    if (event.kind == follower_Kind_start && midi.loudness) send(0xB0, 11, event.strength);
+    if (event.kind == follower_Kind_start) send(0x90, event.note, midi.loudness ? 100 : event.strength);
     if (event.kind == follower_Kind_end) send(0x80, event.note, 64);
 
     // The note-off that came before this start's messages goes after them.
     const bool is_slurred = event.cause == follower_Cause_jump || event.cause == follower_Cause_out_of_range;
     if (midi.legato && event.kind == follower_Kind_start && is_slurred && (&event)[-1].note != event.note) {
-      std::rotate(messages.end() - 3, messages.end() - 2, messages.end());
+      const auto note_off = messages.end() - (midi.loudness ? 4 : 3);
+      std::rotate(note_off, note_off + 1, messages.end());
     }
   }
 
@@ -131,7 +133,25 @@ static Messages expected_for(const Performance& played, long flushed_at) {
   time = flushed_at;
   send(0xB0, 120, 0);
   bend(0);
+  if (midi.loudness) send(0xB0, 11, 127);
   return messages;
+}
+
+// Leaves out the changes of controller 11 that come during a note, at least 10 ms after the last.
+static Messages without_fair_changes(const Performance& played) {
+  Messages kept;
+  const Message* last = nullptr;
+  int keys_down = 0;
+  for (const Message& message : played.messages) {
+    keys_down += (command_of(message) == 0x90) - (command_of(message) == 0x80);
+    const bool is_a_starts = &message != &played.messages.back() && command_of((&message)[1]) == 0x90;
+    const bool is_fair = is_expression(message) && !is_a_starts && keys_down == 1 && last &&
+                         message.bytes.data[2] != last->bytes.data[2] &&
+                         100 * (message.time - last->time) >= played.settings.sample_rate;
+    if (is_expression(message)) last = &message;
+    if (!is_fair) kept.push_back(message);
+  }
+  return kept;
 }
 
 static bool are_same(const Messages& a, const Messages& b) {
@@ -145,10 +165,11 @@ static bool a_drawn_phrase_gives_its_events_messages(Dice& dice) {
   MidiSettings midi = on_channel(dice.from(1, 16));
   if (dice.from(0, 1)) midi.synth_bend_range = {true, dice.from(0, 1) ? least : dice.from(least, 24)};
   midi.legato = dice.from(0, 1);
+  midi.loudness = dice.from(0, 1);
 
   const std::vector<float> sound = draw_phrase(dice, settings.sample_rate);
   const Performance played = perform(sound, midi, settings, sound.size());
-  return are_same(played.messages, expected_for(played, sound.size())) &&
+  return are_same(without_fair_changes(played), expected_for(played, sound.size())) &&
          are_same(played.messages, perform(sound, midi, settings, dice.from(1, 300)).messages);
 }
 

@@ -19,6 +19,8 @@ inline std::string hex_of(std::span<const Message> messages) {
 
 inline int command_of(const Message& message) { return message.bytes.data[0] & 0xF0; }
 
+inline bool is_expression(const Message& message) { return command_of(message) == 0xB0 && message.bytes.data[1] == 11; }
+
 // All that a follower gave.
 struct [[gnu::visibility("hidden")]] Performance {
   Settings settings;
