@@ -6,24 +6,28 @@
 
 import ./meter { FrameCount, level_for, strength_of }
 import ./settings { Config, frame_ms }
-import ./units { Samples, Strength }
+import ./units { Frames, Samples, Strength }
 
 // The whole sound at the end of a frame.
 pub data Volume {
   // Its RMS level over the last `span` frames.
   level: F64,
   span: FrameCount,
+  // How long it is since the sound was last taken for the note's own.
+  unheard: Frames,
 }
 
 // A level is measured over a cycle of the note and at least this long, and averaged over this long.
 pub const smoothing_frames = 16 / frame_ms
 
-// How long a move has to last, unless a low note's longer cycle has used up that time.
-const wait_frames = 16 / frame_ms
+// How long a move has to last, unless a low note's longer cycle has used up some of that time. A
+// rise waits for as long as it can, since it may be the next note's pick.
+const fall_frames = 16 / frame_ms
+const rise_frames = 30 / frame_ms
 
-// The controller sets off or turns back only for 1.2 dB, which is more than any ripple. While it's
+// The controller sets off or turns back only for 1 dB, which is more than any ripple. While it's
 // on the move it takes steps of 0.25 dB, and so it comes to rest well inside that band.
-const resting_ratio = 1.15
+const resting_ratio = 1.12
 const moving_ratio = 1.03
 const moving_ms = 80
 
@@ -35,7 +39,7 @@ pub type Expression {
   config: Config,
   // The squares of the latest levels, and the latest averages of those, newest first.
   powers: [F64; smoothing_frames],
-  levels: [F64; wait_frames],
+  levels: [F64; rise_frames],
   // The controller's latest value, when that was sent, and which way it had moved.
   pub readonly value: Strength,
   pub readonly sent_at: Samples,
@@ -48,7 +52,7 @@ pub fn Expression.new(config: Config, strength: Strength, now: Samples) -> Expre
   Expression {
     config,
     powers: [level * level; smoothing_frames],
-    levels: [level; wait_frames],
+    levels: [level; rise_frames],
     value: strength,
     sent_at: now,
   }
@@ -70,7 +74,7 @@ pub fn Expression.step(edit self, volume: Volume, now: Samples) -> Strength? {
 fn Expression.record(edit self, level: F64) {
   for age in reverse 1..smoothing_frames { @powers[age] = @powers[age - 1] }
   @powers[0] = level * level
-  for age in reverse 1..wait_frames { @levels[age] = @levels[age - 1] }
+  for age in reverse 1..rise_frames { @levels[age] = @levels[age - 1] }
   @levels[0] = (@powers.sum() / F64(smoothing_frames)).sqrt()
 }
 
@@ -85,10 +89,13 @@ fn Expression.level(self) -> F64 { level_for(@value, @config.gate) }
 
 // If the recent levels are all on one side of the controller's, the nearest of them.
 fn Expression.lasting_move(self, volume: Volume) -> (Direction, F64)? {
-  spent = (volume.span - smoothing_frames).clamp(0, wait_frames - 1)
-  lowest = try @levels[..wait_frames - spent].min()
-  highest = try @levels[..wait_frames - spent].max()
-  if lowest > @level() { return (:up, lowest) }
+  spent = (volume.span - smoothing_frames).clamp(0, fall_frames - 1)
+  lowest = try @levels[..rise_frames - spent].min()
+  highest = try @levels[..fall_frames - spent].max()
+
+  // If none of them was of the note's own sound, a rise belongs to whatever is replacing it.
+  is_own = volume.unheard < rise_frames - spent
+  if lowest > @level() and is_own { return (:up, lowest) }
   if highest < @level() { (:down, highest) } else { none }
 }
 

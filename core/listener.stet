@@ -157,7 +157,7 @@ fn Listener.cut_off(edit self, frame: Frame) -> Frame {
 pub fn Listener.volume(self) -> Volume {
   cycle = frames_per_cycle(@config, @tracker.pitch() else @config.lowest_pitch())
   span = max(cycle, smoothing_frames)
-  Volume { level: @meter.level(span), span }
+  Volume { level: @meter.level(span), span, unheard: @tracker.unheard() }
 }
 
 fn Listener.lowest_cycle(self) -> FrameCount { frames_per_cycle(@config, @config.lowest_pitch()) }

@@ -4,7 +4,7 @@ import ./voice { Action, Decision, Voice }
 
 const usual = MidiConfig { channel: 1, synth_bend_range: 3, legato: false, loudness: false }
 const config = defaults(48_000).checked() catch _ { panic("the defaults are valid") }
-const silent = Volume { level: 0.0, span: 8 }
+const silent = Volume { level: 0.0, span: 8, unheard: 0 }
 const setup = "B0 65 00, B0 64 00, B0 06 03, B0 26 00, B0 65 7F, B0 64 7F"
 
 // A voice, and a sender that's told of its events.

@@ -64,6 +64,9 @@ pub fn Tracker.new(config: Config) -> Tracker { Tracker { config } }
 // The pitch of the note that's sounding.
 pub fn Tracker.pitch(self) -> Pitch? { @held.map(held => held.motion.pitch()) }
 
+// How long that note has had no reading of its own, as it doesn't while a pick is suspected.
+pub fn Tracker.unheard(self) -> Frames { @held?.unheard else 0 }
+
 pub spec fn Tracker.note(self) -> Note? { @held?.note }
 
 // The lowest pitch to listen for. The sounding note may be bent below the lowest string.

@@ -38,7 +38,8 @@ static std::vector<float> sustained(const std::vector<Pluck>& plucks, const Enve
   return sound;
 }
 
-// Whether the value is within 2 dB of some level of the last 60 ms, all the while that a note sounds.
+// Whether the value is within 2 dB of some level of the last 60 ms, all the while that a note sounds. But a
+// note begins at its strength, and one that a pick is about to replace needn't rise.
 static bool follows(const Envelope& level, const Performance& played) {
   const double gate_db = played.settings.gate_db, steps_per_db = 126 / (20 * std::log10(std::sqrt(0.5)) - gate_db);
   auto scaled = [&](double decibels) { return std::clamp(1 + (decibels - gate_db) * steps_per_db, 1.0, 127.0); };
@@ -48,14 +49,16 @@ static bool follows(const Envelope& level, const Performance& played) {
   for (const Event& event : played.events) {
     if (event.kind == follower_Kind_start) started_at = time_of(event);
     if (event.kind != follower_Kind_end) continue;
-    for (double time = started_at + 12; time < time_of(event); time++) {
+    for (double time = started_at + 40; time < time_of(event); time++) {
       double low = INFINITY, high = 0;
       for (double then = time - 60; then <= time; then++) {
         low = std::min(low, then < 0 ? 0 : level(then));
         high = std::max(high, then < 0 ? 0 : level(then));
       }
       const int value = expression_at(time, played);
-      if (value < scaled(20 * std::log10(low) - 2) || value > scaled(20 * std::log10(high) + 2)) return false;
+      const bool is_picked = event.cause == follower_Cause_pick && time > time_of(event) - 30;
+      if (value < scaled(20 * std::log10(low) - 2) && !is_picked) return false;
+      if (value > scaled(20 * std::log10(high) + 2)) return false;
     }
   }
   return !played.events.empty();
@@ -167,13 +170,88 @@ static bool a_steady_tone_rests_over_hum_and_hiss(Dice& dice) {
   return is_still(150, 1500, perform_loudly(sound));
 }
 
+// Whether controller 11 stays within 3 of where it stood at a pick, until a note starts, if one does.
+static bool has_no_flare(double picked_at, const Performance& played) {
+  const int before = expression_at(picked_at, played);
+  for (const Event& start : starts_of(played.events)) {
+    const double started_at = ms(start.decided_at, played.settings.sample_rate);
+    if (started_at <= picked_at) continue;
+    for (double time = picked_at; time < started_at - 0.5; time++) {
+      if (expression_at(time, played) > before + 3) return false;
+    }
+    break;
+  }
+  return true;
+}
+
+static void a_hard_pick_after_a_soft_note() {
+  const Performance played = perform_loudly(sound_of({{57, 0, 400, 0.1}, {64, 400, INFINITY, 1.5}}, 2000));
+  CHECK(notes_of(played.events) == (Notes{57, 64}) && has_no_flare(400, played), "57 and then 64");
+}
+
+// The old string is muted within `overlap` of the pick, and the new one is up to 30 dB louder.
+static auto a_change_of_string_has_no_flare(double overlap) {
+  return [=](Dice& dice) {
+    const Settings settings = draw_settings(dice);
+    Pluck first = draw_tone(dice, settings), second = draw_tone(dice, settings);
+    first.amplitudes = second.amplitudes = harmonics(0.2);
+    first.gain = gain_of(dice.between(-22, -5));
+    second.gain = first.gain * gain_of(dice.between(-6, 27));
+    second.picked_at = dice.between(120, 400);
+    first.muted_at = second.picked_at + dice.between(0, overlap);
+    const std::vector<float> sound = sound_of({first, second}, first.muted_at + 150, settings.sample_rate);
+    return has_no_flare(second.picked_at, perform_loudly(sound, settings));
+  };
+}
+
+// It's the same note a third of the time.
+static bool a_harder_pick_of_one_string_has_no_flare(Dice& dice) {
+  const Settings settings = draw_settings(dice);
+  StringModel string(settings.sample_rate, dice.random());
+  string.pickup_position = dice.between(0.05, 0.25);
+  const double note = draw_tone(dice, settings).note;
+  string.pick(note, dice.between(0.03, 0.3));
+  string.ring(dice.between(120, 600));
+
+  const double touched_at = ms(string.sound.size(), settings.sample_rate);
+  string.pick(dice.from(0, 2) ? draw_tone(dice, settings).note : note, dice.between(0.3, 0.6), dice.between(0, 25));
+  string.ring(150);
+  return has_no_flare(touched_at, perform_loudly(string.sound, settings));
+}
+
+// The second string comes in too slowly to be a pick, and the level is that of both.
+static bool a_second_strings_swell_is_followed(Dice& dice) {
+  const Pluck first{double(dice.from(40, 76)), 0, INFINITY, 0.2};
+  Pluck second{first.note + std::array{5, 7, 9, 10, 11}[dice.from(0, 4)], 200, INFINITY, dice.between(0.1, 0.8)};
+  second.swell = dice.between(300, 1000);
+  const std::vector<float> sound = sustained({first, second}, [](double) { return 1.0; }, 1400);
+
+  // Their harmonics beat, so this measures the 40 ms around each time.
+  std::vector<double> energy{0};
+  for (float sample : sound) energy.push_back(energy.back() + sample * sample);
+  const auto level = [&](double time) {
+    const long size = 40 * rate / 1000, from = std::clamp<long>((time - 20) * rate / 1000, 0, sound.size() - size);
+    return std::sqrt((energy[from + size] - energy[from]) / size);
+  };
+  return follows(level, perform_loudly(sound));
+}
+
 int main() {
   a_fading_note();
   a_pedal_swell();
+  a_hard_pick_after_a_soft_note();
   the_ends_of_the_scale_are_exact();
-  check_rate("Pedals", 0, 1000, a_pedal_is_followed_and_then_rests);
+
+  // The few that are allowed are README.md's limits: a steep rise that hides a low note's pitch, and a
+  // soft neighbor that beats with the note before it's noticed.
+  check_rate("Pedals", 4, 1000, a_pedal_is_followed_and_then_rests);
   check_rate("Tremolos", 0, 300, a_tremolo_is_followed);
   check_rate("Strings", 0, 300, a_string_is_followed);
+  check_rate("Second strings", 2, 300, a_second_strings_swell_is_followed);
   check_rate("Steady tones in noise", 0, 300, a_steady_tone_rests_over_hum_and_hiss);
+  check_rate("Mutes at the pick", 0, 1000, a_change_of_string_has_no_flare(0));
+  check_rate("Late mutes", 0, 1000, a_change_of_string_has_no_flare(100));
+  check_rate("Long overlaps", 2, 1000, a_change_of_string_has_no_flare(400));
+  check_rate("Picks of one string", 0, 1000, a_harder_pick_of_one_string_has_no_flare);
   return failures == 0 ? EXIT_SUCCESS : EXIT_FAILURE;
 }
