@@ -1,8 +1,12 @@
 // Prints the notes in a WAV file, pushing it block by block as an audio callback would.
-// With no file, it follows a short phrase on a modeled string.
+// With no file, it follows a short phrase on a modeled string. It can write a MIDI file too.
 #include <algorithm>
+#include <charconv>
 #include <cstdio>
+#include <filesystem>
+#include <optional>
 
+#include "midi_file.hpp"
 #include "note_follower.hpp"
 #include "string_model.hpp"
 #include "wav.hpp"
@@ -58,31 +62,83 @@ class Printer {
   int64_t printed_cents_ = 0;
 };
 
-static void follow(const Recording& recording) {
+static const char* const usage =
+    "usage: follow [--midi FILE.mid] [--channel N] [--synth-bend-range N] [--legato] [--loudness] [FILE.wav]\n";
+
+struct [[gnu::visibility("hidden")]] Options {
+  const char* wav_path = nullptr;
+  const char* midi_path = nullptr;
+  guitar::MidiSettings midi = guitar::default_midi_settings();
+};
+
+static bool read_number(std::string_view text, int64_t& number) {
+  const auto [end, error] = std::from_chars(text.data(), text.data() + text.size(), number);
+  return error == std::errc() && end == text.data() + text.size();
+}
+
+// Returns nothing if the arguments don't fit the usage. It's the library that checks their ranges.
+static std::optional<Options> read_options(int argc, char** argv) {
+  Options options;
+  for (int at = 1; at < argc; at++) {
+    const std::string_view argument = argv[at];
+    const bool has_value = at + 1 < argc;
+    if (argument == "--midi" && has_value) {
+      options.midi_path = argv[++at];
+    } else if (argument == "--channel" && has_value) {
+      if (!read_number(argv[++at], options.midi.channel)) return {};
+    } else if (argument == "--synth-bend-range" && has_value) {
+      options.midi.synth_bend_range.is_some = true;
+      if (!read_number(argv[++at], options.midi.synth_bend_range.value)) return {};
+    } else if (argument == "--legato") {
+      options.midi.legato = true;
+    } else if (argument == "--loudness") {
+      options.midi.loudness = true;
+    } else if (argument.starts_with("--") || options.wav_path) {
+      return {};
+    } else {
+      options.wav_path = argv[at];
+    }
+  }
+  return options;
+}
+
+static void follow(const Options& options) {
+  std::error_code ignored;
+  if (options.wav_path && options.midi_path && std::filesystem::equivalent(options.wav_path, options.midi_path, ignored)) {
+    throw std::runtime_error("the MIDI file would replace the recording");
+  }
+
+  const Recording recording = options.wav_path ? read_wav(options.wav_path) : demo_phrase();
   const size_t block_size = 128;
-  guitar::NoteFollower follower(guitar::default_settings(recording.sample_rate), block_size);
+  guitar::MidiFollower follower(guitar::default_settings(recording.sample_rate), options.midi, block_size);
   Printer print(recording.sample_rate);
+  std::vector<guitar::Message> messages;
+  auto keep = [&](const guitar::Message& message) {
+    if (options.midi_path) messages.push_back(message);
+  };
 
   bool is_valid = true;
   for (std::span left(recording.samples); is_valid && !left.empty();) {
     const auto block = left.first(std::min(block_size, left.size()));
-    is_valid = follower.push(block, print);
+    is_valid = follower.push(block, print, keep);
     left = left.subspan(block.size());
   }
 
-  follower.flush(print);
+  follower.flush(print, keep);
+  if (options.midi_path) write_midi_file(options.midi_path, messages, recording.sample_rate);
   if (!is_valid) throw std::runtime_error("a sample is NaN, or far beyond full scale");
   if (std::fflush(stdout) != 0 || std::ferror(stdout)) throw std::runtime_error("can't write the notes");
 }
 
 int main(int argc, char** argv) {
-  if (argc > 2) {
-    std::fputs("usage: follow [FILE.wav]\n", stderr);
+  const std::optional<Options> options = read_options(argc, argv);
+  if (!options) {
+    std::fputs(usage, stderr);
     return 2;
   }
 
   try {
-    follow(argc == 2 ? read_wav(argv[1]) : demo_phrase());
+    follow(*options);
   } catch (const std::exception& error) {
     std::fprintf(stderr, "follow: %s\n", error.what());
     return 1;

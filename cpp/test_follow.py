@@ -66,3 +66,66 @@ for contents, message in [
 with open(os.devnull) as read_only:
     run = subprocess.run([sys.argv[1]], stdout=read_only, stderr=subprocess.PIPE, text=True, timeout=60)
 assert run.returncode == 1 and "can't write" in run.stderr, run
+
+
+def read_midi(path):
+    """Returns each message's tick and bytes, having checked that a tick is a millisecond."""
+    with open(path, "rb") as file:
+        contents = file.read()
+    track = contents[22:]
+    assert struct.unpack(">4sIHHH4sI", contents[:22]) == (b"MThd", 6, 0, 1, 500, b"MTrk", len(track))
+    assert track[:7] == b"\0\xff\x51\x03" + (500_000).to_bytes(3, "big") and track[-4:] == b"\0\xff\x2f\0"
+
+    messages, tick, rest = [], 0, iter(track[7:-4])
+    for byte in rest:
+        gap = byte & 127
+        while byte > 127:
+            byte = next(rest)
+            gap = gap << 7 | byte & 127
+        tick += gap
+        messages.append((tick, " ".join(f"{next(rest):02X}" for _ in range(3))))
+    return messages
+
+
+def keys(messages):
+    return [message[:5] for _, message in messages if message[0] in "89"]
+
+
+with tempfile.TemporaryDirectory() as folder:
+    mid, recording = os.path.join(folder, "out.mid"), os.path.join(folder, "in.wav")
+
+    def midi_for(samples, code=0):
+        with open(recording, "wb") as file:
+            file.write(floats(samples))
+        assert follow(recording, "--midi", mid)[0] == code
+        return read_midi(mid)
+
+    assert follow("--midi", mid) == follow()
+    assert keys(read_midi(mid)) == ["90 2D", "80 2D", "90 3C", "80 3C", "90 3E", "80 3E"]
+
+    assert follow("--midi", mid, "--channel", "16", "--synth-bend-range", "12", "--legato", "--loudness") == follow()
+    messages = read_midi(mid)
+    assert keys(messages) == ["9F 2D", "8F 2D", "9F 3C", "9F 3E", "8F 3C", "8F 3E"]
+    assert messages[2][1] == "BF 06 0C" and messages[8][1] == "9F 2D 64" and messages[-1][1] == "BF 0B 7F"
+
+    # A wait of 20 s takes three bytes.
+    messages = midi_for([0.0] * (20 * RATE) + A_STRING)
+    assert 20_010 < messages[0][0] < 20_040
+    assert messages[-3:] == [(20_200, "80 2D 40"), (20_200, "B0 78 00"), (20_200, "E0 00 40")]
+
+    assert midi_for([]) == []
+    assert keys(midi_for(A_STRING + [math.nan], code=1)) == ["90 2D", "80 2D"]
+
+    for args, expected_code, message in [
+        (["--channel", "17"], 1, "channel is out of range"),
+        (["--synth-bend-range", "0"], 1, "synth_bend_range is out of range"),
+        (["--synth-bend-range", "1"], 1, "synth_bend_range is out of range"),
+        (["--midi", folder], 1, "can't write"),
+        (["--midi", recording, recording], 1, "would replace the recording"),
+        (["--channel", "1x"], 2, "usage"),
+        (["--midi"], 2, "usage"),
+        (["--loud"], 2, "usage"),
+        ([recording, recording], 2, "usage"),
+    ]:
+        code, _, error = follow(*args)
+        assert code == expected_code and message in error, (args, code, error)
