@@ -10,6 +10,7 @@ import ./core/midi { Batch, Message, Sender, max_batch_size }
 import ./core/settings {
   BadSetting, Config, MidiSettings, Settings, defaults, max_frame_size, min_frame_size,
 }
+import ./core/synth { Synth, hears_in_turn }
 import ./core/tracker { Frame, Tracker }
 import ./core/units { Samples, count_is_full, next_count }
 import ./core/voice { Played, Voice, max_events_per_decision }
@@ -217,6 +218,8 @@ fn check_block(samples: [F32], room: Size) fails BadBlock {
 inline fn Follower.step(edit self, sample: F32) -> Played {
   claim @now == old @now + 1 and identical(@config, old @config)
   claim continues(old @voice.last, result.events(), @voice.last)
+  claim result.follows(old @voice.last)
+  claim @voice.last == (result.next else result.ending else old @voice.last)
   claim every event in result.events() {
     event.decided_at == @now and event.is_within(@config.bend_range)
   }

@@ -176,3 +176,38 @@ proof fn starts_rightly(follower: Follower, samples: [F32]) {
 proof fn never_runs_ahead(follower: Follower, samples: [F32]) {
   claim follower.after(samples).now <= follower.now + samples.size
 }
+
+type MidiStepped { follower: MidiFollower, batch: Batch? }
+
+fn MidiFollower.stepped(self, sample: F32) -> MidiStepped? {
+  var follower = copy self
+  given = follower.step(sample)
+  MidiStepped { follower, batch: given.map(((_, batch)) => batch) }
+}
+
+spec fn MidiFollower.after(self, samples: [F32]) -> MidiFollower {
+  last = samples.last() else return self
+  before = @after(samples[..samples.size - 1])
+  before.stepped(last)?.follower else before
+}
+
+spec fn MidiFollower.messages_for(self, samples: [F32]) -> [Message] {
+  last = samples.last() else return []
+  earlier = samples[..samples.size - 1]
+  batch = @after(earlier).stepped(last)?.batch else return @messages_for(earlier)
+  @messages_for(earlier) + batch.messages()
+}
+
+// **Blocks, with MIDI.** A push gives `messages_for` its block and leaves the follower `after` it,
+// so a cut anywhere in a sound changes neither.
+pub proof fn midi_carries_on(follower: MidiFollower, sound: [F32], cut: Int) {
+  require 0 <= cut <= sound.size
+  decreases sound.size
+
+  spec middle = follower.after(sound[..cut])
+  claim identical(follower.after(sound), middle.after(sound[cut..]))
+  claim follower.messages_for(sound)
+    == follower.messages_for(sound[..cut]) + middle.messages_for(sound[cut..])
+
+  if cut < sound.size { midi_carries_on(follower, sound[..sound.size - 1], cut) }
+}

@@ -4,6 +4,7 @@ part of follower
 
 // Gives the events that a Follower does, and MIDI messages for them.
 pub type MidiFollower { follower: Follower, sender: Sender }
+  claim @sender.last == @follower.voice.last
 
 // Why a block was refused: for a Follower's reasons, or with the number of messages that there has
 // to be room for.
@@ -20,6 +21,13 @@ export fn default_midi_settings() -> MidiSettings { MidiSettings {} }
 
 export fn MidiFollower.new(settings: Settings, midi: MidiSettings) -> MidiFollower
     fails BadSetting {
+  claim succeeds == (settings.are_valid() and midi.are_valid(settings.bend_range_cents))
+  claim if succeeds {
+    identical(result.follower, Follower.new(settings))
+      and result.sender.midi.is_from(midi, settings.bend_range_cents)
+      and result.sender.synth == Synth { channel: midi.channel }
+  }
+
   follower = Follower.new(settings)
   sender = Sender.new(follower.config, midi.checked(follower.config.bend_range))
   MidiFollower { follower, sender }
@@ -38,27 +46,89 @@ export fn MidiFollower.push(
   edit events: [Event],
   edit messages: [Message],
 ) -> Counts fails BadMidiBlock {
+  // It's safe on an audio thread.
+  claim never panics except [count_is_full]
+  claim never allocates
+  claim never frees
+  claim terminates
+
+  // Every good block is accepted, and a bad one changes nothing.
+  claim fails
+    == (events.size < max_events(samples.size)
+      or messages.size < max_messages(samples.size)
+      or samples.any(sample => not sample.abs() <= max_sample))
+  claim if fails { identical(self, old self) }
+
+  // **The events are the same** as a Follower's.
+  claim if succeeds {
+    identical(@follower, (old @follower).after(samples))
+      and events[..result.events] == (old @follower).events_for(samples)
+  }
+
+  // **The synthesizer plays the events' note,** and no other key is down.
+  claim if succeeds {
+    @sender.synth == (old @sender.synth).after(messages[..result.messages])
+  }
+
+  claim @sender.synth.plays(@follower.voice.last)
+
+  // **Blocks.** It does just what stepping through the samples one at a time does.
+  claim if succeeds {
+    identical(self, (old self).after(samples))
+      and messages[..result.messages] == (old self).messages_for(samples)
+  }
+
+  claim @sender.midi == old @sender.midi
+
   check_block(samples, events.size) catch problem { fail :block(problem) }
   if messages.size < max_messages(samples.size) {
     fail :no_room_for_messages(max_messages(samples.size))
   }
 
   var event_count: Size = 0, message_count: Size = 0
-  for sample in samples {
-    ends_frame = @follower.until_frame_ends == 1
-    played = @follower.step(sample)
+  for at, sample in samples {
+    invariant identical(@follower, (old @follower).after(samples[..at]))
+    invariant events[..event_count] == (old @follower).events_for(samples[..at])
+    invariant @sender.midi == old @sender.midi
+    invariant identical(self, (old self).after(samples[..at]))
+    invariant messages[..message_count] == (old self).messages_for(samples[..at])
+    invariant @sender.synth == (old @sender.synth).after(messages[..message_count])
+
+    spec frames = (at + min(@follower.until_frame_ends, min_frame_size) - 1) / min_frame_size
+
+    invariant event_count <= max_events_per_decision * frames
+    invariant message_count <= max_batch_size * frames
+
+    (played, batch) = @step(sample) else continue
+    proof hears_in_turn(old @sender.synth, messages[..message_count], batch.messages())
     event_count = played.write(edit events, event_count)
-    if ends_frame {
-      batch = @sender.play(played, @follower.listener.volume(), @follower.now)
-      message_count = batch.write(edit messages, message_count)
-    }
+    message_count = batch.write(edit messages, message_count)
   }
 
   Counts { events: event_count, messages: message_count }
 }
 
+// All that it does with a sample. Only one that ends a frame gives anything.
+inline fn MidiFollower.step(edit self, sample: F32) -> (Played, Batch)? {
+  ends_frame = @follower.until_frame_ends == 1
+  played = @follower.step(sample)
+  if not ends_frame { return none }
+  (played, @sender.play(played, @follower.listener.volume(), @follower.now))
+}
+
 // Does what a Follower's `flush` does, and leaves the synthesizer silent, with no key down.
 export fn MidiFollower.flush(edit self) -> Flushed {
+  claim never panics
+  claim never allocates
+  claim never frees
+  claim terminates
+
+  // **No key sticks.**
+  claim @sender.synth == (old @sender.synth).after(result.messages[..result.message_count])
+  claim @sender.synth.plays(none)
+
+  claim @sender.midi == old @sender.midi
+
   ending = @follower.flush()
   batch = @sender.flush(ending, @follower.now)
   Flushed { ending, messages: batch.slots, message_count: batch.size }

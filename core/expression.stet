@@ -41,8 +41,8 @@ pub type Expression {
   powers: [F64; smoothing_frames],
   levels: [F64; rise_frames],
   // The controller's latest value, when that was sent, and which way it had moved.
-  pub readonly value: Strength,
-  pub readonly sent_at: Samples,
+  value: Strength,
+  sent_at: Samples,
   direction: Direction? = none,
 }
 
@@ -60,6 +60,16 @@ pub fn Expression.new(config: Config, strength: Strength, now: Samples) -> Expre
 
 // Takes in a frame that has ended at `now`, and returns a new value if it's time to send one.
 pub fn Expression.step(edit self, volume: Volume, now: Samples) -> Strength? {
+  // **It's sent only when it changes,** and at least 10 ms after the last time.
+  claim if result is some(value) {
+    value != old @value
+      and 100 * (now - old @sent_at) >= @config.sample_rate
+      and @value == value
+      and @sent_at == now
+  } else {
+    @value == old @value and @sent_at == old @sent_at
+  }
+
   @record(volume.level)
   if not @has_waited(min_pause_ms, now) { return none }
 

@@ -1,8 +1,9 @@
 // Turns the events into MIDI 1.0 messages.
 
-import ./events { Event }
+import ./events { Event, is_open }
 import ./expression { Expression, Volume }
 import ./settings { Config, MidiConfig, SynthBendRange }
+import ./synth { Synth }
 import ./units { Samples }
 import ./voice { Played }
 
@@ -48,13 +49,21 @@ pub type Batch {
   pub readonly slots: [Message; max_batch_size] =
     [Message { bytes: [0; 3], time: 0 }; max_batch_size],
   pub readonly size: Int where 0 <= it <= max_batch_size = 0,
+  // For proofs, the synthesizer before these messages and after them.
+  pub readonly before: ProofOnly<Synth>,
+  pub readonly synth: ProofOnly<Synth>,
 }
+  claim @synth == @before.after(@messages())
+
+pub spec fn Batch.messages(self) -> [Message] { @slots[..@size] }
 
 // Writes them in `out` from `at` on, and returns where they end.
 pub fn Batch.write(self, edit out: [Message], at: Size) -> Size {
   require at + @size <= out.size
+  claim result == at + @size and out[..result] == (old out)[..at] + @messages()
 
   for offset in 0..@size { out[at + offset] = @slots[offset] }
+
   at + @size
 }
 
@@ -62,11 +71,15 @@ fn Batch.add(edit self, command: Command, first: DataByte, second: DataByte) {
   require @size < max_batch_size
 
   status = command.status + u8(@midi.channel - 1)
-  @slots[@size] = Message { bytes: [status, u8(first), u8(second)], time: @time }
+  message = Message { bytes: [status, u8(first), u8(second)], time: @time }
+  @slots[@size] = message
+  @synth = proof_only(@synth.told(message))
   @size += 1
 }
 
 fn Batch.set_up(edit self) {
+  require @size + 6 <= max_batch_size
+
   @add(:control, coarse_parameter, bend_range_parameter)
   @add(:control, fine_parameter, bend_range_parameter)
   @add(:control, data_entry, @midi.synth_bend_range)
@@ -76,15 +89,32 @@ fn Batch.set_up(edit self) {
 }
 
 fn Batch.bend(edit self, cents: Int) {
+  require @size < max_batch_size
+
   value = bend_value(cents, @midi.synth_bend_range)
   @add(:pitch_bend, value % 128, value / 128)
 }
 
+fn Batch.press(edit self, start: Event) {
+  require @size + 3 <= max_batch_size and 1 <= start.strength <= 127
+
+  @bend(start.bend_cents)
+  if @midi.loudness { @add(:control, expression_controller, start.strength) }
+  @add(:note_on, start.note, if @midi.loudness { even_velocity } else { start.strength })
+}
+
 fn Batch.release(edit self, ending: Event?) {
+  require ending is none or @size < max_batch_size
+
   if ending is some(event) { @add(:note_off, event.note, release_velocity) }
 }
 
 fn bend_value(cents: Int, semitones: SynthBendRange) -> Int {
+  claim 0 <= result <= 16_383
+  claim (
+    (result - 8192) * 100 * semitones - 8192 * cents.clamp(-100 * semitones, 100 * semitones)
+  ).abs() <= 8192
+
   reach = 100 * semitones
   steps = (cents.clamp(-reach, reach) * bend_center + reach / 2).floor_div(reach)
   min(bend_center + steps, 2 * bend_center - 1)
@@ -97,53 +127,63 @@ pub type Sender {
   is_set_up: Bool = false,
   // There's one only while a note sounds, with loudness on.
   expression: Expression? = none,
+  // For proofs, the latest event, and a synthesizer that has had all of the messages so far.
+  pub readonly last: ProofOnly<Event?> = proof_only(none),
+  pub readonly synth: ProofOnly<Synth>,
+}
+  claim @synth.channel == @midi.channel and @synth.plays(@last)
+  claim if @is_set_up { @synth.reach == 100 * @midi.synth_bend_range } else { not is_open(@last) }
+  claim (@expression is not none) == (@midi.loudness and is_open(@last))
+
+pub fn Sender.new(config: Config, midi: MidiConfig) -> Sender {
+  Sender { config, midi, synth: proof_only(Synth { channel: midi.channel }) }
 }
 
-pub fn Sender.new(config: Config, midi: MidiConfig) -> Sender { Sender { config, midi } }
+fn Sender.new_batch(self, time: Samples) -> Batch {
+  Batch { midi: @midi, time, before: @synth, synth: @synth }
+}
 
 // The messages for a frame that has ended at `now`.
 pub fn Sender.play(edit self, played: Played, volume: Volume, now: Samples) -> Batch {
-  var batch = Batch { midi: @midi, time: now }
-  if played.ending is not none { @expression = none }
+  proved require played.follows(@last)
+  claim @last == (played.next else played.ending else old @last) and @midi == old @midi
+  claim @synth == (old @synth).after(result.messages())
 
-  is_legato = @midi.legato and is_slur(played)
-  if not is_legato { batch.release(played.ending) }
-  if played.next is some(event) and event.kind is :start {
-    @start(edit batch, event)
+  var batch = @new_batch(now)
+  if played.next is some(start) and start.kind is :start {
+    is_legato = @midi.legato and is_slur(played.ending, start)
+    if not is_legato { batch.release(played.ending) }
+    if not replace(edit @is_set_up, true) { batch.set_up() }
+    batch.press(start)
     if is_legato { batch.release(played.ending) }
-    return batch
+    if @midi.loudness { @expression = Expression.new(@config, start.strength, now) }
+  } else if played.ending is not none {
+    batch.release(played.ending)
+    @expression = none
+  } else {
+    if played.next is some(bend) { batch.bend(bend.bend_cents) }
+    if edit @expression is some(expression) and expression.step(volume, now) is some(value) {
+      batch.add(:control, expression_controller, value)
+    }
   }
 
-  if played.next is some(event) { batch.bend(event.bend_cents) }
-  if edit @expression is some(expression) and expression.step(volume, now) is some(value) {
-    batch.add(:control, expression_controller, value)
-  }
-
+  (@last, @synth) = (proof_only(played.next else played.ending else @last), batch.synth)
   batch
-}
-
-fn Sender.start(edit self, edit batch: Batch, start: Event) {
-  if not replace(edit @is_set_up, true) { batch.set_up() }
-  batch.bend(start.bend_cents)
-  if @midi.loudness {
-    @expression = Expression.new(@config, start.strength, batch.time)
-    batch.add(:control, expression_controller, start.strength)
-  }
-
-  batch.add(:note_on, start.note, if @midi.loudness { even_velocity } else { start.strength })
 }
 
 // Whether one note gives way to another with no new attack. A key can't be down twice, so that has
 // to be another key.
-fn is_slur(played: Played) -> Bool {
-  ending = played.ending else return false
-  start = played.next else return false
-  start.cause is :jump | :out_of_range and start.note != ending.note
+fn is_slur(ending: Event?, start: Event) -> Bool {
+  start.cause is :jump | :out_of_range and ending is some(last) and last.note != start.note
 }
 
 // Releases the note that a flush has ended, if any, and leaves the synthesizer silent and at rest.
 pub fn Sender.flush(edit self, ending: Event?, now: Samples) -> Batch {
-  var batch = Batch { midi: @midi, time: now }
+  proved require Played { ending }.follows(@last) and not is_open(ending else @last)
+  claim @last == (ending else old @last) and @midi == old @midi
+  claim @synth == (old @synth).after(result.messages())
+
+  var batch = @new_batch(now)
   batch.release(ending)
   @expression = none
   if replace(edit @is_set_up, false) {
@@ -152,5 +192,6 @@ pub fn Sender.flush(edit self, ending: Event?, now: Samples) -> Batch {
     if @midi.loudness { batch.add(:control, expression_controller, 127) }
   }
 
+  (@last, @synth) = (proof_only(ending else @last), batch.synth)
   batch
 }

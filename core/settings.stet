@@ -119,6 +119,23 @@ pub data MidiConfig {
   loudness: Bool,
 }
 
+// The ranges that the caller is promised.
+pub spec fn MidiSettings.are_valid(self, bend_range: Int) -> Bool {
+  1 <= @channel <= 16
+    and if @synth_bend_range is some(given) { 1 <= given <= 24 and 100 * given >= bend_range }
+}
+
+// Whether a MIDI config is what some settings ask for.
+pub spec fn MidiConfig.is_from(self, settings: MidiSettings, bend_range: Int) -> Bool {
+  @channel == settings.channel
+    and @legato == settings.legato
+    and @loudness == settings.loudness
+    and match settings.synth_bend_range {
+      some(given) => @synth_bend_range == given
+      none => 100 * (@synth_bend_range - 1) < bend_range + 70 <= 100 * @synth_bend_range
+    }
+}
+
 pub fn MidiSettings.checked(self, bend_range: BendRange) -> MidiConfig fails BadSetting {
   channel = Channel.of(@channel) else fail :channel
   semitones = @synth_bend_range else (bend_range + range_slack).ceil_div(100)

@@ -26,6 +26,14 @@ pub data Played { ending: Event? = none, next: Event? = none }
 
 pub spec fn Played.events(self) -> [Event] { listed(@ending) + listed(@next) }
 
+// Whether they can come after `last`, and each is of the kind that its place calls for.
+pub spec fn Played.follows(self, last: Event?) -> Bool {
+  (if @ending is some(event) { event.kind is :end and may_follow(last, event) })
+    and if @next is some(event) {
+      event.kind is not :end and may_follow(@ending else last, event) and 1 <= event.strength <= 127
+    }
+}
+
 // Writes them in `out` from `at` on, and returns where they end.
 pub inline fn Played.write(self, edit out: [Event], at: Size) -> Size {
   require at + Int(@ending is not none) + Int(@next is not none) <= out.size
