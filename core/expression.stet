@@ -13,7 +13,7 @@ pub data Volume {
   // Its RMS level over the last `span` frames.
   level: F64,
   span: FrameCount,
-  // How long it is since the sound was last taken for the note's own.
+  // For how long something new has kept the sound from being taken for the note's own.
   unheard: Frames,
 }
 

@@ -157,7 +157,10 @@ fn Listener.cut_off(edit self, frame: Frame) -> Frame {
 pub fn Listener.volume(self) -> Volume {
   cycle = frames_per_cycle(@config, @tracker.pitch() else @config.lowest_pitch())
   span = max(cycle, smoothing_frames)
-  Volume { level: @meter.level(span), span, unheard: @tracker.unheard() }
+
+  // A pedal's swell can keep a pick under suspicion too, but it doesn't jolt the wave.
+  unheard = if @jolts.confirm(@tracker.unheard()) { @tracker.unheard() } else { 0 }
+  Volume { level: @meter.level(span), span, unheard }
 }
 
 fn Listener.lowest_cycle(self) -> FrameCount { frames_per_cycle(@config, @config.lowest_pitch()) }

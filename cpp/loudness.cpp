@@ -136,6 +136,16 @@ static bool a_pedal_is_followed_and_then_rests(Dice& dice) {
          is_still(250, moves_at, played) && is_still(moves_at + length + 150, end - 1, played);
 }
 
+static bool a_swell_from_silence_is_followed_and_then_rests(Dice& dice) {
+  const Settings settings = draw_settings(dice);
+  const Pluck pluck = draw_tone(dice, settings);
+  const double length = dice.between(100, 1200), power = dice.between(1, 3);
+  const auto gain = [&](double time) { return std::pow(ramp(time, 0, length), power); };
+  const Performance played = perform_loudly(sustained({pluck}, gain, length + 500, settings.sample_rate), settings);
+  return follows([&](double time) { return pluck.level_at(0) * gain(time); }, played) &&
+         is_still(length + 150, length + 499, played);
+}
+
 static bool a_tremolo_is_followed(Dice& dice) {
   const Settings settings = draw_settings(dice);
   const Pluck pluck = draw_tone(dice, settings);
@@ -244,7 +254,8 @@ int main() {
 
   // The few that are allowed are README.md's limits: a steep rise that hides a low note's pitch, and a
   // soft neighbor that beats with the note before it's noticed.
-  check_rate("Pedals", 4, 1000, a_pedal_is_followed_and_then_rests);
+  check_rate("Pedals", 2, 1000, a_pedal_is_followed_and_then_rests);
+  check_rate("Swells", 0, 500, a_swell_from_silence_is_followed_and_then_rests);
   check_rate("Tremolos", 0, 300, a_tremolo_is_followed);
   check_rate("Strings", 0, 300, a_string_is_followed);
   check_rate("Second strings", 2, 300, a_second_strings_swell_is_followed);
