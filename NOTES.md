@@ -64,4 +64,7 @@ None.
 - A start sends controller 11 even if its value hasn't changed, or it was sent less than 10 ms ago. The next
   change waits 10 ms from there.
 - While a pick holds controller 11 back from rising, it may still fall.
+- With a gate over -3 dB, a level that's under the gate but at full scale is 127, as it is for a strength.
+- The sample caller won't write its MIDI file over the recording. If a recording goes bad partway, it still writes
+  the file, up to there and with the flush.
 - The C++ wrapper allocates only for a block that's larger than its `max_block_size`.

@@ -1,7 +1,7 @@
 # Guitar Note Follower
 
 A library for C++ programs that turns a single guitar line into note starts, bends and endings as
-it is played. Your program keeps the audio devices, and pushes blocks of samples.
+it is played, and into MIDI messages if you like. Your program keeps the audio devices, and pushes blocks of samples.
 
 ## Build it and try it
 
@@ -80,6 +80,80 @@ zero the array of events that you give it.
 | `decided_at` | How many samples had been pushed when it was decided |
 | `delay` | How long the decision took, in samples since its cause. It's an estimate |
 
+## Play a synthesizer
+
+A `MidiFollower` gives the same events, and MIDI 1.0 messages that are ready to send. **Tune the synthesizer to
+your A,** `tuning_hz`, since the notes and bends are measured from that.
+
+```cpp
+#include <cstdio>
+#include "note_follower.hpp"
+
+// Send these three bytes to your MIDI port. `time` is in samples, like an event's `decided_at`.
+void send(const guitar::Message& message) {
+  const uint8_t* bytes = message.bytes.data;
+  std::printf("%02X %02X %02X at %ld\n", bytes[0], bytes[1], bytes[2], long(message.time));
+}
+
+int main() {
+  guitar::MidiSettings midi = guitar::default_midi_settings();
+  midi.synth_bend_range = {true, 12};
+  midi.loudness = true;
+  guitar::MidiFollower follower(guitar::default_settings(48000), midi, /* max_block_size */ 512);
+  auto ignore = [](const guitar::Event&) {};
+
+  // In the audio callback.
+  float block[512] = {};
+  const bool is_accepted = follower.push(block, ignore, send);
+
+  // When the stream stops. This releases any key, and silences the synthesizer.
+  follower.flush(ignore, send);
+  return is_accepted ? 0 : 1;
+}
+```
+
+| Setting | Default | Range | Meaning |
+|-|-|-|-|
+| `channel` | 1 | 1 to 16 | |
+| `synth_bend_range` | Not set | 1 to 24 | S, in semitones, and no less than your bend range. If it isn't set, it's the least that covers your range plus 70 cents |
+| `legato` | Off | | When a jump or a bend past the range goes to another key, the old note-off comes right after the new note-on |
+| `loudness` | Off | | Controller 11 follows your level, and every note-on's velocity is 100 |
+
+| When | Messages |
+|-|-|
+| Before the first note, and the first after each flush | Controllers 101, 100, 6, 38, 101 and 100 get 0, 0, S, 0, 127 and 127, which sets the bend range. If your synthesizer ignores that, set it to S by hand |
+| A start | A pitch bend, with loudness the strength on controller 11, and a note-on whose velocity is otherwise the strength |
+| A bend | A pitch bend of 8192 + cents × 8192 / (100 × S), rounded, and kept within 0 to 16383 |
+| An end | A note-off of velocity 64. The bend stays, so the release keeps its pitch |
+| A flush | Any note-off. Then, if a note has played since the last flush, 0 on controller 120, a bend of 8192, and with loudness 127 on controller 11 |
+
+To audition a recording, have the sample caller write a standard MIDI file, of format 0 with a tick to a
+millisecond. Every option can be left out.
+
+```sh
+dist/follow --midi take.mid --channel 2 --synth-bend-range 12 --legato --loudness take.wav
+```
+
+### Loudness
+
+Controller 11 is on the strength's scale, from 1 at or under the gate to 127 at full scale. While a note sounds, it
+follows the whole sound's RMS level without DC, to within 2 dB and at most 60 ms behind. It's sent only when it
+changes, and at least 10 ms after the last time. On a steady tone it stops changing within 150 ms.
+
+So that a pick doesn't make the old note flare up, every rise waits 30 ms, or as little as 16 on a note under drop
+D. If the wave was jolted, the rise then waits until the note's own pitch is followed again, or the note is replaced
+or lost. That takes at most 90 ms from the last time it was followed. These are the limits:
+
+- A new string that's about as loud as the old one, or softer, may not be noticed at once, above all if it's a
+  close neighbor. Their sum then lifts the old note by up to 3 dB. In drawn tests it rose by more than 3 steps in
+  about 1 change in 500. A pick that isn't heard as a new note is followed like any other rise.
+- What passes for a pick is held back like one, so it may be more than 60 ms behind. That's a sudden jump in
+  level, about 1 in 1,000 drawn pedal moves, or a second string that swells in fast.
+- A note starts at its strength, which may be about 2 dB out, and it can take 40 ms to leave that.
+- A level that creeps by less than about 5 dB a second is followed in steps of 1 dB. About 3 times in 1,000, the
+  last of those comes more than 150 ms after the level has come to rest.
+- On a note that's bent under 33 Hz, a sudden change may be more than 60 ms behind, since a cycle is so long.
+
 ## How it decides
 
 Every 2 ms it does the following, each in its own file in `core/`.
@@ -97,6 +171,7 @@ Every 2 ms it does the following, each in its own file in `core/`.
 | `beats` | Keeps a string that dips and comes back from passing for a pick or a swell |
 | `motion` | Calls a move a jump if it covers a fret in about two cycles and then rests, and otherwise a bend |
 | `tracker`, `voice` | Decide on starts, bends and ends, and make them into events |
+| `midi`, `expression` | Make the events into MIDI messages, and the level into controller 11 |
 
 On a modeled string at 48 kHz, a note out of silence takes about 29 ms on the low E string and
 15 ms on the high one. A pick of a ringing string takes about 25 ms, and a hammer-on 15 to 30 ms. It
@@ -198,11 +273,27 @@ Two more stop at the tracker, in `core/tracker.stet`. If a resting note's readin
 (farther in noise) to a reading that could start a note, the next decision is a jump, within 34 ms. And while a
 pick is suspected, the old note doesn't bend.
 
+The claims on MIDI are in `midi_follower.stet`. They're about a model of a synthesizer, in `core/synth.stet`,
+that gets every message in order:
+
+- No key sticks. It never gets a note-on for a key that's down, or a note-off for one that's up, and a flush leaves
+  none down. Every message is well formed, and on your channel.
+- After every push, the only key that's down is that of the events' sounding note, if there is one. The bend range
+  has been set to S, and the bend is within a cent of the latest event's, as far as S reaches.
+- A push gives the same events as one without MIDI, and how the sound is cut into blocks doesn't change the messages.
+- Push and flush are as safe on an audio thread as those above. A block is refused only for a bad sample or too
+  little room for events or messages, and then nothing changes.
+- A follower has the MIDI settings that you gave, or the default S, and is refused only if a setting is out of range.
+
+One more stops at `core/expression.stet`: each value that follows the level differs from the one before, and comes at
+least 10 ms after it.
+
 ## What's only tested
 
 All that depends on hearing: pitches, octaves, finding picks, and how accurate strengths and delays are. So is
 any earlier end of a note, that a sound over the gate gets a note at all, and the C++ files, including that the
-wrapper doesn't allocate.
+wrapper doesn't allocate. Of MIDI, so are the messages' exact order and times, the velocities, legato, what a flush
+sends after its note-off, and how controller 11 follows the level.
 
 | Script in `test/` | What it plays into the built library |
 |-|-|
@@ -214,6 +305,8 @@ wrapper doesn't allocate.
 | `real_strings.sh` | Strings that are stiff and that beat, alone, in noise and beside a quiet string |
 | `warbles.sh` | Strings whose harmonics beat at their own rates, and picks of them |
 | `endings.sh` | Notes that stay under the gate or just over it, and the beats and picks that follow |
+| `midi.sh` | Drawn phrases and settings, whose messages have to be just those that a plain model gives |
+| `loudness.sh` | Pedal moves, swells, tremolos, steady tones and hard picks, for controller 11 |
 | `low_notes.sh` | Smooth bends under drop D |
 | `rates.sh` | Weak fundamentals, quick bends of the lowest notes, and the other cases in noise that often go wrong |
 
