@@ -49,12 +49,11 @@ static bool follows(const Envelope& level, const Performance& played) {
   for (const Event& event : played.events) {
     if (event.kind == follower_Kind_start) started_at = time_of(event);
     if (event.kind != follower_Kind_end) continue;
-    for (double time = started_at + 40; time < time_of(event); time++) {
-      double low = INFINITY, high = 0;
-      for (double then = time - 60; then <= time; then++) {
-        low = std::min(low, then < 0 ? 0 : level(then));
-        high = std::max(high, then < 0 ? 0 : level(then));
-      }
+    std::vector<double> levels;
+    for (double time = started_at + 40 - 60; time < time_of(event); time++) {
+      levels.push_back(time < 0 ? 0 : level(time));
+      if (levels.size() <= 60) continue;
+      const auto [low, high] = std::ranges::minmax(std::span(levels).last(61));
       const int value = expression_at(time, played);
       const bool is_picked = event.cause == follower_Cause_pick && time > time_of(event) - 30;
       if (value < scaled(20 * std::log10(low) - 2) && !is_picked) return false;
