@@ -16,9 +16,11 @@ None.
 10. A string that only fades is one note, even if it beats.
 11. No note goes on sounding once the sound has been under my gate for 250 ms.
 12. No key sticks. Each note-on gets exactly one note-off, at the latest when I flush.
-13. The synthesizer plays the note that the events give, at their pitch to within a cent, as far as its bend
-    range reaches.
-14. Asking for MIDI changes no event.
+13. The synthesizer plays the note that the events give plus my transposition, at their pitch plus as much to
+    within a cent, as far as its bend range reaches. That holds from the moment that I set it.
+14. Asking for MIDI changes no event, and nor does transposing.
+15. A transposition changes only the keys. If I never set one, it changes no message.
+16. Setting a transposition never crashes, hangs or allocates on my audio thread, even when it's refused.
 
 ## Other rules
 - "The same stroke" is within about 20 ms after the pick. A string that comes later is a change of string,
@@ -61,6 +63,9 @@ None.
 - A flush drops a note that hasn't been decided yet. The clock and the note ids carry on after it.
 - A refused block doesn't advance the clock.
 - With legato, a jump or an overlong bend that starts no note gives its note-off at once.
+- A new transposition moves a sounding note there and then: a note-off for the old key, and a note-on for the new
+  one at the note's velocity. The note-off comes first even with legato, which is only for jumps and bends.
+- Setting the transposition that's already in force sends nothing.
 - A start sends controller 11 even if its value hasn't changed, or it was sent less than 10 ms ago. The next
   change waits 10 ms from there.
 - While a pick holds controller 11 back from rising, it may still fall.
