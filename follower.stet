@@ -8,7 +8,8 @@ import ./core/listener { Listener }
 import ./core/meter { frames_under_gate, reaches_gate, repeats_over_gate }
 import ./core/midi { Batch, Message, Sender, max_batch_size }
 import ./core/settings {
-  BadSetting, Config, MidiSettings, Settings, defaults, max_frame_size, min_frame_size,
+  BadSetting, Config, MidiSettings, Settings, Transposition, defaults, max_frame_size,
+  min_frame_size,
 }
 import ./core/synth { Synth, hears_in_turn }
 import ./core/tracker { Frame, Tracker }

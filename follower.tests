@@ -314,3 +314,29 @@ test "a block that's refused gives no MIDI, and changes nothing" {
   expect follower.hear(sound) fails :block(:bad_sample(1300))
   expect follower.hear(picked(50.0, 60)) == fresh.hear(picked(50.0, 60))
 }
+
+test "transposing in the middle of a note changes no event, and its messages have the clock's time" {
+  sound = picked(57.0, 100)
+  var follower = MidiFollower.new(usual, default_midi_settings())
+  (earlier, _) = follower.hear(sound[..1301])
+  given = follower.set_transposition(-12)
+  expect given.messages[..given.message_count] == [
+    Message { bytes: [0x80, 57, 64], time: 1301 },
+    Message { bytes: [0x90, 45, u8(earlier[0].strength)], time: 1301 },
+  ]
+
+  (later, _) = follower.hear(sound[1301..])
+  ending = follower.flush().ending else panic("the note is sounding")
+  expect earlier + later + [ending] == events_in(sound)
+}
+
+test "a transposition that's out of range is refused, and changes nothing" {
+  var follower = MidiFollower.new(usual, default_midi_settings())
+  _ = follower.set_transposition(5)
+  _ = follower.hear(picked(57.0, 60))
+
+  var untouched = copy follower
+  semitones = each(25, -25, Int.min_value(), Int.max_value())
+  expect follower.set_transposition(semitones) fails :transposition
+  expect follower.flush() == untouched.flush()
+}

@@ -16,6 +16,9 @@ pub data Counts { events: Size, messages: Size }
 // What a flush gave: the end of any note, and the first `message_count` of `messages`.
 pub data Flushed { ending: Event?, messages: [Message; max_batch_size], message_count: Size }
 
+// What setting a transposition gave: the first `message_count` of `messages`.
+pub data Transposed { messages: [Message; max_batch_size], message_count: Size }
+
 // Channel 1, with a bend range that follows from the follower's.
 export fn default_midi_settings() -> MidiSettings { MidiSettings {} }
 
@@ -70,7 +73,7 @@ export fn MidiFollower.push(
     @sender.synth == (old @sender.synth).after(messages[..result.messages])
   }
 
-  claim @sender.synth.plays(@follower.voice.last)
+  claim @sender.synth.plays(@follower.voice.last, @sender.transposition)
 
   // **Blocks.** It does just what stepping through the samples one at a time does.
   claim if succeeds {
@@ -116,6 +119,14 @@ inline fn MidiFollower.step(edit self, sample: F32) -> (Played, Batch)? {
   (played, @sender.play(played, @follower.listener.volume(), @follower.now))
 }
 
+// From now on, the synthesizer's key is this many semitones above the events' note, from -24 to 24.
+// If that changes the key of a note that's sounding, it gives the messages that move it.
+export fn MidiFollower.set_transposition(edit self, semitones: Int) -> Transposed fails BadSetting {
+  transposition = Transposition.of(semitones) else fail :transposition
+  batch = @sender.transpose(transposition, @follower.voice.sounding(), @follower.now)
+  Transposed { messages: batch.slots, message_count: batch.size }
+}
+
 // Does what a Follower's `flush` does, and leaves the synthesizer silent, with no key down.
 export fn MidiFollower.flush(edit self) -> Flushed {
   claim never panics
@@ -125,7 +136,7 @@ export fn MidiFollower.flush(edit self) -> Flushed {
 
   // **No key sticks.**
   claim @sender.synth == (old @sender.synth).after(result.messages[..result.message_count])
-  claim @sender.synth.plays(none)
+  claim @sender.synth.plays(none, @sender.transposition)
 
   claim @sender.midi == old @sender.midi
 

@@ -2,7 +2,7 @@
 
 import ./events { Event, is_open }
 import ./expression { Expression, Volume }
-import ./settings { Config, MidiConfig, SynthBendRange }
+import ./settings { Config, MidiConfig, SynthBendRange, Transposition }
 import ./synth { Synth }
 import ./units { Samples }
 import ./voice { Played }
@@ -42,9 +42,10 @@ const bend_center = 8192
 // The first start has the most: six for the setup, and then its own.
 pub const max_batch_size = 9
 
-// The messages for one frame or one flush.
+// The messages for one frame, one flush or one change of transposition.
 pub type Batch {
   midi: MidiConfig,
+  transposition: Transposition,
   time: Samples,
   pub readonly slots: [Message; max_batch_size] =
     [Message { bytes: [0; 3], time: 0 }; max_batch_size],
@@ -100,14 +101,23 @@ fn Batch.press(edit self, start: Event) {
 
   @bend(start.bend_cents)
   if @midi.loudness { @add(:control, expression_controller, start.strength) }
-  @add(:note_on, start.note, if @midi.loudness { even_velocity } else { start.strength })
+  @strike(start)
+}
+
+fn Batch.strike(edit self, event: Event) {
+  require @size < max_batch_size and 1 <= event.strength <= 127
+
+  @add(:note_on, @key_for(event), if @midi.loudness { even_velocity } else { event.strength })
 }
 
 fn Batch.release(edit self, ending: Event?) {
   require ending is none or @size < max_batch_size
 
-  if ending is some(event) { @add(:note_off, event.note, release_velocity) }
+  if ending is some(event) { @add(:note_off, @key_for(event), release_velocity) }
 }
+
+// Notes start only from 30 to 96, so no transposition takes one off the keyboard.
+fn Batch.key_for(self, event: Event) -> DataByte { event.note + @transposition }
 
 fn bend_value(cents: Int, semitones: SynthBendRange) -> Int {
   claim 0 <= result <= 16_383
@@ -124,6 +134,7 @@ fn bend_value(cents: Int, semitones: SynthBendRange) -> Int {
 pub type Sender {
   config: Config,
   pub readonly midi: MidiConfig,
+  pub readonly transposition: Transposition = 0,
   is_set_up: Bool = false,
   // There's one only while a note sounds, with loudness on.
   expression: Expression? = none,
@@ -131,7 +142,7 @@ pub type Sender {
   pub readonly last: ProofOnly<Event?> = proof_only(none),
   pub readonly synth: ProofOnly<Synth>,
 }
-  claim @synth.channel == @midi.channel and @synth.plays(@last)
+  claim @synth.channel == @midi.channel and @synth.plays(@last, @transposition)
   claim if @is_set_up { @synth.reach == 100 * @midi.synth_bend_range } else { not is_open(@last) }
   claim (@expression is not none) == (@midi.loudness and is_open(@last))
 
@@ -140,7 +151,7 @@ pub fn Sender.new(config: Config, midi: MidiConfig) -> Sender {
 }
 
 fn Sender.new_batch(self, time: Samples) -> Batch {
-  Batch { midi: @midi, time, before: @synth, synth: @synth }
+  Batch { midi: @midi, transposition: @transposition, time, before: @synth, synth: @synth }
 }
 
 // The messages for a frame that has ended at `now`.
@@ -175,6 +186,24 @@ pub fn Sender.play(edit self, played: Played, volume: Volume, now: Samples) -> B
 // to be another key.
 fn is_slur(ending: Event?, start: Event) -> Bool {
   start.cause is :jump | :out_of_range and ending is some(last) and last.note != start.note
+}
+
+// Moves the note that's sounding, if any, to its new key. Its bend and its loudness carry on.
+pub fn Sender.transpose(
+  edit self,
+  transposition: Transposition,
+  sounding: Event?,
+  now: Samples,
+) -> Batch {
+  var batch = @new_batch(now)
+  if sounding is some(event) and transposition != @transposition {
+    batch.release(event)
+    batch.transposition = transposition
+    batch.strike(event)
+  }
+
+  (@transposition, @synth) = (transposition, batch.synth)
+  batch
 }
 
 // Releases the note that a flush has ended, if any, and leaves the synthesizer silent and at rest.

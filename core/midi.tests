@@ -18,6 +18,10 @@ fn Rig.play(edit self, action: Action, cause: Cause = :pick) -> Text {
 
 fn Rig.flush(edit self) -> Text { @sender.flush(@voice.end(:flush, 0, 0), 0).in_hex() }
 
+fn Rig.transpose(edit self, semitones: Transposition) -> Text {
+  @sender.transpose(semitones, @voice.sounding(), 0).in_hex()
+}
+
 fn Batch.in_hex(self) -> Text {
   @slots[..@size]
     .map(message => message.bytes.map(byte => Int(byte).hex(2).upper_ascii()).join(" "))
@@ -66,6 +70,38 @@ test "with loudness, the strength goes to controller 11, which a flush opens aga
   expect rig.play(:start(5900, 94), :jump) == "E0 00 40, B0 0B 5E, 90 3B 64, 80 39 40"
   expect rig.flush() == "80 3B 40, B0 78 00, E0 00 40, B0 0B 7F"
   expect rig.flush() == ""
+}
+
+test "a transposition moves just the keys, replaces the last one, and outlasts a flush" {
+  var rig = Rig.new(usual)
+  expect rig.transpose(3) == "" and rig.transpose(-12) == ""
+  expect rig.play(:start(5700, 94)) == "{setup}, E0 00 40, 90 2D 5E"
+  expect rig.play(:bend(5900)) == "E0 55 6A"
+  expect rig.flush() == "80 2D 40, B0 78 00, E0 00 40"
+  expect rig.play(:start(5700, 94)) == "{setup}, E0 00 40, 90 2D 5E"
+  expect rig.play(:end) == "80 2D 40"
+  expect rig.transpose(12) == ""
+  expect rig.play(:start(5700, 94)) == "E0 00 40, 90 45 5E"
+}
+
+test "a new transposition moves a sounding note at once, and the same one leaves it alone" {
+  var rig = Rig.new(usual)
+  _ = rig.play(:start(5700, 94))
+  _ = rig.play(:bend(5900))
+  expect rig.transpose(0) == ""
+  expect rig.transpose(-12) == "80 39 40, 90 2D 5E"
+  expect rig.transpose(-12) == ""
+  expect rig.transpose(7) == "80 2D 40, 90 40 5E"
+  expect rig.play(:end) == "80 40 40"
+}
+
+test "a transposition isn't a slur, and sends no loudness" {
+  var rig = Rig.new(MidiConfig { ..usual, legato: true, loudness: true })
+  _ = rig.play(:start(5700, 94))
+  expect rig.transpose(-2) == "80 39 40, 90 37 64"
+
+  // This jump is to the key that the note began on.
+  expect rig.play(:start(5900, 94), :jump) == "E0 00 40, B0 0B 5E, 90 39 64, 80 37 40"
 }
 
 test bend_value {

@@ -24,6 +24,7 @@ pub type BadSetting =
   | tuning_hz
   | channel
   | synth_bend_range
+  | transposition
 
 pub type SampleRate = Int where 22_050 <= it <= 384_000
 pub type BendRange = Int where 0 <= it <= 1200
@@ -110,6 +111,9 @@ pub data MidiSettings {
 
 pub type Channel = Int where 1 <= it <= 16
 pub type SynthBendRange = Int where 1 <= it <= 24
+
+// How many semitones the synthesizer's key is above the events' note.
+pub type Transposition = Int where -24 <= it <= 24
 
 // MIDI settings that have been checked.
 pub data MidiConfig {

@@ -65,12 +65,12 @@ spec fn Synth.controlled(self, controller: Int, value: Int) -> Synth {
 }
 
 // Whether it has been played properly, and holds down just the note that's sounding once `last` has
-// happened, at that event's pitch.
-pub spec fn Synth.plays(self, last: Event?) -> Bool {
+// happened, at that event's pitch, both moved by `transposition` semitones.
+pub spec fn Synth.plays(self, last: Event?, transposition: Int) -> Bool {
   not @was_misplayed
     and @second_key is none
     and if last is some(event) and is_open(last) {
-      @first_key == Int(event.note) and @bends_by(event.bend_cents)
+      @first_key == event.note + transposition and @bends_by(event.bend_cents)
     } else {
       @first_key is none
     }

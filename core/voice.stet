@@ -142,7 +142,8 @@ fn Voice.bend(edit self, pitch: Pitch, why: Decision, now: Samples) -> Event? {
   @last
 }
 
-fn Voice.sounding(self) -> Event? {
+// The latest event of the note that's sounding.
+pub fn Voice.sounding(self) -> Event? {
   last = try @last
   if last.kind is :end { none } else { last }
 }
