@@ -1,4 +1,6 @@
-// Checks the MIDI messages for notes and bends.
+// Checks the MIDI messages for notes, bends and transpositions.
+#include <optional>
+
 #include "synth.hpp"
 
 static MidiSettings on_channel(long channel, long synth_bend_range = -1) {
@@ -173,6 +175,124 @@ static bool a_drawn_phrase_gives_its_events_messages(Dice& dice) {
          are_same(played.messages, perform(sound, midi, settings, dice.from(1, 300)).messages);
 }
 
+static Performance transposed(std::span<const float> sound, const std::vector<Stomp>& stomps,
+                              MidiSettings midi = default_midi_settings(), Settings settings = default_settings(rate)) {
+  return perform(sound, midi, settings, 128, stomps);
+}
+
+// What some stomps, all before the sound's end, should make of the messages that it gives without them.
+static Messages moved_by(std::span<const Stomp> stomps, const Messages& plain) {
+  Messages moved;
+  long semitones = 0;
+  std::optional<Message> held;
+  auto send = [&](Message message) {
+    if (command_of(message) <= 0x90) message.bytes.data[1] += semitones;
+    moved.push_back(message);
+  };
+
+  for (const Message& message : plain) {
+    for (; !stomps.empty() && long(stomps[0].at) < message.time; stomps = stomps.subspan(1)) {
+      if (std::abs(stomps[0].semitones) > 24 || stomps[0].semitones == semitones) continue;
+      const long time = stomps[0].at;
+      if (held) send({{{uint8_t(held->bytes.data[0] - 0x10), held->bytes.data[1], 64}}, time});
+      semitones = stomps[0].semitones;
+      if (held) send({held->bytes, time});
+    }
+
+    if (command_of(message) == 0x90) held = message;
+    if (command_of(message) == 0x80 && held && held->bytes.data[1] == message.bytes.data[1]) held.reset();
+    send(message);
+  }
+  return moved;
+}
+
+static void an_octave_down_changes_only_the_key() {
+  const std::vector<float> sound = sound_of({{57, 0, 500}}, 2000);
+  const std::vector<Stomp> down = {{0, -12}};
+  const Performance played = transposed(sound, down);
+  CHECK(notes_of(played.events) == Notes{57}, "the events");
+  CHECK(hex_of(played.with_command(0x90)) == "90 2D 5E" && hex_of(played.with_command(0x80)) == "80 2D 40", "the keys");
+  CHECK(are_same(played.messages, moved_by(down, transposed(sound, {{0, 0}}).messages)), "the rest");
+}
+
+static void a_transposed_note_bends_as_far() {
+  const Performance played = transposed(sound_of({risen_by_a_tone()}, 2000), {{0, 7}});
+  const Messages bends = played.with_command(0xE0);
+  CHECK(hex_of(played.with_command(0x90)) == "90 40 5E", "the note-on");
+  CHECK(hex_of({&bends[bends.size() - 2], 1}) == "E0 55 6A", "the last bend");
+  CHECK(played.hex_at(2 * rate) == "80 40 40, B0 78 00, E0 00 40", "the flush");
+}
+
+static void a_stomp_between_notes_needs_no_new_setup() {
+  const Performance played = transposed(sound_of({{57, 0, 300}, {64, 1000}}, 2000), {{800 * rate / 1000, 12}});
+  CHECK(keys_of(played) == "57 on, 57 off, 76 on, 76 off", "%s", keys_of(played).c_str());
+  CHECK(hex_of(played.with_command(0xB0)) == "B0 65 00, B0 64 00, B0 06 03, B0 26 00, B0 65 7F, B0 64 7F, B0 78 00",
+        "the controllers");
+}
+
+static void a_stomp_during_a_bent_note_moves_it_at_once() {
+  const Performance played = transposed(sound_of({risen_by_a_tone()}, 2000), {{30001, -12}, {40001, -12}, {50001, 25}});
+  CHECK(played.hex_at(30001) == "80 39 40, 90 2D 5E", "%s", played.hex_at(30001).c_str());
+  CHECK(keys_of(played) == "57 on, 57 off, 45 on, 45 off", "%s", keys_of(played).c_str());
+}
+
+static void legato_overlaps_transposed_keys() {
+  Pluck stepping{57, 0};
+  stepping.bend = [](double time) { return time < 300 ? 0.0 : 200.0; };
+  MidiSettings midi = default_midi_settings();
+  midi.legato = true;
+  const std::string keys = keys_of(transposed(sound_of({stepping}, 2000), {{0, -24}}, midi));
+  CHECK(keys == "33 on, 35 on, 33 off, 35 off", "%s", keys.c_str());
+}
+
+static void the_farthest_keys_are_on_the_keyboard() {
+  CHECK(keys_of(transposed(sound_of({{96, 0}}, 2000), {{0, 24}})) == "120 on, 120 off", "the highest");
+
+  Settings settings = default_settings(rate);
+  settings.lowest_note = 30;
+  CHECK(keys_of(transposed(sound_of({{30, 0}}, 2000), {{0, -24}}, default_midi_settings(), settings)) == "6 on, 6 off",
+        "the lowest");
+}
+
+static void a_transposition_outlasts_refusals_and_flushes() {
+  Performance played{default_settings(rate), default_midi_settings()};
+  MidiFollower follower(played.settings, played.midi);
+  auto ignore = [](const Event&) {};
+  auto keep = [&](const Message& message) { played.messages.push_back(message); };
+  CHECK(follower.set_transposition(3, keep) && follower.set_transposition(5, keep), "3 and 5");
+  for (int64_t semitones : {int64_t(25), int64_t(-25), int64_t(1) << 32, INT64_MIN}) {
+    CHECK(!follower.set_transposition(semitones, keep), "%ld", long(semitones));
+  }
+
+  for (const char* keys : {"62 on, 62 off", "62 on, 62 off, 62 on, 62 off"}) {
+    CHECK(follower.push(sound_of({{57, 0, 500}}, 2000), ignore, keep), "the sound");
+    follower.flush(ignore, keep);
+    CHECK(keys_of(played) == keys, "%s", keys_of(played).c_str());
+  }
+}
+
+// Some stomps are refused, some repeat the last value, and some come together or just as a note starts or ends.
+static bool drawn_stomps_move_only_the_keys(Dice& dice) {
+  MidiSettings midi = on_channel(dice.from(1, 16));
+  midi.legato = dice.from(0, 1);
+  midi.loudness = dice.from(0, 1);
+  const std::vector<float> sound = draw_phrase(dice, rate);
+  const Performance plain = perform(sound, midi);
+
+  std::vector<size_t> times;
+  for (int i = 0; i < 20; i++) times.insert(times.end(), dice.from(1, 2), dice.from(0, sound.size() - 1));
+  for (const Event& event : plain.events) {
+    const size_t at = event.decided_at - dice.from(0, 1);
+    if (event.kind != follower_Kind_bend && at < sound.size()) times.push_back(at);
+  }
+  std::ranges::sort(times);
+
+  std::vector<Stomp> stomps;
+  for (size_t at : times) stomps.push_back({at, dice.from(0, 1) ? dice.from(-27, 27) : dice.from(-1, 1)});
+  const Performance played = perform(sound, midi, plain.settings, dice.from(1, 300), stomps);
+  return are_same(played.messages, moved_by(stomps, plain.messages));
+}
+
 int main() {
   a_muted_note();
   a_bend_on_channel_16();
@@ -180,5 +300,13 @@ int main() {
   legato_never_holds_one_key_twice();
   bad_input_is_refused();
   check_rate("Drawn phrases", 0, 200, a_drawn_phrase_gives_its_events_messages);
+  an_octave_down_changes_only_the_key();
+  a_transposed_note_bends_as_far();
+  a_stomp_between_notes_needs_no_new_setup();
+  a_stomp_during_a_bent_note_moves_it_at_once();
+  legato_overlaps_transposed_keys();
+  the_farthest_keys_are_on_the_keyboard();
+  a_transposition_outlasts_refusals_and_flushes();
+  check_rate("Drawn stomps", 0, 200, drawn_stomps_move_only_the_keys);
   return failures == 0 ? EXIT_SUCCESS : EXIT_FAILURE;
 }

@@ -29,6 +29,7 @@ inline std::string name_of_setting(follower_BadSetting setting) {
     case follower_BadSetting_tuning_hz: return "tuning_hz";
     case follower_BadSetting_channel: return "channel";
     case follower_BadSetting_synth_bend_range: return "synth_bend_range";
+    case follower_BadSetting_transposition: return "transposition";
     default: return "a setting";
   }
 }
@@ -106,6 +107,18 @@ class MidiFollower {
     if (pushed.kind != follower_CountsOrBadMidiBlock_ok) return false;
     for (const Event& event : std::span(events_).first(pushed.ok.events)) on_event(event);
     for (const Message& message : std::span(messages_).first(pushed.ok.messages)) on_message(message);
+    return true;
+  }
+
+  // From now on, the synthesizer's key is this many semitones above the events' note. If that moves a
+  // sounding note, it calls `on_message` with a note-off and a note-on. It's as safe as `push` on an audio thread.
+  //
+  // Returns false, having changed nothing, unless `semitones` is from -24 to 24.
+  template <class OnMessage>
+  [[nodiscard]] bool set_transposition(int64_t semitones, OnMessage&& on_message) {
+    const auto set = follower_MidiFollower_set_transposition(&follower_, semitones);
+    if (set.kind != follower_TransposedOrBadSetting_ok) return false;
+    for (const Message& message : std::span(set.ok.messages.data).first(set.ok.message_count)) on_message(message);
     return true;
   }
 

@@ -46,17 +46,34 @@ inline bool are_same(const Event& a, const Event& b) {
          a.bend_cents == b.bend_cents && a.strength == b.strength && a.decided_at == b.decided_at && a.delay == b.delay;
 }
 
+// A transposition that's set once this many samples have been pushed.
+struct Stomp {
+  size_t at;
+  long semitones;
+};
+
 // Plays a sound and flushes, and checks that the events are those of a follower without MIDI.
 inline Performance perform(std::span<const float> sound, MidiSettings midi, Settings settings = default_settings(rate),
-                           size_t block_size = 128) {
+                           size_t block_size = 128, std::span<const Stomp> stomps = {}) {
   MidiFollower follower(settings, midi);
   Performance played{settings, midi};
   auto keep_event = [&](const Event& event) { played.events.push_back(event); };
   auto keep_message = [&](const Message& message) { played.messages.push_back(message); };
-  for (size_t at = 0; at < sound.size(); at += block_size) {
-    const auto block = sound.subspan(at, std::min(block_size, sound.size() - at));
-    CHECK(follower.push(block, keep_event, keep_message), "sample %zu", at);
+  size_t at = 0;
+  auto push_until = [&](size_t end) {
+    while (at < end) {
+      const auto block = sound.subspan(at, std::min(block_size, end - at));
+      CHECK(follower.push(block, keep_event, keep_message), "sample %zu", at);
+      at += block.size();
+    }
+  };
+
+  for (const Stomp& stomp : stomps) {
+    push_until(stomp.at);
+    const bool is_in_range = std::abs(stomp.semitones) <= 24;
+    CHECK(follower.set_transposition(stomp.semitones, keep_message) == is_in_range, "%ld", stomp.semitones);
   }
+  push_until(sound.size());
   follower.flush(keep_event, keep_message);
   follower.flush(keep_event, [](const Message&) { CHECK(false, "a second flush"); });
   CHECK(std::ranges::equal(played.events, follow(sound, settings), are_same), "%zu events", played.events.size());

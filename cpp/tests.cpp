@@ -304,6 +304,20 @@ static void the_midi_wrapper_allocates_only_for_a_block_that_is_too_large() {
   CHECK(follower.push(sound, ignore, count) && allocations > before, "a large block");
 }
 
+static void transposing_never_allocates_even_when_it_is_refused() {
+  StringModel string(rate);
+  string.pick(45);
+  string.ring(200);
+
+  MidiFollower follower(default_settings(rate), default_midi_settings());
+  CHECK(follower.push(string.sound, [](const Event&) {}, [](const Message&) {}), "the note");
+  long messages = 0;
+  auto count = [&](const Message&) { messages++; };
+  const long before = allocations;
+  CHECK(follower.set_transposition(-12, count) && !follower.set_transposition(25, count), "-12 and 25");
+  CHECK(messages == 2 && allocations == before, "%ld messages", messages);
+}
+
 static void bad_input_is_refused() {
   std::string message;
   try {
@@ -335,6 +349,7 @@ int main() {
   wild_sound_makes_whole_notes_in_blocks_of_any_size();
   the_wrapper_allocates_only_for_a_block_that_is_too_large();
   the_midi_wrapper_allocates_only_for_a_block_that_is_too_large();
+  transposing_never_allocates_even_when_it_is_refused();
   bad_input_is_refused();
   return failures == 0 ? EXIT_SUCCESS : EXIT_FAILURE;
 }
