@@ -63,12 +63,14 @@ class Printer {
 };
 
 static const char* const usage =
-    "usage: follow [--midi FILE.mid] [--channel N] [--synth-bend-range N] [--legato] [--loudness] [FILE.wav]\n";
+    "usage: follow [--midi FILE.mid] [--channel N] [--synth-bend-range N] [--legato] [--loudness]\n"
+    "              [--transposition N] [FILE.wav]\n";
 
 struct [[gnu::visibility("hidden")]] Options {
   const char* wav_path = nullptr;
   const char* midi_path = nullptr;
   guitar::MidiSettings midi = guitar::default_midi_settings();
+  int64_t transposition = 0;
 };
 
 static bool read_number(std::string_view text, int64_t& number) {
@@ -89,6 +91,8 @@ static std::optional<Options> read_options(int argc, char** argv) {
     } else if (argument == "--synth-bend-range" && has_value) {
       options.midi.synth_bend_range.is_some = true;
       if (!read_number(argv[++at], options.midi.synth_bend_range.value)) return {};
+    } else if (argument == "--transposition" && has_value) {
+      if (!read_number(argv[++at], options.transposition)) return {};
     } else if (argument == "--legato") {
       options.midi.legato = true;
     } else if (argument == "--loudness") {
@@ -116,6 +120,9 @@ static void follow(const Options& options) {
   auto keep = [&](const guitar::Message& message) {
     if (options.midi_path) messages.push_back(message);
   };
+  if (!follower.set_transposition(options.transposition, keep)) {
+    throw guitar::refusal_of(follower_BadSetting_transposition);
+  }
 
   bool is_valid = true;
   for (std::span left(recording.samples); is_valid && !left.empty();) {

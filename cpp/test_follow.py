@@ -108,6 +108,17 @@ with tempfile.TemporaryDirectory() as folder:
     assert keys(messages) == ["9F 2D", "8F 2D", "9F 3C", "9F 3E", "8F 3C", "8F 3E"]
     assert messages[2][1] == "BF 06 0C" and messages[8][1] == "9F 2D 64" and messages[-1][1] == "BF 0B 7F"
 
+    def printed(*args):
+        return subprocess.run([sys.argv[1], *args], capture_output=True, check=True, timeout=60).stdout
+
+    assert printed("--midi", mid, "--transposition", "-12") == printed()
+    assert keys(read_midi(mid)) == ["90 21", "80 21", "90 30", "80 30", "90 32", "80 32"]
+
+    os.remove(mid)
+    for semitones in ["25", "-25", str(2**32)]:
+        assert follow("--midi", mid, "--transposition", semitones) == (1, [], "follow: transposition is out of range\n")
+        assert not os.path.exists(mid)
+
     # A wait of 20 s takes three bytes.
     messages = midi_for([0.0] * (20 * RATE) + A_STRING)
     assert 20_010 < messages[0][0] < 20_040
@@ -123,6 +134,8 @@ with tempfile.TemporaryDirectory() as folder:
         (["--midi", folder], 1, "can't write"),
         (["--midi", recording, recording], 1, "would replace the recording"),
         (["--channel", "1x"], 2, "usage"),
+        (["--transposition", "1.5"], 2, "usage"),
+        (["--transposition"], 2, "usage"),
         (["--midi"], 2, "usage"),
         (["--loud"], 2, "usage"),
         ([recording, recording], 2, "usage"),
