@@ -28,6 +28,7 @@ export fn MidiFollower.new(settings: Settings, midi: MidiSettings) -> MidiFollow
   claim if succeeds {
     identical(result.follower, Follower.new(settings))
       and result.sender.midi.is_from(midi, settings.bend_range_cents)
+      and result.sender.transposition == 0
       and result.sender.synth == Synth { channel: midi.channel }
   }
 
@@ -68,7 +69,7 @@ export fn MidiFollower.push(
       and events[..result.events] == (old @follower).events_for(samples)
   }
 
-  // **The synthesizer plays the events' note,** and no other key is down.
+  // **The synthesizer plays the events' note,** transposed, and no other key is down.
   claim if succeeds {
     @sender.synth == (old @sender.synth).after(messages[..result.messages])
   }
@@ -81,7 +82,7 @@ export fn MidiFollower.push(
       and messages[..result.messages] == (old self).messages_for(samples)
   }
 
-  claim @sender.midi == old @sender.midi
+  claim @sender.midi == old @sender.midi and @sender.transposition == old @sender.transposition
 
   check_block(samples, events.size) catch problem { fail :block(problem) }
   if messages.size < max_messages(samples.size) {
@@ -93,6 +94,7 @@ export fn MidiFollower.push(
     invariant identical(@follower, (old @follower).after(samples[..at]))
     invariant events[..event_count] == (old @follower).events_for(samples[..at])
     invariant @sender.midi == old @sender.midi
+    invariant @sender.transposition == old @sender.transposition
     invariant identical(self, (old self).after(samples[..at]))
     invariant messages[..message_count] == (old self).messages_for(samples[..at])
     invariant @sender.synth == (old @sender.synth).after(messages[..message_count])
@@ -122,6 +124,33 @@ inline fn MidiFollower.step(edit self, sample: F32) -> (Played, Batch)? {
 // From now on, the synthesizer's key is this many semitones above the events' note, from -24 to 24.
 // If that changes the key of a note that's sounding, it gives the messages that move it.
 export fn MidiFollower.set_transposition(edit self, semitones: Int) -> Transposed fails BadSetting {
+  // It's safe on an audio thread, even when it fails.
+  claim never panics
+  claim never allocates
+  claim never frees
+  claim terminates
+
+  // Every value in range replaces the old one, and any other changes nothing.
+  claim succeeds == (-24 <= semitones <= 24)
+  claim if succeeds { @sender.transposition == semitones } else { identical(self, old self) }
+
+  // **Transposing changes no event.**
+  claim identical(@follower, old @follower)
+
+  // **It takes effect at once,** and no key sticks.
+  claim if succeeds {
+    @sender.synth == (old @sender.synth).after(result.messages[..result.message_count])
+      and @sender.synth.plays(@follower.voice.last, semitones)
+  }
+
+  // It sends a note-off and a note-on if a key has to move, and otherwise nothing.
+  spec has_to_move = is_open(old @follower.voice.last) and semitones != old @sender.transposition
+  claim if succeeds {
+    result.message_count == if has_to_move { 2 } else { 0 }
+  }
+
+  claim @sender.midi == old @sender.midi
+
   transposition = Transposition.of(semitones) else fail :transposition
   batch = @sender.transpose(transposition, @follower.voice.sounding(), @follower.now)
   Transposed { messages: batch.slots, message_count: batch.size }
@@ -138,7 +167,7 @@ export fn MidiFollower.flush(edit self) -> Flushed {
   claim @sender.synth == (old @sender.synth).after(result.messages[..result.message_count])
   claim @sender.synth.plays(none, @sender.transposition)
 
-  claim @sender.midi == old @sender.midi
+  claim @sender.midi == old @sender.midi and @sender.transposition == old @sender.transposition
 
   ending = @follower.flush()
   batch = @sender.flush(ending, @follower.now)

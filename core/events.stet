@@ -58,10 +58,13 @@ pub spec fn continues(before: Event?, events: [Event], after: Event?) -> Bool {
 // The pitch that an event tells the caller to play, in cents.
 pub spec fn Event.pitch(self) -> Int { 100 * @note + @bend_cents }
 
+// Whether an event's note is one that can start, and its strength can be a velocity.
+pub spec fn Event.is_playable(self) -> Bool { 30 <= @note <= 96 and 1 <= @strength <= 127 }
+
 // Whether an event's numbers are within what the caller has been promised.
 pub spec fn Event.is_within(self, bend_range: Int) -> Bool {
-  @bend_cents.abs() <= (if @kind is :start { 50 } else { bend_range + 70 })
-    and 1 <= @strength <= 127
+  @is_playable()
+    and @bend_cents.abs() <= (if @kind is :start { 50 } else { bend_range + 70 })
     and 0 <= @delay <= @decided_at
 }
 

@@ -97,7 +97,8 @@ fn Batch.bend(edit self, cents: Int) {
 }
 
 fn Batch.press(edit self, start: Event) {
-  require @size + 3 <= max_batch_size and 1 <= start.strength <= 127
+  require @size + 3 <= max_batch_size
+  proved require start.is_playable()
 
   @bend(start.bend_cents)
   if @midi.loudness { @add(:control, expression_controller, start.strength) }
@@ -105,19 +106,25 @@ fn Batch.press(edit self, start: Event) {
 }
 
 fn Batch.strike(edit self, event: Event) {
-  require @size < max_batch_size and 1 <= event.strength <= 127
+  require @size < max_batch_size
+  proved require event.is_playable()
 
   @add(:note_on, @key_for(event), if @midi.loudness { even_velocity } else { event.strength })
 }
 
 fn Batch.release(edit self, ending: Event?) {
   require ending is none or @size < max_batch_size
+  proved require if ending is some(event) { 30 <= event.note <= 96 }
 
   if ending is some(event) { @add(:note_off, @key_for(event), release_velocity) }
 }
 
 // Notes start only from 30 to 96, so no transposition takes one off the keyboard.
-fn Batch.key_for(self, event: Event) -> DataByte { event.note + @transposition }
+fn Batch.key_for(self, event: Event) -> DataByte {
+  proved require 30 <= event.note <= 96
+
+  event.note + @transposition
+}
 
 fn bend_value(cents: Int, semitones: SynthBendRange) -> Int {
   claim 0 <= result <= 16_383
@@ -143,6 +150,7 @@ pub type Sender {
   pub readonly synth: ProofOnly<Synth>,
 }
   claim @synth.channel == @midi.channel and @synth.plays(@last, @transposition)
+  claim if @last is some(event) and is_open(@last) { event.is_playable() }
   claim if @is_set_up { @synth.reach == 100 * @midi.synth_bend_range } else { not is_open(@last) }
   claim (@expression is not none) == (@midi.loudness and is_open(@last))
 
@@ -158,6 +166,7 @@ fn Sender.new_batch(self, time: Samples) -> Batch {
 pub fn Sender.play(edit self, played: Played, volume: Volume, now: Samples) -> Batch {
   proved require played.follows(@last)
   claim @last == (played.next else played.ending else old @last) and @midi == old @midi
+  claim @transposition == old @transposition
   claim @synth == (old @synth).after(result.messages())
 
   var batch = @new_batch(now)
@@ -195,6 +204,11 @@ pub fn Sender.transpose(
   sounding: Event?,
   now: Samples,
 ) -> Batch {
+  proved require sounding == if is_open(@last) { @last } else { none }
+  claim identical(self, Sender { ..old self, transposition, synth: @synth })
+  claim @synth == (old @synth).after(result.messages())
+  claim result.size == if is_open(@last) and transposition != old @transposition { 2 } else { 0 }
+
   var batch = @new_batch(now)
   if sounding is some(event) and transposition != @transposition {
     batch.release(event)
@@ -210,6 +224,7 @@ pub fn Sender.transpose(
 pub fn Sender.flush(edit self, ending: Event?, now: Samples) -> Batch {
   proved require Played { ending }.follows(@last) and not is_open(ending else @last)
   claim @last == (ending else old @last) and @midi == old @midi
+  claim @transposition == old @transposition
   claim @synth == (old @synth).after(result.messages())
 
   var batch = @new_batch(now)

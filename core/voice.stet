@@ -30,7 +30,7 @@ pub spec fn Played.events(self) -> [Event] { listed(@ending) + listed(@next) }
 pub spec fn Played.follows(self, last: Event?) -> Bool {
   (if @ending is some(event) { event.kind is :end and may_follow(last, event) })
     and if @next is some(event) {
-      event.kind is not :end and may_follow(@ending else last, event) and 1 <= event.strength <= 127
+      event.kind is not :end and may_follow(@ending else last, event) and event.is_playable()
     }
 }
 
