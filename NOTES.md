@@ -63,9 +63,6 @@ None.
 - A flush drops a note that hasn't been decided yet. The clock and the note ids carry on after it.
 - A refused block doesn't advance the clock.
 - With legato, a jump or an overlong bend that starts no note gives its note-off at once.
-- A new transposition moves a sounding note there and then: a note-off for the old key, and a note-on for the new
-  one at the note's velocity. The note-off comes first even with legato, which is only for jumps and bends.
-- Setting the transposition that's already in force sends nothing.
 - A start sends controller 11 even if its value hasn't changed, or it was sent less than 10 ms ago. The next
   change waits 10 ms from there.
 - While a pick holds controller 11 back from rising, it may still fall.

@@ -125,14 +125,36 @@ int main() {
 | A start | A pitch bend, with loudness the strength on controller 11, and a note-on whose velocity is otherwise the strength |
 | A bend | A pitch bend of 8192 + cents × 8192 / (100 × S), rounded, and kept within 0 to 16383 |
 | An end | A note-off of velocity 64. The bend stays, so the release keeps its pitch |
+| A new transposition, during a note | A note-off for the old key, and then a note-on for the new one, at the note's velocity |
 | A flush | Any note-off. Then, if a note has played since the last flush, 0 on controller 120, a bend of 8192, and with loudness 127 on controller 11 |
 
 To audition a recording, have the sample caller write a standard MIDI file, of format 0 with a tick to a
 millisecond. Every option can be left out.
 
 ```sh
-dist/follow --midi take.mid --channel 2 --synth-bend-range 12 --legato --loudness take.wav
+dist/follow --midi take.mid --channel 2 --synth-bend-range 12 --legato --loudness --transposition -12 take.wav
 ```
+
+### Transpose from a footswitch
+
+Between any two blocks, you can set how many semitones the synthesizer's key is above the note that you play. It's
+from -24 to 24, and 0 at first. A new value replaces the old one, and a flush leaves it as it is. The events, pitch
+bends, velocities and controllers don't change.
+
+```cpp
+// With `send` and the follower from above.
+bool audio_callback(guitar::MidiFollower& follower, std::span<const float> block, bool is_switch_down) {
+  // False, with nothing changed, if it's out of range. It never throws or allocates.
+  const bool is_in_range = follower.set_transposition(is_switch_down ? -12 : 0, send);
+  const bool is_accepted = follower.push(block, [](const guitar::Event&) {}, send);
+  return is_in_range && is_accepted;
+}
+```
+
+It takes effect at once, so **send its messages too.** A note that's sounding is struck again on its new key, even with
+legato, and keeps its bend and its loudness. The messages' time is the number of samples pushed so far. Setting the
+value that's already in force sends nothing, so you can set it in every callback, but debounce the switch, since each
+change strikes the note again.
 
 ### Loudness
 
@@ -248,8 +270,8 @@ The claims are on `push` and `flush` in `follower.stet`, and the laws that span 
   40 ms of the last 248, taken 2 ms apart, then no note that started 210 ms ago or more is still sounding. A
   younger one had to reach the gate to start, as above. That this doesn't end a note that's over the gate is
   only tested, and so are the cause that it gives and what follows it.
-- `bend_cents` is within the bend range plus 70, and within 50 at a start. `strength` is from 1 to 127. `delay`
-  is from 0 to `decided_at`, because it's capped there.
+- `note` is from 30 to 96. `bend_cents` is within the bend range plus 70, and within 50 at a start. `strength` is
+  from 1 to 127. `delay` is from 0 to `decided_at`, because it's capped there.
 - The library's push and flush always return, and never allocate or free. They can't panic on
   arguments of the right types, short of 2^56 samples (5,900 years at the highest rate).
 - A block is refused only for a bad sample or too little room for events, and then nothing changes.
@@ -278,12 +300,16 @@ that gets every message in order:
 
 - No key sticks. It never gets a note-on for a key that's down, or a note-off for one that's up, and a flush leaves
   none down. Every message is well formed, and on your channel.
-- After every push, the only key that's down is that of the events' sounding note, if there is one. The bend range
-  has been set to S, and the bend is within a cent of the latest event's, as far as S reaches.
+- After every push, and as soon as a transposition is set, the only key that's down is the events' sounding note plus
+  the transposition, if there is such a note. The bend range has been set to S, and the bend is within a cent of the
+  latest event's, as far as S reaches.
 - A push gives the same events as one without MIDI, and how the sound is cut into blocks doesn't change the messages.
 - Push and flush are as safe on an audio thread as those above. A block is refused only for a bad sample or too
   little room for events or messages, and then nothing changes.
 - A follower has the MIDI settings that you gave, or the default S, and is refused only if a setting is out of range.
+- The transposition is 0 at first, and only setting it changes it. That changes no event, and sends a note-off and a
+  note-on if a key has to move, and otherwise nothing. It's refused only if it's out of range, and then nothing changes.
+  Either way it returns, and never panics, allocates or frees.
 
 One more stops at `core/expression.stet`: each value that follows the level differs from the one before, and comes at
 least 10 ms after it.
@@ -293,7 +319,8 @@ least 10 ms after it.
 All that depends on hearing: pitches, octaves, finding picks, and how accurate strengths and delays are. So is
 any earlier end of a note, that a sound over the gate gets a note at all, and the C++ files, including that the
 wrapper doesn't allocate. Of MIDI, so are the messages' exact order and times, the velocities, legato, what a flush
-sends after its note-off, and how controller 11 follows the level.
+sends after its note-off, how controller 11 follows the level, and that a transposition leaves all but the keys just as
+they would have been.
 
 | Script in `test/` | What it plays into the built library |
 |-|-|
@@ -305,7 +332,7 @@ sends after its note-off, and how controller 11 follows the level.
 | `real_strings.sh` | Strings that are stiff and that beat, alone, in noise and beside a quiet string |
 | `warbles.sh` | Strings whose harmonics beat at their own rates, and picks of them |
 | `endings.sh` | Notes that stay under the gate or just over it, and the beats and picks that follow |
-| `midi.sh` | Drawn phrases and settings, whose messages have to be just those that a plain model gives |
+| `midi.sh` | Drawn phrases, settings and transpositions, whose messages have to be just those that a plain model gives |
 | `loudness.sh` | Pedal moves, swells, tremolos, steady tones and hard picks, for controller 11 |
 | `low_notes.sh` | Smooth bends under drop D |
 | `rates.sh` | Weak fundamentals, quick bends of the lowest notes, and the other cases in noise that often go wrong |
