@@ -333,7 +333,7 @@ they would have been.
 | `warbles.sh` | Strings whose harmonics beat at their own rates, and picks of them |
 | `endings.sh` | Notes that stay under the gate or just over it, and the beats and picks that follow |
 | `midi.sh` | Drawn phrases, settings and transpositions, whose messages have to be just those that a plain model gives |
-| `loudness.sh` | Pedal moves, swells, tremolos, steady tones and hard picks, for controller 11 |
+| `loudness.sh`, `flares.sh` | Pedal moves, swells, tremolos, steady tones and hard picks, for controller 11 |
 | `low_notes.sh` | Smooth bends under drop D |
 | `rates.sh` | Weak fundamentals, quick bends of the lowest notes, and the other cases in noise that often go wrong |
 

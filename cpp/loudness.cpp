@@ -245,23 +245,30 @@ static bool a_second_strings_swell_is_followed(Dice& dice) {
   return follows(level, perform_loudly(sound));
 }
 
-int main() {
+// The few that are allowed to be wrong are README.md's limits: a steep rise that hides a low note's pitch,
+// and a soft neighbor that beats with the note before it's noticed.
+static void check_following() {
   a_fading_note();
   a_pedal_swell();
-  a_hard_pick_after_a_soft_note();
   the_ends_of_the_scale_are_exact();
-
-  // The few that are allowed are README.md's limits: a steep rise that hides a low note's pitch, and a
-  // soft neighbor that beats with the note before it's noticed.
   check_rate("Pedals", 2, 1000, a_pedal_is_followed_and_then_rests);
   check_rate("Swells", 0, 500, a_swell_from_silence_is_followed_and_then_rests);
   check_rate("Tremolos", 0, 300, a_tremolo_is_followed);
   check_rate("Strings", 0, 300, a_string_is_followed);
   check_rate("Second strings", 2, 300, a_second_strings_swell_is_followed);
   check_rate("Steady tones in noise", 0, 300, a_steady_tone_rests_over_hum_and_hiss);
+}
+
+static void check_flares() {
+  a_hard_pick_after_a_soft_note();
   check_rate("Mutes at the pick", 0, 1000, a_change_of_string_has_no_flare(0));
   check_rate("Late mutes", 0, 1000, a_change_of_string_has_no_flare(100));
   check_rate("Long overlaps", 2, 1000, a_change_of_string_has_no_flare(400));
   check_rate("Picks of one string", 0, 1000, a_harder_pick_of_one_string_has_no_flare);
+}
+
+// Each half has its own script, since together they can take over a minute.
+int main(int argc, char** argv) {
+  argc > 1 && argv[1] == std::string("flares") ? check_flares() : check_following();
   return failures == 0 ? EXIT_SUCCESS : EXIT_FAILURE;
 }
