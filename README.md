@@ -257,70 +257,72 @@ The claims are on `push` and `flush` in `follower.stet`, and the laws that span 
 - Notes come one at a time, each as a start, its bends and one end. A flush ends the sounding note,
   if there is one, and leaves none.
 - However a sound of good samples is cut into blocks, it gives the same events, and leaves the same follower.
-- A follower has the settings that you gave, and is refused only if one is out of range. Its gate is 10 to the
-  power of `gate_db` / 20, as Stet's `pow` works that out.
-- No note starts while the sound is below the gate. The RMS level of your samples has to reach it, over some
-  stretch of at most 64 ms that ends at the start. So does one sample in the last 25 ms. A flush forgets both.
-  The stretch is no shorter than what the follower takes for a cycle of the lowest note. That this really is a
-  cycle is only tested, and so is that DC doesn't count.
-- The RMS level also has to reach the gate in the new note's own latest cycle, and in the cycle that ended 2 ms
-  before that one began. Each is rounded up to a multiple of 2 ms, by the same tested arithmetic. All these
-  levels are of the whole sound. That hum or a faint string gets no note while a louder one rings is only tested.
-- No note goes on sounding under the gate. If the RMS level has been no more than 1 dB over the gate in each
-  40 ms of the last 248, taken 2 ms apart, then no note that started 210 ms ago or more is still sounding. A
-  younger one had to reach the gate to start, as above. That this doesn't end a note that's over the gate is
-  only tested, and so are the cause that it gives and what follows it.
+- A follower has the settings that you gave, and is refused only if one is out of range.
 - `note` is from 30 to 96. `bend_cents` is within the bend range plus 70, and within 50 at a start. `strength` is
   from 1 to 127. `delay` is from 0 to `decided_at`, because it's capped there.
-- The library's push and flush always return, and never allocate or free. They can't panic on
-  arguments of the right types, short of 2^56 samples (5,900 years at the highest rate).
 - A block is refused only for a bad sample or too little room for events, and then nothing changes.
+- The library's push and flush always return, never allocate or free, and can't panic in under 5,900 years of sound.
+  If you do without the wrapper, zero your array of events first, since junk in it can abort your program.
 
-These are proved of push's events too, but they start from what the analysis hears in each 2 ms: a pitch
-reading, the loudness, and any pick. **That it hears a guitar rightly is only tested.**
+Of the gate:
+
+- No note starts while the whole sound is below the gate. Its RMS level has to reach the gate over a stretch that ends
+  at the start, and lasts from one cycle of the lowest note to 64 ms. One sample in the last 25 ms has to reach it too.
+  Sound from before a flush doesn't count.
+- A single click isn't enough. The level also has to reach the gate in the new note's latest cycle, and in the cycle
+  that ended 2 ms before that one began.
+- No note goes on sounding under the gate. Once the level, taken over 40 ms, has stayed no more than 1 dB over the gate
+  for 248 ms, no note that's 210 ms old or more is still sounding.
+
+**Those three go by the level of the whole sound, with any DC.** So it isn't proved that hum or a faint string gets no
+note beside a louder sound, and beside a high whine or hiss it can get one (see REVIEWS.md). It's only tested that DC
+doesn't count, that a note that's over the gate isn't cut short, and that cycles and times are worked out rightly.
+
+The next rules start from what the analysis hears every 2 ms: a pitch reading, the loudness, and any pick.
+**That it hears a guitar rightly isn't proved,** and REVIEWS.md has cases where it doesn't.
 
 - While the readings are smooth, the only events are bends of the sounding note, and they keep it at the
-  reading's pitch. Smooth means within the range, and under 70 cents from the pitches on record for about the
+  reading's pitch. Smooth means within the range, and under 70 cents from the pitches of about the
   last two cycles (at least 16 ms), with no pick suspected, no fast move under way, and sound still there.
   Faster bends are only tested.
-- A clear reading of a playable note, which has been over the gate for a cycle and is over it in both of those
-  cycles of its own, starts a note at once in two cases. It has held for 6 ms after a pick that has lasted two
-  cycles of the lowest note. Or, with no pick, it has come to rest 70 cents or more from where a fast move
-  began, and farther in noise. A rest is 10 to 34 ms. A reading that the analysis doubts isn't clear, and when
-  it may doubt one is only tested.
+- A pick starts a note once it has lasted two cycles of the lowest note, and the reading has held for 6 ms. With no
+  pick, a fast move starts one once it has rested for 10 to 34 ms, 70 cents or more away (farther in noise). Both need a
+  clear reading of a playable note that has been over the gate for a cycle, and in the two cycles above. Which readings
+  count as clear is only tested.
 - Every start is at the reading's pitch, and its cause is one that was heard: a pick, a swell when no note was
   sounding, a jump that has come to rest, or a bend past the range.
 
-Two more stop at the tracker, in `core/tracker.stet`. If a resting note's readings step cleanly by 85 cents or more
-(farther in noise) to a reading that could start a note, the next decision is a jump, within 34 ms. And while a
-pick is suspected, the old note doesn't bend.
+Two more are proved only of `core/tracker.stet`, and not of push. While a pick is suspected, the old note doesn't bend.
+And if a note has held still for 128 ms, a clean step of 85 cents or more (farther in noise) to a steady reading that
+could start a note is a jump, within 34 ms.
 
 The claims on MIDI are in `midi_follower.stet`. They're about a model of a synthesizer, in `core/synth.stet`,
-that gets every message in order:
+that gets every message in order. It has keys and a pitch wheel, but no volume, so they don't say how loud a note is.
 
 - No key sticks. It never gets a note-on for a key that's down, or a note-off for one that's up, and a flush leaves
   none down. Every message is well formed, and on your channel.
 - After every push, and as soon as a transposition is set, the only key that's down is the events' sounding note plus
-  the transposition, if there is such a note. The bend range has been set to S, and the bend is within a cent of the
+  the transposition, if there is such a note. While it sounds, the bend range is S, and the bend is within a cent of the
   latest event's, as far as S reaches.
-- A push gives the same events as one without MIDI, and how the sound is cut into blocks doesn't change the messages.
+- A push gives the same events as one without MIDI. That a flush gives the same ending is only tested.
+- How the sound is cut into blocks doesn't change the messages.
 - Push and flush are as safe on an audio thread as those above. A block is refused only for a bad sample or too
   little room for events or messages, and then nothing changes.
 - A follower has the MIDI settings that you gave, or the default S, and is refused only if a setting is out of range.
-- The transposition is 0 at first, and only setting it changes it. That changes no event, and sends a note-off and a
-  note-on if a key has to move, and otherwise nothing. It's refused only if it's out of range, and then nothing changes.
+- The transposition is 0 at first, and only setting it changes it. Setting it changes no event, and sends a note-off and
+  a note-on if a key has to move, and otherwise nothing. It's refused only if it's out of range, and then nothing changes.
   Either way it returns, and never panics, allocates or frees.
 
-One more stops at `core/expression.stet`: each value that follows the level differs from the one before, and comes at
-least 10 ms after it.
+One more is proved only of `core/expression.stet`: each value of controller 11 that follows the level differs from the
+one before, and comes at least 10 ms after it.
 
 ## What's only tested
 
-All that depends on hearing: pitches, octaves, finding picks, and how accurate strengths and delays are. So is
-any earlier end of a note, that a sound over the gate gets a note at all, and the C++ files, including that the
-wrapper doesn't allocate. Of MIDI, so are the messages' exact order and times, the velocities, legato, what a flush
-sends after its note-off, how controller 11 follows the level, and that a transposition leaves all but the keys just as
-they would have been.
+All that depends on hearing: pitches, octaves, finding picks, and how accurate strengths and delays are. So are the
+causes of ends, any earlier end than the gate's rule asks for, that a sound over the gate gets a note at all, and the
+C++ files, including that the wrapper doesn't allocate. Of MIDI, so are the messages' exact order and times, the
+velocities, legato, what a flush sends after its note-off, how controller 11 follows the level, and that a
+transposition leaves all but the keys just as they would have been.
 
 | Script in `test/` | What it plays into the built library |
 |-|-|
