@@ -142,3 +142,27 @@ with tempfile.TemporaryDirectory() as folder:
     ]:
         code, _, error = follow(*args)
         assert code == expected_code and message in error, (args, code, error)
+
+
+def put(path, contents):
+    with open(path, "wb") as file:
+        file.write(contents)
+
+
+def contents_of(path):
+    with open(path, "rb") as file:
+        return file.read()
+
+
+# The MIDI file's name is forgotten, or the two names are swapped.
+with tempfile.TemporaryDirectory() as folder:
+    take, other, mid = (os.path.join(folder, name) for name in ["take.wav", "other.wav", "take.mid"])
+    put(take, floats(A_STRING))
+    put(other, floats(A_STRING))
+    for args in [[take], [take, other]]:
+        code, _, error = follow("--midi", *args)
+        assert code == 1 and take in error and contents_of(take) == floats(A_STRING), (args, code, error)
+
+    for _ in range(2):
+        assert follow("--midi", mid, take) == (0, one_note, "")
+        assert keys(read_midi(mid)) == ["90 2D", "80 2D"]
