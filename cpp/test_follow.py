@@ -1,6 +1,8 @@
 """Runs the caller, whose path is the argument, on its demo phrase and on WAV files."""
+import itertools
 import math
 import os
+import random
 import struct
 import subprocess
 import sys
@@ -166,3 +168,37 @@ with tempfile.TemporaryDirectory() as folder:
     for _ in range(2):
         assert follow("--midi", mid, take) == (0, one_note, "")
         assert keys(read_midi(mid)) == ["90 2D", "80 2D"]
+
+
+def write_midi_over(contents, name, way, args):
+    """Returns the exit code, whether the error names the path that was given, and what the file then holds."""
+    with tempfile.TemporaryDirectory() as folder:
+        path = given = os.path.join(folder, name)
+        put(path, contents)
+        if way:
+            given = os.path.join(folder, "link.mid")
+            way(path, given)
+        put(os.path.join(folder, "in.wav"), floats(A_STRING))
+        put(os.path.join(folder, "bad.wav"), floats(A_STRING + [math.nan]))
+        code, _, error = follow("--midi", given, *(os.path.join(folder, arg) for arg in args))
+        return code, given in error, contents_of(path)
+
+
+# Only what a file holds says whether it may be replaced, whatever it's called and however it's reached.
+MIDI_FILE = b"MThd\0\0\0\x06\0\x01\0\x01\0\x60MTrk\0\0\0\x04\0\xff\x2f\0"
+dice = random.Random(0)
+precious = [floats(A_STRING), stereo(A_STRING, 24), b"fLaC\0\0\0\x22", b"\0", bytes(4096), b"MThd is how one begins"]
+precious += [MIDI_FILE[:size] for size in (1, 4, 13)] + [b"\n" + MIDI_FILE]
+precious += [dice.randbytes(dice.randrange(1, 100)) for _ in range(5)]
+for name, way in itertools.product(["take.wav", "take.mid"], [None, os.symlink, os.link]):
+    for contents, args in itertools.product(precious, [[], ["in.wav"], ["bad.wav"], [name]]):
+        assert write_midi_over(contents, name, way, args) == (1, True, contents), (contents[:20], name, way, args)
+
+    for contents in [b"", MIDI_FILE]:
+        code, _, written = write_midi_over(contents, name, way, ["in.wav"])
+        assert code == 0 and written.startswith(b"MThd") and b"\x90\x2d" in written, (contents, name, way)
+
+# A device or a pipe holds nothing that could be lost, and mustn't be read to find that out.
+assert follow("--midi", os.devnull) == follow()
+piped = subprocess.run([sys.argv[1], "--midi", "/dev/stderr"], capture_output=True, check=True, timeout=60)
+assert piped.stderr.startswith(b"MThd")
