@@ -21,6 +21,7 @@ None.
 14. Asking for MIDI changes no event, and nor does transposing.
 15. A transposition changes only the keys. If I never set one, it changes no message.
 16. Setting a transposition never crashes, hangs or allocates on my audio thread, even when it's refused.
+17. The sample caller never destroys a recording.
 
 ## Other rules
 - "The same stroke" is within about 20 ms after the pick. A string that comes later is a change of string,
@@ -67,6 +68,5 @@ None.
   change waits 10 ms from there.
 - While a pick holds controller 11 back from rising, it may still fall.
 - With a gate over -3 dB, a level that's under the gate but at full scale is 127, as it is for a strength.
-- The sample caller won't write its MIDI file over the recording. If a recording goes bad partway, it still writes
-  the file, up to there and with the flush.
+- If a recording goes bad partway, the sample caller still writes its MIDI file, up to there and with the flush.
 - The C++ wrapper allocates only for a block that's larger than its `max_block_size`.

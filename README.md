@@ -135,6 +135,9 @@ millisecond. Every option can be left out.
 dist/follow --midi take.mid --channel 2 --synth-bend-range 12 --legato --loudness --transposition -12 take.wav
 ```
 
+It replaces a regular file only if that's empty or begins with a MIDI file's header, whatever its name. Otherwise it
+fails, names the file, and leaves it untouched.
+
 ### Transpose from a footswitch
 
 Between any two blocks, you can set how many semitones the synthesizer's key is above the note that you play. It's

@@ -109,8 +109,11 @@ static std::optional<Options> read_options(int argc, char** argv) {
 static void follow(const Options& options) {
   std::error_code ignored;
   if (options.wav_path && options.midi_path && std::filesystem::equivalent(options.wav_path, options.midi_path, ignored)) {
-    throw std::runtime_error("the MIDI file would replace the recording");
+    throw std::runtime_error("the MIDI file would replace the recording, " + std::string(options.midi_path));
   }
+
+  // Writing checks this too, but only after all the notes have been printed.
+  if (options.midi_path) check_is_replaceable(options.midi_path);
 
   const Recording recording = options.wav_path ? read_wav(options.wav_path) : demo_phrase();
   const size_t block_size = 128;

@@ -1,6 +1,7 @@
 // Writes MIDI messages as a standard MIDI file, of format 0, with a tick to a millisecond.
 #pragma once
 
+#include <filesystem>
 #include <fstream>
 #include <span>
 #include <stdexcept>
@@ -8,7 +9,20 @@
 
 #include "note_follower.hpp"
 
-// Throws std::runtime_error if the file can't be written.
+// Throws std::runtime_error if `path` is a regular file, and isn't plainly empty or a MIDI file.
+inline void check_is_replaceable(const std::string& path) {
+  using namespace std::string_literals;
+  std::error_code ignored;
+  if (!std::filesystem::is_regular_file(path, ignored) || std::filesystem::file_size(path, ignored) == 0) return;
+
+  std::string header(14, '\0');
+  std::ifstream file(path, std::ios::binary);
+  if (!file.read(header.data(), header.size()) || !header.starts_with("MThd\0\0\0\x06"s)) {
+    throw std::runtime_error("won't replace " + path + ", which can't be read as a MIDI file");
+  }
+}
+
+// Throws std::runtime_error if the file can't be written, or may not be replaced.
 inline void write_midi_file(const std::string& path, std::span<const guitar::Message> messages, int sample_rate) {
   using namespace std::string_literals;
   std::string track;
@@ -31,6 +45,7 @@ inline void write_midi_file(const std::string& path, std::span<const guitar::Mes
   }
   track += "\0\xFF\x2F\0"s;  // The end of the track.
 
+  check_is_replaceable(path);
   std::ofstream file(path, std::ios::binary);
   file << "MThd\0\0\0\x06\0\0\0\x01\x01\xF4"s;  // Format 0, one track, and 500 ticks to a quarter note.
   file << "MTrk";
