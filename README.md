@@ -186,6 +186,7 @@ Every 2 ms it does the following, each in its own file in `core/`.
 | File | Its job |
 |-|-|
 | `meter` | Measures the level, for the gate and the strength, and times how long it has been under the gate |
+| `band` | Measures it again without what's above 4 kHz, which mustn't open the gate |
 | `periods` | Finds the lags at which the waveform repeats |
 | `readings` | Chooses one as the pitch. Once a note has been heard cleanly, it keeps its octave through gradual changes |
 | `picks`, `breaks` | Find a fresh pick, by a rise in treble that lasts, or by a wave that restarts out of step |
@@ -247,6 +248,11 @@ was ringing already or was brushed by the same stroke. A string that's picked la
 Over steady hum or hiss at least 6 dB under the gate, a fading string is one note. It lasts at least until
 the string is within 2 dB of the gate, and starts nothing more. A fresh pick or a swell still starts a note.
 
+A sound that's 3 dB or more under the gate starts no note beside a whine or hiss that lies above 4 kHz, and is up
+to 30 dB over the gate. That's because a note has to reach the gate, to within 1.5 dB, by what it has under about
+3 kHz. A note that's 4 dB over the gate starts no later for that, unless over 40% of its energy is higher up, as it can be
+on the top frets. Its own treble can't be told from a whine, so such a note has to be louder.
+
 A real string is stiff, and it beats, so its level dips and comes back as it fades. With dips of up to 15 dB,
 up to three times a second, it's still one note, but for the limits listed below. If a dip takes it far enough
 under the gate to end the note, its return starts nothing. The same goes for a warble, where the fundamental
@@ -278,8 +284,8 @@ Of the gate:
   for 248 ms, no note that's 210 ms old or more is still sounding.
 
 **Those three go by the level of the whole sound, with any DC.** So it isn't proved that hum or a faint string gets no
-note beside a louder sound, and beside a high whine or hiss it can get one (see REVIEWS.md). It's only tested that DC
-doesn't count, that a note that's over the gate isn't cut short, and that cycles and times are worked out rightly.
+note beside a louder sound. It's only tested that DC and what's above 4 kHz don't count, that a note that's over the
+gate isn't cut short, and that cycles and times are worked out rightly.
 
 The next rules start from what the analysis hears every 2 ms: a pitch reading, the loudness, and any pick.
 **That it hears a guitar rightly isn't proved,** and REVIEWS.md has cases where it doesn't.
@@ -291,7 +297,7 @@ The next rules start from what the analysis hears every 2 ms: a pitch reading, t
 - A pick starts a note once it has lasted two cycles of the lowest note, and the reading has held for 6 ms. With no
   pick, a fast move starts one once it has rested for 10 to 34 ms, 70 cents or more away (farther in noise). Both need a
   clear reading of a playable note that has been over the gate for a cycle, and in the two cycles above. Which readings
-  count as clear is only tested.
+  count as clear, and as loud enough under 4 kHz, is only tested.
 - Every start is at the reading's pitch, and its cause is one that was heard: a pick, a swell when no note was
   sounding, a jump that has come to rest, or a bend past the range.
 
@@ -333,6 +339,7 @@ transposition leaves all but the keys just as they would have been.
 | `string_changes.sh` | Every note after every other, and drawn overlaps, levels, settings and runs of notes |
 | `quiet_strings.sh`, `noise.sh` | All that's said above of quiet strings, hum and hiss |
 | `gate.sh` | Hum and strings that are under the gate, beside phrases, clicks, DC steps and dead stops |
+| `whines.sh` | Sounds that are under the gate, and soft notes, beside a whine or hiss above 4 kHz |
 | `interruptions.sh` | A string that's picked after a scratch, or rings through a scratch or a chord |
 | `real_strings.sh` | Strings that are stiff and that beat, alone, in noise and beside a quiet string |
 | `warbles.sh` | Strings whose harmonics beat at their own rates, and picks of them |
@@ -370,6 +377,7 @@ fail if a count rises by more than a few.
   within 10 dB of the gate has the wrong number too.
 - Within about 20 dB of the gate, over hum or hiss, about 1 hammer-on in 7 is missed or misread, usually
   as a bend.†
+- A whine or hiss that's nearly as loud as a note, or louder, can spoil its pitch or hide it.†
 - A string that's stiff and beats does worse. Over hum or hiss about 1 fade in 200 is split, and 1 bend in 2,000.
   Beside a quiet string, about 1 note in 150 is split, has the wrong number or has a bend that strays.† Alone,
   about 1 bend in 1,000 is split.

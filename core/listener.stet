@@ -1,5 +1,6 @@
 // Runs the analysis: samples go in, and at the end of each frame a decision may come out.
 
+import ./band { Band }
 import ./breaks { Breaks }
 import ./expression { Volume, smoothing_frames }
 import ./jolts { Jolts }
@@ -31,6 +32,7 @@ const cutoff_count = cutoff_frames - steady_frames + 1
 pub type Listener {
   pub readonly config: Config,
   pub readonly meter: Meter,
+  band: Band,
   periods: Periods,
   picks: Picks,
   breaks: Breaks,
@@ -46,6 +48,8 @@ pub type Listener {
   pub readonly frame: ProofOnly<Frame?> = proof_only(none),
 }
   claim identical(@tracker.config, @config) and identical(@meter.config, @config)
+  claim identical(@band.meter.config, @config)
+  claim @band.meter.unfinished.size == @meter.unfinished.size
 
 pub fn Listener.new(config: Config) -> Listener {
   claim identical(result.config, config) and result.tracker.note() is none
@@ -54,6 +58,7 @@ pub fn Listener.new(config: Config) -> Listener {
   Listener {
     config,
     meter: Meter.new(config),
+    band: Band.new(config),
     periods: Periods.new(config),
     picks: Picks.new(config),
     breaks: Breaks.new(),
@@ -67,6 +72,7 @@ pub fn Listener.new(config: Config) -> Listener {
 
 pub fn Listener.add(edit self, sample: F32) {
   @meter.add(sample)
+  @band.add(sample)
   @periods.add(F64(sample))
   @picks.add(F64(sample))
   @frame = proof_only(none)
@@ -121,6 +127,7 @@ fn Listener.describe_frame(edit self, has_peaked: Bool) -> Frame {
   own_cycle = frames_per_cycle(@config, @tracker.pitch() else @config.lowest_pitch())
   cycle = max(own_cycle, @lowest_cycle())
   @meter.end_frame()
+  @band.end_frame()
 
   levels = @meter.levels(cycle)
   @noise.measure(levels, @tracker.pitch() is not none, @attack() is not none)
@@ -138,7 +145,9 @@ fn Listener.describe_frame(edit self, has_peaked: Bool) -> Frame {
   reading = @take_in(heard, @meter.level(own_cycle))
 
   strength = strength_of(levels.now, @config.gate)
-  is_reading_loud = reading is some(found) and @meter.is_loud_at(found.pitch)
+  is_reading_loud = reading is some(found)
+    and @meter.is_loud_at(found.pitch)
+    and @band.is_loud_at(found.pitch, cycle)
   Frame { loudness, strength, cycle, reading, is_reading_loud, age: @note_age(), attack: @attack() }
 }
 

@@ -17,7 +17,7 @@ pub data Frame {
   // or longer for a sound that's silent only because it has stayed under the gate.
   cycle: Frames,
   reading: Reading?,
-  // The reading's own cycles are over the gate.
+  // The reading's own cycles are over the gate, even without what's above 4 kHz.
   is_reading_loud: Bool,
   // How long it is since the attack, or else since the sound began.
   age: Frames,

@@ -77,6 +77,6 @@ int main() {
   check_rate("a soft note", 0, 1000, [](Dice& dice) { return soft_note_starts_promptly(dice, false); });
 
   // Treble can spoil a soft note's pitch, which README.md owns up to. The gate mustn't make that commoner.
-  check_rate("a soft note beside treble", 48, 1000, [](Dice& dice) { return soft_note_starts_promptly(dice, true); });
+  check_rate("a soft note beside treble", 5, 1000, [](Dice& dice) { return soft_note_starts_promptly(dice, true); });
   return failures == 0 ? EXIT_SUCCESS : EXIT_FAILURE;
 }
