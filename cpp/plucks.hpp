@@ -20,7 +20,7 @@ inline std::array<double, 6> harmonics(double level) {
 }
 
 // A string that has six harmonics. It fades by a factor of e each second, and once it's muted, also
-// each 10 ms.
+// each `mute_time`.
 struct Pluck {
   double note, picked_at, muted_at = INFINITY, gain = 1;
   std::array<double, 6> amplitudes = harmonics(0.2);
@@ -38,6 +38,7 @@ struct Pluck {
   bool beats_in_step = false;
   // How far through a beat it is when it's picked, where 0 is a crest.
   double beat_phase = 0;
+  double mute_time = 10;
 
   // What stiffness and beats multiply a harmonic by, some seconds and cycles after the pick.
   std::complex<double> color_of(int harmonic, double age, double cycles) const {
@@ -69,7 +70,7 @@ inline std::vector<float> sound_of(const std::vector<Pluck>& plucks, double leng
       const double dulled = std::exp(-age * pluck.dulling);
       const auto turn = std::polar(dulled, 2 * std::numbers::pi * (hz * age + gained));
       const double volume = pluck.gain * (pluck.swell > 0 ? ramp(now, pluck.picked_at, pluck.swell) : 1);
-      std::complex<double> wave = volume / dulled * std::exp(-age - std::max(now - pluck.muted_at, 0.0) / 10);
+      std::complex<double> wave = volume / dulled * std::exp(-age - std::max(now - pluck.muted_at, 0.0) / pluck.mute_time);
       for (int k = 0; k < 6; k++) {
         sound[i] += pluck.amplitudes[k] * ((wave *= turn) * pluck.color_of(k + 1, age, hz * age + gained)).imag();
       }
