@@ -51,6 +51,8 @@ None.
 - Notes start only from `lowest_note` up to MIDI 96, but a sounding note may bend beyond those.
 - A jump or an overlong bend that can't start a note, as below the gate, still ends the old one.
 - When a ringing string is picked, its note lasts until the next is decided, unless it falls silent.
+- While a note is being muted, a bend is followed only once it's more than the reading can be out. Until a mute is
+  noticed the note may stray, and then it's bent back.
 - A mute at the very instant of the next pick is an overlap.
 - A second string's note usually starts at its pick, while the old one still rings. A much softer one
   may wait for the mute. Either way its cause is usually `pick`, and its strength is that of both.

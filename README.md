@@ -195,6 +195,7 @@ Every 2 ms it does the following, each in its own file in `core/`.
 | `quiet` | Finds a quiet string beside the note, and cancels it |
 | `noise` | Keeps hum and hiss from passing for a pick, a jump or a lower note |
 | `beats` | Keeps a string that dips and comes back from passing for a pick or a swell |
+| `mutes` | Keeps the pitch where it stood while a muted string dies away |
 | `motion` | Calls a move a jump if it covers a fret in about two cycles and then rests, and otherwise a bend |
 | `tracker`, `voice` | Decide on starts, bends and ends, and make them into events |
 | `midi`, `expression` | Make the events into MIDI messages, and the level into controller 11 |
@@ -208,6 +209,9 @@ about 2%, and chords 3%, or 27% with those settings. A follower is 100 KB.
 
 A bend is smooth, and stays one note, if it takes at least 80 ms, and 80 ms for each whole tone. On a note
 below 38 (drop D) that's 160 ms, and 160 ms for each whole tone. A faster one may be a jump.
+
+A mute doesn't change the pitch. A note that's held steady and then muted, bent or not, ends within 15 cents of where
+it stood at the mute, so the synthesizer's release stays in tune. A bend of a palm-muted note is still followed.
 
 ## When a note ends
 
@@ -344,6 +348,7 @@ transposition leaves all but the keys just as they would have been.
 | `real_strings.sh` | Strings that are stiff and that beat, alone, in noise and beside a quiet string |
 | `warbles.sh` | Strings whose harmonics beat at their own rates, and picks of them |
 | `endings.sh` | Notes that stay under the gate or just over it, and the beats and picks that follow |
+| `mutes.sh` | Quick and gentle mutes of steady notes, and bends of palm-muted ones |
 | `midi.sh` | Drawn phrases, settings and transpositions, whose messages have to be just those that a plain model gives |
 | `loudness.sh`, `flares.sh` | Pedal moves, swells, tremolos, steady tones and hard picks, for controller 11 |
 | `low_notes.sh` | Smooth bends under drop D |
@@ -387,4 +392,6 @@ fail if a count rises by more than a few.
   split, and 1 warbling fade in 100 over hum or hiss.† A beat that's well over 15 dB deep may start its note again.
 - Picking a ringing note again can be missed if the stroke is softer and barely stops the string.†
 - A hammer-on that adds much treble of its own is a new note, but its cause is `pick`.
-- Before a jump is recognized, the old note may bend toward it for a few milliseconds.
+- Before a jump or a pick is recognized, the old note may bend toward it for a few milliseconds, even during a mute.
+- Over hum or hiss, about 1 mute in 50 ends more than 15 cents out, since a soft note's pitch wobbles anyway.† The bend
+  of a palm-muted note can stray by as much, above all on a low string that dies faster than a factor of e in 90 ms.†

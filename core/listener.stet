@@ -8,6 +8,7 @@ import ./meter {
   FrameCount, Levels, Loudness, Meter, frames_per_cycle, frames_under_gate, loudness_of,
   reaches_gate, repeats_over_gate, steady_frames, strength_of,
 }
+import ./mutes { Moment, Mutes }
 import ./noise { Noise }
 import ./overlaps { Clues, Heard, Overlaps }
 import ./periods { Periods }
@@ -40,6 +41,7 @@ pub type Listener {
   history: History,
   overlaps: Overlaps,
   noise: Noise,
+  mutes: Mutes,
   pub readonly tracker: Tracker,
   // How long it is since the sound began, and since the latest note did.
   age: Frames = 0,
@@ -66,6 +68,7 @@ pub fn Listener.new(config: Config) -> Listener {
     history: History.new(),
     overlaps: Overlaps.new(config),
     noise: Noise.new(config),
+    mutes: Mutes.new(),
     tracker: Tracker.new(config),
   }
 }
@@ -107,6 +110,7 @@ pub fn Listener.end_frame(edit self, has_peaked: Bool) -> Decision? {
     @history = History.new()
     @breaks = Breaks.new()
     @jolts = Jolts.new()
+    @mutes = Mutes.new()
     @picks.spend()
     @noise.start(frame.reading?.mismatch else 0.0)
     @held_for = 0
@@ -142,13 +146,32 @@ fn Listener.describe_frame(edit self, has_peaked: Bool) -> Frame {
   @held_for = older(@held_for)
   if loudness is :silent { @overlaps.clear() }
   heard: Heard = if loudness is :silent { :one(none) } else { @hear(levels, own_cycle) }
-  reading = @take_in(heard, @meter.level(own_cycle))
+  reading = @past_mute(@take_in(heard, @meter.level(own_cycle)), levels, own_cycle)
 
   strength = strength_of(levels.now, @config.gate)
   is_reading_loud = reading is some(found)
     and @meter.is_loud_at(found.pitch)
     and @band.is_loud_at(found.pitch, cycle)
   Frame { loudness, strength, cycle, reading, is_reading_loud, age: @note_age(), attack: @attack() }
+}
+
+// The reading for the tracker, which a mute of the sounding note leaves where it stood.
+fn Listener.past_mute(edit self, reading: Reading?, levels: Levels, cycle: FrameCount) -> Reading? {
+  pitch = @tracker.pitch() else return reading
+  @mutes.follow(
+    Moment { pitch, gain: @periods.gain(pitch), levels, unheard: @tracker.unheard() },
+    cycle,
+    @config.gate,
+  )
+  if not @mutes.is_holding() or @attack() is not none { return reading }
+
+  alone: Reading? = if reading is some(own) and levels.now > @config.gate {
+    @overlaps.read_alone(@periods, own)
+  } else {
+    none
+  }
+
+  @mutes.vet(reading, alone)
 }
 
 // Tells the tracker of silence once its note's sound has stayed under the gate, which the note's

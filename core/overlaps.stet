@@ -130,6 +130,11 @@ pub fn Overlaps.new(config: Config) -> Overlaps { Overlaps { config, pairs: Pair
 // Whether the previous note's string is known to be ringing on.
 pub fn Overlaps.is_ringing(self) -> Bool { @previous?.state == :ringing }
 
+// How the sound reads as one string near `reading`, however fast it fades.
+pub fn Overlaps.read_alone(edit self, periods: Periods, reading: Reading) -> Reading? {
+  @pairs.read_alone(periods, reading)
+}
+
 // A note has started.
 pub fn Overlaps.start(edit self, pitch: Pitch, is_far_louder: Bool) {
   // Beside one of its harmonics, an old string that's about as loud can pass for a quiet one.

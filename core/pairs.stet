@@ -88,9 +88,15 @@ fn Pairs.scan_without(edit self, edit periods: Periods, period: F64) -> Bool {
 // What one string at a reading's pitch leaves unexplained, however fast it swells or fades.
 // Canceling a higher wave takes out the thump that its pick leaves in the rumble filter.
 pub fn Pairs.misfit(edit self, periods: Periods, reading: Reading) -> F32? {
+  @read_alone(periods, reading)?.mismatch
+}
+
+// That string's own reading, which its fading doesn't pull on as it does on the sound's.
+pub fn Pairs.read_alone(edit self, periods: Periods, reading: Reading) -> Reading? {
   wave = Wave { period: periods.lag_of(reading.pitch) }
   stretch = max(try wave.period.to_int(1, max_lag), periods.min_stretch)
-  @fitter.refit(periods.sound(), wave, Wave { period: wave.period / 3.5 }, stretch)?.mismatch
+  fit = try @fitter.refit(periods.sound(), wave, Wave { period: wave.period / 3.5 }, stretch)
+  Reading { ..reading, pitch: try periods.pitch_at(fit.wave.period), mismatch: fit.mismatch }
 }
 
 // Fits just the string that was read, beside one that's known to hold still at `other`. That works

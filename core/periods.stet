@@ -161,6 +161,15 @@ pub fn Periods.likeness(self, pitch: Pitch, cents: Int, gap: Frames) -> F32? {
   best
 }
 
+// The level of the newest whole cycles of `pitch` that fill a stretch, over that of as many before.
+pub fn Periods.gain(self, pitch: Pitch) -> F64 {
+  period = @lag_of(pitch)
+  size = ((F64(@min_stretch) / period).ceil() * period).round().to_int_clamped(1, max_lag)
+  sound = @sound()
+  (newer, older) = (sound[capacity - size..], sound[capacity - 2 * size..capacity - size])
+  F64(math.dot(newer, newer) / math.dot(older, older)).sqrt()
+}
+
 // Finds the bottom of a dip between whole lags, by the parabola through three of them.
 fn Periods.candidate_at(self, lag: Int) -> Candidate? {
   require 1 <= lag < max_lag

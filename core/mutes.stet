@@ -1,0 +1,130 @@
+// Keeps a mute from bending the note.
+//
+// A wave that dies within a few cycles repeats best at the wrong lag, and as even a slow one sinks,
+// hum or a quiet string pulls its readings about. So once a note starts to fade faster than it did,
+// it stays where it stood, unless the string moves by more than a reading can be out.
+
+import ./meter { Levels }
+import ./readings { Reading, nearby_cents }
+import ./settings { frame_ms }
+import ./units { Frames, Pitch, older }
+
+// A mute takes a steady note's gain under this much of the least that it was lately. A note that's
+// moving needs a sheer fall, since a beat's dip mustn't hold up its bend.
+const steeper_ratio = 0.9
+const sheer_ratio = 0.7
+const steady_cents = 25
+
+// A palm-muted note's gain is no less than this.
+const min_usual_gain = 0.75
+
+// Beats can hide a gentle mute's gain. But in this long it shows in a `Levels`, whose ratio is over
+// the first of these while a note rings, and under the second while it falls.
+const gentle_frames = 40 / frame_ms
+const ringing_ratio = 0.75
+const falling_ratio = 0.65
+
+const trail_size = 2 * gentle_frames
+
+// After a fall this deep, what's left of the string still blends with what's beside it for a while.
+const deep_ratio = 0.35
+const lingering_frames = 100 / frame_ms
+
+// A reading is out by up to this many cents, times the root of what one string leaves unexplained.
+const cents_per_misfit = 600.0
+
+// An error or a move that's no more than this doesn't matter.
+const slight_cents = 10.0
+
+// The sounding note in one frame.
+pub data Moment {
+  pitch: Pitch,
+  // How much of its level is left from one cycle to the next.
+  gain: F64,
+  levels: Levels,
+  // How long it has had no reading of its own.
+  unheard: Frames,
+}
+
+// Where the note stood and how loud it was, and the gain under which it's still falling.
+type Hold { pitch: Pitch, level: F64, gain: F64, since_fall: Frames = 0 }
+
+// The trail is newest first.
+pub type Mutes { trail: [Moment; trail_size]? = none, hold: Hold? = none }
+
+pub fn Mutes.new() -> Mutes { Mutes {} }
+
+pub fn Mutes.is_holding(self) -> Bool { @hold is not none }
+
+// Takes in each frame of a note whose cycle is this long.
+pub fn Mutes.follow(edit self, now: Moment, cycle: Frames, gate: F64) {
+  if @trail is none { @trail = [now; trail_size] }
+  edit trail = @trail else return
+  for age in reverse 1..trail_size { trail[age] = trail[age - 1] }
+  trail[0] = now
+  @hold = if @hold is some(hold) { hold.aged(now, gate) } else { find_mute(trail, cycle) }
+}
+
+fn find_mute(trail: [Moment; trail_size], cycle: Frames) -> Hold? {
+  now = trail[0]
+  age = cycle.clamp(4, gentle_frames)
+
+  // The note had already been lost, as it is while another string takes over.
+  if now.unheard > age { return none }
+
+  usual = (try trail[age..].min_by(earlier => earlier.gain)).gain.clamp(min_usual_gain, 1.0)
+  hold = Hold { pitch: trail[age].pitch, level: now.levels.earlier, gain: usual * steeper_ratio }
+  if now.gain < usual * if is_steady(trail[age..]) { steeper_ratio } else { sheer_ratio } {
+    return hold
+  }
+
+  before = trail[gentle_frames]
+  was_ringing = before.is_ringing() and trail[gentle_frames + gentle_frames / 4].is_ringing()
+  if was_ringing and now.is_falling() and is_steady(trail) {
+    Hold { ..hold, pitch: before.pitch }
+  } else {
+    none
+  }
+}
+
+fn is_steady(moments: [Moment]) -> Bool {
+  moments.all(earlier => (earlier.pitch - moments[0].pitch).abs() <= steady_cents)
+}
+
+fn Moment.is_ringing(self) -> Bool {
+  min(@levels.now, @levels.earlier) > ringing_ratio * max(@levels.now, @levels.earlier)
+}
+
+fn Moment.is_falling(self) -> Bool { @levels.now < falling_ratio * @levels.earlier }
+
+// The hold a frame later, unless it's over.
+fn Hold.aged(self, now: Moment, gate: F64) -> Hold? {
+  if now.gain < @gain or now.is_falling() { return Hold { ..self, since_fall: 0 } }
+
+  level = now.levels.now
+  lingers = level < deep_ratio * @level and (@since_fall < lingering_frames or level < gate)
+  if lingers { Hold { ..self, since_fall: older(@since_fall) } } else { none }
+}
+
+// The reading to follow. `alone` is how it fits as one fading string, if that's over the gate.
+pub fn Mutes.vet(edit self, heard: Reading?, alone: Reading?) -> Reading? {
+  hold = @hold else return heard
+  reading = heard else {
+    // A quick mute may leave nothing to read by the time that it's noticed.
+    has_strayed = @trail is some(trail) and trail[0].pitch != hold.pitch
+    return if has_strayed { Reading { pitch: hold.pitch, span: 0, mismatch: 1.0 } } else { none }
+  }
+
+  moved = (reading.pitch - hold.pitch).abs()
+  if moved > nearby_cents { return reading }
+  error = alone.map(fit => error_of(reading, fit)) else F64.infinity()
+  if error > max(F64(moved), slight_cents) { return Reading { ..reading, pitch: hold.pitch } }
+
+  if F64(moved) > slight_cents { self = Mutes.new() }
+  Reading { ..reading, blur: 0 }
+}
+
+fn error_of(reading: Reading, fit: Reading) -> F64 {
+  cents_per_misfit * F64(max(fit.mismatch, 0.0)).sqrt()
+    + 1.5 * F64((fit.pitch - reading.pitch).abs())
+}

@@ -1,0 +1,29 @@
+const gate = 0.003
+
+fn moment_with(gain: F64) -> Moment {
+  Moment { pitch: 4300, gain, levels: Levels { now: 0.1, earlier: 0.1 }, unheard: 0 }
+}
+
+// A note that has had one gain for a while, and then has another.
+fn after(usual: F64, latest: F64) -> Mutes {
+  var mutes = Mutes.new()
+  for _ in 0..50 { mutes.follow(moment_with(usual), 6, gate) }
+  mutes.follow(moment_with(latest), 6, gate)
+  mutes
+}
+
+fn at(pitch: Pitch, mismatch: F32) -> Reading { Reading { pitch, span: 11, mismatch } }
+
+test "a note is held once it fades faster than it did, which a palm-muted one doesn't" {
+  expect after(0.99, 0.85).is_holding()
+  expect not after(0.85, 0.85).is_holding()
+  expect after(0.85, 0.6).is_holding()
+}
+
+test "a held note moves only if the string alone has moved" {
+  var mutes = after(0.99, 0.5)
+  expect mutes.vet(at(4380, 0.2), at(4302, 0.0))?.pitch == 4300
+  expect mutes.vet(at(4380, 0.2), at(4380, 0.05))?.pitch == 4300
+  expect mutes.vet(at(4380, 0.2), none)?.pitch == 4300
+  expect mutes.vet(at(4330, 0.02), at(4330, 0.0))?.pitch == 4330 and not mutes.is_holding()
+}
