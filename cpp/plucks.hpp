@@ -39,6 +39,8 @@ struct Pluck {
   // How far through a beat it is when it's picked, where 0 is a crest.
   double beat_phase = 0;
   double mute_time = 10;
+  // Its odd harmonics also fade by a factor of e in this long.
+  double odd_fade_time = INFINITY;
 
   // What stiffness and beats multiply a harmonic by, some seconds and cycles after the pick.
   std::complex<double> color_of(int harmonic, double age, double cycles) const {
@@ -49,7 +51,7 @@ struct Pluck {
            std::polar(1.0, 2 * std::numbers::pi * sharp * cycles);
   }
 
-  // Its RMS level, but for any mute or swell.
+  // Its RMS level, but for any mute, swell or fading of its odd harmonics.
   double level_at(double time) const {
     const double age = (time - picked_at) / 1000;
     double energy = 0;
@@ -71,8 +73,10 @@ inline std::vector<float> sound_of(const std::vector<Pluck>& plucks, double leng
       const auto turn = std::polar(dulled, 2 * std::numbers::pi * (hz * age + gained));
       const double volume = pluck.gain * (pluck.swell > 0 ? ramp(now, pluck.picked_at, pluck.swell) : 1);
       std::complex<double> wave = volume / dulled * std::exp(-age - std::max(now - pluck.muted_at, 0.0) / pluck.mute_time);
+      const double odd = std::isinf(pluck.odd_fade_time) ? 1 : std::exp(-1000 * age / pluck.odd_fade_time);
       for (int k = 0; k < 6; k++) {
-        sound[i] += pluck.amplitudes[k] * ((wave *= turn) * pluck.color_of(k + 1, age, hz * age + gained)).imag();
+        const double amplitude = pluck.amplitudes[k] * (k % 2 ? 1 : odd);
+        sound[i] += amplitude * ((wave *= turn) * pluck.color_of(k + 1, age, hz * age + gained)).imag();
       }
       gained += hz * (std::exp2(pluck.bend(1000 * age) / 1200) - 1) / sample_rate;
     }
