@@ -84,6 +84,16 @@ inline std::vector<float> sound_of(const std::vector<Pluck>& plucks, double leng
   return sound;
 }
 
+// When a string rings alone, which is once the muted one is 30 dB under it.
+inline double time_when_left(const Pluck& left, const Pluck& muted) {
+  auto is_alone = [&](double time) {
+    return muted.level_at(time) * std::exp((muted.muted_at - time) / muted.mute_time) < left.level_at(time) / 31.62;
+  };
+  double time = std::max(left.picked_at, muted.muted_at);
+  while (!is_alone(time)) time++;
+  return time;
+}
+
 // Bends by `cents` in `length`, holds that, and lets it back as fast.
 inline auto bend_of(double cents, double from, double length, double hold) {
   return [=](double time) { return cents * (ramp(time, from, length) - ramp(time, from + length + hold, length)); };
