@@ -237,6 +237,15 @@ The old string may ring on after you pick the next. If both are well above the g
 - Two notes in unison, or of which one is a harmonic of the other, may be impossible to tell apart while
   both ring. For those only the second point holds.
 
+Those times are for a quick mute, of about a factor of e each 10 ms. A mute may be as gentle as a factor of e each
+60 ms. If it begins within 100 ms of the pick, the new string's note sounds from 80 ms after the old string is 30 dB
+under it, even if it's the old one's harmonic. Until then a harmonic pair may be either.
+
+A lone note whose odd harmonics fade keeps its octave. That sounds just like a string that's muted under its octave, so
+the rule is this: a note goes up only if something was picked while a string was sounding, and the rest of the sound
+then fades faster than about a factor of e each 100 ms. A note that does so of itself, straight after another, may
+go up too. So may any whose odd harmonics die as fast as in a quick mute.
+
 A scratch or a chord may end the note, or start a wrong one. Once one string rings alone again, its pitch sounds.
 
 ## Quiet strings, hum and hiss
@@ -349,6 +358,7 @@ transposition leaves all but the keys just as they would have been.
 | `warbles.sh` | Strings whose harmonics beat at their own rates, and picks of them |
 | `endings.sh` | Notes that stay under the gate or just over it, and the beats and picks that follow |
 | `mutes.sh` | Quick and gentle mutes of steady notes, and bends of palm-muted ones |
+| `gentle_mutes.sh` | Changes of string with a gentle mute, and lone notes whose odd harmonics fade |
 | `midi.sh` | Drawn phrases, settings and transpositions, whose messages have to be just those that a plain model gives |
 | `loudness.sh`, `flares.sh` | Pedal moves, swells, tremolos, steady tones and hard picks, for controller 11 |
 | `low_notes.sh` | Smooth bends under drop D |
@@ -371,7 +381,8 @@ fail if a count rises by more than a few.
 - Hum that's less than 6 dB under the gate beats with a faint string. Of notes that start within 16 dB of the
   gate, about 1 in 16 is then missed, has the wrong number, or starts again after it has sunk into the hum. A
   pick that's within 8 dB of the gate is missed or late about half the time, though seldom after the 250 ms rule.
-- Beside another string, one whose odd harmonics fade to about 1% of its energy may go up an octave.
+- Beside another string, one whose odd harmonics fade to about 1% of its energy may go up an octave. So does about
+  1 in 100 that has a vibrato.†
 - A bend can be split in two by a string that's less than 15 dB under it. In drawn tests with a quiet
   string, about 1 note in 2,000 was split or had the wrong number, and 1 in 1,000 had a bend that was more
   than 25 cents out for a moment. With a weak fundamental, about 1 bend in 150 has one of those faults.†

@@ -57,6 +57,9 @@ pub fn Jolts.measure(edit self, mismatch: F32, level: F64) {
 // Whether nothing has been picked lately.
 pub fn Jolts.are_calm(self) -> Bool { @since_jolt > calm_frames }
 
+// Whether the latest frame was a jolt.
+pub fn Jolts.is_fresh(self) -> Bool { @since_jolt == 0 }
+
 // Takes something that no warble does as a jolt.
 pub fn Jolts.report(edit self) { @since_jolt = 0 }
 

@@ -25,6 +25,9 @@ import ./voice { Decision }
 // How long a pick takes to raise the level of a faded note.
 const revival_frames = 2
 
+// A string that's picked 20 dB under the note still makes it repeat this badly for a moment.
+const soft_pick_mismatch: F32 = 0.002
+
 // A note ends once the sound has been under the gate for 250 ms, of which a frame may have passed
 // before the first whole one. The meter can tell only once its level is all of that sound.
 const cutoff_frames = 250 / frame_ms - 1
@@ -104,10 +107,12 @@ pub fn Listener.end_frame(edit self, has_peaked: Bool) -> Decision? {
 
   frame = @cut_off(@describe_frame(has_peaked))
   @frame = proof_only(frame)
+  was_sounding = @tracker.pitch() is not none
   decision = try @tracker.step(frame)
   if decision.action is :start(pitch, _) {
     @overlaps.start(pitch, @meter.levels(@lowest_cycle()).has_leaped())
-    @history = History.new()
+    if was_sounding { @history.hear_pick() } else { @history = History.new() }
+    @history.restart()
     @breaks = Breaks.new()
     @jolts = Jolts.new()
     @mutes = Mutes.new()
@@ -211,6 +216,7 @@ fn Listener.hear(edit self, levels: Levels, own_cycle: FrameCount) -> Heard {
   if @tracker.pitch() is some(held) {
     mismatch = own_mismatch(@periods.candidates(), held)
     @jolts.measure(mismatch, @meter.level(own_cycle))
+    if @jolts.is_fresh() and mismatch > soft_pick_mismatch { @history.hear_pick() }
     @noise.follow(mismatch, held, not is_held)
     if @noise.has_revived() {
       @picks.report(revival_frames)
@@ -260,6 +266,7 @@ fn Listener.clues(edit self, levels: Levels) -> Clues {
     attack: attack?.age,
     has_stopped: @breaks.has_stopped(),
     is_calm: @tracker.pitch() is not none and @jolts.are_calm(),
+    may_be_shared: @history.may_be_shared(),
     has_dropped: attack is none and levels.has_dropped(),
   }
 }
@@ -273,7 +280,7 @@ fn Listener.take_in(edit self, heard: Heard, level: F64) -> Reading? {
   }
 
   // What two strings sound like together is no guide to either alone.
-  if heard is :overlap(_) { @history = History.new() }
+  if heard is :overlap(_) { @history.restart() }
   if @overlaps.is_ringing() { @breaks = Breaks.new() }
 
   // A pair's span may reach back to before the sound began, but its pick can't.

@@ -34,6 +34,8 @@ pub data Clues {
   has_dropped: Bool,
   // Nothing has jolted the sounding note's wave lately.
   is_calm: Bool,
+  // A string at one of its harmonics may have been picked.
+  may_be_shared: Bool,
 }
 
 pub type Heard =
@@ -97,6 +99,9 @@ const plain_share: F32 = 0.015
 // waits this long for a quiet string to explain why.
 const unexplained_mismatch: F32 = 0.006
 const search_limit = 50 / frame_ms
+
+// A reading this good is no weak fundamental's second harmonic.
+const fading_mismatch: F32 = 0.035
 
 // A string that's being muted repeats worse than this, however high it is.
 const unmuted_mismatch: F32 = 0.002
@@ -223,6 +228,13 @@ fn Overlaps.read_new(edit self, clues: Clues, edit periods: Periods) -> Reading?
     return none
   }
 
+  // What's left of the last string makes a pair with the octave below one of its own harmonics.
+  if whole.mismatch < fading_mismatch
+      and @current is some(last)
+      and is_harmonic(whole.pitch, last, 35) {
+    return none
+  }
+
   // A quiet string can hide a weak fundamental, and may take a few more cycles to find.
   if clues.below is some(low)
       and @quiet.find_below(whole, low, clues.age, edit @pairs, edit periods) is some(own) {
@@ -297,6 +309,8 @@ fn Overlaps.follow_previous(edit self, current: Pitch, clues: Clues, periods: Pe
 
 // The current string and another that has a claim to be the note.
 fn Overlaps.find_other(edit self, current: Pitch, clues: Clues, edit periods: Periods) -> Pair? {
+  if has_only_faded(clues) { return none }
+
   // Most frames are plainly of one string, and a search costs more than all else in them.
   var pair: Pair? = none
   if clues.attack is none
@@ -327,6 +341,19 @@ fn Overlaps.find_other(edit self, current: Pitch, clues: Clues, edit periods: Pe
   } else {
     none
   }
+}
+
+// Whether the note has faded to one of its harmonics, with no other string picked. A vibrato makes
+// that fit a pair.
+fn has_only_faded(clues: Clues) -> Bool {
+  own = clues.reading else return false
+  fresh = clues.fresh else return false
+  clues.carries_on
+    and not clues.may_be_shared
+    and own.is_exact()
+    and own.mismatch < fresh.mismatch
+    and is_harmonic(fresh.pitch, own.pitch, 50)
+    and fresh.pitch > own.pitch + far_cents
 }
 
 fn Overlaps.was_alone(self, pitch: Pitch, cents: Int) -> Bool {

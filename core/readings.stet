@@ -104,6 +104,9 @@ pub type History {
   // The note has been the best reading of a sound that repeated exactly. Until then it may be just
   // where a chord, or a string and a scratch, happened to repeat.
   is_confirmed: Bool = false,
+  // After a pick, the sound may be of a string and one at its harmonic. It's not if the overtone
+  // then fits worse than this, since such a string can only make it fit better.
+  shared_limit: F32? = none,
 }
 
 // The mean looks back about 30 ms, and only at frames where some period fitted this well.
@@ -119,7 +122,21 @@ const sudden_misfit: F32 = 0.1
 // of the sound it was. A fading fundamental is too slow to.
 const muted_ratio: F32 = 0.25
 
+// A gentle mute, of a factor of e in 60 ms, takes that recent mean under this much of the longer
+// one. So does a fundamental that fades nearly as fast, but then nothing has been picked.
+const gently_muted_ratio: F32 = 0.45
+
 pub fn History.new() -> History { History {} }
+
+// Something has been picked while the note's string rang.
+pub fn History.hear_pick(edit self) {
+  @shared_limit = @shared_limit else (2.0 * (@recent_overtone else 1.0) + exact_mismatch)
+}
+
+pub fn History.may_be_shared(self) -> Bool { @shared_limit is not none }
+
+// Forgets what the sound has been like, but not that it may be of two strings.
+pub fn History.restart(edit self) { self = History { shared_limit: @shared_limit } }
 
 // Reads the pitch while a note is sounding at `held`, and prefers that note's own octave. In noise,
 // any repetition at its pitch will do.
@@ -144,6 +161,7 @@ pub fn History.read(
   has_leaped = mean.overtone - fit.overtone >= sudden_overtone
     or fit.own - mean.own >= sudden_misfit
     or (recent > exact_mismatch and fit.overtone < muted_ratio * recent)
+    or (@shared_limit is not none and recent < gently_muted_ratio * mean.overtone)
   if fresh is some(best) and best.is_exact() {
     if best.pitch == own.pitch {
       @is_confirmed = true
@@ -153,6 +171,7 @@ pub fn History.read(
   }
 
   if best_mismatch(candidates, _ => true) <= clean_mismatch {
+    if @shared_limit is some(limit) and fit.overtone > limit { @shared_limit = none }
     @recent_overtone = recent + recent_weight * (fit.overtone - recent)
     @mean = Fit {
       own: mean.own + history_weight * (fit.own - mean.own),

@@ -66,3 +66,16 @@ test "the leads are the higher pitches that account for most of the sound" {
   leads = leads_above(fresh_reading(candidates, 100), candidates, 100)
   expect leads.filter_map(lead => lead?.pitch) == [6300]
 }
+
+test "a lower string that's muted gently gives way to its harmonic, but only after a pick" {
+  (is_picked, fade, pitch) =
+    each((true, F32(0.935), 5200), (false, F32(0.935), 4000), (true, F32(0.98), 4000))
+  var history = History.new(), mismatch: F32 = 0.45, reading: Reading? = none
+  if is_picked { history.hear_pick() }
+  for _ in 0..300 {
+    reading = history.read([at(5200, mismatch), at(4000, 0.001)], 4000)
+    mismatch *= fade
+  }
+
+  expect reading?.pitch == pitch
+}
