@@ -193,6 +193,7 @@ Every 2 ms it does the following, each in its own file in `core/`.
 | `jolts` | Keeps a warble from passing for a pick, which makes the wave stop repeating suddenly |
 | `overlaps`, `pairs`, `waves` | Follow a new string while the old one rings on, by canceling the old one's wave |
 | `quiet` | Finds a quiet string beside the note, and cancels it |
+| `trios` | Leaves the quiet string out of the sound during a change of string |
 | `noise` | Keeps hum and hiss from passing for a pick, a jump or a lower note |
 | `beats` | Keeps a string that dips and comes back from passing for a pick or a swell |
 | `mutes` | Keeps the pitch where it stood while a muted string dies away |
@@ -236,6 +237,9 @@ The old string may ring on after you pick the next. If both are well above the g
 - However long they overlap, from 80 ms after the mute the note is that of the string that's left.
 - Two notes in unison, or of which one is a harmonic of the other, may be impossible to tell apart while
   both ring. For those only the second point holds.
+
+All of that also holds beside one quiet string (see below), as long as no two of the three are in unison or harmonics
+of each other. The new note may then come a cycle of the quiet string later than usual.
 
 Those times are for a quick mute, of about a factor of e each 10 ms. A mute may be as gentle as a factor of e each
 60 ms. If it begins within 100 ms of the pick, the new string's note sounds from 80 ms after the old string is 30 dB
@@ -359,6 +363,7 @@ transposition leaves all but the keys just as they would have been.
 | `endings.sh` | Notes that stay under the gate or just over it, and the beats and picks that follow |
 | `mutes.sh` | Quick and gentle mutes of steady notes, and bends of palm-muted ones |
 | `gentle_mutes.sh` | Changes of string with a gentle mute, and lone notes whose odd harmonics fade |
+| `three_strings.sh` | Changes of string beside a quiet one |
 | `midi.sh` | Drawn phrases, settings and transpositions, whose messages have to be just those that a plain model gives |
 | `loudness.sh`, `flares.sh` | Pedal moves, swells, tremolos, steady tones and hard picks, for controller 11 |
 | `low_notes.sh` | Smooth bends under drop D |
@@ -385,7 +390,7 @@ fail if a count rises by more than a few.
   1 in 100 that has a vibrato.†
 - A bend can be split in two by a string that's less than 15 dB under it. In drawn tests with a quiet
   string, about 1 note in 2,000 was split or had the wrong number, and 1 in 1,000 had a bend that was more
-  than 25 cents out for a moment. With a weak fundamental, about 1 bend in 150 has one of those faults.†
+  than 25 cents out for a moment. With a weak fundamental, about 1 bend in 120 has one of those faults.†
 - Over hum or hiss, fewer than 1 fade or bend in 2,000 was split. A note with a weak fundamental ends too
   soon about 1 time in 100.†
 - Over hum or hiss, about 1 in 100 picks and swells that follow a fade have the wrong number, usually an
@@ -404,5 +409,5 @@ fail if a count rises by more than a few.
 - Picking a ringing note again can be missed if the stroke is softer and barely stops the string.†
 - A hammer-on that adds much treble of its own is a new note, but its cause is `pick`.
 - Before a jump or a pick is recognized, the old note may bend toward it for a few milliseconds, even during a mute.
-- Over hum or hiss, about 1 mute in 50 ends more than 15 cents out, since a soft note's pitch wobbles anyway.† The bend
+- Over hum or hiss, about 1 mute in 100 ends more than 15 cents out, since a soft note's pitch wobbles anyway.† The bend
   of a palm-muted note can stray by as much, above all on a low string that dies faster than a factor of e in 90 ms.†

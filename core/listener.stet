@@ -164,7 +164,13 @@ fn Listener.describe_frame(edit self, has_peaked: Bool) -> Frame {
 fn Listener.past_mute(edit self, reading: Reading?, levels: Levels, cycle: FrameCount) -> Reading? {
   pitch = @tracker.pitch() else return reading
   @mutes.follow(
-    Moment { pitch, gain: @periods.gain(pitch), levels, unheard: @tracker.unheard() },
+    Moment {
+      pitch,
+      gain: @periods.gain(pitch),
+      levels,
+      unheard: @tracker.unheard(),
+      blur: @noise.blur(),
+    },
     cycle,
     @config.gate,
   )
@@ -227,8 +233,16 @@ fn Listener.hear(edit self, levels: Levels, own_cycle: FrameCount) -> Heard {
     @jolts.measure(own_mismatch(@periods.candidates(), tail.pitch), level)
   }
 
+  @overlaps.leave_out_quiet(
+    @tracker.pitch(),
+    @attack() is not none,
+    levels.has_dropped(),
+    edit @periods,
+    @tracker.floor(),
+  )
   clues = @clues(levels)
   heard = @overlaps.step(clues, edit @periods)
+  @periods.restore()
   :one(some(reading)) = heard else return heard
   if clues.carries_on { return :one(Reading { ..reading, blur: @noise.blur() }) }
 
@@ -267,6 +281,8 @@ fn Listener.clues(edit self, levels: Levels) -> Clues {
     has_stopped: @breaks.has_stopped(),
     is_calm: @tracker.pitch() is not none and @jolts.are_calm(),
     may_be_shared: @history.may_be_shared(),
+    is_muted: attack is none and @mutes.is_holding(),
+    level: levels.now,
     has_dropped: attack is none and levels.has_dropped(),
   }
 }
@@ -290,7 +306,11 @@ fn Listener.take_in(edit self, heard: Heard, level: F64) -> Reading? {
     @jolts.report()
   }
 
-  if @breaks.step(reading, level, @periods) is some(age) { @picks.report(age) }
+  if @breaks.step(if @overlaps.may_hide_pick() { none } else { reading }, level, @periods)
+      is some(age) {
+    @picks.report(age)
+  }
+
   is_noise = @picks.attack?.has_lasted == true and @attack() is none
   is_warble = @tracker.pitch() is not none
     and @picks.attack is some(attack)

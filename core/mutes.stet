@@ -5,7 +5,7 @@
 // it stays where it stood, unless the string moves by more than a reading can be out.
 
 import ./meter { Levels }
-import ./readings { Reading, nearby_cents }
+import ./readings { Blur, Reading, nearby_cents }
 import ./settings { frame_ms }
 import ./units { Frames, Pitch, older }
 
@@ -14,6 +14,11 @@ import ./units { Frames, Pitch, older }
 const steeper_ratio = 0.9
 const sheer_ratio = 0.7
 const steady_cents = 25
+
+// Where it stood is its mean pitch over this long. After a sheer fall it goes back there only if it
+// had rested.
+const resting_cents = 10
+const resting_frames = 24 / frame_ms
 
 // A palm-muted note's gain is no less than this.
 const min_usual_gain = 0.75
@@ -28,7 +33,7 @@ const trail_size = 2 * gentle_frames
 
 // After a fall this deep, what's left of the string still blends with what's beside it for a while.
 const deep_ratio = 0.35
-const lingering_frames = 100 / frame_ms
+const lingering_frames = 150 / frame_ms
 
 // A reading is out by up to this many cents, times the root of what one string leaves unexplained.
 const cents_per_misfit = 600.0
@@ -44,6 +49,8 @@ pub data Moment {
   levels: Levels,
   // How long it has had no reading of its own.
   unheard: Frames,
+  // How many cents noise makes its pitch wobble by.
+  blur: Blur,
 }
 
 // Where the note stood and how loud it was, and the gain under which it's still falling.
@@ -69,26 +76,34 @@ fn find_mute(trail: [Moment; trail_size], cycle: Frames) -> Hold? {
   now = trail[0]
   age = cycle.clamp(4, gentle_frames)
 
-  // The note had already been lost, as it is while another string takes over.
-  if now.unheard > age { return none }
+  // Another string is taking over: the note had already been lost, or the sound is far louder.
+  if now.unheard > age or now.levels.has_leaped() { return none }
 
   usual = (try trail[age..].min_by(earlier => earlier.gain)).gain.clamp(min_usual_gain, 1.0)
-  hold = Hold { pitch: trail[age].pitch, level: now.levels.earlier, gain: usual * steeper_ratio }
-  if now.gain < usual * if is_steady(trail[age..]) { steeper_ratio } else { sheer_ratio } {
-    return hold
+  rest = trail[age..age + resting_frames]
+  hold = Hold { pitch: mean_pitch(rest), level: now.levels.earlier, gain: usual * steeper_ratio }
+  is_steady = stays_within(steady_cents + now.blur, hold.pitch, trail)
+  if is_steady and now.gain < hold.gain { return hold }
+  if max(now.gain, trail[1].gain) < usual * sheer_ratio {
+    had_rested = stays_within(resting_cents + now.blur, hold.pitch, rest)
+    return if had_rested { hold } else { Hold { ..hold, pitch: now.pitch } }
   }
 
-  before = trail[gentle_frames]
-  was_ringing = before.is_ringing() and trail[gentle_frames + gentle_frames / 4].is_ringing()
-  if was_ringing and now.is_falling() and is_steady(trail) {
-    Hold { ..hold, pitch: before.pitch }
+  before = trail[gentle_frames..gentle_frames + resting_frames]
+  was_ringing = before[0].is_ringing() and before[resting_frames / 2].is_ringing()
+  if is_steady and was_ringing and now.is_falling() {
+    Hold { ..hold, pitch: mean_pitch(before) }
   } else {
     none
   }
 }
 
-fn is_steady(moments: [Moment]) -> Bool {
-  moments.all(earlier => (earlier.pitch - moments[0].pitch).abs() <= steady_cents)
+fn mean_pitch(moments: [Moment]) -> Pitch {
+  (moments.sum(moment => F64(moment.pitch)) / F64(moments.size)).round().to_int_clamped(0, 12_700)
+}
+
+fn stays_within(cents: Int, pitch: Pitch, moments: [Moment]) -> Bool {
+  moments.all(moment => (moment.pitch - pitch).abs() <= cents)
 }
 
 fn Moment.is_ringing(self) -> Bool {
@@ -118,13 +133,17 @@ pub fn Mutes.vet(edit self, heard: Reading?, alone: Reading?) -> Reading? {
   moved = (reading.pitch - hold.pitch).abs()
   if moved > nearby_cents { return reading }
   error = alone.map(fit => error_of(reading, fit)) else F64.infinity()
-  if error > max(F64(moved), slight_cents) { return Reading { ..reading, pitch: hold.pitch } }
+  if reading.trust is :doubted or error > max(F64(moved), slight_cents) {
+    return Reading { ..reading, pitch: hold.pitch }
+  }
 
   if F64(moved) > slight_cents { self = Mutes.new() }
   Reading { ..reading, blur: 0 }
 }
 
+// A reading that's past a quiet string may fit far better than one string alone does.
 fn error_of(reading: Reading, fit: Reading) -> F64 {
-  cents_per_misfit * F64(max(fit.mismatch, 0.0)).sqrt()
-    + 1.5 * F64((fit.pitch - reading.pitch).abs())
+  min(cents_for(reading), cents_for(fit) + 1.5 * F64((fit.pitch - reading.pitch).abs()))
 }
+
+fn cents_for(reading: Reading) -> F64 { cents_per_misfit * F64(max(reading.mismatch, 0.0)).sqrt() }

@@ -1,7 +1,7 @@
 const gate = 0.003
 
 fn moment_with(gain: F64) -> Moment {
-  Moment { pitch: 4300, gain, levels: Levels { now: 0.1, earlier: 0.1 }, unheard: 0 }
+  Moment { pitch: 4300, gain, levels: Levels { now: 0.1, earlier: 0.1 }, unheard: 0, blur: 0 }
 }
 
 // A note that has had one gain for a while, and then has another.
@@ -18,6 +18,12 @@ test "a note is held once it fades faster than it did, which a palm-muted one do
   expect after(0.99, 0.85).is_holding()
   expect not after(0.85, 0.85).is_holding()
   expect after(0.85, 0.6).is_holding()
+}
+
+test "a far louder string's pick isn't a mute" {
+  var mutes = after(0.99, 0.99)
+  mutes.follow(Moment { ..moment_with(0.5), levels: Levels { now: 1.0, earlier: 0.1 } }, 6, gate)
+  expect not mutes.is_holding()
 }
 
 test "a held note moves only if the string alone has moved" {

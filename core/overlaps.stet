@@ -7,8 +7,9 @@
 import ./pairs { Pair, Pairs, Part, min_interval }
 import ./periods { Periods }
 import ./quiet { QuietString, is_plainly_muted, is_quiet, plain_lead, ripple }
-import ./readings { Leads, Reading, clear_mismatch, far_cents }
+import ./readings { Leads, Reading, clear_mismatch, far_cents, nearby_cents }
 import ./settings { Config, frame_ms }
+import ./trios { Trio }
 import ./units { Frames, Pitch, is_harmonic, nearest_note, older }
 
 // What the rest of the analysis made of a frame, taking it for one string.
@@ -32,6 +33,9 @@ pub data Clues {
   has_stopped: Bool,
   // The level has just fallen, with no pick.
   has_dropped: Bool,
+  // The note seems to be being muted, however gently, with no pick.
+  is_muted: Bool,
+  level: F64,
   // Nothing has jolted the sounding note's wave lately.
   is_calm: Bool,
   // A string at one of its harmonics may have been picked.
@@ -118,6 +122,8 @@ pub type Overlaps {
   previous: Previous? = none,
   arrival: Arrival? = none,
   quiet: QuietString = QuietString.new(),
+  trio: Trio = Trio.new(),
+  started_at: Pitch = 0,
   // The note dwarfed all that was ringing before its pick.
   is_far_louder: Bool = false,
   // Where the note last was when nothing rang beside it, and how long nothing has.
@@ -140,13 +146,17 @@ pub fn Overlaps.read_alone(edit self, periods: Periods, reading: Reading) -> Rea
   @pairs.read_alone(periods, reading)
 }
 
+// Whether the quiet string is being left out, though it may be the one that was picked.
+pub fn Overlaps.may_hide_pick(self) -> Bool { @trio.is_heard() and @trio.is_quiet_picked }
+
 // A note has started.
 pub fn Overlaps.start(edit self, pitch: Pitch, is_far_louder: Bool) {
   // Beside one of its harmonics, an old string that's about as loud can pass for a quiet one.
   is_overlap = not is_far_louder and @current is some(before) and @quiet.is_at(before)
   if is_overlap or @quiet.is_at(pitch) { @quiet = QuietString.new() }
   if is_far_louder or not @was_alone(pitch, moved_cents) { @alone_at = none }
-  @is_far_louder = is_far_louder
+  @is_far_louder = is_far_louder and not @trio.is_heard()
+  @trio.start(pitch)
 
   if @arrival.take() is some(arrival) and is_within(50, arrival.pitch, pitch) {
     @previous = Previous { pitch: arrival.beside, state: :ringing }
@@ -155,7 +165,7 @@ pub fn Overlaps.start(edit self, pitch: Pitch, is_far_louder: Bool) {
     @previous = Previous { pitch: before, state: :unknown }
   }
 
-  (@current, @steady_for) = (pitch, 0)
+  (@current, @started_at, @steady_for) = (pitch, pitch, 0)
 }
 
 // No string is ringing.
@@ -164,14 +174,49 @@ pub fn Overlaps.clear(edit self) {
   @quiet = QuietString.new()
 }
 
+// Leaves the quiet string out of the periods' sound, if there may be two more.
+pub fn Overlaps.leave_out_quiet(
+  edit self,
+  held: Pitch?,
+  is_picked: Bool,
+  has_dropped: Bool,
+  edit periods: Periods,
+  lowest: Int,
+) {
+  is_changing =
+    @arrival is not none or (@previous is some(previous) and previous.state is not :unknown)
+
+  // A mute leaves the quiet string to be heard.
+  is_left = (has_dropped and not is_picked and not is_changing)
+    or (@arrival is some(arrival) and @quiet.is_at(arrival.pitch))
+  if not is_left
+      and (held else @current) is some(note)
+      and @quiet.apart_from(@started_at) is some(quiet) {
+    @trio.step(note, quiet, is_picked, is_changing, edit @pairs, periods)
+    if @trio.is_heard() { periods.leave_out(quiet, lowest) }
+  } else {
+    @trio = Trio.new(held else 0)
+  }
+}
+
 // This may replace the periods' candidates.
 pub fn Overlaps.step(edit self, clues: Clues, edit periods: Periods) -> Heard {
   @grow_older(clues)
+  if @trio.is_heard() { return @follow_trio(clues, edit periods) }
   if @follow_past_quiet(clues, edit periods) is some(heard) { return heard }
 
   heard = @follow_change(clues, edit periods)
   :one(reading) = heard else return heard
   if reading?.trust == :doubted { return heard }
+
+  // As the note is muted, the sound is a blend of it and the quiet string.
+  if clues.is_muted
+      and @quiet.pitch is not none
+      and reading is some(blend)
+      and not @quiet.is_at(blend.pitch) {
+    return :one(Reading { ..blend, trust: :doubted })
+  }
+
   if not clues.carries_on { return :one(@read_new(clues, edit periods) else reading) }
 
   own = reading else return heard
@@ -186,8 +231,30 @@ pub fn Overlaps.step(edit self, clues: Clues, edit periods: Periods) -> Heard {
   heard
 }
 
+// Follows a change of string in a sound that the quiet string has been left out of.
+fn Overlaps.follow_trio(edit self, clues: Clues, edit periods: Periods) -> Heard {
+  (quiet, background) = (replace(edit @quiet, QuietString.new()), @background)
+  @limit_background(@trio.background)
+  heard = @follow_change(clues, edit periods)
+  (@quiet, @background) = (quiet, background)
+
+  // If it's the quiet string that was picked, the note only seems to have been picked again.
+  if @may_hide_pick()
+      and heard is :one(some(own))
+      and clues.held is some(held)
+      and is_within(50, own.pitch, held) {
+    :one(Reading { ..own, trust: :doubted })
+  } else {
+    heard
+  }
+}
+
 // What was heard, if one string and the quiet one account for all of it.
 fn Overlaps.follow_past_quiet(edit self, clues: Clues, edit periods: Periods) -> Heard? {
+  if clues.is_muted and clues.fresh is some(fresh) and @is_quiet_left(fresh, clues) {
+    return :new_string(Reading { ..fresh, trust: :settled }, fresh.span)
+  }
+
   if clues.has_dropped {
     fresh = try clues.fresh
     quiet = try @quiet.pitch
@@ -199,6 +266,9 @@ fn Overlaps.follow_past_quiet(edit self, clues: Clues, edit periods: Periods) ->
   }
 
   own = try @quiet.read_past(clues.leads, clues.reading, edit @pairs, periods)
+  is_own = clues.held is some(held) and is_within(nearby_cents, own.pitch, held)
+  if not is_own and @pairs.is_multiple(periods, own.pitch, try @quiet.pitch) { return none }
+
   (@previous, @arrival) = (none, none)
   if clues.carries_on {
     if clues.held is some(held) and is_within(50, own.pitch, held) { @current = own.pitch }
@@ -206,6 +276,15 @@ fn Overlaps.follow_past_quiet(edit self, clues: Clues, edit periods: Periods) ->
   }
 
   :one(own)
+}
+
+// Whether a mute has left just the quiet string, and that's well over the gate.
+fn Overlaps.is_quiet_left(self, fresh: Reading, clues: Clues) -> Bool {
+  held = clues.held else return false
+  fresh.is_exact()
+    and @quiet.is_at(fresh.pitch)
+    and not is_harmonic(held, fresh.pitch, 70)
+    and clues.level > 2.0 * @config.gate
 }
 
 // A better reading of a note that has yet to start, if there's a quiet string beside it.
@@ -300,7 +379,14 @@ fn Overlaps.follow_previous(edit self, current: Pitch, clues: Clues, periods: Pe
 
   // A string that was muted and lost, and now rings, has been picked again.
   is_picked = previous.state is :muted and previous.unheard > max_gap and not pair.known.is_muted
-  if not pair.is_sure or pair.other.is_muted or is_picked or may_be_bend(pair, clues) {
+
+  // Or a fit for it may have wandered to a neighbor that has.
+  is_replaced = clues.attack is not none and not is_within(50, pair.known.pitch, previous.pitch)
+  if not pair.is_sure
+      or pair.other.is_muted
+      or is_picked
+      or is_replaced
+      or may_be_bend(pair, clues) {
     return none
   }
 
@@ -335,7 +421,12 @@ fn Overlaps.find_other(edit self, current: Pitch, clues: Clues, edit periods: Pe
     may_be_bend(found, clues) or may_be_stiff_bend(found, clues) or may_be_low_bend(found, clues)
   if found.other.level < @config.gate or (clues.attack is none and is_bend) { return none }
 
-  if may_be_warble(found, clues) or @keeps_note(found, current, clues) { return none }
+  if may_be_warble(found, clues)
+      or @is_under_previous(found)
+      or @keeps_note(found, current, clues) {
+    return none
+  }
+
   if @is_previous(found) or @was_picked(found, clues) or @is_left(found, current) {
     found
   } else {
@@ -435,6 +526,14 @@ fn Overlaps.is_previous(self, pair: Pair) -> Bool {
   previous = @previous else return false
   distance = (pair.other.pitch - previous.pitch).abs()
   distance < min(min_interval, (pair.known.pitch - previous.pitch).abs())
+}
+
+// Whether it's just a multiple of that string's period, which can fit better as a mute begins.
+fn Overlaps.is_under_previous(self, pair: Pair) -> Bool {
+  previous = @previous else return false
+  previous.state is :ringing
+    and previous.pitch > pair.other.pitch + far_cents
+    and is_harmonic(previous.pitch, pair.other.pitch, 30)
 }
 
 // Whether the other string has just been picked, and isn't something that was there all along.

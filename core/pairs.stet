@@ -5,6 +5,7 @@
 // string can't pass for two, however weak its fundamental is, since canceling its period leaves
 // nothing.
 
+import math
 import ./periods { Lag, Periods, capacity, max_lag }
 import ./readings { Reading, exact_mismatch, fresh_reading }
 import ./settings { Config, frame_ms }
@@ -47,6 +48,12 @@ const rounds = 8
 // A wave that fits worse than this isn't worth correcting.
 const hopeless_mismatch: F32 = 0.3
 
+// One that explains nothing fits this badly.
+const no_fit: F32 = 0.5
+
+// What's under a string doesn't matter if canceling that leaves less than this share.
+const min_share_under: F32 = 0.0003
+
 pub type Pairs { config: Config, fitter: Fitter, rest: [F32; capacity] = [0.0; capacity] }
 
 pub fn Pairs.new(config: Config) -> Pairs { Pairs { config, fitter: Fitter.new() } }
@@ -75,6 +82,45 @@ pub fn Pairs.read_beside(edit self, edit periods: Periods, known: Pitch, age: Fr
   period = periods.lag_of(known)
   if not @scan_without(edit periods, (since_pick / period).ceil() * period) { return none }
   fresh_reading(periods.candidates(), age)
+}
+
+// Reads what's under the known string, in the latest `age` of sound. Canceling that twice takes out
+// even its harmonics that are out of tune, as a stiff string's are. It replaces the periods'
+// candidates.
+pub fn Pairs.read_under(
+  edit self,
+  edit periods: Periods,
+  known: Pitch,
+  age: Frames = oldest,
+) -> Reading? {
+  lowest = @config.lowest_pitch()
+  start = capacity - periods.reach(lowest)
+  wave = Wave { period: periods.lag_of(known) }
+  if not @fitter.cancel_twice(periods.sound(), wave, edit @rest[start..])
+      or share_of(@rest[start..], periods) < min_share_under {
+    return none
+  }
+
+  periods.scan_other(@rest, lowest)
+  fresh_reading(periods.candidates(), age)
+}
+
+// The share of the latest sound's energy that's left once the string at `pitch` is canceled.
+pub fn Pairs.share_without(edit self, periods: Periods, pitch: Pitch) -> F32 {
+  wave = Wave { period: periods.lag_of(pitch) }
+  edit rest = @rest[..stretch_for(wave, periods)]
+  if cancel(periods.sound(), wave, edit rest) { share_of(rest, periods) } else { 0.0 }
+}
+
+fn share_of(rest: [F32], periods: Periods) -> F32 {
+  require rest.size <= capacity
+
+  whole = periods.sound()[capacity - rest.size..]
+  math.dot(rest, rest) / math.dot(whole, whole)
+}
+
+fn stretch_for(wave: Wave, periods: Periods) -> Lag {
+  max(wave.period.to_int_clamped(1, max_lag), periods.min_stretch)
 }
 
 fn Pairs.scan_without(edit self, edit periods: Periods, period: F64) -> Bool {
@@ -117,6 +163,24 @@ pub fn Pairs.beside(edit self, periods: Periods, reading: Reading, other: Pitch)
     mismatch: fit.mismatch,
     is_sure: false,
   }
+}
+
+// How badly a string within `cents` of `pitch` fits beside one that holds still at `other`.
+pub fn Pairs.misfit_beside(
+  edit self,
+  periods: Periods,
+  pitch: Pitch,
+  cents: Int,
+  other: Pitch,
+) -> F32 {
+  pair = @beside(periods, Reading { pitch, span: 0, mismatch: 0.0 }, other) else return no_fit
+  if (pair.known.pitch - pitch).abs() <= cents { max(pair.mismatch, 0.0) } else { no_fit }
+}
+
+// Whether the period of `pitch` fits beside `other` only as a multiple of the real string's.
+pub fn Pairs.is_multiple(edit self, periods: Periods, pitch: Pitch, other: Pitch) -> Bool {
+  (wave, still) = (Wave { period: periods.lag_of(pitch) }, Wave { period: periods.lag_of(other) })
+  @repeats_sooner(periods, wave, still, stretch_for(wave, periods), exact_mismatch / 2.0)
 }
 
 // Looks for two strings near these pitches, in the latest `age` of sound.

@@ -87,3 +87,20 @@ test "one string fits while it swells, and two don't" {
   expect pairs.misfit(periods_of(swell), reading_in(swell, 45)) is some(one) and one < 0.003
   expect pairs.misfit(periods_of(both), reading_in(both, 45)) is some(two) and two > 0.01
 }
+
+test "a quiet string is read under a note whose pitch is only roughly known" {
+  var periods = periods_of(mixed(picked(57.0, 100), brushed(50.0, 100))), pairs = Pairs.new(config)
+  expect pairs.read_under(edit periods, each(5690, 5700, 5710)) is some(under)
+    and (under.pitch - 5000).abs() <= 5
+}
+
+test "two strings are a pair once a quiet third is left out" {
+  var periods = periods_of(mixed(mixed(picked(56.0, 150), brushed(45.0, 150)), picked(58.0, 80)))
+  var pairs = Pairs.new(config)
+  expect pairs.near(periods, 5600, 5800)?.is_sure != true
+
+  periods.leave_out(4500, config.lowest_pitch())
+  expect pairs.search(edit periods, 5600) is some(pair)
+    and pair.is_sure
+    and (pair.other.pitch - 5800).abs() <= 3
+}

@@ -8,6 +8,7 @@ import math
 import ./filters { Filter, high_pass, low_pass }
 import ./settings { Config }
 import ./units { Frames, Pitch }
+import ./waves { Wave, cancel }
 
 pub data Candidate {
   pitch: Pitch,
@@ -51,6 +52,10 @@ pub type Periods {
   // A ring with each sample stored twice, so that the latest `capacity` are always in a row.
   history: [F32; 2 * capacity] = [0.0; 2 * capacity],
   oldest: Slot = 0,
+  // The latest sound without one string, and how many frames before it that takes. While there's no
+  // such string, it's unused.
+  rest: [F32; capacity] = [0.0; capacity],
+  rest_span: Frames? = none,
   mismatches: [F32; max_lag + 1] = [1.0; max_lag + 1],
   found: [Candidate; max_candidates] =
     [Candidate { pitch: 0, mismatch: 1.0, span: 0 }; max_candidates],
@@ -85,8 +90,24 @@ pub fn Periods.add(edit self, sample: F64) {
 pub fn Periods.sound(self) -> [F32] {
   claim result.size == capacity
 
-  @history[@oldest..@oldest + capacity]
+  if @rest_span is none { @history[@oldest..@oldest + capacity] } else { @rest }
 }
+
+// Cancels the string at `pitch` from the sound and its candidates, until `restore` is called.
+pub fn Periods.leave_out(edit self, pitch: Pitch, lowest: Int) {
+  period = @lag_of(pitch)
+  start = (period + 3.0).to_int_clamped(1, max_lag)
+  if not cancel(@history[@oldest..@oldest + capacity], Wave { period }, edit @rest[start..]) {
+    return
+  }
+
+  @rest_span = (period / @lag_per_frame()).ceil().to_int_clamped(0, units.oldest)
+  longest = @longest_lag(lowest)
+  measure(@rest, @min_stretch, edit @mismatches[..longest + 1])
+  @find_dips(longest)
+}
+
+pub fn Periods.restore(edit self) { @rest_span = none }
 
 pub fn Periods.lag_of(self, pitch: Int) -> F64 { @config.period_of(pitch) / F64(@stride) }
 pub fn Periods.pitch_at(self, lag: F64) -> Pitch? { @config.pitch_of(lag * F64(@stride)) }
@@ -181,7 +202,11 @@ fn Periods.candidate_at(self, lag: Int) -> Candidate? {
 
   pitch = try @pitch_at(F64(lag) + F64(offset))
   samples = (lag + max(lag, @min_stretch)) * @stride
-  Candidate { pitch, mismatch, span: samples.ceil_div(@config.frame_size()) }
+  Candidate {
+    pitch,
+    mismatch,
+    span: min(samples.ceil_div(@config.frame_size()) + (@rest_span else 0), units.oldest),
+  }
 }
 
 // For each lag from 1, sets the squared difference of the two stretches, divided by their energy.

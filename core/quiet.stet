@@ -37,6 +37,15 @@ const search_frames = 16 / frame_ms
 // A pair is clean if it leaves no more than this much of the quiet string unexplained.
 const clean_ratio: F32 = 0.004
 
+// What's glimpsed under the note is a string if it fits this well, and holds this still. Anything
+// that's closer than a neighbor may be the note's own second plane.
+const glimpsed_mismatch: F32 = 0.06
+const still_cents = 15
+const neighbor_cents = 80
+
+// A quiet string makes the note's own period fit no worse than this, unless that's a high one.
+const lead_mismatch: F32 = 0.08
+
 // A quiet string pulls a reading no farther than this.
 const max_pull_cents = 100
 
@@ -68,6 +77,8 @@ pub fn is_plainly_muted(part: Part) -> Bool { part.is_muted and part.share > 0.5
 
 pub type QuietString {
   pub readonly pitch: Pitch? = none,
+  // What the latest search seemed to find under a stiff string.
+  glimpsed: Pitch? = none,
   pure_for: Frames = 0,
   since_search: Frames = 0,
 }
@@ -76,6 +87,13 @@ pub fn QuietString.new(pitch: Pitch? = none) -> QuietString { QuietString { pitc
 
 pub fn QuietString.is_at(self, pitch: Pitch) -> Bool {
   @pitch is some(own) and (own - pitch).abs() < 50
+}
+
+// Its pitch, unless a note that started at `note` may be following that, or a multiple of its
+// period.
+pub fn QuietString.apart_from(self, note: Pitch) -> Pitch? {
+  own = try @pitch
+  if @is_at(note) or is_harmonic(note, own, 20) { none } else { own }
 }
 
 // Reads the first of the leads and the reading that's exact once the quiet string is canceled.
@@ -127,6 +145,20 @@ pub fn QuietString.watch(edit self, reading: Reading, edit pairs: Pairs, edit pe
 
   @since_search = 0
   _ = @find_beside(reading, oldest, edit pairs, edit periods)
+  if @pitch is not none { return }
+
+  // A stiff string makes no sure pair, so what's under it is believed once it has been found twice.
+  before = replace(edit @glimpsed, glimpse_under(reading, edit pairs, edit periods)) else return
+  if @glimpsed is some(pitch) and (pitch - before).abs() < still_cents { @pitch = pitch }
+}
+
+fn glimpse_under(reading: Reading, edit pairs: Pairs, edit periods: Periods) -> Pitch? {
+  if reading.mismatch < pure_mismatch / 2.0 { return none }
+
+  under = try pairs.read_under(edit periods, reading.pitch)
+  (low, high) = (min(under.pitch, reading.pitch), max(under.pitch, reading.pitch))
+  is_other = high - low >= neighbor_cents and not is_harmonic(high, low, 25)
+  if is_other and under.mismatch < glimpsed_mismatch { under.pitch } else { none }
 }
 
 // Reads a note from the latest `age` of sound, if a quiet string explains why `reading` isn't pure.
@@ -188,7 +220,14 @@ pub fn QuietString.find_lead(
     }
   }
 
-  none
+  // A stiff string makes no clean pair. But if it were only a harmonic of the low note, what's
+  // under it would be that note.
+  (lead, whole) = (try leads[0], try low)
+  if lead.mismatch >= lead_mismatch { return none }
+
+  under = try pairs.read_under(edit periods, lead.pitch, max(age - lead.span, 0))
+  is_other = under.pitch > whole.pitch + 60 and not is_harmonic(under.pitch, lead.pitch, 50)
+  if is_other and under.is_exact() { lead } else { none }
 }
 
 fn pair_of(

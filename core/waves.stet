@@ -58,6 +58,15 @@ pub fn Fitter.refit(edit self, sound: [F32], wave: Wave, beside: Wave, stretch: 
   }
 }
 
+// Fills `rest` as `cancel` does, but cancels `wave` from that again.
+pub fn Fitter.cancel_twice(edit self, sound: [F32], wave: Wave, edit rest: [F32]) -> Bool {
+  size = rest.size + wave.period.to_int_clamped(1, max_lag) + 3
+  if size > capacity { return false }
+
+  edit once = @rest[..size]
+  cancel(sound, wave, edit once) and cancel(once, wave, edit rest)
+}
+
 // The most that canceling `beside` multiplies the energy of one of a wave's first harmonics by.
 fn boost(wave: Wave, beside: Wave) -> F64 {
   var least_alike = 1.0

@@ -66,11 +66,11 @@ int main() {
   a_lone_note_keeps_its_octave();
   check_rate("a change to a harmonic", 0, 1000, [](Dice& dice) { return change_is_followed(dice, to_harmonic); });
   check_rate("a change from a harmonic", 0, 300, [](Dice& dice) { return change_is_followed(dice, from_harmonic); });
+  check_rate("any change", 0, 700, [](Dice& dice) { return change_is_followed(dice, any); });
   check_rate("a lone note", 0, 400, [](Dice& dice) { return fading_fundamental_keeps_its_octave(dice, 1, 50); });
   check_rate("a repeated note", 0, 400, [](Dice& dice) { return fading_fundamental_keeps_its_octave(dice, 2, 120); });
 
-  // README.md owns up to these.
-  check_rate("any change", 1, 700, [](Dice& dice) { return change_is_followed(dice, any); });
+  // README.md owns up to this.
   check_rate("a vibrato", 5, 300, [](Dice& dice) { return fading_fundamental_keeps_its_octave(dice, 1, 50, true); });
   return failures == 0 ? EXIT_SUCCESS : EXIT_FAILURE;
 }

@@ -87,6 +87,6 @@ int main() {
 
   // README.md owns up to these. Noise makes a soft note's pitch wobble even before the mute.
   check_rate("a palm-muted bend", 3, 500, palm_muted_bend_is_followed);
-  check_rate("a mute over hum or hiss", 13, 500, mute_in_noise_keeps_the_pitch);
+  check_rate("a mute over hum or hiss", 6, 500, mute_in_noise_keeps_the_pitch);
   return failures == 0 ? EXIT_SUCCESS : EXIT_FAILURE;
 }
