@@ -1,7 +1,9 @@
 # Notes
 
 ## Open questions
-None.
+- Should rules 4 and 18 hold in more cases than the ticket lists? I took the reviews' accepted findings, and the
+  ticket's own bounds, as limits on them. So rumble or white hiss can still open the gate, and a change of string can
+  go wrong beside a quiet one that's a harmonic of either. README.md lists these.
 
 ## Rules that must always hold
 1. Every note that starts ends exactly once, at the latest when I flush.

@@ -18,7 +18,7 @@ give it a WAV file's path.
 
 ```text
     32 ms  start A2    +0 cents  strength  90  took 24 ms  pick
-   242 ms  end   A2   -19 cents  strength  90  took 26 ms  pick
+   242 ms  end   A2    +0 cents  strength  90  took 26 ms  pick
    242 ms  start C4    +0 cents  strength  98  took 26 ms  pick
    382 ms  end   C4    +4 cents  strength  98  took 16 ms  jump
    382 ms  start D4    +0 cents  strength  87  took 16 ms  jump
@@ -26,7 +26,7 @@ give it a WAV file's path.
    584 ms  bend  D4  +106 cents  strength  87  took  6 ms  push
    606 ms  bend  D4  +159 cents  strength  87  took  6 ms  push
    812 ms  bend  D4  +210 cents  strength  87  took  4 ms  push
-   824 ms  end   D4  +199 cents  strength  87  took 16 ms  silence
+   824 ms  end   D4  +200 cents  strength  87  took 16 ms  silence
 ```
 
 ## Call it
@@ -204,7 +204,7 @@ Every 2 ms it does the following, each in its own file in `core/`.
 On a modeled string at 48 kHz, a note out of silence takes about 29 ms on the low E string and
 15 ms on the high one. A pick of a ringing string takes about 25 ms, and a hammer-on 15 to 30 ms. It
 used about 1.3% of one x86-64 core, and 15% with the costliest settings. Overlapping strings take
-about 2%, and chords 3%, or 27% with those settings. A follower is 100 KB.
+about 2%, and chords 3%, or 27% with those settings. A follower is 120 KB.
 
 ## Bends
 
@@ -305,6 +305,7 @@ note beside a louder sound. It's only tested that DC and what's above 4 kHz don'
 gate isn't cut short, and that cycles and times are worked out rightly.
 
 The next rules start from what the analysis hears every 2 ms: a pitch reading, the loudness, and any pick.
+Holding that reading still during a mute is part of the hearing.
 **That it hears a guitar rightly isn't proved,** and REVIEWS.md has cases where it doesn't.
 
 - While the readings are smooth, the only events are bends of the sounding note, and they keep it at the
@@ -370,15 +371,20 @@ transposition leaves all but the keys just as they would have been.
 | `rates.sh` | Weak fundamentals, quick bends of the lowest notes, and the other cases in noise that often go wrong |
 
 **The tests' sounds are all synthetic.** No real guitar has been recorded for them, so expect to tune
-the constants in `picks`, `breaks`, `jolts`, `motion`, `pairs`, `overlaps`, `quiet`, `noise` and `beats`. These
-are the known limits. `rates.sh`, `real_strings.sh` and `warbles.sh` count those marked † on fixed draws, and
-fail if a count rises by more than a few.
+the constants in `picks`, `breaks`, `jolts`, `motion`, `pairs`, `overlaps`, `quiet`, `trios`, `mutes`, `noise` and `beats`.
+
+## Known limits
+
+The scripts count those marked † on fixed draws, and fail if a count rises by more than a few.
 
 - It follows one string at a time. A chord gives one note, which may be a wrong one, or none. So does a
   run so fast that three strings ring at once.
 - A change of string can still give a stray note, or a bend in place of the new note. In drawn tests
   that happened in about 1 in 1,000 changes between neighboring notes on the low strings, and about 1 in
   250 where the new string was 10 to 20 dB softer, or a neighbor was cut off dead.
+- Beside a quiet string, about 1 change of string in 1,000 goes wrong, and 1 in 400 if the strings are stiff.† It's
+  1 in 200 if the old one is muted gently before the pick, and 1 in 100 if the new one is much softer. If two of the
+  three are in unison or harmonics of each other, it's as many as 1 in 3, and the wrong note may stay.
 - From drop D to F, about 1 in 1,000 bends that take 80 to 100 ms passes for a jump.† Below that they're too
   quick to count as smooth, and it's 1 in 25 near a seventh string's low B, and 1 in 7 near an eighth's low F#.†
   Near drop D, about 1 hammer-on or pull-off in 400 is missed or misread.†
@@ -406,8 +412,25 @@ fail if a count rises by more than a few.
   as when a pickup is too close. About 1 in 300 of those starts again if it has dozens of harmonics, if they
   all dip at once, or if it's under drop D, where its pitch swings by a fret.† About 1 warbling bend in 700 is
   split, and 1 warbling fade in 100 over hum or hiss.† A beat that's well over 15 dB deep may start its note again.
-- Picking a ringing note again can be missed if the stroke is softer and barely stops the string.†
+- Picking a ringing note again can be missed if the stroke barely stops the string, even if it's no softer than the
+  last.† So can a stroke that's 20 dB softer, after a short mute.
 - A hammer-on that adds much treble of its own is a new note, but its cause is `pick`.
 - Before a jump or a pick is recognized, the old note may bend toward it for a few milliseconds, even during a mute.
 - Over hum or hiss, about 1 mute in 100 ends more than 15 cents out, since a soft note's pitch wobbles anyway.† The bend
   of a palm-muted note can stray by as much, above all on a low string that dies faster than a factor of e in 90 ms.†
+- Beside a quiet string, a muted note may end bent toward it, above all if it's a close neighbor. That's a few in 100
+  quick mutes, and about 1 in 10 gentle ones.
+
+REVIEWS.md has cases of these, which are accepted for now:
+
+- A pick can be lost to another string that's left ringing, which then keeps the note. So a melody over a ringing
+  string often goes wrong. Two strings that fade together may strike the note again near the gate.
+- Two quiet strings at once can give a low note that nobody played.
+- Soon after a change of string, a hammer-on may pass for a bend, and a bend may be split. Beside a quiet string a
+  hammer-on may be a bend too, or get the wrong number if the note started as the quiet string's.
+- A slow crossfade to the next fret may be a bend.
+- A swell's `delay` counts from when the string was first heard, so it can be seconds. A very quick swell is struck twice.
+- Put the follower ahead of any effects. A tremolo strikes the note on each pulse, and a wah gives wrong notes.
+- A soft note just after a loud one is too strong, and a footswitch strikes a faded note at its pick's velocity.
+- Loud rumble, or hiss that reaches under 4 kHz, opens the gate for a faint string or hum.
+- The sample caller reads only a recording's first channel, and nothing if its header gives the data's size as 0.
