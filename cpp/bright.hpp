@@ -58,3 +58,14 @@ inline Events follow_from(long lowest_note, const std::vector<float>& sound) {
 inline auto step_of(double cents, double at) {
   return [=](double time) { return time < at ? 0 : cents; };
 }
+
+// Half are the usual string. The rest are up to five times as stiff, and are picked and heard anywhere.
+inline Bright draw_bright(Dice& dice, long lowest, long highest) {
+  Bright string{double(dice.from(lowest, highest))};
+  if (dice.from(0, 1)) return string;
+
+  string.stiffness = dice.between(0.00002, 0.0005);
+  string.pick_position = dice.between(0.08, 0.3);
+  string.pickup_position = dice.between(0.05, 0.25);
+  return string;
+}

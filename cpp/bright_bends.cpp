@@ -22,8 +22,28 @@ static void a_muted_note_ends_in_tune() {
   CHECK(notes_of(events) == Notes{40} && std::abs(events.back().bend_cents - bend_at(350, events)) <= 15, "40");
 }
 
+// Most are of a whole tone, and nearly as quick as a smooth bend can be. Returns when it's over.
+static double draw_bend(Dice& dice, Bright& string) {
+  const double cents = dice.from(0, 2) ? 200 : dice.between(-200, 200), from = dice.between(60, 300);
+  const double length = (string.note < 38 ? 160 : 80) * dice.between(1, dice.from(0, 3) ? 1.3 : 2.5);
+  const double hold = dice.between(0, 150);
+  string.bend = bend_of(cents, from, length, hold);
+  return from + 2 * length + hold;
+}
+
+static bool bend_is_one_note(Dice& dice, long lowest, long highest, double fade_time = 1000) {
+  Bright string = draw_bright(dice, lowest, highest);
+  string.fade_time = fade_time;
+  const double end = draw_bend(dice, string);
+  return notes_of(follow_from(lowest, bright_sound_of({string}, end + 60))) == Notes{long(string.note)};
+}
+
+// README.md owns up to the limit that isn't 0.
 int main() {
   a_smooth_bend_is_one_note();
   a_muted_note_ends_in_tune();
+  check_rate("a bend from 38 or 39", 2, 1000, [](Dice& dice) { return bend_is_one_note(dice, 38, 39); });
+  check_rate("a bend from 40 to 50", 0, 600, [](Dice& dice) { return bend_is_one_note(dice, 40, 50); });
+  check_rate("a bend under drop D", 0, 400, [](Dice& dice) { return bend_is_one_note(dice, 30, 37); });
   return failures == 0 ? EXIT_SUCCESS : EXIT_FAILURE;
 }

@@ -2,6 +2,7 @@
 #include <cstdlib>
 
 #include "bright.hpp"
+#include "hum.hpp"
 
 // Whether there are just these two notes, and the second has started by `due`.
 static bool are_heard(const std::vector<Bright>& strings, long first, long second, double due) {
@@ -16,7 +17,93 @@ static void the_next_note_is_prompt() {
   CHECK(are_heard({{38, 0, INFINITY, 0.2, step_of(200, 120)}}, 38, 40, 152), "a hammer-on");
 }
 
+namespace {
+
+// What was played and when, and what was heard.
+struct Phrase {
+  Notes notes;
+  std::vector<double> times;
+  Events events;
+};
+
+}  // namespace
+
+// Checks how many phrases have a note that's lost or stray, and how long the others' notes take on average.
+static void check_phrases(const char* title, size_t allowed, double allowed_ms, unsigned draws,
+                          std::function<Phrase(Dice&)> draw) {
+  std::atomic<long> count = 0, samples = 0;
+  check_rate(title, allowed, draws, [&](Dice& dice) {
+    const Phrase phrase = draw(dice);
+    const Events starts = starts_of(phrase.events);
+    if (notes_of(starts) != phrase.notes) return false;
+    for (size_t i = 1; i < starts.size(); i++, count++) {
+      samples += starts[i].decided_at - std::lround(phrase.times[i] * rate / 1000);
+    }
+    return true;
+  });
+
+  const double mean = ms(samples) / count;
+  std::printf("  a note takes %.2f ms\n", mean);
+  CHECK(mean <= allowed_ms, "%s", title);
+}
+
+struct Style {
+  long lowest, highest;
+  // How many frets a pick may be from the last note.
+  long reach = 5;
+  bool is_palm_muted = false, is_muted_gently = false, has_hum = false;
+};
+
+// Six notes. Unless they're all the same, about a third are hammered on or pulled off.
+static Phrase play(Dice& dice, const Style& style) {
+  Bright string = draw_bright(dice, style.lowest, style.highest);
+  if (style.is_palm_muted) string.fade_time = dice.between(80, 200);
+
+  std::vector<Bright> strings{string};
+  Phrase phrase{{long(string.note)}, {0}, {}};
+  auto later = [&] { return phrase.times.back() + dice.between(style.lowest < 38 ? 130 : 100, 220); };
+  for (bool is_fretted = false; phrase.notes.size() < 6;) {
+    const double time = later();
+    Bright& last = strings.back();
+    is_fretted = style.reach > 0 && !is_fretted && dice.from(0, 1);
+    if (is_fretted) {
+      const long frets = dice.from(1, 3) * (last.note - 3 < style.lowest || dice.from(0, 1) ? 1 : -1);
+      last.bend = step_of(100 * frets, time - last.picked_at);
+      phrase.notes.push_back(last.note + frets);
+    } else {
+      if (style.is_muted_gently) last.mute_time = dice.between(10, 60);
+      last.muted_at = time - dice.between(0, 40);
+      string.note = std::clamp(phrase.notes.back() + dice.from(-style.reach, style.reach), style.lowest, style.highest);
+      string.picked_at = time;
+      string.level = 0.2 * std::exp2(dice.between(-0.5, 0.5));
+      strings.push_back(string);
+      phrase.notes.push_back(string.note);
+    }
+    phrase.times.push_back(time);
+  }
+
+  const std::vector<float> sound = bright_sound_of(strings, later());
+  if (style.has_hum) {
+    const std::vector<double> hum = hum_of(dice.from(0, 1) ? 60 : 50, {2}, sound.size());
+    phrase.events = follow_over(sound, hum, 0.7 * gate);
+  } else {
+    phrase.events = follow_from(style.lowest, sound);
+  }
+  return phrase;
+}
+
+static auto in(Style style) {
+  return [=](Dice& dice) { return play(dice, style); };
+}
+
+// The limits are just over what the library gave before it could hear a third string or keep a mute in tune.
 int main() {
   the_next_note_is_prompt();
+  check_phrases("one note", 108, 31.8, 300, in({38, 43, 0}));
+  check_phrases("a melody", 8, 28.8, 300, in({38, 50}));
+  check_phrases("a melody under drop D", 10, 47.3, 150, in({30, 37}));
+  check_phrases("a palm-muted riff", 26, 29.2, 200, in({.lowest = 38, .highest = 50, .is_palm_muted = true}));
+  check_phrases("gentle mutes", 12, 32.9, 150, in({.lowest = 38, .highest = 50, .is_muted_gently = true}));
+  check_phrases("over hum", 5, 26.1, 150, in({.lowest = 38, .highest = 64, .has_hum = true}));
   return failures == 0 ? EXIT_SUCCESS : EXIT_FAILURE;
 }
