@@ -192,7 +192,7 @@ Every 2 ms it does the following, each in its own file in `core/`.
 | `picks`, `breaks` | Find a fresh pick, by a rise in treble that lasts, or by a wave that restarts out of step |
 | `jolts` | Keeps a warble from passing for a pick, which makes the wave stop repeating suddenly |
 | `overlaps`, `pairs`, `waves` | Follow a new string while the old one rings on, by canceling the old one's wave |
-| `quiet` | Finds a quiet string beside the note, and cancels it |
+| `quiet` | Finds a quiet string beside the note, and cancels it. It tells one that rings from hum, a muted string or the note's own sharp harmonics |
 | `trios` | Leaves the quiet string out of the sound during a change of string |
 | `noise` | Keeps hum and hiss from passing for a pick, a jump or a lower note |
 | `beats` | Keeps a string that dips and comes back from passing for a pick or a swell |
@@ -239,7 +239,9 @@ The old string may ring on after you pick the next. If both are well above the g
   both ring. For those only the second point holds.
 
 All of that also holds beside one quiet string (see below), as long as no two of the three are in unison or harmonics
-of each other. The new note may then come a cycle of the quiet string later than usual.
+of each other. The new note may then come a cycle of the quiet string later than usual, and so may a hammer-on or a
+second pick. That wait ends soon after the quiet string has gone. Hum, or a string that was muted as the note began,
+seldom causes it.
 
 Those times are for a quick mute, of about a factor of e each 10 ms. A mute may be as gentle as a factor of e each
 60 ms. If it begins within 100 ms of the pick, the new string's note sounds from 80 ms after the old string is 30 dB
@@ -368,6 +370,8 @@ transposition leaves all but the keys just as they would have been.
 | `midi.sh` | Drawn phrases, settings and transpositions, whose messages have to be just those that a plain model gives |
 | `loudness.sh`, `flares.sh` | Pedal moves, swells, tremolos, steady tones and hard picks, for controller 11 |
 | `low_notes.sh` | Smooth bends under drop D |
+| `bright_bends.sh` | Quick bends of low notes on a bright, stiff string |
+| `bright_phrases.sh` | Repeated picks, melodies and palm-muted riffs on that string, for the notes that are lost and the time that the rest take |
 | `rates.sh` | Weak fundamentals, quick bends of the lowest notes, and the other cases in noise that often go wrong |
 
 **The tests' sounds are all synthetic.** No real guitar has been recorded for them, so expect to tune

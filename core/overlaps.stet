@@ -211,7 +211,7 @@ pub fn Overlaps.step(edit self, clues: Clues, edit periods: Periods) -> Heard {
 
   // As the note is muted, the sound is a blend of it and the quiet string.
   if clues.is_muted
-      and @quiet.pitch is not none
+      and @quiet.ringing() is not none
       and reading is some(blend)
       and not @quiet.is_at(blend.pitch) {
     return :one(Reading { ..blend, trust: :doubted })

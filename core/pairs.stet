@@ -6,7 +6,7 @@
 // nothing.
 
 import math
-import ./periods { Lag, Periods, capacity, max_lag }
+import ./periods { Lag, Periods, capacity, max_lag, mismatch_of }
 import ./readings { Reading, exact_mismatch, fresh_reading }
 import ./settings { Config, frame_ms }
 import ./units { Frames, Pitch, oldest }
@@ -54,6 +54,26 @@ const no_fit: F32 = 0.5
 // What's under a string doesn't matter if canceling that leaves less than this share.
 const min_share_under: F32 = 0.0003
 
+// What there is at some pitch under the known string: nothing that matters, no telling, or a string
+// whose RMS level is at least this.
+pub type Under = nothing | unclear | string(F64)
+
+// A stiff string's harmonics are too far out of tune to cancel from about this one up. Smoothing
+// this many times takes them down by 40 dB.
+const sharp_harmonic = 8.0
+const smoothings = 3
+
+// What's under a string is another if it repeats this well, and has this much of the sound's level.
+const under_mismatch: F32 = 0.06
+const min_level_under = 0.002
+
+// A reading of it may be out by this much of its period.
+const leeway = 0.03
+
+// Hum is at least 6 dB under the gate, and within 35 cents of one of these.
+const hum_level = 0.5
+const hum_hz = [50.0, 60.0, 100.0, 120.0]
+
 pub type Pairs { config: Config, fitter: Fitter, rest: [F32; capacity] = [0.0; capacity] }
 
 pub fn Pairs.new(config: Config) -> Pairs { Pairs { config, fitter: Fitter.new() } }
@@ -85,8 +105,8 @@ pub fn Pairs.read_beside(edit self, edit periods: Periods, known: Pitch, age: Fr
 }
 
 // Reads what's under the known string, in the latest `age` of sound. Canceling that twice takes out
-// even its harmonics that are out of tune, as a stiff string's are. It replaces the periods'
-// candidates.
+// even harmonics that are a little out of tune, as a stiff string's lower ones are. It replaces the
+// periods' candidates.
 pub fn Pairs.read_under(
   edit self,
   edit periods: Periods,
@@ -104,6 +124,57 @@ pub fn Pairs.read_under(
   periods.scan_other(@rest, lowest)
   fresh_reading(periods.candidates(), age)
 }
+
+// Looks for a string at `other` under the known one. It listens only to the bass, since a bright,
+// stiff string's upper harmonics repeat together a fret or two above it, much as a string would.
+pub fn Pairs.look_under(edit self, periods: Periods, known: Pitch, other: Pitch) -> Under {
+  (wave, period) = (Wave { period: periods.lag_of(known) }, periods.lag_of(other))
+  shortest = ((1.0 - leeway) * period).to_int_clamped(1, max_lag)
+  longest = ((1.0 + leeway) * period).ceil().to_int_clamped(1, max_lag)
+  cycles = (F64(stretch_for(wave, periods)) / period).ceil()
+  stretch = (cycles * period).round().to_int_clamped(1, max_lag)
+
+  // The smoothing has to spare the other string's first few harmonics.
+  width = min(wave.period / sharp_harmonic, period / 4.0).ceil().to_int_clamped(1, max_lag)
+  size = longest + stretch + smoothings * width
+  if size > capacity { return :unclear }
+
+  edit rest = @rest[..size]
+  if not @fitter.cancel_twice(periods.sound(), wave, edit rest) { return :unclear }
+  for _ in 0..smoothings { smooth(edit rest, width) }
+
+  // Canceling twice can boost a level 4 times.
+  level = rms_of(rest[longest..longest + stretch]) / 4.0
+  if level < min_level_under * rms_of(periods.sound()[capacity - stretch..]) { return :nothing }
+
+  is_faint = level < hum_level * @config.gate
+  lag = repeating_lag(rest[..longest + stretch], shortest, longest) else {
+    return if is_faint { :nothing } else { :unclear }
+  }
+
+  is_hum = is_faint and hum_hz.any(hz => periods.hz_at(lag).is_near(hz, 0.02 * hz))
+  if is_hum { :nothing } else { :string(level) }
+}
+
+// The lag at which a sound repeats best, if it does so well, and that's inside these bounds.
+fn repeating_lag(sound: [F32], shortest: Lag, longest: Lag) -> Lag? {
+  require longest <= sound.size
+
+  var least = under_mismatch, best = shortest
+  for lag in shortest..=longest {
+    mismatch = mismatch_of(sound[longest..], sound[longest - lag..sound.size - lag])
+    if mismatch < least { (least, best) = (mismatch, lag) }
+  }
+
+  if shortest < best < longest { best } else { none }
+}
+
+// Replaces each sample with the mean of the `width` that begin there, if there are that many.
+fn smooth(edit sound: [F32], width: Lag) {
+  for at in 0..sound.size - width { sound[at] = math.sum(sound[at..at + width]) / F32(width) }
+}
+
+fn rms_of(sound: [F32]) -> F64 { (F64(math.dot(sound, sound)) / F64(sound.size)).sqrt() }
 
 // The share of the latest sound's energy that's left once the string at `pitch` is canceled.
 pub fn Pairs.share_without(edit self, periods: Periods, pitch: Pitch) -> F32 {

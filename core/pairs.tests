@@ -104,3 +104,29 @@ test "two strings are a pair once a quiet third is left out" {
     and pair.is_sure
     and (pair.other.pitch - 5800).abs() <= 3
 }
+
+// A string of 20 harmonics, which are sharper the higher they are.
+fn stiff(note: F64, ms: Int) -> List<F32> {
+  var sound = strings.silence(ms)
+  for harmonic in 1..=20 {
+    k = F64(harmonic)
+    pitch = note + 12.0 * (k * (1.0 + 0.0001 * k * k).sqrt()).log2()
+    sound = mixed(sound, tone(ms, _ => pitch, (_, own) => if own == 1 { 0.1 / k } else { 0.0 }))
+  }
+
+  sound
+}
+
+test "a string is found under a stiff one, whose own harmonics aren't taken for one" {
+  var pairs = Pairs.new(config)
+  other = each(42, 45, 55)
+  both = mixed(stiff(40.0, 150), brushed(F64(other), 150))
+  expect pairs.look_under(periods_of(both), 4005, 100 * other) is :string(_)
+  expect pairs.look_under(periods_of(stiff(40.0, 150)), 4005, each(4128, 4200)) is :nothing
+}
+
+test "hum isn't a string" {
+  var pairs = Pairs.new(config)
+  hum = tone(150, _ => 46.5, (_, harmonic) => if harmonic == 1 { 0.002 } else { 0.0 })
+  expect pairs.look_under(periods_of(mixed(picked(57.0, 150), hum)), 5700, 4650) is :nothing
+}

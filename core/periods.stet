@@ -111,6 +111,7 @@ pub fn Periods.restore(edit self) { @rest_span = none }
 
 pub fn Periods.lag_of(self, pitch: Int) -> F64 { @config.period_of(pitch) / F64(@stride) }
 pub fn Periods.pitch_at(self, lag: F64) -> Pitch? { @config.pitch_of(lag * F64(@stride)) }
+pub fn Periods.hz_at(self, lag: Lag) -> F64 { F64(@config.sample_rate) / F64(lag * @stride) }
 pub fn Periods.lag_per_frame(self) -> F64 { F64(@config.frame_size()) / F64(@stride) }
 
 // The candidates from the latest scan, from the highest pitch down.
@@ -221,7 +222,7 @@ fn measure(sound: [F32], min_stretch: Lag, edit mismatches: [F32]) {
 
 const lanes = 16
 
-simd fn mismatch_of(newer: [F32], older: [F32]) -> F32 {
+pub simd fn mismatch_of(newer: [F32], older: [F32]) -> F32 {
   require newer.size == older.size
 
   var products = [F32(0); lanes], energies = [F32(0); lanes], at: Size = 0

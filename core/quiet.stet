@@ -43,6 +43,12 @@ const glimpsed_mismatch: F32 = 0.06
 const still_cents = 15
 const neighbor_cents = 80
 
+// Anything that's higher than this above the note may be one of its own harmonics, out of tune.
+const max_above_cents = 3700
+
+// From one search to the next, even the gentlest mute leaves less than this of a string's level.
+const ringing_ratio = 0.87
+
 // A quiet string makes the note's own period fit no worse than this, unless that's a high one.
 const lead_mismatch: F32 = 0.08
 
@@ -75,10 +81,17 @@ pub fn is_quiet(part: Part, beside: Part, allowance: F32 = 1.0) -> Bool {
 // little of it is left to measure, and a bend looks just the same.
 pub fn is_plainly_muted(part: Part) -> Bool { part.is_muted and part.share > 0.5 }
 
+// A string that's been found is presumed to ring, until it's heard to do so steadily, or it lapses
+// for being only hum, or dying away, or gone.
+type State = presumed | ringing | lapsed
+
+type Glimpse { pitch: Pitch, level: F64 }
+
 pub type QuietString {
   pub readonly pitch: Pitch? = none,
-  // What the latest search seemed to find under a stiff string.
-  glimpsed: Pitch? = none,
+  state: State = :presumed,
+  // What the latest search found under the note.
+  glimpsed: Glimpse? = none,
   pure_for: Frames = 0,
   since_search: Frames = 0,
 }
@@ -89,10 +102,15 @@ pub fn QuietString.is_at(self, pitch: Pitch) -> Bool {
   @pitch is some(own) and (own - pitch).abs() < 50
 }
 
-// Its pitch, unless a note that started at `note` may be following that, or a multiple of its
+// Its pitch, unless it has lapsed. Only a string that rings is worth making a note wait for.
+pub fn QuietString.ringing(self) -> Pitch? {
+  if @state is :lapsed { none } else { @pitch }
+}
+
+// That pitch, unless a note that started at `note` may be following it, or a multiple of its
 // period.
 pub fn QuietString.apart_from(self, note: Pitch) -> Pitch? {
-  own = try @pitch
+  own = try @ringing()
   if @is_at(note) or is_harmonic(note, own, 20) { none } else { own }
 }
 
@@ -145,11 +163,21 @@ pub fn QuietString.watch(edit self, reading: Reading, edit pairs: Pairs, edit pe
 
   @since_search = 0
   _ = @find_beside(reading, oldest, edit pairs, edit periods)
-  if @pitch is not none { return }
+  before = @glimpsed.take()
+  pitch = @ringing() else glimpse_under(reading, edit pairs, edit periods) else @pitch else return
+  under = pairs.look_under(periods, reading.pitch, pitch)
+  if under is :nothing { @state = :lapsed }
+  :string(level) = under else return
 
   // A stiff string makes no sure pair, so what's under it is believed once it has been found twice.
-  before = replace(edit @glimpsed, glimpse_under(reading, edit pairs, edit periods)) else return
-  if @glimpsed is some(pitch) and (pitch - before).abs() < still_cents { @pitch = pitch }
+  @glimpsed = Glimpse { pitch, level }
+  earlier = before else return
+  if (pitch - earlier.pitch).abs() >= still_cents { return }
+  if level > ringing_ratio * earlier.level {
+    (@pitch, @state) = (pitch, :ringing)
+  } else if @state is :presumed {
+    @state = :lapsed
+  }
 }
 
 fn glimpse_under(reading: Reading, edit pairs: Pairs, edit periods: Periods) -> Pitch? {
@@ -157,7 +185,9 @@ fn glimpse_under(reading: Reading, edit pairs: Pairs, edit periods: Periods) -> 
 
   under = try pairs.read_under(edit periods, reading.pitch)
   (low, high) = (min(under.pitch, reading.pitch), max(under.pitch, reading.pitch))
-  is_other = high - low >= neighbor_cents and not is_harmonic(high, low, 25)
+  is_other = high - low >= neighbor_cents
+    and not is_harmonic(high, low, 25)
+    and under.pitch < reading.pitch + max_above_cents
   if is_other and under.mismatch < glimpsed_mismatch { under.pitch } else { none }
 }
 
@@ -260,7 +290,11 @@ fn QuietString.take_in(edit self, pair: Pair, reading: Reading) -> Reading? {
     return none
   }
 
-  if pair.is_sure and is_quiet(pair.other, pair.known) { @pitch = pair.other.pitch }
+  if pair.is_sure and is_quiet(pair.other, pair.known) {
+    if not @is_at(pair.other.pitch) { @state = :presumed }
+    @pitch = pair.other.pitch
+  }
+
   Reading { pitch: pair.known.pitch, span: reading.span, mismatch: pair.mismatch }
 }
 
