@@ -3,6 +3,7 @@
 
 #include "bright.hpp"
 #include "hum.hpp"
+#include "string_model.hpp"
 
 // Whether there are just these two notes, and the second has started by `due`.
 static bool are_heard(const std::vector<Bright>& strings, long first, long second, double due) {
@@ -15,6 +16,18 @@ static void the_next_note_is_prompt() {
   CHECK(are_heard({{40, 0, 230}, {40, 250, INFINITY, 0.14}}, 40, 40, 286), "a softer pick");
   CHECK(are_heard({{45, 0, 200}, {43, 200}}, 45, 43, 228), "another string");
   CHECK(are_heard({{38, 0, INFINITY, 0.2, step_of(200, 120)}}, 38, 40, 152), "a hammer-on");
+}
+
+// Neither shows as a pick, and each makes the level dip as a mute does.
+static void a_dip_doesnt_hold_up_the_next_fret() {
+  CHECK(are_heard({{44, 0, 147}, {43, 155, INFINITY, 0.11}}, 44, 43, 190), "a soft pick");
+
+  StringModel string(rate);
+  string.pick(44);
+  string.ring(106);
+  const double due = ms(string.fret(43)) + 18;
+  string.ring(200);
+  CHECK(sounds_from(due, 43, follow(string.sound)), "a pull-off");
 }
 
 namespace {
@@ -99,6 +112,7 @@ static auto in(Style style) {
 // The limits are just over what the library gave before it could hear a third string or keep a mute in tune.
 int main() {
   the_next_note_is_prompt();
+  a_dip_doesnt_hold_up_the_next_fret();
   check_phrases("one note", 108, 31.8, 300, in({38, 43, 0}));
   check_phrases("a melody", 8, 28.8, 300, in({38, 50}));
   check_phrases("a melody under drop D", 10, 47.3, 150, in({30, 37}));
