@@ -45,5 +45,6 @@ int main() {
   check_rate("a bend from 38 or 39", 2, 1000, [](Dice& dice) { return bend_is_one_note(dice, 38, 39); });
   check_rate("a bend from 40 to 50", 0, 600, [](Dice& dice) { return bend_is_one_note(dice, 40, 50); });
   check_rate("a bend under drop D", 0, 400, [](Dice& dice) { return bend_is_one_note(dice, 30, 37); });
+  check_rate("a palm-muted bend", 0, 400, [](Dice& dice) { return bend_is_one_note(dice, 38, 50, 150); });
   return failures == 0 ? EXIT_SUCCESS : EXIT_FAILURE;
 }

@@ -109,6 +109,30 @@ static auto in(Style style) {
   return [=](Dice& dice) { return play(dice, style); };
 }
 
+// A string is damped for a moment, and the next fret is picked too softly to make it any brighter.
+static Phrase pick_softly(Dice& dice) {
+  Bright first = draw_bright(dice, 39, 50), second = first;
+  second.note += dice.from(0, 1) ? 1 : -1;
+  second.picked_at = dice.between(100, 200);
+  second.level *= dice.between(0.3, 0.6);
+  first.muted_at = second.picked_at - dice.between(0, 15);
+  return {{long(first.note), long(second.note)},
+          {0, second.picked_at},
+          follow(bright_sound_of({first, second}, second.picked_at + 120))};
+}
+
+// A finger deadens the string a little as it frets it.
+static Phrase fret_a_modeled_string(Dice& dice) {
+  StringModel string(rate, dice.from(0, 9999));
+  string.pickup_position = dice.between(0.05, 0.25);
+  const long from = dice.from(39, 50), to = from + (dice.from(0, 1) ? 1 : -1);
+  string.pick(from);
+  string.ring(dice.between(100, 200));
+  const double time = ms(string.fret(to));
+  string.ring(120);
+  return {{from, to}, {0, time}, follow(string.sound)};
+}
+
 // The limits are just over what the library gave before it could hear a third string or keep a mute in tune.
 int main() {
   the_next_note_is_prompt();
@@ -119,5 +143,7 @@ int main() {
   check_phrases("a palm-muted riff", 26, 29.2, 200, in({.lowest = 38, .highest = 50, .is_palm_muted = true}));
   check_phrases("gentle mutes", 12, 32.9, 150, in({.lowest = 38, .highest = 50, .is_muted_gently = true}));
   check_phrases("over hum", 5, 26.1, 150, in({.lowest = 38, .highest = 64, .has_hum = true}));
+  check_phrases("a soft pick", 31, 32.0, 600, pick_softly);
+  check_phrases("a modeled string", 6, 20.5, 600, fret_a_modeled_string);
   return failures == 0 ? EXIT_SUCCESS : EXIT_FAILURE;
 }
