@@ -25,6 +25,7 @@
 16. Setting a transposition never crashes, hangs or allocates on my audio thread, even when it's refused.
 17. The sample caller never destroys a recording.
 18. A change of string ends on the note that I picked, and starts none that I didn't play.
+19. Keeping a muted note in tune never delays or loses the next note that I play.
 
 ## Other rules
 - "The same stroke" is within about 20 ms after the pick. A string that comes later is a change of string,

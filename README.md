@@ -196,7 +196,7 @@ Every 2 ms it does the following, each in its own file in `core/`.
 | `trios` | Leaves the quiet string out of the sound during a change of string |
 | `noise` | Keeps hum and hiss from passing for a pick, a jump or a lower note |
 | `beats` | Keeps a string that dips and comes back from passing for a pick or a swell |
-| `mutes` | Keeps the pitch where it stood while a muted string dies away |
+| `mutes` | Keeps the note's bend where it stood while a muted string dies away |
 | `motion` | Calls a move a jump if it covers a fret in about two cycles and then rests, and otherwise a bend |
 | `tracker`, `voice` | Decide on starts, bends and ends, and make them into events |
 | `midi`, `expression` | Make the events into MIDI messages, and the level into controller 11 |
@@ -213,6 +213,12 @@ below 38 (drop D) that's 160 ms, and 160 ms for each whole tone. A faster one ma
 
 A mute doesn't change the pitch. A note that's held steady and then muted, bent or not, ends within 15 cents of where
 it stood at the mute, so the synthesizer's release stays in tune. A bend of a palm-muted note is still followed.
+
+A hammer-on or a soft pick can sound like a mute at first, so the rule is this: **a mute holds only the note's bend.**
+Picks, hammer-ons and pull-offs are decided on the sound as it is, just when they would be anyway. The limit is that a
+mute which sounds like one of those is taken for it, and starts a note. That's rare on a note that's held steady. But a
+quick bend that's muted gently on the way is split about half the time on a plain low string. And while a bend is held,
+going past the range starts no note.
 
 ## When a note ends
 
@@ -307,23 +313,24 @@ note beside a louder sound. It's only tested that DC and what's above 4 kHz don'
 gate isn't cut short, and that cycles and times are worked out rightly.
 
 The next rules start from what the analysis hears every 2 ms: a pitch reading, the loudness, and any pick.
-Holding that reading still during a mute is part of the hearing.
+Noticing a mute, and where the note stood before it, is part of the hearing.
 **That it hears a guitar rightly isn't proved,** and REVIEWS.md has cases where it doesn't.
 
 - While the readings are smooth, the only events are bends of the sounding note, and they keep it at the
-  reading's pitch. Smooth means within the range, and under 70 cents from the pitches of about the
+  reading's pitch, or where it stood before a mute. Smooth means within the range, and under 70 cents from the pitches of about the
   last two cycles (at least 16 ms), with no pick suspected, no fast move under way, and sound still there.
   Faster bends are only tested.
 - A pick starts a note once it has lasted two cycles of the lowest note, and the reading has held for 6 ms. With no
   pick, a fast move starts one once it has rested for 10 to 34 ms, 70 cents or more away (farther in noise). Both need a
   clear reading of a playable note that has been over the gate for a cycle, and in the two cycles above. Which readings
-  count as clear, and as loud enough under 4 kHz, is only tested.
+  count as clear, and as loud enough under 4 kHz, is only tested. Neither waits for a mute that's holding the bend.
 - Every start is at the reading's pitch, and its cause is one that was heard: a pick, a swell when no note was
   sounding, a jump that has come to rest, or a bend past the range.
 
-Two more are proved only of `core/tracker.stet`, and not of push. While a pick is suspected, the old note doesn't bend.
-And if a note has held still for 128 ms, a clean step of 85 cents or more (farther in noise) to a steady reading that
-could start a note is a jump, within 34 ms.
+Three more are proved only of `core/tracker.stet`, and not of push. While a pick is suspected, the old note doesn't bend.
+While a mute holds it at a pitch in its range, it bends nowhere else. And if its readings have held still for 128 ms, a
+clean step of 85 cents or more (farther in noise) to a steady reading that could start a note is a jump, within 34 ms,
+even while a mute holds its bend.
 
 The claims on MIDI are in `midi_follower.stet`. They're about a model of a synthesizer, in `core/synth.stet`,
 that gets every message in order. It has keys and a pitch wheel, but no volume, so they don't say how loud a note is.
@@ -371,7 +378,7 @@ transposition leaves all but the keys just as they would have been.
 | `loudness.sh`, `flares.sh` | Pedal moves, swells, tremolos, steady tones and hard picks, for controller 11 |
 | `low_notes.sh` | Smooth bends under drop D |
 | `bright_bends.sh` | Quick bends of low notes on a bright, stiff string |
-| `bright_phrases.sh` | Repeated picks, melodies and palm-muted riffs on that string, for the notes that are lost and the time that the rest take |
+| `bright_phrases.sh` | Repeated picks, melodies and palm-muted riffs on that string, and notes that follow a dip in level. It counts those that are lost, and times the rest |
 | `rates.sh` | Weak fundamentals, quick bends of the lowest notes, and the other cases in noise that often go wrong |
 
 **The tests' sounds are all synthetic.** No real guitar has been recorded for them, so expect to tune

@@ -246,7 +246,7 @@ inline fn Follower.step(edit self, sample: F32) -> Played {
       and (old self).is_steady()
       and tracker.finds_smooth(frame) {
     @is_steady()
-      and @voice.last?.pitch() == frame.reading?.pitch
+      and (@voice.last is some(last) and frame.gives(last.pitch()))
       and every event in result.events() { event.kind is :bend }
   }
 

@@ -49,13 +49,13 @@ spec fn Follower.hears_a_smooth_bend(self, samples: [F32]) -> Bool {
     and if @last_frame(samples) is some((tracker, frame)) { tracker.finds_smooth(frame) }
 }
 
-// Whether the events are all bends, and leave the note steady, at the pitch of a frame that has
-// just ended.
+// Whether the events are all bends, and leave the note steady, at the pitch that's given by a
+// frame that has just ended.
 spec fn Follower.only_bends(self, samples: [F32], events: [Event], after: Follower) -> Bool {
   after.is_steady()
     and (every event in events { event.kind is :bend })
     and if @last_frame(samples) is some((_, frame)) {
-      after.voice.last?.pitch() == frame.reading?.pitch
+      after.voice.last is some(latest) and frame.gives(latest.pitch())
     }
 }
 

@@ -19,7 +19,7 @@ import ./readings {
 }
 import ./settings { Config, frame_ms }
 import ./tracker { Frame, Tracker }
-import ./units { Frames, older }
+import ./units { Frames, Pitch, older }
 import ./voice { Decision }
 
 // How long a pick takes to raise the level of a faded note.
@@ -45,6 +45,8 @@ pub type Listener {
   overlaps: Overlaps,
   noise: Noise,
   mutes: Mutes,
+  // Where a mute kept the note in the latest frame.
+  kept_at: Pitch? = none,
   pub readonly tracker: Tracker,
   // How long it is since the sound began, and since the latest note did.
   age: Frames = 0,
@@ -115,7 +117,7 @@ pub fn Listener.end_frame(edit self, has_peaked: Bool) -> Decision? {
     @history.restart()
     @breaks = Breaks.new()
     @jolts = Jolts.new()
-    @mutes = Mutes.new()
+    (@mutes, @kept_at) = (Mutes.new(), none)
     @picks.spend()
     @noise.start(frame.reading?.mismatch else 0.0)
     @held_for = 0
@@ -151,18 +153,29 @@ fn Listener.describe_frame(edit self, has_peaked: Bool) -> Frame {
   @held_for = older(@held_for)
   if loudness is :silent { @overlaps.clear() }
   heard: Heard = if loudness is :silent { :one(none) } else { @hear(levels, own_cycle) }
-  reading = @past_mute(@take_in(heard, @meter.level(own_cycle)), levels, own_cycle)
+  reading = @take_in(heard, @meter.level(own_cycle))
+  @kept_at = @follow_mute(reading, levels, own_cycle)
 
   strength = strength_of(levels.now, @config.gate)
   is_reading_loud = reading is some(found)
     and @meter.is_loud_at(found.pitch)
     and @band.is_loud_at(found.pitch, cycle)
-  Frame { loudness, strength, cycle, reading, is_reading_loud, age: @note_age(), attack: @attack() }
+  Frame {
+    loudness,
+    strength,
+    cycle,
+    reading,
+    is_reading_loud,
+    age: @note_age(),
+    attack: @attack(),
+    kept_at: @kept_at,
+  }
 }
 
-// The reading for the tracker, which a mute of the sounding note leaves where it stood.
-fn Listener.past_mute(edit self, reading: Reading?, levels: Levels, cycle: FrameCount) -> Reading? {
-  pitch = @tracker.pitch() else return reading
+// Returns the pitch to keep the sounding note at, if it's being muted.
+fn Listener.follow_mute(edit self, reading: Reading?, levels: Levels, cycle: FrameCount) -> Pitch? {
+  followed = try @tracker.pitch()
+  pitch = @kept_at else followed
   @mutes.follow(
     Moment {
       pitch,
@@ -174,7 +187,7 @@ fn Listener.past_mute(edit self, reading: Reading?, levels: Levels, cycle: Frame
     cycle,
     @config.gate,
   )
-  if not @mutes.is_holding() or @attack() is not none { return reading }
+  if not @mutes.is_holding() or @attack() is not none { return none }
 
   alone: Reading? = if reading is some(own) and levels.now > @config.gate {
     @overlaps.read_alone(@periods, own)

@@ -2,10 +2,12 @@
 //
 // A wave that dies within a few cycles repeats best at the wrong lag, and as even a slow one sinks,
 // hum or a quiet string pulls its readings about. So once a note starts to fade faster than it did,
-// it stays where it stood, unless the string moves by more than a reading can be out.
+// it stays where it stood, unless the string moves by more than a reading can be out. That's only a
+// matter of its bend. The next note is still decided on the readings as they are.
 
 import ./meter { Levels }
-import ./readings { Blur, Reading, nearby_cents }
+import ./motion { fret_cents }
+import ./readings { Blur, Reading }
 import ./settings { frame_ms }
 import ./units { Frames, Pitch, older }
 
@@ -34,6 +36,12 @@ const trail_size = 2 * gentle_frames
 // After a fall this deep, what's left of the string still blends with what's beside it for a while.
 const deep_ratio = 0.35
 const lingering_frames = 150 / frame_ms
+
+// After one this deep, a reading that's a fret away is of what's beside it, or of the next note.
+const dead_ratio = 0.15
+
+// No mute pulls a reading farther than this.
+const max_pull_cents = 250
 
 // A reading is out by up to this many cents, times the root of what one string leaves unexplained.
 const cents_per_misfit = 600.0
@@ -121,24 +129,22 @@ fn Hold.aged(self, now: Moment, gate: F64) -> Hold? {
   if lingers { Hold { ..self, since_fall: older(@since_fall) } } else { none }
 }
 
-// The reading to follow. `alone` is how it fits as one fading string, if that's over the gate.
-pub fn Mutes.vet(edit self, heard: Reading?, alone: Reading?) -> Reading? {
-  hold = @hold else return heard
-  reading = heard else {
-    // A quick mute may leave nothing to read by the time that it's noticed.
-    has_strayed = @trail is some(trail) and trail[0].pitch != hold.pitch
-    return if has_strayed { Reading { pitch: hold.pitch, span: 0, mismatch: 1.0 } } else { none }
-  }
+// The pitch to keep the note at, unless the reading can be followed. `alone` is how that fits as
+// one fading string, if it's over the gate.
+pub fn Mutes.vet(edit self, heard: Reading?, alone: Reading?) -> Pitch? {
+  hold = try @hold
 
+  // A quick mute may leave nothing to read by the time that it's noticed.
+  reading = heard else return hold.pitch
   moved = (reading.pitch - hold.pitch).abs()
-  if moved > nearby_cents { return reading }
-  error = alone.map(fit => error_of(reading, fit)) else F64.infinity()
-  if reading.trust is :doubted or error > max(F64(moved), slight_cents) {
-    return Reading { ..reading, pitch: hold.pitch }
-  }
+  if moved > max_pull_cents { return none }
 
+  error = alone.map(fit => error_of(reading, fit)) else F64.infinity()
+  is_rough = reading.trust is :doubted or error > max(F64(moved), slight_cents)
+  is_dead = @trail is some(trail) and trail[0].levels.now < dead_ratio * hold.level
+  if is_rough or (is_dead and moved >= fret_cents) { return hold.pitch }
   if F64(moved) > slight_cents { self = Mutes.new() }
-  Reading { ..reading, blur: 0 }
+  none
 }
 
 // A reading that's past a quiet string may fit far better than one string alone does.

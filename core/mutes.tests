@@ -28,8 +28,14 @@ test "a far louder string's pick isn't a mute" {
 
 test "a held note moves only if the string alone has moved" {
   var mutes = after(0.99, 0.5)
-  expect mutes.vet(at(4380, 0.2), at(4302, 0.0))?.pitch == 4300
-  expect mutes.vet(at(4380, 0.2), at(4380, 0.05))?.pitch == 4300
-  expect mutes.vet(at(4380, 0.2), none)?.pitch == 4300
-  expect mutes.vet(at(4330, 0.02), at(4330, 0.0))?.pitch == 4330 and not mutes.is_holding()
+  expect mutes.vet(at(4380, 0.2), at(4302, 0.0)) == 4300
+  expect mutes.vet(at(4380, 0.2), at(4380, 0.05)) == 4300
+  expect mutes.vet(at(4380, 0.2), none) == 4300
+  expect mutes.vet(at(4330, 0.02), at(4330, 0.0)) is none and not mutes.is_holding()
+}
+
+test "a note whose string is dead isn't bent to its neighbor" {
+  var mutes = after(0.99, 0.5)
+  mutes.follow(Moment { ..moment_with(0.5), levels: Levels { now: 0.01, earlier: 0.1 } }, 6, gate)
+  expect mutes.vet(at(4400, 0.0), at(4400, 0.0)) == 4300
 }

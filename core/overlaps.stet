@@ -208,15 +208,6 @@ pub fn Overlaps.step(edit self, clues: Clues, edit periods: Periods) -> Heard {
   heard = @follow_change(clues, edit periods)
   :one(reading) = heard else return heard
   if reading?.trust == :doubted { return heard }
-
-  // As the note is muted, the sound is a blend of it and the quiet string.
-  if clues.is_muted
-      and @quiet.ringing() is not none
-      and reading is some(blend)
-      and not @quiet.is_at(blend.pitch) {
-    return :one(Reading { ..blend, trust: :doubted })
-  }
-
   if not clues.carries_on { return :one(@read_new(clues, edit periods) else reading) }
 
   own = reading else return heard

@@ -103,7 +103,7 @@ pub fn QuietString.is_at(self, pitch: Pitch) -> Bool {
 }
 
 // Its pitch, unless it has lapsed. Only a string that rings is worth making a note wait for.
-pub fn QuietString.ringing(self) -> Pitch? {
+fn QuietString.ringing(self) -> Pitch? {
   if @state is :lapsed { none } else { @pitch }
 }
 

@@ -22,7 +22,12 @@ pub data Frame {
   // How long it is since the attack, or else since the sound began.
   age: Frames,
   attack: Attack?,
+  // Where a mute keeps the note's bend, since it has spoiled the reading.
+  kept_at: Pitch? = none,
 }
+
+// Whether a pitch is the reading's, or the one that a mute keeps the note at.
+pub spec fn Frame.gives(self, pitch: Int) -> Bool { @reading?.pitch == pitch or @kept_at == pitch }
 
 // A high E string at its 24th fret is 88, and harmonics go higher.
 const highest_pitch = 9649
@@ -138,7 +143,10 @@ pub fn Tracker.step(edit self, frame: Frame) -> Decision? {
   // **A smooth bend stays one note.** This leaves the note steady, so it holds frame after frame.
   claim if (old self).note() is some(note) and frame.reading is some(reading) {
     if (old self).holds_steadily(note) and (old self).finds_smooth(frame) {
-      result?.action == :bend(reading.pitch) and @holds_steadily(note) and @pitch() == reading.pitch
+      result?.action is some(:bend(pitch))
+        and frame.gives(pitch)
+        and @holds_steadily(note)
+        and @pitch() == reading.pitch
     }
   }
 
@@ -157,6 +165,11 @@ pub fn Tracker.step(edit self, frame: Frame) -> Decision? {
 
   // The sound of a pick never bends the note before it.
   claim if frame.attack is not none and result is some(decision) { decision.action is not :bend(_) }
+
+  // Any bend goes to where a mute keeps the note, if that's in its range.
+  claim if result?.action is some(:bend(pitch)) and frame.kept_at is some(kept) {
+    pitch == kept or (@note() is some(note) and (kept - 100 * note).abs() > @config.bend_range + 70)
+  }
 
   // Its decisions say all that happens to its note.
   claim match result {
@@ -178,7 +191,25 @@ pub fn Tracker.step(edit self, frame: Frame) -> Decision? {
     if @begin(frame) is some(start) { return start }
   }
 
-  @follow(frame)
+  decision = @follow(frame)
+  @kept_in_tune(decision, frame)
+}
+
+// **Keeping a muted note in tune changes only its bend.** The motion goes on following the
+// readings, so it finds a jump just when it would have.
+fn Tracker.kept_in_tune(self, decision: Decision?, frame: Frame) -> Decision? {
+  pitch = frame.kept_at else return decision
+  held = @held else return decision
+  is_start = decision?.action is some(:start(_, _))
+  if is_start or frame.attack is not none or not is_in_range(pitch, held.note, @config) {
+    return decision
+  }
+
+  Decision { action: :bend(pitch), cause: :push, delay: decision?.delay else 0 }
+}
+
+fn is_in_range(pitch: Pitch, note: Note, config: Config) -> Bool {
+  (pitch - 100 * note).abs() <= config.bend_range + range_slack
 }
 
 fn extended(run: Run?, reading: Reading?) -> Run? {
@@ -233,12 +264,12 @@ fn Tracker.follow(edit self, frame: Frame) -> Decision? {
 
   // A reading is of the middle of its span.
   delay = reading.span / 2
-  if (reading.pitch - 100 * held.note).abs() <= @config.bend_range + range_slack {
+  if is_in_range(reading.pitch, held.note, @config) {
     return @decision(:bend(reading.pitch), :push, delay)
   }
 
-  // Another string's pick pulls the reading about, but leaves it unclear.
-  if not reading.is_clear() { return none }
+  // Another string's pick pulls the reading about, but leaves it unclear. A mute pulls it too.
+  if not reading.is_clear() or frame.kept_at is not none { return none }
 
   // The string is still moving, so the new note carries on the same motion.
   held.note = nearest_note(reading.pitch)
@@ -273,7 +304,8 @@ fn Tracker.decision(self, action: Action, cause: Cause, delay: Delay) -> Decisio
 }
 
 // **A step to another fret is a jump,** within 34 ms, and the old note doesn't bend toward it. This
-// gives a note that's at rest the same frame over and over, until something is decided.
+// gives a note that's at rest the same frame over and over, until something is decided, other than
+// to keep it where a mute does.
 pub fn a_step_is_a_jump(tracker: Tracker, frame: Frame) -> Decision? {
   claim if frame.reading is some(reading) and tracker.is_a_step(frame, reading) {
     result is some(decision)
@@ -293,7 +325,9 @@ pub fn a_step_is_a_jump(tracker: Tracker, frame: Frame) -> Decision? {
         }
     }
 
-    if stepped.step(frame) is some(decision) { return decision }
+    decision = stepped.step(frame) else continue
+    is_kept = decision.action is :bend(pitch) and frame.kept_at == pitch
+    if not is_kept { return decision }
   }
 
   none

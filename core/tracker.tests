@@ -40,3 +40,11 @@ test "a step of a fret or more is a jump" {
   claim frame.reading is some(reading) and holding().is_a_step(frame, reading)
   expect a_step_is_a_jump(holding(), frame)?.action == :start(pitch, 90)
 }
+
+test "a mute keeps the note's bend, and doesn't hold up a jump" {
+  var tracker = holding()
+  expect tracker.step(Frame { ..frame_at(4530), kept_at: 4500 })?.action == :bend(4500)
+
+  frame = Frame { ..frame_at(4600), kept_at: 4500 }
+  expect a_step_is_a_jump(holding(), frame)?.action == :start(4600, 90)
+}
