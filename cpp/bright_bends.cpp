@@ -38,10 +38,17 @@ static bool bend_is_one_note(Dice& dice, long lowest, long highest, double fade_
   return notes_of(follow_from(lowest, bright_sound_of({string}, end + 60))) == Notes{long(string.note)};
 }
 
+static void a_bend_up_to_a_quiet_string_is_one_note() {
+  Bright string{39};
+  string.bend = bend_of(200, 293, 94, 131);
+  CHECK(notes_of(follow(bright_sound_of({string, {40, 0, INFINITY, 0.033}}, 2000))) == Notes{39}, "39");
+}
+
 // README.md owns up to the limit that isn't 0.
 int main() {
   a_smooth_bend_is_one_note();
   a_muted_note_ends_in_tune();
+  a_bend_up_to_a_quiet_string_is_one_note();
   check_rate("a bend from 38 or 39", 2, 1000, [](Dice& dice) { return bend_is_one_note(dice, 38, 39); });
   check_rate("a bend from 40 to 50", 0, 600, [](Dice& dice) { return bend_is_one_note(dice, 40, 50); });
   check_rate("a bend under drop D", 0, 400, [](Dice& dice) { return bend_is_one_note(dice, 30, 37); });
