@@ -44,6 +44,15 @@ static void a_bend_up_to_a_quiet_string_is_one_note() {
   CHECK(notes_of(follow(bright_sound_of({string, {40, 0, INFINITY, 0.033}}, 2000))) == Notes{39}, "39");
 }
 
+// The quiet string is 15 to 25 dB down, and the bend comes near it or crosses it.
+static bool bend_beside_a_neighbor_is_one_note(Dice& dice) {
+  Bright string = draw_bright(dice, 38, 50), quiet = string;
+  quiet.note += dice.from(1, 3);
+  quiet.level *= std::pow(10, -dice.between(15, 25) / 20);
+  const double end = draw_bend(dice, string);
+  return notes_of(follow(bright_sound_of({string, quiet}, end + 60))) == Notes{long(string.note)};
+}
+
 // README.md owns up to the limit that isn't 0.
 int main() {
   a_smooth_bend_is_one_note();
@@ -53,5 +62,6 @@ int main() {
   check_rate("a bend from 40 to 50", 0, 600, [](Dice& dice) { return bend_is_one_note(dice, 40, 50); });
   check_rate("a bend under drop D", 0, 400, [](Dice& dice) { return bend_is_one_note(dice, 30, 37); });
   check_rate("a palm-muted bend", 0, 400, [](Dice& dice) { return bend_is_one_note(dice, 38, 50, 150); });
+  check_rate("a bend beside a quiet neighbor", 0, 600, bend_beside_a_neighbor_is_one_note);
   return failures == 0 ? EXIT_SUCCESS : EXIT_FAILURE;
 }
