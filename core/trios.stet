@@ -22,6 +22,11 @@ const min_share: F32 = 0.02
 // With less than this, the note may just be crossing one of its harmonics.
 const crossing_share: F32 = 0.1
 
+// A note that's bent near it has less than this left, and is read worse without the quiet string
+// than with it. But then the whole sound still fits one string this well.
+const near_share: F32 = 0.45
+const bent_mismatch: F32 = 0.1
+
 // A fit that ends up this far off has found some other string. The quiet one doesn't bend, and a
 // note that's 31 cents from its seventh harmonic mustn't pass for it.
 const note_cents = 50
@@ -89,8 +94,9 @@ pub fn Trio.step(
   // Canceling the note may leave just the quiet string, however loud that has become.
   is_pair =
     not is_changing and pairs.misfit_beside(periods, quiet, quiet_cents, note) < exact_mismatch
+  may_be_bend = not is_picked and not is_changing and share < near_share and whole < bent_mismatch
   frames = if is_explained and not is_changing { older(@explained_for else 0) } else { 0 }
-  @explained_for = if is_pair or share < min_share or frames >= explained_frames {
+  @explained_for = if is_pair or may_be_bend or share < min_share or frames >= explained_frames {
     none
   } else {
     frames
