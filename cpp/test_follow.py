@@ -48,6 +48,12 @@ assert [event for event in events if not event.startswith("bend")] == [
     "start A2 pick", "end A2 pick", "start C4 pick", "end C4 jump", "start D4 jump", "end D4 silence",
 ], events
 
+# README.md shows all that the demo prints.
+with open(os.path.join(os.path.dirname(__file__), "..", "README.md"), encoding="utf-8") as readme:
+    shown = readme.read().split("```text\n")[1].split("```")[0]
+printed = subprocess.run([sys.argv[1]], capture_output=True, text=True, check=True, timeout=60).stdout
+assert printed == shown, printed
+
 one_note = ["start A2 pick", "end A2 flush"]
 for contents in [floats(A_STRING)] + [stereo(A_STRING, bits) for bits in (16, 24, 32)]:
     assert follow_file(contents) == (0, one_note, "")
