@@ -25,7 +25,6 @@ give it a WAV file's path.
    564 ms  bend  D4   +56 cents  strength  87  took  6 ms  push
    584 ms  bend  D4  +106 cents  strength  87  took  6 ms  push
    606 ms  bend  D4  +159 cents  strength  87  took  6 ms  push
-   812 ms  bend  D4  +210 cents  strength  87  took  4 ms  push
    824 ms  end   D4  +200 cents  strength  87  took 16 ms  silence
 ```
 
