@@ -30,6 +30,15 @@ static void a_dip_doesnt_hold_up_the_next_fret() {
   CHECK(sounds_from(due, 43, follow(string.sound)), "a pull-off");
 }
 
+// With no room to bend, a new fret may start its note by leaving the range.
+static void a_palm_mute_doesnt_lose_a_fret_with_no_bend_range() {
+  Bright string{46, 0, 245.2, 0.2, step_of(100, 364.3)};
+  string.mute_time = 55;
+  Settings settings = default_settings(rate);
+  settings.bend_range_cents = 0;
+  CHECK(notes_of(follow(bright_sound_of({string}, 600), settings)) == (Notes{46, 47}), "a hammer-on");
+}
+
 namespace {
 
 // What was played and when, and what was heard.
@@ -137,6 +146,7 @@ static Phrase fret_a_modeled_string(Dice& dice) {
 int main() {
   the_next_note_is_prompt();
   a_dip_doesnt_hold_up_the_next_fret();
+  a_palm_mute_doesnt_lose_a_fret_with_no_bend_range();
   check_phrases("one note", 108, 31.8, 300, in({38, 43, 0}));
   check_phrases("a melody", 8, 28.8, 300, in({38, 50}));
   check_phrases("a melody under drop D", 10, 47.3, 150, in({30, 37}));
