@@ -215,9 +215,9 @@ it stood at the mute, so the synthesizer's release stays in tune. A bend of a pa
 
 A hammer-on or a soft pick can sound like a mute at first, so the rule is this: **a mute holds only the note's bend.**
 Picks, hammer-ons and pull-offs are decided on the sound as it is, just when they would be anyway. The limit is that a
-mute which sounds like one of those is taken for it, and starts a note. That's rare on a note that's held steady. But a
-quick bend that's muted gently on the way is split about half the time on a plain low string. And while a bend is held,
-going past the range starts no note.
+mute which sounds like one of those is taken for it, and starts a note. That's rare on a steady note: over hum, it's
+about 1 mute in 300 of a low note that's bent to the top of its range. But a quick bend that's muted gently on the way
+sounds like a change to the next fret, and on a plain low string it's split about half the time.
 
 ## When a note ends
 

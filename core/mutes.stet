@@ -7,7 +7,7 @@
 
 import ./meter { Levels }
 import ./motion { fret_cents }
-import ./readings { Blur, Reading }
+import ./readings { Blur, Reading, nearby_cents }
 import ./settings { frame_ms }
 import ./units { Frames, Pitch, older }
 
@@ -39,9 +39,6 @@ const lingering_frames = 150 / frame_ms
 
 // After one this deep, a reading that's a fret away is of what's beside it, or of the next note.
 const dead_ratio = 0.15
-
-// No mute pulls a reading farther than this.
-const max_pull_cents = 250
 
 // A reading is out by up to this many cents, times the root of what one string leaves unexplained.
 const cents_per_misfit = 600.0
@@ -137,7 +134,7 @@ pub fn Mutes.vet(edit self, heard: Reading?, alone: Reading?) -> Pitch? {
   // A quick mute may leave nothing to read by the time that it's noticed.
   reading = heard else return hold.pitch
   moved = (reading.pitch - hold.pitch).abs()
-  if moved > max_pull_cents { return none }
+  if moved > nearby_cents { return none }
 
   error = alone.map(fit => error_of(reading, fit)) else F64.infinity()
   is_rough = reading.trust is :doubted or error > max(F64(moved), slight_cents)

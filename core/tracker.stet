@@ -268,8 +268,8 @@ fn Tracker.follow(edit self, frame: Frame) -> Decision? {
     return @decision(:bend(reading.pitch), :push, delay)
   }
 
-  // Another string's pick pulls the reading about, but leaves it unclear. A mute pulls it too.
-  if not reading.is_clear() or frame.kept_at is not none { return none }
+  // Another string's pick pulls the reading about, but leaves it unclear.
+  if not reading.is_clear() { return none }
 
   // The string is still moving, so the new note carries on the same motion.
   held.note = nearest_note(reading.pitch)
