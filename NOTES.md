@@ -1,15 +1,16 @@
 # Notes
 
 ## Open questions
-- Should rules 4 and 18 hold in more cases than the ticket lists? I took the reviews' accepted findings, and the
-  ticket's own bounds, as limits on them. So rumble or white hiss can still open the gate, and a change of string can
-  go wrong beside a quiet one that's a harmonic of either. README.md lists these.
+- Should rule 3 hold for a quick bend that's muted gently on the way? On a plain low string that sounds like a change to
+  the next fret, and it's split about half the time, as it always has been. I took it as a sound that can't be settled,
+  and README.md gives it as a limit.
 
 ## Rules that must always hold
 1. Every note that starts ends exactly once, at the latest when I flush.
 2. Only one note sounds at a time, and a bend always belongs to that note.
 3. A smooth bend within my bend range stays one note, also beside a quiet string or hum.
-4. Sound below my noise gate never starts a note, even beside or just after a louder sound.
+4. Sound below my noise gate never starts a note, even beside or just after a louder sound. Rumble or white
+   hiss may open the gate, which is a known limit.
 5. The events and MIDI messages don't depend on how my audio device cuts the sound into blocks.
 6. Pushing a block never crashes, hangs or allocates on my audio thread, whatever is in it.
 7. A brief overlap of two strings never starts a note that I didn't play.
@@ -24,7 +25,8 @@
 15. A transposition changes only the keys. If I never set one, it changes no message.
 16. Setting a transposition never crashes, hangs or allocates on my audio thread, even when it's refused.
 17. The sample caller never destroys a recording.
-18. A change of string ends on the note that I picked, and starts none that I didn't play.
+18. A change of string ends on the note that I picked, and starts none that I didn't play. Beside a quiet string
+    that's a harmonic of either it may go wrong, which is a known limit.
 19. Keeping a muted note in tune never delays or loses the next note that I play.
 
 ## Other rules
@@ -55,6 +57,7 @@
 - Notes start only from `lowest_note` up to MIDI 96, but a sounding note may bend beyond those.
 - A jump or an overlong bend that can't start a note, as below the gate, still ends the old one.
 - When a ringing string is picked, its note lasts until the next is decided, unless it falls silent.
+- Where the sound can't settle whether a string is being muted or played, following the playing comes first.
 - While a note is being muted, a bend is followed only once it's more than the reading can be out. Until a mute is
   noticed the note may stray, and then it's bent back.
 - A mute at the very instant of the next pick is an overlap.

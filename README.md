@@ -201,7 +201,8 @@ Every 2 ms it does the following, each in its own file in `core/`.
 | `midi`, `expression` | Make the events into MIDI messages, and the level into controller 11 |
 
 On a modeled string at 48 kHz, a note out of silence takes about 29 ms on the low E string and
-15 ms on the high one. A pick of a ringing string takes about 25 ms, and a hammer-on 15 to 30 ms. It
+15 ms on the high one. A pick of a ringing string takes about 25 ms, and a hammer-on 15 to 30 ms. In melodies on
+a bright, stiff string, a note takes 29 ms on average from drop D to the D above, and 47 ms under drop D. It
 used about 1.3% of one x86-64 core, and 15% with the costliest settings. Overlapping strings take
 about 2%, and chords 3%, or 27% with those settings. A follower is 120 KB.
 
@@ -424,6 +425,9 @@ The scripts count those marked † on fixed draws, and fail if a count rises by 
   split, and 1 warbling fade in 100 over hum or hiss.† A beat that's well over 15 dB deep may start its note again.
 - Picking a ringing note again can be missed if the stroke barely stops the string, even if it's no softer than the
   last.† So can a stroke that's 20 dB softer, after a short mute.
+- On a bright low string that's up to five times as stiff as usual, about 1 run of six picks of one note in 3 loses a
+  pick.† A note is lost or stray in about 1 melody of six notes in 50, and 1 palm-muted riff in 8.† A soft pick of the
+  next fret goes wrong about 1 time in 20.†
 - A hammer-on that adds much treble of its own is a new note, but its cause is `pick`.
 - Before a jump or a pick is recognized, the old note may bend toward it for a few milliseconds, even during a mute.
 - Over hum or hiss, about 1 mute in 100 ends more than 15 cents out, since a soft note's pitch wobbles anyway.† The bend
