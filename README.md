@@ -316,10 +316,10 @@ The next rules start from what the analysis hears every 2 ms: a pitch reading, t
 Noticing a mute, and where the note stood before it, is part of the hearing.
 **That it hears a guitar rightly isn't proved,** and REVIEWS.md has cases where it doesn't.
 
-- While the readings are smooth, the only events are bends of the sounding note, and they keep it at the
-  reading's pitch, or where it stood before a mute. Smooth means within the range, and under 70 cents from the pitches of about the
-  last two cycles (at least 16 ms), with no pick suspected, no fast move under way, and sound still there.
-  Faster bends are only tested.
+- While the readings are smooth, the only events are bends of the sounding note, and they keep it at the reading's
+  pitch, or where it stood before a mute. Smooth means within the range, and under 70 cents from the pitches of about
+  the last two cycles (at least 16 ms), with no pick suspected, no fast move under way, and sound still there. Faster
+  bends are only tested.
 - A pick starts a note once it has lasted two cycles of the lowest note, and the reading has held for 6 ms. With no
   pick, a fast move starts one once it has rested for 10 to 34 ms, 70 cents or more away (farther in noise). Both need a
   clear reading of a playable note that has been over the gate for a cycle, and in the two cycles above. Which readings
