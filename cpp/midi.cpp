@@ -72,6 +72,42 @@ static void legato_never_holds_one_key_twice() {
   CHECK(played.hex_at(2 * rate).starts_with("80 39 40"), "the flush");
 }
 
+// The messages that tell the synthesizer on channel 1 how far to bend, which is under 10 semitones here.
+static std::string range_setup(int semitones) {
+  return "B0 65 00, B0 64 00, B0 06 0" + std::to_string(semitones) + ", B0 26 00, B0 65 7F, B0 64 7F";
+}
+
+static void a_note_that_rings_through_a_flush_is_set_up_again() {
+  const std::vector<float> sound = sound_of({{57, 0}}, 2000);
+  Performance played{default_settings(rate), default_midi_settings()};
+  MidiFollower follower(played.settings, played.midi);
+  auto keep_event = [&](const Event& event) { played.events.push_back(event); };
+  auto keep_message = [&](const Message& message) { played.messages.push_back(message); };
+  for (std::span half : {std::span(sound).first(rate), std::span(sound).last(rate)}) {
+    CHECK(follower.push(half, keep_event, keep_message), "a second of sound");
+    follower.flush(keep_event, keep_message);
+  }
+
+  CHECK(notes_of(played.events) == Notes(2, 57) && sounds_from(1080, 57, played.events), "the events");
+  for (const Event& start : starts_of(played.events)) {
+    const std::string sent = played.hex_at(start.decided_at);
+    CHECK(sent.starts_with(range_setup(3)) && sent.find("90 39") != std::string::npos, "%s", sent.c_str());
+  }
+}
+
+static void legato_with_no_bend_range_slurs_each_semitone() {
+  Pluck pluck{57, 0};
+  pluck.bend = bend_of(300, 200, 600, INFINITY);
+  Settings settings = default_settings(rate);
+  settings.bend_range_cents = 0;
+  MidiSettings midi = default_midi_settings();
+  midi.legato = true;
+
+  const Performance played = perform(sound_of({pluck}, 2000), midi, settings);
+  CHECK(hex_of(played.messages).starts_with(range_setup(1)), "the bend range");
+  CHECK(keys_of(played) == "57 on, 58 on, 57 off, 59 on, 58 off, 60 on, 59 off, 60 off", "%s", keys_of(played).c_str());
+}
+
 static std::string complaint_about(const MidiSettings& midi, long bend_range_cents = 200) {
   Settings settings = default_settings(rate);
   settings.bend_range_cents = bend_range_cents;
@@ -223,6 +259,23 @@ static void a_transposed_note_bends_as_far() {
   CHECK(played.hex_at(2 * rate) == "80 40 40, B0 78 00, E0 00 40", "the flush");
 }
 
+static void a_transposed_note_is_released_at_its_bend() {
+  Pluck pluck{43, 0, 520};
+  pluck.bend = bend_of(200, 200, 200, INFINITY);
+  const Performance played = transposed(sound_of({pluck}, 2000), {{0, -12}});
+  CHECK(keys_of(played) == "31 on, 31 off", "%s", keys_of(played).c_str());
+
+  Messages before_flush = played.messages;
+  std::erase_if(before_flush, [](const Message& message) { return message.time == 2 * rate; });
+  CHECK(hex_of(before_flush).ends_with("80 1F 40"), "the last message before the flush");
+
+  long bend = 0;
+  for (const Message& message : before_flush) {
+    if (command_of(message) == 0xE0) bend = message.bytes.data[1] + 128 * message.bytes.data[2];
+  }
+  CHECK(13244 <= bend && bend <= 14063, "a bend of %ld", bend);
+}
+
 static void a_stomp_between_notes_needs_no_new_setup() {
   const Performance played = transposed(sound_of({{57, 0, 300}, {64, 1000}}, 2000), {{800 * rate / 1000, 12}});
   CHECK(keys_of(played) == "57 on, 57 off, 76 on, 76 off", "%s", keys_of(played).c_str());
@@ -298,10 +351,13 @@ int main() {
   a_bend_on_channel_16();
   legato_overlaps_a_jump_and_not_a_pick();
   legato_never_holds_one_key_twice();
+  a_note_that_rings_through_a_flush_is_set_up_again();
+  legato_with_no_bend_range_slurs_each_semitone();
   bad_input_is_refused();
   check_rate("Drawn phrases", 0, 200, a_drawn_phrase_gives_its_events_messages);
   an_octave_down_changes_only_the_key();
   a_transposed_note_bends_as_far();
+  a_transposed_note_is_released_at_its_bend();
   a_stomp_between_notes_needs_no_new_setup();
   a_stomp_during_a_bent_note_moves_it_at_once();
   legato_overlaps_transposed_keys();
