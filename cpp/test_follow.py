@@ -63,6 +63,10 @@ def stereo(samples, bits):
     return wav(format_chunk(INTEGERS, 2, bits), chunk(b"data", data))
 
 
+def a3_string(seconds):
+    return math.exp(-seconds) * sum(0.2 / k * math.sin(math.tau * 220 * k * seconds) for k in range(1, 7))
+
+
 def keys(messages):
     return [message[:5] for _, message in messages if message[0] in "89"]
 
@@ -127,6 +131,23 @@ class Recordings(CallerTest):
         for contents in [floats(A_STRING)] + [stereo(A_STRING, bits) for bits in (16, 24, 32)]:
             self.assertEqual(follow(self.put(contents)), (0, ONE_NOTE, ""))
 
+    def test_the_layout_of_a_file_makes_no_difference(self):
+        rate = 48000
+        data = b"".join(integer(a3_string(i / rate), 24) for i in range(2 * rate))
+        plain, samples = format_chunk(INTEGERS, 1, 24, rate), chunk(b"data", data)
+        expected = printed(self.put(wav(plain, samples)))
+        self.assertIn("start A3", expected)
+
+        # The extension's size, the bits that are used, the speaker, and the GUID that stands for integers.
+        extension = struct.pack("<HHI", 22, 24, 4) + bytes.fromhex("0100000000001000800000aa00389b71")
+        for layout, contents in [
+            ("extensible", wav(format_chunk(EXTENSIBLE, 1, 24, rate, extension), samples)),
+            ("a chunk of odd size", wav(plain, chunk(b"LIST", b"INFOx"), samples)),
+            ("data of unknown size", wav(plain, b"data\xff\xff\xff\xff" + data)),
+        ]:
+            with self.subTest(layout):
+                self.assertEqual(printed(self.put(contents)), expected)
+
     def test_the_note_still_ends_when_the_file_goes_bad_partway(self):
         self.assertEqual(follow(self.put(floats(A_STRING + [math.nan])))[:2], (1, ONE_NOTE))
 
@@ -179,6 +200,12 @@ class MidiFiles(CallerTest):
 
     def test_a_recording_that_goes_bad_is_written_up_to_there(self):
         self.assertEqual(keys(self.midi_for(A_STRING + [math.nan], code=1)), ["90 2D", "80 2D"])
+
+    def test_a_recording_that_is_missing_is_named_and_writes_nothing(self):
+        code, events, error = follow("--midi", self.mid, self.folder / "missing.wav")
+        self.assertEqual((code, events), (1, []))
+        self.assertIn("missing.wav", error)
+        self.assertFalse(self.mid.exists())
 
     def test_bad_arguments_are_refused(self):
         take = self.put(floats(A_STRING + [math.nan]))
