@@ -9,8 +9,8 @@ import ./settings { frame_ms }
 import ./units { Frames, Pitch, older }
 
 // A note is steady once its readings have been exact, and this close together, for this long.
-const steady_cents = 10
-const steady_frames = 6 / frame_ms
+const unbroken_cents = 10
+const unbroken_frames = 6 / frame_ms
 
 // The finger may have shifted this far while there was no pitch to read at all.
 const max_shift_cents = 60
@@ -64,21 +64,21 @@ pub fn Breaks.step(edit self, reading: Reading?, level: F64, periods: Periods) -
   heard = try reading
   if not heard.is_exact() { return none }
 
-  if (heard.pitch - @latest).abs() > steady_cents { (@latest, @calm_for) = (heard.pitch, 0) }
+  if (heard.pitch - @latest).abs() > unbroken_cents { (@latest, @calm_for) = (heard.pitch, 0) }
   @calm_for = older(@calm_for)
-  if @calm_for < steady_frames { return none }
+  if @calm_for < unbroken_frames { return none }
 
   age = replace(edit @age, 0)
   trough = replace(edit @trough, level)
-  max_shift = if replace(edit @was_lost, false) { max_shift_cents } else { steady_cents }
+  max_shift = if replace(edit @was_lost, false) { max_shift_cents } else { unbroken_cents }
   before = try replace(edit @steady, Steady { pitch: heard.pitch, level })
   shift = (heard.pitch - before.pitch).abs()
-  is_back = steady_frames < age <= max_break and shift <= max_shift
+  is_back = unbroken_frames < age <= max_break and shift <= max_shift
   if not is_back or level < min_level_ratio * before.level { return none }
   if trough < stopped_ratio * level { return age }
 
   // Had the wave carried on, it would have been at some pitch between the two.
   middle = (heard.pitch + before.pitch) / 2
-  likeness = try periods.likeness(middle, shift / 2 + steady_cents, age + unnoticed_frames)
+  likeness = try periods.likeness(middle, shift / 2 + unbroken_cents, age + unnoticed_frames)
   if likeness < in_step_likeness { age } else { none }
 }

@@ -19,7 +19,7 @@ const lull_mismatch = 0.03
 const lull_decay = 0.98
 
 // A mismatch that's this small is only error in measuring it.
-const least_mismatch = 0.00001
+const measuring_error = 0.00001
 
 // No warble fits this badly, so a pick in the middle of a scratch counts too.
 const broken_mismatch: F32 = 0.25
@@ -44,7 +44,7 @@ pub fn Jolts.new() -> Jolts { Jolts {} }
 
 // Takes in the mismatch of the note's own period, and the level of its latest cycle.
 pub fn Jolts.measure(edit self, mismatch: F32, level: F64) {
-  energy = (F64(mismatch) + least_mismatch) * level * level
+  energy = (F64(mismatch) + measuring_error) * level * level
   @age = older(@age)
   if @age <= settling_frames { @usual = energy }
 

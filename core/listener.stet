@@ -6,7 +6,7 @@ import ./expression { Volume, smoothing_frames }
 import ./jolts { Jolts }
 import ./meter {
   FrameCount, Levels, Loudness, Meter, frames_per_cycle, frames_under_gate, loudness_of,
-  reaches_gate, repeats_over_gate, steady_frames, strength_of,
+  reaches_gate, repeats_over_gate, gate_window_frames, strength_of,
 }
 import ./mutes { Moment, Mutes }
 import ./noise { Noise }
@@ -31,7 +31,7 @@ const soft_pick_mismatch: F32 = 0.002
 // A note ends once the sound has been under the gate for 250 ms, of which a frame may have passed
 // before the first whole one. The meter can tell only once its level is all of that sound.
 const cutoff_frames = 250 / frame_ms - 1
-const cutoff_count = cutoff_frames - steady_frames + 1
+const cutoff_count = cutoff_frames - gate_window_frames + 1
 
 pub type Listener {
   pub readonly config: Config,

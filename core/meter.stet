@@ -16,8 +16,8 @@ pub type FrameCount = Int where 1 <= it <= max_frames
 
 // Whether the sound stays under the gate goes by its level over this long. Any hum of 50 or 60 Hz
 // ripples by less than 1 dB over that, so the level may be that much over the gate.
-pub const steady_frames = 40 / frame_ms
-const ripple_ratio = 1.12
+pub const gate_window_frames = 40 / frame_ms
+const hum_ripple_ratio = 1.12
 
 type Totals { sum: F64 = 0.0, squares: F64 = 0.0 }
 
@@ -114,7 +114,7 @@ pub fn Meter.end_frame(edit self) {
   claim identical(@finished, old @finished + old @unfinished) and @unfinished.size == 0
 
   @finish_frame()
-  if @level(steady_frames) > ripple_ratio * @config.gate { @under_gate_for = 0 }
+  if @level(gate_window_frames) > hum_ripple_ratio * @config.gate { @under_gate_for = 0 }
 }
 
 fn Meter.finish_frame(edit self) {

@@ -15,7 +15,7 @@ import ./units { Frames, Pitch, older }
 // moving needs a sheer fall, since a beat's dip mustn't hold up its bend.
 const steeper_ratio = 0.9
 const sheer_ratio = 0.7
-const steady_cents = 25
+const unbent_cents = 25
 
 // Where it stood is its mean pitch over this long. After a sheer fall it goes back there only if it
 // had rested.
@@ -28,10 +28,10 @@ const min_usual_gain = 0.75
 // Beats can hide a gentle mute's gain. But in this long it shows in a `Levels`, whose ratio is over
 // the first of these while a note rings, and under the second while it falls.
 const gentle_frames = 40 / frame_ms
-const ringing_ratio = 0.75
-const falling_ratio = 0.65
+const level_held_ratio = 0.75
+const level_falling_ratio = 0.65
 
-const trail_size = 2 * gentle_frames
+const moment_count = 2 * gentle_frames
 
 // After a fall this deep, what's left of the string still blends with what's beside it for a while.
 const deep_ratio = 0.35
@@ -62,7 +62,7 @@ pub data Moment {
 type Hold { pitch: Pitch, level: F64, gain: F64, since_fall: Frames = 0 }
 
 // The trail is newest first.
-pub type Mutes { trail: [Moment; trail_size]? = none, hold: Hold? = none }
+pub type Mutes { trail: [Moment; moment_count]? = none, hold: Hold? = none }
 
 pub fn Mutes.new() -> Mutes { Mutes {} }
 
@@ -70,14 +70,14 @@ pub fn Mutes.is_holding(self) -> Bool { @hold is not none }
 
 // Takes in each frame of a note whose cycle is this long.
 pub fn Mutes.follow(edit self, now: Moment, cycle: Frames, gate: F64) {
-  if @trail is none { @trail = [now; trail_size] }
+  if @trail is none { @trail = [now; moment_count] }
   edit trail = @trail else return
-  for age in reverse 1..trail_size { trail[age] = trail[age - 1] }
+  for age in reverse 1..moment_count { trail[age] = trail[age - 1] }
   trail[0] = now
   @hold = if @hold is some(hold) { hold.aged(now, gate) } else { find_mute(trail, cycle) }
 }
 
-fn find_mute(trail: [Moment; trail_size], cycle: Frames) -> Hold? {
+fn find_mute(trail: [Moment; moment_count], cycle: Frames) -> Hold? {
   now = trail[0]
   age = cycle.clamp(4, gentle_frames)
 
@@ -87,7 +87,7 @@ fn find_mute(trail: [Moment; trail_size], cycle: Frames) -> Hold? {
   usual = (try trail[age..].min_by(earlier => earlier.gain)).gain.clamp(min_usual_gain, 1.0)
   rest = trail[age..age + resting_frames]
   hold = Hold { pitch: mean_pitch(rest), level: now.levels.earlier, gain: usual * steeper_ratio }
-  is_steady = stays_within(steady_cents + now.blur, hold.pitch, trail)
+  is_steady = stays_within(unbent_cents + now.blur, hold.pitch, trail)
   if is_steady and now.gain < hold.gain { return hold }
   if max(now.gain, trail[1].gain) < usual * sheer_ratio {
     had_rested = stays_within(resting_cents + now.blur, hold.pitch, rest)
@@ -112,10 +112,10 @@ fn stays_within(cents: Int, pitch: Pitch, moments: [Moment]) -> Bool {
 }
 
 fn Moment.is_ringing(self) -> Bool {
-  min(@levels.now, @levels.earlier) > ringing_ratio * max(@levels.now, @levels.earlier)
+  min(@levels.now, @levels.earlier) > level_held_ratio * max(@levels.now, @levels.earlier)
 }
 
-fn Moment.is_falling(self) -> Bool { @levels.now < falling_ratio * @levels.earlier }
+fn Moment.is_falling(self) -> Bool { @levels.now < level_falling_ratio * @levels.earlier }
 
 // The hold a frame later, unless it's over.
 fn Hold.aged(self, now: Moment, gate: F64) -> Hold? {

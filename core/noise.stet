@@ -21,8 +21,8 @@ const hushed_level = 0.15
 // and then the noise alone.
 const low_level = 0.68
 const drowned_frames = 60 / frame_ms
-const alone_frames = 100 / frame_ms
-const steady_frames = 300 / frame_ms
+const noise_alone_frames = 100 / frame_ms
+const steady_noise_frames = 300 / frame_ms
 
 // Beating with the noise moves a string's level by no more than this, with a little for ripple.
 const beat_swing = 2.4 * max_noise
@@ -38,7 +38,7 @@ const comeback_cents = 150
 const impure_mismatch: F32 = 0.002
 
 // Noise is heard once rough readings outnumber the others by more than a jump's can.
-const rough_mismatch: F32 = 0.012
+const noisy_mismatch: F32 = 0.012
 const heard_roughness = 50 / frame_ms
 const max_roughness = 120 / frame_ms
 
@@ -98,7 +98,7 @@ pub fn Noise.measure(edit self, levels: Levels, is_sounding: Bool, is_picked: Bo
   if level < hushed_level { self = Noise.new(@config) }
 
   // A pick that follows the noise alone is no beat.
-  is_fresh = is_picked and @low_for > alone_frames
+  is_fresh = is_picked and @low_for > noise_alone_frames
   @faded_for = if is_sounding {
     if @is_impure() { 0 } else { none }
   } else {
@@ -110,13 +110,13 @@ pub fn Noise.measure(edit self, levels: Levels, is_sounding: Bool, is_picked: Bo
   @levels = levels
   if not is_picked { @before = levels.earlier }
   @low_for = if hushed_level <= level < low_level { older(@low_for) } else { 0 }
-  @is_steady = @is_steady or @low_for > steady_frames
+  @is_steady = @is_steady or @low_for > steady_noise_frames
   @since_rise = if levels.now > rising_ratio * levels.earlier { 0 } else { older(@since_rise) }
   @beats.measure(levels, low_level * @config.gate)
   @tail = @tail?.aged(levels, @config.gate, @beats)
 
   // A string that has sunk into the noise for this long is gone, and mustn't keep a swell waiting.
-  if @is_impure() and @low_for > alone_frames { @tail = none }
+  if @is_impure() and @low_for > noise_alone_frames { @tail = none }
 }
 
 // Takes in how well the note that's sounding at `held` repeats.
@@ -131,7 +131,7 @@ pub fn Noise.follow(edit self, mismatch: F32, held: Pitch, is_picked: Bool) {
   if is_picked { return }
 
   @usual += 0.04 * (min(mismatch, 2.0 * @usual + impure_mismatch) - @usual)
-  @roughness = (@roughness + if mismatch > rough_mismatch { 1 } else { -1 }).clamp(0, max_roughness)
+  @roughness = (@roughness + if mismatch > noisy_mismatch { 1 } else { -1 }).clamp(0, max_roughness)
 }
 
 fn Noise.is_impure(self) -> Bool { @usual > impure_mismatch }
@@ -146,7 +146,7 @@ fn Noise.max_mismatch(self) -> F32 { F32(2.8 * (max_noise * @config.gate / @leve
 
 // Whether the note is rough, and faint enough for noise to be why.
 pub fn Noise.is_heard(self) -> Bool {
-  @roughness > heard_roughness and @max_mismatch() > 2.0 * rough_mismatch
+  @roughness > heard_roughness and @max_mismatch() > 2.0 * noisy_mismatch
 }
 
 // Whether the string has faded into the noise, which may keep the level from ever being silent.

@@ -73,20 +73,20 @@ const return_frames = 16 / frame_ms
 
 // Two ways of reading one string agree this well, and two frames of a steady one do.
 const agreeing_cents = 30
-const steady_cents = 20
+const same_string_cents = 20
 
 // Strings as close as `blending_cents` may blend into one pitch between them, and neighbors do so
 // convincingly. A fast bend covers up to `bend_cents` within a pair's span.
 const blending_cents = 450
-const neighbor_cents = 300
+const close_blend_cents = 300
 const bend_cents = 250
 
 // A warble of 3 Hz puts the lowest string's two planes nearly this far apart.
 const warble_cents = 140
 
 // Just after a pick, a reading this good is of one string, and a neighbor's that's this bad isn't.
-const pure_mismatch: F32 = 0.0015
-const rough_mismatch: F32 = 0.044
+const one_string_mismatch: F32 = 0.0015
+const blend_mismatch: F32 = 0.044
 
 // A quiet string that's heard this soon after the note starts was brushed by the same stroke.
 const stroke_frames = 16 / frame_ms
@@ -96,7 +96,7 @@ const moved_cents = 10
 
 // Two strings beat, so a note is alone only if its readings are pure for this long. A string with
 // this much of a share would have spoiled them.
-const alone_frames = 20 / frame_ms
+const note_alone_frames = 20 / frame_ms
 const plain_share: F32 = 0.015
 
 // A lone string soon fits better than this. A new note that doesn't, and may be of another octave,
@@ -217,7 +217,7 @@ pub fn Overlaps.step(edit self, clues: Clues, edit periods: Periods) -> Heard {
     return if @quiet.pitch is none { heard } else { :one(Reading { ..own, trust: :doubted }) }
   }
 
-  is_newcomer = own.mismatch > 2.0 * pure_mismatch and @was_alone(own.pitch, 50)
+  is_newcomer = own.mismatch > 2.0 * one_string_mismatch and @was_alone(own.pitch, 50)
   if @arrival is none and not is_newcomer { @quiet.watch(own, edit @pairs, edit periods) }
   heard
 }
@@ -249,7 +249,7 @@ fn Overlaps.follow_past_quiet(edit self, clues: Clues, edit periods: Periods) ->
   if clues.has_dropped {
     fresh = try clues.fresh
     quiet = try @quiet.pitch
-    if fresh.mismatch > unmuted_mismatch or not is_within(steady_cents, fresh.pitch, quiet) {
+    if fresh.mismatch > unmuted_mismatch or not is_within(same_string_cents, fresh.pitch, quiet) {
       return none
     }
 
@@ -345,13 +345,13 @@ fn Overlaps.grow_older(edit self, clues: Clues) {
   if edit @previous is some(previous) { previous.unheard = older(previous.unheard) }
   if edit @arrival is some(arrival) { arrival.unheard = older(arrival.unheard) }
 
-  is_alone = clues.carries_on and clues.reading is some(own) and own.mismatch < pure_mismatch
+  is_alone = clues.carries_on and clues.reading is some(own) and own.mismatch < one_string_mismatch
   @alone_for = if is_alone { older(@alone_for) } else { 0 }
-  if @alone_for >= alone_frames { @alone_at = clues.reading?.pitch }
+  if @alone_for >= note_alone_frames { @alone_at = clues.reading?.pitch }
 
   @background = min(@background * background_growth, clear_mismatch)
   if clues.reading is some(reading)
-      and is_within(neighbor_cents, reading.pitch, @current else reading.pitch) {
+      and is_within(close_blend_cents, reading.pitch, @current else reading.pitch) {
     @limit_background(reading.mismatch)
   }
 }
@@ -394,7 +394,7 @@ fn Overlaps.find_other(edit self, current: Pitch, clues: Clues, edit periods: Pe
       and clues.fresh is some(fresh)
       and fresh.is_exact()
       and fresh.pitch > current - far_cents {
-    if is_within(steady_cents, fresh.pitch, current) { return none }
+    if is_within(same_string_cents, fresh.pitch, current) { return none }
   } else {
     pair = @pairs.search(edit periods, current)
   }
@@ -502,7 +502,7 @@ fn may_be_stiff_bend(pair: Pair, clues: Clues) -> Bool {
 fn may_be_low_bend(pair: Pair, clues: Clues) -> Bool {
   fresh = clues.fresh else return false
   is_within(bend_cents, pair.known.pitch, pair.other.pitch)
-    and fresh.mismatch < pure_mismatch
+    and fresh.mismatch < one_string_mismatch
     and clues.is_calm
 }
 
@@ -575,7 +575,8 @@ fn Overlaps.take_in(edit self, pair: Pair, current: Pitch, clues: Clues) -> Hear
     return :overlap(reading)
   }
 
-  heard_for = if @arrival is some(arrival) and is_within(steady_cents, arrival.pitch, next.pitch) {
+  heard_for = if @arrival is some(arrival)
+      and is_within(same_string_cents, arrival.pitch, next.pitch) {
     older(arrival.heard_for)
   } else {
     1
@@ -623,12 +624,14 @@ fn Overlaps.may_be_blend(
   edit periods: Periods,
 ) -> Bool {
   age = clues.attack else return false
-  if clues.has_stopped or age > max_unheard or reading.mismatch < pure_mismatch { return false }
+  if clues.has_stopped or age > max_unheard or reading.mismatch < one_string_mismatch {
+    return false
+  }
 
   interval = (reading.pitch - current).abs()
   is_between_frets = agreeing_cents < interval % 100 < 100 - agreeing_cents
-  is_odd = is_between_frets or reading.mismatch > @background + rough_mismatch
-  if interval < neighbor_cents and is_odd and age < 2 * reading.span { return true }
+  is_odd = is_between_frets or reading.mismatch > @background + blend_mismatch
+  if interval < close_blend_cents and is_odd and age < 2 * reading.span { return true }
 
   beside = @pairs.read_beside(edit periods, current, age) else return false
 
@@ -665,7 +668,7 @@ fn Overlaps.bridge(edit self, current: Pitch, clues: Clues) -> Heard? {
   if edit @previous is some(previous) and previous.state is not :unknown {
     fresh = clues.fresh else return :unclear
     if not fresh.is_exact() { return :unclear }
-    if is_within(steady_cents, fresh.pitch, previous.pitch) { return none }
+    if is_within(same_string_cents, fresh.pitch, previous.pitch) { return none }
     if not is_within(agreeing_cents, fresh.pitch, current) { return :unclear }
 
     @current = fresh.pitch
@@ -686,7 +689,7 @@ fn Overlaps.keep_current(edit self, clues: Clues) {
       and reading.is_exact()
       and clues.held is some(held)
       and is_within(50, reading.pitch, held) {
-    if not is_within(steady_cents, reading.pitch, @latest) {
+    if not is_within(same_string_cents, reading.pitch, @latest) {
       (@latest, @steady_for) = (reading.pitch, 0)
     }
 

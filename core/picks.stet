@@ -21,7 +21,7 @@ const lasting_ratio = 1.3
 const replacing_ratio = 4.0
 
 // A steady note's peaks differ by up to this much, as its bursts drift across the frames.
-const ripple_ratio = 1.5
+const peak_ripple_ratio = 1.5
 
 // A little of the bass counts too, for a string that's plucked by a thumb and has no treble.
 const bass_share = 0.0005
@@ -89,7 +89,7 @@ pub fn Picks.end_frame(
   // A pick stops the string first, which leaves a dip that only a short look back can see.
   var before = @peak(burst_frames, longest_cycle)
   if @attack is none {
-    before = min(before, ripple_ratio * @peak(burst_frames, own_cycle))
+    before = min(before, peak_ripple_ratio * @peak(burst_frames, own_cycle))
   }
 
   ratio = if @attack is none { rise_ratio } else { replacing_ratio }

@@ -26,7 +26,7 @@ const well_above_cents = 1400
 pub const ripple: F32 = 2.0
 
 // Nothing that's beside a reading this good is loud enough to matter, or to be measured.
-const pure_mismatch: F32 = 0.0007
+const nothing_beside_mismatch: F32 = 0.0007
 
 // Two strings beat, so the quiet one is gone only once the readings have been pure for this long.
 const gone_frames = 30 / frame_ms
@@ -40,14 +40,14 @@ const clean_ratio: F32 = 0.004
 // What's glimpsed under the note is a string if it fits this well, and holds this still. Anything
 // that's closer than a neighbor may be the note's own second plane.
 const glimpsed_mismatch: F32 = 0.06
-const still_cents = 15
-const neighbor_cents = 80
+const glimpse_cents = 15
+const second_plane_cents = 80
 
 // Anything that's higher than this above the note may be one of its own harmonics, out of tune.
 const max_above_cents = 3700
 
 // From one search to the next, even the gentlest mute leaves less than this of a string's level.
-const ringing_ratio = 0.87
+const kept_between_searches = 0.87
 
 // A quiet string makes the note's own period fit no worse than this, unless that's a high one.
 const lead_mismatch: F32 = 0.08
@@ -126,7 +126,7 @@ pub fn QuietString.read_past(
 
   // A note hides a string that's one of its own harmonics.
   is_pure = reading is some(whole)
-    and whole.mismatch < pure_mismatch / 2.0
+    and whole.mismatch < nothing_beside_mismatch / 2.0
     and not is_harmonic(quiet, whole.pitch, 70)
   @pure_for = if is_pure { older(@pure_for) } else { 0 }
   if @pure_for > gone_frames { @pitch = none }
@@ -172,8 +172,8 @@ pub fn QuietString.watch(edit self, reading: Reading, edit pairs: Pairs, edit pe
   // A stiff string makes no sure pair, so what's under it is believed once it has been found twice.
   @glimpsed = Glimpse { pitch, level }
   earlier = before else return
-  if (pitch - earlier.pitch).abs() >= still_cents { return }
-  if level > ringing_ratio * earlier.level {
+  if (pitch - earlier.pitch).abs() >= glimpse_cents { return }
+  if level > kept_between_searches * earlier.level {
     (@pitch, @state) = (pitch, :ringing)
   } else if @state is :presumed {
     @state = :lapsed
@@ -181,11 +181,11 @@ pub fn QuietString.watch(edit self, reading: Reading, edit pairs: Pairs, edit pe
 }
 
 fn glimpse_under(reading: Reading, edit pairs: Pairs, edit periods: Periods) -> Pitch? {
-  if reading.mismatch < pure_mismatch / 2.0 { return none }
+  if reading.mismatch < nothing_beside_mismatch / 2.0 { return none }
 
   under = try pairs.read_under(edit periods, reading.pitch)
   (low, high) = (min(under.pitch, reading.pitch), max(under.pitch, reading.pitch))
-  is_other = high - low >= neighbor_cents
+  is_other = high - low >= second_plane_cents
     and not is_harmonic(high, low, 25)
     and under.pitch < reading.pitch + max_above_cents
   if is_other and under.mismatch < glimpsed_mismatch { under.pitch } else { none }
@@ -199,7 +199,7 @@ pub fn QuietString.find_beside(
   edit pairs: Pairs,
   edit periods: Periods,
 ) -> Reading? {
-  if reading.mismatch < pure_mismatch { return none }
+  if reading.mismatch < nothing_beside_mismatch { return none }
 
   pair = try pairs.search(edit periods, reading.pitch, age)
   if pair.mismatch > reading.mismatch / 10.0 or not leads_with(pair, reading, 1.0) { return none }

@@ -91,14 +91,14 @@ pub fn own_mismatch(candidates: [Candidate], pitch: Pitch) -> F32 {
 }
 
 // How well the sounding note's own period fits, and how well the best of the higher pitches does.
-type Fit { own: F32, overtone: F32 }
+type Mismatches { own: F32, overtone: F32 }
 
 // What the sounding note has been like lately.
 //
 // One frame can't tell a jump up an octave from a fundamental that has faded, or a jump down from
 // a lower string that rings in sympathy. But those take time, and a jump doesn't.
 pub type History {
-  mean: Fit? = none,
+  mean: Mismatches? = none,
   // A mean of the overtone's fit that looks back only about 10 ms.
   recent_overtone: F32? = none,
   // The note has been the best reading of a sound that repeated exactly. Until then it may be just
@@ -151,7 +151,7 @@ pub fn History.read(
   is_lost = own.mismatch > held_mismatch and not is_noisy
   if (own.pitch - held).abs() > nearby_cents or is_lost { return fresh }
 
-  fit = Fit {
+  fit = Mismatches {
     own: own.mismatch,
     overtone: best_mismatch(candidates, found => found.pitch > own.pitch),
   }
@@ -173,7 +173,7 @@ pub fn History.read(
   if best_mismatch(candidates, _ => true) <= clean_mismatch {
     if @shared_limit is some(limit) and fit.overtone > limit { @shared_limit = none }
     @recent_overtone = recent + recent_weight * (fit.overtone - recent)
-    @mean = Fit {
+    @mean = Mismatches {
       own: mean.own + history_weight * (fit.own - mean.own),
       overtone: mean.overtone + history_weight * (fit.overtone - mean.overtone),
     }

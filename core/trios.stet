@@ -36,10 +36,10 @@ const quiet_cents = 20
 // that.
 const recent_growth: F32 = 1.3
 const sudden_ratio: F32 = 4.0
-const least_mismatch: F32 = 0.0001
+const least_unexplained: F32 = 0.0001
 
 // A note is bending once it has been this far from its recent mean for longer than a pick pulls it.
-const still_cents = 10.0
+const bending_cents = 10.0
 const mean_weight = 0.1
 const pull_frames = 6 / frame_ms
 
@@ -84,7 +84,7 @@ pub fn Trio.step(
   is_explained = mismatch < explained_mismatch
   is_sudden = @follow(note, mismatch * share) and share > crossing_share
   if not @is_heard() and (is_explained or not (is_picked or is_sudden)) {
-    @background = min(background_growth * @background, mismatch + least_mismatch)
+    @background = min(background_growth * @background, mismatch + least_unexplained)
     @peak = max(peak_decay * @peak, whole)
     return
   }
@@ -105,10 +105,10 @@ pub fn Trio.step(
 
 // Returns whether what's unexplained has leaped up, and not because the note is bending.
 fn Trio.follow(edit self, note: Pitch, unexplained: F32) -> Bool {
-  is_still = (F64(note) - @mean_pitch).abs() < still_cents
+  is_still = (F64(note) - @mean_pitch).abs() < bending_cents
   @bending_for = if is_still { 0 } else { older(@bending_for) }
   @mean_pitch += mean_weight * (F64(note) - @mean_pitch)
-  recent = replace(edit @recent, min(recent_growth * @recent, unexplained) + least_mismatch)
+  recent = replace(edit @recent, min(recent_growth * @recent, unexplained) + least_unexplained)
   unexplained > sudden_ratio * recent and @bending_for <= pull_frames
 }
 
