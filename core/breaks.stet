@@ -6,7 +6,7 @@
 import ./periods { Periods }
 import ./readings { Reading }
 import ./settings { frame_ms }
-import ./units { Frames, Pitch, older }
+import ./units { Frames, Pitch, is_within, older }
 
 // A note is steady once its readings have been exact, and this close together, for this long.
 const unbroken_cents = 10
@@ -64,7 +64,7 @@ pub fn Breaks.step(edit self, reading: Reading?, level: F64, periods: Periods) -
   heard = try reading
   if not heard.is_exact() { return none }
 
-  if (heard.pitch - @latest).abs() > unbroken_cents { (@latest, @calm_for) = (heard.pitch, 0) }
+  if not is_within(unbroken_cents, heard.pitch, @latest) { (@latest, @calm_for) = (heard.pitch, 0) }
   @calm_for = older(@calm_for)
   if @calm_for < unbroken_frames { return none }
 

@@ -19,7 +19,7 @@ import ./readings {
 }
 import ./settings { Config, frame_ms }
 import ./tracker { Frame, Tracker }
-import ./units { Frames, Pitch, older }
+import ./units { Frames, Pitch, is_within, older }
 import ./voice { Decision }
 
 // How long a pick takes to raise the level of a faded note.
@@ -278,7 +278,7 @@ fn Listener.clues(edit self, levels: Levels) -> Clues {
   var reading = fresh, carries_on = false
   if attack is none and @tracker.pitch() is some(held) {
     reading = @history.read(@periods.candidates(), held, @noise.is_heard())
-    carries_on = reading is some(own) and (own.pitch - held).abs() <= nearby_cents
+    carries_on = reading is some(own) and is_within(nearby_cents, own.pitch, held)
   }
 
   Clues {

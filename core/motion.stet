@@ -6,7 +6,7 @@
 
 import ./readings { Reading }
 import ./settings { frame_ms }
-import ./units { Frames, Pitch, older }
+import ./units { Frames, Pitch, is_closer_than, older }
 
 // A move is big enough to be a fret if it's this far, since neither end is read exactly.
 pub const fret_cents = 70
@@ -145,7 +145,7 @@ fn Motion.judge(edit self, reading: Reading, rested: Frames) -> Verdict {
       :undecided
     }
     :gliding => {
-      if (pitch - @pitch()).abs() >= max_glide_step {
+      if not is_closer_than(max_glide_step, pitch, @pitch()) {
         @state = :in_doubt(Doubt { from: @pitch(), latest: pitch })
         return :undecided
       }
@@ -178,7 +178,7 @@ fn Motion.resolve(
   // By now a jump would have crossed the rest of the stretch, and rested.
   is_crossfade =
     distance < max_crossfade_cents and reading.mismatch > @mismatch + crossfade_mismatch
-  follows_on = not is_crossfade and (pitch - doubt.latest).abs() < max_glide_step
+  follows_on = not is_crossfade and is_closer_than(max_glide_step, pitch, doubt.latest)
   unbroken = if follows_on { older(doubt.unbroken) } else { 0 }
   if unbroken >= smear / 2 + needed {
     @state = :gliding
@@ -199,7 +199,7 @@ fn Motion.momentum(self, pitch: Pitch, smear: Smear) -> Size {
 }
 
 fn Motion.stays_within(self, cents: Int, pitch: Pitch, smear: Smear) -> Bool {
-  @trail[..smear].all(earlier => (pitch - earlier).abs() < cents)
+  @trail[..smear].all(earlier => is_closer_than(cents, pitch, earlier))
 }
 
 fn Motion.extend(edit self, pitch: Pitch) {

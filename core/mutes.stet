@@ -9,7 +9,7 @@ import ./meter { Levels }
 import ./motion { fret_cents }
 import ./readings { Blur, Reading, nearby_cents }
 import ./settings { frame_ms }
-import ./units { Frames, Pitch, older }
+import ./units { Frames, Pitch, is_within, older }
 
 // A mute takes a steady note's gain under this much of the least that it was lately. A note that's
 // moving needs a sheer fall, since a beat's dip mustn't hold up its bend.
@@ -108,7 +108,7 @@ fn mean_pitch(moments: [Moment]) -> Pitch {
 }
 
 fn stays_within(cents: Int, pitch: Pitch, moments: [Moment]) -> Bool {
-  moments.all(moment => (moment.pitch - pitch).abs() <= cents)
+  moments.all(moment => is_within(cents, moment.pitch, pitch))
 }
 
 fn Moment.is_ringing(self) -> Bool {

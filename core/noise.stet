@@ -8,7 +8,7 @@ import ./beats { Beats, Tail }
 import ./meter { Levels }
 import ./readings { Blur, Reading, exact_mismatch }
 import ./settings { Config, frame_ms }
-import ./units { Frames, Pitch, older }
+import ./units { Frames, Pitch, is_within, older }
 
 // These levels are multiples of the gate. Noise is at least 6 dB under it.
 const max_noise = 0.5
@@ -216,11 +216,11 @@ fn Noise.is_comeback(self, pitch: Pitch, is_picked: Bool) -> Bool {
   is_in_noise = @faded_for is not none and @is_faint()
   if @tail is some(tail) {
     if is_picked and (tail.has_stepped or not is_in_noise) { return false }
-    if (pitch - tail.pitch).abs() <= comeback_cents and tail.explains(@levels.now) { return true }
+    if is_within(comeback_cents, pitch, tail.pitch) and tail.explains(@levels.now) { return true }
   }
 
   if is_in_noise { return true }
 
   faded = @faint_pitch else return false
-  (pitch - faded).abs() <= comeback_cents and @beats.explain(@levels.now)
+  is_within(comeback_cents, pitch, faded) and @beats.explain(@levels.now)
 }

@@ -10,7 +10,7 @@ import ./quiet { QuietString, is_plainly_muted, is_quiet, plain_lead, ripple }
 import ./readings { Leads, Reading, clear_mismatch, far_cents, nearby_cents }
 import ./settings { Config, frame_ms }
 import ./trios { Trio }
-import ./units { Frames, Pitch, is_harmonic, nearest_note, older }
+import ./units { Frames, Pitch, is_harmonic, is_within, nearest_note, older }
 
 // What the rest of the analysis made of a frame, taking it for one string.
 pub data Clues {
@@ -338,8 +338,6 @@ fn Overlaps.follow_change(edit self, clues: Clues, edit periods: Periods) -> Hea
   @keep_current(clues)
   :one(clues.reading)
 }
-
-fn is_within(cents: Int, a: Pitch, b: Pitch) -> Bool { (a - b).abs() <= cents }
 
 fn Overlaps.grow_older(edit self, clues: Clues) {
   if edit @previous is some(previous) { previous.unheard = older(previous.unheard) }

@@ -9,7 +9,7 @@ import math
 import ./periods { Lag, Periods, capacity, max_lag, mismatch_of }
 import ./readings { Reading, exact_mismatch, fresh_reading }
 import ./settings { Config, frame_ms }
-import ./units { Frames, Pitch, oldest }
+import ./units { Frames, Pitch, is_closer_than, is_within, oldest }
 import ./waves { Fit, Fitter, Wave, cancel }
 
 // One string's part in the sound. Its `share` and `level` are those of its `Fit`.
@@ -245,7 +245,7 @@ pub fn Pairs.misfit_beside(
   other: Pitch,
 ) -> F32 {
   pair = @beside(periods, Reading { pitch, span: 0, mismatch: 0.0 }, other) else return no_fit
-  if (pair.known.pitch - pitch).abs() <= cents { max(pair.mismatch, 0.0) } else { no_fit }
+  if is_within(cents, pair.known.pitch, pitch) { max(pair.mismatch, 0.0) } else { no_fit }
 }
 
 // Whether the period of `pitch` fits beside `other` only as a multiple of the real string's.
@@ -289,7 +289,7 @@ pub fn Pairs.near(
   is_sure =
     Standard.sure.is_met(first, second, drift) and max(first.wave.gain, second.wave.gain) < max_gain
   if not is_sure and not Standard.likely.is_met(first, second, drift) { return none }
-  if (known_part.pitch - other_part.pitch).abs() < min_interval { return none }
+  if is_closer_than(min_interval, known_part.pitch, other_part.pitch) { return none }
 
   // A note and its own harmonic are one string, unless just one of them is being muted.
   are_harmonic = is_whole_ratio(first.wave.period, second.wave.period)

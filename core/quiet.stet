@@ -8,7 +8,7 @@ import ./pairs { Pair, Pairs, Part }
 import ./periods { Periods }
 import ./readings { Leads, Reading, exact_mismatch, far_cents }
 import ./settings { frame_ms }
-import ./units { Frames, Pitch, is_harmonic, older, oldest }
+import ./units { Frames, Pitch, is_closer_than, is_harmonic, is_within, older, oldest }
 
 // Canceling the note leaves up to 4 times the energy of a string that's 15 dB under it. A high note
 // loses up to 4 dB to the treble filter, which makes that a larger share.
@@ -99,7 +99,7 @@ pub type QuietString {
 pub fn QuietString.new(pitch: Pitch? = none) -> QuietString { QuietString { pitch } }
 
 pub fn QuietString.is_at(self, pitch: Pitch) -> Bool {
-  @pitch is some(own) and (own - pitch).abs() < 50
+  @pitch is some(own) and is_closer_than(50, own, pitch)
 }
 
 // Its pitch, unless it has lapsed. Only a string that rings is worth making a note wait for.
@@ -152,7 +152,7 @@ fn without(quiet: Pitch, reading: Reading, edit pairs: Pairs, periods: Periods) 
 
 // Whether a pair is the string that was read, and a quiet one.
 fn leads_with(pair: Pair, reading: Reading, allowance: F32) -> Bool {
-  (pair.known.pitch - reading.pitch).abs() <= max_pull_cents
+  is_within(max_pull_cents, pair.known.pitch, reading.pitch)
     and is_quiet(pair.other, pair.known, allowance)
 }
 
@@ -172,7 +172,7 @@ pub fn QuietString.watch(edit self, reading: Reading, edit pairs: Pairs, edit pe
   // A stiff string makes no sure pair, so what's under it is believed once it has been found twice.
   @glimpsed = Glimpse { pitch, level }
   earlier = before else return
-  if (pitch - earlier.pitch).abs() >= glimpse_cents { return }
+  if not is_closer_than(glimpse_cents, pitch, earlier.pitch) { return }
   if level > kept_between_searches * earlier.level {
     (@pitch, @state) = (pitch, :ringing)
   } else if @state is :presumed {
@@ -241,7 +241,7 @@ pub fn QuietString.find_lead(
 
     // What a low note has besides its strongest harmonic can pass for a quiet string.
     is_part_of_low = low is some(whole)
-      and ((pair.other.pitch - whole.pitch).abs() < 60
+      and (is_closer_than(60, pair.other.pitch, whole.pitch)
         or (pair.mismatch > whole.mismatch and not is_clean(pair)))
     if not is_part_of_low
         and leads_with(pair, higher, ripple)
@@ -309,7 +309,7 @@ pub fn plain_lead(leads: Leads, reading: Reading?, held: Pitch?, attack: Frames?
     if lower is some(other) and other.mismatch + weak_mismatch < lead.mismatch { lead = other }
   }
 
-  was_ringing = held is some(pitch) and (pitch - low.pitch).abs() < 50
+  was_ringing = held is some(pitch) and is_closer_than(50, pitch, low.pitch)
   reach = if was_ringing { fifth_harmonic_cents } else { seventh_harmonic_cents }
   is_too_high = lead.pitch - low.pitch > reach and lead.is_clear()
   is_overdue = attack is some(age) and age > overdue_frames and lead.mismatch < flickering_mismatch

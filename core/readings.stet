@@ -1,7 +1,7 @@
 // Chooses which of the candidate periods is the note that's being played.
 
 import ./periods { Candidate }
-import ./units { Frames, Pitch, oldest }
+import ./units { Frames, Pitch, is_closer_than, is_within, oldest }
 
 pub data Reading {
   pitch: Pitch,
@@ -68,10 +68,10 @@ const below_mismatch: F32 = 0.08
 
 // The octave below a reading, if that fits too.
 pub fn octave_below(reading: Reading?, candidates: [Candidate], age: Frames) -> Reading? {
-  pitch = (try reading).pitch - 1200
+  pitch = try Pitch.of((try reading).pitch - 1200)
   reading_of(
     try candidates.first_where(
-      found => (found.pitch - pitch).abs() < 70
+      found => is_closer_than(70, found.pitch, pitch)
         and found.span <= age
         and found.mismatch < below_mismatch
     )
@@ -87,7 +87,7 @@ pub const nearby_cents = 300
 // How badly the sound repeats at the period of a note that's at `pitch`.
 pub fn own_mismatch(candidates: [Candidate], pitch: Pitch) -> F32 {
   own = candidates.min_by(found => (found.pitch - pitch).abs()) else return 1.0
-  if (own.pitch - pitch).abs() <= nearby_cents { own.mismatch } else { 1.0 }
+  if is_within(nearby_cents, own.pitch, pitch) { own.mismatch } else { 1.0 }
 }
 
 // How well the sounding note's own period fits, and how well the best of the higher pitches does.
@@ -149,7 +149,7 @@ pub fn History.read(
   fresh = fresh_reading(candidates, oldest)
   own = candidates.min_by(candidate => (candidate.pitch - held).abs()) else return fresh
   is_lost = own.mismatch > held_mismatch and not is_noisy
-  if (own.pitch - held).abs() > nearby_cents or is_lost { return fresh }
+  if not is_within(nearby_cents, own.pitch, held) or is_lost { return fresh }
 
   fit = Mismatches {
     own: own.mismatch,

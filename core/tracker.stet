@@ -6,7 +6,7 @@ import ./motion { Motion }
 import ./picks { Attack }
 import ./readings { Reading }
 import ./settings { Config, frame_ms }
-import ./units { Frames, Note, Pitch, Strength, nearest_note, older, oldest }
+import ./units { Frames, Note, Pitch, Strength, is_within, nearest_note, older, oldest }
 import ./voice { Action, Decision }
 
 // What was heard in one frame.
@@ -209,12 +209,12 @@ fn Tracker.kept_in_tune(self, decision: Decision?, frame: Frame) -> Decision? {
 }
 
 fn is_in_range(pitch: Pitch, note: Note, config: Config) -> Bool {
-  (pitch - 100 * note).abs() <= config.bend_range + range_slack
+  is_within(config.bend_range + range_slack, pitch, 100 * note)
 }
 
 fn extended(run: Run?, reading: Reading?) -> Run? {
   pitch = try reading?.pitch
-  if run is some(so_far) and (pitch - so_far.first).abs() <= settled_cents {
+  if run is some(so_far) and is_within(settled_cents, pitch, so_far.first) {
     Run { ..so_far, frames: older(so_far.frames) }
   } else {
     Run { first: pitch, frames: 1 }

@@ -33,6 +33,12 @@ pub fn nearest_note(pitch: Pitch) -> Note {
   (pitch + 50) / 100
 }
 
+// Whether two pitches are no more than `cents` apart.
+pub fn is_within(cents: Int, a: Pitch, b: Pitch) -> Bool { (a - b).abs() <= cents }
+
+// Whether they're less than `cents` apart.
+pub fn is_closer_than(cents: Int, a: Pitch, b: Pitch) -> Bool { (a - b).abs() < cents }
+
 // Whether `high` is within `cents` of `low` or of one of its harmonics.
 pub fn is_harmonic(high: Int, low: Int, cents: Int) -> Bool {
   ratio = ((F64(high) - F64(low)) / 1200.0).exp2()
