@@ -6,7 +6,8 @@
 import ./periods { Periods }
 import ./readings { Reading }
 import ./settings { frame_ms }
-import ./units { Frames, Pitch, is_within, older }
+import ./steadiness { Steadiness }
+import ./units { Frames, Pitch, older }
 
 // A note is steady once its readings have been exact, and this close together, for this long.
 const unbroken_cents = 10
@@ -42,9 +43,8 @@ pub type Breaks {
   was_lost: Bool = false,
   // The lowest level since then.
   trough: F64 = 0.0,
-  latest: Pitch = 0,
-  // How long the readings have been exact, and near `latest`.
-  calm_for: Frames = 0,
+  // How long the readings have been exact, and at one pitch.
+  steadiness: Steadiness = Steadiness.new(unbroken_cents),
 }
 
 pub fn Breaks.new() -> Breaks { Breaks {} }
@@ -60,13 +60,12 @@ pub fn Breaks.step(edit self, reading: Reading?, level: F64, periods: Periods) -
   @age = older(@age)
   @trough = min(@trough, level)
   @was_lost = @was_lost or reading is none
-  if reading?.is_exact() != true { @calm_for = 0 }
+  if reading?.is_exact() != true { @steadiness.interrupt() }
   heard = try reading
   if not heard.is_exact() { return none }
 
-  if not is_within(unbroken_cents, heard.pitch, @latest) { (@latest, @calm_for) = (heard.pitch, 0) }
-  @calm_for = older(@calm_for)
-  if @calm_for < unbroken_frames { return none }
+  @steadiness.follow(heard.pitch)
+  if @steadiness.frames < unbroken_frames { return none }
 
   age = replace(edit @age, 0)
   trough = replace(edit @trough, level)

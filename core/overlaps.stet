@@ -4,11 +4,13 @@
 // them, and where no pair fits, as for a few cycles after the pick or the mute, nothing is read.
 // A quiet string that was there all along isn't a change of string, until the note is muted.
 
+import ./background { Background }
 import ./pairs { Pair, Pairs, Part, min_interval }
 import ./periods { Periods }
 import ./quiet { QuietString, is_plainly_muted, is_quiet, plain_lead, ripple }
-import ./readings { Leads, Reading, clear_mismatch, far_cents, nearby_cents }
+import ./readings { Leads, Reading, far_cents, nearby_cents }
 import ./settings { Config, frame_ms }
+import ./steadiness { Steadiness }
 import ./trios { Trio }
 import ./units { Frames, Pitch, is_harmonic, is_within, nearest_note, older }
 
@@ -110,10 +112,6 @@ const fading_mismatch: F32 = 0.035
 // A string that's being muted repeats worse than this, however high it is.
 const unmuted_mismatch: F32 = 0.002
 
-// The background is taken to grow by no more than this in a frame, which a pick far outdoes.
-const background_growth: F32 = 1.06
-const min_background: F32 = 0.0001
-
 pub type Overlaps {
   config: Config,
   pairs: Pairs,
@@ -129,11 +127,9 @@ pub type Overlaps {
   // Where the note last was when nothing rang beside it, and how long nothing has.
   alone_at: Pitch? = none,
   alone_for: Frames = 0,
-  // How long the readings have been exact, and near `latest`.
-  latest: Pitch = 0,
-  steady_for: Frames = 0,
-  // The least mismatch lately, which is that of any hum or of strings that ring in sympathy.
-  background: F32 = clear_mismatch,
+  // How long the note's readings have been exact, and at one pitch.
+  steadiness: Steadiness = Steadiness.new(same_string_cents),
+  background: Background = Background.new(),
 }
 
 pub fn Overlaps.new(config: Config) -> Overlaps { Overlaps { config, pairs: Pairs.new(config) } }
@@ -165,12 +161,13 @@ pub fn Overlaps.start(edit self, pitch: Pitch, is_far_louder: Bool) {
     @previous = Previous { pitch: before, state: :unknown }
   }
 
-  (@current, @started_at, @steady_for) = (pitch, pitch, 0)
+  (@current, @started_at) = (pitch, pitch)
+  @steadiness.interrupt()
 }
 
 // No string is ringing.
 pub fn Overlaps.clear(edit self) {
-  (@current, @previous, @arrival, @background) = (none, none, none, clear_mismatch)
+  (@current, @previous, @arrival, @background) = (none, none, none, Background.new())
   @quiet = QuietString.new()
 }
 
@@ -225,7 +222,7 @@ pub fn Overlaps.step(edit self, clues: Clues, edit periods: Periods) -> Heard {
 // Follows a change of string in a sound that the quiet string has been left out of.
 fn Overlaps.follow_trio(edit self, clues: Clues, edit periods: Periods) -> Heard {
   (quiet, background) = (replace(edit @quiet, QuietString.new()), @background)
-  @limit_background(@trio.background)
+  @background.limit(@trio.background.mismatch)
   heard = @follow_change(clues, edit periods)
   (@quiet, @background) = (quiet, background)
 
@@ -347,15 +344,11 @@ fn Overlaps.grow_older(edit self, clues: Clues) {
   @alone_for = if is_alone { older(@alone_for) } else { 0 }
   if @alone_for >= note_alone_frames { @alone_at = clues.reading?.pitch }
 
-  @background = min(@background * background_growth, clear_mismatch)
+  @background.grow()
   if clues.reading is some(reading)
       and is_within(close_blend_cents, reading.pitch, @current else reading.pitch) {
-    @limit_background(reading.mismatch)
+    @background.limit(reading.mismatch)
   }
-}
-
-fn Overlaps.limit_background(edit self, mismatch: F32) {
-  @background = min(@background, max(mismatch, 0.0) + min_background)
 }
 
 // The previous string and the current one, if both are still there.
@@ -528,7 +521,7 @@ fn Overlaps.is_under_previous(self, pair: Pair) -> Bool {
 // Whether the other string has just been picked, and isn't something that was there all along.
 fn Overlaps.was_picked(self, pair: Pair, clues: Clues) -> Bool {
   is_prominent = clues.attack is not none or pair.other.share > 0.1 * pair.known.share
-  is_prominent and pair.other.share > 16.0 * @background
+  is_prominent and pair.other.share > 16.0 * @background.mismatch
 }
 
 // Whether the other string is taking over because the current one is muted. A bend can look like a
@@ -543,7 +536,7 @@ fn Overlaps.is_left(self, pair: Pair, current: Pitch) -> Bool {
 
 // Decides which of a sure pair is the note. Returns none if it's too soon to say.
 fn Overlaps.take_in(edit self, pair: Pair, current: Pitch, clues: Clues) -> Heard? {
-  @steady_for = 0
+  @steadiness.interrupt()
   is_previous = @is_previous(pair)
   is_same_pair = is_previous and not pair.known.is_muted and @previous?.state != :muted
   (before, next) = if is_same_pair { (pair.other, pair.known) } else { (pair.known, pair.other) }
@@ -565,7 +558,7 @@ fn Overlaps.take_in(edit self, pair: Pair, current: Pitch, clues: Clues) -> Hear
     is_dying = before.is_muted and before.share < next.share
     @previous = Previous { pitch: before.pitch, state: if is_dying { :muted } else { :ringing } }
     (@current, @arrival) = (next.pitch, none)
-    @limit_background(pair.mismatch)
+    @background.limit(pair.mismatch)
     if @is_far_louder and is_quiet(before, next) and not before.is_muted {
       (@quiet, @previous) = (QuietString.new(before.pitch), none)
     }
@@ -628,7 +621,7 @@ fn Overlaps.may_be_blend(
 
   interval = (reading.pitch - current).abs()
   is_between_frets = agreeing_cents < interval % 100 < 100 - agreeing_cents
-  is_odd = is_between_frets or reading.mismatch > @background + blend_mismatch
+  is_odd = is_between_frets or reading.mismatch > @background.mismatch + blend_mismatch
   if interval < close_blend_cents and is_odd and age < 2 * reading.span { return true }
 
   beside = @pairs.read_beside(edit periods, current, age) else return false
@@ -687,13 +680,9 @@ fn Overlaps.keep_current(edit self, clues: Clues) {
       and reading.is_exact()
       and clues.held is some(held)
       and is_within(50, reading.pitch, held) {
-    if not is_within(same_string_cents, reading.pitch, @latest) {
-      (@latest, @steady_for) = (reading.pitch, 0)
-    }
-
-    @steady_for = older(@steady_for)
-    if @steady_for >= reading.span { @current = reading.pitch }
+    @steadiness.follow(reading.pitch)
+    if @steadiness.frames >= reading.span { @current = reading.pitch }
   } else {
-    @steady_for = 0
+    @steadiness.interrupt()
   }
 }

@@ -4,9 +4,10 @@
 // be left out of the sound for as long as there may be three, and what's left is a change of string
 // like any other. That costs a cycle of delay and hides the quiet string, so it's done only then.
 
+import ./background { Background }
 import ./pairs { Pairs }
 import ./periods { Periods }
-import ./readings { clear_mismatch, exact_mismatch, own_mismatch }
+import ./readings { exact_mismatch, own_mismatch }
 import ./settings { frame_ms }
 import ./units { Frames, Pitch, older }
 
@@ -43,9 +44,6 @@ const bending_cents = 10.0
 const mean_weight = 0.1
 const pull_frames = 6 / frame_ms
 
-// The background can grow by no more than this in a frame.
-const background_growth: F32 = 1.06
-
 // As the quiet string beats with the note, the whole sound's mismatch peaks at least this often.
 const peak_decay: F32 = 0.98
 
@@ -55,7 +53,7 @@ pub type Trio {
   // The whole sound repeats worse than the quiet string made it, and than all else explains.
   pub readonly is_quiet_picked: Bool = false,
   // How well the note fitted without the quiet string, just before any third came.
-  pub readonly background: F32 = clear_mismatch,
+  pub readonly background: Background = Background.new(),
   // What the two have lately left unexplained, and the worst that the whole sound has fitted.
   recent: F32 = 0.0,
   peak: F32 = 0.0,
@@ -84,7 +82,8 @@ pub fn Trio.step(
   is_explained = mismatch < explained_mismatch
   is_sudden = @follow(note, mismatch * share) and share > crossing_share
   if not @is_heard() and (is_explained or not (is_picked or is_sudden)) {
-    @background = min(background_growth * @background, mismatch + least_unexplained)
+    @background.grow()
+    @background.limit(mismatch)
     @peak = max(peak_decay * @peak, whole)
     return
   }
