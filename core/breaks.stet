@@ -3,9 +3,9 @@
 // It still stops the wave, and starts it again at some other point of its cycle. A click also
 // breaks the repetition, but the wave comes out of that in step with how it went in.
 
-import ./periods { Periods }
 import ./readings { Reading }
 import ./settings { frame_ms }
+import ./sound { Sound }
 import ./steadiness { Steadiness }
 import ./units { Frames, Pitch, older }
 
@@ -56,7 +56,7 @@ pub fn Breaks.has_stopped(self) -> Bool {
 
 // Returns how long ago the string was stopped, once it's clear that it has been picked again.
 // `level` is that of the note's latest cycle.
-pub fn Breaks.step(edit self, reading: Reading?, level: F64, periods: Periods) -> Frames? {
+pub fn Breaks.step(edit self, reading: Reading?, level: F64, sound: Sound) -> Frames? {
   @age = older(@age)
   @trough = min(@trough, level)
   @was_lost = @was_lost or reading is none
@@ -78,6 +78,6 @@ pub fn Breaks.step(edit self, reading: Reading?, level: F64, periods: Periods) -
 
   // Had the wave carried on, it would have been at some pitch between the two.
   middle = (heard.pitch + before.pitch) / 2
-  likeness = try periods.likeness(middle, shift / 2 + unbroken_cents, age + unnoticed_frames)
+  likeness = try sound.likeness(middle, shift / 2 + unbroken_cents, age + unnoticed_frames)
   if likeness < in_step_likeness { age } else { none }
 }

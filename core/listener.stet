@@ -11,13 +11,14 @@ import ./meter {
 import ./mutes { Moment, Mutes }
 import ./noise { Noise }
 import ./overlaps { Clues, Heard, Overlaps }
-import ./periods { Periods }
+import ./periods { Candidate, scan }
 import ./picks { Attack, Picks }
 import ./readings {
   History, Reading, far_cents, fresh_reading, leads_above, nearby_cents, no_leads, octave_below,
   own_mismatch,
 }
 import ./settings { Config, frame_ms }
+import ./sound { Remainder, SoundBuffer }
 import ./tracker { Frame, Tracker }
 import ./units { Frames, Pitch, is_within, older }
 import ./voice { Decision }
@@ -37,7 +38,8 @@ pub type Listener {
   pub readonly config: Config,
   pub readonly meter: Meter,
   band: Band,
-  periods: Periods,
+  buffer: SoundBuffer,
+  remainder: Remainder,
   picks: Picks,
   breaks: Breaks,
   jolts: Jolts,
@@ -66,7 +68,8 @@ pub fn Listener.new(config: Config) -> Listener {
     config,
     meter: Meter.new(config),
     band: Band.new(config),
-    periods: Periods.new(config),
+    buffer: SoundBuffer.new(config),
+    remainder: Remainder.new(),
     picks: Picks.new(config),
     breaks: Breaks.new(),
     jolts: Jolts.new(),
@@ -81,7 +84,7 @@ pub fn Listener.new(config: Config) -> Listener {
 pub fn Listener.add(edit self, sample: F32) {
   @meter.add(sample)
   @band.add(sample)
-  @periods.add(F64(sample))
+  @buffer.add(F64(sample))
   @picks.add(F64(sample))
   @frame = proof_only(none)
 }
@@ -179,7 +182,7 @@ fn Listener.follow_mute(edit self, reading: Reading?, levels: Levels, cycle: Fra
   @mutes.follow(
     Moment {
       pitch,
-      gain: @periods.gain(pitch),
+      gain: @buffer.latest().gain(pitch),
       levels,
       unheard: @tracker.unheard(),
       blur: @noise.blur(),
@@ -190,7 +193,7 @@ fn Listener.follow_mute(edit self, reading: Reading?, levels: Levels, cycle: Fra
   if not @mutes.is_holding() or @attack() is not none { return none }
 
   alone: Reading? = if reading is some(own) and levels.now > @config.gate {
-    @overlaps.read_alone(@periods, own)
+    @overlaps.read_alone(@buffer.latest(), own)
   } else {
     none
   }
@@ -231,9 +234,10 @@ fn Listener.note_age(self) -> Frames { @attack()?.age else @age }
 
 fn Listener.hear(edit self, levels: Levels, own_cycle: FrameCount) -> Heard {
   is_held = @tracker.pitch() is not none and @attack() is none
-  @periods.scan(@tracker.floor(), if is_held { @noise.stretch(own_cycle, @held_for) } else { 0 })
+  stretch = if is_held { @noise.stretch(own_cycle, @held_for) } else { 0 }
+  var candidates = scan(@buffer.latest(), @tracker.floor(), stretch)
   if @tracker.pitch() is some(held) {
-    mismatch = own_mismatch(@periods.candidates(), held)
+    mismatch = own_mismatch(candidates.items(), held)
     @jolts.measure(mismatch, @meter.level(own_cycle))
     if @jolts.is_fresh() and mismatch > soft_pick_mismatch { @history.hear_pick() }
     @noise.follow(mismatch, held, not is_held)
@@ -243,19 +247,30 @@ fn Listener.hear(edit self, levels: Levels, own_cycle: FrameCount) -> Heard {
     }
   } else if @noise.tail is some(tail) {
     level = @meter.level(frames_per_cycle(@config, tail.pitch))
-    @jolts.measure(own_mismatch(@periods.candidates(), tail.pitch), level)
+    @jolts.measure(own_mismatch(candidates.items(), tail.pitch), level)
   }
 
-  @overlaps.leave_out_quiet(
+  var sound = @buffer.latest()
+  quiet = @overlaps.quiet_to_leave_out(
     @tracker.pitch(),
     @attack() is not none,
     levels.has_dropped(),
-    edit @periods,
-    @tracker.floor(),
+    sound,
+    candidates.items(),
   )
-  clues = @clues(levels)
-  heard = @overlaps.step(clues, edit @periods)
-  @periods.restore()
+  if quiet is some(pitch) and @remainder.fill(sound, pitch) {
+    sound = @remainder.of(sound)
+    candidates = scan(sound, @tracker.floor())
+  }
+
+  usual = if @attack() is none and @tracker.pitch() is some(held) {
+    @history.read(candidates.items(), held, @noise.is_heard())
+  } else {
+    fresh_reading(candidates.items(), @note_age())
+  }
+
+  clues = @clues(candidates.items(), usual, levels)
+  heard = @overlaps.step(clues, sound)
   :one(some(reading)) = heard else return heard
   if clues.carries_on { return :one(Reading { ..reading, blur: @noise.blur() }) }
 
@@ -272,20 +287,18 @@ fn Listener.hear(edit self, levels: Levels, own_cycle: FrameCount) -> Heard {
   )
 }
 
-fn Listener.clues(edit self, levels: Levels) -> Clues {
+fn Listener.clues(self, candidates: [Candidate], reading: Reading?, levels: Levels) -> Clues {
   (attack, age) = (@attack(), @note_age())
-  fresh = fresh_reading(@periods.candidates(), age)
-  var reading = fresh, carries_on = false
-  if attack is none and @tracker.pitch() is some(held) {
-    reading = @history.read(@periods.candidates(), held, @noise.is_heard())
-    carries_on = reading is some(own) and is_within(nearby_cents, own.pitch, held)
-  }
+  carries_on = attack is none
+    and @tracker.pitch() is some(held)
+    and reading is some(own)
+    and is_within(nearby_cents, own.pitch, held)
 
   Clues {
-    fresh,
+    fresh: fresh_reading(candidates, age),
     reading,
-    leads: if carries_on { no_leads } else { leads_above(reading, @periods.candidates(), age) },
-    below: octave_below(reading, @periods.candidates(), age),
+    leads: if carries_on { no_leads } else { leads_above(reading, candidates, age) },
+    below: octave_below(reading, candidates, age),
     carries_on,
     held: @tracker.pitch(),
     held_for: @held_for,
@@ -319,7 +332,7 @@ fn Listener.take_in(edit self, heard: Heard, level: F64) -> Reading? {
     @jolts.report()
   }
 
-  if @breaks.step(if @overlaps.may_hide_pick() { none } else { reading }, level, @periods)
+  if @breaks.step(if @overlaps.may_hide_pick() { none } else { reading }, level, @buffer.latest())
       is some(age) {
     @picks.report(age)
   }

@@ -6,10 +6,11 @@
 
 import ./background { Background }
 import ./pairs { Pair, Pairs, Part, min_interval }
-import ./periods { Periods }
+import ./periods { Candidate }
 import ./quiet { QuietString, is_plainly_muted, is_quiet, plain_lead, ripple }
 import ./readings { Leads, Reading, far_cents, nearby_cents }
 import ./settings { Config, frame_ms }
+import ./sound { Sound }
 import ./steadiness { Steadiness }
 import ./trios { Trio }
 import ./units { Frames, Pitch, is_harmonic, is_within, nearest_note, older }
@@ -132,14 +133,14 @@ pub type Overlaps {
   background: Background = Background.new(),
 }
 
-pub fn Overlaps.new(config: Config) -> Overlaps { Overlaps { config, pairs: Pairs.new(config) } }
+pub fn Overlaps.new(config: Config) -> Overlaps { Overlaps { config, pairs: Pairs.new() } }
 
 // Whether the previous note's string is known to be ringing on.
 pub fn Overlaps.is_ringing(self) -> Bool { @previous?.state == :ringing }
 
 // How the sound reads as one string near `reading`, however fast it fades.
-pub fn Overlaps.read_alone(edit self, periods: Periods, reading: Reading) -> Reading? {
-  @pairs.read_alone(periods, reading)
+pub fn Overlaps.read_alone(edit self, sound: Sound, reading: Reading) -> Reading? {
+  @pairs.read_alone(sound, reading)
 }
 
 // Whether the quiet string is being left out, though it may be the one that was picked.
@@ -171,15 +172,15 @@ pub fn Overlaps.clear(edit self) {
   @quiet = QuietString.new()
 }
 
-// Leaves the quiet string out of the periods' sound, if there may be two more.
-pub fn Overlaps.leave_out_quiet(
+// Takes in a frame of the whole sound. Returns the quiet string's pitch if there may be two more.
+pub fn Overlaps.quiet_to_leave_out(
   edit self,
   held: Pitch?,
   is_picked: Bool,
   has_dropped: Bool,
-  edit periods: Periods,
-  lowest: Int,
-) {
+  sound: Sound,
+  candidates: [Candidate],
+) -> Pitch? {
   is_changing =
     @arrival is not none or (@previous is some(previous) and previous.state is not :unknown)
 
@@ -189,23 +190,24 @@ pub fn Overlaps.leave_out_quiet(
   if not is_left
       and (held else @current) is some(note)
       and @quiet.apart_from(@started_at) is some(quiet) {
-    @trio.step(note, quiet, is_picked, is_changing, edit @pairs, periods)
-    if @trio.is_heard() { periods.leave_out(quiet, lowest) }
+    @trio.step(note, quiet, is_picked, is_changing, edit @pairs, sound, candidates)
+    if @trio.is_heard() { quiet } else { none }
   } else {
     @trio = Trio.new(held else 0)
+    none
   }
 }
 
-// This may replace the periods' candidates.
-pub fn Overlaps.step(edit self, clues: Clues, edit periods: Periods) -> Heard {
+// `sound` and the clues are without any string that `quiet_to_leave_out` gave for this frame.
+pub fn Overlaps.step(edit self, clues: Clues, sound: Sound) -> Heard {
   @grow_older(clues)
-  if @trio.is_heard() { return @follow_trio(clues, edit periods) }
-  if @follow_past_quiet(clues, edit periods) is some(heard) { return heard }
+  if @trio.is_heard() { return @follow_trio(clues, sound) }
+  if @follow_past_quiet(clues, sound) is some(heard) { return heard }
 
-  heard = @follow_change(clues, edit periods)
+  heard = @follow_change(clues, sound)
   :one(reading) = heard else return heard
   if reading?.trust == :doubted { return heard }
-  if not clues.carries_on { return :one(@read_new(clues, edit periods) else reading) }
+  if not clues.carries_on { return :one(@read_new(clues, sound) else reading) }
 
   own = reading else return heard
 
@@ -215,15 +217,15 @@ pub fn Overlaps.step(edit self, clues: Clues, edit periods: Periods) -> Heard {
   }
 
   is_newcomer = own.mismatch > 2.0 * one_string_mismatch and @was_alone(own.pitch, 50)
-  if @arrival is none and not is_newcomer { @quiet.watch(own, edit @pairs, edit periods) }
+  if @arrival is none and not is_newcomer { @quiet.watch(own, edit @pairs, sound) }
   heard
 }
 
 // Follows a change of string in a sound that the quiet string has been left out of.
-fn Overlaps.follow_trio(edit self, clues: Clues, edit periods: Periods) -> Heard {
+fn Overlaps.follow_trio(edit self, clues: Clues, sound: Sound) -> Heard {
   (quiet, background) = (replace(edit @quiet, QuietString.new()), @background)
   @background.limit(@trio.background.mismatch)
-  heard = @follow_change(clues, edit periods)
+  heard = @follow_change(clues, sound)
   (@quiet, @background) = (quiet, background)
 
   // If it's the quiet string that was picked, the note only seems to have been picked again.
@@ -238,7 +240,7 @@ fn Overlaps.follow_trio(edit self, clues: Clues, edit periods: Periods) -> Heard
 }
 
 // What was heard, if one string and the quiet one account for all of it.
-fn Overlaps.follow_past_quiet(edit self, clues: Clues, edit periods: Periods) -> Heard? {
+fn Overlaps.follow_past_quiet(edit self, clues: Clues, sound: Sound) -> Heard? {
   if clues.is_muted and clues.fresh is some(fresh) and @is_quiet_left(fresh, clues) {
     return :new_string(Reading { ..fresh, trust: :settled }, fresh.span)
   }
@@ -253,14 +255,14 @@ fn Overlaps.follow_past_quiet(edit self, clues: Clues, edit periods: Periods) ->
     return :new_string(Reading { ..fresh, trust: :settled }, fresh.span)
   }
 
-  own = try @quiet.read_past(clues.leads, clues.reading, edit @pairs, periods)
+  own = try @quiet.read_past(clues.leads, clues.reading, edit @pairs, sound)
   is_own = clues.held is some(held) and is_within(nearby_cents, own.pitch, held)
-  if not is_own and @pairs.is_multiple(periods, own.pitch, try @quiet.pitch) { return none }
+  if not is_own and @pairs.is_multiple(sound, own.pitch, try @quiet.pitch) { return none }
 
   (@previous, @arrival) = (none, none)
   if clues.carries_on {
     if clues.held is some(held) and is_within(50, own.pitch, held) { @current = own.pitch }
-    @quiet.watch(own, edit @pairs, edit periods)
+    @quiet.watch(own, edit @pairs, sound)
   }
 
   :one(own)
@@ -276,7 +278,7 @@ fn Overlaps.is_quiet_left(self, fresh: Reading, clues: Clues) -> Bool {
 }
 
 // A better reading of a note that has yet to start, if there's a quiet string beside it.
-fn Overlaps.read_new(edit self, clues: Clues, edit periods: Periods) -> Reading? {
+fn Overlaps.read_new(edit self, clues: Clues, sound: Sound) -> Reading? {
   // If the sounding note rings on as the louder string, the quiet one is what was picked.
   rings_on = clues.held is not none
     and not clues.has_stopped
@@ -285,12 +287,12 @@ fn Overlaps.read_new(edit self, clues: Clues, edit periods: Periods) -> Reading?
     and is_within(50, top.pitch, current)
   if rings_on { return none }
 
-  lead = @quiet.find_lead(clues.leads, clues.reading, clues.age, edit @pairs, edit periods)
+  lead = @quiet.find_lead(clues.leads, clues.reading, clues.age, edit @pairs, sound)
     else plain_lead(clues.leads, clues.reading, clues.held, clues.attack)
   if lead is not none or @arrival is not none { return lead }
 
   whole = try clues.reading
-  if @quiet.find_beside(whole, clues.age, edit @pairs, edit periods) is some(own) { return own }
+  if @quiet.find_beside(whole, clues.age, edit @pairs, sound) is some(own) { return own }
   if whole.mismatch < unexplained_mismatch or (clues.below is none and clues.leads[0] is none) {
     return none
   }
@@ -304,12 +306,12 @@ fn Overlaps.read_new(edit self, clues: Clues, edit periods: Periods) -> Reading?
 
   // A quiet string can hide a weak fundamental, and may take a few more cycles to find.
   if clues.below is some(low)
-      and @quiet.find_below(whole, low, clues.age, edit @pairs, edit periods) is some(own) {
+      and @quiet.find_below(whole, low, clues.age, edit @pairs, sound) is some(own) {
     return own
   }
 
   is_alone = [clues.reading, clues.below].any(
-    one => one is some(it) and (@pairs.misfit(periods, it) else 1.0) < unexplained_mismatch
+    one => one is some(it) and (@pairs.misfit(sound, it) else 1.0) < unexplained_mismatch
   )
   if not is_alone and clues.held is none and clues.attack is some(age) and age < search_limit {
     Reading { ..whole, trust: :doubted }
@@ -318,15 +320,15 @@ fn Overlaps.read_new(edit self, clues: Clues, edit periods: Periods) -> Reading?
   }
 }
 
-fn Overlaps.follow_change(edit self, clues: Clues, edit periods: Periods) -> Heard {
+fn Overlaps.follow_change(edit self, clues: Clues, sound: Sound) -> Heard {
   current = @current else return :one(clues.reading)
-  pair = @follow_previous(current, clues, periods) else @find_other(current, clues, edit periods)
+  pair = @follow_previous(current, clues, sound) else @find_other(current, clues, sound)
   if pair is some(found) and not found.other.is_muted {
     if found.is_sure and @take_in(found, current, clues) is some(heard) { return heard }
     if contradicts(found, clues) { return :unclear }
   }
 
-  if clues.reading is some(reading) and @may_be_blend(reading, current, clues, edit periods) {
+  if clues.reading is some(reading) and @may_be_blend(reading, current, clues, sound) {
     return :one(Reading { ..reading, trust: :doubted })
   }
 
@@ -352,9 +354,9 @@ fn Overlaps.grow_older(edit self, clues: Clues) {
 }
 
 // The previous string and the current one, if both are still there.
-fn Overlaps.follow_previous(edit self, current: Pitch, clues: Clues, periods: Periods) -> Pair? {
+fn Overlaps.follow_previous(edit self, current: Pitch, clues: Clues, sound: Sound) -> Pair? {
   previous = try @previous
-  pair = try @pairs.near(periods, previous.pitch, current)
+  pair = try @pairs.near(sound, previous.pitch, current)
 
   // A fit can wander off to hum or to a third string, which has to earn the note as any other does.
   if not @is_current(pair.other, current) { return none }
@@ -376,7 +378,7 @@ fn Overlaps.follow_previous(edit self, current: Pitch, clues: Clues, periods: Pe
 }
 
 // The current string and another that has a claim to be the note.
-fn Overlaps.find_other(edit self, current: Pitch, clues: Clues, edit periods: Periods) -> Pair? {
+fn Overlaps.find_other(edit self, current: Pitch, clues: Clues, sound: Sound) -> Pair? {
   if has_only_faded(clues) { return none }
 
   // Most frames are plainly of one string, and a search costs more than all else in them.
@@ -387,13 +389,13 @@ fn Overlaps.find_other(edit self, current: Pitch, clues: Clues, edit periods: Pe
       and fresh.pitch > current - far_cents {
     if is_within(same_string_cents, fresh.pitch, current) { return none }
   } else {
-    pair = @pairs.search(edit periods, current)
+    pair = @pairs.search(sound, current)
   }
 
   // A search supposes that the current string is steady, so it may miss one that's being muted.
   if pair?.is_sure != true
       and clues.fresh is some(fresh)
-      and @pairs.near(periods, current, fresh.pitch) is some(nearby)
+      and @pairs.near(sound, current, fresh.pitch) is some(nearby)
       and (nearby.is_sure or pair is none) {
     pair = nearby
   }
@@ -612,7 +614,7 @@ fn Overlaps.may_be_blend(
   reading: Reading,
   current: Pitch,
   clues: Clues,
-  edit periods: Periods,
+  sound: Sound,
 ) -> Bool {
   age = clues.attack else return false
   if clues.has_stopped or age > max_unheard or reading.mismatch < one_string_mismatch {
@@ -624,7 +626,7 @@ fn Overlaps.may_be_blend(
   is_odd = is_between_frets or reading.mismatch > @background.mismatch + blend_mismatch
   if interval < close_blend_cents and is_odd and age < 2 * reading.span { return true }
 
-  beside = @pairs.read_beside(edit periods, current, age) else return false
+  beside = @pairs.read_beside(sound, current, age) else return false
 
   // If the old string was muted after all, canceling it only puts it back.
   not is_within(min_interval, beside.pitch, current)

@@ -6,9 +6,10 @@
 // nothing.
 
 import math
-import ./periods { Lag, Periods, capacity, max_lag, mismatch_of }
+import ./periods { Candidates, mismatch_of, reach_of_scan, scan }
 import ./readings { Reading, exact_mismatch, fresh_reading }
-import ./settings { Config, frame_ms }
+import ./settings { frame_ms }
+import ./sound { Lag, Sound, capacity, max_lag }
 import ./units { Frames, Pitch, is_closer_than, is_within, oldest }
 import ./waves { Fit, Fitter, Wave, cancel }
 
@@ -74,18 +75,19 @@ const leeway = 0.03
 const hum_level = 0.5
 const hum_hz = [50.0, 60.0, 100.0, 120.0]
 
-pub type Pairs { config: Config, fitter: Fitter, rest: [F32; capacity] = [0.0; capacity] }
+// Room to work in. It keeps nothing from one call to the next.
+pub type Pairs { fitter: Fitter, rest: [F32; capacity] = [0.0; capacity] }
 
-pub fn Pairs.new(config: Config) -> Pairs { Pairs { config, fitter: Fitter.new() } }
+pub fn Pairs.new() -> Pairs { Pairs { fitter: Fitter.new() } }
 
-// Looks for a string of any pitch beside the known one. This replaces the periods' candidates.
-pub fn Pairs.search(edit self, edit periods: Periods, known: Pitch, age: Frames = oldest) -> Pair? {
-  if not @scan_without(edit periods, periods.lag_of(known)) { return none }
+// Looks for a string of any pitch beside the known one.
+pub fn Pairs.search(edit self, sound: Sound, known: Pitch, age: Frames = oldest) -> Pair? {
+  candidates = try @scan_without(sound, sound.lag_of(known))
 
   var likely: Pair? = none
-  for candidate in periods.candidates() {
+  for candidate in candidates.items() {
     if candidate.mismatch > hopeless_mismatch { continue }
-    pair = @near(periods, known, candidate.pitch, age) else continue
+    pair = @near(sound, known, candidate.pitch, age) else continue
     if pair.is_sure { return pair }
     likely = likely else pair
   }
@@ -94,44 +96,36 @@ pub fn Pairs.search(edit self, edit periods: Periods, known: Pitch, age: Frames 
 }
 
 // A pair takes three cycles of sound, and a note can start after two. Until then, this reads what
-// was picked `age` ago, supposing that the known string has carried on as it was before that. It
-// replaces the periods' candidates.
-pub fn Pairs.read_beside(edit self, edit periods: Periods, known: Pitch, age: Frames) -> Reading? {
+// was picked `age` ago, supposing that the known string has carried on as it was before that.
+pub fn Pairs.read_beside(edit self, sound: Sound, known: Pitch, age: Frames) -> Reading? {
   // The pick may have been noticed a little late.
-  since_pick = F64(age + 2) * periods.lag_per_frame()
-  period = periods.lag_of(known)
-  if not @scan_without(edit periods, (since_pick / period).ceil() * period) { return none }
-  fresh_reading(periods.candidates(), age)
+  since_pick = F64(age + 2) * sound.lag_per_frame()
+  period = sound.lag_of(known)
+  candidates = try @scan_without(sound, (since_pick / period).ceil() * period)
+  fresh_reading(candidates.items(), age)
 }
 
 // Reads what's under the known string, in the latest `age` of sound. Canceling that twice takes out
-// even harmonics that are a little out of tune, as a stiff string's lower ones are. It replaces the
-// periods' candidates.
-pub fn Pairs.read_under(
-  edit self,
-  edit periods: Periods,
-  known: Pitch,
-  age: Frames = oldest,
-) -> Reading? {
-  lowest = @config.lowest_pitch()
-  start = capacity - periods.reach(lowest)
-  wave = Wave { period: periods.lag_of(known) }
-  if not @fitter.cancel_twice(periods.sound(), wave, edit @rest[start..])
-      or share_of(@rest[start..], periods) < min_share_under {
+// even harmonics that are a little out of tune, as a stiff string's lower ones are.
+pub fn Pairs.read_under(edit self, sound: Sound, known: Pitch, age: Frames = oldest) -> Reading? {
+  lowest = sound.config.lowest_pitch()
+  start = capacity - reach_of_scan(sound, lowest)
+  wave = Wave { period: sound.lag_of(known) }
+  if not @fitter.cancel_twice(sound.samples, wave, edit @rest[start..])
+      or share_of(@rest[start..], sound) < min_share_under {
     return none
   }
 
-  periods.scan_other(@rest, lowest)
-  fresh_reading(periods.candidates(), age)
+  fresh_reading(scan(Sound { ..sound, samples: @rest }, lowest).items(), age)
 }
 
 // Looks for a string at `other` under the known one. It listens only to the bass, since a bright,
 // stiff string's upper harmonics repeat together a fret or two above it, much as a string would.
-pub fn Pairs.look_under(edit self, periods: Periods, known: Pitch, other: Pitch) -> Under {
-  (wave, period) = (Wave { period: periods.lag_of(known) }, periods.lag_of(other))
+pub fn Pairs.look_under(edit self, sound: Sound, known: Pitch, other: Pitch) -> Under {
+  (wave, period) = (Wave { period: sound.lag_of(known) }, sound.lag_of(other))
   shortest = ((1.0 - leeway) * period).to_int_clamped(1, max_lag)
   longest = ((1.0 + leeway) * period).ceil().to_int_clamped(1, max_lag)
-  cycles = (F64(stretch_for(wave, periods)) / period).ceil()
+  cycles = (F64(stretch_for(wave, sound)) / period).ceil()
   stretch = (cycles * period).round().to_int_clamped(1, max_lag)
 
   // The smoothing has to spare the other string's first few harmonics.
@@ -140,19 +134,19 @@ pub fn Pairs.look_under(edit self, periods: Periods, known: Pitch, other: Pitch)
   if size > capacity { return :unclear }
 
   edit rest = @rest[..size]
-  if not @fitter.cancel_twice(periods.sound(), wave, edit rest) { return :unclear }
+  if not @fitter.cancel_twice(sound.samples, wave, edit rest) { return :unclear }
   for _ in 0..smoothings { smooth(edit rest, width) }
 
   // Canceling twice can boost a level 4 times.
   level = rms_of(rest[longest..longest + stretch]) / 4.0
-  if level < min_level_under * rms_of(periods.sound()[capacity - stretch..]) { return :nothing }
+  if level < min_level_under * rms_of(sound.samples[capacity - stretch..]) { return :nothing }
 
-  is_faint = level < hum_level * @config.gate
+  is_faint = level < hum_level * sound.config.gate
   lag = repeating_lag(rest[..longest + stretch], shortest, longest) else {
     return if is_faint { :nothing } else { :unclear }
   }
 
-  is_hum = is_faint and hum_hz.any(hz => periods.hz_at(lag).is_near(hz, 0.02 * hz))
+  is_hum = is_faint and hum_hz.any(hz => sound.hz_at(lag).is_near(hz, 0.02 * hz))
   if is_hum { :nothing } else { :string(level) }
 }
 
@@ -177,114 +171,107 @@ fn smooth(edit sound: [F32], width: Lag) {
 fn rms_of(sound: [F32]) -> F64 { (F64(math.dot(sound, sound)) / F64(sound.size)).sqrt() }
 
 // The share of the latest sound's energy that's left once the string at `pitch` is canceled.
-pub fn Pairs.share_without(edit self, periods: Periods, pitch: Pitch) -> F32 {
-  wave = Wave { period: periods.lag_of(pitch) }
-  edit rest = @rest[..stretch_for(wave, periods)]
-  if cancel(periods.sound(), wave, edit rest) { share_of(rest, periods) } else { 0.0 }
+pub fn Pairs.share_without(edit self, sound: Sound, pitch: Pitch) -> F32 {
+  wave = Wave { period: sound.lag_of(pitch) }
+  edit rest = @rest[..stretch_for(wave, sound)]
+  if cancel(sound.samples, wave, edit rest) { share_of(rest, sound) } else { 0.0 }
 }
 
-fn share_of(rest: [F32], periods: Periods) -> F32 {
+fn share_of(rest: [F32], sound: Sound) -> F32 {
   require rest.size <= capacity
 
-  whole = periods.sound()[capacity - rest.size..]
+  whole = sound.samples[capacity - rest.size..]
   math.dot(rest, rest) / math.dot(whole, whole)
 }
 
-fn stretch_for(wave: Wave, periods: Periods) -> Lag {
-  max(wave.period.to_int_clamped(1, max_lag), periods.min_stretch)
+fn stretch_for(wave: Wave, sound: Sound) -> Lag {
+  max(wave.period.to_int_clamped(1, max_lag), sound.min_stretch)
 }
 
-fn Pairs.scan_without(edit self, edit periods: Periods, period: F64) -> Bool {
-  lowest = @config.lowest_pitch()
-  start = capacity - periods.reach(lowest)
-  if not cancel(periods.sound(), Wave { period }, edit @rest[start..]) { return false }
-  periods.scan_other(@rest, lowest)
-  true
+fn Pairs.scan_without(edit self, sound: Sound, period: F64) -> Candidates? {
+  lowest = sound.config.lowest_pitch()
+  start = capacity - reach_of_scan(sound, lowest)
+  if not cancel(sound.samples, Wave { period }, edit @rest[start..]) { return none }
+  scan(Sound { ..sound, samples: @rest }, lowest)
 }
 
 // What one string at a reading's pitch leaves unexplained, however fast it swells or fades.
 // Canceling a higher wave takes out the thump that its pick leaves in the rumble filter.
-pub fn Pairs.misfit(edit self, periods: Periods, reading: Reading) -> F32? {
-  @read_alone(periods, reading)?.mismatch
+pub fn Pairs.misfit(edit self, sound: Sound, reading: Reading) -> F32? {
+  @read_alone(sound, reading)?.mismatch
 }
 
 // That string's own reading, which its fading doesn't pull on as it does on the sound's.
-pub fn Pairs.read_alone(edit self, periods: Periods, reading: Reading) -> Reading? {
-  wave = Wave { period: periods.lag_of(reading.pitch) }
-  stretch = max(try wave.period.to_int(1, max_lag), periods.min_stretch)
-  fit = try @fitter.refit(periods.sound(), wave, Wave { period: wave.period / 3.5 }, stretch)
-  Reading { ..reading, pitch: try periods.pitch_at(fit.wave.period), mismatch: fit.mismatch }
+pub fn Pairs.read_alone(edit self, sound: Sound, reading: Reading) -> Reading? {
+  wave = Wave { period: sound.lag_of(reading.pitch) }
+  stretch = max(try wave.period.to_int(1, max_lag), sound.min_stretch)
+  fit = try @fitter.refit(sound.samples, wave, Wave { period: wave.period / 3.5 }, stretch)
+  Reading { ..reading, pitch: try sound.pitch_at(fit.wave.period), mismatch: fit.mismatch }
 }
 
 // Fits just the string that was read, beside one that's known to hold still at `other`. That works
 // during a bend, when canceling the bent string leaves too much to measure the other by.
-pub fn Pairs.beside(edit self, periods: Periods, reading: Reading, other: Pitch) -> Pair? {
-  still = Wave { period: periods.lag_of(other) }
-  var fit = Fit { wave: Wave { period: periods.lag_of(reading.pitch) } }
-  stretch = max(try fit.wave.period.to_int(1, max_lag), periods.min_stretch)
+pub fn Pairs.beside(edit self, sound: Sound, reading: Reading, other: Pitch) -> Pair? {
+  still = Wave { period: sound.lag_of(other) }
+  var fit = Fit { wave: Wave { period: sound.lag_of(reading.pitch) } }
+  stretch = max(try fit.wave.period.to_int(1, max_lag), sound.min_stretch)
   for _ in 0..2 {
-    fit = try @fitter.refit(periods.sound(), fit.wave, still, stretch)
+    fit = try @fitter.refit(sound.samples, fit.wave, still, stretch)
   }
 
   Pair {
-    known: try part_of(periods, fit),
+    known: try part_of(sound, fit),
     // A mismatch is half of what canceling leaves.
     other: Part { pitch: other, is_muted: false, share: 2.0 * reading.mismatch, level: 0.0 },
-    span: try (F64(reading.span) + still.period / periods.lag_per_frame()).to_int(0, oldest),
+    span: try (F64(reading.span) + still.period / sound.lag_per_frame()).to_int(0, oldest),
     mismatch: fit.mismatch,
     is_sure: false,
   }
 }
 
 // How badly a string within `cents` of `pitch` fits beside one that holds still at `other`.
-pub fn Pairs.misfit_beside(
-  edit self,
-  periods: Periods,
-  pitch: Pitch,
-  cents: Int,
-  other: Pitch,
-) -> F32 {
-  pair = @beside(periods, Reading { pitch, span: 0, mismatch: 0.0 }, other) else return no_fit
+pub fn Pairs.misfit_beside(edit self, sound: Sound, pitch: Pitch, cents: Int, other: Pitch) -> F32 {
+  pair = @beside(sound, Reading { pitch, span: 0, mismatch: 0.0 }, other) else return no_fit
   if is_within(cents, pair.known.pitch, pitch) { max(pair.mismatch, 0.0) } else { no_fit }
 }
 
 // Whether the period of `pitch` fits beside `other` only as a multiple of the real string's.
-pub fn Pairs.is_multiple(edit self, periods: Periods, pitch: Pitch, other: Pitch) -> Bool {
-  (wave, still) = (Wave { period: periods.lag_of(pitch) }, Wave { period: periods.lag_of(other) })
-  @repeats_sooner(periods, wave, still, stretch_for(wave, periods), exact_mismatch / 2.0)
+pub fn Pairs.is_multiple(edit self, sound: Sound, pitch: Pitch, other: Pitch) -> Bool {
+  (wave, still) = (Wave { period: sound.lag_of(pitch) }, Wave { period: sound.lag_of(other) })
+  @repeats_sooner(sound, wave, still, stretch_for(wave, sound), exact_mismatch / 2.0)
 }
 
 // Looks for two strings near these pitches, in the latest `age` of sound.
 pub fn Pairs.near(
   edit self,
-  periods: Periods,
+  sound: Sound,
   known: Pitch,
   other: Pitch,
   age: Frames = oldest,
 ) -> Pair? {
-  var first = Fit { wave: Wave { period: periods.lag_of(known) } }
-  var second = Fit { wave: Wave { period: periods.lag_of(other) } }
+  var first = Fit { wave: Wave { period: sound.lag_of(known) } }
+  var second = Fit { wave: Wave { period: sound.lag_of(other) } }
   longer = try max(first.wave.period, second.wave.period).to_int(1, max_lag)
-  usual = max(longer, periods.min_stretch)
+  usual = max(longer, sound.min_stretch)
 
   // Half of the usual stretch will do, if that's all that there is.
-  heard = F64(age) * periods.lag_per_frame() - first.wave.period - second.wave.period
+  heard = F64(age) * sound.lag_per_frame() - first.wave.period - second.wave.period
   stretch = min(usual, heard.to_int_clamped(1, max_lag))
   if 2 * stretch < usual { return none }
 
   for round in 0..rounds {
-    first = try @fitter.refit(periods.sound(), first.wave, second.wave, stretch)
+    first = try @fitter.refit(sound.samples, first.wave, second.wave, stretch)
     is_gone = first.share < Standard.sure.share / 2.0
     if is_gone or (round > 0 and first.mismatch > hopeless_mismatch) { return none }
-    second = try @fitter.refit(periods.sound(), second.wave, first.wave, stretch)
+    second = try @fitter.refit(sound.samples, second.wave, first.wave, stretch)
   }
 
   // Neighbors may have traded places on the way.
-  if is_likelier(try part_of(periods, second), try part_of(periods, first), known) {
+  if is_likelier(try part_of(sound, second), try part_of(sound, first), known) {
     swap(edit first, edit second)
   }
 
-  (known_part, other_part) = (try part_of(periods, first), try part_of(periods, second))
+  (known_part, other_part) = (try part_of(sound, first), try part_of(sound, second))
   drift = (known_part.pitch - known).abs()
   is_sure =
     Standard.sure.is_met(first, second, drift) and max(first.wave.gain, second.wave.gain) < max_gain
@@ -303,13 +290,13 @@ pub fn Pairs.near(
     exact_mismatch / 2.0 + second.mismatch * if is_sure { 4.0 } else { 2.0 }
   }
 
-  if @repeats_sooner(periods, second.wave, first.wave, stretch, limit) { return none }
+  if @repeats_sooner(sound, second.wave, first.wave, stretch, limit) { return none }
 
   samples = F64(stretch) + first.wave.period + second.wave.period
   Pair {
     known: known_part,
     other: other_part,
-    span: try (samples / periods.lag_per_frame()).ceil().to_int(0, oldest),
+    span: try (samples / sound.lag_per_frame()).ceil().to_int(0, oldest),
     mismatch: second.mismatch * second.share,
     is_sure,
   }
@@ -329,10 +316,10 @@ fn is_likelier(part: Part, rival: Part, known: Pitch) -> Bool {
   if part.is_muted != rival.is_muted { part.is_muted } else { drift < (rival.pitch - known).abs() }
 }
 
-fn part_of(periods: Periods, fit: Fit) -> Part? {
-  period_ms = fit.wave.period / periods.lag_per_frame() * F64(frame_ms)
+fn part_of(sound: Sound, fit: Fit) -> Part? {
+  period_ms = fit.wave.period / sound.lag_per_frame() * F64(frame_ms)
   Part {
-    pitch: try periods.pitch_at(fit.wave.period),
+    pitch: try sound.pitch_at(fit.wave.period),
     is_muted: fit.wave.gain < (-period_ms / muted_ms).exp(),
     share: fit.share,
     level: fit.level,
@@ -351,7 +338,7 @@ const max_multiple = 24
 // Whether what's left beside a string also repeats at some fraction of `wave`'s period.
 fn Pairs.repeats_sooner(
   edit self,
-  periods: Periods,
+  sound: Sound,
   wave: Wave,
   beside: Wave,
   stretch: Lag,
@@ -360,7 +347,7 @@ fn Pairs.repeats_sooner(
   for multiple in 2..=max_multiple {
     period = wave.period / F64(multiple)
     if period < min_period { break }
-    fit = @fitter.refit(periods.sound(), Wave { period }, beside, stretch) else continue
+    fit = @fitter.refit(sound.samples, Wave { period }, beside, stretch) else continue
     if fit.mismatch < max_mismatch and fit.wave.period.is_near(period, 0.05 * period) {
       return true
     }

@@ -1,11 +1,11 @@
 import ./settings { defaults }
+import ./sound { SoundBuffer }
 import ./strings
 
 fn candidates_in(sound: [F32]) -> List<Candidate> {
-  var periods = Periods.new(defaults(strings.rate).checked())
-  for sample in sound { periods.add(F64(sample)) }
-  periods.scan(3750)
-  copy periods.candidates()
+  var buffer = SoundBuffer.new(defaults(strings.rate).checked())
+  for sample in sound { buffer.add(F64(sample)) }
+  copy scan(buffer.latest(), 3750).items()
 }
 
 test "every fret's pitch is the first close match, to within 4 cents" {

@@ -5,9 +5,9 @@
 // moves.
 
 import ./pairs { Pair, Pairs, Part }
-import ./periods { Periods }
 import ./readings { Leads, Reading, exact_mismatch, far_cents }
 import ./settings { frame_ms }
+import ./sound { Sound }
 import ./units { Frames, Pitch, is_closer_than, is_harmonic, is_within, older, oldest }
 
 // Canceling the note leaves up to 4 times the energy of a string that's 15 dB under it. A high note
@@ -120,7 +120,7 @@ pub fn QuietString.read_past(
   leads: Leads,
   reading: Reading?,
   edit pairs: Pairs,
-  periods: Periods,
+  sound: Sound,
 ) -> Reading? {
   quiet = try @pitch
 
@@ -132,16 +132,16 @@ pub fn QuietString.read_past(
   if @pure_for > gone_frames { @pitch = none }
 
   for lead in leads {
-    if lead is some(higher) and without(quiet, higher, edit pairs, periods) is some(own) {
+    if lead is some(higher) and without(quiet, higher, edit pairs, sound) is some(own) {
       return own
     }
   }
 
-  without(quiet, try reading, edit pairs, periods)
+  without(quiet, try reading, edit pairs, sound)
 }
 
-fn without(quiet: Pitch, reading: Reading, edit pairs: Pairs, periods: Periods) -> Reading? {
-  pair = try pairs.beside(periods, reading, quiet)
+fn without(quiet: Pitch, reading: Reading, edit pairs: Pairs, sound: Sound) -> Reading? {
+  pair = try pairs.beside(sound, reading, quiet)
   is_better = pair.mismatch <= min(max(reading.mismatch, 0.002), exact_mismatch)
   if not is_better or not leads_with(pair, reading, ripple) or is_plainly_muted(pair.known) {
     return none
@@ -157,15 +157,15 @@ fn leads_with(pair: Pair, reading: Reading, allowance: F32) -> Bool {
 }
 
 // Looks for a quiet string beside the sounding note now and then.
-pub fn QuietString.watch(edit self, reading: Reading, edit pairs: Pairs, edit periods: Periods) {
+pub fn QuietString.watch(edit self, reading: Reading, edit pairs: Pairs, sound: Sound) {
   @since_search = older(@since_search)
   if @since_search < search_frames { return }
 
   @since_search = 0
-  _ = @find_beside(reading, oldest, edit pairs, edit periods)
+  _ = @find_beside(reading, oldest, edit pairs, sound)
   before = @glimpsed.take()
-  pitch = @ringing() else glimpse_under(reading, edit pairs, edit periods) else @pitch else return
-  under = pairs.look_under(periods, reading.pitch, pitch)
+  pitch = @ringing() else glimpse_under(reading, edit pairs, sound) else @pitch else return
+  under = pairs.look_under(sound, reading.pitch, pitch)
   if under is :nothing { @state = :lapsed }
   :string(level) = under else return
 
@@ -180,10 +180,10 @@ pub fn QuietString.watch(edit self, reading: Reading, edit pairs: Pairs, edit pe
   }
 }
 
-fn glimpse_under(reading: Reading, edit pairs: Pairs, edit periods: Periods) -> Pitch? {
+fn glimpse_under(reading: Reading, edit pairs: Pairs, sound: Sound) -> Pitch? {
   if reading.mismatch < nothing_beside_mismatch / 2.0 { return none }
 
-  under = try pairs.read_under(edit periods, reading.pitch)
+  under = try pairs.read_under(sound, reading.pitch)
   (low, high) = (min(under.pitch, reading.pitch), max(under.pitch, reading.pitch))
   is_other = high - low >= second_plane_cents
     and not is_harmonic(high, low, 25)
@@ -197,11 +197,11 @@ pub fn QuietString.find_beside(
   reading: Reading,
   age: Frames,
   edit pairs: Pairs,
-  edit periods: Periods,
+  sound: Sound,
 ) -> Reading? {
   if reading.mismatch < nothing_beside_mismatch { return none }
 
-  pair = try pairs.search(edit periods, reading.pitch, age)
+  pair = try pairs.search(sound, reading.pitch, age)
   if pair.mismatch > reading.mismatch / 10.0 or not leads_with(pair, reading, 1.0) { return none }
   @take_in(pair, reading)
 }
@@ -213,10 +213,10 @@ pub fn QuietString.find_below(
   low: Reading,
   age: Frames,
   edit pairs: Pairs,
-  edit periods: Periods,
+  sound: Sound,
 ) -> Reading? {
-  pair = try pairs.search(edit periods, low.pitch, age)
-  fits_as_read = pairs.beside(periods, reading, pair.other.pitch) is some(higher)
+  pair = try pairs.search(sound, low.pitch, age)
+  fits_as_read = pairs.beside(sound, reading, pair.other.pitch) is some(higher)
     and higher.mismatch < exact_mismatch
   if fits_as_read or pair.mismatch > low.mismatch / 10.0 or not leads_with(pair, low, 1.0) {
     return none
@@ -233,11 +233,11 @@ pub fn QuietString.find_lead(
   low: Reading?,
   age: Frames,
   edit pairs: Pairs,
-  edit periods: Periods,
+  sound: Sound,
 ) -> Reading? {
   for lead in leads {
     higher = lead else break
-    pair = pair_of(higher, low, age, edit pairs, edit periods) else continue
+    pair = pair_of(higher, low, age, edit pairs, sound) else continue
 
     // What a low note has besides its strongest harmonic can pass for a quiet string.
     is_part_of_low = low is some(whole)
@@ -255,24 +255,18 @@ pub fn QuietString.find_lead(
   (lead, whole) = (try leads[0], try low)
   if lead.mismatch >= lead_mismatch { return none }
 
-  under = try pairs.read_under(edit periods, lead.pitch, max(age - lead.span, 0))
+  under = try pairs.read_under(sound, lead.pitch, max(age - lead.span, 0))
   is_other = under.pitch > whole.pitch + 60 and not is_harmonic(under.pitch, lead.pitch, 50)
   if is_other and under.is_exact() { lead } else { none }
 }
 
-fn pair_of(
-  lead: Reading,
-  low: Reading?,
-  age: Frames,
-  edit pairs: Pairs,
-  edit periods: Periods,
-) -> Pair? {
-  if pairs.search(edit periods, lead.pitch, age) is some(pair) { return pair }
+fn pair_of(lead: Reading, low: Reading?, age: Frames, edit pairs: Pairs, sound: Sound) -> Pair? {
+  if pairs.search(sound, lead.pitch, age) is some(pair) { return pair }
 
   // It may be too soon for a search to find the low note's neighbor.
   whole = try low
   for shift in [-90, 90] {
-    if pairs.near(periods, lead.pitch, try Pitch.of(whole.pitch + shift), age) is some(pair) {
+    if pairs.near(sound, lead.pitch, try Pitch.of(whole.pitch + shift), age) is some(pair) {
       return pair
     }
   }

@@ -6,9 +6,10 @@
 
 import ./background { Background }
 import ./pairs { Pairs }
-import ./periods { Periods }
+import ./periods { Candidate }
 import ./readings { exact_mismatch, own_mismatch }
 import ./settings { frame_ms }
+import ./sound { Sound }
 import ./units { Frames, Pitch, older }
 
 // The note and the quiet string explain the sound if the note fits this well without that.
@@ -74,11 +75,12 @@ pub fn Trio.step(
   is_picked: Bool,
   is_changing: Bool,
   edit pairs: Pairs,
-  periods: Periods,
+  sound: Sound,
+  candidates: [Candidate],
 ) {
-  whole = own_mismatch(periods.candidates(), note)
-  share = min(pairs.share_without(periods, quiet), 1.0)
-  mismatch = pairs.misfit_beside(periods, note, note_cents, quiet)
+  whole = own_mismatch(candidates, note)
+  share = min(pairs.share_without(sound, quiet), 1.0)
+  mismatch = pairs.misfit_beside(sound, note, note_cents, quiet)
   is_explained = mismatch < explained_mismatch
   is_sudden = @follow(note, mismatch * share) and share > crossing_share
   if not @is_heard() and (is_explained or not (is_picked or is_sudden)) {
@@ -92,7 +94,7 @@ pub fn Trio.step(
 
   // Canceling the note may leave just the quiet string, however loud that has become.
   is_pair =
-    not is_changing and pairs.misfit_beside(periods, quiet, quiet_cents, note) < exact_mismatch
+    not is_changing and pairs.misfit_beside(sound, quiet, quiet_cents, note) < exact_mismatch
   may_be_bend = not is_picked and not is_changing and share < near_share and whole < bent_mismatch
   frames = if is_explained and not is_changing { older(@explained_for else 0) } else { 0 }
   @explained_for = if is_pair or may_be_bend or share < min_share or frames >= explained_frames {

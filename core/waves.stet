@@ -4,7 +4,7 @@
 // its harmonics at different strengths, and it still repeats at its own period.
 
 import math { tau }
-import ./periods { Lag, capacity, max_lag }
+import ./sound { Lag, capacity, max_lag }
 
 // A wave that repeats after `period` samples, and is multiplied by `gain` each time.
 pub data Wave { period: F64, gain: F64 = 1.0 }
