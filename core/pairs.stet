@@ -209,30 +209,26 @@ pub fn Pairs.read_alone(edit self, sound: Sound, reading: Reading) -> Reading? {
   Reading { ..reading, pitch: try sound.pitch_at(fit.wave.period), mismatch: fit.mismatch }
 }
 
-// Fits just the string that was read, beside one that's known to hold still at `other`. That works
+// One string, as it fits beside another that wasn't measured.
+pub data Fitted { part: Part, mismatch: F32 }
+
+// Fits just the string near `pitch`, beside one that's known to hold still at `other`. That works
 // during a bend, when canceling the bent string leaves too much to measure the other by.
-pub fn Pairs.beside(edit self, sound: Sound, reading: Reading, other: Pitch) -> Pair? {
+pub fn Pairs.fit_beside(edit self, sound: Sound, pitch: Pitch, other: Pitch) -> Fitted? {
   still = Wave { period: sound.lag_of(other) }
-  var fit = Fit { wave: Wave { period: sound.lag_of(reading.pitch) } }
+  var fit = Fit { wave: Wave { period: sound.lag_of(pitch) } }
   stretch = max(try fit.wave.period.to_int(1, max_lag), sound.min_stretch)
   for _ in 0..2 {
     fit = try @fitter.refit(sound.samples, fit.wave, still, stretch)
   }
 
-  Pair {
-    known: try part_of(sound, fit),
-    // A mismatch is half of what canceling leaves.
-    other: Part { pitch: other, is_muted: false, share: 2.0 * reading.mismatch, level: 0.0 },
-    span: try (F64(reading.span) + still.period / sound.lag_per_frame()).to_int(0, oldest),
-    mismatch: fit.mismatch,
-    is_sure: false,
-  }
+  Fitted { part: try part_of(sound, fit), mismatch: fit.mismatch }
 }
 
 // How badly a string within `cents` of `pitch` fits beside one that holds still at `other`.
 pub fn Pairs.misfit_beside(edit self, sound: Sound, pitch: Pitch, cents: Int, other: Pitch) -> F32 {
-  pair = @beside(sound, Reading { pitch, span: 0, mismatch: 0.0 }, other) else return no_fit
-  if is_within(cents, pair.known.pitch, pitch) { max(pair.mismatch, 0.0) } else { no_fit }
+  fitted = @fit_beside(sound, pitch, other) else return no_fit
+  if is_within(cents, fitted.part.pitch, pitch) { max(fitted.mismatch, 0.0) } else { no_fit }
 }
 
 // Whether the period of `pitch` fits beside `other` only as a multiple of the real string's.

@@ -78,9 +78,10 @@ test "a bending string is read exactly beside one that holds still" {
   ms = each(100, 110, 120)
   sound = mixed(tone(ms, time => 50.0 + time / 200.0, strings.fading), brushed(47.0, ms))
   var pairs = Pairs.new()
-  expect pairs.beside(buffer_of(sound).latest(), reading_in(sound, 50), 4700) is some(pair)
-    and (pair.known.pitch - (5000 + (ms - 10) / 2)).abs() <= 4
-    and pair.mismatch < 0.002
+  expect pairs.fit_beside(buffer_of(sound).latest(), reading_in(sound, 50).pitch, 4700)
+      is some(fitted)
+    and (fitted.part.pitch - (5000 + (ms - 10) / 2)).abs() <= 4
+    and fitted.mismatch < 0.002
 }
 
 test "one string fits while it swells, and two don't" {

@@ -70,11 +70,15 @@ const flickering_mismatch: F32 = 0.035
 
 // Whether `part` is about 15 dB or more under the string beside it.
 pub fn is_quiet(part: Part, beside: Part, allowance: F32 = 1.0) -> Bool {
-  interval = part.pitch - beside.pitch
+  is_quiet_share(part.share, part.pitch, beside, allowance)
+}
+
+// The same, for a string at `pitch` that leaves this share once the other is canceled.
+fn is_quiet_share(share: F32, pitch: Pitch, beside: Part, allowance: F32) -> Bool {
+  interval = pitch - beside.pitch
   limit = if beside.pitch > filtered_pitch { filtered_quiet_share } else { quiet_share }
   ratio = if interval < well_above_cents { near_ratio } else { far_ratio }
-  part.share < allowance * limit
-    and (interval < -far_cents or part.share < allowance * ratio * beside.share)
+  share < allowance * limit and (interval < -far_cents or share < allowance * ratio * beside.share)
 }
 
 // Whether the louder string of a pair is plainly being muted. Near a harmonic of the quiet one,
@@ -141,13 +145,17 @@ pub fn QuietString.read_past(
 }
 
 fn without(quiet: Pitch, reading: Reading, edit pairs: Pairs, sound: Sound) -> Reading? {
-  pair = try pairs.beside(sound, reading, quiet)
-  is_better = pair.mismatch <= min(max(reading.mismatch, 0.002), exact_mismatch)
-  if not is_better or not leads_with(pair, reading, ripple) or is_plainly_muted(pair.known) {
-    return none
-  }
+  fitted = try pairs.fit_beside(sound, reading.pitch, quiet)
+  own = fitted.part
+  is_better = fitted.mismatch <= min(max(reading.mismatch, 0.002), exact_mismatch)
 
-  Reading { pitch: pair.known.pitch, span: pair.span, mismatch: pair.mismatch }
+  // A mismatch is half of what canceling leaves, so the reading gives the quiet string's share.
+  is_still_quiet = is_quiet_share(2.0 * reading.mismatch, quiet, own, ripple)
+  is_own = is_within(max_pull_cents, own.pitch, reading.pitch)
+  if not (is_better and is_still_quiet and is_own) or is_plainly_muted(own) { return none }
+
+  span = try (F64(reading.span) + sound.lag_of(quiet) / sound.lag_per_frame()).to_int(0, oldest)
+  Reading { pitch: own.pitch, span, mismatch: fitted.mismatch }
 }
 
 // Whether a pair is the string that was read, and a quiet one.
@@ -216,7 +224,7 @@ pub fn QuietString.find_below(
   sound: Sound,
 ) -> Reading? {
   pair = try pairs.search(sound, low.pitch, age)
-  fits_as_read = pairs.beside(sound, reading, pair.other.pitch) is some(higher)
+  fits_as_read = pairs.fit_beside(sound, reading.pitch, pair.other.pitch) is some(higher)
     and higher.mismatch < exact_mismatch
   if fits_as_read or pair.mismatch > low.mismatch / 10.0 or not leads_with(pair, low, 1.0) {
     return none
