@@ -47,8 +47,6 @@ pub type Listener {
   overlaps: Overlaps,
   noise: Noise,
   mutes: Mutes,
-  // Where a mute kept the note in the latest frame.
-  kept_at: Pitch? = none,
   pub readonly tracker: Tracker,
   // How long it is since the sound began, and since the latest note did.
   age: Frames = 0,
@@ -120,7 +118,7 @@ pub fn Listener.end_frame(edit self, has_peaked: Bool) -> Decision? {
     @history.restart()
     @breaks = Breaks.new()
     @jolts = Jolts.new()
-    (@mutes, @kept_at) = (Mutes.new(), none)
+    @mutes = Mutes.new()
     @picks.spend()
     @noise.start(frame.reading?.mismatch else 0.0)
     @held_for = 0
@@ -157,7 +155,7 @@ fn Listener.describe_frame(edit self, has_peaked: Bool) -> Frame {
   if loudness is :silent { @overlaps.clear() }
   heard: Heard = if loudness is :silent { :one(none) } else { @hear(levels, own_cycle) }
   reading = @take_in(heard, @meter.level(own_cycle))
-  @kept_at = @follow_mute(reading, levels, own_cycle)
+  kept_at = @follow_mute(reading, levels, own_cycle)
 
   strength = strength_of(levels.now, @config.gate)
   is_reading_loud = reading is some(found)
@@ -171,14 +169,14 @@ fn Listener.describe_frame(edit self, has_peaked: Bool) -> Frame {
     is_reading_loud,
     age: @note_age(),
     attack: @attack(),
-    kept_at: @kept_at,
+    kept_at,
   }
 }
 
 // Returns the pitch to keep the sounding note at, if it's being muted.
 fn Listener.follow_mute(edit self, reading: Reading?, levels: Levels, cycle: FrameCount) -> Pitch? {
   followed = try @tracker.pitch()
-  pitch = @kept_at else followed
+  pitch = @mutes.kept_at() else followed
   @mutes.follow(
     Moment {
       pitch,
@@ -198,7 +196,8 @@ fn Listener.follow_mute(edit self, reading: Reading?, levels: Levels, cycle: Fra
     none
   }
 
-  @mutes.vet(reading, alone)
+  @mutes.keep_in_tune(reading, alone)
+  @mutes.kept_at()
 }
 
 // Tells the tracker of silence once its note's sound has stayed under the gate, which the note's

@@ -59,7 +59,14 @@ pub data Moment {
 }
 
 // Where the note stood and how loud it was, and the gain under which it's still falling.
-type Hold { pitch: Pitch, level: F64, gain: F64, since_fall: Frames = 0 }
+type Hold {
+  pitch: Pitch,
+  level: F64,
+  gain: F64,
+  since_fall: Frames = 0,
+  // This frame's reading is spoiled, so the note is kept at `pitch`.
+  is_keeping: Bool = false,
+}
 
 // The trail is newest first.
 pub type Mutes { trail: [Moment; moment_count]? = none, hold: Hold? = none }
@@ -68,7 +75,14 @@ pub fn Mutes.new() -> Mutes { Mutes {} }
 
 pub fn Mutes.is_holding(self) -> Bool { @hold is not none }
 
-// Takes in each frame of a note whose cycle is this long.
+// The pitch that the note is kept at in the latest frame, unless its reading can be followed.
+pub fn Mutes.kept_at(self) -> Pitch? {
+  hold = try @hold
+  if hold.is_keeping { hold.pitch } else { none }
+}
+
+// Takes in each frame of a note whose cycle is this long. The note isn't kept in that frame unless
+// `keep_in_tune` is called next.
 pub fn Mutes.follow(edit self, now: Moment, cycle: Frames, gate: F64) {
   if @trail is none { @trail = [now; moment_count] }
   edit trail = @trail else return
@@ -119,29 +133,35 @@ fn Moment.is_falling(self) -> Bool { @levels.now < level_falling_ratio * @levels
 
 // The hold a frame later, unless it's over.
 fn Hold.aged(self, now: Moment, gate: F64) -> Hold? {
-  if now.gain < @gain or now.is_falling() { return Hold { ..self, since_fall: 0 } }
+  if now.gain < @gain or now.is_falling() {
+    return Hold { ..self, since_fall: 0, is_keeping: false }
+  }
 
   level = now.levels.now
   lingers = level < deep_ratio * @level and (@since_fall < lingering_frames or level < gate)
-  if lingers { Hold { ..self, since_fall: older(@since_fall) } } else { none }
+  if lingers {
+    Hold { ..self, since_fall: older(@since_fall), is_keeping: false }
+  } else {
+    none
+  }
 }
 
-// The pitch to keep the note at, unless the reading can be followed. `alone` is how that fits as
+// Keeps the note where it stood, unless the reading can be followed. `alone` is how that fits as
 // one fading string, if it's over the gate.
-pub fn Mutes.vet(edit self, heard: Reading?, alone: Reading?) -> Pitch? {
-  hold = try @hold
+pub fn Mutes.keep_in_tune(edit self, heard: Reading?, alone: Reading?) {
+  edit hold = @hold else return
 
   // A quick mute may leave nothing to read by the time that it's noticed.
-  reading = heard else return hold.pitch
+  hold.is_keeping = heard is none
+  reading = heard else return
   moved = (reading.pitch - hold.pitch).abs()
-  if moved > nearby_cents { return none }
+  if moved > nearby_cents { return }
 
   error = alone.map(fit => error_of(reading, fit)) else F64.infinity()
   is_rough = reading.trust is :doubted or error > max(F64(moved), slight_cents)
   is_dead = @trail is some(trail) and trail[0].levels.now < dead_ratio * hold.level
-  if is_rough or (is_dead and moved >= fret_cents) { return hold.pitch }
-  if F64(moved) > slight_cents { self = Mutes.new() }
-  none
+  hold.is_keeping = is_rough or (is_dead and moved >= fret_cents)
+  if not hold.is_keeping and F64(moved) > slight_cents { self = Mutes.new() }
 }
 
 // A reading that's past a quiet string may fit far better than one string alone does.
