@@ -3,6 +3,7 @@
 import ./band { Band }
 import ./breaks { Breaks }
 import ./expression { Volume, smoothing_frames }
+import ./fades { Fade }
 import ./jolts { Jolts }
 import ./meter {
   FrameCount, Levels, Loudness, Meter, frames_per_cycle, frames_under_gate, loudness_of,
@@ -46,6 +47,7 @@ pub type Listener {
   history: History,
   overlaps: Overlaps,
   noise: Noise,
+  fade: Fade,
   mutes: Mutes,
   pub readonly tracker: Tracker,
   // How long it is since the sound began, and since the latest note did.
@@ -74,6 +76,7 @@ pub fn Listener.new(config: Config) -> Listener {
     history: History.new(),
     overlaps: Overlaps.new(config),
     noise: Noise.new(config),
+    fade: Fade.new(config),
     mutes: Mutes.new(),
     tracker: Tracker.new(config),
   }
@@ -121,6 +124,7 @@ pub fn Listener.end_frame(edit self, has_peaked: Bool) -> Decision? {
     @mutes = Mutes.new()
     @picks.spend()
     @noise.start(frame.reading?.mismatch else 0.0)
+    @fade.start()
     @held_for = 0
   }
 
@@ -143,6 +147,7 @@ fn Listener.describe_frame(edit self, has_peaked: Bool) -> Frame {
 
   levels = @meter.levels(cycle)
   @noise.measure(levels, @tracker.pitch() is not none, @attack() is not none)
+  @fade.measure(levels, @noise)
   loudness: Loudness = if @noise.has_drowned() {
     :silent
   } else {
@@ -204,10 +209,10 @@ fn Listener.follow_mute(edit self, reading: Reading?, levels: Levels, cycle: Fra
 // start showed that it wasn't. The rest of the analysis goes on hearing what's there.
 fn Listener.cut_off(edit self, frame: Frame) -> Frame {
   held = @tracker.pitch() else return frame
-  if frame.loudness is :silent { @noise.fall_silent(held) }
+  if frame.loudness is :silent { @fade.fall_silent(held, @noise) }
   if min(@meter.under_gate_for, @held_for) < cutoff_count { return frame }
 
-  @noise.cut_short(held)
+  @fade.cut_short(held)
   Frame { ..frame, loudness: :silent, cycle: cutoff_frames }
 }
 
@@ -239,12 +244,13 @@ fn Listener.hear(edit self, levels: Levels, own_cycle: FrameCount) -> Heard {
     mismatch = own_mismatch(candidates.items(), held)
     @jolts.measure(mismatch, @meter.level(own_cycle))
     if @jolts.is_fresh() and mismatch > soft_pick_mismatch { @history.hear_pick() }
-    @noise.follow(mismatch, held, not is_held)
-    if @noise.has_revived() {
+    @fade.follow(held)
+    @noise.follow(mismatch, not is_held, @fade.has_revived(@noise))
+    if @fade.has_revived(@noise) {
       @picks.report(revival_frames)
       @jolts.report()
     }
-  } else if @noise.tail is some(tail) {
+  } else if @fade.tail is some(tail) {
     level = @meter.level(frames_per_cycle(@config, tail.pitch))
     @jolts.measure(own_mismatch(candidates.items(), tail.pitch), level)
   }
@@ -280,10 +286,10 @@ fn Listener.hear(edit self, levels: Levels, own_cycle: FrameCount) -> Heard {
     clues.leads[0]
   }
 
+  best = @noise.vet(reading, clues.reading?.mismatch else 1.0, lead)
   is_picked = clues.attack is some(age) and @jolts.confirm(age)
-  :one(
-    @noise.vet(reading, clues.reading?.mismatch else 1.0, lead, clues.held is not none, is_picked)
-  )
+  is_comeback = clues.held is none and @fade.is_comeback(best.pitch, is_picked, @noise)
+  :one(if is_comeback { best.doubted() } else { best })
 }
 
 fn Listener.clues(self, candidates: [Candidate], reading: Reading?, levels: Levels) -> Clues {

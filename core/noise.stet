@@ -4,11 +4,10 @@
 // level and treble rise and fall as the two beat, and the sum may repeat best at a lower note.
 // A string that has nothing beside it gives no sign of noise, and then little of this applies.
 
-import ./beats { Beats, Tail }
 import ./meter { Levels }
 import ./readings { Blur, Reading, exact_mismatch }
 import ./settings { Config, frame_ms }
-import ./units { Frames, Pitch, is_within, older }
+import ./units { Frames, older }
 
 // These levels are multiples of the gate. Noise is at least 6 dB under it.
 const max_noise = 0.5
@@ -19,20 +18,17 @@ const hushed_level = 0.15
 // The sound is low when it's 3 dB over the loudest noise, so that the string is no louder than
 // that. A beat is lower than this only briefly, so low sound that lasts is a string that's drowned,
 // and then the noise alone.
-const low_level = 0.68
+pub const low_level = 0.68
 const drowned_frames = 60 / frame_ms
 const noise_alone_frames = 100 / frame_ms
 const steady_noise_frames = 300 / frame_ms
 
 // Beating with the noise moves a string's level by no more than this, with a little for ripple.
-const beat_swing = 2.4 * max_noise
+pub const beat_swing = 2.4 * max_noise
 
 // So a note that has faded out can come back to this level, for as long as a slow beat takes.
 const comeback_level = 1.7
 const comeback_frames = 3000 / frame_ms
-
-// Noise may pull its last readings, and those of its comeback, this far apart.
-const comeback_cents = 150
 
 // A string that has something beside it usually fits worse than this.
 const impure_mismatch: F32 = 0.002
@@ -52,6 +48,11 @@ const rising_frames = 12 / frame_ms
 // A reading this good is near enough to its pitch, and is no weak fundamental's second harmonic.
 const fair_mismatch: F32 = 0.04
 
+pub fn is_hushed(levels: Levels, gate: F64) -> Bool { levels.now / gate < hushed_level }
+
+// Whether the sound is no louder than a note that has faded out can come back.
+pub fn is_faint(levels: Levels, gate: F64) -> Bool { levels.now < comeback_level * gate }
+
 pub type Noise {
   config: Config,
   levels: Levels = Levels {},
@@ -68,34 +69,21 @@ pub type Noise {
   roughness: Int where 0 <= it <= max_roughness = 0,
   // How long the note's wave and level have changed no more than the noise explains.
   calm_for: Frames = 0,
-  beats: Beats = Beats.new(),
-  // Where the latest note was when it last sounded, if it was faint enough for a dip to end it.
-  faint_pitch: Pitch? = none,
-  pub readonly tail: Tail? = none,
 }
 
 pub fn Noise.new(config: Config) -> Noise { Noise { config } }
 
 // A note has started, on a reading with this mismatch. A faint one may be in the noise already.
 pub fn Noise.start(edit self, mismatch: F32) {
-  (@beats, @calm_for, @tail) = (Beats.new(), 0, none)
+  @calm_for = 0
   if exact_mismatch < mismatch < @max_mismatch() {
     (@usual, @roughness) = (max(@usual, mismatch), max(@roughness, heard_roughness))
   }
 }
 
-// The note at `pitch` is ending for having stayed under the gate, though it may still be heard.
-pub fn Noise.cut_short(edit self, pitch: Pitch) { @tail = @beats.tail(pitch) }
-
-// The note at `pitch` is ending for being silent. If it has faded there cleanly, that may be a dip.
-pub fn Noise.fall_silent(edit self, pitch: Pitch) {
-  if not @is_impure() and not @levels.has_dropped() { @tail = @beats.tail(pitch) }
-}
-
 // Takes in each frame's levels.
 pub fn Noise.measure(edit self, levels: Levels, is_sounding: Bool, is_picked: Bool) {
-  level = levels.now / @config.gate
-  if level < hushed_level { self = Noise.new(@config) }
+  if is_hushed(levels, @config.gate) { self = Noise.new(@config) }
 
   // A pick that follows the noise alone is no beat.
   is_fresh = is_picked and @low_for > noise_alone_frames
@@ -109,37 +97,38 @@ pub fn Noise.measure(edit self, levels: Levels, is_sounding: Bool, is_picked: Bo
 
   @levels = levels
   if not is_picked { @before = levels.earlier }
+  level = levels.now / @config.gate
   @low_for = if hushed_level <= level < low_level { older(@low_for) } else { 0 }
   @is_steady = @is_steady or @low_for > steady_noise_frames
   @since_rise = if levels.now > rising_ratio * levels.earlier { 0 } else { older(@since_rise) }
-  @beats.measure(levels, low_level * @config.gate)
-  @tail = @tail?.aged(levels, @config.gate, @beats)
-
-  // A string that has sunk into the noise for this long is gone, and mustn't keep a swell waiting.
-  if @is_impure() and @low_for > noise_alone_frames { @tail = none }
 }
 
-// Takes in how well the note that's sounding at `held` repeats.
-pub fn Noise.follow(edit self, mismatch: F32, held: Pitch, is_picked: Bool) {
-  @faint_pitch = if @is_faint() { held } else { none }
-
+// Takes in how well the sounding note repeats. `has_revived` says that it has outgrown a beat.
+pub fn Noise.follow(edit self, mismatch: F32, is_picked: Bool, has_revived: Bool) {
   // Well above the gate, what's beside the note can only be a quiet string.
   is_unbroken = mismatch < 0.01 + 4.0 * min(@usual, max(@max_mismatch(), 0.03)) or @is_swamped()
   (low, high) = (min(@levels.now, @levels.earlier), max(@levels.now, @levels.earlier))
   is_level = high < max(1.5 * low, low + beat_swing * @config.gate)
-  @calm_for = if is_unbroken and is_level and not @has_revived() { older(@calm_for) } else { 0 }
+  @calm_for = if is_unbroken and is_level and not has_revived { older(@calm_for) } else { 0 }
   if is_picked { return }
 
   @usual += 0.04 * (min(mismatch, 2.0 * @usual + impure_mismatch) - @usual)
   @roughness = (@roughness + if mismatch > noisy_mismatch { 1 } else { -1 }).clamp(0, max_roughness)
 }
 
-fn Noise.is_impure(self) -> Bool { @usual > impure_mismatch }
+// Whether the latest note has had something beside it.
+pub fn Noise.is_impure(self) -> Bool { @usual > impure_mismatch }
 
-fn Noise.is_faint(self) -> Bool { @levels.now < comeback_level * @config.gate }
+// Whether that note sank into the noise long enough ago to be gone.
+pub fn Noise.is_all_that_is_left(self) -> Bool { @is_impure() and @low_for > noise_alone_frames }
+
+// Whether it ended lately, and the sound is still no louder than it could beat with the noise.
+pub fn Noise.may_hide_last_note(self) -> Bool {
+  @faded_for is not none and is_faint(@levels, @config.gate)
+}
 
 // Whether noise may hide the note's period, or all but cancel its fundamental.
-fn Noise.is_swamped(self) -> Bool { @is_impure() and @is_faint() }
+fn Noise.is_swamped(self) -> Bool { @is_impure() and is_faint(@levels, @config.gate) }
 
 // The most that noise can add to a mismatch at this level. It's twice its share, and it ripples.
 fn Noise.max_mismatch(self) -> F32 { F32(2.8 * (max_noise * @config.gate / @levels.now).powi(2)) }
@@ -171,26 +160,9 @@ pub fn Noise.explains_pick(self, age: Frames) -> Bool { @calm_for > age }
 // Another string has been heard, so its pick was no noise.
 pub fn Noise.confirm_pick(edit self) { @calm_for = 0 }
 
-// Whether a note that had faded has risen by more than a beat. Hiss can hide the treble of a pick.
-pub fn Noise.has_revived(self) -> Bool {
-  @is_impure()
-    and @beats.has_dipped()
-    and @beats.trough < 2.0 * @config.gate
-    and @levels.now > 1.4 * @beats.trough + beat_swing * @config.gate
-    and not @beats.explain(@levels.now)
-}
-
 // Corrects or doubts the reading of a new note. `whole` is the mismatch of the whole sound's
-// reading, and `lead` is a higher pitch that also fits. `is_picked` is for a pick that has jolted
-// the last note's wave.
-pub fn Noise.vet(
-  self,
-  reading: Reading,
-  whole: F32,
-  lead: Reading?,
-  is_sounding: Bool,
-  is_picked: Bool,
-) -> Reading {
+// reading, and `lead` is a higher pitch that also fits.
+pub fn Noise.vet(self, reading: Reading, whole: F32, lead: Reading?) -> Reading {
   is_rising = @since_rise < rising_frames
   is_noisy = @is_steady or @roughness > heard_roughness or (whole > 0.03 and not is_rising)
 
@@ -206,21 +178,5 @@ pub fn Noise.vet(
   // A note that's still rising will soon be clear of the noise.
   is_rough = best.mismatch > fair_mismatch or (is_ambiguous and not is_higher)
   should_wait = is_noisy and is_rising and is_rough and margin > fair_mismatch
-  is_comeback = not is_sounding and @is_comeback(best.pitch, is_picked)
-  if should_wait or is_comeback { Reading { ..best, trust: :doubted } } else { best }
-}
-
-// Whether a sound may be just the last note, beating with the noise or with itself.
-fn Noise.is_comeback(self, pitch: Pitch, is_picked: Bool) -> Bool {
-  // Noise can jolt a faint wave and raise its treble, but not make its level step too.
-  is_in_noise = @faded_for is not none and @is_faint()
-  if @tail is some(tail) {
-    if is_picked and (tail.has_stepped or not is_in_noise) { return false }
-    if is_within(comeback_cents, pitch, tail.pitch) and tail.explains(@levels.now) { return true }
-  }
-
-  if is_in_noise { return true }
-
-  faded = @faint_pitch else return false
-  is_within(comeback_cents, pitch, faded) and @beats.explain(@levels.now)
+  if should_wait { best.doubted() } else { best }
 }

@@ -213,7 +213,7 @@ pub fn Overlaps.step(edit self, clues: Clues, sound: Sound) -> Heard {
 
   // As the note is muted, its reading slides toward a multiple of the quiet string's period.
   if clues.has_dropped {
-    return if @quiet.pitch is none { heard } else { :one(Reading { ..own, trust: :doubted }) }
+    return if @quiet.pitch is none { heard } else { :one(own.doubted()) }
   }
 
   is_newcomer = own.mismatch > 2.0 * one_string_mismatch and @was_alone(own.pitch, 50)
@@ -233,7 +233,7 @@ fn Overlaps.follow_trio(edit self, clues: Clues, sound: Sound) -> Heard {
       and heard is :one(some(own))
       and clues.held is some(held)
       and is_within(50, own.pitch, held) {
-    :one(Reading { ..own, trust: :doubted })
+    :one(own.doubted())
   } else {
     heard
   }
@@ -242,7 +242,7 @@ fn Overlaps.follow_trio(edit self, clues: Clues, sound: Sound) -> Heard {
 // What was heard, if one string and the quiet one account for all of it.
 fn Overlaps.follow_past_quiet(edit self, clues: Clues, sound: Sound) -> Heard? {
   if clues.is_muted and clues.fresh is some(fresh) and @is_quiet_left(fresh, clues) {
-    return :new_string(Reading { ..fresh, trust: :settled }, fresh.span)
+    return :new_string(fresh.settled(), fresh.span)
   }
 
   if clues.has_dropped {
@@ -252,7 +252,7 @@ fn Overlaps.follow_past_quiet(edit self, clues: Clues, sound: Sound) -> Heard? {
       return none
     }
 
-    return :new_string(Reading { ..fresh, trust: :settled }, fresh.span)
+    return :new_string(fresh.settled(), fresh.span)
   }
 
   own = try @quiet.read_past(clues.leads, clues.reading, edit @pairs, sound)
@@ -314,7 +314,7 @@ fn Overlaps.read_new(edit self, clues: Clues, sound: Sound) -> Reading? {
     one => one is some(it) and (@pairs.misfit(sound, it) else 1.0) < unexplained_mismatch
   )
   if not is_alone and clues.held is none and clues.attack is some(age) and age < search_limit {
-    Reading { ..whole, trust: :doubted }
+    whole.doubted()
   } else {
     none
   }
@@ -329,7 +329,7 @@ fn Overlaps.follow_change(edit self, clues: Clues, sound: Sound) -> Heard {
   }
 
   if clues.reading is some(reading) and @may_be_blend(reading, current, clues, sound) {
-    return :one(Reading { ..reading, trust: :doubted })
+    return :one(reading.doubted())
   }
 
   @forget(clues)
@@ -584,7 +584,7 @@ fn Overlaps.take_in(edit self, pair: Pair, current: Pitch, clues: Clues) -> Hear
     and clues.fresh is some(fresh)
     and is_within(10, fresh.pitch, next.pitch)
   if heard_for < arrival_frames and not is_plain { return none }
-  :new_string(Reading { ..reading, trust: :settled }, pair.span)
+  :new_string(reading.settled(), pair.span)
 }
 
 // Whether a part is the current string, which may be bending or may have started as a blend.
@@ -652,7 +652,7 @@ fn Overlaps.bridge(edit self, current: Pitch, clues: Clues) -> Heard? {
       and (@previous is none or fresh.is_exact()) {
     // A string that's stopped at once may leave the next alone before it's been heard long enough.
     if arrival.heard_for > 1 and arrival.unheard > 0 and fresh.is_exact() {
-      return :new_string(Reading { ..fresh, trust: :settled }, arrival.span)
+      return :new_string(fresh.settled(), arrival.span)
     }
 
     return :one(clues.reading)

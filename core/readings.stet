@@ -28,6 +28,9 @@ pub fn Reading.is_exact(self) -> Bool { @mismatch <= exact_mismatch }
 // Whether it's good enough to start a note, and not just to carry one on.
 pub fn Reading.is_clear(self) -> Bool { @mismatch <= clear_mismatch and @trust is not :doubted }
 
+pub fn Reading.doubted(self) -> Reading { Reading { ..self, trust: :doubted } }
+pub fn Reading.settled(self) -> Reading { Reading { ..self, trust: :settled } }
+
 // Returns the highest pitch that fits about as well as any, since every multiple of a note's period
 // fits too. Only the latest `age` frames belong to the note.
 pub fn fresh_reading(candidates: [Candidate], age: Frames) -> Reading? {
