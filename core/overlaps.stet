@@ -149,8 +149,8 @@ pub fn Overlaps.may_hide_pick(self) -> Bool { @trio.is_heard() and @trio.is_quie
 // A note has started.
 pub fn Overlaps.start(edit self, pitch: Pitch, is_far_louder: Bool) {
   // Beside one of its harmonics, an old string that's about as loud can pass for a quiet one.
-  is_overlap = not is_far_louder and @current is some(before) and @quiet.is_at(before)
-  if is_overlap or @quiet.is_at(pitch) { @quiet = QuietString.new() }
+  is_overlap = not is_far_louder and @current is some(before) and @quiet.was_heard_at(before)
+  if is_overlap or @quiet.was_heard_at(pitch) { @quiet = QuietString.new() }
   if is_far_louder or not @was_alone(pitch, moved_cents) { @alone_at = none }
   @is_far_louder = is_far_louder and not @trio.is_heard()
   @trio.start(pitch)
@@ -186,10 +186,10 @@ pub fn Overlaps.quiet_to_leave_out(
 
   // A mute leaves the quiet string to be heard.
   is_left = (has_dropped and not is_picked and not is_changing)
-    or (@arrival is some(arrival) and @quiet.is_at(arrival.pitch))
+    or (@arrival is some(arrival) and @quiet.was_heard_at(arrival.pitch))
   if not is_left
       and (held else @current) is some(note)
-      and @quiet.apart_from(@started_at) is some(quiet) {
+      and @quiet.ringing_apart_from(@started_at) is some(quiet) {
     @trio.step(note, quiet, is_picked, is_changing, edit @pairs, sound, candidates)
     if @trio.is_heard() { quiet } else { none }
   } else {
@@ -213,7 +213,7 @@ pub fn Overlaps.step(edit self, clues: Clues, sound: Sound) -> Heard {
 
   // As the note is muted, its reading slides toward a multiple of the quiet string's period.
   if clues.has_dropped {
-    return if @quiet.pitch is none { heard } else { :one(own.doubted()) }
+    return if @quiet.last_heard_at() is none { heard } else { :one(own.doubted()) }
   }
 
   is_newcomer = own.mismatch > 2.0 * one_string_mismatch and @was_alone(own.pitch, 50)
@@ -247,7 +247,7 @@ fn Overlaps.follow_past_quiet(edit self, clues: Clues, sound: Sound) -> Heard? {
 
   if clues.has_dropped {
     fresh = try clues.fresh
-    quiet = try @quiet.pitch
+    quiet = try @quiet.last_heard_at()
     if fresh.mismatch > unmuted_mismatch or not is_within(same_string_cents, fresh.pitch, quiet) {
       return none
     }
@@ -257,7 +257,7 @@ fn Overlaps.follow_past_quiet(edit self, clues: Clues, sound: Sound) -> Heard? {
 
   own = try @quiet.read_past(clues.leads, clues.reading, edit @pairs, sound)
   is_own = clues.held is some(held) and is_within(nearby_cents, own.pitch, held)
-  if not is_own and @pairs.is_multiple(sound, own.pitch, try @quiet.pitch) { return none }
+  if not is_own and @pairs.is_multiple(sound, own.pitch, try @quiet.last_heard_at()) { return none }
 
   (@previous, @arrival) = (none, none)
   if clues.carries_on {
@@ -272,7 +272,7 @@ fn Overlaps.follow_past_quiet(edit self, clues: Clues, sound: Sound) -> Heard? {
 fn Overlaps.is_quiet_left(self, fresh: Reading, clues: Clues) -> Bool {
   held = clues.held else return false
   fresh.is_exact()
-    and @quiet.is_at(fresh.pitch)
+    and @quiet.was_heard_at(fresh.pitch)
     and not is_harmonic(held, fresh.pitch, 70)
     and clues.level > 2.0 * @config.gate
 }
@@ -442,7 +442,9 @@ fn Overlaps.keeps_note(edit self, pair: Pair, current: Pitch, clues: Clues) -> B
 
   is_unpicked = clues.attack is none
   is_soft = is_quiet(other, known, ripple)
-  if @quiet.is_at(other.pitch) and (is_soft or (is_unpicked and other.share < 0.8)) { return true }
+  if @quiet.was_heard_at(other.pitch) and (is_soft or (is_unpicked and other.share < 0.8)) {
+    return true
+  }
 
   is_same_stroke = clues.held_for < pair.span + stroke_frames
   came_later = is_soft
@@ -455,7 +457,10 @@ fn Overlaps.keeps_note(edit self, pair: Pair, current: Pitch, clues: Clues) -> B
   if is_quiet(other, known) {
     is_picked_again = not is_unpicked and clues.has_stopped and not known.is_muted
     is_brushed = is_same_stroke or is_picked_again
-    if is_brushed and pair.is_sure and not other.is_muted { @quiet = QuietString.new(other.pitch) }
+    if is_brushed and pair.is_sure and not other.is_muted {
+      @quiet = QuietString.presumed_at(other.pitch)
+    }
+
     return is_brushed or (is_unpicked and not is_within(moved_cents, known.pitch, current))
   }
 
@@ -532,7 +537,7 @@ fn Overlaps.was_picked(self, pair: Pair, clues: Clues) -> Bool {
 fn Overlaps.is_left(self, pair: Pair, current: Pitch) -> Bool {
   is_in_place = is_within(agreeing_cents, pair.known.pitch, current)
     or is_within(blending_cents, pair.known.pitch, pair.other.pitch)
-    or @quiet.is_at(pair.other.pitch)
+    or @quiet.was_heard_at(pair.other.pitch)
   pair.known.is_muted and is_in_place and pair.other.share > 0.25 * pair.known.share
 }
 
@@ -562,7 +567,7 @@ fn Overlaps.take_in(edit self, pair: Pair, current: Pitch, clues: Clues) -> Hear
     (@current, @arrival) = (next.pitch, none)
     @background.limit(pair.mismatch)
     if @is_far_louder and is_quiet(before, next) and not before.is_muted {
-      (@quiet, @previous) = (QuietString.new(before.pitch), none)
+      (@quiet, @previous) = (QuietString.presumed_at(before.pitch), none)
     }
 
     return :overlap(reading)

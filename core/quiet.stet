@@ -85,37 +85,51 @@ fn is_quiet_share(share: F32, pitch: Pitch, beside: Part, allowance: F32) -> Boo
 // little of it is left to measure, and a bend looks just the same.
 pub fn is_plainly_muted(part: Part) -> Bool { part.is_muted and part.share > 0.5 }
 
-// A string that's been found is presumed to ring, until it's heard to do so steadily, or it lapses
-// for being only hum, or dying away, or gone.
-type State = presumed | ringing | lapsed
+// A string that's been found is presumed to ring, until it's confirmed by being heard to do so
+// steadily, or it lapses for being only hum, or dying away, or too faint to matter.
+type State = presumed | confirmed | lapsed
+
+type Found { pitch: Pitch, state: State = :presumed }
 
 type Glimpse { pitch: Pitch, level: F64 }
 
+// Even a string that has lapsed leaves something at its pitch, which may still pull on a reading or
+// be mistaken for a new string. So what only corrects or explains a reading asks `last_heard_at`.
+// What makes a note wait, as leaving the string out of the sound does, asks `ringing_at`.
 pub type QuietString {
-  pub readonly pitch: Pitch? = none,
-  state: State = :presumed,
+  found: Found? = none,
   // What the latest search found under the note.
   glimpsed: Glimpse? = none,
+  // How long there has been nothing beside the note.
   pure_for: Frames = 0,
   since_search: Frames = 0,
 }
 
-pub fn QuietString.new(pitch: Pitch? = none) -> QuietString { QuietString { pitch } }
+// There's no quiet string.
+pub fn QuietString.new() -> QuietString { QuietString {} }
 
-pub fn QuietString.is_at(self, pitch: Pitch) -> Bool {
-  @pitch is some(own) and is_closer_than(50, own, pitch)
+pub fn QuietString.presumed_at(pitch: Pitch) -> QuietString {
+  QuietString { found: Found { pitch } }
 }
 
-// Its pitch, unless it has lapsed. Only a string that rings is worth making a note wait for.
-fn QuietString.ringing(self) -> Pitch? {
-  if @state is :lapsed { none } else { @pitch }
+// Its pitch, even if it has lapsed. That's forgotten only once nothing at all is beside the note.
+pub fn QuietString.last_heard_at(self) -> Pitch? { @found?.pitch }
+
+pub fn QuietString.was_heard_at(self, pitch: Pitch) -> Bool {
+  @last_heard_at() is some(own) and is_closer_than(50, own, pitch)
+}
+
+// Its pitch, unless it has lapsed.
+fn QuietString.ringing_at(self) -> Pitch? {
+  found = try @found
+  if found.state is :lapsed { none } else { found.pitch }
 }
 
 // That pitch, unless a note that started at `note` may be following it, or a multiple of its
 // period.
-pub fn QuietString.apart_from(self, note: Pitch) -> Pitch? {
-  own = try @ringing()
-  if @is_at(note) or is_harmonic(note, own, 20) { none } else { own }
+pub fn QuietString.ringing_apart_from(self, note: Pitch) -> Pitch? {
+  own = try @ringing_at()
+  if @was_heard_at(note) or is_harmonic(note, own, 20) { none } else { own }
 }
 
 // Reads the first of the leads and the reading that's exact once the quiet string is canceled.
@@ -126,15 +140,8 @@ pub fn QuietString.read_past(
   edit pairs: Pairs,
   sound: Sound,
 ) -> Reading? {
-  quiet = try @pitch
-
-  // A note hides a string that's one of its own harmonics.
-  is_pure = reading is some(whole)
-    and whole.mismatch < nothing_beside_mismatch / 2.0
-    and not is_harmonic(quiet, whole.pitch, 70)
-  @pure_for = if is_pure { older(@pure_for) } else { 0 }
-  if @pure_for > gone_frames { @pitch = none }
-
+  quiet = try @last_heard_at()
+  @forget_if_gone(quiet, reading)
   for lead in leads {
     if lead is some(higher) and without(quiet, higher, edit pairs, sound) is some(own) {
       return own
@@ -142,6 +149,15 @@ pub fn QuietString.read_past(
   }
 
   without(quiet, try reading, edit pairs, sound)
+}
+
+fn QuietString.forget_if_gone(edit self, quiet: Pitch, reading: Reading?) {
+  // A note hides a string that's one of its own harmonics.
+  is_pure = reading is some(whole)
+    and whole.mismatch < nothing_beside_mismatch / 2.0
+    and not is_harmonic(quiet, whole.pitch, 70)
+  @pure_for = if is_pure { older(@pure_for) } else { 0 }
+  if @pure_for > gone_frames { @found = none }
 }
 
 fn without(quiet: Pitch, reading: Reading, edit pairs: Pairs, sound: Sound) -> Reading? {
@@ -171,21 +187,37 @@ pub fn QuietString.watch(edit self, reading: Reading, edit pairs: Pairs, sound: 
 
   @since_search = 0
   _ = @find_beside(reading, oldest, edit pairs, sound)
-  before = @glimpsed.take()
-  pitch = @ringing() else glimpse_under(reading, edit pairs, sound) else @pitch else return
-  under = pairs.look_under(sound, reading.pitch, pitch)
-  if under is :nothing { @state = :lapsed }
-  :string(level) = under else return
-
-  // A stiff string makes no sure pair, so what's under it is believed once it has been found twice.
-  @glimpsed = Glimpse { pitch, level }
-  earlier = before else return
-  if not is_closer_than(glimpse_cents, pitch, earlier.pitch) { return }
-  if level > kept_between_searches * earlier.level {
-    (@pitch, @state) = (pitch, :ringing)
-  } else if @state is :presumed {
-    @state = :lapsed
+  earlier = @glimpsed.take()
+  pitch = @pitch_to_check(reading, edit pairs, sound) else return
+  match pairs.look_under(sound, reading.pitch, pitch) {
+    :nothing => @lapse()
+    :unclear => {}
+    :string(level) => @compare(Glimpse { pitch, level }, earlier)
   }
+}
+
+// A string that rings comes first, then anything else that's under the note, and then one that has
+// lapsed, in case it's back.
+fn QuietString.pitch_to_check(self, reading: Reading, edit pairs: Pairs, sound: Sound) -> Pitch? {
+  @ringing_at() else glimpse_under(reading, edit pairs, sound) else @last_heard_at()
+}
+
+// A stiff string makes no sure pair, so what's under it is believed once it has been glimpsed twice
+// running, without dying away.
+fn QuietString.compare(edit self, latest: Glimpse, earlier: Glimpse?) {
+  @glimpsed = latest
+  before = earlier else return
+  if not is_closer_than(glimpse_cents, latest.pitch, before.pitch) { return }
+
+  if latest.level > kept_between_searches * before.level {
+    @found = Found { pitch: latest.pitch, state: :confirmed }
+  } else if @found?.state == :presumed {
+    @lapse()
+  }
+}
+
+fn QuietString.lapse(edit self) {
+  if edit @found is some(found) { found.state = :lapsed }
 }
 
 fn glimpse_under(reading: Reading, edit pairs: Pairs, sound: Sound) -> Pitch? {
@@ -211,7 +243,7 @@ pub fn QuietString.find_beside(
 
   pair = try pairs.search(sound, reading.pitch, age)
   if pair.mismatch > reading.mismatch / 10.0 or not leads_with(pair, reading, 1.0) { return none }
-  @take_in(pair, reading)
+  @accept(pair, reading)
 }
 
 // Reads `low`, if it's a note with a weak fundamental and `reading` is just its second harmonic.
@@ -230,7 +262,7 @@ pub fn QuietString.find_below(
     return none
   }
 
-  @take_in(pair, low)
+  @accept(pair, low)
 }
 
 // Reads the lead that's the real note, if `low` is just the note that it shares with a quiet
@@ -253,7 +285,7 @@ pub fn QuietString.find_lead(
         or (pair.mismatch > whole.mismatch and not is_clean(pair)))
     if not is_part_of_low
         and leads_with(pair, higher, ripple)
-        and @take_in(pair, higher) is some(own) {
+        and @accept(pair, higher) is some(own) {
       return own
     }
   }
@@ -284,7 +316,8 @@ fn pair_of(lead: Reading, low: Reading?, age: Frames, edit pairs: Pairs, sound: 
 
 fn is_clean(pair: Pair) -> Bool { pair.mismatch < clean_ratio * pair.other.share }
 
-fn QuietString.take_in(edit self, pair: Pair, reading: Reading) -> Reading? {
+// Reads the louder string of a pair, and remembers the quiet one if it's sure of that.
+fn QuietString.accept(edit self, pair: Pair, reading: Reading) -> Reading? {
   // Two harmonics of a note whose fundamental is all but missing make a pair, but not a clean one.
   may_be_harmonics =
     [1200, 1902].any(cents => is_harmonic(pair.other.pitch, pair.known.pitch - cents, 35))
@@ -293,8 +326,8 @@ fn QuietString.take_in(edit self, pair: Pair, reading: Reading) -> Reading? {
   }
 
   if pair.is_sure and is_quiet(pair.other, pair.known) {
-    if not @is_at(pair.other.pitch) { @state = :presumed }
-    @pitch = pair.other.pitch
+    state = if @was_heard_at(pair.other.pitch) { @found?.state } else { none }
+    @found = Found { pitch: pair.other.pitch, state: state else :presumed }
   }
 
   Reading { pitch: pair.known.pitch, span: reading.span, mismatch: pair.mismatch }
