@@ -2,6 +2,7 @@
 
 import ./band { Band }
 import ./breaks { Breaks }
+import ./clues { Clues, Heard }
 import ./expression { Volume, smoothing_frames }
 import ./fades { Fade }
 import ./jolts { Jolts }
@@ -11,7 +12,8 @@ import ./meter {
 }
 import ./mutes { Moment, Mutes }
 import ./noise { Noise }
-import ./overlaps { Clues, Heard, Overlaps }
+import ./overlaps { Overlaps }
+import ./pairs { Pairs }
 import ./periods { Candidate, scan }
 import ./picks { Attack, Picks }
 import ./readings {
@@ -45,6 +47,7 @@ pub type Listener {
   breaks: Breaks,
   jolts: Jolts,
   history: History,
+  pairs: Pairs,
   overlaps: Overlaps,
   noise: Noise,
   fade: Fade,
@@ -74,6 +77,7 @@ pub fn Listener.new(config: Config) -> Listener {
     breaks: Breaks.new(),
     jolts: Jolts.new(),
     history: History.new(),
+    pairs: Pairs.new(),
     overlaps: Overlaps.new(config),
     noise: Noise.new(config),
     fade: Fade.new(config),
@@ -196,7 +200,7 @@ fn Listener.follow_mute(edit self, reading: Reading?, levels: Levels, cycle: Fra
   if not @mutes.is_holding() or @attack() is not none { return none }
 
   alone: Reading? = if reading is some(own) and levels.now > @config.gate {
-    @overlaps.read_alone(@buffer.latest(), own)
+    @pairs.read_alone(@buffer.latest(), own)
   } else {
     none
   }
@@ -260,6 +264,7 @@ fn Listener.hear(edit self, levels: Levels, own_cycle: FrameCount) -> Heard {
     @tracker.pitch(),
     @attack() is not none,
     levels.has_dropped(),
+    edit @pairs,
     sound,
     candidates.items(),
   )
@@ -275,7 +280,7 @@ fn Listener.hear(edit self, levels: Levels, own_cycle: FrameCount) -> Heard {
   }
 
   clues = @clues(candidates.items(), usual, levels)
-  heard = @overlaps.step(clues, sound)
+  heard = @overlaps.step(clues, edit @pairs, sound)
   :one(some(reading)) = heard else return heard
   if clues.carries_on { return :one(Reading { ..reading, blur: @noise.blur() }) }
 

@@ -5,54 +5,19 @@
 // A quiet string that was there all along isn't a change of string, until the note is muted.
 
 import ./background { Background }
+import ./clues { Clues, Heard }
+import ./lookalikes { has_only_faded, may_be_bend, may_be_one_string }
 import ./pairs { Pair, Pairs, Part, min_interval }
 import ./periods { Candidate }
 import ./quiet { QuietString, is_plainly_muted, is_quiet, plain_lead, ripple }
-import ./readings { Leads, Reading, far_cents, nearby_cents }
+import ./readings {
+  Reading, agreeing_cents, far_cents, nearby_cents, one_string_mismatch, same_string_cents,
+}
 import ./settings { Config, frame_ms }
 import ./sound { Sound }
 import ./steadiness { Steadiness }
 import ./trios { Trio }
 import ./units { Frames, Pitch, is_harmonic, is_within, nearest_note, older }
-
-// What the rest of the analysis made of a frame, taking it for one string.
-pub data Clues {
-  // The best reading, and the one that prefers the sounding note's octave.
-  fresh: Reading?,
-  reading: Reading?,
-  // Higher and lower pitches that a new note may have.
-  leads: Leads,
-  below: Reading?,
-  // The reading is of the note that's sounding.
-  carries_on: Bool,
-  // The pitch of the note that's sounding, and how long it has sounded.
-  held: Pitch?,
-  held_for: Frames,
-  // How long it is since the attack, or else since the sound began.
-  age: Frames,
-  // The age of a pick that hasn't yet become a note.
-  attack: Frames?,
-  // The level has dipped since the note was last steady, so its string isn't ringing on.
-  has_stopped: Bool,
-  // The level has just fallen, with no pick.
-  has_dropped: Bool,
-  // The note seems to be being muted, however gently, with no pick.
-  is_muted: Bool,
-  level: F64,
-  // Nothing has jolted the sounding note's wave lately.
-  is_calm: Bool,
-  // A string at one of its harmonics may have been picked.
-  may_be_shared: Bool,
-}
-
-pub type Heard =
-  | one(Reading?)
-  // There's more than one string, and no telling what they are.
-  | unclear
-  // The note's own string, beside the one before it. What seems to be a pick is the two beating.
-  | overlap(Reading)
-  // Another string has taken over, and was picked about this long ago.
-  | new_string(Reading, Frames)
 
 // The string of the note before this one.
 type Previous { pitch: Pitch, state: State, unheard: Frames = 0 }
@@ -74,21 +39,12 @@ const max_gap = 6 / frame_ms
 const arrival_frames = 6 / frame_ms
 const return_frames = 16 / frame_ms
 
-// Two ways of reading one string agree this well, and two frames of a steady one do.
-const agreeing_cents = 30
-const same_string_cents = 20
-
-// Strings as close as `blending_cents` may blend into one pitch between them, and neighbors do so
-// convincingly. A fast bend covers up to `bend_cents` within a pair's span.
+// Strings as close as the first of these may blend into one pitch between them, and those as close
+// as the second do so convincingly.
 const blending_cents = 450
 const close_blend_cents = 300
-const bend_cents = 250
 
-// A warble of 3 Hz puts the lowest string's two planes nearly this far apart.
-const warble_cents = 140
-
-// Just after a pick, a reading this good is of one string, and a neighbor's that's this bad isn't.
-const one_string_mismatch: F32 = 0.0015
+// Just after a pick, a neighbor's reading that's this much worse than the background is a blend.
 const blend_mismatch: F32 = 0.044
 
 // A quiet string that's heard this soon after the note starts was brushed by the same stroke.
@@ -115,7 +71,6 @@ const unmuted_mismatch: F32 = 0.002
 
 pub type Overlaps {
   config: Config,
-  pairs: Pairs,
   // The latest note's string as it last was while it was steady, before another could pull on it.
   current: Pitch? = none,
   previous: Previous? = none,
@@ -133,15 +88,10 @@ pub type Overlaps {
   background: Background = Background.new(),
 }
 
-pub fn Overlaps.new(config: Config) -> Overlaps { Overlaps { config, pairs: Pairs.new() } }
+pub fn Overlaps.new(config: Config) -> Overlaps { Overlaps { config } }
 
 // Whether the previous note's string is known to be ringing on.
 pub fn Overlaps.is_ringing(self) -> Bool { @previous?.state == :ringing }
-
-// How the sound reads as one string near `reading`, however fast it fades.
-pub fn Overlaps.read_alone(edit self, sound: Sound, reading: Reading) -> Reading? {
-  @pairs.read_alone(sound, reading)
-}
 
 // Whether the quiet string is being left out, though it may be the one that was picked.
 pub fn Overlaps.may_hide_pick(self) -> Bool { @trio.is_heard() and @trio.is_quiet_picked }
@@ -178,6 +128,7 @@ pub fn Overlaps.quiet_to_leave_out(
   held: Pitch?,
   is_picked: Bool,
   has_dropped: Bool,
+  edit pairs: Pairs,
   sound: Sound,
   candidates: [Candidate],
 ) -> Pitch? {
@@ -190,7 +141,7 @@ pub fn Overlaps.quiet_to_leave_out(
   if not is_left
       and (held else @current) is some(note)
       and @quiet.ringing_apart_from(@started_at) is some(quiet) {
-    @trio.step(note, quiet, is_picked, is_changing, edit @pairs, sound, candidates)
+    @trio.step(note, quiet, is_picked, is_changing, edit pairs, sound, candidates)
     if @trio.is_heard() { quiet } else { none }
   } else {
     @trio = Trio.new(held else 0)
@@ -199,15 +150,17 @@ pub fn Overlaps.quiet_to_leave_out(
 }
 
 // `sound` and the clues are without any string that `quiet_to_leave_out` gave for this frame.
-pub fn Overlaps.step(edit self, clues: Clues, sound: Sound) -> Heard {
+pub fn Overlaps.step(edit self, clues: Clues, edit pairs: Pairs, sound: Sound) -> Heard {
   @grow_older(clues)
-  if @trio.is_heard() { return @follow_trio(clues, sound) }
-  if @follow_past_quiet(clues, sound) is some(heard) { return heard }
+  if @trio.is_heard() { return @follow_trio(clues, edit pairs, sound) }
+  if @follow_past_quiet(clues, edit pairs, sound) is some(heard) { return heard }
 
-  heard = @follow_change(clues, sound)
+  heard = @follow_change(clues, edit pairs, sound)
   :one(reading) = heard else return heard
   if reading?.trust == :doubted { return heard }
-  if not clues.carries_on { return :one(@read_new(clues, sound) else reading) }
+  if not clues.carries_on {
+    return :one(@read_new(clues, edit pairs, sound) else reading)
+  }
 
   own = reading else return heard
 
@@ -217,15 +170,15 @@ pub fn Overlaps.step(edit self, clues: Clues, sound: Sound) -> Heard {
   }
 
   is_newcomer = own.mismatch > 2.0 * one_string_mismatch and @was_alone(own.pitch, 50)
-  if @arrival is none and not is_newcomer { @quiet.watch(own, edit @pairs, sound) }
+  if @arrival is none and not is_newcomer { @quiet.watch(own, edit pairs, sound) }
   heard
 }
 
 // Follows a change of string in a sound that the quiet string has been left out of.
-fn Overlaps.follow_trio(edit self, clues: Clues, sound: Sound) -> Heard {
+fn Overlaps.follow_trio(edit self, clues: Clues, edit pairs: Pairs, sound: Sound) -> Heard {
   (quiet, background) = (replace(edit @quiet, QuietString.new()), @background)
   @background.limit(@trio.background.mismatch)
-  heard = @follow_change(clues, sound)
+  heard = @follow_change(clues, edit pairs, sound)
   (@quiet, @background) = (quiet, background)
 
   // If it's the quiet string that was picked, the note only seems to have been picked again.
@@ -240,7 +193,7 @@ fn Overlaps.follow_trio(edit self, clues: Clues, sound: Sound) -> Heard {
 }
 
 // What was heard, if one string and the quiet one account for all of it.
-fn Overlaps.follow_past_quiet(edit self, clues: Clues, sound: Sound) -> Heard? {
+fn Overlaps.follow_past_quiet(edit self, clues: Clues, edit pairs: Pairs, sound: Sound) -> Heard? {
   if clues.is_muted and clues.fresh is some(fresh) and @is_quiet_left(fresh, clues) {
     return :new_string(fresh.settled(), fresh.span)
   }
@@ -255,14 +208,14 @@ fn Overlaps.follow_past_quiet(edit self, clues: Clues, sound: Sound) -> Heard? {
     return :new_string(fresh.settled(), fresh.span)
   }
 
-  own = try @quiet.read_past(clues.leads, clues.reading, edit @pairs, sound)
+  own = try @quiet.read_past(clues.leads, clues.reading, edit pairs, sound)
   is_own = clues.held is some(held) and is_within(nearby_cents, own.pitch, held)
-  if not is_own and @pairs.is_multiple(sound, own.pitch, try @quiet.last_heard_at()) { return none }
+  if not is_own and pairs.is_multiple(sound, own.pitch, try @quiet.last_heard_at()) { return none }
 
   (@previous, @arrival) = (none, none)
   if clues.carries_on {
     if clues.held is some(held) and is_within(50, own.pitch, held) { @current = own.pitch }
-    @quiet.watch(own, edit @pairs, sound)
+    @quiet.watch(own, edit pairs, sound)
   }
 
   :one(own)
@@ -278,7 +231,7 @@ fn Overlaps.is_quiet_left(self, fresh: Reading, clues: Clues) -> Bool {
 }
 
 // A better reading of a note that has yet to start, if there's a quiet string beside it.
-fn Overlaps.read_new(edit self, clues: Clues, sound: Sound) -> Reading? {
+fn Overlaps.read_new(edit self, clues: Clues, edit pairs: Pairs, sound: Sound) -> Reading? {
   // If the sounding note rings on as the louder string, the quiet one is what was picked.
   rings_on = clues.held is not none
     and not clues.has_stopped
@@ -287,12 +240,12 @@ fn Overlaps.read_new(edit self, clues: Clues, sound: Sound) -> Reading? {
     and is_within(50, top.pitch, current)
   if rings_on { return none }
 
-  lead = @quiet.find_lead(clues.leads, clues.reading, clues.age, edit @pairs, sound)
+  lead = @quiet.find_lead(clues.leads, clues.reading, clues.age, edit pairs, sound)
     else plain_lead(clues.leads, clues.reading, clues.held, clues.attack)
   if lead is not none or @arrival is not none { return lead }
 
   whole = try clues.reading
-  if @quiet.find_beside(whole, clues.age, edit @pairs, sound) is some(own) { return own }
+  if @quiet.find_beside(whole, clues.age, edit pairs, sound) is some(own) { return own }
   if whole.mismatch < unexplained_mismatch or (clues.below is none and clues.leads[0] is none) {
     return none
   }
@@ -306,12 +259,12 @@ fn Overlaps.read_new(edit self, clues: Clues, sound: Sound) -> Reading? {
 
   // A quiet string can hide a weak fundamental, and may take a few more cycles to find.
   if clues.below is some(low)
-      and @quiet.find_below(whole, low, clues.age, edit @pairs, sound) is some(own) {
+      and @quiet.find_below(whole, low, clues.age, edit pairs, sound) is some(own) {
     return own
   }
 
   is_alone = [clues.reading, clues.below].any(
-    one => one is some(it) and (@pairs.misfit(sound, it) else 1.0) < unexplained_mismatch
+    one => one is some(it) and (pairs.misfit(sound, it) else 1.0) < unexplained_mismatch
   )
   if not is_alone and clues.held is none and clues.attack is some(age) and age < search_limit {
     whole.doubted()
@@ -320,15 +273,16 @@ fn Overlaps.read_new(edit self, clues: Clues, sound: Sound) -> Reading? {
   }
 }
 
-fn Overlaps.follow_change(edit self, clues: Clues, sound: Sound) -> Heard {
+fn Overlaps.follow_change(edit self, clues: Clues, edit pairs: Pairs, sound: Sound) -> Heard {
   current = @current else return :one(clues.reading)
-  pair = @follow_previous(current, clues, sound) else @find_other(current, clues, sound)
+  pair = @follow_previous(current, clues, edit pairs, sound)
+    else @find_other(current, clues, edit pairs, sound)
   if pair is some(found) and not found.other.is_muted {
     if found.is_sure and @take_in(found, current, clues) is some(heard) { return heard }
     if contradicts(found, clues) { return :unclear }
   }
 
-  if clues.reading is some(reading) and @may_be_blend(reading, current, clues, sound) {
+  if clues.reading is some(reading) and @may_be_blend(reading, current, clues, edit pairs, sound) {
     return :one(reading.doubted())
   }
 
@@ -354,9 +308,15 @@ fn Overlaps.grow_older(edit self, clues: Clues) {
 }
 
 // The previous string and the current one, if both are still there.
-fn Overlaps.follow_previous(edit self, current: Pitch, clues: Clues, sound: Sound) -> Pair? {
+fn Overlaps.follow_previous(
+  self,
+  current: Pitch,
+  clues: Clues,
+  edit pairs: Pairs,
+  sound: Sound,
+) -> Pair? {
   previous = try @previous
-  pair = try @pairs.near(sound, previous.pitch, current)
+  pair = try pairs.near(sound, previous.pitch, current)
 
   // A fit can wander off to hum or to a third string, which has to earn the note as any other does.
   if not @is_current(pair.other, current) { return none }
@@ -378,7 +338,13 @@ fn Overlaps.follow_previous(edit self, current: Pitch, clues: Clues, sound: Soun
 }
 
 // The current string and another that has a claim to be the note.
-fn Overlaps.find_other(edit self, current: Pitch, clues: Clues, sound: Sound) -> Pair? {
+fn Overlaps.find_other(
+  edit self,
+  current: Pitch,
+  clues: Clues,
+  edit pairs: Pairs,
+  sound: Sound,
+) -> Pair? {
   if has_only_faded(clues) { return none }
 
   // Most frames are plainly of one string, and a search costs more than all else in them.
@@ -389,23 +355,20 @@ fn Overlaps.find_other(edit self, current: Pitch, clues: Clues, sound: Sound) ->
       and fresh.pitch > current - far_cents {
     if is_within(same_string_cents, fresh.pitch, current) { return none }
   } else {
-    pair = @pairs.search(sound, current)
+    pair = pairs.search(sound, current)
   }
 
   // A search supposes that the current string is steady, so it may miss one that's being muted.
   if pair?.is_sure != true
       and clues.fresh is some(fresh)
-      and @pairs.near(sound, current, fresh.pitch) is some(nearby)
+      and pairs.near(sound, current, fresh.pitch) is some(nearby)
       and (nearby.is_sure or pair is none) {
     pair = nearby
   }
 
   found = try pair
-  is_bend =
-    may_be_bend(found, clues) or may_be_stiff_bend(found, clues) or may_be_low_bend(found, clues)
-  if found.other.level < @config.gate or (clues.attack is none and is_bend) { return none }
-
-  if may_be_warble(found, clues)
+  if found.other.level < @config.gate
+      or may_be_one_string(found, clues)
       or @is_under_previous(found)
       or @keeps_note(found, current, clues) {
     return none
@@ -416,19 +379,6 @@ fn Overlaps.find_other(edit self, current: Pitch, clues: Clues, sound: Sound) ->
   } else {
     none
   }
-}
-
-// Whether the note has faded to one of its harmonics, with no other string picked. A vibrato makes
-// that fit a pair.
-fn has_only_faded(clues: Clues) -> Bool {
-  own = clues.reading else return false
-  fresh = clues.fresh else return false
-  clues.carries_on
-    and not clues.may_be_shared
-    and own.is_exact()
-    and own.mismatch < fresh.mismatch
-    and is_harmonic(fresh.pitch, own.pitch, 50)
-    and fresh.pitch > own.pitch + far_cents
 }
 
 fn Overlaps.was_alone(self, pitch: Pitch, cents: Int) -> Bool {
@@ -475,39 +425,6 @@ fn Overlaps.keeps_note(edit self, pair: Pair, current: Pitch, clues: Clues) -> B
   }
 
   is_unpicked and is_followed and is_quiet(known, other, ripple)
-}
-
-// One string that's bending fits a pair of neighbors a little better than it does one pitch.
-fn may_be_bend(pair: Pair, clues: Clues) -> Bool {
-  fresh = clues.fresh else return false
-  is_within(bend_cents, pair.known.pitch, pair.other.pitch)
-    and pair.mismatch >= fresh.mismatch / 6.0
-}
-
-// A stiff one can fit them far better. But it still reads exactly, and the note has kept up with
-// it.
-fn may_be_stiff_bend(pair: Pair, clues: Clues) -> Bool {
-  fresh = clues.fresh else return false
-  held = clues.held else return false
-  is_within(bend_cents, pair.known.pitch, pair.other.pitch)
-    and pair.mismatch >= fresh.mismatch / 80.0
-    and fresh.is_exact()
-    and is_within(agreeing_cents, fresh.pitch, held)
-}
-
-// As a low one comes to rest, it fits them all but exactly. But so does one pitch, and the wave has
-// had no jolt.
-fn may_be_low_bend(pair: Pair, clues: Clues) -> Bool {
-  fresh = clues.fresh else return false
-  is_within(bend_cents, pair.known.pitch, pair.other.pitch)
-    and fresh.mismatch < one_string_mismatch
-    and clues.is_calm
-}
-
-// A low string's two planes are a pair of neighbors, but the second was never picked.
-fn may_be_warble(pair: Pair, clues: Clues) -> Bool {
-  is_close = is_within(warble_cents, pair.known.pitch, pair.other.pitch)
-  is_close and clues.is_calm and not pair.known.is_muted
 }
 
 // Whether the other string is the previous note's.
@@ -615,10 +532,11 @@ fn contradicts(pair: Pair, clues: Clues) -> Bool {
 // Whether a reading may be of the old string and the new one together, too soon after the pick for
 // a pair to show it. One that fits next to perfectly isn't, so a clean change doesn't have to wait.
 fn Overlaps.may_be_blend(
-  edit self,
+  self,
   reading: Reading,
   current: Pitch,
   clues: Clues,
+  edit pairs: Pairs,
   sound: Sound,
 ) -> Bool {
   age = clues.attack else return false
@@ -631,7 +549,7 @@ fn Overlaps.may_be_blend(
   is_odd = is_between_frets or reading.mismatch > @background.mismatch + blend_mismatch
   if interval < close_blend_cents and is_odd and age < 2 * reading.span { return true }
 
-  beside = @pairs.read_beside(sound, current, age) else return false
+  beside = pairs.read_beside(sound, current, age) else return false
 
   // If the old string was muted after all, canceling it only puts it back.
   not is_within(min_interval, beside.pitch, current)

@@ -22,6 +22,13 @@ pub type Trust = doubted | usual | settled
 pub const exact_mismatch: F32 = 0.02
 pub const clear_mismatch: F32 = 0.15
 
+// A reading this good is of one string, even just after a pick.
+pub const one_string_mismatch: F32 = 0.0015
+
+// Two ways of reading one string agree this well, and two frames of a steady one do.
+pub const agreeing_cents = 30
+pub const same_string_cents = 20
+
 // Whether the sound repeats so exactly that this is very unlikely to be a harmonic of a lower note.
 pub fn Reading.is_exact(self) -> Bool { @mismatch <= exact_mismatch }
 
