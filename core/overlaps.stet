@@ -9,13 +9,15 @@ import ./clues { Clues, Heard }
 import ./lookalikes { has_only_faded, may_be_bend, may_be_one_string }
 import ./pairs { Pair, Pairs, Part, min_interval }
 import ./periods { Candidate }
-import ./quiet { QuietString, is_plainly_muted, is_quiet, plain_lead, ripple }
+import ./quiet { QuietString, plain_lead }
 import ./readings {
-  Reading, agreeing_cents, far_cents, nearby_cents, one_string_mismatch, same_string_cents,
+  Reading, agreeing_cents, close_blend_cents, far_cents, nearby_cents, one_string_mismatch,
+  same_string_cents,
 }
 import ./settings { Config, frame_ms }
 import ./sound { Sound }
 import ./steadiness { Steadiness }
+import ./surroundings { Surroundings }
 import ./trios { Trio }
 import ./units { Frames, Pitch, is_harmonic, is_within, nearest_note, older }
 
@@ -39,24 +41,11 @@ const max_gap = 6 / frame_ms
 const arrival_frames = 6 / frame_ms
 const return_frames = 16 / frame_ms
 
-// Strings as close as the first of these may blend into one pitch between them, and those as close
-// as the second do so convincingly.
-const blending_cents = 450
-const close_blend_cents = 300
+// Strings this close may blend into one pitch between them, if only roughly.
+const rough_blend_cents = 450
 
 // Just after a pick, a neighbor's reading that's this much worse than the background is a blend.
 const blend_mismatch: F32 = 0.044
-
-// A quiet string that's heard this soon after the note starts was brushed by the same stroke.
-const stroke_frames = 16 / frame_ms
-
-// A note that has moved this far may have uncovered a quiet string that was one of its harmonics.
-const moved_cents = 10
-
-// Two strings beat, so a note is alone only if its readings are pure for this long. A string with
-// this much of a share would have spoiled them.
-const note_alone_frames = 20 / frame_ms
-const plain_share: F32 = 0.015
 
 // A lone string soon fits better than this. A new note that doesn't, and may be of another octave,
 // waits this long for a quiet string to explain why.
@@ -75,17 +64,11 @@ pub type Overlaps {
   current: Pitch? = none,
   previous: Previous? = none,
   arrival: Arrival? = none,
-  quiet: QuietString = QuietString.new(),
+  surroundings: Surroundings = Surroundings.new(),
   trio: Trio = Trio.new(),
   started_at: Pitch = 0,
-  // The note dwarfed all that was ringing before its pick.
-  is_far_louder: Bool = false,
-  // Where the note last was when nothing rang beside it, and how long nothing has.
-  alone_at: Pitch? = none,
-  alone_for: Frames = 0,
   // How long the note's readings have been exact, and at one pitch.
   steadiness: Steadiness = Steadiness.new(same_string_cents),
-  background: Background = Background.new(),
 }
 
 pub fn Overlaps.new(config: Config) -> Overlaps { Overlaps { config } }
@@ -98,11 +81,7 @@ pub fn Overlaps.may_hide_pick(self) -> Bool { @trio.is_heard() and @trio.is_quie
 
 // A note has started.
 pub fn Overlaps.start(edit self, pitch: Pitch, is_far_louder: Bool) {
-  // Beside one of its harmonics, an old string that's about as loud can pass for a quiet one.
-  is_overlap = not is_far_louder and @current is some(before) and @quiet.was_heard_at(before)
-  if is_overlap or @quiet.was_heard_at(pitch) { @quiet = QuietString.new() }
-  if is_far_louder or not @was_alone(pitch, moved_cents) { @alone_at = none }
-  @is_far_louder = is_far_louder and not @trio.is_heard()
+  @surroundings.start(pitch, @current, is_far_louder, @trio.is_heard())
   @trio.start(pitch)
 
   if @arrival.take() is some(arrival) and is_within(50, arrival.pitch, pitch) {
@@ -118,8 +97,8 @@ pub fn Overlaps.start(edit self, pitch: Pitch, is_far_louder: Bool) {
 
 // No string is ringing.
 pub fn Overlaps.clear(edit self) {
-  (@current, @previous, @arrival, @background) = (none, none, none, Background.new())
-  @quiet = QuietString.new()
+  (@current, @previous, @arrival) = (none, none, none)
+  @surroundings.clear()
 }
 
 // Takes in a frame of the whole sound. Returns the quiet string's pitch if there may be two more.
@@ -137,10 +116,10 @@ pub fn Overlaps.quiet_to_leave_out(
 
   // A mute leaves the quiet string to be heard.
   is_left = (has_dropped and not is_picked and not is_changing)
-    or (@arrival is some(arrival) and @quiet.was_heard_at(arrival.pitch))
+    or (@arrival is some(arrival) and @surroundings.quiet.was_heard_at(arrival.pitch))
   if not is_left
       and (held else @current) is some(note)
-      and @quiet.ringing_apart_from(@started_at) is some(quiet) {
+      and @surroundings.quiet.ringing_apart_from(@started_at) is some(quiet) {
     @trio.step(note, quiet, is_picked, is_changing, edit pairs, sound, candidates)
     if @trio.is_heard() { quiet } else { none }
   } else {
@@ -151,11 +130,14 @@ pub fn Overlaps.quiet_to_leave_out(
 
 // `sound` and the clues are without any string that `quiet_to_leave_out` gave for this frame.
 pub fn Overlaps.step(edit self, clues: Clues, edit pairs: Pairs, sound: Sound) -> Heard {
-  @grow_older(clues)
+  @grow_older()
+  @surroundings.measure(clues, @current)
   if @trio.is_heard() { return @follow_trio(clues, edit pairs, sound) }
   if @follow_past_quiet(clues, edit pairs, sound) is some(heard) { return heard }
 
-  heard = @follow_change(clues, edit pairs, sound)
+  var surroundings = @surroundings
+  heard = @follow_change(clues, edit surroundings, edit pairs, sound)
+  @surroundings = surroundings
   :one(reading) = heard else return heard
   if reading?.trust == :doubted { return heard }
   if not clues.carries_on {
@@ -166,20 +148,21 @@ pub fn Overlaps.step(edit self, clues: Clues, edit pairs: Pairs, sound: Sound) -
 
   // As the note is muted, its reading slides toward a multiple of the quiet string's period.
   if clues.has_dropped {
-    return if @quiet.last_heard_at() is none { heard } else { :one(own.doubted()) }
+    return if @surroundings.quiet.last_heard_at() is none { heard } else { :one(own.doubted()) }
   }
 
-  is_newcomer = own.mismatch > 2.0 * one_string_mismatch and @was_alone(own.pitch, 50)
-  if @arrival is none and not is_newcomer { @quiet.watch(own, edit pairs, sound) }
+  if @arrival is none and not @surroundings.has_newcomer(own) {
+    @surroundings.quiet.watch(own, edit pairs, sound)
+  }
+
   heard
 }
 
 // Follows a change of string in a sound that the quiet string has been left out of.
 fn Overlaps.follow_trio(edit self, clues: Clues, edit pairs: Pairs, sound: Sound) -> Heard {
-  (quiet, background) = (replace(edit @quiet, QuietString.new()), @background)
-  @background.limit(@trio.background.mismatch)
-  heard = @follow_change(clues, edit pairs, sound)
-  (@quiet, @background) = (quiet, background)
+  // What's learned of the surroundings there isn't true of the whole sound, so it's dropped.
+  var surroundings = @surroundings.without_quiet(@trio.background)
+  heard = @follow_change(clues, edit surroundings, edit pairs, sound)
 
   // If it's the quiet string that was picked, the note only seems to have been picked again.
   if @may_hide_pick()
@@ -200,7 +183,7 @@ fn Overlaps.follow_past_quiet(edit self, clues: Clues, edit pairs: Pairs, sound:
 
   if clues.has_dropped {
     fresh = try clues.fresh
-    quiet = try @quiet.last_heard_at()
+    quiet = try @surroundings.quiet.last_heard_at()
     if fresh.mismatch > unmuted_mismatch or not is_within(same_string_cents, fresh.pitch, quiet) {
       return none
     }
@@ -208,14 +191,16 @@ fn Overlaps.follow_past_quiet(edit self, clues: Clues, edit pairs: Pairs, sound:
     return :new_string(fresh.settled(), fresh.span)
   }
 
-  own = try @quiet.read_past(clues.leads, clues.reading, edit pairs, sound)
+  own = try @surroundings.quiet.read_past(clues.leads, clues.reading, edit pairs, sound)
   is_own = clues.held is some(held) and is_within(nearby_cents, own.pitch, held)
-  if not is_own and pairs.is_multiple(sound, own.pitch, try @quiet.last_heard_at()) { return none }
+  if not is_own and pairs.is_multiple(sound, own.pitch, try @surroundings.quiet.last_heard_at()) {
+    return none
+  }
 
   (@previous, @arrival) = (none, none)
   if clues.carries_on {
     if clues.held is some(held) and is_within(50, own.pitch, held) { @current = own.pitch }
-    @quiet.watch(own, edit pairs, sound)
+    @surroundings.quiet.watch(own, edit pairs, sound)
   }
 
   :one(own)
@@ -225,7 +210,7 @@ fn Overlaps.follow_past_quiet(edit self, clues: Clues, edit pairs: Pairs, sound:
 fn Overlaps.is_quiet_left(self, fresh: Reading, clues: Clues) -> Bool {
   held = clues.held else return false
   fresh.is_exact()
-    and @quiet.was_heard_at(fresh.pitch)
+    and @surroundings.quiet.was_heard_at(fresh.pitch)
     and not is_harmonic(held, fresh.pitch, 70)
     and clues.level > 2.0 * @config.gate
 }
@@ -240,12 +225,15 @@ fn Overlaps.read_new(edit self, clues: Clues, edit pairs: Pairs, sound: Sound) -
     and is_within(50, top.pitch, current)
   if rings_on { return none }
 
-  lead = @quiet.find_lead(clues.leads, clues.reading, clues.age, edit pairs, sound)
+  lead = @surroundings.quiet.find_lead(clues.leads, clues.reading, clues.age, edit pairs, sound)
     else plain_lead(clues.leads, clues.reading, clues.held, clues.attack)
   if lead is not none or @arrival is not none { return lead }
 
   whole = try clues.reading
-  if @quiet.find_beside(whole, clues.age, edit pairs, sound) is some(own) { return own }
+  if @surroundings.quiet.find_beside(whole, clues.age, edit pairs, sound) is some(own) {
+    return own
+  }
+
   if whole.mismatch < unexplained_mismatch or (clues.below is none and clues.leads[0] is none) {
     return none
   }
@@ -259,7 +247,7 @@ fn Overlaps.read_new(edit self, clues: Clues, edit pairs: Pairs, sound: Sound) -
 
   // A quiet string can hide a weak fundamental, and may take a few more cycles to find.
   if clues.below is some(low)
-      and @quiet.find_below(whole, low, clues.age, edit pairs, sound) is some(own) {
+      and @surroundings.quiet.find_below(whole, low, clues.age, edit pairs, sound) is some(own) {
     return own
   }
 
@@ -273,16 +261,26 @@ fn Overlaps.read_new(edit self, clues: Clues, edit pairs: Pairs, sound: Sound) -
   }
 }
 
-fn Overlaps.follow_change(edit self, clues: Clues, edit pairs: Pairs, sound: Sound) -> Heard {
+fn Overlaps.follow_change(
+  edit self,
+  clues: Clues,
+  edit surroundings: Surroundings,
+  edit pairs: Pairs,
+  sound: Sound,
+) -> Heard {
   current = @current else return :one(clues.reading)
   pair = @follow_previous(current, clues, edit pairs, sound)
-    else @find_other(current, clues, edit pairs, sound)
+    else @find_other(current, clues, edit surroundings, edit pairs, sound)
   if pair is some(found) and not found.other.is_muted {
-    if found.is_sure and @take_in(found, current, clues) is some(heard) { return heard }
+    if found.is_sure and @choose_note(found, current, clues, edit surroundings) is some(heard) {
+      return heard
+    }
+
     if contradicts(found, clues) { return :unclear }
   }
 
-  if clues.reading is some(reading) and @may_be_blend(reading, current, clues, edit pairs, sound) {
+  if clues.reading is some(reading)
+      and may_be_blend(reading, current, clues, surroundings.background, edit pairs, sound) {
     return :one(reading.doubted())
   }
 
@@ -292,19 +290,9 @@ fn Overlaps.follow_change(edit self, clues: Clues, edit pairs: Pairs, sound: Sou
   :one(clues.reading)
 }
 
-fn Overlaps.grow_older(edit self, clues: Clues) {
+fn Overlaps.grow_older(edit self) {
   if edit @previous is some(previous) { previous.unheard = older(previous.unheard) }
   if edit @arrival is some(arrival) { arrival.unheard = older(arrival.unheard) }
-
-  is_alone = clues.carries_on and clues.reading is some(own) and own.mismatch < one_string_mismatch
-  @alone_for = if is_alone { older(@alone_for) } else { 0 }
-  if @alone_for >= note_alone_frames { @alone_at = clues.reading?.pitch }
-
-  @background.grow()
-  if clues.reading is some(reading)
-      and is_within(close_blend_cents, reading.pitch, @current else reading.pitch) {
-    @background.limit(reading.mismatch)
-  }
 }
 
 // The previous string and the current one, if both are still there.
@@ -339,9 +327,10 @@ fn Overlaps.follow_previous(
 
 // The current string and another that has a claim to be the note.
 fn Overlaps.find_other(
-  edit self,
+  self,
   current: Pitch,
   clues: Clues,
+  edit surroundings: Surroundings,
   edit pairs: Pairs,
   sound: Sound,
 ) -> Pair? {
@@ -370,61 +359,17 @@ fn Overlaps.find_other(
   if found.other.level < @config.gate
       or may_be_one_string(found, clues)
       or @is_under_previous(found)
-      or @keeps_note(found, current, clues) {
+      or surroundings.keeps_note(found, current, @is_previous(found), clues) {
     return none
   }
 
-  if @is_previous(found) or @was_picked(found, clues) or @is_left(found, current) {
+  if @is_previous(found)
+      or was_picked(found, clues, surroundings.background)
+      or is_left(found, current, surroundings.quiet) {
     found
   } else {
     none
   }
-}
-
-fn Overlaps.was_alone(self, pitch: Pitch, cents: Int) -> Bool {
-  @alone_at is some(before) and is_within(cents, pitch, before)
-}
-
-// Whether a pair is just the note's own string, and a quiet one that wasn't picked after it.
-fn Overlaps.keeps_note(edit self, pair: Pair, current: Pitch, clues: Clues) -> Bool {
-  (known, other) = (pair.known, pair.other)
-  if clues.has_dropped or is_plainly_muted(known) { return false }
-
-  is_unpicked = clues.attack is none
-  is_soft = is_quiet(other, known, ripple)
-  if @quiet.was_heard_at(other.pitch) and (is_soft or (is_unpicked and other.share < 0.8)) {
-    return true
-  }
-
-  is_same_stroke = clues.held_for < pair.span + stroke_frames
-  came_later = is_soft
-    and not is_same_stroke
-    and other.share > plain_share
-    and @was_alone(known.pitch, moved_cents)
-  if came_later or (@is_previous(pair) and not @is_far_louder) { return false }
-  if is_soft and is_unpicked and known.is_muted { return true }
-
-  if is_quiet(other, known) {
-    is_picked_again = not is_unpicked and clues.has_stopped and not known.is_muted
-    is_brushed = is_same_stroke or is_picked_again
-    if is_brushed and pair.is_sure and not other.is_muted {
-      @quiet = QuietString.presumed_at(other.pitch)
-    }
-
-    return is_brushed or (is_unpicked and not is_within(moved_cents, known.pitch, current))
-  }
-
-  // A bend can leave the quiet string nearer than the note's own to where the note was. If the note
-  // started as the quiet string, its own is a harmonic of the pitch that's followed. But a string
-  // that's muted just where the note was is the note's, whatever the readings slid to.
-  held = clues.held else return false
-  is_followed = if known.is_muted {
-    is_within(15, other.pitch, held) and not is_within(5, known.pitch, current)
-  } else {
-    is_harmonic(other.pitch, held, 50)
-  }
-
-  is_unpicked and is_followed and is_quiet(known, other, ripple)
 }
 
 // Whether the other string is the previous note's.
@@ -443,23 +388,29 @@ fn Overlaps.is_under_previous(self, pair: Pair) -> Bool {
 }
 
 // Whether the other string has just been picked, and isn't something that was there all along.
-fn Overlaps.was_picked(self, pair: Pair, clues: Clues) -> Bool {
+fn was_picked(pair: Pair, clues: Clues, background: Background) -> Bool {
   is_prominent = clues.attack is not none or pair.other.share > 0.1 * pair.known.share
-  is_prominent and pair.other.share > 16.0 * @background.mismatch
+  is_prominent and pair.other.share > 16.0 * background.mismatch
 }
 
 // Whether the other string is taking over because the current one is muted. A bend can look like a
 // mute, so the current one has to be where it was, unless that was a blend of the two, or the other
 // is known to be there.
-fn Overlaps.is_left(self, pair: Pair, current: Pitch) -> Bool {
+fn is_left(pair: Pair, current: Pitch, quiet: QuietString) -> Bool {
   is_in_place = is_within(agreeing_cents, pair.known.pitch, current)
-    or is_within(blending_cents, pair.known.pitch, pair.other.pitch)
-    or @quiet.was_heard_at(pair.other.pitch)
+    or is_within(rough_blend_cents, pair.known.pitch, pair.other.pitch)
+    or quiet.was_heard_at(pair.other.pitch)
   pair.known.is_muted and is_in_place and pair.other.share > 0.25 * pair.known.share
 }
 
 // Decides which of a sure pair is the note. Returns none if it's too soon to say.
-fn Overlaps.take_in(edit self, pair: Pair, current: Pitch, clues: Clues) -> Heard? {
+fn Overlaps.choose_note(
+  edit self,
+  pair: Pair,
+  current: Pitch,
+  clues: Clues,
+  edit surroundings: Surroundings,
+) -> Heard? {
   @steadiness.interrupt()
   is_previous = @is_previous(pair)
   is_same_pair = is_previous and not pair.known.is_muted and @previous?.state != :muted
@@ -482,11 +433,8 @@ fn Overlaps.take_in(edit self, pair: Pair, current: Pitch, clues: Clues) -> Hear
     is_dying = before.is_muted and before.share < next.share
     @previous = Previous { pitch: before.pitch, state: if is_dying { :muted } else { :ringing } }
     (@current, @arrival) = (next.pitch, none)
-    @background.limit(pair.mismatch)
-    if @is_far_louder and is_quiet(before, next) and not before.is_muted {
-      (@quiet, @previous) = (QuietString.presumed_at(before.pitch), none)
-    }
-
+    surroundings.background.limit(pair.mismatch)
+    if surroundings.adopt(before, next) { @previous = none }
     return :overlap(reading)
   }
 
@@ -531,11 +479,11 @@ fn contradicts(pair: Pair, clues: Clues) -> Bool {
 
 // Whether a reading may be of the old string and the new one together, too soon after the pick for
 // a pair to show it. One that fits next to perfectly isn't, so a clean change doesn't have to wait.
-fn Overlaps.may_be_blend(
-  self,
+fn may_be_blend(
   reading: Reading,
   current: Pitch,
   clues: Clues,
+  background: Background,
   edit pairs: Pairs,
   sound: Sound,
 ) -> Bool {
@@ -546,7 +494,7 @@ fn Overlaps.may_be_blend(
 
   interval = (reading.pitch - current).abs()
   is_between_frets = agreeing_cents < interval % 100 < 100 - agreeing_cents
-  is_odd = is_between_frets or reading.mismatch > @background.mismatch + blend_mismatch
+  is_odd = is_between_frets or reading.mismatch > background.mismatch + blend_mismatch
   if interval < close_blend_cents and is_odd and age < 2 * reading.span { return true }
 
   beside = pairs.read_beside(sound, current, age) else return false

@@ -29,6 +29,9 @@ pub const one_string_mismatch: F32 = 0.0015
 pub const agreeing_cents = 30
 pub const same_string_cents = 20
 
+// Strings this close may blend convincingly into one pitch between them.
+pub const close_blend_cents = 300
+
 // Whether the sound repeats so exactly that this is very unlikely to be a harmonic of a lower note.
 pub fn Reading.is_exact(self) -> Bool { @mismatch <= exact_mismatch }
 
