@@ -1,7 +1,7 @@
 // What the listener asks about a frame that may have several strings in it, and the answer.
 
 import ./readings { Leads, Reading }
-import ./units { Frames, Pitch }
+import ./units { Frames, Pitch, is_within }
 
 // What the rest of the analysis made of a frame, taking it for one string.
 pub data Clues {
@@ -31,6 +31,11 @@ pub data Clues {
   is_calm: Bool,
   // A string at one of its harmonics may have been picked.
   may_be_shared: Bool,
+}
+
+// Whether a note is sounding within `cents` of `pitch`.
+pub fn Clues.is_held_near(self, pitch: Pitch, cents: Int) -> Bool {
+  @held is some(held) and is_within(cents, pitch, held)
 }
 
 pub type Heard =

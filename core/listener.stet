@@ -3,6 +3,7 @@
 import ./band { Band }
 import ./breaks { Breaks }
 import ./clues { Clues, Heard }
+import ./ensemble { Ensemble }
 import ./expression { Volume, smoothing_frames }
 import ./fades { Fade }
 import ./jolts { Jolts }
@@ -12,7 +13,6 @@ import ./meter {
 }
 import ./mutes { Moment, Mutes }
 import ./noise { Noise }
-import ./overlaps { Overlaps }
 import ./pairs { Pairs }
 import ./periods { Candidate, scan }
 import ./picks { Attack, Picks }
@@ -48,7 +48,7 @@ pub type Listener {
   jolts: Jolts,
   history: History,
   pairs: Pairs,
-  overlaps: Overlaps,
+  ensemble: Ensemble,
   noise: Noise,
   fade: Fade,
   mutes: Mutes,
@@ -78,7 +78,7 @@ pub fn Listener.new(config: Config) -> Listener {
     jolts: Jolts.new(),
     history: History.new(),
     pairs: Pairs.new(),
-    overlaps: Overlaps.new(config),
+    ensemble: Ensemble.new(config),
     noise: Noise.new(config),
     fade: Fade.new(config),
     mutes: Mutes.new(),
@@ -120,7 +120,7 @@ pub fn Listener.end_frame(edit self, has_peaked: Bool) -> Decision? {
   was_sounding = @tracker.pitch() is not none
   decision = try @tracker.step(frame)
   if decision.action is :start(pitch, _) {
-    @overlaps.start(pitch, @meter.levels(@lowest_cycle()).has_leaped())
+    @ensemble.start(pitch, @meter.levels(@lowest_cycle()).has_leaped())
     if was_sounding { @history.hear_pick() } else { @history = History.new() }
     @history.restart()
     @breaks = Breaks.new()
@@ -161,7 +161,7 @@ fn Listener.describe_frame(edit self, has_peaked: Bool) -> Frame {
   @picks.end_frame(own_cycle, cycle, loudness)
   @age = if loudness is :silent { 0 } else { older(@age) }
   @held_for = older(@held_for)
-  if loudness is :silent { @overlaps.clear() }
+  if loudness is :silent { @ensemble.clear() }
   heard: Heard = if loudness is :silent { :one(none) } else { @hear(levels, own_cycle) }
   reading = @take_in(heard, @meter.level(own_cycle))
   kept_at = @follow_mute(reading, levels, own_cycle)
@@ -260,7 +260,7 @@ fn Listener.hear(edit self, levels: Levels, own_cycle: FrameCount) -> Heard {
   }
 
   var sound = @buffer.latest()
-  quiet = @overlaps.quiet_to_leave_out(
+  quiet = @ensemble.quiet_to_leave_out(
     @tracker.pitch(),
     @attack() is not none,
     levels.has_dropped(),
@@ -280,7 +280,7 @@ fn Listener.hear(edit self, levels: Levels, own_cycle: FrameCount) -> Heard {
   }
 
   clues = @clues(candidates.items(), usual, levels)
-  heard = @overlaps.step(clues, edit @pairs, sound)
+  heard = @ensemble.step(clues, edit @pairs, sound)
   :one(some(reading)) = heard else return heard
   if clues.carries_on { return :one(Reading { ..reading, blur: @noise.blur() }) }
 
@@ -333,7 +333,7 @@ fn Listener.take_in(edit self, heard: Heard, level: F64) -> Reading? {
 
   // What two strings sound like together is no guide to either alone.
   if heard is :overlap(_) { @history.restart() }
-  if @overlaps.is_ringing() { @breaks = Breaks.new() }
+  if @ensemble.is_overlapping() { @breaks = Breaks.new() }
 
   // A pair's span may reach back to before the sound began, but its pick can't.
   if heard is :new_string(_, age) {
@@ -342,7 +342,7 @@ fn Listener.take_in(edit self, heard: Heard, level: F64) -> Reading? {
     @jolts.report()
   }
 
-  if @breaks.step(if @overlaps.may_hide_pick() { none } else { reading }, level, @buffer.latest())
+  if @breaks.step(if @ensemble.may_hide_pick() { none } else { reading }, level, @buffer.latest())
       is some(age) {
     @picks.report(age)
   }

@@ -28,11 +28,10 @@ pub fn may_be_bend(pair: Pair, clues: Clues) -> Bool {
 // it.
 fn may_be_stiff_bend(pair: Pair, clues: Clues) -> Bool {
   fresh = clues.fresh else return false
-  held = clues.held else return false
   is_within(bend_cents, pair.known.pitch, pair.other.pitch)
     and pair.mismatch >= fresh.mismatch / 80.0
     and fresh.is_exact()
-    and is_within(agreeing_cents, fresh.pitch, held)
+    and clues.is_held_near(fresh.pitch, agreeing_cents)
 }
 
 // As a low one comes to rest, it fits them all but exactly. But so does one pitch, and the wave has

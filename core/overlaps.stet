@@ -2,23 +2,19 @@
 //
 // A reading of the whole sound is then of neither string. So the new note is read from the pair of
 // them, and where no pair fits, as for a few cycles after the pick or the mute, nothing is read.
-// A quiet string that was there all along isn't a change of string, until the note is muted.
 
 import ./background { Background }
 import ./clues { Clues, Heard }
 import ./lookalikes { has_only_faded, may_be_bend, may_be_one_string }
 import ./pairs { Pair, Pairs, Part, min_interval }
-import ./periods { Candidate }
-import ./quiet { QuietString, plain_lead }
+import ./quiet { QuietString }
 import ./readings {
-  Reading, agreeing_cents, close_blend_cents, far_cents, nearby_cents, one_string_mismatch,
-  same_string_cents,
+  Reading, agreeing_cents, close_blend_cents, far_cents, one_string_mismatch, same_string_cents,
 }
 import ./settings { Config, frame_ms }
 import ./sound { Sound }
 import ./steadiness { Steadiness }
 import ./surroundings { Surroundings }
-import ./trios { Trio }
 import ./units { Frames, Pitch, is_harmonic, is_within, nearest_note, older }
 
 // The string of the note before this one.
@@ -47,26 +43,12 @@ const rough_blend_cents = 450
 // Just after a pick, a neighbor's reading that's this much worse than the background is a blend.
 const blend_mismatch: F32 = 0.044
 
-// A lone string soon fits better than this. A new note that doesn't, and may be of another octave,
-// waits this long for a quiet string to explain why.
-const unexplained_mismatch: F32 = 0.006
-const search_limit = 50 / frame_ms
-
-// A reading this good is no weak fundamental's second harmonic.
-const fading_mismatch: F32 = 0.035
-
-// A string that's being muted repeats worse than this, however high it is.
-const unmuted_mismatch: F32 = 0.002
-
 pub type Overlaps {
   config: Config,
   // The latest note's string as it last was while it was steady, before another could pull on it.
-  current: Pitch? = none,
+  pub readonly current: Pitch? = none,
   previous: Previous? = none,
   arrival: Arrival? = none,
-  surroundings: Surroundings = Surroundings.new(),
-  trio: Trio = Trio.new(),
-  started_at: Pitch = 0,
   // How long the note's readings have been exact, and at one pitch.
   steadiness: Steadiness = Steadiness.new(same_string_cents),
 }
@@ -76,14 +58,16 @@ pub fn Overlaps.new(config: Config) -> Overlaps { Overlaps { config } }
 // Whether the previous note's string is known to be ringing on.
 pub fn Overlaps.is_ringing(self) -> Bool { @previous?.state == :ringing }
 
-// Whether the quiet string is being left out, though it may be the one that was picked.
-pub fn Overlaps.may_hide_pick(self) -> Bool { @trio.is_heard() and @trio.is_quiet_picked }
+// Whether two strings are being followed.
+pub fn Overlaps.is_changing(self) -> Bool {
+  @arrival is not none or (@previous is some(previous) and previous.state is not :unknown)
+}
+
+// The pitch of a string that has joined the current one, and doesn't have a note yet.
+pub fn Overlaps.arriving_at(self) -> Pitch? { @arrival?.pitch }
 
 // A note has started.
-pub fn Overlaps.start(edit self, pitch: Pitch, is_far_louder: Bool) {
-  @surroundings.start(pitch, @current, is_far_louder, @trio.is_heard())
-  @trio.start(pitch)
-
+pub fn Overlaps.start(edit self, pitch: Pitch) {
   if @arrival.take() is some(arrival) and is_within(50, arrival.pitch, pitch) {
     @previous = Previous { pitch: arrival.beside, state: :ringing }
   } else if @current is some(before)
@@ -91,177 +75,27 @@ pub fn Overlaps.start(edit self, pitch: Pitch, is_far_louder: Bool) {
     @previous = Previous { pitch: before, state: :unknown }
   }
 
-  (@current, @started_at) = (pitch, pitch)
+  @current = pitch
   @steadiness.interrupt()
 }
 
 // No string is ringing.
-pub fn Overlaps.clear(edit self) {
-  (@current, @previous, @arrival) = (none, none, none)
-  @surroundings.clear()
+pub fn Overlaps.clear(edit self) { (@current, @previous, @arrival) = (none, none, none) }
+
+// One string and a quiet one account for all of the sound, so no change is under way.
+pub fn Overlaps.end_change(edit self) { (@previous, @arrival) = (none, none) }
+
+// The current string has been read past a quiet one, at `pitch`.
+pub fn Overlaps.move_to(edit self, pitch: Pitch) { @current = pitch }
+
+// A frame has passed, whether or not `step` is called for it.
+pub fn Overlaps.grow_older(edit self) {
+  if edit @previous is some(previous) { previous.unheard = older(previous.unheard) }
+  if edit @arrival is some(arrival) { arrival.unheard = older(arrival.unheard) }
 }
 
-// Takes in a frame of the whole sound. Returns the quiet string's pitch if there may be two more.
-pub fn Overlaps.quiet_to_leave_out(
-  edit self,
-  held: Pitch?,
-  is_picked: Bool,
-  has_dropped: Bool,
-  edit pairs: Pairs,
-  sound: Sound,
-  candidates: [Candidate],
-) -> Pitch? {
-  is_changing =
-    @arrival is not none or (@previous is some(previous) and previous.state is not :unknown)
-
-  // A mute leaves the quiet string to be heard.
-  is_left = (has_dropped and not is_picked and not is_changing)
-    or (@arrival is some(arrival) and @surroundings.quiet.was_heard_at(arrival.pitch))
-  if not is_left
-      and (held else @current) is some(note)
-      and @surroundings.quiet.ringing_apart_from(@started_at) is some(quiet) {
-    @trio.step(note, quiet, is_picked, is_changing, edit pairs, sound, candidates)
-    if @trio.is_heard() { quiet } else { none }
-  } else {
-    @trio = Trio.new(held else 0)
-    none
-  }
-}
-
-// `sound` and the clues are without any string that `quiet_to_leave_out` gave for this frame.
-pub fn Overlaps.step(edit self, clues: Clues, edit pairs: Pairs, sound: Sound) -> Heard {
-  @grow_older()
-  @surroundings.measure(clues, @current)
-  if @trio.is_heard() { return @follow_trio(clues, edit pairs, sound) }
-  if @follow_past_quiet(clues, edit pairs, sound) is some(heard) { return heard }
-
-  var surroundings = @surroundings
-  heard = @follow_change(clues, edit surroundings, edit pairs, sound)
-  @surroundings = surroundings
-  :one(reading) = heard else return heard
-  if reading?.trust == :doubted { return heard }
-  if not clues.carries_on {
-    return :one(@read_new(clues, edit pairs, sound) else reading)
-  }
-
-  own = reading else return heard
-
-  // As the note is muted, its reading slides toward a multiple of the quiet string's period.
-  if clues.has_dropped {
-    return if @surroundings.quiet.last_heard_at() is none { heard } else { :one(own.doubted()) }
-  }
-
-  if @arrival is none and not @surroundings.has_newcomer(own) {
-    @surroundings.quiet.watch(own, edit pairs, sound)
-  }
-
-  heard
-}
-
-// Follows a change of string in a sound that the quiet string has been left out of.
-fn Overlaps.follow_trio(edit self, clues: Clues, edit pairs: Pairs, sound: Sound) -> Heard {
-  // What's learned of the surroundings there isn't true of the whole sound, so it's dropped.
-  var surroundings = @surroundings.without_quiet(@trio.background)
-  heard = @follow_change(clues, edit surroundings, edit pairs, sound)
-
-  // If it's the quiet string that was picked, the note only seems to have been picked again.
-  if @may_hide_pick()
-      and heard is :one(some(own))
-      and clues.held is some(held)
-      and is_within(50, own.pitch, held) {
-    :one(own.doubted())
-  } else {
-    heard
-  }
-}
-
-// What was heard, if one string and the quiet one account for all of it.
-fn Overlaps.follow_past_quiet(edit self, clues: Clues, edit pairs: Pairs, sound: Sound) -> Heard? {
-  if clues.is_muted and clues.fresh is some(fresh) and @is_quiet_left(fresh, clues) {
-    return :new_string(fresh.settled(), fresh.span)
-  }
-
-  if clues.has_dropped {
-    fresh = try clues.fresh
-    quiet = try @surroundings.quiet.last_heard_at()
-    if fresh.mismatch > unmuted_mismatch or not is_within(same_string_cents, fresh.pitch, quiet) {
-      return none
-    }
-
-    return :new_string(fresh.settled(), fresh.span)
-  }
-
-  own = try @surroundings.quiet.read_past(clues.leads, clues.reading, edit pairs, sound)
-  is_own = clues.held is some(held) and is_within(nearby_cents, own.pitch, held)
-  if not is_own and pairs.is_multiple(sound, own.pitch, try @surroundings.quiet.last_heard_at()) {
-    return none
-  }
-
-  (@previous, @arrival) = (none, none)
-  if clues.carries_on {
-    if clues.held is some(held) and is_within(50, own.pitch, held) { @current = own.pitch }
-    @surroundings.quiet.watch(own, edit pairs, sound)
-  }
-
-  :one(own)
-}
-
-// Whether a mute has left just the quiet string, and that's well over the gate.
-fn Overlaps.is_quiet_left(self, fresh: Reading, clues: Clues) -> Bool {
-  held = clues.held else return false
-  fresh.is_exact()
-    and @surroundings.quiet.was_heard_at(fresh.pitch)
-    and not is_harmonic(held, fresh.pitch, 70)
-    and clues.level > 2.0 * @config.gate
-}
-
-// A better reading of a note that has yet to start, if there's a quiet string beside it.
-fn Overlaps.read_new(edit self, clues: Clues, edit pairs: Pairs, sound: Sound) -> Reading? {
-  // If the sounding note rings on as the louder string, the quiet one is what was picked.
-  rings_on = clues.held is not none
-    and not clues.has_stopped
-    and @current is some(current)
-    and (clues.leads[0] else clues.reading) is some(top)
-    and is_within(50, top.pitch, current)
-  if rings_on { return none }
-
-  lead = @surroundings.quiet.find_lead(clues.leads, clues.reading, clues.age, edit pairs, sound)
-    else plain_lead(clues.leads, clues.reading, clues.held, clues.attack)
-  if lead is not none or @arrival is not none { return lead }
-
-  whole = try clues.reading
-  if @surroundings.quiet.find_beside(whole, clues.age, edit pairs, sound) is some(own) {
-    return own
-  }
-
-  if whole.mismatch < unexplained_mismatch or (clues.below is none and clues.leads[0] is none) {
-    return none
-  }
-
-  // What's left of the last string makes a pair with the octave below one of its own harmonics.
-  if whole.mismatch < fading_mismatch
-      and @current is some(last)
-      and is_harmonic(whole.pitch, last, 35) {
-    return none
-  }
-
-  // A quiet string can hide a weak fundamental, and may take a few more cycles to find.
-  if clues.below is some(low)
-      and @surroundings.quiet.find_below(whole, low, clues.age, edit pairs, sound) is some(own) {
-    return own
-  }
-
-  is_alone = [clues.reading, clues.below].any(
-    one => one is some(it) and (pairs.misfit(sound, it) else 1.0) < unexplained_mismatch
-  )
-  if not is_alone and clues.held is none and clues.attack is some(age) and age < search_limit {
-    whole.doubted()
-  } else {
-    none
-  }
-}
-
-fn Overlaps.follow_change(
+// Looks for a second string in a frame, and tells the surroundings what it learns of them.
+pub fn Overlaps.step(
   edit self,
   clues: Clues,
   edit surroundings: Surroundings,
@@ -288,11 +122,6 @@ fn Overlaps.follow_change(
   if @bridge(current, clues) is some(heard) { return heard }
   @keep_current(clues)
   :one(clues.reading)
-}
-
-fn Overlaps.grow_older(edit self) {
-  if edit @previous is some(previous) { previous.unheard = older(previous.unheard) }
-  if edit @arrival is some(arrival) { arrival.unheard = older(arrival.unheard) }
 }
 
 // The previous string and the current one, if both are still there.
@@ -336,6 +165,25 @@ fn Overlaps.find_other(
 ) -> Pair? {
   if has_only_faded(clues) { return none }
 
+  found = try find_pair(current, clues, edit pairs, sound)
+  if found.other.level < @config.gate
+      or may_be_one_string(found, clues)
+      or @is_under_previous(found)
+      or surroundings.keeps_note(found, current, @is_previous(found), clues) {
+    return none
+  }
+
+  if @is_previous(found)
+      or was_picked(found, clues, surroundings.background)
+      or is_left(found, current, surroundings.quiet) {
+    found
+  } else {
+    none
+  }
+}
+
+// The current string and any other.
+fn find_pair(current: Pitch, clues: Clues, edit pairs: Pairs, sound: Sound) -> Pair? {
   // Most frames are plainly of one string, and a search costs more than all else in them.
   var pair: Pair? = none
   if clues.attack is none
@@ -355,21 +203,7 @@ fn Overlaps.find_other(
     pair = nearby
   }
 
-  found = try pair
-  if found.other.level < @config.gate
-      or may_be_one_string(found, clues)
-      or @is_under_previous(found)
-      or surroundings.keeps_note(found, current, @is_previous(found), clues) {
-    return none
-  }
-
-  if @is_previous(found)
-      or was_picked(found, clues, surroundings.background)
-      or is_left(found, current, surroundings.quiet) {
-    found
-  } else {
-    none
-  }
+  pair
 }
 
 // Whether the other string is the previous note's.
@@ -551,8 +385,7 @@ fn Overlaps.keep_current(edit self, clues: Clues) {
   if clues.attack is none
       and clues.reading is some(reading)
       and reading.is_exact()
-      and clues.held is some(held)
-      and is_within(50, reading.pitch, held) {
+      and clues.is_held_near(reading.pitch, 50) {
     @steadiness.follow(reading.pitch)
     if @steadiness.frames >= reading.span { @current = reading.pitch }
   } else {
