@@ -46,3 +46,12 @@ pub type Heard =
   | overlap(Reading)
   // Another string has taken over, and was picked about this long ago.
   | new_string(Reading, Frames)
+
+// The reading that's the note's, or the next note's.
+pub fn Heard.reading(self) -> Reading? {
+  match self {
+    :one(only) => only
+    :unclear => none
+    :overlap(own) | :new_string(own, _) => own
+  }
+}

@@ -14,7 +14,7 @@ import ./meter {
 import ./mutes { Moment, Mutes }
 import ./noise { Noise }
 import ./pairs { Pairs }
-import ./periods { Candidate, scan }
+import ./periods { Candidate, Candidates, scan }
 import ./picks { Attack, Picks }
 import ./readings {
   History, Reading, far_cents, fresh_reading, leads_above, nearby_cents, no_leads, octave_below,
@@ -163,7 +163,10 @@ fn Listener.describe_frame(edit self, has_peaked: Bool) -> Frame {
   @held_for = older(@held_for)
   if loudness is :silent { @ensemble.clear() }
   heard: Heard = if loudness is :silent { :one(none) } else { @hear(levels, own_cycle) }
-  reading = @take_in(heard, @meter.level(own_cycle))
+  reading = heard.reading()
+  @allow_for_second_string(heard)
+  @find_break(reading, own_cycle)
+  if heard is :overlap(_) or @is_false_pick() { @picks.dismiss() }
   kept_at = @follow_mute(reading, levels, own_cycle)
 
   strength = strength_of(levels.now, @config.gate)
@@ -240,61 +243,71 @@ fn Listener.attack(self) -> Attack? {
 
 fn Listener.note_age(self) -> Frames { @attack()?.age else @age }
 
+// What's in a frame that isn't silent.
 fn Listener.hear(edit self, levels: Levels, own_cycle: FrameCount) -> Heard {
+  whole = @scan_whole(own_cycle)
+  @watch_wave(whole.items(), own_cycle)
+
+  // Where there may be three strings, the rest goes by the sound without the quiet one.
+  is_trio = @fill_remainder(whole.items(), levels)
+  candidates = if is_trio { scan(@remainder.of(@buffer.latest()), @tracker.floor()) } else { whole }
+  clues = @clues(candidates.items(), @read_as_one(candidates.items()), levels)
+  sound = if is_trio { @remainder.of(@buffer.latest()) } else { @buffer.latest() }
+  heard = @ensemble.step(clues, edit @pairs, sound)
+  if heard is :one(some(reading)) { :one(@allow_for_noise(reading, clues)) } else { heard }
+}
+
+fn Listener.scan_whole(self, own_cycle: FrameCount) -> Candidates {
   is_held = @tracker.pitch() is not none and @attack() is none
   stretch = if is_held { @noise.stretch(own_cycle, @held_for) } else { 0 }
-  var candidates = scan(@buffer.latest(), @tracker.floor(), stretch)
+  scan(@buffer.latest(), @tracker.floor(), stretch)
+}
+
+// Measures how well the latest note's wave repeats, for as long as its string may be ringing.
+fn Listener.watch_wave(edit self, candidates: [Candidate], own_cycle: FrameCount) {
   if @tracker.pitch() is some(held) {
-    mismatch = own_mismatch(candidates.items(), held)
+    mismatch = own_mismatch(candidates, held)
     @jolts.measure(mismatch, @meter.level(own_cycle))
     if @jolts.is_fresh() and mismatch > soft_pick_mismatch { @history.hear_pick() }
-    @fade.follow(held)
-    @noise.follow(mismatch, not is_held, @fade.has_revived(@noise))
-    if @fade.has_revived(@noise) {
-      @picks.report(revival_frames)
-      @jolts.report()
-    }
+    @watch_fade(held, mismatch)
   } else if @fade.tail is some(tail) {
     level = @meter.level(frames_per_cycle(@config, tail.pitch))
-    @jolts.measure(own_mismatch(candidates.items(), tail.pitch), level)
+    @jolts.measure(own_mismatch(candidates, tail.pitch), level)
   }
+}
 
-  var sound = @buffer.latest()
+// Follows the sounding note into any noise, and takes it as picked if it revives there.
+fn Listener.watch_fade(edit self, held: Pitch, mismatch: F32) {
+  @fade.follow(held)
+  @noise.follow(mismatch, @attack() is not none, @fade.has_revived(@noise))
+  if @fade.has_revived(@noise) {
+    @picks.report(revival_frames)
+    @jolts.report()
+  }
+}
+
+// Returns whether there's a quiet string to leave out, and the remainder now has the sound without
+// it.
+fn Listener.fill_remainder(edit self, candidates: [Candidate], levels: Levels) -> Bool {
   quiet = @ensemble.quiet_to_leave_out(
     @tracker.pitch(),
     @attack() is not none,
     levels.has_dropped(),
     edit @pairs,
-    sound,
-    candidates.items(),
+    @buffer.latest(),
+    candidates,
   )
-  if quiet is some(pitch) and @remainder.fill(sound, pitch) {
-    sound = @remainder.of(sound)
-    candidates = scan(sound, @tracker.floor())
-  }
+  quiet is some(pitch) and @remainder.fill(@buffer.latest(), pitch)
+}
 
-  usual = if @attack() is none and @tracker.pitch() is some(held) {
-    @history.read(candidates.items(), held, @noise.is_heard())
+// Reads the sound as one string. Unless it has been picked, that prefers the sounding note's
+// octave.
+fn Listener.read_as_one(edit self, candidates: [Candidate]) -> Reading? {
+  if @attack() is none and @tracker.pitch() is some(held) {
+    @history.read(candidates, held, @noise.is_heard())
   } else {
-    fresh_reading(candidates.items(), @note_age())
+    fresh_reading(candidates, @note_age())
   }
-
-  clues = @clues(candidates.items(), usual, levels)
-  heard = @ensemble.step(clues, edit @pairs, sound)
-  :one(some(reading)) = heard else return heard
-  if clues.carries_on { return :one(Reading { ..reading, blur: @noise.blur() }) }
-
-  // If a quiet string seemed to hide a lower note, the whole sound's reading is the higher choice.
-  lead = if clues.reading is some(whole) and whole.pitch > reading.pitch + far_cents {
-    whole
-  } else {
-    clues.leads[0]
-  }
-
-  best = @noise.vet(reading, clues.reading?.mismatch else 1.0, lead)
-  is_picked = clues.attack is some(age) and @jolts.confirm(age)
-  is_comeback = clues.held is none and @fade.is_comeback(best.pitch, is_picked, @noise)
-  :one(if is_comeback { best.doubted() } else { best })
 }
 
 fn Listener.clues(self, candidates: [Candidate], reading: Reading?, levels: Levels) -> Clues {
@@ -323,14 +336,25 @@ fn Listener.clues(self, candidates: [Candidate], reading: Reading?, levels: Leve
   }
 }
 
-// Brings the picks and the note's history into line with what was heard, and returns its reading.
-fn Listener.take_in(edit self, heard: Heard, level: F64) -> Reading? {
-  reading: Reading? = match heard {
-    :one(only) => only
-    :unclear => none
-    :overlap(own) | :new_string(own, _) => own
+// Blurs the sounding note's reading, and corrects or doubts a new note's.
+fn Listener.allow_for_noise(self, reading: Reading, clues: Clues) -> Reading {
+  if clues.carries_on { return Reading { ..reading, blur: @noise.blur() } }
+
+  // If a quiet string seemed to hide a lower note, the whole sound's reading is the higher choice.
+  lead = if clues.reading is some(whole) and whole.pitch > reading.pitch + far_cents {
+    whole
+  } else {
+    clues.leads[0]
   }
 
+  best = @noise.vet(reading, clues.reading?.mismatch else 1.0, lead)
+  is_picked = clues.attack is some(age) and @jolts.confirm(age)
+  is_comeback = clues.held is none and @fade.is_comeback(best.pitch, is_picked, @noise)
+  if is_comeback { best.doubted() } else { best }
+}
+
+// Tells the parts that listen for one string what a second one explains.
+fn Listener.allow_for_second_string(edit self, heard: Heard) {
   // What two strings sound like together is no guide to either alone.
   if heard is :overlap(_) { @history.restart() }
   if @ensemble.is_overlapping() { @breaks = Breaks.new() }
@@ -341,17 +365,20 @@ fn Listener.take_in(edit self, heard: Heard, level: F64) -> Reading? {
     @noise.confirm_pick()
     @jolts.report()
   }
+}
 
-  if @breaks.step(if @ensemble.may_hide_pick() { none } else { reading }, level, @buffer.latest())
-      is some(age) {
+// Reports a pick if the note's wave has been stopped and started again.
+fn Listener.find_break(edit self, reading: Reading?, own_cycle: FrameCount) {
+  own = if @ensemble.may_hide_pick() { none } else { reading }
+  if @breaks.step(own, @meter.level(own_cycle), @buffer.latest()) is some(age) {
     @picks.report(age)
   }
+}
 
-  is_noise = @picks.attack?.has_lasted == true and @attack() is none
-  is_warble = @tracker.pitch() is not none
-    and @picks.attack is some(attack)
-    and attack.has_lasted
-    and not @jolts.confirm(attack.age)
-  if heard is :overlap(_) or is_noise or is_warble { @picks.dismiss() }
-  reading
+// Whether a pick has lasted, but was only noise or a warble of the sounding note.
+fn Listener.is_false_pick(self) -> Bool {
+  attack = @picks.attack else return false
+  is_noise = @attack() is none
+  is_warble = @tracker.pitch() is not none and not @jolts.confirm(attack.age)
+  attack.has_lasted and (is_noise or is_warble)
 }
