@@ -362,7 +362,7 @@ transposition leaves all but the keys just as they would have been.
 
 | Script in `test/` | What it plays into the built library |
 |-|-|
-| `hosts.sh` | A modeled string, over the whole neck |
+| `neck.sh` | A modeled string, over the whole neck |
 | `string_changes.sh` | Every note after every other, and drawn overlaps, levels, settings and runs of notes |
 | `quiet_strings.sh`, `noise.sh` | All that's said above of quiet strings, hum and hiss |
 | `gate.sh` | Hum and strings that are under the gate, beside phrases, clicks, DC steps and dead stops |

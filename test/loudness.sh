@@ -1,8 +1,2 @@
 #!/bin/sh
-# Runs the C++ tests of how controller 11 follows the level. It builds its own library, since scripts run side by side.
-set -eu
-
-dir=dist/loudness
-stet build --lib c follower.stet -o $dir
-c++ -std=c++20 -O2 -Wall -Wextra -Werror -I$dir cpp/loudness.cpp $dir/libfollower.a -pthread -o $dir/tests
-$dir/tests
+exec test/support/run.sh loudness

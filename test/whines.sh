@@ -1,8 +1,2 @@
 #!/bin/sh
-# Runs the C++ tests of the gate beside a whine. It builds its own library, since scripts run side by side.
-set -eu
-
-dir=dist/whines
-stet build --lib c follower.stet -o $dir
-c++ -std=c++20 -O2 -Wall -Wextra -Werror -I$dir cpp/whines.cpp $dir/libfollower.a -pthread -o $dir/tests
-$dir/tests
+exec test/support/run.sh whines

@@ -23,10 +23,10 @@ static std::atomic<int> failures = 0;
     std::puts("");                                                                         \
   } while (false)
 
-static double ms(long samples, int sample_rate = rate) { return 1000.0 * samples / sample_rate; }
+inline double ms(long samples, int sample_rate = rate) { return 1000.0 * samples / sample_rate; }
 
 // Returns the events for a sound, and checks that they make whole notes, one at a time.
-static Events follow(std::span<const float> sound, Settings settings = default_settings(rate),
+inline Events follow(std::span<const float> sound, Settings settings = default_settings(rate),
                      size_t block_size = 128) {
   NoteFollower follower(settings);
   Events events;
@@ -50,7 +50,7 @@ static Events follow(std::span<const float> sound, Settings settings = default_s
   return events;
 }
 
-static Events starts_of(Events events) {
+inline Events starts_of(Events events) {
   std::erase_if(events, [](const Event& event) { return event.kind != follower_Kind_start; });
   return events;
 }

@@ -1,26 +1,9 @@
 // Checks how controller 11 follows the sound's level.
+#include "expression.hpp"
 #include "hum.hpp"
-#include "synth.hpp"
 
 // A gain or a level at each time.
 using Envelope = std::function<double(double)>;
-
-static double gain_of(double decibels) { return std::pow(10, decibels / 20); }
-
-static Performance perform_loudly(std::span<const float> sound, Settings settings = default_settings(rate)) {
-  MidiSettings midi = default_midi_settings();
-  midi.loudness = true;
-  return perform(sound, midi, settings);
-}
-
-static int expression_at(double time, const Performance& played) {
-  int value = 0;
-  for (const Message& message : played.messages) {
-    if (ms(message.time, played.settings.sample_rate) > time) break;
-    if (is_expression(message)) value = message.bytes.data[2];
-  }
-  return value;
-}
 
 // Whether controller 11 is sent at no time in a stretch.
 static bool is_still(double from, double to, const Performance& played) {
@@ -96,23 +79,6 @@ static void the_ends_of_the_scale_are_exact() {
   }
 }
 
-static Settings draw_settings(Dice& dice) {
-  Settings settings = default_settings(std::array{22050, 44100, 48000, 96000}[dice.from(0, 3)]);
-  settings.lowest_note = std::array{30, 38, 38, 64}[dice.from(0, 3)];
-  settings.gate_db = std::array{-120, -70, -50, -50}[dice.from(0, 3)];
-  return settings;
-}
-
-// Half are within a few frets of the lowest note. It's a sine, a string's wave, or a spikier one.
-static Pluck draw_tone(Dice& dice, const Settings& settings) {
-  const long note = dice.from(settings.lowest_note, dice.from(0, 1) ? settings.lowest_note + 4 : 88);
-  Pluck pluck{note + dice.between(-0.4, 0.4), 0};
-  const long shape = dice.from(0, 3);
-  if (shape == 0) pluck.amplitudes = {0.2};
-  if (shape == 1) pluck.amplitudes.fill(0.1);
-  return pluck;
-}
-
 // The pedal moves by up to 30 dB, at once or over as much as a second. Any DC is there before the note.
 static bool a_pedal_is_followed_and_then_rests(Dice& dice) {
   const Settings settings = draw_settings(dice);
@@ -179,55 +145,6 @@ static bool a_steady_tone_rests_over_hum_and_hiss(Dice& dice) {
   return is_still(150, 1500, perform_loudly(sound));
 }
 
-// Whether controller 11 stays within 3 of where it stood at a pick, until a note starts, if one does.
-static bool has_no_flare(double picked_at, const Performance& played) {
-  const int before = expression_at(picked_at, played);
-  for (const Event& start : starts_of(played.events)) {
-    const double started_at = ms(start.decided_at, played.settings.sample_rate);
-    if (started_at <= picked_at) continue;
-    for (double time = picked_at; time < started_at - 0.5; time++) {
-      if (expression_at(time, played) > before + 3) return false;
-    }
-    break;
-  }
-  return true;
-}
-
-static void a_hard_pick_after_a_soft_note() {
-  const Performance played = perform_loudly(sound_of({{57, 0, 400, 0.1}, {64, 400, INFINITY, 1.5}}, 2000));
-  CHECK(notes_of(played.events) == (Notes{57, 64}) && has_no_flare(400, played), "57 and then 64");
-}
-
-// The old string is muted within `overlap` of the pick, and the new one is up to 30 dB louder.
-static auto a_change_of_string_has_no_flare(double overlap) {
-  return [=](Dice& dice) {
-    const Settings settings = draw_settings(dice);
-    Pluck first = draw_tone(dice, settings), second = draw_tone(dice, settings);
-    first.amplitudes = second.amplitudes = harmonics(0.2);
-    first.gain = gain_of(dice.between(-22, -5));
-    second.gain = first.gain * gain_of(dice.between(-6, 27));
-    second.picked_at = dice.between(120, 400);
-    first.muted_at = second.picked_at + dice.between(0, overlap);
-    const std::vector<float> sound = sound_of({first, second}, first.muted_at + 150, settings.sample_rate);
-    return has_no_flare(second.picked_at, perform_loudly(sound, settings));
-  };
-}
-
-// It's the same note a third of the time.
-static bool a_harder_pick_of_one_string_has_no_flare(Dice& dice) {
-  const Settings settings = draw_settings(dice);
-  StringModel string(settings.sample_rate, dice.random());
-  string.pickup_position = dice.between(0.05, 0.25);
-  const double note = draw_tone(dice, settings).note;
-  string.pick(note, dice.between(0.03, 0.3));
-  string.ring(dice.between(120, 600));
-
-  const double touched_at = ms(string.sound.size(), settings.sample_rate);
-  string.pick(dice.from(0, 2) ? draw_tone(dice, settings).note : note, dice.between(0.3, 0.6), dice.between(0, 25));
-  string.ring(150);
-  return has_no_flare(touched_at, perform_loudly(string.sound, settings));
-}
-
 // The second string comes in too slowly to be a pick, and the level is that of both.
 static bool a_second_strings_swell_is_followed(Dice& dice) {
   const Pluck first{double(dice.from(40, 76)), 0, INFINITY, 0.2};
@@ -245,9 +162,8 @@ static bool a_second_strings_swell_is_followed(Dice& dice) {
   return follows(level, perform_loudly(sound));
 }
 
-// The few that are allowed to be wrong are README.md's limits: a steep rise that hides a low note's pitch,
-// and a soft neighbor that beats with the note before it's noticed.
-static void check_following() {
+// The few that are allowed to be wrong are README.md's limits: a rise that's steep enough to pass for a pick.
+int main() {
   a_fading_note();
   a_pedal_swell();
   the_ends_of_the_scale_are_exact();
@@ -257,18 +173,5 @@ static void check_following() {
   check_rate("Strings", 0, 300, a_string_is_followed);
   check_rate("Second strings", 2, 300, a_second_strings_swell_is_followed);
   check_rate("Steady tones in noise", 0, 300, a_steady_tone_rests_over_hum_and_hiss);
-}
-
-static void check_flares() {
-  a_hard_pick_after_a_soft_note();
-  check_rate("Mutes at the pick", 0, 1000, a_change_of_string_has_no_flare(0));
-  check_rate("Late mutes", 0, 1000, a_change_of_string_has_no_flare(100));
-  check_rate("Long overlaps", 2, 1000, a_change_of_string_has_no_flare(400));
-  check_rate("Picks of one string", 0, 1000, a_harder_pick_of_one_string_has_no_flare);
-}
-
-// Each half has its own script, since together they can take over a minute.
-int main(int argc, char** argv) {
-  argc > 1 && argv[1] == std::string("flares") ? check_flares() : check_following();
   return failures == 0 ? EXIT_SUCCESS : EXIT_FAILURE;
 }

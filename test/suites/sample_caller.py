@@ -10,7 +10,7 @@ import tempfile
 import unittest
 from pathlib import Path
 
-README = Path(__file__).parent.parent / "README.md"
+README = Path(__file__).parents[2] / "README.md"
 
 RATE = 44100
 A_STRING = [0.3 * math.sin(math.tau * 110 * i / RATE) for i in range(RATE // 5)]
