@@ -48,7 +48,7 @@ static void a_bend_up_to_a_quiet_string_is_one_note() {
 static bool bend_beside_a_neighbor_is_one_note(Dice& dice) {
   Bright string = draw_bright(dice, 38, 50), quiet = string;
   quiet.note += dice.from(1, 3);
-  quiet.level *= std::pow(10, -dice.between(15, 25) / 20);
+  quiet.level *= gain_of(-dice.between(15, 25));
   const double end = draw_bend(dice, string);
   return notes_of(follow(bright_sound_of({string, quiet}, end + 60))) == Notes{long(string.note)};
 }

@@ -40,7 +40,7 @@ static std::vector<float> with_hum(Dice& dice, std::vector<float> sound, double 
   const std::vector<double> hum = dice.from(0, 2) ? hum_of(hz, {2}, sound.size()) : hum_of(hz, {2, 4, 6}, sound.size());
   double energy = 0;
   for (double sample : hum) energy += sample * sample;
-  const double gain = gate * std::pow(10, -under / 20) / std::sqrt(energy / hum.size());
+  const double gain = gate * gain_of(-under) / std::sqrt(energy / hum.size());
   for (size_t i = 0; i < sound.size(); i++) sound[i] += gain * hum[i];
   return sound;
 }
@@ -62,13 +62,11 @@ static Event last_event_at_level(Dice& dice, double decibels, double dropped_at,
   std::vector<float> sound = sound_of({pluck}, dropped_at + 600, sample_rate);
   for (size_t i = 0; i < sound.size(); i++) {
     const double now = ms(i, sample_rate), left = 1 - ramp(now, dropped_at - 50, 50);
-    sound[i] *= std::exp(now / 1000) * std::pow(10, (decibels + left * (12 - decibels)) / 20);
+    sound[i] *= std::exp(now / 1000) * gain_of(decibels + left * (12 - decibels));
   }
   const Events events = follow(sound, settings);
   return starts_of(events).size() == 1 ? events.back() : Event{};
 }
-
-static int draw_rate(Dice& dice) { return std::array{22050, 44100, 48000, 96000}[dice.from(0, 3)]; }
 
 static bool clear_note_ends_under_the_gate(Dice& dice) {
   const int sample_rate = draw_rate(dice);

@@ -59,7 +59,7 @@ static Settings draw_settings(Dice& dice) {
 
 static bool click_starts_no_faint_string(Dice& dice) {
   std::vector<float> sound = sound_of({draw_faint_string(dice)}, 200);
-  const double amplitude = gate * std::pow(10, dice.between(6, 45) / 20);
+  const double amplitude = gate * gain_of(dice.between(6, 45));
   const long from = dice.from(rate / 20, rate / 10), to = from + dice.from(1, rate / 500);
   for (long i = from; i < to; i++) sound[i] += dice.between(-amplitude, amplitude);
   return follow(sound, draw_settings(dice)).empty();

@@ -24,7 +24,7 @@ static std::vector<float> sustained(const std::vector<Pluck>& plucks, const Enve
 // Whether the value is within 2 dB of some level of the last 60 ms, all the while that a note sounds. But a
 // note begins at its strength, and one that a pick is about to replace needn't rise.
 static bool follows(const Envelope& level, const Performance& played) {
-  const double gate_db = played.settings.gate_db, steps_per_db = 126 / (20 * std::log10(std::sqrt(0.5)) - gate_db);
+  const double gate_db = played.settings.gate_db, steps_per_db = 126 / (decibels_of(std::sqrt(0.5)) - gate_db);
   auto scaled = [&](double decibels) { return std::clamp(1 + (decibels - gate_db) * steps_per_db, 1.0, 127.0); };
   auto time_of = [&](const Event& event) { return ms(event.decided_at, played.settings.sample_rate); };
 
@@ -39,8 +39,8 @@ static bool follows(const Envelope& level, const Performance& played) {
       const auto [low, high] = std::ranges::minmax(std::span(levels).last(61));
       const int value = expression_at(time, played);
       const bool is_picked = event.cause == follower_Cause_pick && time > time_of(event) - 30;
-      if (value < scaled(20 * std::log10(low) - 2) && !is_picked) return false;
-      if (value > scaled(20 * std::log10(high) + 2)) return false;
+      if (value < scaled(decibels_of(low) - 2) && !is_picked) return false;
+      if (value > scaled(decibels_of(high) + 2)) return false;
     }
   }
   return !played.events.empty();

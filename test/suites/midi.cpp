@@ -197,7 +197,7 @@ static bool are_same(const Messages& a, const Messages& b) {
 }
 
 static bool a_drawn_phrase_gives_its_events_messages(Dice& dice) {
-  Settings settings = default_settings(std::array{22050, 44100, 48000, 96000}[dice.from(0, 3)]);
+  Settings settings = default_settings(draw_rate(dice));
   settings.bend_range_cents = std::array{0, 100, 200, 231, 1200}[dice.from(0, 4)];
   const long least = std::max((settings.bend_range_cents + 99) / 100, int64_t(1));
   MidiSettings midi = on_channel(dice.from(1, 16));

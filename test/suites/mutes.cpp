@@ -39,7 +39,7 @@ static double silent_at(const Pluck& pluck) { return pluck.muted_at + 6 * pluck.
 
 static bool mute_keeps_the_pitch(Dice& dice, long lowest, long highest) {
   const Pluck pluck = draw_muted(dice, lowest, highest);
-  Settings settings = default_settings(std::array{22050, 44100, 48000, 96000}[dice.from(0, 3)]);
+  Settings settings = default_settings(draw_rate(dice));
   settings.lowest_note = std::min(lowest, 38l);
   const Events events = follow(sound_of({pluck}, silent_at(pluck), settings.sample_rate), settings);
   return ends_where_it_stood(pluck.muted_at * settings.sample_rate / rate, events);

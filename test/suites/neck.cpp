@@ -125,7 +125,7 @@ static void hammer_ons_and_pull_offs_are_new_notes() {
       CHECK(took <= (std::abs(step) < 12 ? 45 : 65), "note %d by %d in %g ms", note, step, took);
 
       // A pull-off that sounds like a pick may be timed from its second cycle.
-      const double cycle = 1000 / (440 * std::exp2((note + step - 69) / 12.0));
+      const double cycle = cycle_of(note + step);
       const double tolerance = starts[1].cause == follower_Cause_pick ? 10 + cycle : 10;
       CHECK(std::abs(ms(starts[1].delay) - took) <= tolerance, "note %d by %d", note, step);
     }
@@ -207,7 +207,7 @@ static void a_slide_ends_on_its_last_fret() {
 // A string's sound is spiky, so its peaks are far above its level, and a short look at it misleads.
 static void a_steady_buzz_just_under_the_gate_starts_nothing() {
   for (double note = 38; note <= 70; note += 0.37) {
-    const double gate = std::pow(10, -50.0 / 20), hz = 440 * std::exp2((note - 69) / 12);
+    const double hz = hz_of(note);
     std::vector<float> sound(rate / 4);
     for (size_t i = 0; i < sound.size(); i++) {
       for (int harmonic = 1; harmonic <= 18; harmonic++) {

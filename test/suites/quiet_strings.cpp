@@ -61,7 +61,7 @@ static void the_quiet_string_takes_over_at_the_mute() {
 static void a_weak_fundamental_is_still_found() {
   for (long note = 40; note <= 64; note++) {
     Duo duo{{double(note), 0, INFINITY, 1, {0.03, 0.2, 0.03, 0.08, 0, 0.02}}, pluck_of(note, 0.2), 200};
-    const double cycle = 1000 / (440 * std::exp2((note - 69) / 12.0));
+    const double cycle = cycle_of(note);
     CHECK(sounds_from(std::max(2 * cycle, cycle + 7) + 8, note, follow(sound_of({duo.loud}, 200))), "%ld alone", note);
 
     for (long open : open_strings) {

@@ -10,7 +10,7 @@ enum Planes { usual, pulled };
 
 // The stiffest are like a wound string at its 12th fret, and the deepest beats dip by 15 dB.
 static void make_real(Dice& dice, Pluck& pluck, Planes planes) {
-  const double hz = 440 * std::exp2((pluck.note - 69) / 12);
+  const double hz = hz_of(pluck.note);
   pluck.stiffness = dice.between(0, 0.0005);
   pluck.beat_depth = dice.between(0, 0.7);
   pluck.beat_hz = dice.between(0.3, planes == pulled ? 3 : std::min(0.0087 * hz, 3.0));

@@ -101,7 +101,7 @@ static void levels_tuning_and_settings_make_no_difference() {
   for (unsigned seed = 0; seed < 500; seed++) {
     Dice dice{std::mt19937(seed)};
     const auto [first, second] = draw_change(dice, dice.between(0, 100));
-    const int sample_rate = std::array{22050, 44100, 48000, 96000}[seed % 4];
+    const int sample_rate = sample_rates[seed % 4];
     Settings settings = default_settings(sample_rate);
     settings.bend_range_cents = std::array{0, 200, 1200}[seed % 3];
     if (seed % 5 == 0) settings.lowest_note = std::lround(std::min({first.note, second.note, 64.0}));

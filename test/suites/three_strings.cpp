@@ -29,7 +29,7 @@ struct Change {
     second = {to + dice.between(-0.1, 0.1), picked_at, INFINITY, std::exp2(dice.between(-1, 1))};
     quiet = {open + dice.between(-0.1, 0.1), 0};
     const double under = dice.between(15, dice.from(0, 1) ? 20 : 32);
-    quiet.gain = std::min(1.0, second.level_at(picked_at) / first.level_at(picked_at)) * std::pow(10, -under / 20);
+    quiet.gain = std::min(1.0, second.level_at(picked_at) / first.level_at(picked_at)) * gain_of(-under);
   }
 
   Events events(double length, int sample_rate = rate) const {
@@ -47,7 +47,7 @@ struct Change {
 
 static bool brief_overlap_starts_just_the_new_note(Dice& dice) {
   const Change change(dice, 0, 100);
-  return change.is_followed(change.first.muted_at + 80, std::array{22050, 44100, 48000, 96000}[dice.from(0, 3)]);
+  return change.is_followed(change.first.muted_at + 80, draw_rate(dice));
 }
 
 static bool stiff_strings_are_followed(Dice& dice) {

@@ -66,7 +66,7 @@ static bool faint_warble_is_one_note(Dice& dice) {
 // A modeled string has dozens of harmonics, and the highest beat very fast.
 static bool modeled_warble_is_one_note(Dice& dice) {
   const Pluck pluck = draw_warble(dice, 40, 80);
-  const double hz = 440 * std::exp2((pluck.note - 69) / 12);
+  const double hz = hz_of(pluck.note);
   StringModel first(rate, dice.from(0, 9999));
   first.pickup_position = dice.between(0.05, 0.25);
   first.pick_position = dice.between(0.08, 0.3);

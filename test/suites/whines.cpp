@@ -32,24 +32,24 @@ static void add_treble(Dice& dice, std::vector<float>& sound, double decibels, d
   const double highest = dice.from(0, 1) ? 5000 : std::min(sample_rate / 2.0, 20000.0);
   for (long i = 0; i < count; i++) {
     const double hz = dice.between(4000, highest), phase = dice.between(0, 2 * std::numbers::pi);
-    add_sine(sound, hz, gate * std::pow(10, decibels / 20) * std::sqrt(2.0 / count), from, to, phase, sample_rate);
+    add_sine(sound, hz, gate * gain_of(decibels) * std::sqrt(2.0 / count), from, to, phase, sample_rate);
   }
 }
 
 // The faint sound is hum, a string of either timbre, or nothing at all.
 static bool faint_sound_gets_no_note(Dice& dice) {
-  Settings settings = default_settings(std::array{22050, 44100, 48000, 96000}[dice.from(0, 3)]);
+  Settings settings = default_settings(draw_rate(dice));
   if (dice.from(0, 1)) settings.lowest_note = dice.from(30, 64);
 
   const double decibels = dice.from(0, 1) ? -3 : dice.between(-20, -3);
   Pluck string{dice.between(38, 96), dice.between(0, 150)};
   if (dice.from(0, 2) == 0) string.amplitudes.fill(0.1);
-  string.gain = gate * std::pow(10, decibels / 20) / string.level_at(string.picked_at);
+  string.gain = gate * gain_of(decibels) / string.level_at(string.picked_at);
   const long kind = dice.from(0, 5);
   std::vector<float> sound = sound_of(std::vector<Pluck>(kind > 1, string), 300, settings.sample_rate);
   if (kind == 1) {
     const double hz = std::array{50, 60, 100, 120, 150, 180}[dice.from(0, 5)];
-    add_sine(sound, hz, gate * std::pow(10, decibels / 20) * std::sqrt(2), 0, 300, 0, settings.sample_rate);
+    add_sine(sound, hz, gate * gain_of(decibels) * std::sqrt(2), 0, 300, 0, settings.sample_rate);
   }
 
   const double from = dice.between(0, 100), to = from + dice.between(30, 200);
@@ -65,7 +65,7 @@ static bool soft_note_starts_promptly(Dice& dice, bool has_treble) {
   std::vector<float> sound = sound_of({pluck}, 200);
   if (has_treble) add_treble(dice, sound, dice.between(-6, decibels - 4), 0, 200, rate);
 
-  const double cycle = 1000 / (440 * std::exp2((note - 69) / 12.0));
+  const double cycle = cycle_of(note);
   const double took = has_treble ? 80 : std::max(2 * cycle, cycle + 7) + 10;
   const Events events = follow(sound);
   return notes_of(events) == Notes{note} && last_starts_between(pluck.picked_at, pluck.picked_at + took, events);

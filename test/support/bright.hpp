@@ -18,7 +18,7 @@ struct Bright {
     std::array<double, count> speeds;  // In radians per sample.
     std::array<std::complex<double>, count> waves, turns;
     for (int k = 1; k <= count; k++) {
-      speeds[k - 1] = 2 * pi * 440 * std::exp2((note - 69) / 12) / rate * k *
+      speeds[k - 1] = 2 * pi * hz_of(note) / rate * k *
                       std::sqrt((1 + stiffness * k * k) / (1 + stiffness));
       waves[k - 1] = level * std::sin(k * pi * pick_position) * std::sin(k * pi * pickup_position) / k;
     }

@@ -5,12 +5,12 @@
 #include <cstdio>
 
 #include "note_follower.hpp"
+#include "units.hpp"
 
 using namespace guitar;
 using Events = std::vector<Event>;
 using Notes = std::vector<long>;
 
-constexpr int rate = 48000;
 static std::atomic<int> failures = 0;
 
 // After the condition come a format and its values, which say which case this is.
@@ -22,8 +22,6 @@ static std::atomic<int> failures = 0;
     std::printf(__VA_ARGS__);                                                              \
     std::puts("");                                                                         \
   } while (false)
-
-inline double ms(long samples, int sample_rate = rate) { return 1000.0 * samples / sample_rate; }
 
 // Returns the events for a sound, and checks that they make whole notes, one at a time.
 inline Events follow(std::span<const float> sound, Settings settings = default_settings(rate),

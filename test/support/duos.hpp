@@ -24,7 +24,7 @@ struct Duo {
     for (double time = loud.picked_at; time <= length; time += 20) {
       most = std::max(most, quiet.level_at(time) / loud.level_at(time));
     }
-    quiet.gain *= std::pow(10, -under / 20) / most;
+    quiet.gain *= gain_of(-under) / most;
   }
 
   Events events() const { return follow(sound_of({loud, quiet}, length, sample_rate), default_settings(sample_rate)); }
@@ -55,13 +55,11 @@ struct Duo {
   }
 };
 
-inline const long open_strings[] = {40, 45, 50, 55, 59, 64};
-
 // The quiet string is brushed by the same stroke, or has been ringing. The note may bend or shake.
 inline Duo draw_duo(Dice& dice, double most_under) {
   Duo duo{pluck_of(dice.from(40, 88) + dice.between(-0.1, 0.1), dice.between(0.2, 0.4)),
           pluck_of(dice.from(0, 2) ? open_strings[dice.from(0, 5)] : dice.from(40, 80), 0.2), 0};
-  duo.sample_rate = std::array{22050, 44100, 48000, 96000}[dice.from(0, 3)];
+  duo.sample_rate = draw_rate(dice);
   duo.loud.dulling = duo.quiet.dulling = dice.from(0, 1);
   duo.loud.picked_at = dice.from(0, 2) ? 20 : dice.between(80, 300);
   duo.quiet.picked_at = dice.from(0, 1) ? 20 : dice.between(10, 35);

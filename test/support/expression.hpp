@@ -3,8 +3,6 @@
 
 #include "synth.hpp"
 
-inline double gain_of(double decibels) { return std::pow(10, decibels / 20); }
-
 inline Performance perform_loudly(std::span<const float> sound, Settings settings = default_settings(rate)) {
   MidiSettings midi = default_midi_settings();
   midi.loudness = true;
@@ -21,7 +19,7 @@ inline int expression_at(double time, const Performance& played) {
 }
 
 inline Settings draw_settings(Dice& dice) {
-  Settings settings = default_settings(std::array{22050, 44100, 48000, 96000}[dice.from(0, 3)]);
+  Settings settings = default_settings(draw_rate(dice));
   settings.lowest_note = std::array{30, 38, 38, 64}[dice.from(0, 3)];
   settings.gate_db = std::array{-120, -70, -50, -50}[dice.from(0, 3)];
   return settings;

@@ -3,8 +3,6 @@
 
 #include "plucks.hpp"
 
-inline const double gate = std::pow(10, -50.0 / 20);
-
 // Sines at some multiples of the mains' frequency, with amplitudes of 1 divided by the multiple.
 inline std::vector<double> hum_of(double hz, std::initializer_list<int> multiples, size_t size) {
   std::vector<double> hum(size);
@@ -26,7 +24,7 @@ inline Pluck soft(double note, double picked_at) { return {note, picked_at, INFI
 // A string whose level at its pick is this many decibels over the gate.
 inline Pluck string_at(double decibels, double note, double picked_at) {
   Pluck pluck{note, picked_at};
-  pluck.gain = gate * std::pow(10, decibels / 20) / pluck.level_at(picked_at);
+  pluck.gain = gate * gain_of(decibels) / pluck.level_at(picked_at);
   return pluck;
 }
 
@@ -58,7 +56,7 @@ inline Events follow_in_noise(Dice& dice, const std::vector<Pluck>& plucks, doub
   double energy = 0;
   for (double sample : noise) energy += sample * sample;
   const double under = dice.from(0, 2) ? 6 : dice.between(6, 15);
-  return follow_over(sound, noise, gate * std::pow(10, -under / 20) / std::sqrt(energy / noise.size()));
+  return follow_over(sound, noise, gate * gain_of(-under) / std::sqrt(energy / noise.size()));
 }
 
 // Half are on the low strings, which are the nearest to hum.
@@ -72,6 +70,6 @@ inline Pluck draw_string(Dice& dice, double picked_at) {
 // When a string has faded to this many decibels above the gate.
 inline double time_at(double decibels, const Pluck& pluck) {
   double time = pluck.picked_at;
-  while (pluck.level_at(time) > gate * std::pow(10, decibels / 20)) time += 5;
+  while (pluck.level_at(time) > gate * gain_of(decibels)) time += 5;
   return time;
 }

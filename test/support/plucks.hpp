@@ -65,7 +65,7 @@ struct Pluck {
 inline std::vector<float> sound_of(const std::vector<Pluck>& plucks, double length, int sample_rate = rate) {
   std::vector<float> sound(std::lround(length * sample_rate / 1000));
   for (const Pluck& pluck : plucks) {
-    const double hz = 440 * std::exp2((pluck.note - 69) / 12);
+    const double hz = hz_of(pluck.note);
     double gained = 0;  // The cycles that bending has added.
     for (size_t i = std::lround(pluck.picked_at * sample_rate / 1000); i < sound.size(); i++) {
       const double now = ms(i, sample_rate), age = (now - pluck.picked_at) / 1000;
@@ -109,6 +109,8 @@ struct Dice {
   long from(long low, long high) { return low + random() % (high - low + 1); }
 };
 
+inline int draw_rate(Dice& dice) { return sample_rates[dice.from(0, 3)]; }
+
 // Checks that no more than `allowed` of the seeds from 0 up to `draws` go wrong. It tries four at a time.
 inline void check_rate(const char* title, size_t allowed, unsigned draws, std::function<bool(Dice&)> is_right) {
   std::vector<char> was_right(draws);
@@ -130,12 +132,6 @@ inline void check_rate(const char* title, size_t allowed, unsigned draws, std::f
   const size_t wrong = std::ranges::count(was_right, false);
   std::printf("%s: %zu of %u wrong\n", title, wrong, draws);
   CHECK(wrong <= allowed, "%s, at seeds%s", title, seeds.c_str());
-}
-
-// Whether two notes are in unison, or the higher is one of the lower's harmonics.
-inline bool are_harmonic(long a, long b) {
-  const double ratio = std::exp2(std::abs(a - b) / 12.0);
-  return std::abs(1200 * std::log2(ratio / std::round(ratio))) < 20;
 }
 
 // Whether `note` has started by `time`, and sounds until the flush.
