@@ -1,8 +1,7 @@
 // Bends low notes on a bright, stiff string.
-#include <cstdlib>
-
+#include "bends.hpp"
 #include "bright.hpp"
-#include "duos.hpp"
+#include "events.hpp"
 
 static void a_smooth_bend_is_one_note() {
   struct Bend {
@@ -13,7 +12,7 @@ static void a_smooth_bend_is_one_note() {
        {Bend{40, 38, 100, 90, INFINITY}, {38, 38, 130, 80, 50}, {31, 30, 120, 160, 50}}) {
     Bright string{double(note)};
     string.bend = bend_of(200, from, length, hold);
-    CHECK(notes_of(follow_from(lowest_note, bright_sound_of({string}, 2000))) == Notes{note}, "%ld", note);
+    CHECK(notes_of(follow_down_to(lowest_note, bright_sound_of({string}, 2000))) == Notes{note}, "%ld", note);
   }
 }
 
@@ -35,7 +34,8 @@ static bool bend_is_one_note(Dice& dice, long lowest, long highest, double fade_
   Bright string = draw_bright(dice, lowest, highest);
   string.fade_time = fade_time;
   const double end = draw_bend(dice, string);
-  return notes_of(follow_from(lowest, bright_sound_of({string}, end + 60))) == Notes{long(string.note)};
+  const Events events = follow_down_to(std::min(lowest, drop_d), bright_sound_of({string}, end + 60));
+  return notes_of(events) == Notes{long(string.note)};
 }
 
 static void a_bend_up_to_a_quiet_string_is_one_note() {
@@ -63,5 +63,5 @@ int main() {
   check_rate("a bend under drop D", 0, 400, [](Dice& dice) { return bend_is_one_note(dice, 30, 37); });
   check_rate("a palm-muted bend", 0, 400, [](Dice& dice) { return bend_is_one_note(dice, 38, 50, 150); });
   check_rate("a bend beside a quiet neighbor", 0, 600, bend_beside_a_neighbor_is_one_note);
-  return failures == 0 ? EXIT_SUCCESS : EXIT_FAILURE;
+  return exit_code();
 }

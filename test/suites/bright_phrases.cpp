@@ -1,9 +1,9 @@
 // Picks, hammers on and pulls off low notes on a bright, stiff string, and times them.
-#include <cstdlib>
-
+#include "bends.hpp"
 #include "bright.hpp"
+#include "events.hpp"
 #include "hum.hpp"
-#include "string_model.hpp"
+#include "models.hpp"
 
 // Whether there are just these two notes, and the second has started by `due`.
 static bool are_heard(const std::vector<Bright>& strings, long first, long second, double due) {
@@ -109,7 +109,7 @@ static Phrase play(Dice& dice, const Style& style) {
     const std::vector<double> hum = hum_of(dice.from(0, 1) ? 60 : 50, {2}, sound.size());
     phrase.events = follow_over(sound, hum, 0.7 * gate);
   } else {
-    phrase.events = follow_from(style.lowest, sound);
+    phrase.events = follow_down_to(std::min(style.lowest, drop_d), sound);
   }
   return phrase;
 }
@@ -132,8 +132,7 @@ static Phrase pick_softly(Dice& dice) {
 
 // A finger deadens the string a little as it frets it.
 static Phrase fret_a_modeled_string(Dice& dice) {
-  StringModel string(rate, dice.from(0, 9999));
-  string.pickup_position = dice.between(0.05, 0.25);
+  StringModel string = draw_model(dice);
   const long from = dice.from(39, 50), to = from + (dice.from(0, 1) ? 1 : -1);
   string.pick(from);
   string.ring(dice.between(100, 200));
@@ -155,5 +154,5 @@ int main() {
   check_phrases("over hum", 5, 26.1, 150, in({.lowest = 38, .highest = 64, .has_hum = true}));
   check_phrases("a soft pick", 31, 32.0, 600, pick_softly);
   check_phrases("a modeled string", 6, 20.5, 600, fret_a_modeled_string);
-  return failures == 0 ? EXIT_SUCCESS : EXIT_FAILURE;
+  return exit_code();
 }

@@ -1,16 +1,12 @@
 // Lets the sound stay under the gate. That has to end the note within 250 ms, and only the player may start another.
-#include <cstdlib>
-
+#include "bends.hpp"
+#include "events.hpp"
 #include "hum.hpp"
+#include "plucks.hpp"
 
 static Events follow_over_hum(const std::vector<Pluck>& plucks) {
   const std::vector<float> sound = sound_of(plucks, 2000);
   return follow_over(sound, hum_of(120, {1}, sound.size()), 0.0028);
-}
-
-static Events ends_of(Events events) {
-  std::erase_if(events, [](const Event& event) { return event.kind != follower_Kind_end; });
-  return events;
 }
 
 static bool is_silence_between(double from, double to, const Event& end) {
@@ -135,5 +131,5 @@ int main() {
   check_rate("a string that rings on over hum", 0, 400, string_stays_ended_over_hum);
   check_rate("a pick after a mute", 0, 300, [](Dice& dice) { return same_note_is_picked_again(dice, true); });
   check_rate("a pick after a fade", 0, 300, [](Dice& dice) { return same_note_is_picked_again(dice, false); });
-  return failures == 0 ? EXIT_SUCCESS : EXIT_FAILURE;
+  return exit_code();
 }

@@ -1,5 +1,9 @@
 // Picks hard after a soft note. Controller 11 mustn't make the old note flare up before the new one starts.
+#include "events.hpp"
 #include "expression.hpp"
+#include "plucks.hpp"
+#include "string_model.hpp"
+#include "synth.hpp"
 
 // Whether controller 11 stays within 3 of where it stood at a pick, until a note starts, if one does.
 static bool has_no_flare(double picked_at, const Performance& played) {
@@ -58,5 +62,5 @@ int main() {
   check_rate("Late mutes", 0, 1000, a_change_of_string_has_no_flare(100));
   check_rate("Long overlaps", 2, 1000, a_change_of_string_has_no_flare(400));
   check_rate("Picks of one string", 0, 1000, a_harder_pick_of_one_string_has_no_flare);
-  return failures == 0 ? EXIT_SUCCESS : EXIT_FAILURE;
+  return exit_code();
 }

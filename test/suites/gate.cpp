@@ -1,7 +1,7 @@
 // Plays sound that's under the gate beside sound that's over it. The loud one mustn't let the faint one in.
-#include <cstdlib>
-
+#include "events.hpp"
 #include "hum.hpp"
+#include "plucks.hpp"
 
 static Pluck draw_faint_string(Dice& dice) {
   const double decibels = dice.between(-12, -1);
@@ -88,5 +88,5 @@ int main() {
   check_rate("a click", 0, 1000, click_starts_no_faint_string);
   check_rate("a DC offset", 0, 1000, offset_starts_no_faint_string);
   check_rate("a note that's stopped dead", 0, 1000, dead_stop_starts_no_faint_string);
-  return failures == 0 ? EXIT_SUCCESS : EXIT_FAILURE;
+  return exit_code();
 }

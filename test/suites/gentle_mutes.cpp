@@ -1,6 +1,6 @@
 // Changes strings with a mute that may be as gentle as a factor of e each 60 ms.
-#include <cstdlib>
-
+#include "bends.hpp"
+#include "events.hpp"
 #include "plucks.hpp"
 
 static void a_harmonic_sounds_after_a_gentle_mute() {
@@ -72,5 +72,5 @@ int main() {
 
   // README.md owns up to this.
   check_rate("a vibrato", 5, 300, [](Dice& dice) { return fading_fundamental_keeps_its_octave(dice, 1, 50, true); });
-  return failures == 0 ? EXIT_SUCCESS : EXIT_FAILURE;
+  return exit_code();
 }

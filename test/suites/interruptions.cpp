@@ -1,6 +1,5 @@
 // Buries a note under a scratch or a chord. Whatever that plays, the string that then rings alone has to sound.
-#include <cstdlib>
-
+#include "events.hpp"
 #include "plucks.hpp"
 
 // Adds the dull noise of a pick that's raked over muted strings.
@@ -46,5 +45,5 @@ int main() {
   check_rate("a pick after a scratch", 0, 500, pick_after_a_scratch_is_heard);
   check_rate("a string that rings through a scratch", 0, 500, string_is_heard_after_a_scratch);
   check_rate("a string that rings through a chord", 0, 500, string_is_heard_after_a_chord);
-  return failures == 0 ? EXIT_SUCCESS : EXIT_FAILURE;
+  return exit_code();
 }

@@ -1,6 +1,10 @@
 // Checks how controller 11 follows the sound's level.
+#include "bends.hpp"
+#include "events.hpp"
 #include "expression.hpp"
 #include "hum.hpp"
+#include "plucks.hpp"
+#include "synth.hpp"
 
 // A gain or a level at each time.
 using Envelope = std::function<double(double)>;
@@ -173,5 +177,5 @@ int main() {
   check_rate("Strings", 0, 300, a_string_is_followed);
   check_rate("Second strings", 2, 300, a_second_strings_swell_is_followed);
   check_rate("Steady tones in noise", 0, 300, a_steady_tone_rests_over_hum_and_hiss);
-  return failures == 0 ? EXIT_SUCCESS : EXIT_FAILURE;
+  return exit_code();
 }

@@ -1,22 +1,15 @@
 // Plays bends and jumps under drop D, where a smooth bend takes at least 160 ms, and 160 ms for each whole tone.
-#include <cstdlib>
-
+#include "bends.hpp"
+#include "events.hpp"
+#include "models.hpp"
 #include "plucks.hpp"
-#include "string_model.hpp"
-
-static Events follow_down_to(long lowest_note, const std::vector<float>& sound, long bend_range = 200) {
-  Settings settings = default_settings(rate);
-  settings.lowest_note = lowest_note;
-  settings.bend_range_cents = bend_range;
-  return follow(sound, settings);
-}
 
 static void a_tone_in_160_ms_is_a_bend_and_a_step_is_a_jump() {
   Pluck pluck{31, 0};
   pluck.bend = bend_of(200, 200, 160, 240);
   CHECK(notes_of(follow_down_to(30, sound_of({pluck}, 2000))) == Notes{31}, "a bend");
 
-  pluck.bend = [](double time) { return time < 400 ? 0.0 : 200.0; };
+  pluck.bend = step_of(200, 400);
   const Events starts = starts_of(follow_down_to(30, sound_of({pluck}, 2000)));
   CHECK(notes_of(starts) == (Notes{31, 33}) && starts[1].cause == follower_Cause_jump, "a step");
 }
@@ -30,9 +23,7 @@ static bool smooth_bend_is_one_note(Dice& dice, long most_semitones) {
 
   std::vector<float> sound;
   if (dice.from(0, 3) == 0) {
-    StringModel string(rate, dice.from(0, 9999));
-    string.pickup_position = dice.between(0.05, 0.25);
-    string.pick_position = dice.between(0.08, 0.3);
+    StringModel string = draw_model_and_pick(dice);
     string.pick(note);
     string.ring(wait);
     string.bend(note + semitones, time);
@@ -54,5 +45,5 @@ int main() {
   a_tone_in_160_ms_is_a_bend_and_a_step_is_a_jump();
   check_rate("a bend of up to a tone", 0, 1500, [](Dice& dice) { return smooth_bend_is_one_note(dice, 2); });
   check_rate("a bend of up to two tones", 0, 300, [](Dice& dice) { return smooth_bend_is_one_note(dice, 4); });
-  return failures == 0 ? EXIT_SUCCESS : EXIT_FAILURE;
+  return exit_code();
 }

@@ -1,6 +1,10 @@
 // Checks the MIDI messages for notes, bends and transpositions.
 #include <optional>
 
+#include "bends.hpp"
+#include "events.hpp"
+#include "plucks.hpp"
+#include "string_model.hpp"
 #include "synth.hpp"
 
 static MidiSettings on_channel(long channel, long synth_bend_range = -1) {
@@ -51,7 +55,7 @@ static std::string keys_of(const Performance& played) {
 
 static void legato_overlaps_a_jump_and_not_a_pick() {
   Pluck stepping{57, 0, 600};
-  stepping.bend = [](double time) { return time < 300 ? 0.0 : 200.0; };
+  stepping.bend = step_of(200, 300);
   const std::vector<float> sound = sound_of({stepping, {64, 600}}, 2000);
 
   MidiSettings midi = default_midi_settings();
@@ -196,6 +200,22 @@ static bool are_same(const Messages& a, const Messages& b) {
   return hex_of(a) == hex_of(b) && std::ranges::equal(a, b, {}, &Message::time, &Message::time);
 }
 
+// Picks, hammer-ons, bends of up to four frets and mutes, on a modeled string.
+static std::vector<float> draw_phrase(Dice& dice, int sample_rate) {
+  StringModel string(sample_rate, dice.random());
+  string.pickup_position = dice.between(0.05, 0.25);
+  for (int i = 0; i < 6; i++) {
+    double pitch = dice.from(44, 84) + dice.between(-0.4, 0.4);
+    string.pick(pitch, dice.between(0.05, 0.5), dice.between(8, 25));
+    string.ring(dice.between(70, 200));
+    if (dice.from(0, 1)) string.bend(pitch += dice.between(-4, 4), dice.between(100, 300));
+    if (dice.from(0, 1)) string.fret(pitch + dice.from(-2, 3));
+    string.ring(dice.between(30, 100));
+    if (dice.from(0, 3) == 0) string.mute(dice.between(10, 100));
+  }
+  return string.sound;
+}
+
 static bool a_drawn_phrase_gives_its_events_messages(Dice& dice) {
   Settings settings = default_settings(draw_rate(dice));
   settings.bend_range_cents = std::array{0, 100, 200, 231, 1200}[dice.from(0, 4)];
@@ -291,7 +311,7 @@ static void a_stomp_during_a_bent_note_moves_it_at_once() {
 
 static void legato_overlaps_transposed_keys() {
   Pluck stepping{57, 0};
-  stepping.bend = [](double time) { return time < 300 ? 0.0 : 200.0; };
+  stepping.bend = step_of(200, 300);
   MidiSettings midi = default_midi_settings();
   midi.legato = true;
   const std::string keys = keys_of(transposed(sound_of({stepping}, 2000), {{0, -24}}, midi));
@@ -364,5 +384,5 @@ int main() {
   the_farthest_keys_are_on_the_keyboard();
   a_transposition_outlasts_refusals_and_flushes();
   check_rate("Drawn stomps", 0, 200, drawn_stomps_move_only_the_keys);
-  return failures == 0 ? EXIT_SUCCESS : EXIT_FAILURE;
+  return exit_code();
 }

@@ -1,9 +1,9 @@
 // Mutes a note that's held steady. The synthesizer's release stays at its last bend, so that mustn't move.
-#include <cstdlib>
-
-#include "duos.hpp"
+#include "bends.hpp"
+#include "events.hpp"
 #include "hum.hpp"
-#include "string_model.hpp"
+#include "models.hpp"
+#include "plucks.hpp"
 
 static void a_muted_low_note_ends_in_tune() {
   struct Mute {
@@ -40,7 +40,7 @@ static double silent_at(const Pluck& pluck) { return pluck.muted_at + 6 * pluck.
 static bool mute_keeps_the_pitch(Dice& dice, long lowest, long highest) {
   const Pluck pluck = draw_muted(dice, lowest, highest);
   Settings settings = default_settings(draw_rate(dice));
-  settings.lowest_note = std::min(lowest, 38l);
+  settings.lowest_note = std::min(lowest, drop_d);
   const Events events = follow(sound_of({pluck}, silent_at(pluck), settings.sample_rate), settings);
   return ends_where_it_stood(pluck.muted_at * settings.sample_rate / rate, events);
 }
@@ -51,8 +51,7 @@ static bool mute_in_noise_keeps_the_pitch(Dice& dice) {
 }
 
 static bool modeled_mute_keeps_the_pitch(Dice& dice) {
-  StringModel string(rate, dice.from(0, 9999));
-  string.pickup_position = dice.between(0.05, 0.25);
+  StringModel string = draw_model(dice);
   const long note = dice.from(40, 64);
   string.pick(note);
   string.ring(dice.between(80, 200));
@@ -88,5 +87,5 @@ int main() {
   // README.md owns up to these. Noise makes a soft note's pitch wobble even before the mute.
   check_rate("a palm-muted bend", 3, 500, palm_muted_bend_is_followed);
   check_rate("a mute over hum or hiss", 6, 500, mute_in_noise_keeps_the_pitch);
-  return failures == 0 ? EXIT_SUCCESS : EXIT_FAILURE;
+  return exit_code();
 }

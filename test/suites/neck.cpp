@@ -1,7 +1,5 @@
 // Plays a modeled string into the built library, over the whole neck.
-#include <cstdlib>
-
-#include "checks.hpp"
+#include "events.hpp"
 #include "string_model.hpp"
 
 static void every_fret_is_one_prompt_note() {
@@ -245,12 +243,8 @@ static void wild_sound_makes_whole_notes_in_blocks_of_any_size() {
       }
     }
 
-    auto same = [](const Event& a, const Event& b) {
-      return a.kind == b.kind && a.cause == b.cause && a.note == b.note && a.bend_cents == b.bend_cents &&
-             a.strength == b.strength && a.decided_at == b.decided_at && a.delay == b.delay;
-    };
     const Events whole = follow(sound, settings, sound.size());
-    CHECK(std::ranges::equal(whole, follow(sound, settings, either(1, 777)), same), "seed %u", seed);
+    CHECK(std::ranges::equal(whole, follow(sound, settings, either(1, 777)), are_same), "seed %u", seed);
   }
 }
 
@@ -268,5 +262,5 @@ int main() {
   a_slide_ends_on_its_last_fret();
   a_steady_buzz_just_under_the_gate_starts_nothing();
   wild_sound_makes_whole_notes_in_blocks_of_any_size();
-  return failures == 0 ? EXIT_SUCCESS : EXIT_FAILURE;
+  return exit_code();
 }

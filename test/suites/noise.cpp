@@ -1,7 +1,8 @@
 // Lets a string fade into hum or hiss, and plays that into the built library.
-#include <cstdlib>
-
+#include "bends.hpp"
+#include "events.hpp"
 #include "hum.hpp"
+#include "plucks.hpp"
 
 static void a_note_that_fades_over_hum_does_not_stutter() {
   const std::vector<double> hum = hum_of(60, {1, 2, 3}, 4 * rate);
@@ -59,5 +60,5 @@ int main() {
   a_string_that_only_fades_is_one_note();
   a_bend_in_noise_is_one_note();
   a_pick_or_a_swell_after_a_fade_starts_a_note();
-  return failures == 0 ? EXIT_SUCCESS : EXIT_FAILURE;
+  return exit_code();
 }

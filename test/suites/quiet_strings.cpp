@@ -1,7 +1,8 @@
 // Plays a note with a quiet string ringing beside it into the built library.
-#include <cstdlib>
-
+#include "bends.hpp"
 #include "duos.hpp"
+#include "events.hpp"
+#include "plucks.hpp"
 
 static void a_quiet_string_does_not_steal_a_bend() {
   for (auto [note, quiet, level] : {std::array{81.0, 59.0, 0.02}, {83.0, 64.0, 0.02}, {57.0, 64.0, 0.035}}) {
@@ -89,5 +90,5 @@ int main() {
   the_quiet_string_takes_over_at_the_mute();
   a_weak_fundamental_is_still_found();
   a_soft_string_that_is_picked_later_is_a_change_of_string();
-  return failures == 0 ? EXIT_SUCCESS : EXIT_FAILURE;
+  return exit_code();
 }

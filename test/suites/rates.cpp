@@ -1,9 +1,10 @@
 // Counts the mistakes that README.md owns up to, so that none of them gets commoner unnoticed.
-#include <cstdlib>
-
+#include "bends.hpp"
 #include "duos.hpp"
+#include "events.hpp"
 #include "hum.hpp"
-#include "string_model.hpp"
+#include "models.hpp"
+#include "plucks.hpp"
 
 static void weaken_fundamental(Pluck& pluck) {
   const double level = pluck.amplitudes[0];
@@ -55,40 +56,32 @@ static bool faint_hammer_on_in_noise_is_a_new_note(Dice& dice) {
   return notes_of(follow_in_noise(dice, {pluck}, at + 150)) == Notes{note, note + frets};
 }
 
-static StringModel draw_model(Dice& dice, long note) {
-  StringModel string(rate, dice.from(0, 9999));
-  string.pickup_position = dice.between(0.05, 0.25);
-  string.pick_position = dice.between(0.08, 0.3);
+static StringModel draw_ringing(Dice& dice, long note) {
+  StringModel string = draw_model_and_pick(dice);
   string.pick(note);
   string.ring(dice.between(80, 200));
   return string;
 }
 
-static Notes notes_down_to(long lowest_note, const StringModel& string) {
-  Settings settings = default_settings(rate);
-  settings.lowest_note = lowest_note;
-  return notes_of(follow(string.sound, settings));
-}
-
 // A quick bend of a low note takes only a few cycles, so what keeps it whole can also hide a jump.
 static bool quick_low_bend_is_one_note(Dice& dice, long lowest_note) {
   const long note = lowest_note + dice.from(0, 3);
-  StringModel string = draw_model(dice, note);
+  StringModel string = draw_ringing(dice, note);
   const double semitones = dice.between(0.5, 2), time = dice.between(80, 100);
   string.bend(dice.from(0, 1) ? note + semitones : note - semitones, time);
   string.ring(dice.between(0, 100));
   string.bend(note, time);
   string.ring(80);
-  return notes_down_to(lowest_note, string) == Notes{note};
+  return notes_of(follow_down_to(lowest_note, string.sound)) == Notes{note};
 }
 
 static bool low_jump_is_a_new_note(Dice& dice, long lowest_note) {
   long from = lowest_note + dice.from(0, 3), to = from + dice.from(1, 2);
   if (dice.from(0, 1)) std::swap(from, to);
-  StringModel string = draw_model(dice, from);
+  StringModel string = draw_ringing(dice, from);
   string.fret(to);
   string.ring(150);
-  return notes_down_to(lowest_note, string) == Notes{from, to};
+  return notes_of(follow_down_to(lowest_note, string.sound)) == Notes{from, to};
 }
 
 // Each limit is a little over today's count, since another processor may round differently. When a count
@@ -106,5 +99,5 @@ int main() {
   check_rate("a quick bend near low F#", 32, 200, [](Dice& dice) { return quick_low_bend_is_one_note(dice, 30); });
   check_rate("a jump near drop D", 5, 1000, [](Dice& dice) { return low_jump_is_a_new_note(dice, 38); });
   check_rate("a jump near low F#", 2, 500, [](Dice& dice) { return low_jump_is_a_new_note(dice, 30); });
-  return failures == 0 ? EXIT_SUCCESS : EXIT_FAILURE;
+  return exit_code();
 }

@@ -1,8 +1,9 @@
 // Plays strings that are stiff and that beat, as real ones do, into the built library.
-#include <cstdlib>
-
+#include "bends.hpp"
 #include "duos.hpp"
+#include "events.hpp"
 #include "hum.hpp"
+#include "plucks.hpp"
 
 // A string's two planes are usually within 15 cents of each other. A pickup's magnet can pull those of
 // a low string several times as far apart, so that it warbles.
@@ -136,5 +137,5 @@ int main() {
   check_rate("a warbling bend", 1, 200, [](Dice& dice) { return bend_is_one_note(dice, pulled, silent); });
   check_rate("a bend in noise", 1, 300, [](Dice& dice) { return bend_is_one_note(dice, usual, noisy); });
   check_rate("beside a quiet string", 4, 500, [](Dice& dice) { return quiet_string_leaves_the_note(dice, usual); });
-  return failures == 0 ? EXIT_SUCCESS : EXIT_FAILURE;
+  return exit_code();
 }

@@ -1,7 +1,6 @@
 // Plays one string with settings that aren't the defaults.
-#include <cstdlib>
-
-#include "duos.hpp"
+#include "events.hpp"
+#include "plucks.hpp"
 
 static void notes_and_bends_are_measured_from_the_tuning() {
   struct Tuning {
@@ -36,5 +35,5 @@ static void a_higher_gate_shuts_out_a_soft_note_and_ends_a_loud_one_sooner() {
 int main() {
   notes_and_bends_are_measured_from_the_tuning();
   a_higher_gate_shuts_out_a_soft_note_and_ends_a_loud_one_sooner();
-  return failures == 0 ? EXIT_SUCCESS : EXIT_FAILURE;
+  return exit_code();
 }

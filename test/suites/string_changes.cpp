@@ -1,6 +1,5 @@
 // Moves from one string to another while the first still rings, and plays that into the built library.
-#include <cstdlib>
-
+#include "events.hpp"
 #include "plucks.hpp"
 #include "string_model.hpp"
 
@@ -204,5 +203,5 @@ int main() {
   a_weak_fundamental_is_found_after_any_of_its_harmonics();
   a_clean_change_waits_for_nothing();
   hum_under_the_gate_is_not_a_string();
-  return failures == 0 ? EXIT_SUCCESS : EXIT_FAILURE;
+  return exit_code();
 }

@@ -1,7 +1,6 @@
 // Changes strings while a quiet one rings beside both.
-#include <cstdlib>
-
-#include "duos.hpp"
+#include "events.hpp"
+#include "plucks.hpp"
 
 static void a_quiet_string_adds_no_note_to_a_change() {
   for (auto [quiet, from, to] : {std::array{55l, 82l, 84l}, {45l, 56l, 58l}}) {
@@ -86,5 +85,5 @@ int main() {
   check_rate("a gentle mute", 0, 500, gentle_mute_is_followed);
   check_rate("a long overlap", 0, 500, string_that_is_left_sounds);
   check_rate("a pick after a mute", 0, 500, pick_after_a_mute_is_heard);
-  return failures == 0 ? EXIT_SUCCESS : EXIT_FAILURE;
+  return exit_code();
 }

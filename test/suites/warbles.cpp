@@ -1,8 +1,7 @@
 // Plays strings whose harmonics beat at their own rates. A beat must never pass for a pick, nor hide one.
-#include <cstdlib>
-
-#include "hum.hpp"
-#include "string_model.hpp"
+#include "events.hpp"
+#include "models.hpp"
+#include "plucks.hpp"
 
 // Two strings that are picked together: the note at 0.2, and one at 0.12 that's `hz` higher.
 static Pluck warbling(double note, double hz, double picked_at) {
@@ -48,9 +47,7 @@ static Pluck draw_warble(Dice& dice, long lowest, long highest) {
 
 static bool warble_is_one_note(Dice& dice, long lowest_note, long highest_note) {
   const Pluck pluck = draw_warble(dice, lowest_note, highest_note);
-  Settings settings = default_settings(rate);
-  settings.lowest_note = lowest_note;
-  return notes_of(follow(sound_of({pluck}, 1500), settings)) == Notes{long(pluck.note)};
+  return notes_of(follow_down_to(lowest_note, sound_of({pluck}, 1500))) == Notes{long(pluck.note)};
 }
 
 // Fast, deep beats are steepest when the harmonics dip together, or when little but the fundamental is left.
@@ -67,9 +64,7 @@ static bool faint_warble_is_one_note(Dice& dice) {
 static bool modeled_warble_is_one_note(Dice& dice) {
   const Pluck pluck = draw_warble(dice, 40, 80);
   const double hz = hz_of(pluck.note);
-  StringModel first(rate, dice.from(0, 9999));
-  first.pickup_position = dice.between(0.05, 0.25);
-  first.pick_position = dice.between(0.08, 0.3);
+  StringModel first = draw_model_and_pick(dice);
   StringModel second = first;
   first.pick(pluck.note, 0.3);
   second.pick(pluck.note + 12 * std::log2(1 + pluck.beat_hz / hz), 0.3 * pluck.beat_depth);
@@ -107,5 +102,5 @@ int main() {
   check_rate("a second pick", 38, 600, [](Dice& dice) { return last_pick_is_heard(dice, 2, 500, 80); });
   check_rate("a second pick, within 35 ms", 93, 600, [](Dice& dice) { return last_pick_is_heard(dice, 2, 500, 35); });
   check_rate("fast picking", 75, 600, [](Dice& dice) { return last_pick_is_heard(dice, 4, 30, 80); });
-  return failures == 0 ? EXIT_SUCCESS : EXIT_FAILURE;
+  return exit_code();
 }

@@ -1,7 +1,6 @@
 // Plays faint sounds beside a loud whine or hiss that lies above 4 kHz. That mustn't let them through the gate.
-#include <cstdlib>
-
-#include "hum.hpp"
+#include "events.hpp"
+#include "plucks.hpp"
 
 static void add_sine(std::vector<float>& sound, double hz, double amplitude, double from, double to, double phase = 0,
                      int sample_rate = rate) {
@@ -78,5 +77,5 @@ int main() {
 
   // Treble can spoil a soft note's pitch, which README.md owns up to. The gate mustn't make that commoner.
   check_rate("a soft note beside treble", 5, 1000, [](Dice& dice) { return soft_note_starts_promptly(dice, true); });
-  return failures == 0 ? EXIT_SUCCESS : EXIT_FAILURE;
+  return exit_code();
 }

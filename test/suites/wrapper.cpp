@@ -1,7 +1,7 @@
 // Checks that the C++ wrapper allocates only when it has to, and refuses bad input.
 #include <cstdlib>
 
-#include "checks.hpp"
+#include "events.hpp"
 #include "string_model.hpp"
 
 static long allocations = 0;
@@ -88,5 +88,5 @@ int main() {
   the_midi_wrapper_allocates_only_for_a_block_that_is_too_large();
   transposing_never_allocates_even_when_it_is_refused();
   bad_input_is_refused();
-  return failures == 0 ? EXIT_SUCCESS : EXIT_FAILURE;
+  return exit_code();
 }

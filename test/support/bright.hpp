@@ -1,7 +1,16 @@
 // A bright, stiff string, whose many harmonics are sharper the higher they are. Times are in milliseconds.
 #pragma once
 
-#include "plucks.hpp"
+#include <algorithm>
+#include <array>
+#include <cmath>
+#include <complex>
+#include <functional>
+#include <numbers>
+#include <vector>
+
+#include "dice.hpp"
+#include "units.hpp"
 
 // It's 20 sines. It fades by a factor of e each `fade_time`, and once it's muted, also each `mute_time`.
 struct Bright {
@@ -46,17 +55,6 @@ inline std::vector<float> bright_sound_of(const std::vector<Bright>& strings, do
   std::vector<float> sound(std::lround(length * rate / 1000));
   for (const Bright& string : strings) string.add_to(sound);
   return sound;
-}
-
-inline Events follow_from(long lowest_note, const std::vector<float>& sound) {
-  Settings settings = default_settings(rate);
-  settings.lowest_note = std::min(lowest_note, 38l);
-  return follow(sound, settings);
-}
-
-// A hammer-on or a pull-off.
-inline auto step_of(double cents, double at) {
-  return [=](double time) { return time < at ? 0 : cents; };
 }
 
 // Half are the usual string. The rest are up to five times as stiff, and are picked and heard anywhere.

@@ -1,17 +1,23 @@
-// What the C++ tests share.
+// Checks single cases, and counts how many drawn ones go wrong.
 #pragma once
 
+#include <algorithm>
+#include <array>
 #include <atomic>
 #include <cstdio>
+#include <cstdlib>
+#include <functional>
+#include <random>
+#include <string>
+#include <thread>
+#include <vector>
 
-#include "note_follower.hpp"
-#include "units.hpp"
+#include "dice.hpp"
 
-using namespace guitar;
-using Events = std::vector<Event>;
-using Notes = std::vector<long>;
+inline std::atomic<int> failures = 0;
 
-static std::atomic<int> failures = 0;
+// What a suite's `main` returns.
+inline int exit_code() { return failures == 0 ? EXIT_SUCCESS : EXIT_FAILURE; }
 
 // After the condition come a format and its values, which say which case this is.
 #define CHECK(condition, ...)                                                              \
@@ -23,38 +29,25 @@ static std::atomic<int> failures = 0;
     std::puts("");                                                                         \
   } while (false)
 
-// Returns the events for a sound, and checks that they make whole notes, one at a time.
-inline Events follow(std::span<const float> sound, Settings settings = default_settings(rate),
-                     size_t block_size = 128) {
-  NoteFollower follower(settings);
-  Events events;
-  auto keep = [&](const Event& event) { events.push_back(event); };
-  for (size_t at = 0; at < sound.size(); at += block_size) {
-    CHECK(follower.push(sound.subspan(at, std::min(block_size, sound.size() - at)), keep), "sample %zu", at);
-  }
-  follower.flush(keep);
-
-  long sounding = 0, started = 0;
-  for (const Event& event : events) {
-    if (event.kind == follower_Kind_start) {
-      CHECK(sounding == 0, "note %ld", long(event.note_id));
-      sounding = ++started;
+// Checks that no more than `allowed` of the seeds from 0 up to `draws` go wrong. It tries four at a time.
+inline void check_rate(const char* title, size_t allowed, unsigned draws, std::function<bool(Dice&)> is_right) {
+  std::vector<char> was_right(draws);
+  std::atomic<unsigned> next = 0;
+  auto work = [&] {
+    for (unsigned seed = next++; seed < draws; seed = next++) {
+      Dice dice{std::mt19937(seed)};
+      was_right[seed] = is_right(dice);
     }
-    CHECK(event.note_id == sounding, "note %ld", long(event.note_id));
-    CHECK(0 <= event.delay && event.delay <= event.decided_at, "delay %ld", long(event.delay));
-    if (event.kind == follower_Kind_end) sounding = 0;
+  };
+  std::array<std::thread, 4> threads;
+  for (std::thread& thread : threads) thread = std::thread(work);
+  for (std::thread& thread : threads) thread.join();
+
+  std::string seeds;
+  for (unsigned seed = 0; seed < draws; seed++) {
+    if (!was_right[seed]) seeds += " " + std::to_string(seed);
   }
-  CHECK(sounding == 0, "note %ld left on", sounding);
-  return events;
-}
-
-inline Events starts_of(Events events) {
-  std::erase_if(events, [](const Event& event) { return event.kind != follower_Kind_start; });
-  return events;
-}
-
-inline Notes notes_of(const Events& events) {
-  Notes notes;
-  for (const Event& start : starts_of(events)) notes.push_back(start.note);
-  return notes;
+  const size_t wrong = std::ranges::count(was_right, false);
+  std::printf("%s: %zu of %u wrong\n", title, wrong, draws);
+  CHECK(wrong <= allowed, "%s, at seeds%s", title, seeds.c_str());
 }

@@ -1,17 +1,14 @@
 // A note that has a quiet string ringing beside it.
 #pragma once
 
+#include <algorithm>
+#include <array>
+
+#include "bends.hpp"
+#include "dice.hpp"
+#include "events.hpp"
 #include "plucks.hpp"
-
-inline Pluck pluck_of(double note, double level) { return {note, 0, INFINITY, 1, harmonics(level)}; }
-
-inline long bend_at(double time, const Events& events, int sample_rate = rate) {
-  long cents = 0;
-  for (const Event& event : events) {
-    if (ms(event.decided_at, sample_rate) <= time) cents = event.bend_cents;
-  }
-  return cents;
-}
+#include "units.hpp"
 
 // A note, and a string that stays `under` decibels below it until `length`.
 struct Duo {

@@ -1,7 +1,14 @@
 // What the tests of controller 11 share. Times are in milliseconds.
 #pragma once
 
+#include <array>
+#include <span>
+
+#include "dice.hpp"
+#include "events.hpp"
+#include "plucks.hpp"
 #include "synth.hpp"
+#include "units.hpp"
 
 inline Performance perform_loudly(std::span<const float> sound, Settings settings = default_settings(rate)) {
   MidiSettings midi = default_midi_settings();

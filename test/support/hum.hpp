@@ -1,7 +1,14 @@
-// Soft strings, and the hum and hiss that they fade into.
+// Hum and hiss, for strings to fade into.
 #pragma once
 
+#include <cmath>
+#include <numbers>
+#include <vector>
+
+#include "dice.hpp"
+#include "events.hpp"
 #include "plucks.hpp"
+#include "units.hpp"
 
 // Sines at some multiples of the mains' frequency, with amplitudes of 1 divided by the multiple.
 inline std::vector<double> hum_of(double hz, std::initializer_list<int> multiples, size_t size) {
@@ -17,26 +24,6 @@ inline std::vector<double> hum_of(double hz, std::initializer_list<int> multiple
 inline Events follow_over(std::vector<float> sound, const std::vector<double>& noise, double gain) {
   for (size_t i = 0; i < sound.size(); i++) sound[i] += gain * noise[i];
   return follow(sound);
-}
-
-inline Pluck soft(double note, double picked_at) { return {note, picked_at, INFINITY, 1, harmonics(0.02)}; }
-
-// A string whose level at its pick is this many decibels over the gate.
-inline Pluck string_at(double decibels, double note, double picked_at) {
-  Pluck pluck{note, picked_at};
-  pluck.gain = gate * gain_of(decibels) / pluck.level_at(picked_at);
-  return pluck;
-}
-
-// Whether the first note ends after `time`, and before the flush.
-inline bool ends_after(double time, const Events& events) {
-  const auto end = std::ranges::find(events, follower_Kind_end, &Event::kind);
-  return end != events.end() && ms(end->decided_at) > time && end->cause != follower_Cause_flush;
-}
-
-inline bool last_starts_between(double from, double to, const Events& events) {
-  const Events starts = starts_of(events);
-  return !starts.empty() && from < ms(starts.back().decided_at) && ms(starts.back().decided_at) <= to;
 }
 
 // Follows the strings over hum, buzz or hiss, which is usually just 6 dB under the gate.
@@ -57,19 +44,4 @@ inline Events follow_in_noise(Dice& dice, const std::vector<Pluck>& plucks, doub
   for (double sample : noise) energy += sample * sample;
   const double under = dice.from(0, 2) ? 6 : dice.between(6, 15);
   return follow_over(sound, noise, gate * gain_of(-under) / std::sqrt(energy / noise.size()));
-}
-
-// Half are on the low strings, which are the nearest to hum.
-inline Pluck draw_string(Dice& dice, double picked_at) {
-  Pluck pluck = soft(dice.from(40, dice.from(0, 1) ? 55 : 88) + dice.between(-0.1, 0.1), picked_at);
-  pluck.gain = dice.between(1, 2);
-  pluck.dulling = dice.from(0, 1);
-  return pluck;
-}
-
-// When a string has faded to this many decibels above the gate.
-inline double time_at(double decibels, const Pluck& pluck) {
-  double time = pluck.picked_at;
-  while (pluck.level_at(time) > gate * gain_of(decibels)) time += 5;
-  return time;
 }

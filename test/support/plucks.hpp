@@ -3,17 +3,15 @@
 
 #include <algorithm>
 #include <array>
+#include <cmath>
 #include <complex>
 #include <functional>
 #include <numbers>
-#include <random>
-#include <string>
-#include <thread>
+#include <vector>
 
-#include "checks.hpp"
-
-// Goes evenly from 0 to 1.
-inline double ramp(double time, double from, double length) { return std::clamp((time - from) / length, 0.0, 1.0); }
+#include "bends.hpp"
+#include "dice.hpp"
+#include "units.hpp"
 
 inline std::array<double, 6> harmonics(double level) {
   return {level, level / 2, level / 3, level / 4, level / 5, level / 6};
@@ -94,49 +92,28 @@ inline double time_when_left(const Pluck& left, const Pluck& muted) {
   return time;
 }
 
-// Bends by `cents` in `length`, holds that, and lets it back as fast.
-inline auto bend_of(double cents, double from, double length, double hold) {
-  return [=](double time) { return cents * (ramp(time, from, length) - ramp(time, from + length + hold, length)); };
+inline Pluck pluck_of(double note, double level) { return {note, 0, INFINITY, 1, harmonics(level)}; }
+
+inline Pluck soft(double note, double picked_at) { return {note, picked_at, INFINITY, 1, harmonics(0.02)}; }
+
+// A string whose level at its pick is this many decibels over the gate.
+inline Pluck string_at(double decibels, double note, double picked_at) {
+  Pluck pluck{note, picked_at};
+  pluck.gain = gate * gain_of(decibels) / pluck.level_at(picked_at);
+  return pluck;
 }
 
-inline auto vibrato_of(double cents, double from, double hz) {
-  return [=](double time) { return cents * std::sin(2 * std::numbers::pi * hz * std::max(time - from, 0.0) / 1000); };
+// Half are on the low strings, which are the nearest to hum.
+inline Pluck draw_string(Dice& dice, double picked_at) {
+  Pluck pluck = soft(dice.from(40, dice.from(0, 1) ? 55 : 88) + dice.between(-0.1, 0.1), picked_at);
+  pluck.gain = dice.between(1, 2);
+  pluck.dulling = dice.from(0, 1);
+  return pluck;
 }
 
-struct Dice {
-  std::mt19937 random;
-  double between(double low, double high) { return low + (high - low) * random() / random.max(); }
-  long from(long low, long high) { return low + random() % (high - low + 1); }
-};
-
-inline int draw_rate(Dice& dice) { return sample_rates[dice.from(0, 3)]; }
-
-// Checks that no more than `allowed` of the seeds from 0 up to `draws` go wrong. It tries four at a time.
-inline void check_rate(const char* title, size_t allowed, unsigned draws, std::function<bool(Dice&)> is_right) {
-  std::vector<char> was_right(draws);
-  std::atomic<unsigned> next = 0;
-  auto work = [&] {
-    for (unsigned seed = next++; seed < draws; seed = next++) {
-      Dice dice{std::mt19937(seed)};
-      was_right[seed] = is_right(dice);
-    }
-  };
-  std::array<std::thread, 4> threads;
-  for (std::thread& thread : threads) thread = std::thread(work);
-  for (std::thread& thread : threads) thread.join();
-
-  std::string seeds;
-  for (unsigned seed = 0; seed < draws; seed++) {
-    if (!was_right[seed]) seeds += " " + std::to_string(seed);
-  }
-  const size_t wrong = std::ranges::count(was_right, false);
-  std::printf("%s: %zu of %u wrong\n", title, wrong, draws);
-  CHECK(wrong <= allowed, "%s, at seeds%s", title, seeds.c_str());
-}
-
-// Whether `note` has started by `time`, and sounds until the flush.
-inline bool sounds_from(double time, long note, const Events& events, int sample_rate = rate) {
-  const Events starts = starts_of(events);
-  return !starts.empty() && starts.back().note == note && ms(starts.back().decided_at, sample_rate) <= time &&
-         events.back().cause == follower_Cause_flush;
+// When a string has faded to this many decibels above the gate.
+inline double time_at(double decibels, const Pluck& pluck) {
+  double time = pluck.picked_at;
+  while (pluck.level_at(time) > gate * gain_of(decibels)) time += 5;
+  return time;
 }

@@ -1,8 +1,15 @@
 // What the tests of MIDI share. Times are in milliseconds.
 #pragma once
 
-#include "plucks.hpp"
-#include "string_model.hpp"
+#include <algorithm>
+#include <cstdio>
+#include <span>
+#include <string>
+#include <vector>
+
+#include "checks.hpp"
+#include "events.hpp"
+#include "units.hpp"
 
 using Messages = std::vector<Message>;
 
@@ -41,11 +48,6 @@ struct [[gnu::visibility("hidden")]] Performance {
   }
 };
 
-inline bool are_same(const Event& a, const Event& b) {
-  return a.kind == b.kind && a.cause == b.cause && a.note_id == b.note_id && a.note == b.note &&
-         a.bend_cents == b.bend_cents && a.strength == b.strength && a.decided_at == b.decided_at && a.delay == b.delay;
-}
-
 // A transposition that's set once this many samples have been pushed.
 struct Stomp {
   size_t at;
@@ -78,20 +80,4 @@ inline Performance perform(std::span<const float> sound, MidiSettings midi, Sett
   follower.flush(keep_event, [](const Message&) { CHECK(false, "a second flush"); });
   CHECK(std::ranges::equal(played.events, follow(sound, settings), are_same), "%zu events", played.events.size());
   return played;
-}
-
-// Picks, hammer-ons, bends of up to four frets and mutes, on a modeled string.
-inline std::vector<float> draw_phrase(Dice& dice, int sample_rate) {
-  StringModel string(sample_rate, dice.random());
-  string.pickup_position = dice.between(0.05, 0.25);
-  for (int i = 0; i < 6; i++) {
-    double pitch = dice.from(44, 84) + dice.between(-0.4, 0.4);
-    string.pick(pitch, dice.between(0.05, 0.5), dice.between(8, 25));
-    string.ring(dice.between(70, 200));
-    if (dice.from(0, 1)) string.bend(pitch += dice.between(-4, 4), dice.between(100, 300));
-    if (dice.from(0, 1)) string.fret(pitch + dice.from(-2, 3));
-    string.ring(dice.between(30, 100));
-    if (dice.from(0, 3) == 0) string.mute(dice.between(10, 100));
-  }
-  return string.sound;
 }

@@ -8,6 +8,8 @@
 constexpr int rate = 48000;
 inline constexpr std::array sample_rates{22050, 44100, 48000, 96000};
 
+// The default lowest note, and the open strings of standard tuning.
+constexpr long drop_d = 38;
 inline constexpr std::array<long, 6> open_strings{40, 45, 50, 55, 59, 64};
 
 inline double ms(long samples, int sample_rate = rate) { return 1000.0 * samples / sample_rate; }

@@ -1,0 +1,14 @@
+// Draws that a seed repeats.
+#pragma once
+
+#include <random>
+
+#include "units.hpp"
+
+struct Dice {
+  std::mt19937 random;
+  double between(double low, double high) { return low + (high - low) * random() / random.max(); }
+  long from(long low, long high) { return low + random() % (high - low + 1); }
+};
+
+inline int draw_rate(Dice& dice) { return sample_rates[dice.from(0, 3)]; }
