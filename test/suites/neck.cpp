@@ -146,26 +146,22 @@ static void fast_picking_on_one_fret_is_a_note_per_pick() {
   }
 }
 
-static void random_melodies_are_followed() {
-  for (unsigned seed = 0; seed < 60; seed++) {
-    std::mt19937 random(seed);
-    auto between = [&](double low, double high) { return low + (high - low) * random() / random.max(); };
-    const int sample_rate = seed % 2 ? 44100 : 48000;
-    StringModel string(sample_rate, seed);
-    string.pickup_position = between(0.05, 0.25);
+static bool random_melodies_are_followed(Dice& dice) {
+  const int sample_rate = dice.seed % 2 ? 44100 : 48000;
+  StringModel string(sample_rate, dice.seed);
+  string.pickup_position = dice.between(0.05, 0.25);
 
-    Notes melody;
-    for (int i = 0; i < 12; i++) {
-      melody.push_back(40 + random() % 45);
-      string.pick_position = between(0.08, 0.3);
-      const double pitch = melody.back() + between(-0.25, 0.25), force = between(0.15, 0.5);
-      string.pick(pitch, force, between(8, 25));
-      string.ring(between(70, 200));
-      if (random() % 4 == 0) string.bend(pitch + 2, between(80, 200));
-      if (random() % 4 == 0) string.mute(between(10, 100));
-    }
-    CHECK(notes_of(follow(string.sound, default_settings(sample_rate))) == melody, "seed %u", seed);
+  Notes melody;
+  for (int i = 0; i < 12; i++) {
+    melody.push_back(dice.from(40, 84));
+    string.pick_position = dice.between(0.08, 0.3);
+    const double pitch = melody.back() + dice.between(-0.25, 0.25), force = dice.between(0.15, 0.5);
+    string.pick(pitch, force, dice.between(8, 25));
+    string.ring(dice.between(70, 200));
+    if (dice.from(0, 3) == 0) string.bend(pitch + 2, dice.between(80, 200));
+    if (dice.from(0, 3) == 0) string.mute(dice.between(10, 100));
   }
+  return notes_of(follow(string.sound, default_settings(sample_rate))) == melody;
 }
 
 static void clicks_during_vibrato_start_nothing() {
@@ -219,33 +215,30 @@ static void a_steady_buzz_just_under_the_gate_starts_nothing() {
   }
 }
 
-static void wild_sound_makes_whole_notes_in_blocks_of_any_size() {
-  for (unsigned seed = 0; seed < 96; seed++) {
-    std::mt19937 random(seed);
-    auto either = [&](auto a, auto b) { return random() % 2 ? a : b; };
-    const Settings settings = {
-        .sample_rate = either(either(22050, 44099), either(48000, 384000)),
-        .gate_db = either(either(-120.0, 0.0), -50.0),
-        .bend_range_cents = either(0, 1200),
-        .lowest_note = either(30, 64),
-        .tuning_hz = either(400.0, 480.0),
-    };
+static bool wild_sound_makes_whole_notes_in_blocks_of_any_size(Dice& dice) {
+  auto either = [&](auto a, auto b) { return dice.from(0, 1) ? a : b; };
+  const Settings settings = {
+      .sample_rate = either(either(22050, 44099), either(48000, 384000)),
+      .gate_db = either(either(-120.0, 0.0), -50.0),
+      .bend_range_cents = either(0, 1200),
+      .lowest_note = either(30, 64),
+      .tuning_hz = either(400.0, 480.0),
+  };
 
-    std::vector<float> sound;
-    for (int burst = 0; burst < 12; burst++) {
-      const float amplitude = either(either(0.0f, 1e-40f), either(0.2f, follower_max_sample));
-      const double glide = std::exp2((int(random() % 41) - 20.0) / settings.sample_rate);
-      double cycles = 0, hz = 15 * std::exp2(random() % 1000 / 100.0);
-      const bool is_noise = random() % 5 == 0;
-      for (long left = random() % (settings.sample_rate / 8); left > 0; left--) {
-        cycles += (hz *= glide) / settings.sample_rate;
-        sound.push_back((is_noise ? random() % 2 : long(2 * cycles) % 2) ? amplitude : -amplitude);
-      }
+  std::vector<float> sound;
+  for (int burst = 0; burst < 12; burst++) {
+    const float amplitude = either(either(0.0f, 1e-40f), either(0.2f, follower_max_sample));
+    const double glide = std::exp2(double(dice.from(-20, 20)) / settings.sample_rate);
+    double cycles = 0, hz = 15 * std::exp2(dice.from(0, 999) / 100.0);
+    const bool is_noise = dice.from(0, 4) == 0;
+    for (long left = dice.from(0, settings.sample_rate / 8 - 1); left > 0; left--) {
+      cycles += (hz *= glide) / settings.sample_rate;
+      sound.push_back((is_noise ? dice.from(0, 1) : long(2 * cycles) % 2) ? amplitude : -amplitude);
     }
-
-    const Events whole = follow(sound, settings, sound.size());
-    CHECK(std::ranges::equal(whole, follow(sound, settings, either(1, 777)), are_same), "seed %u", seed);
   }
+
+  const Events whole = follow(sound, settings, sound.size());
+  return std::ranges::equal(whole, follow(sound, settings, either(1, 777)), are_same);
 }
 
 int main() {
@@ -257,10 +250,10 @@ int main() {
   wide_vibrato_is_one_note();
   hammer_ons_and_pull_offs_are_new_notes();
   fast_picking_on_one_fret_is_a_note_per_pick();
-  random_melodies_are_followed();
+  check_rate("a melody", 0, 60, random_melodies_are_followed);
   clicks_during_vibrato_start_nothing();
   a_slide_ends_on_its_last_fret();
   a_steady_buzz_just_under_the_gate_starts_nothing();
-  wild_sound_makes_whole_notes_in_blocks_of_any_size();
+  check_rate("wild sound", 0, 96, wild_sound_makes_whole_notes_in_blocks_of_any_size);
   return exit_code();
 }

@@ -18,47 +18,37 @@ static void a_note_that_fades_over_hum_does_not_stutter() {
   CHECK(notes_of(events) == (Notes{41, 64}) && last_starts_between(3000, 3300, events), "a swell");
 }
 
-static void a_string_that_only_fades_is_one_note() {
-  for (unsigned seed = 0; seed < 200; seed++) {
-    Dice dice{std::mt19937(seed)};
-    const Pluck pluck = draw_string(dice, 0);
-    const Events events = follow_in_noise(dice, {pluck}, time_at(-14, pluck));
-    CHECK(notes_of(events) == Notes{std::lround(pluck.note)} && ends_after(time_at(2, pluck), events), "seed %u", seed);
-  }
+static bool a_string_that_only_fades_is_one_note(Dice& dice) {
+  const Pluck pluck = draw_string(dice, 0);
+  const Events events = follow_in_noise(dice, {pluck}, time_at(-14, pluck));
+  return notes_of(events) == Notes{std::lround(pluck.note)} && ends_after(time_at(2, pluck), events);
 }
 
-static void a_bend_in_noise_is_one_note() {
-  for (unsigned seed = 0; seed < 150; seed++) {
-    Dice dice{std::mt19937(seed)};
-    Pluck pluck = draw_string(dice, 0);
-    const double from = dice.between(100, 600), length = dice.between(80, 250), depth = dice.between(15, 50);
-    pluck.bend = bend_of(seed % 2 ? 200 : -200, from, length, 100);
-    if (seed % 3 == 0) pluck.bend = vibrato_of(depth, from, 6);
-    const Events events = follow_in_noise(dice, {pluck}, time_at(2, pluck));
-    CHECK(starts_of(events).size() == 1 && sounds_from(80, std::lround(pluck.note), events), "seed %u", seed);
-  }
+static bool a_bend_in_noise_is_one_note(Dice& dice) {
+  Pluck pluck = draw_string(dice, 0);
+  const double from = dice.between(100, 600), length = dice.between(80, 250), depth = dice.between(15, 50);
+  pluck.bend = bend_of(dice.seed % 2 ? 200 : -200, from, length, 100);
+  if (dice.seed % 3 == 0) pluck.bend = vibrato_of(depth, from, 6);
+  const Events events = follow_in_noise(dice, {pluck}, time_at(2, pluck));
+  return starts_of(events).size() == 1 && sounds_from(80, std::lround(pluck.note), events);
 }
 
-static void a_pick_or_a_swell_after_a_fade_starts_a_note() {
-  for (unsigned seed = 0; seed < 120; seed++) {
-    Dice dice{std::mt19937(seed)};
-    const Pluck first = draw_string(dice, 0);
-    const bool is_swell = seed % 2;
-    Pluck second = draw_string(dice, time_at(dice.between(-14, is_swell ? -8 : 0), first));
-    if (is_swell) second.swell = 300;
-    if (seed % 4 == 0) second.note = first.note;
+static bool a_pick_or_a_swell_after_a_fade_starts_a_note(Dice& dice) {
+  const Pluck first = draw_string(dice, 0);
+  const bool is_swell = dice.seed % 2;
+  Pluck second = draw_string(dice, time_at(dice.between(-14, is_swell ? -8 : 0), first));
+  if (is_swell) second.swell = 300;
+  if (dice.seed % 4 == 0) second.note = first.note;
 
-    const Events events = follow_in_noise(dice, {first, second}, second.picked_at + 400);
-    CHECK(notes_of(events) == (Notes{std::lround(first.note), std::lround(second.note)}) &&
-              last_starts_between(second.picked_at, second.picked_at + (is_swell ? 300 : 80), events),
-          "seed %u", seed);
-  }
+  const Events events = follow_in_noise(dice, {first, second}, second.picked_at + 400);
+  return notes_of(events) == (Notes{std::lround(first.note), std::lround(second.note)}) &&
+         last_starts_between(second.picked_at, second.picked_at + (is_swell ? 300 : 80), events);
 }
 
 int main() {
   a_note_that_fades_over_hum_does_not_stutter();
-  a_string_that_only_fades_is_one_note();
-  a_bend_in_noise_is_one_note();
-  a_pick_or_a_swell_after_a_fade_starts_a_note();
+  check_rate("a fade", 0, 200, a_string_that_only_fades_is_one_note);
+  check_rate("a bend", 0, 150, a_bend_in_noise_is_one_note);
+  check_rate("a pick or a swell after a fade", 0, 120, a_pick_or_a_swell_after_a_fade_starts_a_note);
   return exit_code();
 }

@@ -38,24 +38,17 @@ static void every_fret_is_its_own_note_beside_each_open_string() {
   }
 }
 
-static void a_quiet_string_never_takes_the_note() {
-  for (unsigned seed = 0; seed < 400; seed++) {
-    Dice dice{std::mt19937(seed)};
-    const Duo duo = draw_duo(dice, seed % 2 ? 20 : 35);
-    CHECK(duo.is_one_note(duo.events(), duo.length), "seed %u", seed);
-  }
+static bool a_quiet_string_never_takes_the_note(Dice& dice) {
+  const Duo duo = draw_duo(dice, dice.seed % 2 ? 20 : 35);
+  return duo.is_one_note(duo.events(), duo.length);
 }
 
-static void the_quiet_string_takes_over_at_the_mute() {
-  for (unsigned seed = 0; seed < 200; seed++) {
-    Dice dice{std::mt19937(seed)};
-    Duo duo = draw_duo(dice, 20);
-    const double muted_at = duo.loud.muted_at = duo.loud.picked_at + dice.between(120, 500);
-    duo.length = muted_at + 120;
-    const Events events = duo.events();
-    CHECK(duo.is_one_note(events, muted_at), "seed %u", seed);
-    CHECK(sounds_from(muted_at + 80, duo.quiet.note, events, duo.sample_rate), "seed %u", seed);
-  }
+static bool the_quiet_string_takes_over_at_the_mute(Dice& dice) {
+  Duo duo = draw_duo(dice, 20);
+  const double muted_at = duo.loud.muted_at = duo.loud.picked_at + dice.between(120, 500);
+  duo.length = muted_at + 120;
+  const Events events = duo.events();
+  return duo.is_one_note(events, muted_at) && sounds_from(muted_at + 80, duo.quiet.note, events, duo.sample_rate);
 }
 
 // Such a note is much like its second harmonic, with a quiet string beside it.
@@ -86,8 +79,8 @@ int main() {
   a_quiet_string_does_not_steal_a_bend();
   a_brushed_string_adds_no_note_until_the_mute();
   every_fret_is_its_own_note_beside_each_open_string();
-  a_quiet_string_never_takes_the_note();
-  the_quiet_string_takes_over_at_the_mute();
+  check_rate("beside a quiet string", 0, 400, a_quiet_string_never_takes_the_note);
+  check_rate("a mute beside a quiet string", 0, 200, the_quiet_string_takes_over_at_the_mute);
   a_weak_fundamental_is_still_found();
   a_soft_string_that_is_picked_later_is_a_change_of_string();
   return exit_code();

@@ -57,15 +57,12 @@ static void any_note_can_follow_any_other() {
 }
 
 // Low neighbors are the hardest to tell apart, and how they add up depends on just when the pick comes.
-static void neighbors_on_the_low_strings_do_not_blend() {
-  for (unsigned seed = 0; seed < 400; seed++) {
-    Dice dice{std::mt19937(seed)};
-    double from = dice.from(40, 48), to = from + dice.from(1, 3);
-    if (seed % 2) std::swap(from, to);
-    const double picked_at = dice.between(100, 200);
-    const Pluck first{from, 0, picked_at + dice.between(0, 100)}, second{to, picked_at};
-    CHECK(is_followed(first, second, follow(sound_of({first, second}, first.muted_at + 110))), "seed %u", seed);
-  }
+static bool neighbors_on_the_low_strings_do_not_blend(Dice& dice) {
+  double from = dice.from(40, 48), to = from + dice.from(1, 3);
+  if (dice.seed % 2) std::swap(from, to);
+  const double picked_at = dice.between(100, 200);
+  const Pluck first{from, 0, picked_at + dice.between(0, 100)}, second{to, picked_at};
+  return is_followed(first, second, follow(sound_of({first, second}, first.muted_at + 110)));
 }
 
 // In these the readings slide from one note to the other, or rest for a moment on a fret between them.
@@ -96,55 +93,42 @@ static std::pair<Pluck, Pluck> draw_change(Dice& dice, double overlap, long high
           {to + dice.between(-0.1, 0.1), picked_at, INFINITY, std::exp2(dice.between(-1, 1))}};
 }
 
-static void levels_tuning_and_settings_make_no_difference() {
-  for (unsigned seed = 0; seed < 500; seed++) {
-    Dice dice{std::mt19937(seed)};
-    const auto [first, second] = draw_change(dice, dice.between(0, 100));
-    const int sample_rate = sample_rates[seed % 4];
-    Settings settings = default_settings(sample_rate);
-    settings.bend_range_cents = std::array{0, 200, 1200}[seed % 3];
-    if (seed % 5 == 0) settings.lowest_note = std::lround(std::min({first.note, second.note, 64.0}));
+static bool levels_tuning_and_settings_make_no_difference(Dice& dice) {
+  const auto [first, second] = draw_change(dice, dice.between(0, 100));
+  const int sample_rate = sample_rates[dice.seed % 4];
+  Settings settings = default_settings(sample_rate);
+  settings.bend_range_cents = std::array{0, 200, 1200}[dice.seed % 3];
+  if (dice.seed % 5 == 0) settings.lowest_note = std::lround(std::min({first.note, second.note, 64.0}));
 
-    const Events events = follow(sound_of({first, second}, first.muted_at + 110, sample_rate), settings);
-    CHECK(is_followed(first, second, events, sample_rate), "seed %u", seed);
-  }
+  const Events events = follow(sound_of({first, second}, first.muted_at + 110, sample_rate), settings);
+  return is_followed(first, second, events, sample_rate);
 }
 
-static void modeled_strings_are_followed_too() {
-  for (unsigned seed = 0; seed < 300; seed++) {
-    Dice dice{std::mt19937(seed)};
-
-    // The model's highest notes soon fade to the gate.
-    const auto [first, second] = draw_change(dice, dice.between(0, 100), 80);
-    const Events events = follow(modeled_sound_of({first, second}, first.muted_at + 110));
-    CHECK(is_followed(first, second, events), "seed %u", seed);
-  }
+static bool modeled_strings_are_followed_too(Dice& dice) {
+  // The model's highest notes soon fade to the gate.
+  const auto [first, second] = draw_change(dice, dice.between(0, 100), 80);
+  const Events events = follow(modeled_sound_of({first, second}, first.muted_at + 110));
+  return is_followed(first, second, events);
 }
 
-static void after_a_long_overlap_the_string_that_is_left_sounds() {
-  for (unsigned seed = 0; seed < 300; seed++) {
-    Dice dice{std::mt19937(seed)};
-    auto [first, second] = draw_change(dice, dice.between(100, 500));
-    const double length = first.muted_at + 110;
-    if (seed % 2) std::swap(first.muted_at, second.muted_at);
-    CHECK(is_followed(first, second, follow(sound_of({first, second}, length))), "seed %u", seed);
-  }
+static bool after_a_long_overlap_the_string_that_is_left_sounds(Dice& dice) {
+  auto [first, second] = draw_change(dice, dice.between(100, 500));
+  const double length = first.muted_at + 110;
+  if (dice.seed % 2) std::swap(first.muted_at, second.muted_at);
+  return is_followed(first, second, follow(sound_of({first, second}, length)));
 }
 
-static void a_run_across_the_strings_is_its_own_notes() {
-  for (unsigned seed = 0; seed < 60; seed++) {
-    Dice dice{std::mt19937(seed)};
-    const double apart = dice.between(140, 200), overlap = dice.between(0, 100);
-    Notes run{dice.from(40, 88)};
-    while (run.size() < 8) {
-      const long next = run.back() + dice.from(-7, 7);
-      if (next != run.back() && 40 <= next && next <= 88) run.push_back(next);
-    }
-
-    std::vector<Pluck> plucks;
-    for (size_t i = 0; i < run.size(); i++) plucks.push_back({double(run[i]), i * apart, (i + 1) * apart + overlap});
-    CHECK(notes_of(follow(sound_of(plucks, run.size() * apart + 200))) == run, "seed %u", seed);
+static bool a_run_across_the_strings_is_its_own_notes(Dice& dice) {
+  const double apart = dice.between(140, 200), overlap = dice.between(0, 100);
+  Notes run{dice.from(40, 88)};
+  while (run.size() < 8) {
+    const long next = run.back() + dice.from(-7, 7);
+    if (next != run.back() && 40 <= next && next <= 88) run.push_back(next);
   }
+
+  std::vector<Pluck> plucks;
+  for (size_t i = 0; i < run.size(); i++) plucks.push_back({double(run[i]), i * apart, (i + 1) * apart + overlap});
+  return notes_of(follow(sound_of(plucks, run.size() * apart + 200))) == run;
 }
 
 // Such a note is much like two strings at its second and third harmonics.
@@ -193,13 +177,13 @@ static void hum_under_the_gate_is_not_a_string() {
 int main() {
   a_string_that_is_muted_late_adds_no_note();
   any_note_can_follow_any_other();
-  neighbors_on_the_low_strings_do_not_blend();
+  check_rate("low neighbors", 0, 400, neighbors_on_the_low_strings_do_not_blend);
   a_quick_crossfade_is_neither_a_bend_nor_a_third_note();
   the_string_that_is_left_is_not_taken_for_a_quiet_one();
-  levels_tuning_and_settings_make_no_difference();
-  modeled_strings_are_followed_too();
-  after_a_long_overlap_the_string_that_is_left_sounds();
-  a_run_across_the_strings_is_its_own_notes();
+  check_rate("any settings", 0, 500, levels_tuning_and_settings_make_no_difference);
+  check_rate("modeled strings", 0, 300, modeled_strings_are_followed_too);
+  check_rate("a long overlap", 0, 300, after_a_long_overlap_the_string_that_is_left_sounds);
+  check_rate("a run", 0, 60, a_run_across_the_strings_is_its_own_notes);
   a_weak_fundamental_is_found_after_any_of_its_harmonics();
   a_clean_change_waits_for_nothing();
   hum_under_the_gate_is_not_a_string();

@@ -7,7 +7,6 @@
 #include <cstdio>
 #include <cstdlib>
 #include <functional>
-#include <random>
 #include <string>
 #include <thread>
 #include <vector>
@@ -35,7 +34,7 @@ inline void check_rate(const char* title, size_t allowed, unsigned draws, std::f
   std::atomic<unsigned> next = 0;
   auto work = [&] {
     for (unsigned seed = next++; seed < draws; seed = next++) {
-      Dice dice{std::mt19937(seed)};
+      Dice dice{seed};
       was_right[seed] = is_right(dice);
     }
   };
