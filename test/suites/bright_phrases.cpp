@@ -106,8 +106,8 @@ static Phrase play(Dice& dice, const Style& style) {
 
   const std::vector<float> sound = bright_sound_of(strings, later());
   if (style.has_hum) {
-    const std::vector<double> hum = hum_of(dice.from(0, 1) ? 60 : 50, {2}, sound.size());
-    phrase.events = follow_over(sound, hum, 0.7 * gate);
+    const Noise hum = hum_of(draw_mains(dice), {2}, sound.size());
+    phrase.events = follow(with_noise(sound, hum, 0.7 * gate));
   } else {
     phrase.events = follow_down_to(std::min(style.lowest, drop_d), sound);
   }

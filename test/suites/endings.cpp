@@ -4,9 +4,8 @@
 #include "hum.hpp"
 #include "plucks.hpp"
 
-static Events follow_over_hum(const std::vector<Pluck>& plucks) {
-  const std::vector<float> sound = sound_of(plucks, 2000);
-  return follow_over(sound, hum_of(120, {1}, sound.size()), 0.0028);
+static Events follow_over_hum(const std::vector<float>& sound) {
+  return follow(with_noise(sound, hum_of(120, {1}, sound.size()), 0.0028));
 }
 
 static bool is_silence_between(double from, double to, const Event& end) {
@@ -14,10 +13,10 @@ static bool is_silence_between(double from, double to, const Event& end) {
 }
 
 static void a_muted_note_ends_over_hum() {
-  Events events = follow_over_hum({{47, 0, 500}});
+  Events events = follow_over_hum(sound_of({{47, 0, 500}}, 2000));
   CHECK(notes_of(events) == Notes{47} && is_silence_between(500, 900, events.back()), "one pick");
 
-  events = follow_over_hum({{47, 0, 500}, {47, 1000, 1500}});
+  events = follow_over_hum(sound_of({{47, 0, 500}, {47, 1000, 1500}}, 2000));
   CHECK(notes_of(events) == (Notes{47, 47}) && is_silence_between(500, 900, ends_of(events)[0]) &&
             last_starts_between(1000, 1080, events) && is_silence_between(1500, 1900, events.back()),
         "two picks");
@@ -26,26 +25,22 @@ static void a_muted_note_ends_over_hum() {
 static void a_soft_note_sustains_over_hum() {
   std::vector<float> sound = sound_of({{47, 0, INFINITY, 1, harmonics(0.008)}}, 2000);
   for (size_t i = 0; i < sound.size(); i++) sound[i] *= std::exp(ms(i) / 1000);
-  const Events events = follow_over(sound, hum_of(120, {1}, sound.size()), 0.0028);
+  const Events events = follow_over_hum(sound);
   CHECK(notes_of(events) == Notes{47} && events.back().cause == follower_Cause_flush, "no fade");
 }
 
 // Hum that's this many decibels under the gate. The notes from 42 to 48 can pass for 100 or 120 Hz.
-static std::vector<float> with_hum(Dice& dice, std::vector<float> sound, double under) {
-  const double hz = dice.from(0, 1) ? 60 : 50;
-  const std::vector<double> hum = dice.from(0, 2) ? hum_of(hz, {2}, sound.size()) : hum_of(hz, {2, 4, 6}, sound.size());
-  double energy = 0;
-  for (double sample : hum) energy += sample * sample;
-  const double gain = gate * gain_of(-under) / std::sqrt(energy / hum.size());
-  for (size_t i = 0; i < sound.size(); i++) sound[i] += gain * hum[i];
-  return sound;
+static std::vector<float> with_drawn_hum(Dice& dice, const std::vector<float>& sound, double under) {
+  const int hz = draw_mains(dice);
+  const Noise hum = dice.from(0, 2) ? hum_of(hz, {2}, sound.size()) : hum_of(hz, {2, 4, 6}, sound.size());
+  return with_noise(sound, hum, gain_under_gate(under, hum));
 }
 
 // The string is 14 dB under the gate 50 ms after its mute.
 static bool muted_note_ends(Dice& dice) {
   Pluck pluck = string_at(30, dice.from(42, 48), 0);
   pluck.muted_at = dice.between(150, 400);
-  const Events events = follow(with_hum(dice, sound_of({pluck}, 1000), dice.between(0.1, 6)));
+  const Events events = follow(with_drawn_hum(dice, sound_of({pluck}, 1000), dice.between(0.1, 6)));
   return starts_of(events).size() == 1 && ms(events.back().decided_at) <= pluck.muted_at + 300;
 }
 
@@ -103,7 +98,7 @@ static bool string_stays_ended_over_hum(Dice& dice) {
   pluck.dulling = dice.from(0, 1);
   pluck.beat_depth = dice.between(0, 0.698);
   pluck.beat_hz = dice.between(0.3, 3);
-  const Events ends = ends_of(follow(with_hum(dice, sound_of({pluck}, 2500), dice.between(1, 12))));
+  const Events ends = ends_of(follow(with_drawn_hum(dice, sound_of({pluck}, 2500), dice.between(1, 12))));
   const auto cut = std::ranges::find_if(ends, [](const Event& end) { return ms(end.delay) >= 240; });
   return ends.end() - cut <= 1;
 }
@@ -114,7 +109,7 @@ static bool same_note_is_picked_again(Dice& dice, bool is_muted) {
   if (is_muted) first.muted_at = 250;
   const double picked_at = (is_muted ? 480 : 780) + dice.between(0, dice.from(0, 1) ? 60 : 1000);
   std::vector<float> sound = sound_of({first, string_at(dice.between(8, 30), first.note, picked_at)}, picked_at + 100);
-  if (is_muted) sound = with_hum(dice, sound, dice.between(1, 6));
+  if (is_muted) sound = with_drawn_hum(dice, sound, dice.between(1, 6));
   const Events events = follow(sound);
   return notes_of(events) == Notes(2, first.note) && last_starts_between(picked_at, picked_at + 80, events);
 }

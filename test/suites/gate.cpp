@@ -13,7 +13,7 @@ static void hum_does_not_take_over_a_note_that_is_picked_again() {
     Pluck first = string_at(28, 43, 0);
     first.muted_at = 110;
     const std::vector<float> sound = sound_of({first, string_at(28, 43, picked_at)}, 350);
-    const Events events = follow_over(sound, hum_of(120, {1}, sound.size()), 0.7 * gate);
+    const Events events = follow(with_noise(sound, hum_of(120, {1}, sound.size()), 0.7 * gate));
     CHECK(notes_of(events) == (Notes{43, 43}), "picked at %g", picked_at);
   }
 }

@@ -143,10 +143,10 @@ static bool a_string_is_followed(Dice& dice) {
 static bool a_steady_tone_rests_over_hum_and_hiss(Dice& dice) {
   Pluck pluck = draw_tone(dice, default_settings(rate));
   pluck.gain = gain_of(dice.between(-18, 5));
-  std::vector<float> sound = sustained({pluck}, [](double) { return 1.0; }, 1500);
-  const std::vector<double> hum = hum_of(dice.from(0, 1) ? 60 : 50, {1, 2, 3}, sound.size());
-  for (size_t i = 0; i < sound.size(); i++) sound[i] += gate * (0.5 * hum[i] + dice.between(-0.4, 0.4));
-  return is_still(150, 1500, perform_loudly(sound));
+  const std::vector<float> sound = sustained({pluck}, [](double) { return 1.0; }, 1500);
+  Noise noise = hum_of(draw_mains(dice), {1, 2, 3}, sound.size());
+  for (double& sample : noise) sample = 0.5 * sample + dice.between(-0.4, 0.4);
+  return is_still(150, 1500, perform_loudly(with_noise(sound, noise, gate)));
 }
 
 // The second string comes in too slowly to be a pick, and the level is that of both.

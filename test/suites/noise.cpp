@@ -5,16 +5,16 @@
 #include "plucks.hpp"
 
 static void a_note_that_fades_over_hum_does_not_stutter() {
-  const std::vector<double> hum = hum_of(60, {1, 2, 3}, 4 * rate);
-  Events events = follow_over(sound_of({soft(41, 0)}, 4000), hum, 0.0019);
+  const Noise hum = hum_of(60, {1, 2, 3}, 4 * rate);
+  Events events = follow(with_noise(sound_of({soft(41, 0)}, 4000), hum, 0.0019));
   CHECK(notes_of(events) == Notes{41} && ends_after(1460, events), "nothing after it");
 
-  events = follow_over(sound_of({soft(50, 0), soft(50, 2000)}, 4000), hum, 0.0019);
+  events = follow(with_noise(sound_of({soft(50, 0), soft(50, 2000)}, 4000), hum, 0.0019));
   CHECK(notes_of(events) == (Notes{50, 50}) && last_starts_between(2000, 2080, events), "a second pick");
 
   Pluck swell = soft(64, 3000);
   swell.swell = 300;
-  events = follow_over(sound_of({soft(41, 0), swell}, 4000), hum, 0.0019);
+  events = follow(with_noise(sound_of({soft(41, 0), swell}, 4000), hum, 0.0019));
   CHECK(notes_of(events) == (Notes{41, 64}) && last_starts_between(3000, 3300, events), "a swell");
 }
 

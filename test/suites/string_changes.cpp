@@ -1,5 +1,6 @@
 // Moves from one string to another while the first still rings, and plays that into the built library.
 #include "events.hpp"
+#include "hum.hpp"
 #include "plucks.hpp"
 #include "string_model.hpp"
 
@@ -166,9 +167,8 @@ static void hum_under_the_gate_is_not_a_string() {
   for (double note = 40; note <= 88; note++) {
     for (double muted_at : {150.0, double(INFINITY)}) {
       std::vector<float> sound = sound_of({{note, 0, muted_at}}, 500);
-      for (size_t i = 0; i < sound.size(); i++) {
-        sound[i] = sound[i] * std::exp(-ms(i) / 100) + 0.0015 * std::sin(2 * std::numbers::pi * 120 * i / rate);
-      }
+      for (size_t i = 0; i < sound.size(); i++) sound[i] *= std::exp(-ms(i) / 100);
+      sound = with_noise(sound, hum_of(120, {1}, sound.size()), 0.0015);
       CHECK(notes_of(follow(sound)) == Notes{long(note)}, "note %g, muted at %g", note, muted_at);
     }
   }

@@ -1,9 +1,10 @@
 // Plays faint sounds beside a loud whine or hiss that lies above 4 kHz. That mustn't let them through the gate.
 #include "events.hpp"
+#include "hum.hpp"
 #include "plucks.hpp"
 
-static void add_sine(std::vector<float>& sound, double hz, double amplitude, double from, double to, double phase = 0,
-                     int sample_rate = rate) {
+static void add_whine(std::vector<float>& sound, double hz, double amplitude, double from, double to, double phase = 0,
+                      int sample_rate = rate) {
   const auto turn = std::polar(1.0, 2 * std::numbers::pi * hz / sample_rate);
   auto wave = std::polar(amplitude, phase);
   for (size_t i = from * sample_rate / 1000; i < sound.size() && ms(i, sample_rate) < to; i++, wave *= turn) {
@@ -13,8 +14,8 @@ static void add_sine(std::vector<float>& sound, double hz, double amplitude, dou
 
 static Events follow_over_hum_and_whine(const std::vector<Pluck>& plucks, double whine) {
   std::vector<float> sound = sound_of(plucks, 2000);
-  add_sine(sound, 120, 0.0022, 0, 2000);
-  add_sine(sound, 8000, whine, 300, 800);
+  sound = with_noise(sound, hum_of(120, {1}, sound.size()), 0.0022);
+  add_whine(sound, 8000, whine, 300, 800);
   return follow(sound);
 }
 
@@ -31,7 +32,7 @@ static void add_treble(Dice& dice, std::vector<float>& sound, double decibels, d
   const double highest = dice.from(0, 1) ? 5000 : std::min(sample_rate / 2.0, 20000.0);
   for (long i = 0; i < count; i++) {
     const double hz = dice.between(4000, highest), phase = dice.between(0, 2 * std::numbers::pi);
-    add_sine(sound, hz, gate * gain_of(decibels) * std::sqrt(2.0 / count), from, to, phase, sample_rate);
+    add_whine(sound, hz, gate * gain_of(decibels) * std::sqrt(2.0 / count), from, to, phase, sample_rate);
   }
 }
 
@@ -47,8 +48,9 @@ static bool faint_sound_gets_no_note(Dice& dice) {
   const long kind = dice.from(0, 5);
   std::vector<float> sound = sound_of(std::vector<Pluck>(kind > 1, string), 300, settings.sample_rate);
   if (kind == 1) {
-    const double hz = std::array{50, 60, 100, 120, 150, 180}[dice.from(0, 5)];
-    add_sine(sound, hz, gate * gain_of(decibels) * std::sqrt(2), 0, 300, 0, settings.sample_rate);
+    const int hz = std::array{50, 60, 100, 120, 150, 180}[dice.from(0, 5)];
+    const Noise hum = hum_of(hz, {1}, sound.size(), settings.sample_rate);
+    sound = with_noise(sound, hum, gate * gain_of(decibels) * std::sqrt(2));
   }
 
   const double from = dice.between(0, 100), to = from + dice.between(30, 200);

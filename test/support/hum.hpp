@@ -1,8 +1,10 @@
 // Hum and hiss, for strings to fade into.
 #pragma once
 
+#include <algorithm>
 #include <cmath>
 #include <numbers>
+#include <numeric>
 #include <vector>
 
 #include "dice.hpp"
@@ -10,27 +12,41 @@
 #include "plucks.hpp"
 #include "units.hpp"
 
+using Noise = std::vector<double>;
+
 // Sines at some multiples of the mains' frequency, with amplitudes of 1 divided by the multiple.
-inline std::vector<double> hum_of(double hz, std::initializer_list<int> multiples, size_t size) {
-  std::vector<double> hum(size);
-  const size_t cycle = rate / hz;
-  for (size_t i = 0; i < cycle; i++) {
-    for (int multiple : multiples) hum[i] += std::sin(2 * std::numbers::pi * hz * multiple * i / rate) / multiple;
+inline Noise hum_of(int hz, std::initializer_list<int> multiples, size_t size, int sample_rate = rate) {
+  Noise hum(size);
+  const size_t repeats_after = sample_rate / std::gcd(sample_rate, hz);
+  for (size_t i = 0; i < std::min(repeats_after, size); i++) {
+    for (int multiple : multiples) {
+      hum[i] += std::sin(2 * std::numbers::pi * hz * multiple * i / sample_rate) / multiple;
+    }
   }
-  for (size_t i = cycle; i < size; i++) hum[i] = hum[i - cycle];
+  for (size_t i = repeats_after; i < size; i++) hum[i] = hum[i - repeats_after];
   return hum;
 }
 
-inline Events follow_over(std::vector<float> sound, const std::vector<double>& noise, double gain) {
+inline int draw_mains(Dice& dice) { return dice.from(0, 1) ? 60 : 50; }
+
+// Every test adds its hum by this. The noise has to be as long as the sound.
+inline std::vector<float> with_noise(std::vector<float> sound, const Noise& noise, double gain) {
   for (size_t i = 0; i < sound.size(); i++) sound[i] += gain * noise[i];
-  return follow(sound);
+  return sound;
+}
+
+// The gain that puts a noise this many decibels under the gate.
+inline double gain_under_gate(double decibels, const Noise& noise) {
+  double energy = 0;
+  for (double sample : noise) energy += sample * sample;
+  return gate * gain_of(-decibels) / std::sqrt(energy / noise.size());
 }
 
 // Follows the strings over hum, buzz or hiss, which is usually just 6 dB under the gate.
 inline Events follow_in_noise(Dice& dice, const std::vector<Pluck>& plucks, double length) {
   const std::vector<float> sound = sound_of(plucks, length);
-  const double hz = dice.from(0, 1) ? 60 : 50;
-  std::vector<double> noise(sound.size());
+  const int hz = draw_mains(dice);
+  Noise noise(sound.size());
   switch (dice.from(0, 4)) {
     case 0: noise = hum_of(hz, {1, 2, 3}, sound.size()); break;
     case 1: noise = hum_of(hz, {1}, sound.size()); break;
@@ -40,8 +56,6 @@ inline Events follow_in_noise(Dice& dice, const std::vector<Pluck>& plucks, doub
       for (double& sample : noise) sample = dice.between(-1, 1);
   }
 
-  double energy = 0;
-  for (double sample : noise) energy += sample * sample;
   const double under = dice.from(0, 2) ? 6 : dice.between(6, 15);
-  return follow_over(sound, noise, gate * gain_of(-under) / std::sqrt(energy / noise.size()));
+  return follow(with_noise(sound, noise, gain_under_gate(under, noise)));
 }
