@@ -141,7 +141,9 @@ static Phrase fret_a_modeled_string(Dice& dice) {
   return {{from, to}, {0, time}, follow(string.sound)};
 }
 
-// The limits are just over what the library gave before it could hear a third string or keep a mute in tune.
+// Each line has how many phrases may go wrong, the mean time that a note may take, and how many are drawn. The limits
+// are two phrases and about 0.3 ms over today's figures, since another processor may round differently. When a figure
+// falls, lower its limit.
 int main() {
   the_next_note_is_prompt();
   a_dip_doesnt_hold_up_the_next_fret();

@@ -89,8 +89,8 @@ static bool last_pick_is_heard(Dice& dice, int count, double gap, double limit) 
   return last_starts_between(picked_at + 4, picked_at + limit, events) && events.back().note == string.note;
 }
 
-// The picks that are missed are soft, and barely stop the string. Their limits are one over the counts of a follower
-// that doubts no pick for being a warble.
+// The picks that are missed are soft, and barely stop the string. Their limits are at most one over today's counts, so
+// that doubting a warble can't come to cost more of them.
 int main() {
   a_warbling_string_is_one_note();
   a_warbling_string_can_be_picked_again();
