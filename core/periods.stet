@@ -37,21 +37,22 @@ pub fn Candidates.items(self) -> [Candidate] { @found[..@count] }
 pub fn scan(sound: Sound, lowest: Int, at_least: Frames = 0) -> Candidates {
   asked = (F64(at_least) * sound.lag_per_frame()).to_int_clamped(1, max_lag)
   stretch = max(sound.min_stretch, asked)
+  samples = sound.samples
   var candidates = Candidates {}
-  var before = mismatch_at(sound, 1, stretch), here = mismatch_at(sound, 2, stretch)
+  var before = mismatch_at(samples, 1, stretch), here = mismatch_at(samples, 2, stretch)
 
   // Any smooth sound resembles itself at tiny lags, so dips count only once it has stopped doing
   // so.
   var has_risen = false
   for lag in 2..longest_lag(sound, lowest) {
-    if candidates.count == max_candidates { break }
-
-    after = mismatch_at(sound, lag + 1, stretch)
-    has_risen = has_risen or here > 1.0
-    is_dip = before > here and here <= after
-    if has_risen and is_dip and bottom_of(sound, lag, before, here, after) is some(dip) {
-      candidates.found[candidates.count] = dip
-      candidates.count += 1
+    after = mismatch_at(samples, lag + 1, stretch)
+    if here > 1.0 { has_risen = true }
+    if here <= after and before > here and has_risen {
+      if candidates.count == max_candidates { break }
+      if bottom_of(sound, lag, before, here, after) is some(dip) {
+        candidates.found[candidates.count] = dip
+        candidates.count += 1
+      }
     }
 
     (before, here) = (here, after)
@@ -86,9 +87,11 @@ fn bottom_of(sound: Sound, lag: Lag, before: F32, here: F32, after: F32) -> Cand
 }
 
 // The squared difference of the two stretches, divided by their energy.
-fn mismatch_at(sound: Sound, lag: Lag, min_stretch: Lag) -> F32 {
+fn mismatch_at(samples: [F32], lag: Lag, min_stretch: Lag) -> F32 {
+  require samples.size == capacity
+
   start = capacity - max(lag, min_stretch)
-  mismatch_of(sound.samples[start..], sound.samples[start - lag..capacity - lag])
+  mismatch_of(samples[start..], samples[start - lag..capacity - lag])
 }
 
 const lanes = 16
