@@ -1,6 +1,5 @@
 // Follows a note's level as it fades, and after the note has ended, so that its string doesn't
-// start another by coming back from a dip. A string beats by itself, so this applies with no noise
-// at all.
+// start another by coming back from a dip. A string beats by itself, so this needs no noise.
 
 import ./beats { Beats, Tail }
 import ./meter { Levels }

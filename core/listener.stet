@@ -286,8 +286,7 @@ fn Listener.watch_fade(edit self, held: Pitch, mismatch: F32) {
   }
 }
 
-// Returns whether there's a quiet string to leave out, and the remainder now has the sound without
-// it.
+// Leaves the quiet string out of the sound, if there may be two more. Returns whether it did.
 fn Listener.fill_remainder(edit self, candidates: [Candidate], levels: Levels) -> Bool {
   quiet = @ensemble.quiet_to_leave_out(
     @tracker.pitch(),
@@ -300,8 +299,7 @@ fn Listener.fill_remainder(edit self, candidates: [Candidate], levels: Levels) -
   quiet is some(pitch) and @remainder.fill(@buffer.latest(), pitch)
 }
 
-// Reads the sound as one string. Unless it has been picked, that prefers the sounding note's
-// octave.
+// Reads the sound as one string. With no pick, that prefers the sounding note's octave.
 fn Listener.read_as_one(edit self, candidates: [Candidate]) -> Reading? {
   if @attack() is none and @tracker.pitch() is some(held) {
     @history.read(candidates, held, @noise.is_heard())

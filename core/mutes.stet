@@ -88,6 +88,7 @@ pub fn Mutes.follow(edit self, now: Moment, cycle: Frames, gate: F64) {
   edit trail = @trail else return
   for age in reverse 1..moment_count { trail[age] = trail[age - 1] }
   trail[0] = now
+  if edit @hold is some(hold) { hold.is_keeping = false }
   @hold = if @hold is some(hold) { hold.aged(now, gate) } else { find_mute(trail, cycle) }
 }
 
@@ -133,17 +134,11 @@ fn Moment.is_falling(self) -> Bool { @levels.now < level_falling_ratio * @levels
 
 // The hold a frame later, unless it's over.
 fn Hold.aged(self, now: Moment, gate: F64) -> Hold? {
-  if now.gain < @gain or now.is_falling() {
-    return Hold { ..self, since_fall: 0, is_keeping: false }
-  }
+  if now.gain < @gain or now.is_falling() { return Hold { ..self, since_fall: 0 } }
 
   level = now.levels.now
   lingers = level < deep_ratio * @level and (@since_fall < lingering_frames or level < gate)
-  if lingers {
-    Hold { ..self, since_fall: older(@since_fall), is_keeping: false }
-  } else {
-    none
-  }
+  if lingers { Hold { ..self, since_fall: older(@since_fall) } } else { none }
 }
 
 // Keeps the note where it stood, unless the reading can be followed. `alone` is how that fits as

@@ -127,8 +127,7 @@ pub type Remainder { samples: [F32; capacity] = [0.0; capacity], lead_in: Frames
 
 pub fn Remainder.new() -> Remainder { Remainder {} }
 
-// Fills it with `whole`, less the string at `pitch`. Returns false if that doesn't go back far
-// enough.
+// Fills it with `whole`, less the string at `pitch`. Returns false if that's too short.
 pub fn Remainder.fill(edit self, whole: Sound, pitch: Pitch) -> Bool {
   period = whole.lag_of(pitch)
   start = (period + 3.0).to_int_clamped(1, max_lag)

@@ -103,9 +103,8 @@ table Explanation         | keeps_note: Bool {
   unexplained             | false
 }
 
-// Whether a pair is just the note's own string, and a quiet one that wasn't picked after it. If
-// that was brushed, it's remembered. `is_previous` says that it's where the previous note's string
-// was.
+// Whether a pair is just the note's own string, and a quiet one that wasn't picked after it. A
+// brushed one is remembered. `is_previous` says that it's where the previous note's string was.
 pub fn Surroundings.keeps_note(
   edit self,
   pair: Pair,
