@@ -141,7 +141,7 @@ Of MIDI, the messages' exact order and times are only tested, as are the velocit
 the level, and that a transposition changes nothing but the keys. So are what a flush sends after its note-off, and that
 it gives the same ending as it does without MIDI. All of the C++ is only tested.
 
-To check everything, run `stet prove --thorough` and then `stet test --thorough --scripts`. That takes about ten
+To check everything, run `stet prove --thorough` and then `stet test --thorough --scripts`. That takes 10 to 15
 minutes.
 
 ## The exact rules
