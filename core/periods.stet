@@ -23,6 +23,10 @@ type CandidateCount = Int where 0 <= it <= max_candidates
 // A dip that's no deeper than this isn't a repetition.
 const max_mismatch: F32 = 0.5
 
+// A scan measures this many lags before it looks for dips among them, which is quicker than
+// taking each in turn.
+const batch_size = 128
+
 pub type Candidates {
   found: [Candidate; max_candidates] =
     [Candidate { pitch: 0, mismatch: 1.0, span: 0 }; max_candidates],
@@ -44,18 +48,23 @@ pub fn scan(sound: Sound, lowest: Int, at_least: Frames = 0) -> Candidates {
   // Any smooth sound resembles itself at tiny lags, so dips count only once it has stopped doing
   // so.
   var has_risen = false
-  for lag in 2..longest_lag(sound, lowest) {
-    after = mismatch_at(samples, lag + 1, stretch)
-    if here > 1.0 { has_risen = true }
-    if here <= after and before > here and has_risen {
-      if candidates.count == max_candidates { break }
-      if bottom_of(sound, lag, before, here, after) is some(dip) {
+  longest = longest_lag(sound, lowest)
+  var batch = [F32(0); batch_size]
+  for first in 2..longest by batch_size {
+    size = min(batch_size, longest - first)
+    for at in 0..size { batch[at] = mismatch_at(samples, first + at + 1, stretch) }
+
+    for at, after in batch[..size] {
+      if here > 1.0 { has_risen = true }
+      is_dip = here <= after and before > here and has_risen
+      if is_dip and bottom_of(sound, first + at, before, here, after) is some(dip) {
+        if candidates.count == max_candidates { return candidates }
         candidates.found[candidates.count] = dip
         candidates.count += 1
       }
-    }
 
-    (before, here) = (here, after)
+      (before, here) = (here, after)
+    }
   }
 
   candidates
